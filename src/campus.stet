@@ -1,0 +1,87 @@
+// The campus file: the places, the travel times between them, the vans and the service's policy.
+import json { Json }
+
+pub const day = 86_400
+
+// Every length of time that comes from outside is at most a day, since the service runs for a
+// night.
+pub type Seconds = Int where 0 <= it <= day
+pub type Count = Int where 0 <= it <= 1000
+pub type Name = Text where not it.is_empty(), "can't be empty"
+
+// A position in the campus's list of places.
+pub type Place = Size
+
+// Some seats and some wheelchair spaces: what a van has, or what a party needs.
+pub data Room { seats: Count, wheelchairs: Count }
+
+pub data Policy {
+  hold_seconds: Seconds = 30,         // how long a student has to accept an offer
+  max_wait_seconds: Seconds = 1200,   // from a request to the pickup that's offered
+  max_detour_seconds: Seconds = 600,  // how much longer than the direct trip an offer may be
+  slack_seconds: Seconds = 300,       // how much later than its estimate a promise is
+  stop_seconds: Seconds = 30,         // for a party to get on or off
+  wheelchair_seconds: Seconds = 90,   // on top of that, for each wheelchair
+  update_seconds: Seconds = 30,       // how far an estimate moves before it's sent again
+}
+  where hold_seconds > 0, "hold_seconds can't be 0",
+    // A parked van doesn't leave until the offer is accepted, so that wait comes out of the slack.
+    slack_seconds >= hold_seconds, "slack_seconds can't be less than hold_seconds"
+
+// The travel time table, with a row for each place that a van may leave from.
+pub data Roads { seconds: List<List<Seconds>> }
+
+pub data Vehicle { name: Text, room: Room, start: Place }
+
+pub data Campus { places: List<Text>, roads: Roads, vehicles: List<Vehicle>, policy: Policy }
+
+data VanEntry { name: Name, seats: Count, wheelchairs: Count = 0, start: Name }
+
+data CampusFile {
+  places: List<Name>,
+  travel_seconds: List<List<Seconds>>,
+  vans: List<VanEntry>,
+  policy: Policy = Policy {},
+}
+
+CampusFile is Json
+
+pub data Invalid { reason: Text }
+
+pub fn parse(source: [u8]) -> Campus {
+  file = json.decode_strict<CampusFile>(source) catch e { fail Invalid { reason: "{e}" } }
+  places: List<Text> = file.places.map(name => copy name)
+  check_distinct("places", places)
+  check_distinct("vans", file.vans.map(van => copy van.name))
+  check_table(places, file.travel_seconds)
+  if file.vans.is_empty() { fail Invalid { reason: "there are no vans" } }
+
+  vehicles = file.vans.map(van => {
+    start = places.find(van.start)
+      else fail Invalid { reason: "van {van.name} starts at {van.start}, which isn't a place" }
+    Vehicle { name: van.name, room: Room { seats: van.seats, wheelchairs: van.wheelchairs }, start }
+  })
+
+  Campus { places, roads: Roads { seconds: file.travel_seconds }, vehicles, policy: file.policy }
+}
+
+fn check_distinct(kind: Str, names: [Text]) {
+  var seen = Set<Text>()
+  for name in names {
+    if not seen.add(name) { fail Invalid { reason: "two {kind} are named {name}" } }
+  }
+}
+
+fn check_table(places: [Text], rows: [List<Seconds>]) {
+  if rows.size != places.size or rows.any(row => row.size != places.size) {
+    fail Invalid { reason: "travel_seconds needs {places.size} rows of {places.size} times" }
+  }
+
+  for place, name in places {
+    if rows[place][place] != 0 {
+      fail Invalid { reason: "the travel time from {name} to itself has to be 0" }
+    }
+  }
+}
+
+pub fn Roads.between(self, from: Place, to: Place) -> Seconds { @seconds[from][to] }
