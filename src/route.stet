@@ -1,0 +1,227 @@
+// One van's list of stops. Only this module can change one, so the rules about seats, order and
+// promises are all here.
+import ./campus { Place, Roads, Room }
+
+// A party's trip. Times are in seconds since 1970.
+pub data Ride {
+  number: Int,
+  from: Place,
+  to: Place,
+  party: Room,
+  stop_seconds: Size,  // how long the party takes to get on, and again to get off
+  pickup_by: Int,
+  arrive_by: Int,
+}
+
+pub type Action = pickup | dropoff
+
+pub data Stop { action: Action, ride: Ride }
+
+pub fn Stop.place(self) -> Place {
+  if @action is :pickup { @ride.from } else { @ride.to }
+}
+
+// The latest that the van has promised to reach this stop.
+pub fn Stop.promise(self) -> Int {
+  if @action is :pickup { @ride.pickup_by } else { @ride.arrive_by }
+}
+
+// The seats that come free at this stop, which is negative at a pickup.
+pub fn Stop.seats_freed(self) -> Int {
+  if @action is :pickup { -@ride.party.seats } else { @ride.party.seats }
+}
+
+pub fn Stop.spaces_freed(self) -> Int {
+  if @action is :pickup { -@ride.party.wheelchairs } else { @ride.party.wheelchairs }
+}
+
+// Where a ride goes in a route: how many of the existing stops come before each of its own.
+pub data Spot { pickup: Size, dropoff: Size } where pickup <= dropoff
+
+// The van leaves `origin` at `leaves`, and then makes each stop in turn. A party that's aboard has
+// just its drop-off in the list.
+pub type Route {
+  pub readonly room: Room,
+  pub readonly origin: Place,
+  pub readonly leaves: Int,
+  pub readonly stops: List<Stop>,
+}
+  claim is_paired(@stops)
+  claim is_within(@room, @stops)
+
+// Every pickup has its drop-off later in the list, and a ride has no other stops.
+spec fn is_paired(stops: [Stop]) -> Bool {
+  (every i in 0..stops.size {
+    if stops[i].action is :pickup {
+      any j in i + 1..stops.size {
+        stops[j].action is :dropoff and stops[j].ride == stops[i].ride
+      }
+    }
+  })
+    and (every j in 0..stops.size {
+      every i in 0..j {
+        if stops[i].ride.number == stops[j].ride.number {
+          stops[i].action is :pickup
+            and stops[j].action is :dropoff
+            and stops[i].ride == stops[j].ride
+        }
+      }
+    })
+}
+
+// The van ends up empty, so its load on the way to a stop is whoever has yet to get off, less those
+// who have yet to get on.
+spec fn seats_taken(remaining: [Stop]) -> Int {
+  remaining.sum(stop => match stop.action {
+    :pickup => -stop.ride.party.seats
+    :dropoff => stop.ride.party.seats
+  })
+}
+
+spec fn spaces_taken(remaining: [Stop]) -> Int {
+  remaining.sum(stop => match stop.action {
+    :pickup => -stop.ride.party.wheelchairs
+    :dropoff => stop.ride.party.wheelchairs
+  })
+}
+
+spec fn is_within(room: Room, stops: [Stop]) -> Bool {
+  every at in 0..stops.size {
+    seats_taken(stops[at..]) <= room.seats and spaces_taken(stops[at..]) <= room.wheelchairs
+  }
+}
+
+spec fn drive(roads: Roads, from: Place, to: Place) -> Int {
+  row = roads.seconds.get(from) else return 0
+  row.get(to) else 0
+}
+
+spec fn place_of(stop: Stop) -> Place {
+  match stop.action {
+    :pickup => stop.ride.from
+    :dropoff => stop.ride.to
+  }
+}
+
+// When a van reaches stop number `at`.
+spec fn arrival(roads: Roads, origin: Place, leaves: Int, stops: [Stop], at: Int) -> Int {
+  stop = stops.get(at) else return leaves
+  if at == 0 { return leaves + drive(roads, origin, place_of(stop)) }
+  before = stops[at - 1]
+  arrival(roads, origin, leaves, stops, at - 1)
+    + before.ride.stop_seconds
+    + drive(roads, place_of(before), place_of(stop))
+}
+
+pub spec fn is_on_time(roads: Roads, origin: Place, leaves: Int, stops: [Stop]) -> Bool {
+  every at in 0..stops.size {
+    arrival(roads, origin, leaves, stops, at) <= match stops[at].action {
+      :pickup => stops[at].ride.pickup_by
+      :dropoff => stops[at].ride.arrive_by
+    }
+  }
+}
+
+pub spec fn with_ride(stops: [Stop], ride: Ride, spot: Spot) -> [Stop] {
+  if spot.dropoff > stops.size { return stops }
+  stops[..spot.pickup]
+    + [Stop { action: :pickup, ride }]
+    + stops[spot.pickup..spot.dropoff]
+    + [Stop { action: :dropoff, ride }]
+    + stops[spot.dropoff..]
+}
+
+pub fn Route.new(room: Room, origin: Place, now: Int) -> Route {
+  Route { room, origin, leaves: now, stops: [] }
+}
+
+// When the van is expected to reach each stop.
+pub fn Route.arrivals(self, roads: Roads) -> List<Int> {
+  claim result.size == @stops.size
+  claim every at, time in result { time == arrival(roads, @origin, @leaves, @stops, at) }
+
+  arrivals(roads, @origin, @leaves, @stops)
+}
+
+fn arrivals(roads: Roads, origin: Place, leaves: Int, stops: [Stop]) -> List<Int> {
+  claim result.size == stops.size
+  claim every at, time in result { time == arrival(roads, origin, leaves, stops, at) }
+
+  var times = List<Int>(), place = origin, ready = leaves
+  for at, stop in stops {
+    invariant times.size == at
+    invariant every done, time in times { time == arrival(roads, origin, leaves, stops, done) }
+    invariant if at == 0 {
+      place == origin and ready == leaves
+    } else {
+      place == place_of(stops[at - 1]) and ready == times[at - 1] + stops[at - 1].ride.stop_seconds
+    }
+
+    time = ready + roads.between(place, stop.place())
+    times.push(time)
+    place = stop.place()
+    ready = time + stop.ride.stop_seconds
+  }
+
+  times
+}
+
+fn has_room(room: Room, stops: [Stop]) -> Bool {
+  claim result == is_within(room, stops)
+
+  var seats = 0, spaces = 0
+  for at, stop in reverse stops {
+    invariant seats == seats_taken(stops[at..]) and spaces == spaces_taken(stops[at..])
+    invariant every later in at..stops.size {
+      seats_taken(stops[later..]) <= room.seats and spaces_taken(stops[later..]) <= room.wheelchairs
+    }
+
+    seats += stop.seats_freed()
+    spaces += stop.spaces_freed()
+    prove seats == seats_taken(stops[at..]) and spaces == spaces_taken(stops[at..])
+    if seats > room.seats or spaces > room.wheelchairs { return false }
+  }
+
+  true
+}
+
+fn keeps_promises(roads: Roads, origin: Place, leaves: Int, stops: [Stop]) -> Bool {
+  claim result == is_on_time(roads, origin, leaves, stops)
+
+  for at, time in arrivals(roads, origin, leaves, stops) {
+    if time > stops[at].promise() { return false }
+  }
+
+  true
+}
+
+// Adds a ride at this spot, or returns false if that would break a rule.
+pub fn Route.insert(edit self, roads: Roads, ride: Ride, spot: Spot) -> Bool {
+  claim result
+    == old (spot.dropoff <= @stops.size
+      and (spot.pickup > 0 or @stops.is_empty())
+      and (every stop in @stops { stop.ride.number != ride.number })
+      and is_within(@room, with_ride(@stops, ride, spot))
+      and is_on_time(roads, @origin, @leaves, with_ride(@stops, ride, spot)))
+  claim @stops == if result { with_ride(old @stops, ride, spot) } else { old @stops }
+  claim @room == old @room and @origin == old @origin and @leaves == old @leaves
+
+  // The harm that mustn't happen: someone loses their stop or is made late, or the driver has to
+  // turn around.
+  claim every stop in old @stops { @stops.has(stop) }
+  claim if result { is_on_time(roads, @origin, @leaves, @stops) }
+  claim if not (old @stops).is_empty() { @stops.first() == (old @stops).first() }
+
+  if spot.dropoff > @stops.size or (spot.pickup == 0 and not @stops.is_empty()) { return false }
+  if @stops.any(stop => stop.ride.number == ride.number) { return false }
+
+  var stops = copy @stops
+  stops.insert(spot.dropoff, Stop { action: :dropoff, ride })
+  stops.insert(spot.pickup, Stop { action: :pickup, ride })
+  if not has_room(@room, stops) or not keeps_promises(roads, @origin, @leaves, stops) {
+    return false
+  }
+
+  @stops = stops
+  true
+}
