@@ -1,6 +1,6 @@
 // One van's list of stops. Only this module can change one, so the rules about seats, order and
 // promises are all here.
-import ./campus { Place, Roads, Room }
+import ./campus { Place, Roads, Room, Seconds }
 
 // A party's trip. Times are in seconds since 1970.
 pub data Ride {
@@ -48,6 +48,10 @@ pub type Route {
 }
   claim is_paired(@stops)
   claim is_within(@room, @stops)
+  // The next stop only changes when the driver reports on a stop.
+  claim every method except [finish, abandon] {
+    (old @stops).is_empty() or @stops.first() == (old @stops).first()
+  }
 
 // Every pickup has its drop-off later in the list, and a ride has no other stops.
 spec fn is_paired(stops: [Stop]) -> Bool {
@@ -224,4 +228,100 @@ pub fn Route.insert(edit self, roads: Roads, ride: Ride, spot: Spot) -> Bool {
 
   @stops = stops
   true
+}
+
+// Moves the estimates on as time passes. A parked van can't leave before now, and one that hasn't
+// reported its next stop can't have finished it yet.
+pub fn Route.catch_up(edit self, roads: Roads, now: Int) {
+  claim @stops == old @stops and @leaves >= old @leaves
+
+  earliest = match @stops.first() {
+    some(next) => now - next.ride.stop_seconds - roads.between(@origin, next.place())
+    none => now
+  }
+
+  @leaves = max(@leaves, earliest)
+}
+
+pub fn Route.delay(edit self, seconds: Seconds) { @leaves += seconds }
+
+// The van is at this place now, which replaces any earlier guess or delay.
+pub fn Route.locate(edit self, place: Place, now: Int) {
+  @origin = place
+  @leaves = now
+}
+
+pub table Mismatch | message: Str {
+  no_such_stop     | "that stop isn't on this van's list"
+  not_aboard       | "that rider hasn't been picked up"
+  would_overfill   | "taking that rider out of turn would overfill the van"
+}
+
+pub fn Route.find(self, number: Int, action: Action) -> Size? {
+  @stops.find_where(stop => stop.ride.number == number and stop.action == action)
+}
+
+// The driver has made this stop, and is leaving it now. It needn't be the next one, since a report
+// can cross with a new list.
+pub fn Route.finish(edit self, number: Int, action: Action, now: Int) {
+  claim if fails { identical(self, old self) }
+  claim if succeeds {
+    any at, stop in old @stops {
+      stop.ride.number == number and stop.action == action and @stops == (old @stops).without(at)
+    }
+  }
+
+  // A driver who follows the list is never refused.
+  claim if (old @stops).first() is some(next)
+      and next.ride.number == number
+      and next.action == action {
+    succeeds
+  }
+
+  at = @find(number, action) else fail Mismatch.no_such_stop
+  if action is :dropoff and @find(number, :pickup) is not none { fail Mismatch.not_aboard }
+
+  var stops = copy @stops
+  done = stops.remove(at)
+  if not has_room(@room, stops) { fail Mismatch.would_overfill }
+  @stops = stops
+  @locate(done.place(), now)
+}
+
+// The driver is at this ride's pickup, and the rider isn't. Both of its stops go.
+pub fn Route.abandon(edit self, number: Int, now: Int) {
+  claim succeeds == any stop in old @stops { stop.ride.number == number and stop.action is :pickup }
+  claim if fails { identical(self, old self) }
+  claim if succeeds {
+    every stop in @stops { stop.ride.number != number }
+  }
+
+  claim every stop in old @stops { stop.ride.number == number or @stops.has(stop) }
+
+  pickup = @find(number, :pickup) else fail Mismatch.no_such_stop
+  dropoff = @find(number, :dropoff) else panic("every pickup has a drop-off")
+  proof removal_frees_room(@room, @stops, pickup, dropoff)
+  _ = @stops.remove(dropoff)
+  missed = @stops.remove(pickup)
+  @locate(missed.place(), now)
+}
+
+proof fn removal_frees_room(room: Room, stops: [Stop], pickup: Int, dropoff: Int) {
+  require 0 <= pickup < dropoff < stops.size and is_within(room, stops)
+  require stops[pickup].action is :pickup and stops[dropoff].action is :dropoff
+  require stops[pickup].ride == stops[dropoff].ride
+  claim is_within(room, stops.without(dropoff).without(pickup))
+
+  spec rest = stops.without(dropoff).without(pickup)
+  prove every at in 0..rest.size {
+    seats_taken(rest[at..]) <= room.seats and spaces_taken(rest[at..]) <= room.wheelchairs
+  } by {
+    if at <= pickup {
+      prove rest[at..] == stops[at..].without(dropoff - at).without(pickup - at)
+    } else if at < dropoff {
+      prove rest[at..] == stops[at + 1..].without(dropoff - at - 1)
+    } else {
+      prove rest[at..] == stops[at + 2..]
+    }
+  }
 }

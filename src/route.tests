@@ -40,3 +40,53 @@ test "nothing goes before the next stop, past the end, or in twice" {
   expect not route.add(ride(1, 1, 2), 2, 2)
   expect outline(route) == "+1 -1"
 }
+
+// "+1 +2 -2 -1", reached at 60, 130, 200 and 270.
+fn two_rides() -> Route {
+  var route = parked_van()
+  expect route.add(ride(1, 1, 4), 0, 0) and route.add(ride(2, 2, 3), 1, 1)
+  route
+}
+
+test "estimates follow delays and positions" {
+  var route = two_rides()
+  route.delay(100)
+  expect route.arrivals(one_road()) == [160, 230, 300, 370]
+  route.locate(2, 50)
+  expect route.arrivals(one_road()) == [110, 180, 250, 320]
+}
+
+test "estimates slip once a stop is overdue, and a parked van leaves no earlier than now" {
+  var route = two_rides()
+  route.catch_up(one_road(), 70)
+  expect route.arrivals(one_road())[1] == 130
+  route.catch_up(one_road(), 75)
+  expect route.arrivals(one_road())[1] == 135
+
+  var parked = parked_van()
+  parked.catch_up(one_road(), 500)
+  expect parked.leaves == 500
+}
+
+test "stops may be made out of turn, but nobody gets off before they get on" {
+  var route = two_rides()
+  expect route.finish(2, :dropoff, 100) fails :not_aboard
+  expect route.finish(3, :pickup, 100) fails :no_such_stop
+  route.finish(2, :pickup, 100)
+  expect outline(route) == "+1 -2 -1" and route.arrivals(one_road()) == [160, 290, 360]
+  expect route.finish(2, :pickup, 100) fails :no_such_stop
+}
+
+test "a pickup out of turn is refused if it would overfill the van later" {
+  var route = parked_van()
+  expect route.add(ride(1, 1, 2, seats: 3), 0, 0) and route.add(ride(2, 3, 4), 2, 2)
+  expect route.finish(2, :pickup, 0) fails :would_overfill
+}
+
+test "a missing rider loses both stops, and one who's aboard can't be missing" {
+  var route = two_rides()
+  route.finish(1, :pickup, 70)
+  expect route.abandon(1, 80) fails :no_such_stop
+  route.abandon(2, 200)
+  expect outline(route) == "-1" and route.arrivals(one_road()) == [320]
+}
