@@ -1,0 +1,110 @@
+// A van's route, and the offers that are being held on it.
+import ./campus { Place, Roads, Seconds }
+import ./route { Action, Ride, Route, Spot, is_on_time }
+import ./search { Wish }
+
+// `route` has the accepted rides, and is what the driver sees. `plan` has the held ones as well,
+// and is what new offers have to fit into. So an offer keeps its room, but sends the van nowhere.
+pub type Van { pub readonly route: Route, pub readonly plan: Route, held: Set<Int> }
+  // Only accepting an offer gives the driver a new stop.
+  claim every method except [accept] {
+    every stop in @route.stops { (old @route.stops).has(stop) }
+  }
+  // Only a driver's own report takes a stop away, or changes the next one.
+  claim every method except [report] {
+    (every stop in old @route.stops { @route.stops.has(stop) })
+      and ((old @route.stops).is_empty() or @route.stops.first() == (old @route.stops).first())
+  }
+
+pub type Report =
+  | delayed(Seconds)
+  | passing(Place)
+  | finished(number: Int, Action)
+  | missing(number: Int)
+
+// The held rides that a change has left no room for, by number.
+pub type Displaced = List<Int>
+
+pub fn Van.new(parked: Route) -> Van { Van { route: parked, plan: parked, held: Set() } }
+
+// Keeps room for a ride, or returns false if it doesn't fit at this spot in the plan.
+pub fn Van.hold(edit self, roads: Roads, ride: Ride, spot: Spot) -> Bool {
+  if not @plan.insert(roads, ride, spot) { return false }
+  @held.add(ride.number)
+  true
+}
+
+pub fn Van.release(edit self, roads: Roads, number: Int) -> Displaced {
+  @held.swap_remove(number)
+  @replan(roads)
+}
+
+// Moves a held ride to the driver's route. It's checked again there, without the other offers. If
+// it doesn't fit after all, it's among the displaced.
+pub fn Van.accept(edit self, roads: Roads, number: Int) -> Displaced {
+  claim @route.stops == old @route.stops
+    or is_on_time(roads, @route.origin, @route.leaves, @route.stops)
+  claim result.has(number) or any stop in @route.stops { stop.ride.number == number }
+
+  at = @plan.find(number, :pickup) else panic("a held ride is in the plan")
+  ride = @plan.stops[at].ride
+  fits = place(edit @route, roads, ride, @plan)
+  var displaced = @release(roads, number)
+  if not fits { displaced.push(number) }
+  displaced
+}
+
+pub fn Van.report(edit self, roads: Roads, report: Report, now: Int) -> Displaced {
+  match report {
+    :delayed(seconds) => @route.delay(seconds)
+    :passing(place) => @route.locate(place, now)
+    :finished(number, action) => @route.finish(number, action, now)
+    :missing(number) => @route.abandon(number, now)
+  }
+
+  @replan(roads)
+}
+
+pub fn Van.catch_up(edit self, roads: Roads, now: Int) -> Displaced {
+  @route.catch_up(roads, now)
+  if @route.leaves == @plan.leaves { [] } else { @replan(roads) }
+}
+
+// Builds the plan again from the route. The held rides go back in the order of their pickups, since
+// a parked van's first pickup can't be put in front of another.
+fn Van.replan(edit self, roads: Roads) -> Displaced {
+  claim @route == old @route
+
+  var plan = copy @route, displaced = List<Int>()
+  for stop in @plan.stops {
+    if stop.action is :dropoff or not @held.has(stop.ride.number) { continue }
+    if not place(edit plan, roads, stop.ride, @plan) { displaced.push(stop.ride.number) }
+  }
+
+  for number in displaced { @held.swap_remove(number) }
+  @plan = plan
+  displaced
+}
+
+// Puts a ride where it was in the earlier plan, or else at the best spot that keeps its promises.
+fn place(edit target: Route, roads: Roads, ride: Ride, earlier: Route) -> Bool {
+  if target.insert(roads, ride, same_spot(target, earlier, ride.number)) { return true }
+  wish = Wish { ride, longest_ride: ride.arrive_by - target.leaves }
+  fit = search.best_fit(target, roads, wish) else return false
+  target.insert(roads, ride, fit.spot)
+}
+
+fn same_spot(target: Route, earlier: Route, number: Int) -> Spot {
+  present = Set.of(target.stops.map(stop => (stop.ride.number, stop.action)))
+  var pickup = 0, passed = 0
+  for stop in earlier.stops {
+    if stop.ride.number == number {
+      if stop.action is :dropoff { break }
+      pickup = passed
+    } else if present.has((stop.ride.number, stop.action)) {
+      passed += 1
+    }
+  }
+
+  Spot { pickup, dropoff: passed }
+}
