@@ -1,5 +1,6 @@
 // A small campus for tests. Its places lie along one road, a minute apart.
-import ./campus { Count, Place, Roads, Room }
+import json
+import ./campus { Campus, Count, Place, Roads, Room }
 import ./route { Ride, Route }
 
 pub fn one_road() -> Roads {
@@ -35,4 +36,44 @@ pub fn outline(route: Route) -> Text {
   route.stops
     .map(stop => "{if stop.action is :pickup { "+" } else { "-" }}{stop.ride.number}")
     .join(" ")
+}
+
+// The same road, as a campus file. Van A is at one end, and van B, which is smaller, at the other.
+pub const campus_file = `
+  {
+    "places": ["depot", "gym", "lab", "hall", "dorm"],
+    "travel_seconds": [
+      [0, 60, 120, 180, 240],
+      [60, 0, 60, 120, 180],
+      [120, 60, 0, 60, 120],
+      [180, 120, 60, 0, 60],
+      [240, 180, 120, 60, 0]
+    ],
+    "vans": [
+      {"name": "A", "seats": 3, "wheelchairs": 1, "start": "depot"},
+      {"name": "B", "seats": 2, "start": "dorm"}
+    ],
+    "policy": {"max_wait_seconds": 400, "slack_seconds": 60, "stop_seconds": 10}
+  }
+  `
+
+pub fn small_campus() -> Campus { campus.parse(campus_file) }
+
+pub fn request(name: Str, from: Str, to: Str, seats: Int = 1, wheelchairs: Int = 0) -> Text {
+  json.object()
+    .put("type", "request")
+    .put("ride", name)
+    .put("from", from)
+    .put("to", to)
+    .put("seats", seats)
+    .put("wheelchairs", wheelchairs)
+    .finish()
+}
+
+pub fn accept(name: Str, offer: Int = 1) -> Text {
+  json.object().put("type", "accept").put("ride", name).put("offer", offer).finish()
+}
+
+pub fn decline(name: Str) -> Text {
+  json.object().put("type", "decline").put("ride", name).finish()
 }

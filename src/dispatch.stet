@@ -1,0 +1,231 @@
+// The night's state, and how each message changes it. It doesn't read the clock or wait: the caller
+// tells it the time, runs its searches and sends its output.
+import ./campus { Campus, Place, Room }
+import ./messages { Outcome, Output, Rejected, stamp }
+import ./route { Ride, Route }
+import ./search { Candidate, Fit, Wish }
+import ./van { Displaced, Van }
+
+type Stage = waiting | offered(Hold) | accepted(van: Size)
+
+data Hold { van: Size, ride: Ride, accept_by: Int }
+
+// `wish` has the limits on any offer, which stay the same if an offer has to be replaced.
+data Booking { name: Text, wish: Wish, stage: Stage = :waiting, offer_count: Int = 0 }
+
+pub type Dispatch {
+  campus: Campus,
+  now: Int,
+  vans: List<Van>,
+  numbers: Map<Text, Int> = Map(),      // every ride of the night, so that no name is used twice
+  bookings: Map<Int, Booking> = Map(),  // the rides that haven't ended
+  queue: Deque<Int> = Deque(),          // the rides to search for, in turn
+  is_searching: Bool = false,
+  output: List<Output> = [],
+}
+
+// All that a search needs, as a copy, so that the vans can move on while it runs.
+pub data Search { wish: Wish, plans: List<Route> }
+
+pub fn Dispatch.new(take campus: Campus, now: Int) -> Dispatch {
+  vans = campus.vehicles.map(vehicle => Van.new(Route.new(vehicle.room, vehicle.start, now)))
+  Dispatch { campus, now, vans }
+}
+
+pub fn Dispatch.take_output(edit self) -> List<Output> { replace(edit @output, []) }
+
+// Acts on a line of input, or says why it can't.
+pub fn Dispatch.read(edit self, line_number: Int, line: [u8]) {
+  if line.trim().is_empty() { return }
+  @handle(messages.decode(line)) catch Rejected { message } {
+    @output.push(:error(messages.BadLine { line: line_number, message }))
+  }
+}
+
+fn Dispatch.handle(edit self, input: messages.Input) {
+  match input {
+    :request(request) => @request(request)
+    :accept(acceptance) => @accept(@find_ride(acceptance.ride), acceptance.offer)
+    :decline(named) => @decline(@find_ride(named.ride))
+  }
+}
+
+pub fn Dispatch.set_time(edit self, now: Int) {
+  if now <= @now { return }
+  @now = now
+
+  lapsed = @bookings.filter_map((number, booking) => {
+    if booking.stage is :offered(hold) and now > hold.accept_by { number } else { none }
+  })
+
+  // Releasing one hold may displace another, which then gets a new offer instead.
+  for number in lapsed {
+    if @bookings[number].stage is :offered(_) { @release(number, :expired) }
+  }
+
+  for van in 0..@vans.size { @settle(@vans[van].catch_up(@campus.roads, now)) }
+}
+
+fn Dispatch.find_place(self, name: Str) -> Place {
+  @campus.places.find_where(place => place == name)
+    else fail Rejected { message: "there's no place named {name}" }
+}
+
+fn Dispatch.find_ride(self, name: Str) -> Int {
+  number = @numbers.get(name) else fail Rejected { message: "there's no ride named {name}" }
+  if not @bookings.has(number) { fail Rejected { message: "ride {name} has ended" } }
+  number
+}
+
+fn Dispatch.request(edit self, request: messages.Request) {
+  from = @find_place(request.from)
+  to = @find_place(request.to)
+  if from == to { fail Rejected { message: "a ride has to go somewhere else" } }
+  if request.seats + request.wheelchairs == 0 { fail Rejected { message: "a ride needs a rider" } }
+  if @numbers.has(request.ride) {
+    fail Rejected { message: "there's already been a ride named {request.ride}" }
+  }
+
+  policy = @campus.policy
+  party = Room { seats: request.seats, wheelchairs: request.wheelchairs }
+  stop_seconds = policy.stop_seconds + party.wheelchairs * policy.wheelchair_seconds
+  longest_ride = stop_seconds + @campus.roads.between(from, to) + policy.max_detour_seconds
+  pickup_by = @now + policy.max_wait_seconds
+  number = @numbers.size
+  ride = Ride {
+    number,
+    from,
+    to,
+    party,
+    stop_seconds,
+    pickup_by,
+    arrive_by: pickup_by + longest_ride,
+  }
+
+  @numbers[request.ride] = number
+  @bookings[number] = Booking { name: request.ride, wish: Wish { ride, longest_ride } }
+
+  if @campus.vehicles.any(
+    van => party.seats <= van.room.seats and party.wheelchairs <= van.room.wheelchairs
+  ) {
+    @queue.push_back(number)
+  } else {
+    @end(number, :too_big)
+  }
+}
+
+// Returns the next search to run, whose result goes to `finish_search`. They run one at a time, so
+// each sees the offers that were made before it.
+pub fn Dispatch.start_search(edit self) -> Search? {
+  if @is_searching { return none }
+  while @queue.pop_front() is some(number) {
+    booking = @bookings.get(number) else continue  // It was declined while it waited.
+    @is_searching = true
+    return Search { wish: booking.wish, plans: @vans.map(van => copy van.plan) }
+  }
+
+  none
+}
+
+pub fn Dispatch.finish_search(edit self, number: Int, ranked: [Candidate]) {
+  @is_searching = false
+  booking = @bookings.get(number) else return  // It was declined during the search.
+  if ranked.is_empty() { return @end(number, :no_van) }
+  match @best_now(booking.wish, ranked) {
+    some((van, fit)) => @offer(number, van, fit)
+    none => @queue.push_front(number)
+  }
+}
+
+// The vans may have moved since the search began. So this looks again at the cheapest one, and at
+// the others only if that one has got worse than they were.
+fn Dispatch.best_now(self, wish: Wish, ranked: [Candidate]) -> (Size, Fit)? {
+  var best: (Size, Fit)? = none
+  for candidate in ranked {
+    to_beat = best.map(((_, fit)) => fit.cost) else Int.max_value()
+    if candidate.cost >= to_beat { break }
+    fit = search.best_fit(@vans[candidate.van].plan, @campus.roads, wish) else continue
+    if fit.cost < to_beat { best = (candidate.van, fit) }
+  }
+
+  best
+}
+
+fn Dispatch.offer(edit self, number: Int, van: Size, fit: Fit) {
+  policy = @campus.policy
+  edit booking = @bookings[number]
+  ride = Ride {
+    ..booking.wish.ride,
+    pickup_by: fit.pickup_at + policy.slack_seconds,
+    arrive_by: fit.arrive_at + policy.slack_seconds,
+  }
+
+  if not @vans[van].hold(@campus.roads, ride, fit.spot) { panic("a fit keeps the rules") }
+  accept_by = @now + policy.hold_seconds
+  booking.stage = :offered(Hold { van, ride, accept_by })
+  booking.offer_count += 1
+  @output.push(:offer(messages.Offer {
+    ride: booking.name,
+    offer: booking.offer_count,
+    van: @campus.vehicles[van].name,
+    pickup_at: stamp(fit.pickup_at),
+    pickup_by: stamp(ride.pickup_by),
+    arrive_at: stamp(fit.arrive_at),
+    arrive_by: stamp(ride.arrive_by),
+    accept_by: stamp(accept_by),
+  }))
+}
+
+fn Dispatch.accept(edit self, number: Int, offer: Int) {
+  edit booking = @bookings[number]
+  if booking.stage is :accepted(_) {
+    fail Rejected { message: "ride {booking.name} has already been accepted" }
+  }
+
+  (:offered(hold), true) = (booking.stage, offer == booking.offer_count)
+    else fail Rejected { message: "offer {offer} isn't being held for ride {booking.name}" }
+
+  displaced = @vans[hold.van].accept(@campus.roads, number)
+  if not displaced.has(number) {
+    booking.stage = :accepted(hold.van)
+    @output.push(:confirmed(messages.Confirmation {
+      ride: booking.name,
+      van: @campus.vehicles[hold.van].name,
+      pickup_by: stamp(hold.ride.pickup_by),
+      arrive_by: stamp(hold.ride.arrive_by),
+    }))
+  }
+
+  @settle(displaced)
+}
+
+fn Dispatch.decline(edit self, number: Int) {
+  booking = @bookings[number]
+  if booking.stage is :accepted(_) {
+    fail Rejected { message: "ride {booking.name} has already been accepted" }
+  }
+
+  @release(number, :declined)
+}
+
+// Ends a ride that hasn't been accepted, and frees any room that was held for it.
+fn Dispatch.release(edit self, number: Int, outcome: Outcome) {
+  stage = @bookings[number].stage
+  @end(number, outcome)
+  if stage is :offered(hold) { @settle(@vans[hold.van].release(@campus.roads, number)) }
+}
+
+fn Dispatch.end(edit self, number: Int, outcome: Outcome) {
+  booking = @bookings.swap_remove(number) else panic("a ride only ends once")
+  @output.push(:ended(messages.Ending { ride: booking.name, outcome }))
+}
+
+// Follows up a change to a van. Students who lost their offers go to the front of the queue.
+fn Dispatch.settle(edit self, displaced: Displaced) {
+  for number in reverse displaced {
+    edit booking = @bookings[number]
+    booking.stage = :waiting
+    @output.push(:withdrawn(messages.Withdrawal { ride: booking.name, offer: booking.offer_count }))
+    @queue.push_front(number)
+  }
+}

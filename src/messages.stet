@@ -1,0 +1,55 @@
+// What the worker reads and writes. Each message is a line of JSON, whose "type" names its case.
+import json { Json }
+import time { Timestamp }
+import ./campus { Count, Name }
+
+pub type Input = request(Request) | accept(Acceptance) | decline(RideName)
+
+pub data Request { ride: Name, from: Text, to: Text, seats: Count, wheelchairs: Count = 0 }
+
+// It names the offer, so that an answer to a withdrawn offer isn't taken as one to its replacement.
+pub data Acceptance { ride: Text, offer: Int }
+pub data RideName { ride: Text }
+
+pub Input is Json { tag = :member("type") }
+
+pub type Output =
+  | offer(Offer)
+  | withdrawn(Withdrawal)
+  | confirmed(Confirmation)
+  | ended(Ending)
+  | error(BadLine)
+
+// A time that ends in _at is an estimate, and one that ends in _by is a promise or a deadline.
+pub data Offer {
+  ride: Text,
+  offer: Int,
+  van: Text,
+  pickup_at: Timestamp,
+  pickup_by: Timestamp,
+  arrive_at: Timestamp,
+  arrive_by: Timestamp,
+  accept_by: Timestamp,
+}
+
+pub data Withdrawal { ride: Text, offer: Int }
+pub data Confirmation { ride: Text, van: Text, pickup_by: Timestamp, arrive_by: Timestamp }
+
+// The last message about a ride. Every request that isn't an error gets exactly one.
+pub data Ending { ride: Text, outcome: Outcome }
+pub type Outcome = too_big | no_van | declined | expired
+
+pub data BadLine { line: Int, message: Text }
+
+pub Output is Json { tag = :member("type") }
+
+// Why a line of input was ignored.
+pub data Rejected { message: Text }
+
+pub fn decode(line: [u8]) -> Input {
+  json.decode_strict<Input>(line) catch e { fail Rejected { message: "{e}" } }
+}
+
+pub fn encode(output: Output) -> Text { json.encode(output) }
+
+pub fn stamp(seconds: Int) -> Timestamp { Timestamp.of(Moment.from_seconds(seconds)) }
