@@ -1,12 +1,14 @@
 // The night's state, and how each message changes it. It doesn't read the clock or wait: the caller
 // tells it the time, runs its searches and sends its output.
-import ./campus { Campus, Place, Room }
+import ./campus { Campus, Place, Room, day }
+import ./forecast { Forecast }
 import ./messages { Outcome, Output, Rejected, stamp }
-import ./route { Ride, Route }
+import ./route { Ride, Route, Stop }
 import ./search { Candidate, Fit, Wish }
-import ./van { Displaced, Van }
+import ./van { Displaced, Report, Van }
 
-type Stage = waiting | offered(Hold) | accepted(van: Size)
+// An accepted ride keeps the forecast that its party was last sent.
+type Stage = waiting | offered(Hold) | accepted(told: Forecast?)
 
 data Hold { van: Size, ride: Ride, accept_by: Int }
 
@@ -47,6 +49,11 @@ fn Dispatch.handle(edit self, input: messages.Input) {
     :request(request) => @request(request)
     :accept(acceptance) => @accept(@find_ride(acceptance.ride), acceptance.offer)
     :decline(named) => @decline(@find_ride(named.ride))
+    :picked_up(stop) => @report(@find_van(stop.van), :finished(@find_ride(stop.ride), :pickup))
+    :dropped_off(stop) => @report(@find_van(stop.van), :finished(@find_ride(stop.ride), :dropoff))
+    :no_show(stop) => @report(@find_van(stop.van), :missing(@find_ride(stop.ride)))
+    :position(position) => @report(@find_van(position.van), :passing(@find_place(position.place)))
+    :delay(delay) => @report(@find_van(delay.van), :delayed(delay.seconds))
   }
 }
 
@@ -63,12 +70,20 @@ pub fn Dispatch.set_time(edit self, now: Int) {
     if @bookings[number].stage is :offered(_) { @release(number, :expired) }
   }
 
-  for van in 0..@vans.size { @settle(@vans[van].catch_up(@campus.roads, now)) }
+  for van in 0..@vans.size {
+    @requeue(@vans[van].catch_up(@campus.roads, now))
+    @announce(van, has_new_stops: false)
+  }
 }
 
 fn Dispatch.find_place(self, name: Str) -> Place {
   @campus.places.find_where(place => place == name)
     else fail Rejected { message: "there's no place named {name}" }
+}
+
+fn Dispatch.find_van(self, name: Str) -> Size {
+  @campus.vehicles.find_where(vehicle => vehicle.name == name)
+    else fail Rejected { message: "there's no van named {name}" }
 }
 
 fn Dispatch.find_ride(self, name: Str) -> Int {
@@ -187,16 +202,18 @@ fn Dispatch.accept(edit self, number: Int, offer: Int) {
 
   displaced = @vans[hold.van].accept(@campus.roads, number)
   if not displaced.has(number) {
-    booking.stage = :accepted(hold.van)
+    booking.stage = :accepted(none)
     @output.push(:confirmed(messages.Confirmation {
       ride: booking.name,
       van: @campus.vehicles[hold.van].name,
       pickup_by: stamp(hold.ride.pickup_by),
       arrive_by: stamp(hold.ride.arrive_by),
     }))
+
+    @announce(hold.van, has_new_stops: true)
   }
 
-  @settle(displaced)
+  @requeue(displaced)
 }
 
 fn Dispatch.decline(edit self, number: Int) {
@@ -212,7 +229,7 @@ fn Dispatch.decline(edit self, number: Int) {
 fn Dispatch.release(edit self, number: Int, outcome: Outcome) {
   stage = @bookings[number].stage
   @end(number, outcome)
-  if stage is :offered(hold) { @settle(@vans[hold.van].release(@campus.roads, number)) }
+  if stage is :offered(hold) { @requeue(@vans[hold.van].release(@campus.roads, number)) }
 }
 
 fn Dispatch.end(edit self, number: Int, outcome: Outcome) {
@@ -220,12 +237,70 @@ fn Dispatch.end(edit self, number: Int, outcome: Outcome) {
   @output.push(:ended(messages.Ending { ride: booking.name, outcome }))
 }
 
-// Follows up a change to a van. Students who lost their offers go to the front of the queue.
-fn Dispatch.settle(edit self, displaced: Displaced) {
+// Students who lost their offers go to the front of the queue.
+fn Dispatch.requeue(edit self, displaced: Displaced) {
   for number in reverse displaced {
     edit booking = @bookings[number]
     booking.stage = :waiting
     @output.push(:withdrawn(messages.Withdrawal { ride: booking.name, offer: booking.offer_count }))
     @queue.push_front(number)
+  }
+}
+
+fn Dispatch.report(edit self, van: Size, report: Report) {
+  if report is :delayed(seconds) and @vans[van].route.leaves + seconds > @now + day {
+    fail Rejected { message: "a van's delays can't add up to more than a day" }
+  }
+
+  displaced = @vans[van].report(@campus.roads, report, @now) catch mismatch {
+    fail Rejected { message: mismatch.message }
+  }
+
+  match report {
+    :finished(number, :dropoff) => @end(number, :arrived)
+    :missing(number) => @end(number, :no_show)
+    :finished(_, :pickup) | :delayed(_) | :passing(_) => {}
+  }
+
+  @announce(van, has_new_stops: report is :finished(_, _) | :missing(_))
+  @requeue(displaced)
+}
+
+// Sends the estimates that have moved, and the driver's list if it or any of those has changed.
+fn Dispatch.announce(edit self, van: Size, has_new_stops: Bool) {
+  route = @vans[van].route
+  times = route.arrivals(@campus.roads)
+  var has_news = has_new_stops
+  for number, latest in forecast.for_each_ride(route.stops, times) {
+    edit booking = @bookings[number]
+    if booking.stage is :accepted(some(told))
+        and not latest.is_news(told, @campus.policy.update_seconds) {
+      continue
+    }
+
+    has_news = true
+    booking.stage = :accepted(latest)
+    @output.push(:estimate(messages.Estimate {
+      ride: booking.name,
+      pickup_at: latest.pickup_at.map(stamp),
+      arrive_at: stamp(latest.arrive_at),
+      late: latest.is_late,
+    }))
+  }
+
+  if has_news {
+    stops = List.filled_by(times.size, at => @listed(route.stops[at], times[at]))
+    @output.push(:stops(messages.StopList { van: @campus.vehicles[van].name, stops }))
+  }
+}
+
+fn Dispatch.listed(self, stop: Stop, time: Int) -> messages.ListedStop {
+  messages.ListedStop {
+    action: stop.action,
+    ride: @bookings[stop.ride.number].name,
+    place: @campus.places[stop.place()],
+    seats: stop.ride.party.seats,
+    wheelchairs: stop.ride.party.wheelchairs,
+    at: stamp(time),
   }
 }

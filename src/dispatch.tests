@@ -1,5 +1,5 @@
 import time { Timestamp }
-import ./samples { accept, decline, request, small_campus }
+import ./samples { accept, decline, delay, position, request, small_campus, stop_report }
 
 fn open() -> Dispatch { Dispatch.new(small_campus(), 0) }
 
@@ -15,6 +15,16 @@ fn brief(output: Output) -> Text {
     }
     :withdrawn(withdrawal) => "offer {withdrawal.offer} to {withdrawal.ride} withdrawn"
     :confirmed(confirmation) => "{confirmation.ride} confirmed"
+    :estimate(estimate) => {
+      pickup = estimate.pickup_at.map(at => "{seconds(at)}") else "aboard"
+      "{estimate.ride} {pickup} {seconds(estimate.arrive_at)}{if estimate.late { " late" } else { "" }}"
+    }
+    :stops(list) => {
+      stops = list.stops.map(
+        stop => "{if stop.action is :pickup { "+" } else { "-" }}{stop.ride} {stop.place} {seconds(stop.at)}"
+      )
+      "{list.van} [{stops.join(", ")}]"
+    }
     :ended(ending) => "{ending.ride} {ending.outcome}"
     :error(bad) => "error: {bad.message}"
   }
@@ -93,10 +103,92 @@ test "a line that makes no sense is answered with an error" {
     (request("bob", "gym", "gym"), "a ride has to go somewhere else"),
     (request("bob", "gym", "lab", 0), "a ride needs a rider"),
     (request("bob", "gym", "lab", -1), "\"seats\": must be 0 to 1000"),
+    (delay("Z", 1), "there's no van named Z"),
+    (position("A", "pool"), "there's no place named pool"),
+    (stop_report("picked_up", "B", "ann"), "that stop isn't on this van's list"),
+    (stop_report("dropped_off", "A", "ann"), "that rider hasn't been picked up"),
     (accept("bob"), "there's no ride named bob"),
     (accept("ann"), "ride ann has already been accepted"),
     (decline("ann"), "ride ann has already been accepted"),
   )
   expect night.tell(line) == ["error: {message}"]
   expect night.tell(" ") == []
+}
+
+// Van A has promised to pick Ann up at the gym by 120, and to reach the dorm by 310.
+fn with_ann() -> Dispatch {
+  var night = open()
+  _ = night.tell(request("ann", "gym", "dorm"))
+  expect night.tell(accept("ann"))
+    == ["ann confirmed", "ann 60 250", "A [+ann gym 60, -ann dorm 250]"]
+  night
+}
+
+test "a shared ride, from the requests to the last drop-off" {
+  var night = with_ann()
+  _ = night.tell(delay("B", 100))  // Otherwise B would get Bob there first.
+  expect night.tell(request("bob", "lab", "hall", 2)) == ["offer 1 to bob: A 130/190 200/260"]
+  expect night.tell(accept("bob")) == [
+    "bob confirmed",
+    "bob 130 200",
+    "A [+ann gym 60, +bob lab 130, -bob hall 200, -ann dorm 270]",
+  ]
+  expect night.wait_until(70) == []
+  expect night.tell(stop_report("picked_up", "A", "ann"))
+    == ["ann aboard 270", "A [+bob lab 130, -bob hall 200, -ann dorm 270]"]
+  expect night.wait_until(140) == []
+  expect night.tell(stop_report("no_show", "A", "bob")) == ["bob no_show", "A [-ann dorm 260]"]
+  expect night.tell(stop_report("dropped_off", "A", "ann")) == ["ann arrived", "A []"]
+}
+
+test "a rider hears of a delay once it's large enough, or breaks a promise" {
+  var night = with_ann()
+  expect night.tell(delay("A", 29)) == []
+  expect night.tell(delay("A", 1)) == ["ann 90 280", "A [+ann gym 90, -ann dorm 280]"]
+  expect night.tell(delay("A", 30))[0] == "ann 120 310"
+  expect night.tell(delay("A", 1))[0] == "ann 121 311 late"
+  expect night.tell(position("A", "gym"))[0] == "ann 0 190"
+}
+
+test "a van that goes quiet is taken to be running late" {
+  var night = with_ann()
+  expect night.wait_until(99) == [] and night.wait_until(100)[0] == "ann 90 280"
+  expect night.wait_until(131)[0] == "ann 121 311 late"
+}
+
+test "a van that's late takes nobody new, and its offers go to another" {
+  var night = with_ann()
+  expect night.tell(request("bob", "lab", "hall", 1))[0].starts_with("offer 1 to bob: B")
+  expect night.tell(request("cat", "gym", "dorm", 1)) == ["offer 1 to cat: A 70/130 260/320"]
+  heard = night.tell(delay("A", 61))
+  expect heard[2] == "offer 1 to cat withdrawn" and heard[3].starts_with("offer 2 to cat: B")
+}
+
+test "a driver can't pick up someone who hasn't accepted" {
+  var night = open()
+  _ = night.tell(request("ann", "gym", "dorm"))
+  expect night.tell(stop_report(each("picked_up", "no_show"), "A", "ann"))
+    == ["error: that stop isn't on this van's list"]
+}
+
+test "a search that the vans have overtaken doesn't lead to a stale offer" {
+  for (a_delay, b_delay, answer) in [
+    (100, 0, "offer 1 to bob: A 160/220 230/290"),
+    (200, 0, "offer 1 to bob: B 180/240 250/310"),
+    (500, 500, "bob no_van"),
+  ] {
+    var night = open()
+    night.read(1, request("bob", "gym", "lab"))
+    running = night.start_search() else panic("bob is waiting")
+    night.read(2, delay("A", a_delay))
+    night.read(3, delay("B", b_delay))
+    night.run_search(running)
+    expect night.heard() == [answer]
+  }
+}
+
+test "delays can't push a van out of the calendar" {
+  var night = open()
+  expect night.tell(delay("A", 86_400)) == []
+  expect night.tell(delay("A", 1)) == ["error: a van's delays can't add up to more than a day"]
 }

@@ -1,15 +1,27 @@
 // What the worker reads and writes. Each message is a line of JSON, whose "type" names its case.
 import json { Json }
 import time { Timestamp }
-import ./campus { Count, Name }
+import ./campus { Count, Name, Seconds }
+import ./route { Action }
 
-pub type Input = request(Request) | accept(Acceptance) | decline(RideName)
+pub type Input =
+  | request(Request)
+  | accept(Acceptance)
+  | decline(RideName)
+  | picked_up(StopReport)
+  | dropped_off(StopReport)
+  | no_show(StopReport)
+  | position(Position)
+  | delay(Delay)
 
 pub data Request { ride: Name, from: Text, to: Text, seats: Count, wheelchairs: Count = 0 }
 
 // It names the offer, so that an answer to a withdrawn offer isn't taken as one to its replacement.
 pub data Acceptance { ride: Text, offer: Int }
 pub data RideName { ride: Text }
+pub data StopReport { van: Text, ride: Text }
+pub data Position { van: Text, place: Text }
+pub data Delay { van: Text, seconds: Seconds }
 
 pub Input is Json { tag = :member("type") }
 
@@ -17,6 +29,8 @@ pub type Output =
   | offer(Offer)
   | withdrawn(Withdrawal)
   | confirmed(Confirmation)
+  | estimate(Estimate)
+  | stops(StopList)
   | ended(Ending)
   | error(BadLine)
 
@@ -35,9 +49,24 @@ pub data Offer {
 pub data Withdrawal { ride: Text, offer: Int }
 pub data Confirmation { ride: Text, van: Text, pickup_by: Timestamp, arrive_by: Timestamp }
 
+// `pickup_at` is left out once the party is aboard. `late` means that a promise will be missed.
+pub data Estimate { ride: Text, pickup_at: Timestamp?, arrive_at: Timestamp, late: Bool }
+
+// A driver's whole list, which replaces the one before.
+pub data StopList { van: Text, stops: List<ListedStop> }
+
+pub data ListedStop {
+  action: Action,
+  ride: Text,
+  place: Text,
+  seats: Count,
+  wheelchairs: Count,
+  at: Timestamp,
+}
+
 // The last message about a ride. Every request that isn't an error gets exactly one.
 pub data Ending { ride: Text, outcome: Outcome }
-pub type Outcome = too_big | no_van | declined | expired
+pub type Outcome = too_big | no_van | declined | expired | no_show | arrived
 
 pub data BadLine { line: Int, message: Text }
 

@@ -74,6 +74,19 @@ pub fn accept(name: Str, offer: Int = 1) -> Text {
   json.object().put("type", "accept").put("ride", name).put("offer", offer).finish()
 }
 
+// A driver's report of this type about a ride, such as "picked_up".
+pub fn stop_report(kind: Str, van: Str, name: Str) -> Text {
+  json.object().put("type", kind).put("van", van).put("ride", name).finish()
+}
+
+pub fn delay(van: Str, seconds: Int) -> Text {
+  json.object().put("type", "delay").put("van", van).put("seconds", seconds).finish()
+}
+
+pub fn position(van: Str, place: Str) -> Text {
+  json.object().put("type", "position").put("van", van).put("place", place).finish()
+}
+
 pub fn decline(name: Str) -> Text {
   json.object().put("type", "decline").put("ride", name).finish()
 }
