@@ -15,10 +15,14 @@ data Hold { van: Size, ride: Ride, accept_by: Int }
 // `wish` has the limits on any offer, which stay the same if an offer has to be replaced.
 data Booking { name: Text, wish: Wish, stage: Stage = :waiting, offer_count: Int = 0 }
 
+// `closing` takes no new requests. `cut_off` will get no more input at all.
+type Phase = open | closing | cut_off
+
 pub type Dispatch {
   campus: Campus,
   now: Int,
   vans: List<Van>,
+  phase: Phase = :open,
   numbers: Map<Text, Int> = Map(),      // every ride of the night, so that no name is used twice
   bookings: Map<Int, Booking> = Map(),  // the rides that haven't ended
   queue: Deque<Int> = Deque(),          // the rides to search for, in turn
@@ -54,6 +58,7 @@ fn Dispatch.handle(edit self, input: messages.Input) {
     :no_show(stop) => @report(@find_van(stop.van), :missing(@find_ride(stop.ride)))
     :position(position) => @report(@find_van(position.van), :passing(@find_place(position.place)))
     :delay(delay) => @report(@find_van(delay.van), :delayed(delay.seconds))
+    :close => @close()
   }
 }
 
@@ -74,6 +79,41 @@ pub fn Dispatch.set_time(edit self, now: Int) {
     @requeue(@vans[van].catch_up(@campus.roads, now))
     @announce(van, has_new_stops: false)
   }
+}
+
+// Stops taking requests. Those that came earlier still get their offers, and may accept them.
+pub fn Dispatch.close(edit self) {
+  if @phase is not :open { return }
+  @phase = :closing
+  @output.push(:closing)
+}
+
+pub fn Dispatch.end_input(edit self) { @phase = :cut_off }
+
+// Whether there's nothing left to wait for.
+pub fn Dispatch.is_finished(self) -> Bool {
+  match @phase {
+    :open => false
+    :closing => @bookings.is_empty()
+    :cut_off => @queue.is_empty() and not @is_searching
+  }
+}
+
+// Ends the rides that are left, so that everyone gets a last message. Returns the names of those
+// that had been accepted, which someone now has to see to.
+pub fn Dispatch.shut_down(edit self) -> List<Text> {
+  var unfinished = List<Text>()
+  for number in @bookings.keys().sorted() {
+    booking = @bookings[number]
+    if booking.stage is :accepted(_) {
+      unfinished.push(booking.name)
+      @end(number, :unfinished)
+    } else {
+      @end(number, :closed)
+    }
+  }
+
+  unfinished
 }
 
 fn Dispatch.find_place(self, name: Str) -> Place {
@@ -120,7 +160,9 @@ fn Dispatch.request(edit self, request: messages.Request) {
   @numbers[request.ride] = number
   @bookings[number] = Booking { name: request.ride, wish: Wish { ride, longest_ride } }
 
-  if @campus.vehicles.any(
+  if @phase is not :open {
+    @end(number, :closed)
+  } else if @campus.vehicles.any(
     van => party.seats <= van.room.seats and party.wheelchairs <= van.room.wheelchairs
   ) {
     @queue.push_back(number)

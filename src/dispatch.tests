@@ -1,5 +1,5 @@
 import time { Timestamp }
-import ./samples { accept, decline, delay, position, request, small_campus, stop_report }
+import ./samples { accept, close, decline, delay, position, request, small_campus, stop_report }
 
 fn open() -> Dispatch { Dispatch.new(small_campus(), 0) }
 
@@ -26,6 +26,7 @@ fn brief(output: Output) -> Text {
       "{list.van} [{stops.join(", ")}]"
     }
     :ended(ending) => "{ending.ride} {ending.outcome}"
+    :closing => "closing"
     :error(bad) => "error: {bad.message}"
   }
 }
@@ -191,4 +192,33 @@ test "delays can't push a van out of the calendar" {
   var night = open()
   expect night.tell(delay("A", 86_400)) == []
   expect night.tell(delay("A", 1)) == ["error: a van's delays can't add up to more than a day"]
+}
+
+test "closing refuses new requests, honors offers, and waits for every accepted ride" {
+  var night = with_ann()
+  _ = night.tell(request("bob", "hall", "lab")) + night.tell(request("cat", "hall", "lab"))
+  expect night.tell(close) == ["closing"] and night.tell(close) == []
+  expect night.tell(request("dan", "gym", "lab")) == ["dan closed"]
+  expect night.tell(accept("bob"))[0] == "bob confirmed"
+  expect night.wait_until(31) == ["cat expired"]
+  _ = night.wait_until(50_000)
+  for line in [
+    stop_report("picked_up", "A", "ann"),
+    stop_report("no_show", "B", "bob"),
+    stop_report("dropped_off", "A", "ann"),
+  ] {
+    expect not night.is_finished()
+    _ = night.tell(line)
+  }
+
+  expect night.is_finished() and night.shut_down() == []
+}
+
+test "when the input ends, requests are still answered, and no ride ends in silence" {
+  var night = with_ann()
+  night.read(1, request("bob", "hall", "lab"))
+  night.end_input()
+  expect not night.is_finished()
+  expect night.heard() == ["offer 1 to bob: B 60/120 130/190"] and night.is_finished()
+  expect night.shut_down() == ["ann"] and night.heard() == ["ann unfinished", "bob closed"]
 }

@@ -13,6 +13,7 @@ pub type Input =
   | no_show(StopReport)
   | position(Position)
   | delay(Delay)
+  | close
 
 pub data Request { ride: Name, from: Text, to: Text, seats: Count, wheelchairs: Count = 0 }
 
@@ -33,6 +34,7 @@ pub type Output =
   | stops(StopList)
   | ended(Ending)
   | error(BadLine)
+  | closing
 
 // A time that ends in _at is an estimate, and one that ends in _by is a promise or a deadline.
 pub data Offer {
@@ -66,7 +68,7 @@ pub data ListedStop {
 
 // The last message about a ride. Every request that isn't an error gets exactly one.
 pub data Ending { ride: Text, outcome: Outcome }
-pub type Outcome = too_big | no_van | declined | expired | no_show | arrived
+pub type Outcome = too_big | no_van | closed | declined | expired | no_show | arrived | unfinished
 
 pub data BadLine { line: Int, message: Text }
 

@@ -87,6 +87,8 @@ pub fn position(van: Str, place: Str) -> Text {
   json.object().put("type", "position").put("van", van).put("place", place).finish()
 }
 
+pub const close = `{"type":"close"}`
+
 pub fn decline(name: Str) -> Text {
   json.object().put("type", "decline").put("ride", name).finish()
 }
