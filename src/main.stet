@@ -1,8 +1,11 @@
 // shuttle CAMPUS
+//
+// Reads students' and drivers' messages on standard input, and answers on standard output.
 import cli
 import io
 import system
 import ./campus
+import ./worker
 
 // Fits ride requests into the routes of a campus's night vans.
 data Options {
@@ -18,6 +21,16 @@ fn report(exit_code: u8, message: Str) -> u8 {
 fn main() -> u8 {
   options = cli.read<Options>("shuttle") catch e { return cli.report(e) }
   source = io.read(options.campus.path()) catch e { return report(2, "{e}") }
-  _ = campus.parse(source) catch e { return report(2, "{options.campus}: {e.reason}") }
-  0
+  loaded = campus.parse(source) catch e { return report(2, "{options.campus}: {e.reason}") }
+  summary = worker.run(loaded)
+
+  // Everything that went wrong is reported, and the last of them decides the exit code.
+  var exit_code: u8 = 0
+  if not summary.unfinished.is_empty() {
+    exit_code = report(1, "these accepted rides weren't finished: {summary.unfinished.join(", ")}")
+  }
+
+  if summary.input_failure is some(why) { exit_code = report(2, "can't read the input: {why}") }
+  if summary.output_failure is some(why) { exit_code = report(3, "output was lost: {why}") }
+  exit_code
 }

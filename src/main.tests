@@ -1,0 +1,131 @@
+// These tests run the real main on a simulated machine.
+import json
+import tasks
+import server/scenarios {
+  CommandResult, HostProcess, becomes_true, move_clock, run_command, start_command, wait,
+}
+import ./samples { accept, campus_file, close, delay, request, stop_report }
+
+fn with_campus(scene: fn()) {
+  scenarios.run(main, autostart: false, files: [("campus", campus_file), ("bad", "[]")], scene)
+}
+
+fn send(worker: HostProcess, line: Str) { worker.type_text("{line}\n") }
+
+fn expect_to_hear(worker: HostProcess, text: Str) {
+  expect becomes_true(2s, () => worker.stdout().contains(text))
+}
+
+// The type of each message, or for the end of a ride, its outcome.
+fn kinds(output: Str) -> Text {
+  output.lines()
+    .map(line => {
+      message = json.parse(line)
+      message.at("outcome").opt_text() else message.at("type").text()
+    })
+    .join(" ")
+}
+
+fn start_with_ann() -> HostProcess {
+  worker = start_command("campus")
+  send(worker, request("ann", "gym", "dorm"))
+  expect_to_hear(worker, `"type":"offer"`)
+  send(worker, accept("ann"))
+  expect_to_hear(worker, `"type":"stops"`)
+  worker
+}
+
+test "after a close or a signal, the worker stays until the last ride is finished" with scenarios {
+  with_campus(() => {
+    worker = start_with_ann()
+    match each("message", "term", "int") {
+      "message" => send(worker, close)
+      "term" => worker.signal(:term)
+      else => worker.signal(:int)
+    }
+
+    expect worker.wait_for_exit(1m) is none
+    send(worker, request("bob", "gym", "lab"))
+    send(worker, stop_report("picked_up", "A", "ann"))
+    send(worker, stop_report("dropped_off", "A", "ann"))
+    expect worker.wait_for_exit(1s) == 0 and worker.stderr() == ""
+    expect kinds(worker.stdout())
+      == "offer confirmed estimate stops closing closed estimate stops arrived stops"
+  })
+}
+
+test "a second signal or the end of the input names the rides that were left" with scenarios {
+  with_campus(() => {
+    worker = start_with_ann()
+    if each(true, false) {
+      worker.close_input()
+    } else {
+      worker.signal(:term)
+      expect_to_hear(worker, "closing")
+      worker.signal(:term)
+    }
+
+    expect worker.wait_for_exit(1s) == 1
+    expect worker.stdout().ends_with(`{"type":"ended","ride":"ann","outcome":"unfinished"}` + "\n")
+    expect worker.stderr() == "shuttle: these accepted rides weren't finished: ann\n"
+  })
+}
+
+test "an offer expires by itself, whatever happens to the wall clock" with scenarios {
+  with_campus(() => {
+    worker = start_command("campus")
+    send(worker, request("ann", "gym", "dorm"))
+    expect_to_hear(worker, `"type":"offer"`)
+    move_clock(each(1h, -1h))
+    wait(29s)
+    expect kinds(worker.stdout()) == "offer"
+    wait(4s)
+    expect kinds(worker.stdout()) == "offer expired"
+  })
+}
+
+test "students who ask at the same time aren't given the same seats" with scenarios {
+  with_campus(() => {
+    worker = start_command("campus")
+    names = ["ann", "bob", "cat", "dan", "eve"]
+    _ = tasks.map(names, name => {
+      send(worker, request(name, "depot", "dorm", 2))
+      send(worker, delay("B", 1))
+    })
+
+    wait(1s)
+    expect kinds(worker.stdout()) == "offer offer no_van no_van no_van"
+    _ = tasks.map(names, name => send(worker, accept(name)))
+    wait(1s)
+    expect worker.stdout().count(`"type":"confirmed"`) == 2
+  })
+}
+
+test "a reader that goes away stops the worker, which says what was left" with scenarios {
+  with_campus(() => {
+    worker = start_with_ann()
+    worker.close_output()
+    send(worker, delay("A", 100))
+    expect worker.wait_for_exit(1s) == 3
+    expect worker.stderr()
+      .starts_with("shuttle: these accepted rides weren't finished: ann\nshuttle: output was lost")
+  })
+}
+
+test "a bad line is answered, and the next one is read" (junk: List<u8>) with scenarios {
+  with_campus(() => {
+    input = concat(["?", junk.filter(byte => byte != '\n'), "\n", request("ann", "gym", "lab")])
+    result = run_command("campus", input: input)
+    expect result.exit_code == 0 and kinds(result.stdout) == "error offer closed"
+    expect result.stdout.starts_with(`{"type":"error","line":1,`)
+  })
+}
+
+test "the worker doesn't start without a usable campus" with scenarios {
+  with_campus(() => {
+    expect run_command("campus") == CommandResult {}
+    expect run_command("x")
+      == CommandResult { exit_code: 2, stderr: "shuttle: \"x\": no such file or folder\n" }
+    expect run_command("bad").exit_code == 2 and run_command("").exit_code == 2
+  })
+}

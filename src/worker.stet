@@ -1,0 +1,167 @@
+// Runs the night. One task owns the Dispatch, and the others talk to it through queues:
+//
+//   reader, ticker, signals --> inbox --> dispatcher --> outbox --> writer
+//                                 ^           |
+//                              planner <-- searches
+//
+// The planner computes on another thread, so the vans are heard while it searches.
+import cores
+import io
+import queue { Queue, Request, Response }
+import sockets
+import tasks
+import ./campus { Campus, Roads }
+import ./dispatch { Dispatch, Search }
+import ./messages
+import ./search { Candidate }
+
+// A full queue makes its sender wait, so a slow reader slows the input and nothing is dropped.
+const queue_size = 256
+
+// How long the last messages have to get out, once the operator has asked twice for a stop.
+const grace = 2s
+
+type Event =
+  | line(number: Int, List<u8>)
+  | input_ended(failure: Text?)
+  | searched(number: Int, List<Candidate>)
+  | tick
+  | close
+
+shared port Inbox = Queue<Event> { handle }
+shared port Searches = Queue<Search> { handle }
+shared port Outbox = Queue<Text> { handle }
+
+fn inbox(take request: Request<Event>) -> Response<Event> { Inbox.handle(request) }
+fn searches(take request: Request<Search>) -> Response<Search> { Searches.handle(request) }
+fn outbox(take request: Request<Text>) -> Response<Text> { Outbox.handle(request) }
+
+// How the night ended. `unfinished` names the accepted rides that weren't seen to their end.
+pub data Summary {
+  unfinished: List<Text> = [],
+  input_failure: Text? = none,
+  output_failure: Text? = none,
+}
+
+// The wall clock is only read once, so that setting it can't expire an offer or make a van late.
+data NightClock { opened: Moment, opened_monotonic: MonotonicTime }
+
+fn NightClock.now(self) -> Int {
+  (@opened + (Clock.monotonic() - @opened_monotonic)).seconds()
+}
+
+pub fn run(campus: Campus) -> Summary {
+  clock = NightClock { opened: Clock.now(), opened_monotonic: Clock.monotonic() }
+  var night = Dispatch.new(campus, clock.now()), summary = Summary {}
+
+  with Inbox = Queue<Event>.new(queue_size),
+      Searches = Queue<Search>.new(1),
+      Outbox = Queue<Text>.new(queue_size) {
+    sockets.receive_signals(
+      [:int, :term],
+      signals => tasks.cancel_when(
+        () => tasks.all(() => {
+          summary.input_failure = serve(edit night, clock, campus.roads)
+          queue.close(outbox)
+        }, write_output).0,
+        () => watch_signals(signals),
+      ),
+    ) catch e {
+      summary.output_failure = "{e}"
+    }
+
+    was_stopped = not night.is_finished()
+    summary.unfinished = night.shut_down()
+    last_words = queue.drain(outbox).join("") + take_text(edit night)
+    if summary.output_failure is none and not last_words.is_empty() {
+      tasks.limit_waits(
+        if was_stopped { grace } else { forever },
+        () => io.write_stdout(last_words),
+      ) catch e {
+        summary.output_failure = "{e}"
+      }
+    }
+  }
+
+  summary
+}
+
+// Handles events until the night is over or the task is canceled. Returns why the input couldn't be
+// read, if it couldn't.
+fn serve(edit night: Dispatch, clock: NightClock, roads: Roads) -> Text? {
+  tasks.cancel_when(
+    () => handle_events(edit night, clock),
+    () => { _ = tasks.all(read_input, () => plan(roads), tick) },
+  )
+}
+
+fn handle_events(edit night: Dispatch, clock: NightClock) -> Text? {
+  var input_failure: Text? = none
+  while not night.is_finished() and queue.pop(inbox) is :ok(event) {
+    night.set_time(clock.now())
+    match event {
+      :line(number, line) => night.read(number, line)
+      :input_ended(failure) => {
+        input_failure = failure
+        night.end_input()
+      }
+      :searched(number, ranked) => night.finish_search(number, ranked)
+      :tick => {}
+      :close => night.close()
+    }
+
+    // This never waits, since only one search is out at a time.
+    if night.start_search() is some(next) and not queue.put(searches, next) { break }
+    text = take_text(edit night)
+    if not text.is_empty() and not queue.put(outbox, text) { break }
+  }
+
+  input_failure
+}
+
+fn take_text(edit night: Dispatch) -> Text {
+  night.take_output().map(output => "{messages.encode(output)}\n").join("")
+}
+
+fn read_input() {
+  var input = io.stdin(), number = 0, failure: Text? = none
+  {
+    while input.read_line() is some(line) {
+      number += 1
+      if not queue.put(inbox, :line(number, line)) { return }
+    }
+  } catch e {
+    failure = "{e}"
+  }
+
+  _ = queue.put(inbox, :input_ended(failure))
+}
+
+fn plan(roads: Roads) {
+  while queue.pop(searches) is :ok(next) {
+    ranked = cores.compute(() => search.rank(next.plans, roads, next.wish)) else return
+    if not queue.put(inbox, :searched(next.wish.ride.number, ranked)) { return }
+  }
+}
+
+// Every event brings the time up to date, so a tick isn't needed if the inbox is full.
+fn tick() {
+  while tasks.sleep(1s) is :woke { _ = queue.try_put(inbox, :tick) }
+}
+
+// The first signal closes the service. This returns at the second, which stops it at once.
+fn watch_signals(signals: sockets.SignalQueue) {
+  if signals.next() is none { return }
+  _ = tasks.cancel_when(
+    () => signals.next(),
+    () => {
+      // This waits if the output is stuck, which is just when a second signal has to be heard.
+      _ = queue.put(inbox, :close)
+      _ = tasks.sleep(forever)
+    },
+  )
+}
+
+fn write_output() {
+  while queue.pop_many(outbox, queue_size) is :ok(texts) { io.write_stdout(texts.join("")) }
+}
