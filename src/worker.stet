@@ -57,27 +57,22 @@ pub fn run(campus: Campus) -> Summary {
   with Inbox = Queue<Event>.new(queue_size),
       Searches = Queue<Search>.new(1),
       Outbox = Queue<Text>.new(queue_size) {
-    sockets.receive_signals(
-      [:int, :term],
-      signals => tasks.cancel_when(
-        () => tasks.all(() => {
+    sockets.receive_signals([:int, :term], signals => {
+      tasks.cancel_when(
+        () => {
           summary.input_failure = serve(edit night, clock, campus.roads)
-          queue.close(outbox)
-        }, write_output).0,
+        },
         () => watch_signals(signals),
-      ),
-    ) catch e {
+      )
+    }) catch e {
       summary.output_failure = "{e}"
     }
 
-    was_stopped = not night.is_finished()
+    patience = if night.is_finished() { forever } else { grace }
     summary.unfinished = night.shut_down()
     last_words = queue.drain(outbox).join("") + take_text(edit night)
     if summary.output_failure is none and not last_words.is_empty() {
-      tasks.limit_waits(
-        if was_stopped { grace } else { forever },
-        () => io.write_stdout(last_words),
-      ) catch e {
+      tasks.limit_waits(patience, () => io.write_stdout(last_words)) catch e {
         summary.output_failure = "{e}"
       }
     }
@@ -86,13 +81,21 @@ pub fn run(campus: Campus) -> Summary {
   summary
 }
 
-// Handles events until the night is over or the task is canceled. Returns why the input couldn't be
-// read, if it couldn't.
+// Runs until the night is over or the task is canceled, and fails if output is lost. Returns why
+// the input couldn't be read, if it couldn't.
 fn serve(edit night: Dispatch, clock: NightClock, roads: Roads) -> Text? {
-  tasks.cancel_when(
-    () => handle_events(edit night, clock),
-    () => { _ = tasks.all(read_input, () => plan(roads), tick) },
-  )
+  var input_failure: Text? = none
+  _ = tasks.all(() => {
+    input_failure = tasks.cancel_when(
+      () => handle_events(edit night, clock),
+      () => { _ = tasks.all(read_input, () => plan(roads), tick) },
+    )
+
+    // The writer isn't canceled with the others, so that it can empty its queue.
+    queue.close(outbox)
+  }, write_output)
+
+  input_failure
 }
 
 fn handle_events(edit night: Dispatch, clock: NightClock) -> Text? {
