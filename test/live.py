@@ -1,0 +1,127 @@
+#!/usr/bin/env python3
+"""Runs the built worker with real pipes, signals and time."""
+import json
+import os
+import random
+import signal
+import subprocess
+import threading
+import time
+from collections import Counter
+
+PROGRAM = os.environ["PROGRAM"]
+signal.alarm(120)  # A worker that hangs fails the test. It then stops at the end of its input.
+
+
+def start(place_count, van_count, **policy):
+    """Starts a worker on a campus whose places are a grid, 20 wide and 15 seconds apart."""
+    places = range(place_count)
+    campus = {
+        "places": [f"p{i}" for i in places],
+        "travel_seconds": [
+            [15 * (abs(a % 20 - b % 20) + abs(a // 20 - b // 20)) for b in places] for a in places
+        ],
+        "vans": [
+            {"name": f"v{i}", "seats": 8, "wheelchairs": 1, "start": f"p{i * 7 % place_count}"}
+            for i in range(van_count)
+        ],
+        "policy": policy,
+    }
+    with open("campus.json", "w") as file:
+        json.dump(campus, file)
+    pipe = subprocess.PIPE
+    return subprocess.Popen([PROGRAM, "campus.json"], stdin=pipe, stdout=pipe, stderr=pipe)
+
+
+def send(worker, kind, **fields):
+    worker.stdin.write(json.dumps({"type": kind, **fields}).encode() + b"\n")
+    worker.stdin.flush()
+
+
+def ask(worker, ride, origin, destination):
+    send(worker, "request", ride=ride, to=f"p{destination}", seats=1, **{"from": f"p{origin}"})
+
+
+def hear(worker, kind):
+    for line in worker.stdout:
+        message = json.loads(line)
+        assert message["type"] != "error", message
+        if message["type"] == kind:
+            return message
+    raise AssertionError(f"the output ended before any {kind}")
+
+
+def an_offer_expires_and_a_signal_waits_for_the_last_ride():
+    worker = start(5, 1, hold_seconds=3)
+    ask(worker, "ann", 1, 2)
+    hear(worker, "offer")
+    send(worker, "accept", ride="ann", offer=1)
+    ask(worker, "bob", 2, 3)
+    hear(worker, "offer")
+    worker.send_signal(signal.SIGTERM)
+    hear(worker, "closing")
+    assert hear(worker, "ended") == {"type": "ended", "ride": "bob", "outcome": "expired"}
+    send(worker, "picked_up", van="v0", ride="ann")
+    send(worker, "dropped_off", van="v0", ride="ann")
+    assert hear(worker, "ended") == {"type": "ended", "ride": "ann", "outcome": "arrived"}
+    assert worker.wait() == 0
+
+
+def a_second_signal_stops_a_worker_whose_output_is_stuck():
+    worker = start(5, 1)
+    send(worker, "decline", ride="x" * 2_000_000)  # Its error is more than a pipe holds.
+    worker.stdout.read(1)
+    worker.terminate()
+    time.sleep(2)  # Two signals that come together count as one.
+    worker.terminate()
+    assert worker.wait() == 3 and b"output was lost" in worker.stderr.read()
+
+
+def a_rush_of_requests_is_answered_and_every_accepted_ride_is_finished(count=5000):
+    worker = start(400, 50, hold_seconds=300, max_wait_seconds=3600)
+    rng = random.Random(1)
+    to_send = []
+    has_more = threading.Semaphore(0)
+
+    # The worker stops reading when its output is full, so the sending can't hold up the reading.
+    def keep_sending():
+        for i in range(count):
+            ask(worker, f"r{i}", *rng.sample(range(400), 2))
+        send(worker, "close")
+        while has_more.acquire():
+            kind, fields = to_send.pop(0)
+            send(worker, kind, **fields)
+
+    def reply(kind, **fields):
+        to_send.append((kind, fields))
+        has_more.release()
+
+    threading.Thread(target=keep_sending, daemon=True).start()
+    began = time.monotonic()
+    outcomes, confirmed, reported = Counter(), 0, {}
+    for line in worker.stdout:
+        message = json.loads(line)
+        if message["type"] == "offer":
+            reply("accept", ride=message["ride"], offer=message["offer"])
+        elif message["type"] == "confirmed":
+            confirmed += 1
+        elif message["type"] == "ended":
+            outcomes[message["outcome"]] += 1
+        elif message["type"] == "error":  # An accept may cross with its offer's withdrawal.
+            assert "isn't being held" in message["message"] or "has ended" in message["message"], line
+        elif message["type"] == "stops" and message["stops"]:
+            van, stop = message["van"], message["stops"][0]
+            if reported.get(van) != (stop["action"], stop["ride"]):
+                reported[van] = (stop["action"], stop["ride"])
+                kind = "picked_up" if stop["action"] == "pickup" else "dropped_off"
+                reply(kind, van=van, ride=stop["ride"])
+
+    assert worker.wait() == 0
+    assert outcomes.keys() <= {"arrived", "no_van"} and sum(outcomes.values()) == count, outcomes
+    assert outcomes["arrived"] == confirmed >= 500, outcomes
+    print(f"{count} requests in {time.monotonic() - began:.1f} s: {dict(outcomes)}")
+
+
+an_offer_expires_and_a_signal_waits_for_the_last_ride()
+a_second_signal_stops_a_worker_whose_output_is_stuck()
+a_rush_of_requests_is_answered_and_every_accepted_ride_is_finished()
