@@ -44,6 +44,7 @@ pub fn Van.release(edit self, roads: Roads, number: Int) -> Displaced {
 pub fn Van.accept(edit self, roads: Roads, number: Int) -> Displaced {
   claim @route.stops == old @route.stops
     or is_on_time(roads, @route.origin, @route.leaves, @route.stops)
+  claim @route.origin == old @route.origin and @route.leaves == old @route.leaves
   claim result.has(number) or any stop in @route.stops { stop.ride.number == number }
 
   at = @plan.find(number, :pickup) else panic("a held ride is in the plan")
