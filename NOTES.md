@@ -15,3 +15,27 @@
 4. A driver's next stop isn't changed to fit someone in.
 5. A student gets the best offer there is, and only rides if they accept it in time.
 6. Closing strands nobody: the worker keeps going until every accepted ride is finished.
+
+## Other rules
+- The best offer has the least total of the new party's arrival time and the time that it adds to
+  other parties' arrivals. A tie goes to the earlier van in the campus file, and the earlier spot.
+- Requests are searched for in the order that they came. One whose offer was withdrawn goes first,
+  and its longest wait still counts from the request.
+- Held offers take up room. A request that doesn't fit beside them ends as `no_van`, and isn't tried
+  again if they're declined.
+- Drivers don't see offers. If a driver sets off past an offer's spot, or a parked van sets off for
+  someone who accepted sooner, the offer moves to a later spot that keeps its promises. If there's
+  none, or a delay would break them, it's withdrawn.
+- An offer can be accepted through the whole second of its `accept_by`.
+- Requests that came before closing still get offers, and those can still be accepted.
+- A van that hasn't reported an overdue stop is taken to be running late, a second at a time. A
+  `position` or a report on a stop replaces that guess, and any earlier `delay`.
+- Estimates can move earlier as well as later. The driver decides when a rider is missing.
+- A driver may report stops out of turn, apart from a drop-off before its pickup, or a pickup that
+  would overfill the van at some later stop.
+- Each party gets its own stop and its own time to get on or off, even at the same place.
+- Travel times are used as they're given, even where a way through a third place would be quicker.
+- A time in the campus file, and a van's delays together, can be at most a day. A van or a party can
+  have at most 1,000 seats and 1,000 wheelchairs.
+- The wall clock is read once, at the start. Setting it later changes no time in the output.
+- If nobody reads the output, the worker stops reading its input until someone does.
