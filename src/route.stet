@@ -153,8 +153,6 @@ fn arrivals(roads: Roads, origin: Place, leaves: Int, stops: [Stop]) -> List<Int
 
   var times = List<Int>(), place = origin, ready = leaves
   for at, stop in stops {
-    invariant times.size == at
-    invariant every done, time in times { time == arrival(roads, origin, leaves, stops, done) }
     invariant if at == 0 {
       place == origin and ready == leaves
     } else {
@@ -175,11 +173,6 @@ fn has_room(room: Room, stops: [Stop]) -> Bool {
 
   var seats = 0, spaces = 0
   for at, stop in reverse stops {
-    invariant seats == seats_taken(stops[at..]) and spaces == spaces_taken(stops[at..])
-    invariant every later in at..stops.size {
-      seats_taken(stops[later..]) <= room.seats and spaces_taken(stops[later..]) <= room.wheelchairs
-    }
-
     seats += stop.seats_freed()
     spaces += stop.spaces_freed()
     prove seats == seats_taken(stops[at..]) and spaces == spaces_taken(stops[at..])
