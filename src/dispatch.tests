@@ -1,5 +1,7 @@
 import time { Timestamp }
-import ./samples { accept, close, decline, delay, position, request, small_campus, stop_report }
+import ./samples {
+  accept, close, decline, delay, demo_file, position, request, small_campus, stop_report,
+}
 
 fn open() -> Dispatch { Dispatch.new(small_campus(), 0) }
 
@@ -221,4 +223,57 @@ test "when the input ends, requests are still answered, and no ride ends in sile
   expect not night.is_finished()
   expect night.heard() == ["offer 1 to bob: B 60/120 130/190"] and night.is_finished()
   expect night.shut_down() == ["ann"] and night.heard() == ["ann unfinished", "bob closed"]
+}
+
+// Owl is parked at the demo's depot, and holds an offer to fetch Ann from the far end of the
+// campus.
+fn holding_ann(policy: Str = "\{}") -> Dispatch {
+  var night = Dispatch.new(campus.parse(demo_file(policy)), 0)
+  _ = night.tell(request("ann", "north-hall", "depot"))
+  night
+}
+
+fn Dispatch.ask_for_bob(edit self) -> List<Text> { @tell(request("bob", "depot", "library")) }
+
+test "a parked van takes a student at its door before the offers that it holds" {
+  var night = Dispatch.new(campus.parse(demo_file(each(`{"max_wait_seconds": 600}`, "\{}"))), 0)
+  expect night.tell(request("ann", "north-hall", "depot"))
+    == ["offer 1 to ann: owl 420/720 870/1170"]
+  expect night.ask_for_bob() == ["offer 1 to bob: owl 0/300 150/450"]
+}
+
+test "an offer stays behind a newer one that's accepted first" {
+  var night = holding_ann()
+  _ = night.ask_for_bob()
+  expect night.tell(accept("bob"))
+    == ["bob confirmed", "bob 0 150", "owl [+bob depot 0, -bob library 150]"]
+  expect night.tell(accept("ann")) == [
+    "ann confirmed",
+    "ann 510 960",
+    "owl [+bob depot 0, -bob library 150, +ann north-hall 510, -ann depot 960]",
+  ]
+}
+
+test "whoever accepts first is a parked van's next stop, even if another offer was ahead" {
+  var night = holding_ann()
+  _ = night.ask_for_bob()
+  expect night.tell(accept("ann")) == [
+    "ann confirmed",
+    "ann 420 870",
+    "owl [+ann north-hall 420, -ann depot 870]",
+    "offer 1 to bob withdrawn",
+    "offer 2 to bob: owl 900/1200 1050/1350",
+  ]
+}
+
+test "nobody goes ahead of a ride that's been accepted" {
+  var night = holding_ann()
+  _ = night.tell(accept("ann"))
+  expect night.ask_for_bob() == ["offer 1 to bob: owl 900/1200 1050/1350"]
+}
+
+test "nobody goes ahead of an offer whose promise that would break" {
+  var tight = holding_ann(`{"slack_seconds": 89}`), enough = holding_ann(`{"slack_seconds": 90}`)
+  expect tight.ask_for_bob() == ["offer 1 to bob: owl 900/989 1050/1139"]
+  expect enough.ask_for_bob() == ["offer 1 to bob: owl 0/90 150/240"]
 }

@@ -4,7 +4,9 @@ import tasks
 import server/scenarios {
   CommandResult, HostProcess, becomes_true, move_clock, run_command, start_command, wait,
 }
-import ./samples { accept, campus_file, close, delay, request, stop_report }
+import ./samples {
+  accept, bat, campus_file, close, delay, demo_file, owl, position, request, stop_report,
+}
 
 fn with_campus(scene: fn()) {
   scenarios.run(main, autostart: false, files: [("campus", campus_file), ("bad", "[]")], scene)
@@ -127,5 +129,30 @@ test "the worker doesn't start without a usable campus" with scenarios {
     expect run_command("x")
       == CommandResult { exit_code: 2, stderr: "shuttle: \"x\": no such file or folder\n" }
     expect run_command("bad").exit_code == 2 and run_command("").exit_code == 2
+  })
+}
+
+test "a student is refused if no van that has room can come in time" with scenarios {
+  bob = request("bob", "depot", "library")
+  (max_wait, vans, lines, refused) = each(
+    (419, "{owl}", [request("ann", "north-hall", "depot")].join("\n"), "ann"),
+    (600, "{owl}", [delay("owl", 700), bob].join("\n"), "bob"),
+    (419, "{owl}", [position("owl", "north-hall"), bob].join("\n"), "bob"),
+    (
+      419,
+      "{owl}, {bat}",
+      [request("cy", "north-hall", "labs", 0, 1), request("di", "north-hall", "labs", 5)].join(
+        "\n"
+      ),
+      "cy di",
+    ),
+  )
+
+  file = demo_file(`{"max_wait_seconds": ` + "{max_wait}}", vans)
+  stdout = refused.words()
+    .map(name => `{"type":"ended","ride":"` + name + `","outcome":"no_van"}` + "\n")
+    .join("")
+  scenarios.run(main, autostart: false, files: [("campus", file)], () => {
+    expect run_command("campus", input: "{lines}\n") == CommandResult { stdout }
   })
 }

@@ -59,6 +59,27 @@ pub const campus_file = `
 
 pub fn small_campus() -> Campus { campus.parse(campus_file) }
 
+pub const owl = `{"name": "owl", "seats": 6, "wheelchairs": 1, "start": "depot"}`
+pub const bat = `{"name": "bat", "seats": 4, "start": "north-hall"}`
+
+// The demo's places and roads, as a campus file with this policy and these vans.
+pub fn demo_file(policy: Str = "\{}", vans: Str = owl) -> Text {
+  """
+    \{
+      "places": ["depot", "library", "union", "labs", "north-hall"],
+      "travel_seconds": [
+        [0, 120, 180, 300, 420],
+        [120, 0, 90, 200, 330],
+        [180, 90, 0, 150, 260],
+        [300, 210, 150, 0, 140],
+        [420, 330, 260, 140, 0]
+      ],
+      "vans": [{vans}],
+      "policy": {policy}
+    }
+    """
+}
+
 pub fn request(name: Str, from: Str, to: Str, seats: Int = 1, wheelchairs: Int = 0) -> Text {
   json.object()
     .put("type", "request")
