@@ -21,7 +21,7 @@ type Phase = open | closing | cut_off
 pub type Dispatch {
   campus: Campus,
   now: Int,
-  vans: List<Van>,
+  pub readonly vans: List<Van>,
   phase: Phase = :open,
   numbers: Map<Text, Int> = Map(),      // every ride of the night, so that no name is used twice
   bookings: Map<Int, Booking> = Map(),  // the rides that haven't ended

@@ -1,7 +1,9 @@
 // Random nights, in which students, drivers and slow searches all overlap. The rules are checked
-// from the outside, using only the messages and the campus.
+// from the outside, using the messages and the campus. Only the check that an offer is the best
+// looks at the vans' plans, since no message shows where an offer is held.
 import random
 import time { Timestamp }
+import ./by_hand
 import ./campus { Campus, Policy, Roads, Room, Seconds, Vehicle }
 import ./dispatch { Dispatch, Search }
 import ./messages { ListedStop, Offer, Output }
@@ -172,12 +174,26 @@ fn Night.ask(edit self) {
 // Finishes the search that began some steps ago, and starts the next.
 fn Night.plan(edit self) {
   if @searching.take() is some(old_search) {
+    plans = @worker.vans.map(van => copy van.plan)
+    has_next_stop = @drivers.map(driver => not driver.stops.is_empty())
+    best = by_hand.best_choice(plans, has_next_stop, @campus.roads, old_search.wish)
+
     ranked = search.rank(old_search.plans, @campus.roads, old_search.wish)
     @worker.finish_search(old_search.wish.ride.number, ranked)
     @listen()
+    if plans == old_search.plans { @check_answer("r{old_search.wish.ride.number + 1}", best) }
   }
 
   @searching = @worker.start_search()
+}
+
+// A student gets the best offer there is, and is refused only if there's none.
+fn Night.check_answer(self, ride: Str, best: by_hand.Choice?) {
+  offered = @offers.get(ride)
+    .map(offer => (copy offer.van, seconds(offer.pickup_at), seconds(offer.arrive_at)))
+  expect offered
+    == best.map(choice => (copy van_names[choice.van], choice.pickup_at, choice.arrive_at))
+  expect @ended.has(ride) == (best is none)
 }
 
 fn Night.answer(edit self) {

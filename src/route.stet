@@ -89,7 +89,7 @@ spec fn spaces_taken(remaining: [Stop]) -> Int {
   })
 }
 
-spec fn is_within(room: Room, stops: [Stop]) -> Bool {
+pub spec fn is_within(room: Room, stops: [Stop]) -> Bool {
   every at in 0..stops.size {
     seats_taken(stops[at..]) <= room.seats and spaces_taken(stops[at..]) <= room.wheelchairs
   }

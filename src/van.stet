@@ -1,6 +1,6 @@
 // A van's route, and the offers that are being held on it.
 import ./campus { Place, Roads, Seconds }
-import ./route { Action, Ride, Route, Spot, is_on_time }
+import ./route { Action, Ride, Route, Spot, is_on_time, is_within, with_ride }
 import ./search { Wish }
 
 // `route` has the accepted rides, and is what the driver sees. `plan` has the held ones as well,
@@ -29,6 +29,14 @@ pub fn Van.new(parked: Route) -> Van { Van { route: parked, plan: parked, held: 
 
 // Keeps room for a ride, or returns false if it doesn't fit at this spot in the plan.
 pub fn Van.hold(edit self, roads: Roads, ride: Ride, spot: Spot) -> Bool {
+  // A spot is refused only for a promise, the seats, or a next stop that the driver really has.
+  claim result
+    == old (spot.dropoff <= @plan.stops.size
+      and (spot.pickup > 0 or @route.stops.is_empty())
+      and (every stop in @plan.stops { stop.ride.number != ride.number })
+      and is_within(@plan.room, with_ride(@plan.stops, ride, spot))
+      and is_on_time(roads, @plan.origin, @plan.leaves, with_ride(@plan.stops, ride, spot)))
+
   if not @plan.insert(roads, ride, spot) { return false }
   @held.add(ride.number)
   true

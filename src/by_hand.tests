@@ -1,0 +1,72 @@
+// A slow model of the best offer, which drives every possible list of stops. It calls nothing in the
+// search or the route, so that it can't share their mistakes.
+import ./campus { Roads }
+import ./route { Route, Stop }
+import ./search { Wish }
+
+pub data Choice { van: Int, pickup_at: Int, arrive_at: Int, cost: Int }
+
+// When the route's van would reach each of these stops.
+fn times(van: Route, roads: Roads, stops: [Stop]) -> List<Int> {
+  var place = van.origin, now = van.leaves
+  stops.map(stop => {
+    next = if stop.action is :pickup { stop.ride.from } else { stop.ride.to }
+    reached = now + roads.seconds[place][next]
+    place = next
+    now = reached + stop.ride.stop_seconds
+    reached
+  })
+}
+
+// Whether the route's van could make these stops, in time and without being overfilled.
+pub fn can_drive(van: Route, roads: Roads, stops: [Stop]) -> Bool {
+  reached = times(van, roads, stops)
+  var seats = 0, wheelchairs = 0
+  for at, stop in reverse stops {
+    (promise, sign) = match stop.action {
+      :pickup => (stop.ride.pickup_by, -1)
+      :dropoff => (stop.ride.arrive_by, 1)
+    }
+
+    seats += sign * stop.ride.party.seats
+    wheelchairs += sign * stop.ride.party.wheelchairs
+    if reached[at] > promise or seats > van.room.seats or wheelchairs > van.room.wheelchairs {
+      return false
+    }
+  }
+
+  true
+}
+
+fn total_arrival_time(van: Route, roads: Roads, stops: [Stop]) -> Int {
+  var total = 0
+  for at, time in times(van, roads, stops) {
+    if stops[at].action is :dropoff { total += time }
+  }
+
+  total
+}
+
+// `has_next_stop` says, for each van, whether there's anything on its driver's list.
+pub fn best_choice(plans: [Route], has_next_stop: [Bool], roads: Roads, wish: Wish) -> Choice? {
+  var choices = List<Choice>()
+  for van, plan in plans {
+    before = total_arrival_time(plan, roads, plan.stops)
+    for pickup in 0..=plan.stops.size {
+      if pickup == 0 and has_next_stop[van] { continue }
+      for dropoff in pickup + 1..=plan.stops.size + 1 {
+        var stops = copy plan.stops
+        stops.insert(pickup, Stop { action: :pickup, ride: wish.ride })
+        stops.insert(dropoff, Stop { action: :dropoff, ride: wish.ride })
+        if not can_drive(plan, roads, stops) { continue }
+
+        reached = times(plan, roads, stops)
+        if reached[dropoff] - reached[pickup] > wish.longest_ride { continue }
+        cost = total_arrival_time(plan, roads, stops) - before
+        choices.push(Choice { van, pickup_at: reached[pickup], arrive_at: reached[dropoff], cost })
+      }
+    }
+  }
+
+  choices.min_by(choice => choice.cost)
+}
