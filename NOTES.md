@@ -8,12 +8,13 @@
   van until the driver reports the drop-off, or that the rider is missing.
 
 ## Rules that must always hold
-1. Nobody's promised pickup or arrival is broken to fit someone else in.
+1. No held or accepted promise of a pickup or an arrival is broken to fit someone else in.
 2. A van is never planned to carry more people than it has seats, or more wheelchairs than it has
    spaces.
 3. Whoever is picked up is dropped off later, by the same van.
-4. A driver's next stop isn't changed to fit someone in.
-5. A student gets the best offer there is, and only rides if they accept it in time.
+4. Once a driver has a next stop, nothing is put ahead of it.
+5. A student gets the best offer that keeps every rule, hears `no_van` only if there's none, and
+   only rides if they accept in time.
 6. Closing strands nobody: the worker keeps going until every accepted ride is finished.
 
 ## Other rules
@@ -23,9 +24,12 @@
   and its longest wait still counts from the request.
 - Held offers take up room. A request that doesn't fit beside them ends as `no_van`, and isn't tried
   again if they're declined.
-- Drivers don't see offers. If a driver sets off past an offer's spot, or a parked van sets off for
-  someone who accepted sooner, the offer moves to a later spot that keeps its promises. If there's
-  none, or a delay would break them, it's withdrawn.
+- A van is parked while its driver's list is empty. A new ride, or an offer that has to move, may
+  then go anywhere among its held offers, even ahead of them all. Whoever accepts first becomes its
+  next stop.
+- Drivers don't see offers. If a driver sets off past an offer's spot, a parked van sets off for
+  someone who accepted sooner, or a delay would break its promises there, the offer moves to the
+  best spot on that van that keeps them. If there's none, it's withdrawn.
 - An offer can be accepted through the whole second of its `accept_by`.
 - Requests that came before closing still get offers, and those can still be accepted.
 - A van that hasn't reported an overdue stop is taken to be running late, a second at a time. A

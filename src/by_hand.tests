@@ -1,5 +1,5 @@
-// A slow model of the best offer, which drives every possible list of stops. It calls nothing in the
-// search or the route, so that it can't share their mistakes.
+// A slow model of the best offer, which drives every possible list of stops. It calls nothing in
+// the search or the route, so that it can't share their mistakes.
 import ./campus { Roads }
 import ./route { Route, Stop }
 import ./search { Wish }

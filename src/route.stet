@@ -39,19 +39,21 @@ pub fn Stop.spaces_freed(self) -> Int {
 pub data Spot { pickup: Size, dropoff: Size } where pickup <= dropoff
 
 // The van leaves `origin` at `leaves`, and then makes each stop in turn. A party that's aboard has
-// just its drop-off in the list.
+// just its drop-off in the list. A tentative route has only offers, and no driver is following it.
 pub type Route {
   pub readonly room: Room,
   pub readonly origin: Place,
   pub readonly leaves: Int,
   pub readonly stops: List<Stop>,
+  pub readonly is_tentative: Bool = false,
 }
   claim is_paired(@stops)
   claim is_within(@room, @stops)
   // The next stop only changes when the driver reports on a stop.
   claim every method except [finish, abandon] {
-    (old @stops).is_empty() or @stops.first() == (old @stops).first()
+    old @is_tentative or (old @stops).is_empty() or @stops.first() == (old @stops).first()
   }
+  claim every method { @is_tentative == old @is_tentative }
 
 // Every pickup has its drop-off later in the list, and a ride has no other stops.
 spec fn is_paired(stops: [Stop]) -> Bool {
@@ -139,6 +141,12 @@ pub fn Route.new(room: Room, origin: Place, now: Int) -> Route {
   Route { room, origin, leaves: now, stops: [] }
 }
 
+// A copy of a driver's route, to hold offers on.
+pub fn Route.to_plan(self) -> Route { Route { ..self, is_tentative: @stops.is_empty() } }
+
+// Whether the driver is on the way to the first stop, so that nothing can go ahead of it.
+pub fn Route.has_next_stop(self) -> Bool { not @is_tentative and not @stops.is_empty() }
+
 // When the van is expected to reach each stop.
 pub fn Route.arrivals(self, roads: Roads) -> List<Int> {
   claim result.size == @stops.size
@@ -196,7 +204,7 @@ fn keeps_promises(roads: Roads, origin: Place, leaves: Int, stops: [Stop]) -> Bo
 pub fn Route.insert(edit self, roads: Roads, ride: Ride, spot: Spot) -> Bool {
   claim result
     == old (spot.dropoff <= @stops.size
-      and (spot.pickup > 0 or @stops.is_empty())
+      and (spot.pickup > 0 or @stops.is_empty() or @is_tentative)
       and (every stop in @stops { stop.ride.number != ride.number })
       and is_within(@room, with_ride(@stops, ride, spot))
       and is_on_time(roads, @origin, @leaves, with_ride(@stops, ride, spot)))
@@ -207,9 +215,11 @@ pub fn Route.insert(edit self, roads: Roads, ride: Ride, spot: Spot) -> Bool {
   // turn around.
   claim every stop in old @stops { @stops.has(stop) }
   claim if result { is_on_time(roads, @origin, @leaves, @stops) }
-  claim if not (old @stops).is_empty() { @stops.first() == (old @stops).first() }
+  claim if not @is_tentative and not (old @stops).is_empty() {
+    @stops.first() == (old @stops).first()
+  }
 
-  if spot.dropoff > @stops.size or (spot.pickup == 0 and not @stops.is_empty()) { return false }
+  if spot.dropoff > @stops.size or (spot.pickup == 0 and @has_next_stop()) { return false }
   if @stops.any(stop => stop.ride.number == ride.number) { return false }
 
   var stops = copy @stops

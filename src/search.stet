@@ -39,8 +39,8 @@ pub fn best_fit(route: Route, roads: Roads, wish: Wish) -> Fit? {
   tail = tails(route, times)
   var best: Fit? = none
 
-  // A van with stops to make is already on its way to the first.
-  for pickup in min(1, stops.size)..=stops.size {
+  earliest = if route.has_next_stop() { 1 } else { 0 }
+  for pickup in earliest..=stops.size {
     var place: Place = route.origin, ready = route.leaves
     if pickup > 0 {
       before = stops[pickup - 1]

@@ -63,7 +63,8 @@ test "the search agrees with trying every insertion" (seed: u32) {
     })),
   }
 
-  var route = Route.new(Room { seats: 4, wheelchairs: 1 }, 0, 0)
+  parked = Route.new(Room { seats: 4, wheelchairs: 1 }, 0, 0)
+  var route = each(parked, parked.to_plan())
   for number in 0..30 {
     pickup_by = route.leaves + rng.below(50)
     wish = Wish {

@@ -6,6 +6,8 @@ import ./search { Wish }
 // `route` has the accepted rides, and is what the driver sees. `plan` has the held ones as well,
 // and is what new offers have to fit into. So an offer keeps its room, but sends the van nowhere.
 pub type Van { pub readonly route: Route, pub readonly plan: Route, held: Set<Int> }
+  // An offer may go ahead of all the others just when the driver has no next stop.
+  claim not @route.is_tentative and @plan.is_tentative == @route.stops.is_empty()
   // Only accepting an offer gives the driver a new stop.
   claim every method except [accept] {
     every stop in @route.stops { (old @route.stops).has(stop) }
@@ -25,7 +27,11 @@ pub type Report =
 // The held rides that a change has left no room for, by number.
 pub type Displaced = List<Int>
 
-pub fn Van.new(parked: Route) -> Van { Van { route: parked, plan: parked, held: Set() } }
+pub fn Van.new(parked: Route) -> Van {
+  proved require not parked.is_tentative
+
+  Van { route: parked, plan: parked.to_plan(), held: Set() }
+}
 
 // Keeps room for a ride, or returns false if it doesn't fit at this spot in the plan.
 pub fn Van.hold(edit self, roads: Roads, ride: Ride, spot: Spot) -> Bool {
@@ -44,7 +50,7 @@ pub fn Van.hold(edit self, roads: Roads, ride: Ride, spot: Spot) -> Bool {
 
 pub fn Van.release(edit self, roads: Roads, number: Int) -> Displaced {
   @held.swap_remove(number)
-  @replan(roads)
+  replan(edit @plan, edit @held, @route, roads)
 }
 
 // Moves a held ride to the driver's route. It's checked again there, without the other offers. If
@@ -58,7 +64,8 @@ pub fn Van.accept(edit self, roads: Roads, number: Int) -> Displaced {
   at = @plan.find(number, :pickup) else panic("a held ride is in the plan")
   ride = @plan.stops[at].ride
   fits = place(edit @route, roads, ride, @plan)
-  var displaced = @release(roads, number)
+  @held.swap_remove(number)
+  var displaced = replan(edit @plan, edit @held, @route, roads)
   if not fits { displaced.push(number) }
   displaced
 }
@@ -71,27 +78,26 @@ pub fn Van.report(edit self, roads: Roads, report: Report, now: Int) -> Displace
     :missing(number) => @route.abandon(number, now)
   }
 
-  @replan(roads)
+  replan(edit @plan, edit @held, @route, roads)
 }
 
 pub fn Van.catch_up(edit self, roads: Roads, now: Int) -> Displaced {
   @route.catch_up(roads, now)
-  if @route.leaves == @plan.leaves { [] } else { @replan(roads) }
+  if @route.leaves == @plan.leaves { [] } else { replan(edit @plan, edit @held, @route, roads) }
 }
 
-// Builds the plan again from the route. The held rides go back in the order of their pickups, since
-// a parked van's first pickup can't be put in front of another.
-fn Van.replan(edit self, roads: Roads) -> Displaced {
-  claim @route == old @route
+// Builds the plan again from the route. The held rides go back in the order of their pickups.
+fn replan(edit plan: Route, edit held: Set<Int>, route: Route, roads: Roads) -> Displaced {
+  claim plan.is_tentative == route.stops.is_empty()
 
-  var plan = copy @route, displaced = List<Int>()
-  for stop in @plan.stops {
-    if stop.action is :dropoff or not @held.has(stop.ride.number) { continue }
-    if not place(edit plan, roads, stop.ride, @plan) { displaced.push(stop.ride.number) }
+  earlier = replace(edit plan, route.to_plan())
+  var displaced = List<Int>()
+  for stop in earlier.stops {
+    if stop.action is :dropoff or not held.has(stop.ride.number) { continue }
+    if not place(edit plan, roads, stop.ride, earlier) { displaced.push(stop.ride.number) }
   }
 
-  for number in displaced { @held.swap_remove(number) }
-  @plan = plan
+  for number in displaced { held.swap_remove(number) }
   displaced
 }
 

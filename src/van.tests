@@ -50,6 +50,21 @@ test "a parked van's offer is displaced once there's no time left to reach it" {
   expect van.catch_up(one_road(), 40) == [] and van.catch_up(one_road(), 41) == [1]
 }
 
+test "once the last rider is off, an offer may go ahead of those that are held" {
+  var van = busy_van()
+  expect van.offer(ride(2, 0, 1), 2, 2) and van.report(one_road(), :finished(1, :pickup), 70) == []
+  expect not van.offer(ride(3, 4, 3), 0, 0)
+  expect van.report(one_road(), :finished(1, :dropoff), 260) == []
+  expect van.offer(ride(3, 4, 3), 0, 0) and outline(van.plan) == "+3 -3 +2 -2"
+}
+
+test "on a parked van, an offer that has to move may go ahead of the others" {
+  var van = Van.new(parked_van())
+  expect van.offer(ride(1, 0, 1), 0, 0) and van.offer(ride(2, 4, 3, pickup_by: 300), 2, 2)
+  expect van.report(one_road(), :passing(4), 0) == []
+  expect outline(van.plan) == "+2 -2 +1 -1"
+}
+
 test "an offer that only fitted thanks to another's shortcut can't be accepted alone" {
   var roads = one_road()
   roads.seconds[0][2] = 1000
