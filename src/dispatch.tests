@@ -277,3 +277,11 @@ test "nobody goes ahead of an offer whose promise that would break" {
   expect tight.ask_for_bob() == ["offer 1 to bob: owl 900/989 1050/1139"]
   expect enough.ask_for_bob() == ["offer 1 to bob: owl 0/90 150/240"]
 }
+
+test "when a parked van's wait leaves room for one offer, the newer is searched for again" {
+  var night = holding_ann(`{"slack_seconds": 90}`)
+  expect night.ask_for_bob() == ["offer 1 to bob: owl 0/90 150/240"]
+  expect night.wait_until(1)
+    == ["offer 1 to bob withdrawn", "offer 2 to bob: owl 901/991 1051/1141"]
+  expect night.tell(accept("ann"))[0] == "ann confirmed"
+}

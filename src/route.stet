@@ -233,6 +233,21 @@ pub fn Route.insert(edit self, roads: Roads, ride: Ride, spot: Spot) -> Bool {
   true
 }
 
+// Takes on just these rides' stops from an earlier plan, in the order that they had there, or
+// returns false if that would break a rule.
+pub fn Route.restore(edit self, roads: Roads, earlier: Route, numbers: Set<Int>) -> Bool {
+  proved require @is_tentative
+  claim if result { is_on_time(roads, @origin, @leaves, @stops) } else { @stops == old @stops }
+
+  stops = earlier.stops.filter(stop => numbers.has(stop.ride.number))
+  if not has_room(@room, stops) or not keeps_promises(roads, @origin, @leaves, stops) {
+    return false
+  }
+
+  @stops = stops
+  true
+}
+
 // Moves the estimates on as time passes. A parked van can't leave before now, and one that hasn't
 // reported its next stop can't have finished it yet.
 pub fn Route.catch_up(edit self, roads: Roads, now: Int) {

@@ -1,11 +1,11 @@
 // A van's route, and the offers that are being held on it.
 import ./campus { Place, Roads, Seconds }
-import ./route { Action, Ride, Route, Spot, is_on_time, is_within, with_ride }
+import ./route { Action, Ride, Route, Spot, Stop, is_on_time, is_within, with_ride }
 import ./search { Wish }
 
 // `route` has the accepted rides, and is what the driver sees. `plan` has the held ones as well,
 // and is what new offers have to fit into. So an offer keeps its room, but sends the van nowhere.
-pub type Van { pub readonly route: Route, pub readonly plan: Route, held: Set<Int> }
+pub type Van { pub readonly route: Route, pub readonly plan: Route, held: Held }
   // An offer may go ahead of all the others just when the driver has no next stop.
   claim not @route.is_tentative and @plan.is_tentative == @route.stops.is_empty()
   // Only accepting an offer gives the driver a new stop.
@@ -17,6 +17,9 @@ pub type Van { pub readonly route: Route, pub readonly plan: Route, held: Set<In
     (every stop in old @route.stops { @route.stops.has(stop) })
       and ((old @route.stops).is_empty() or @route.stops.first() == (old @route.stops).first())
   }
+
+// The rides that are on offer, by number, from the oldest offer to the newest.
+type Held = Map<Int, Ride>
 
 pub type Report =
   | delayed(Seconds)
@@ -30,7 +33,7 @@ pub type Displaced = List<Int>
 pub fn Van.new(parked: Route) -> Van {
   proved require not parked.is_tentative
 
-  Van { route: parked, plan: parked.to_plan(), held: Set() }
+  Van { route: parked, plan: parked.to_plan(), held: Map() }
 }
 
 // Keeps room for a ride, or returns false if it doesn't fit at this spot in the plan.
@@ -44,12 +47,12 @@ pub fn Van.hold(edit self, roads: Roads, ride: Ride, spot: Spot) -> Bool {
       and is_on_time(roads, @plan.origin, @plan.leaves, with_ride(@plan.stops, ride, spot)))
 
   if not @plan.insert(roads, ride, spot) { return false }
-  @held.add(ride.number)
+  @held[ride.number] = ride
   true
 }
 
 pub fn Van.release(edit self, roads: Roads, number: Int) -> Displaced {
-  @held.swap_remove(number)
+  @held.retain((other, _) => other != number)
   replan(edit @plan, edit @held, @route, roads)
 }
 
@@ -61,10 +64,9 @@ pub fn Van.accept(edit self, roads: Roads, number: Int) -> Displaced {
   claim @route.origin == old @route.origin and @route.leaves == old @route.leaves
   claim result.has(number) or any stop in @route.stops { stop.ride.number == number }
 
-  at = @plan.find(number, :pickup) else panic("a held ride is in the plan")
-  ride = @plan.stops[at].ride
+  ride = @held.get(number) else panic("only a held ride is accepted")
   fits = place(edit @route, roads, ride, @plan)
-  @held.swap_remove(number)
+  @held.retain((other, _) => other != number)
   var displaced = replan(edit @plan, edit @held, @route, roads)
   if not fits { displaced.push(number) }
   displaced
@@ -86,19 +88,68 @@ pub fn Van.catch_up(edit self, roads: Roads, now: Int) -> Displaced {
   if @route.leaves == @plan.leaves { [] } else { replan(edit @plan, edit @held, @route, roads) }
 }
 
-// Builds the plan again from the route. The held rides go back in the order of their pickups.
-fn replan(edit plan: Route, edit held: Set<Int>, route: Route, roads: Roads) -> Displaced {
+// Builds the plan again from the route and the held rides.
+fn replan(edit plan: Route, edit held: Held, route: Route, roads: Roads) -> Displaced {
   claim plan.is_tentative == route.stops.is_empty()
 
   earlier = replace(edit plan, route.to_plan())
+  displaced = if plan.is_tentative {
+    place_by_age(edit plan, roads, held, earlier)
+  } else {
+    place_by_pickup(edit plan, roads, held, earlier)
+  }
+
+  if not displaced.is_empty() { held.retain((number, _) => not displaced.has(number)) }
+  displaced
+}
+
+// Once the driver has a next stop, the held rides go back in the order of their pickups.
+fn place_by_pickup(edit plan: Route, roads: Roads, held: Held, earlier: Route) -> Displaced {
+  claim plan.is_tentative == old plan.is_tentative
+
   var displaced = List<Int>()
   for stop in earlier.stops {
     if stop.action is :dropoff or not held.has(stop.ride.number) { continue }
     if not place(edit plan, roads, stop.ride, earlier) { displaced.push(stop.ride.number) }
   }
 
-  for number in displaced { held.swap_remove(number) }
   displaced
+}
+
+// On a parked van the oldest offer goes back first. One offer's stop can be a shortcut to
+// another's, so as many as possible go back together, just as they were.
+fn place_by_age(edit plan: Route, roads: Roads, held: Held, earlier: Route) -> Displaced {
+  proved require plan.is_tentative
+  claim plan.is_tentative
+
+  var waiting = held.keys(), together = held.size
+  while together > 0 and not plan.restore(roads, earlier, Set.of(waiting[..together])) {
+    together -= 1
+  }
+
+  waiting.remove_range(0, together)
+  var at = 0
+  while at < waiting.size {
+    ride = held[waiting[at]]
+    if not place(edit plan, roads, ride, earlier) {
+      at += 1
+      continue
+    }
+
+    // Only a shortcut can make room for an older offer that didn't fit.
+    _ = waiting.remove(at)
+    if at > 0 and is_shortcut(roads, ride, plan.origin, earlier.stops) { at = 0 }
+  }
+
+  waiting
+}
+
+// Whether one of the ride's stops is on a quicker way between any two of these places.
+fn is_shortcut(roads: Roads, ride: Ride, origin: Place, stops: [Stop]) -> Bool {
+  places = Set.of(stops.map(stop => stop.place()) + [origin]).keys()
+  [ride.from, ride.to].any(via => places.any(from => places.any(to => {
+    roads.between(from, via) + ride.stop_seconds + roads.between(via, to) < roads.between(from, to)
+  })))
 }
 
 // Puts a ride where it was in the earlier plan, or else at the best spot that keeps its promises.

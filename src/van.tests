@@ -1,3 +1,6 @@
+import random
+import ./by_hand
+import ./campus { Room }
 import ./samples { one_road, outline, parked_van, ride }
 
 fn Van.offer(edit self, offered: Ride, pickup: Size, dropoff: Size) -> Bool {
@@ -73,4 +76,88 @@ test "an offer that only fitted thanks to another's shortcut can't be accepted a
   expect van.hold(roads, ride(2, 2, 3, pickup_by: 200), Spot { pickup: 1, dropoff: 1 })
   expect van.accept(roads, 2) == [2]
   expect outline(van.route) == "" and outline(van.plan) == "+1 -1"
+}
+
+test "on a parked van the older offer stays, whatever its number and whoever has left since" {
+  (older, newer) = each((1, 2), (2, 1))
+  var van = Van.new(parked_van())
+  expect van.offer(ride(9, 3, 4), 0, 0)
+  expect van.offer(ride(older, 2, 3, pickup_by: 140, arrive_by: 210), 0, 0)
+  expect van.offer(ride(newer, 0, 1, pickup_by: 60, arrive_by: 130), 0, 0)
+  expect van.release(one_road(), 9) == [] and van.catch_up(one_road(), 1) == [newer]
+  expect outline(van.plan) == "+{older} -{older}"
+}
+
+test "an older offer stays if a newer one's shortcut still gets the van there in time" {
+  var roads = one_road()
+  roads.seconds[0][3] = 300
+  var van = Van.new(parked_van())
+  expect van.hold(roads, ride(1, 3, 4, pickup_by: 300), Spot { pickup: 0, dropoff: 0 })
+  expect van.hold(roads, ride(2, 4, 3, pickup_by: 380), Spot { pickup: 2, dropoff: 2 })
+  expect van.hold(roads, ride(3, 1, 2), Spot { pickup: 0, dropoff: 0 })
+  expect van.catch_up(roads, 100) == [] and outline(van.plan) == "+3 -3 +1 -1 +2 -2"
+}
+
+// Makes random offers on a parked van as it waits. The table isn't symmetric, and a detour is often
+// quicker than the direct road.
+fn check_a_long_wait(seed: u32) {
+  var rng = random.new(seed)
+  roads = Roads {
+    seconds: List.filled_by(4, from => List.filled_by(4, to => if from == to {
+      0
+    } else {
+      rng.below(60)
+    })),
+  }
+
+  var van = Van.new(Route.new(Room { seats: 3, wheelchairs: 1 }, 0, 0)), now = 0
+  var offers = List<Ride>()  // oldest first
+  for count in 0..40 {
+    pickup_by = now + rng.below(200)
+    wanted = ride(count * 7 % 40, rng.below(4), rng.below(4), 1, 0, pickup_by, pickup_by + 80)
+    if search.best_fit(van.plan, roads, Wish { ride: wanted, longest_ride: 9000 }) is some(fit) {
+      expect van.hold(roads, wanted, fit.spot)
+      offers.push(wanted)
+    }
+
+    before = copy van.plan.stops
+    now += rng.below(15)
+    displaced = match rng.below(6) {
+      0 => van.report(roads, :passing(rng.below(4)), now)
+      1 => van.report(roads, :delayed(rng.below(20)), now)
+      2 if not offers.is_empty() => van.release(roads, offers.remove(rng.below(offers.size)).number)
+      else => van.catch_up(roads, now)
+    }
+
+    for at, offer in offers {
+      so_far = before.filter(stop => offers[..at + 1].has(stop.ride))
+      if by_hand.can_drive(van.route, roads, so_far) {
+        expect van.plan.stops.filter(stop => offers[..at + 1].has(stop.ride)) == so_far
+      }
+
+      if displaced.has(offer.number) {
+        wish = Wish { ride: offer, longest_ride: 9000 }
+        var older = van.route.to_plan()
+        numbers = Set.of(offers[..at].map(each => each.number))
+        if older.restore(roads, van.plan, numbers) {
+          expect by_hand.best_choice([older], [false], roads, wish) is none
+        }
+
+        expect by_hand.best_choice([van.plan], [false], roads, wish) is none
+      }
+    }
+
+    offers.retain(offer => not displaced.has(offer.number))
+    expect van.plan.stops.size == 2 * offers.size
+    expect van.plan.stops.all(stop => offers.has(stop.ride))
+    expect by_hand.can_drive(van.route, roads, van.plan.stops)
+  }
+}
+
+test "a parked van only gives up an offer that doesn't fit beside the older ones" (seed: u32) {
+  check_a_long_wait(seed)
+}
+
+test "an offer that a shortcut has saved is put back before newer ones take the room" {
+  check_a_long_wait(2_345_999_723)
 }
