@@ -190,6 +190,31 @@ test "a search that the vans have overtaken doesn't lead to a stale offer" {
   }
 }
 
+test "a van that has got better during a search isn't passed over" {
+  (before, seats, during, answer) = each(
+    (request("ann", "depot", "dorm", 3), 3, decline("ann"), "offer 1 to bob: A 60/120 130/190"),
+    (delay("A", 500), 3, position("A", "depot"), "offer 1 to bob: A 60/120 130/190"),
+    (delay("A", 10), 1, position("B", "gym"), "offer 1 to bob: B 0/60 70/130"),
+  )
+
+  var night = open()
+  _ = night.tell(before)
+  night.read(1, request("bob", "gym", "lab", seats))
+  running = night.start_search() else panic("bob is waiting")
+  night.read(2, during)
+  night.run_search(running)
+  expect night.heard().last() == answer
+}
+
+test "a tie that comes about during a search goes to the earlier van" {
+  var night = open()
+  night.read(1, request("bob", "hall", "lab"))
+  running = night.start_search() else panic("bob is waiting")
+  night.read(2, delay("B", 120))
+  night.run_search(running)
+  expect night.heard() == ["offer 1 to bob: A 180/240 250/310"]
+}
+
 test "delays can't push a van out of the calendar" {
   var night = open()
   expect night.tell(delay("A", 86_400)) == []
