@@ -181,7 +181,7 @@ fn Night.plan(edit self) {
     ranked = search.rank(old_search.plans, @campus.roads, old_search.wish)
     @worker.finish_search(old_search.wish.ride.number, ranked)
     @listen()
-    if plans == old_search.plans { @check_answer("r{old_search.wish.ride.number + 1}", best) }
+    @check_answer("r{old_search.wish.ride.number + 1}", best)
   }
 
   @searching = @worker.start_search()
