@@ -22,6 +22,7 @@
   other parties' arrivals. A tie goes to the earlier van in the campus file, and the earlier spot.
 - Requests are searched for in the order that they came. One whose offer was withdrawn goes first,
   and its longest wait still counts from the request.
+- A request is answered from the vans as they are when its search ends.
 - Held offers take up room. A request that doesn't fit beside them ends as `no_van`, and isn't tried
   again if they're declined.
 - A van is parked while its driver's list is empty. A new ride, or an offer that has to move, may

@@ -184,28 +184,27 @@ pub fn Dispatch.start_search(edit self) -> Search? {
   none
 }
 
-pub fn Dispatch.finish_search(edit self, number: Int, ranked: [Candidate]) {
+pub fn Dispatch.finish_search(edit self, done: Search, ranked: [Candidate]) {
   @is_searching = false
-  booking = @bookings.get(number) else return  // It was declined during the search.
-  if ranked.is_empty() { return @end(number, :no_van) }
-  match @best_now(booking.wish, ranked) {
+  number = done.wish.ride.number
+  if not @bookings.has(number) { return }  // It was declined during the search.
+  match @best_now(done, ranked) {
     some((van, fit)) => @offer(number, van, fit)
-    none => @queue.push_front(number)
+    none => @end(number, :no_van)
   }
 }
 
-// The vans may have moved since the search began. So this looks again at the cheapest one, and at
-// the others only if that one has got worse than they were.
-fn Dispatch.best_now(self, wish: Wish, ranked: [Candidate]) -> (Size, Fit)? {
-  var best: (Size, Fit)? = none
-  for candidate in ranked {
-    to_beat = best.map(((_, fit)) => fit.cost) else Int.max_value()
-    if candidate.cost >= to_beat { break }
-    fit = search.best_fit(@vans[candidate.van].plan, @campus.roads, wish) else continue
-    if fit.cost < to_beat { best = (candidate.van, fit) }
+// The ranking only holds for the vans whose plans are as the search saw them. So this compares the
+// cheapest of those with each van that has changed, for better or worse.
+fn Dispatch.best_now(self, done: Search, ranked: [Candidate]) -> (Size, Fit)? {
+  cheapest = ranked.first_where(ranking => @vans[ranking.van].plan == done.plans[ranking.van])
+  var fits = List<(Size, Fit)>()
+  for at, van in @vans {
+    if cheapest?.van != at and van.plan == done.plans[at] { continue }
+    if search.best_fit(van.plan, @campus.roads, done.wish) is some(fit) { fits.push((at, fit)) }
   }
 
-  best
+  fits.min_by(((_, fit)) => fit.cost)
 }
 
 fn Dispatch.offer(edit self, number: Int, van: Size, fit: Fit) {

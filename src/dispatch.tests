@@ -35,7 +35,7 @@ fn brief(output: Output) -> Text {
 
 fn Dispatch.run_search(edit self, search_to_run: Search) {
   ranked = search.rank(search_to_run.plans, @campus.roads, search_to_run.wish)
-  @finish_search(search_to_run.wish.ride.number, ranked)
+  @finish_search(search_to_run, ranked)
 }
 
 // Runs every search that's waiting, and returns the output so far.

@@ -179,7 +179,7 @@ fn Night.plan(edit self) {
     best = by_hand.best_choice(plans, has_next_stop, @campus.roads, old_search.wish)
 
     ranked = search.rank(old_search.plans, @campus.roads, old_search.wish)
-    @worker.finish_search(old_search.wish.ride.number, ranked)
+    @worker.finish_search(old_search, ranked)
     @listen()
     @check_answer("r{old_search.wish.ride.number + 1}", best)
   }

@@ -24,7 +24,7 @@ const grace = 2s
 type Event =
   | line(number: Int, List<u8>)
   | input_ended(failure: Text?)
-  | searched(number: Int, List<Candidate>)
+  | searched(Search, List<Candidate>)
   | tick
   | close
 
@@ -108,7 +108,7 @@ fn handle_events(edit night: Dispatch, clock: NightClock) -> Text? {
         input_failure = failure
         night.end_input()
       }
-      :searched(number, ranked) => night.finish_search(number, ranked)
+      :searched(done, ranked) => night.finish_search(done, ranked)
       :tick => {}
       :close => night.close()
     }
@@ -143,7 +143,7 @@ fn read_input() {
 fn plan(roads: Roads) {
   while queue.pop(searches) is :ok(next) {
     ranked = cores.compute(() => search.rank(next.plans, roads, next.wish)) else return
-    if not queue.put(inbox, :searched(next.wish.ride.number, ranked)) { return }
+    if not queue.put(inbox, :searched(next, ranked)) { return }
   }
 }
 
