@@ -8,6 +8,7 @@ import ./search { Wish }
 pub type Van { pub readonly route: Route, pub readonly plan: Route, held: Held }
   // An offer may go ahead of all the others just when the driver has no next stop.
   claim not @route.is_tentative and @plan.is_tentative == @route.stops.is_empty()
+  claim @route.stops.is_empty() or @plan.stops.first() == @route.stops.first()
   // Only accepting an offer gives the driver a new stop.
   claim every method except [accept] {
     every stop in @route.stops { (old @route.stops).has(stop) }
@@ -64,7 +65,8 @@ pub fn Van.accept(edit self, roads: Roads, number: Int) -> Displaced {
   claim @route.origin == old @route.origin and @route.leaves == old @route.leaves
   claim result.has(number) or any stop in @route.stops { stop.ride.number == number }
 
-  ride = @held.get(number) else panic("only a held ride is accepted")
+  at = @plan.find(number, :pickup) else panic("a held ride is in the plan")
+  ride = @plan.stops[at].ride
   fits = place(edit @route, roads, ride, @plan)
   @held.retain((other, _) => other != number)
   var displaced = replan(edit @plan, edit @held, @route, roads)
@@ -91,6 +93,7 @@ pub fn Van.catch_up(edit self, roads: Roads, now: Int) -> Displaced {
 // Builds the plan again from the route and the held rides.
 fn replan(edit plan: Route, edit held: Held, route: Route, roads: Roads) -> Displaced {
   claim plan.is_tentative == route.stops.is_empty()
+  claim route.stops.is_empty() or plan.stops.first() == route.stops.first()
 
   earlier = replace(edit plan, route.to_plan())
   displaced = if plan.is_tentative {
@@ -105,7 +108,8 @@ fn replan(edit plan: Route, edit held: Held, route: Route, roads: Roads) -> Disp
 
 // Once the driver has a next stop, the held rides go back in the order of their pickups.
 fn place_by_pickup(edit plan: Route, roads: Roads, held: Held, earlier: Route) -> Displaced {
-  claim plan.is_tentative == old plan.is_tentative
+  proved require plan.has_next_stop()
+  claim plan.has_next_stop() and plan.stops.first() == (old plan.stops).first()
 
   var displaced = List<Int>()
   for stop in earlier.stops {
