@@ -1,7 +1,9 @@
 # Night shuttle
 A worker that fits ride requests into the routes of moving campus vans. It tries each new pickup
 and drop-off at every place in every van's route, and holds the best offer for the student to
-accept. The search runs on its own thread, so drivers' reports are handled while it goes on.
+accept. Nothing goes ahead of a driver's next stop, but while a driver's list is empty, a ride may go
+ahead of every offer that the van holds. The search runs on its own thread, so drivers' reports are
+handled while it goes on. A van that changes meanwhile is looked at again before the answer is sent.
 
     stet build
     demo/night.sh | tmp/main demo/campus.json
@@ -62,8 +64,11 @@ These hold for every route, in src/route.stet and src/van.stet:
   nothing that keeps the rules.
 - Only accepting an offer adds stops to a driver's list. Only a driver's report on a stop removes
   any, or changes the next one.
+- No offer is held ahead of a driver's next stop. While the driver has none, the front of the van's
+  plan is as open to a new ride as any other spot.
 
-The rest is only tested: that the search finds the best spot (against trying every one), that
-offers are held and expire, that a ride is on just one van, that the messages match the routes, and
-that closing waits for every ride. The tests include random nights that are checked from their
-messages alone, and the built program with 50 vans, 400 places and 5,000 requests.
+The rest is only tested: that a student gets the best offer and hears `no_van` only if there's none
+(against trying every spot in every van), that a parked van keeps its older offers, that offers are
+held and expire, that a ride is on just one van, that the messages match the routes, and that
+closing waits for every ride. The tests include random nights, and the built program with 50 vans,
+400 places and 5,000 requests.
