@@ -31,7 +31,7 @@ pub type Dispatch {
 }
 
 // All that a search needs, as a copy, so that the vans can move on while it runs.
-pub data Search { wish: Wish, plans: List<Route> }
+pub data Search { wish: Wish, plans: List<Route>, revisions: List<Int> }
 
 pub fn Dispatch.new(take campus: Campus, now: Int) -> Dispatch {
   vans = campus.vehicles.map(vehicle => Van.new(Route.new(vehicle.room, vehicle.start, now)))
@@ -178,7 +178,11 @@ pub fn Dispatch.start_search(edit self) -> Search? {
   while @queue.pop_front() is some(number) {
     booking = @bookings.get(number) else continue  // It was declined while it waited.
     @is_searching = true
-    return Search { wish: booking.wish, plans: @vans.map(van => copy van.plan) }
+    return Search {
+      wish: booking.wish,
+      plans: @vans.map(van => copy van.plan),
+      revisions: @vans.map(van => van.revision),
+    }
   }
 
   none
@@ -197,10 +201,11 @@ pub fn Dispatch.finish_search(edit self, done: Search, ranked: [Candidate]) {
 // The ranking only holds for the vans whose plans are as the search saw them. So this compares the
 // cheapest of those with each van that has changed, for better or worse.
 fn Dispatch.best_now(self, done: Search, ranked: [Candidate]) -> (Size, Fit)? {
-  cheapest = ranked.first_where(ranking => @vans[ranking.van].plan == done.plans[ranking.van])
+  cheapest =
+    ranked.first_where(ranking => @vans[ranking.van].revision == done.revisions[ranking.van])
   var fits = List<(Size, Fit)>()
   for at, van in @vans {
-    if cheapest?.van != at and van.plan == done.plans[at] { continue }
+    if cheapest?.van != at and van.revision == done.revisions[at] { continue }
     if search.best_fit(van.plan, @campus.roads, done.wish) is some(fit) { fits.push((at, fit)) }
   }
 

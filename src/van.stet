@@ -5,7 +5,16 @@ import ./search { Wish }
 
 // `route` has the accepted rides, and is what the driver sees. `plan` has the held ones as well,
 // and is what new offers have to fit into. So an offer keeps its room, but sends the van nowhere.
-pub type Van { pub readonly route: Route, pub readonly plan: Route, held: Held }
+pub type Van {
+  pub readonly route: Route,
+  pub readonly plan: Route,
+  pub readonly revision: Int = 0,
+  held: Held,
+}
+  // The revision tells a search whether its copy of the plan is still good.
+  claim every method {
+    @revision > old @revision or (@revision == old @revision and @plan == old @plan)
+  }
   // An offer may go ahead of all the others just when the driver has no next stop.
   claim not @route.is_tentative and @plan.is_tentative == @route.stops.is_empty()
   claim @route.stops.is_empty() or @plan.stops.first() == @route.stops.first()
@@ -49,11 +58,13 @@ pub fn Van.hold(edit self, roads: Roads, ride: Ride, spot: Spot) -> Bool {
 
   if not @plan.insert(roads, ride, spot) { return false }
   @held[ride.number] = ride
+  @revision += 1
   true
 }
 
 pub fn Van.release(edit self, roads: Roads, number: Int) -> Displaced {
   @held.retain((other, _) => other != number)
+  @revision += 1
   replan(edit @plan, edit @held, @route, roads)
 }
 
@@ -69,6 +80,7 @@ pub fn Van.accept(edit self, roads: Roads, number: Int) -> Displaced {
   ride = @plan.stops[at].ride
   fits = place(edit @route, roads, ride, @plan)
   @held.retain((other, _) => other != number)
+  @revision += 1
   var displaced = replan(edit @plan, edit @held, @route, roads)
   if not fits { displaced.push(number) }
   displaced
@@ -82,12 +94,15 @@ pub fn Van.report(edit self, roads: Roads, report: Report, now: Int) -> Displace
     :missing(number) => @route.abandon(number, now)
   }
 
+  @revision += 1
   replan(edit @plan, edit @held, @route, roads)
 }
 
 pub fn Van.catch_up(edit self, roads: Roads, now: Int) -> Displaced {
   @route.catch_up(roads, now)
-  if @route.leaves == @plan.leaves { [] } else { replan(edit @plan, edit @held, @route, roads) }
+  if @route.leaves == @plan.leaves { return [] }
+  @revision += 1
+  replan(edit @plan, edit @held, @route, roads)
 }
 
 // Builds the plan again from the route and the held rides.
