@@ -1,6 +1,7 @@
 import time { Timestamp }
 import ./samples {
-  accept, close, decline, delay, demo_file, position, request, small_campus, stop_report,
+  accept, bat, campus_file, close, decline, delay, demo_file, position, request, small_campus,
+  stop_report,
 }
 
 fn open() -> Dispatch { Dispatch.new(small_campus(), 0) }
@@ -309,4 +310,63 @@ test "when a parked van's wait leaves room for one offer, the newer is searched 
   expect night.wait_until(1)
     == ["offer 1 to bob withdrawn", "offer 2 to bob: owl 901/991 1051/1141"]
   expect night.tell(accept("ann"))[0] == "ann confirmed"
+}
+
+test "a party is too big unless one van has both its seats and its wheelchair spaces" {
+  vans = `{"name": "owl", "seats": 2, "wheelchairs": 1, "start": "depot"}, ` + bat
+  var night = Dispatch.new(campus.parse(demo_file(vans: vans)), 0)
+  (seats, wheelchairs, answer) = each(
+    (2, 1, "offer 1 to ann: owl"),
+    (4, 0, "offer 1 to ann: bat"),
+    (5, 0, "ann too_big"),
+    (0, 2, "ann too_big"),
+    (3, 1, "ann too_big"),
+  )
+  expect night.tell(request("ann", "labs", "union", seats, wheelchairs))[0].starts_with(answer)
+}
+
+// Van A is taking Ann from the gym to the lab, and van B is too late to help. Bob asks to go on to
+// the hall, so Ann's drop-off would cost him 10 s.
+fn sharing_with_ann(max_detour: Int) -> Dispatch {
+  file = campus_file.replace(`"policy": {`, `"policy": {"max_detour_seconds": ` + "{max_detour}, ")
+  var night = Dispatch.new(campus.parse(file), 0)
+  _ = night.tell(delay("B", 1000))
+  _ = night.tell(request("ann", "gym", "lab")) + night.tell(accept("ann"))
+  night.read(1, request("bob", "gym", "hall"))
+  night
+}
+
+test "a detour may reach the campus's limit, but not pass it" {
+  var enough = sharing_with_ann(10), tight = sharing_with_ann(9)
+  expect enough.heard() == ["offer 1 to bob: A 70/130 210/270"]
+  expect tight.heard() == ["offer 1 to bob: A 200/260 330/390"]
+}
+
+test "a ride is late if its pickup will be, even if it will still arrive in time" {
+  var night = sharing_with_ann(10)
+  _ = night.heard() + night.tell(accept("bob"))
+  (now, estimate) = each((130, "bob 130 260"), (131, "bob 131 261 late"))
+  _ = night.tell(delay("A", 500)) + night.wait_until(now)
+  expect night.tell(stop_report("no_show", "A", "ann"))[..2] == ["ann no_show", estimate]
+}
+
+test "a student whose offer was withdrawn is searched for before those who are waiting" {
+  var night = open()
+  _ = night.tell(request("ann", "gym", "dorm", 2))
+  night.read(1, request("bob", "gym", "dorm", 2))
+  night.read(2, delay("A", 1000))
+  expect night.heard()
+    == ["offer 1 to ann withdrawn", "offer 2 to ann: B 180/240 370/430", "bob no_van"]
+}
+
+test "a student who asked just before closing still gets an offer, and may ride" {
+  var night = open()
+  night.read(1, request("ann", "gym", "lab"))
+  night.read(2, close)
+  expect not night.is_finished()
+  running = night.start_search() else panic("ann is waiting")
+  expect not night.is_finished()
+  night.run_search(running)
+  expect night.heard() == ["closing", "offer 1 to ann: A 60/120 130/190"]
+  expect not night.is_finished() and night.tell(accept("ann"))[0] == "ann confirmed"
 }

@@ -56,6 +56,15 @@ test "after a close or a signal, the worker stays until the last ride is finishe
   })
 }
 
+test "a request that comes together with the close is still answered" with scenarios {
+  with_campus(() => {
+    worker = start_command("campus")
+    send(worker, "{request("ann", "gym", "dorm")}\n{close}")
+    expect worker.wait_for_exit(1m) == 0
+    expect kinds(worker.stdout()) == "closing offer expired"
+  })
+}
+
 test "a second signal or the end of the input names the rides that were left" with scenarios {
   with_campus(() => {
     worker = start_with_ann()
