@@ -6,9 +6,10 @@ import time { Timestamp }
 import ./by_hand
 import ./campus { Campus, Policy, Roads, Room, Seconds, Vehicle }
 import ./dispatch { Dispatch, Search }
-import ./messages { ListedStop, Offer, Output }
+import ./messages { ListedStop, Offer, Outcome }
+import ./route { Ride }
 import ./samples { accept, close, decline, delay, position, request, stop_report }
-import ./search
+import ./search { Wish }
 
 const places: List<Text> = ["p", "q", "r", "s"]
 const van_names: List<Text> = ["A", "B"]
@@ -20,13 +21,15 @@ type Night {
   worker: Dispatch,
   rng: random.Rng,
   now: Int = 0,
+  is_closing: Bool = false,
   searching: Search? = none,
   drivers: List<Driver> = [Driver {}, Driver {}],
-  request_count: Int = 0,
+  wishes: Map<Text, Wish> = Map(),     // every request, with the limits on its offers
+  waiting: List<Text> = [],            // the rides that have yet to be searched for, in turn
+  withdrawn: Set<Text> = Set(),        // those that are to be searched for again
   offers: Map<Text, Offer> = Map(),    // those that are being held
   accepted: Map<Text, Offer> = Map(),  // those that were accepted, until their rides end
-  ended: Set<Text> = Set(),
-  arrived_count: Int = 0,
+  ended: Map<Text, Outcome> = Map(),
 }
 
 fn seconds(at: Timestamp) -> Int { at.moment().seconds() }
@@ -44,12 +47,13 @@ fn Night.new(seed: u32) -> Night {
     roads: Roads { seconds: times },
     vehicles: [
       Vehicle { name: "A", room: Room { seats: 4, wheelchairs: 1 }, start: 0 },
-      Vehicle { name: "B", room: Room { seats: 2, wheelchairs: 0 }, start: 1 },
+      Vehicle { name: "B", room: Room { seats: 2, wheelchairs: rng.below(3) }, start: 1 },
     ],
     policy: Policy {
-      max_wait_seconds: 200,
-      max_detour_seconds: 100,
-      slack_seconds: 40,
+      hold_seconds: 20 + rng.below(20),
+      max_wait_seconds: 100 + rng.below(150),
+      max_detour_seconds: rng.below(60),
+      slack_seconds: 40 + rng.below(20),
       stop_seconds: 3,
       wheelchair_seconds: 5,
       update_seconds: 0,
@@ -73,9 +77,16 @@ fn Night.listen(edit self, reporter: Text? = none) {
         expect not @offers.has(offer.ride)
           and not @accepted.has(offer.ride)
           and not @ended.has(offer.ride)
+        policy = @campus.policy
+        expect seconds(offer.pickup_by) == seconds(offer.pickup_at) + policy.slack_seconds
+        expect seconds(offer.arrive_by) == seconds(offer.arrive_at) + policy.slack_seconds
+        expect seconds(offer.accept_by) == @now + policy.hold_seconds
         @offers[offer.ride] = offer
       }
-      :withdrawn(withdrawal) => expect @offers.swap_remove(withdrawal.ride) is not none
+      :withdrawn(withdrawal) => {
+        expect @offers.swap_remove(withdrawal.ride)?.offer == withdrawal.offer
+        @withdrawn.add(withdrawal.ride)
+      }
       :confirmed(confirmed) => {
         offer = @offers.swap_remove(confirmed.ride) else panic("it was never offered")
         expect @now <= seconds(offer.accept_by)
@@ -85,11 +96,16 @@ fn Night.listen(edit self, reporter: Text? = none) {
         has_new_ride = true
       }
       :ended(ending) => {
-        expect @ended.add(ending.ride)
-        @offers.swap_remove(ending.ride)
+        expect @ended.put(ending.ride, ending.outcome) is none
+        held = @offers.swap_remove(ending.ride)
+        if ending.outcome is :expired {
+          expect held is some(offer) and @now > seconds(offer.accept_by)
+        }
+
+        @waiting.retain(ride => ride != ending.ride)
+        @withdrawn.swap_remove(ending.ride)
         was_accepted = @accepted.swap_remove(ending.ride) is not none
         expect was_accepted == (ending.outcome is :arrived | :no_show)
-        if ending.outcome is :arrived { @arrived_count += 1 }
       }
       :stops(list) => {
         van = van_names.find(list.van) else panic("there's no such van")
@@ -107,6 +123,14 @@ fn Night.listen(edit self, reporter: Text? = none) {
 
   for van in 0..2 { @check_list(van) }
   expect @offers.all((_, offer) => @now <= seconds(offer.accept_by))
+  expect @worker.is_finished() == (@is_closing and @ended.size == @wishes.size)
+}
+
+// Sends a line that has to get an error, and nothing else.
+fn Night.send_in_vain(edit self, line: Str) {
+  @worker.read(1, line)
+  expect @worker.take_output() is [:error(_)]
+  @listen()
 }
 
 fn Night.check_promises(self, stops: [ListedStop]) {
@@ -165,52 +189,103 @@ fn Night.make_next_stop(edit self, van: Size) {
 fn Night.ask(edit self) {
   from = @rng.below(4)
   to = (from + 1 + @rng.below(3)) % 4
-  wheelchairs = @rng.below(5) / 4
-  seats = 1 - wheelchairs + @rng.below(2)
-  @request_count += 1
-  @send(request("r{@request_count}", places[from], places[to], seats, wheelchairs))
+  wheelchairs = @rng.below(5) / 4 * (1 + @rng.below(3))
+  seats =
+    (if wheelchairs == 0 { 1 } else { 0 }) + @rng.below(if @rng.below(5) == 0 { 5 } else { 2 })
+  name = "r{@wishes.size}"
+  @wishes[name] = @wish_for(from, to, Room { seats, wheelchairs })
+  @waiting.push(name)
+  @send(request(name, places[from], places[to], seats, wheelchairs))
+
+  too_big =
+    @campus.vehicles.all(van => seats > van.room.seats or wheelchairs > van.room.wheelchairs)
+  refusal: Outcome? = if @is_closing { :closed } else if too_big { :too_big } else { none }
+  expect @ended.get(name) == refusal
 }
+
+// The limits on a request that's made now, as README.md gives them. Only the wait and the detour
+// limit an offer, so it may arrive at any time.
+fn Night.wish_for(self, from: Size, to: Size, party: Room) -> Wish {
+  policy = @campus.policy
+  stop_seconds = policy.stop_seconds + party.wheelchairs * policy.wheelchair_seconds
+  direct_trip = stop_seconds + @campus.roads.seconds[from][to]
+  ride = Ride {
+    number: @wishes.size,
+    from,
+    to,
+    party,
+    stop_seconds,
+    pickup_by: @now + policy.max_wait_seconds,
+    arrive_by: Int.max_value(),
+  }
+
+  Wish { ride, longest_ride: direct_trip + policy.max_detour_seconds }
+}
+
+fn rider(running: Search) -> Text { "r{running.wish.ride.number}" }
 
 // Finishes the search that began some steps ago, and starts the next.
 fn Night.plan(edit self) {
-  if @searching.take() is some(old_search) {
-    plans = @worker.vans.map(van => copy van.plan)
-    has_next_stop = @drivers.map(driver => not driver.stops.is_empty())
-    best = by_hand.best_choice(plans, has_next_stop, @campus.roads, old_search.wish)
-
-    ranked = search.rank(old_search.plans, @campus.roads, old_search.wish)
-    @worker.finish_search(old_search, ranked)
-    @listen()
-    @check_answer("r{old_search.wish.ride.number + 1}", best)
-  }
+  if @searching.take() is some(old_search) { @finish_search(old_search) }
 
   @searching = @worker.start_search()
+  next = @searching.map(rider)
+  if @withdrawn.is_empty() {
+    expect next == if @waiting.is_empty() { none } else { @waiting.remove(0) }
+  } else {
+    expect next is some(ride) and @withdrawn.swap_remove(ride)
+  }
 }
 
 // A student gets the best offer there is, and is refused only if there's none.
-fn Night.check_answer(self, ride: Str, best: by_hand.Choice?) {
+fn Night.finish_search(edit self, old_search: Search) {
+  ride = rider(old_search)
+  has_left = @ended.has(ride)
+  plans = @worker.vans.map(van => copy van.plan)
+  has_next_stop = @drivers.map(driver => not driver.stops.is_empty())
+  best = by_hand.best_choice(plans, has_next_stop, @campus.roads, @wishes[ride])
+
+  @worker.finish_search(old_search, search.rank(old_search.plans, @campus.roads, old_search.wish))
+  @listen()
+  if has_left { return }
+
   offered = @offers.get(ride)
     .map(offer => (copy offer.van, seconds(offer.pickup_at), seconds(offer.arrive_at)))
   expect offered
     == best.map(choice => (copy van_names[choice.van], choice.pickup_at, choice.arrive_at))
-  expect @ended.has(ride) == (best is none)
+  expect @ended.get(ride) == if best is none { Outcome.no_van } else { none }
 }
 
 fn Night.answer(edit self) {
   if @offers.is_empty() { return }
   offer = copy @offers.values()[@rng.below(@offers.size)]
-  @send(if @rng.below(5) == 0 { decline(offer.ride) } else { accept(offer.ride, offer.offer) })
+  match @rng.below(10) {
+    0 => @send_in_vain(accept(offer.ride, offer.offer - 1))
+    1 => @give_up(offer.ride)
+    else => {
+      @send(accept(offer.ride, offer.offer))
+      expect @accepted.has(offer.ride) or @withdrawn.has(offer.ride)
+    }
+  }
+}
+
+// A student may give up at any stage, until they've accepted.
+fn Night.give_up(edit self, ride: Str) {
+  if @accepted.has(ride) or @ended.has(ride) { return @send_in_vain(decline(ride)) }
+  @send(decline(ride))
+  expect @ended.get(ride) == :declined
 }
 
 fn Night.step(edit self) {
   van = @rng.below(2)
-  match @rng.below(20) {
+  match @rng.below(21) {
     0..=3 => @ask()
     4..=9 => @plan()
     10..=12 => @answer()
     13..=15 => @make_next_stop(van)
     16 => @send(delay(van_names[van], @rng.below(30)))
     17 => @send(position(van_names[van], places[@rng.below(4)]))
+    18 => if not @wishes.is_empty() { @give_up("r{max(@wishes.size - 1 - @rng.below(6), 0)}") }
     else => {
       @now += @rng.below(15)
       @worker.set_time(@now)
@@ -222,7 +297,8 @@ fn Night.step(edit self) {
 // Plays a night to its end, and returns how many parties got where they were going.
 fn play(seed: u32) -> Int {
   var night = Night.new(seed)
-  for _ in 0..200 { night.step() }
+  for _ in 0..300 { night.step() }
+  night.is_closing = true
   night.send(close)
   for _ in 0..2000 {
     if night.worker.is_finished() { break }
@@ -230,8 +306,8 @@ fn play(seed: u32) -> Int {
   }
 
   expect night.worker.is_finished() and night.accepted.is_empty()
-  expect night.ended.size == night.request_count
-  night.arrived_count
+  expect night.ended.size == night.wishes.size
+  night.ended.count((_, outcome) => outcome is :arrived)
 }
 
 test "every rule holds through a random night" (seed: u32) {
