@@ -1,20 +1,26 @@
 // Random nights, in which students, drivers and slow searches all overlap. The rules are checked
-// from the outside, using the messages and the campus. Only the check that an offer is the best
-// looks at the vans' plans, since no message shows where an offer is held.
+// from the outside, using the messages and the campus. No message shows where an offer is held, so
+// the vans' plans are read for that, and are themselves checked against the messages.
 import random
 import time { Timestamp }
 import ./by_hand
 import ./campus { Campus, Policy, Roads, Room, Seconds, Vehicle }
 import ./dispatch { Dispatch, Search }
-import ./messages { ListedStop, Offer, Outcome }
-import ./route { Ride }
+import ./messages { Estimate, ListedStop, Offer, Outcome, stamp }
+import ./route { Action, Ride }
 import ./samples { accept, close, decline, delay, position, request, stop_report }
 import ./search { Wish }
 
 const places: List<Text> = ["p", "q", "r", "s"]
 const van_names: List<Text> = ["A", "B"]
 
-type Driver { stops: List<ListedStop> = [], aboard: Map<Text, Room> = Map() }
+// By what the driver has reported, the van leaves `origin` at `leaves`.
+type Driver {
+  origin: Size,
+  leaves: Int = 0,
+  stops: List<ListedStop> = [],
+  aboard: Map<Text, Room> = Map(),
+}
 
 type Night {
   campus: Campus,
@@ -23,16 +29,21 @@ type Night {
   now: Int = 0,
   is_closing: Bool = false,
   searching: Search? = none,
-  drivers: List<Driver> = [Driver {}, Driver {}],
-  wishes: Map<Text, Wish> = Map(),     // every request, with the limits on its offers
-  waiting: List<Text> = [],            // the rides that have yet to be searched for, in turn
-  withdrawn: Set<Text> = Set(),        // those that are to be searched for again
-  offers: Map<Text, Offer> = Map(),    // those that are being held
-  accepted: Map<Text, Offer> = Map(),  // those that were accepted, until their rides end
+  drivers: List<Driver> = [Driver { origin: 0 }, Driver { origin: 1 }],
+  wishes: Map<Text, Wish> = Map(),         // every request, with the limits on its offers
+  waiting: List<Text> = [],                // the rides that have yet to be searched for, in turn
+  withdrawn: Set<Text> = Set(),            // those that are to be searched for again
+  offers: Map<Text, Offer> = Map(),        // those that are being held
+  accepted: Map<Text, Offer> = Map(),      // those that were accepted, until their rides end
+  estimates: Map<Text, Estimate> = Map(),  // the latest that each party was sent
   ended: Map<Text, Outcome> = Map(),
 }
 
 fn seconds(at: Timestamp) -> Int { at.moment().seconds() }
+
+fn place_named(name: Str) -> Size {
+  places.find_where(place => place == name) else panic("there's no such place")
+}
 
 fn Night.new(seed: u32) -> Night {
   var rng = random.new(seed)
@@ -56,7 +67,7 @@ fn Night.new(seed: u32) -> Night {
       slack_seconds: 40 + rng.below(20),
       stop_seconds: 3,
       wheelchair_seconds: 5,
-      update_seconds: 0,
+      update_seconds: 10 * rng.below(3),
     },
   }
 
@@ -70,7 +81,7 @@ fn Night.send(edit self, line: Str, reporter: Text? = none) {
 }
 
 fn Night.listen(edit self, reporter: Text? = none) {
-  var has_new_ride = false
+  var has_new_ride = false, estimated = Set<Text>()
   for output in @worker.take_output() {
     match output {
       :offer(offer) => {
@@ -114,14 +125,28 @@ fn Night.listen(edit self, reporter: Text? = none) {
         }
 
         @drivers[van].stops = list.stops
-        if has_new_ride { @check_promises(list.stops) }
+        expect list.stops.map(stop => seconds(stop.at)) == @arrivals(van)
+        if has_new_ride {
+          expect list.stops.all(stop => seconds(stop.at) <= @promise(stop))
+        }
+      }
+      :estimate(estimate) => {
+        expect @accepted.has(estimate.ride) and estimated.add(estimate.ride)
+        if @estimates.put(estimate.ride, estimate) is some(earlier) {
+          expect @is_out_of_date(earlier, estimate)
+        }
       }
       :error(bad) => panic("a fair line was refused: {bad.message}")
-      :estimate(_) | :closing => {}
+      :closing => {}
     }
   }
 
-  for van in 0..2 { @check_list(van) }
+  for van in 0..2 {
+    @check_list(van)
+    @check_estimates(van, estimated)
+    @check_plan(van)
+  }
+
   expect @offers.all((_, offer) => @now <= seconds(offer.accept_by))
   expect @worker.is_finished() == (@is_closing and @ended.size == @wishes.size)
 }
@@ -133,19 +158,81 @@ fn Night.send_in_vain(edit self, line: Str) {
   @listen()
 }
 
-fn Night.check_promises(self, stops: [ListedStop]) {
-  for at, stop in stops {
-    offer = @accepted[stop.ride]
-    expect stop.at <= if stop.action is :pickup { offer.pickup_by } else { offer.arrive_by }
-    if at == 0 { continue }
+fn Night.promise(self, stop: ListedStop) -> Int {
+  offer = @accepted[stop.ride]
+  seconds(if stop.action is :pickup { offer.pickup_by } else { offer.arrive_by })
+}
 
-    // The times have to be ones that a van could really keep.
-    before = stops[at - 1]
-    from = places.find(before.place) else panic("there's no such place")
-    to = places.find(stop.place) else panic("there's no such place")
-    expect seconds(stop.at) - seconds(before.at)
-      == 3 + 5 * before.wheelchairs + @campus.roads.seconds[from][to]
+// When the van will reach each stop on its driver's list.
+fn Night.arrivals(self, van: Size) -> List<Int> {
+  var place = @drivers[van].origin, ready = @drivers[van].leaves
+  @drivers[van].stops.map(stop => {
+    reached = ready + @campus.roads.seconds[place][place_named(stop.place)]
+    place = place_named(stop.place)
+    ready = reached + @wishes[stop.ride].ride.stop_seconds
+    reached
+  })
+}
+
+// Whether a party that was last told `earlier` has to be told `latest`.
+fn Night.is_out_of_date(self, earlier: Estimate, latest: Estimate) -> Bool {
+  var moved = (seconds(latest.arrive_at) - seconds(earlier.arrive_at)).abs()
+  if (earlier.pickup_at, latest.pickup_at) is (some(before), some(after)) {
+    moved = max(moved, (seconds(after) - seconds(before)).abs())
   }
+
+  moved >= max(@campus.policy.update_seconds, 1)
+    or (earlier.pickup_at is none) != (latest.pickup_at is none)
+    or earlier.late != latest.late
+}
+
+// An estimate is exact when it's sent, and is never left to go out of date.
+fn Night.check_estimates(self, van: Size, just_sent: Set<Text>) {
+  stops = @drivers[van].stops
+  times = @arrivals(van)
+  for dropoff, stop in stops {
+    if stop.action is :pickup { continue }
+    pickup = stops[..dropoff].find_where(other => other.ride == stop.ride)
+    truth = Estimate {
+      ride: stop.ride,
+      pickup_at: pickup.map(at => stamp(times[at])),
+      arrive_at: stamp(times[dropoff]),
+      late: times[dropoff] > @promise(stop)
+        or (pickup is some(at) and times[at] > @promise(stops[at])),
+    }
+
+    told = @estimates[stop.ride]
+    expect not @is_out_of_date(told, truth)
+    if just_sent.has(stop.ride) {
+      expect told == truth and stops.map(each => seconds(each.at)) == times
+    }
+  }
+}
+
+// The plan is the driver's list with this van's offers fitted in, each on the terms that were sent.
+fn Night.check_plan(self, van: Size) {
+  plan = @worker.vans[van].plan
+  driver = @drivers[van]
+  expect (plan.origin, plan.leaves) == (driver.origin, driver.leaves)
+  expect plan.room == @campus.vehicles[van].room
+
+  var listed = List<(Text, Action)>(), held_count = 0
+  for stop in plan.stops {
+    name = "r{stop.ride.number}"
+    offer = @offers.get(name) else @accepted[name]
+    expect offer.van == van_names[van]
+    expect stop.ride == Ride {
+      ..@wishes[name].ride,
+      pickup_by: seconds(offer.pickup_by),
+      arrive_by: seconds(offer.arrive_by),
+    }
+
+    if @offers.has(name) { held_count += 1 } else { listed.push((name, stop.action)) }
+  }
+
+  expect listed == driver.stops.map(stop => (copy stop.ride, stop.action))
+  expect held_count == 2 * @offers.count((_, offer) => offer.van == van_names[van])
+  expect held_count == 0 or by_hand.can_drive(plan, @campus.roads, plan.stops)
 }
 
 // Drives the list in the mind: it has to deliver just this van's riders, without overfilling it.
@@ -154,6 +241,9 @@ fn Night.check_list(self, van: Size) {
   var aboard = copy @drivers[van].aboard, delivered = Set<Text>()
   for stop in @drivers[van].stops {
     party = Room { seats: stop.seats, wheelchairs: stop.wheelchairs }
+    asked = @wishes[stop.ride].ride
+    expect party == asked.party
+    expect stop.place == places[if stop.action is :pickup { asked.from } else { asked.to }]
     if stop.action is :pickup {
       expect not aboard.has(stop.ride)
       aboard[stop.ride] = party
@@ -183,7 +273,39 @@ fn Night.make_next_stop(edit self, van: Size) {
     @drivers[van].aboard[stop.ride] = Room { seats: stop.seats, wheelchairs: stop.wheelchairs }
   }
 
+  @locate(van, place_named(stop.place))
   @send(stop_report(kind, van_names[van], stop.ride), van_names[van])
+}
+
+fn Night.locate(edit self, van: Size, place: Size) {
+  @drivers[van].origin = place
+  @drivers[van].leaves = @now
+}
+
+fn Night.report_position(edit self, van: Size, place: Size) {
+  @locate(van, place)
+  @send(position(van_names[van], places[place]))
+}
+
+fn Night.report_delay(edit self, van: Size, lost: Int) {
+  @drivers[van].leaves += lost
+  @send(delay(van_names[van], lost))
+}
+
+// A parked van can't leave before now, and a van can't have left a stop that it hasn't reported.
+fn Night.wait(edit self, length: Int) {
+  @now += length
+  for van in 0..2 {
+    due = match @drivers[van].stops.first() {
+      some(next) => @arrivals(van)[0] + @wishes[next.ride].ride.stop_seconds
+      none => @drivers[van].leaves
+    }
+
+    @drivers[van].leaves += max(@now - due, 0)
+  }
+
+  @worker.set_time(@now)
+  @listen()
 }
 
 fn Night.ask(edit self) {
@@ -283,14 +405,10 @@ fn Night.step(edit self) {
     4..=9 => @plan()
     10..=12 => @answer()
     13..=15 => @make_next_stop(van)
-    16 => @send(delay(van_names[van], @rng.below(30)))
-    17 => @send(position(van_names[van], places[@rng.below(4)]))
+    16 => @report_delay(van, @rng.below(30))
+    17 => @report_position(van, @rng.below(4))
     18 => if not @wishes.is_empty() { @give_up("r{max(@wishes.size - 1 - @rng.below(6), 0)}") }
-    else => {
-      @now += @rng.below(15)
-      @worker.set_time(@now)
-      @listen()
-    }
+    else => @wait(@rng.below(15))
   }
 }
 
