@@ -20,6 +20,7 @@ type Driver {
   leaves: Int = 0,
   stops: List<ListedStop> = [],
   aboard: Map<Text, Room> = Map(),
+  awaits_list: Bool = false,
 }
 
 type Night {
@@ -43,6 +44,10 @@ fn seconds(at: Timestamp) -> Int { at.moment().seconds() }
 
 fn place_named(name: Str) -> Size {
   places.find_where(place => place == name) else panic("there's no such place")
+}
+
+fn outline(stops: [ListedStop]) -> List<(Text, Action)> {
+  stops.map(stop => (copy stop.ride, stop.action))
 }
 
 fn Night.new(seed: u32) -> Night {
@@ -74,14 +79,14 @@ fn Night.new(seed: u32) -> Night {
   Night { campus, worker: Dispatch.new(campus, 0), rng }
 }
 
-// Sends a line, and checks what comes back. `reporter` is the van that has just made a stop.
-fn Night.send(edit self, line: Str, reporter: Text? = none) {
+// Sends a line, and checks what comes back.
+fn Night.send(edit self, line: Str) {
   @worker.read(1, line)
-  @listen(reporter)
+  @listen()
 }
 
-fn Night.listen(edit self, reporter: Text? = none) {
-  var has_new_ride = false, estimated = Set<Text>()
+fn Night.listen(edit self) {
+  var new_ride: Text? = none, estimated = Set<Text>()
   for output in @worker.take_output() {
     match output {
       :offer(offer) => {
@@ -104,7 +109,7 @@ fn Night.listen(edit self, reporter: Text? = none) {
         expect (confirmed.van, confirmed.pickup_by, confirmed.arrive_by)
           == (offer.van, offer.pickup_by, offer.arrive_by)
         @accepted[offer.ride] = offer
-        has_new_ride = true
+        new_ride = offer.ride
       }
       :ended(ending) => {
         expect @ended.put(ending.ride, ending.outcome) is none
@@ -120,13 +125,13 @@ fn Night.listen(edit self, reporter: Text? = none) {
       }
       :stops(list) => {
         van = van_names.find(list.van) else panic("there's no such van")
-        if reporter != list.van and @drivers[van].stops.first() is some(next) {
-          expect (list.stops[0].ride, list.stops[0].action) == (next.ride, next.action)
-        }
-
+        before = outline(@drivers[van].stops)
+        expect outline(list.stops.filter(stop => new_ride != stop.ride)) == before
+        expect before.is_empty() or outline(list.stops)[0] == before[0]
+        @drivers[van].awaits_list = false
         @drivers[van].stops = list.stops
         expect list.stops.map(stop => seconds(stop.at)) == @arrivals(van)
-        if has_new_ride {
+        if new_ride is not none {
           expect list.stops.all(stop => seconds(stop.at) <= @promise(stop))
         }
       }
@@ -230,29 +235,26 @@ fn Night.check_plan(self, van: Size) {
     if @offers.has(name) { held_count += 1 } else { listed.push((name, stop.action)) }
   }
 
-  expect listed == driver.stops.map(stop => (copy stop.ride, stop.action))
+  expect listed == outline(driver.stops)
   expect held_count == 2 * @offers.count((_, offer) => offer.van == van_names[van])
   expect held_count == 0 or by_hand.can_drive(plan, @campus.roads, plan.stops)
 }
 
 // Drives the list in the mind: it has to deliver just this van's riders, without overfilling it.
 fn Night.check_list(self, van: Size) {
-  room = @campus.vehicles[van].room
-  var aboard = copy @drivers[van].aboard, delivered = Set<Text>()
-  for stop in @drivers[van].stops {
-    party = Room { seats: stop.seats, wheelchairs: stop.wheelchairs }
-    asked = @wishes[stop.ride].ride
-    expect party == asked.party
-    expect stop.place == places[if stop.action is :pickup { asked.from } else { asked.to }]
-    if stop.action is :pickup {
-      expect not aboard.has(stop.ride)
-      aboard[stop.ride] = party
-    } else {
-      expect aboard.swap_remove(stop.ride) == party and delivered.add(stop.ride)
-    }
+  driver = @drivers[van]
+  expect not driver.awaits_list and not driver.overfills(@campus.vehicles[van].room)
 
-    expect aboard.values().sum(each => each.seats) <= room.seats
-    expect aboard.values().sum(each => each.wheelchairs) <= room.wheelchairs
+  var aboard = Set.of(driver.aboard.keys()), delivered = Set<Text>()
+  for stop in driver.stops {
+    asked = @wishes[stop.ride].ride
+    expect Room { seats: stop.seats, wheelchairs: stop.wheelchairs } == asked.party
+    if stop.action is :pickup {
+      expect stop.place == places[asked.from] and aboard.add(stop.ride)
+    } else {
+      expect stop.place == places[asked.to] and aboard.has(stop.ride) and delivered.add(stop.ride)
+      aboard.swap_remove(stop.ride)
+    }
   }
 
   expect aboard.is_empty()
@@ -261,29 +263,55 @@ fn Night.check_list(self, van: Size) {
   )
 }
 
-fn Night.make_next_stop(edit self, van: Size) {
-  stop = copy (@drivers[van].stops.first() else return)
-  var kind = "dropped_off"
-  if stop.action is :dropoff {
-    @drivers[van].aboard.swap_remove(stop.ride)
-  } else if @rng.below(6) == 0 {
-    kind = "no_show"
-  } else {
-    kind = "picked_up"
-    @drivers[van].aboard[stop.ride] = Room { seats: stop.seats, wheelchairs: stop.wheelchairs }
+// Whether the van has more than it can hold, now or at any later stop.
+fn Driver.overfills(self, room: Room) -> Bool {
+  var seats = @aboard.values().sum(party => party.seats)
+  var wheelchairs = @aboard.values().sum(party => party.wheelchairs)
+  for stop in @stops {
+    if seats > room.seats or wheelchairs > room.wheelchairs { return true }
+    sign = if stop.action is :pickup { 1 } else { -1 }
+    seats += sign * stop.seats
+    wheelchairs += sign * stop.wheelchairs
   }
 
-  @locate(van, place_named(stop.place))
-  @send(stop_report(kind, van_names[van], stop.ride), van_names[van])
+  false
 }
 
-fn Night.locate(edit self, van: Size, place: Size) {
-  @drivers[van].origin = place
-  @drivers[van].leaves = @now
+// A driver usually reports on the next stop, but may report on any, even from the wrong van.
+fn Night.make_stop(edit self, van: Size) {
+  if @drivers[van].stops.is_empty() { return }
+  at = if @rng.below(4) == 0 { @rng.below(@drivers[van].stops.size) } else { 0 }
+  var driver = copy @drivers[van]
+  stop = driver.stops.remove(at)
+  var kind = "", is_possible = true, outcome: Outcome? = none
+  if @rng.below(8) == 0 {
+    (kind, is_possible, outcome) = ("no_show", not driver.aboard.has(stop.ride), Outcome.no_show)
+    driver.stops.retain(other => other.ride != stop.ride)
+  } else if stop.action is :pickup {
+    driver.aboard[stop.ride] = @wishes[stop.ride].ride.party
+    (kind, is_possible) = ("picked_up", not driver.overfills(@campus.vehicles[van].room))
+  } else {
+    was_aboard = driver.aboard.swap_remove(stop.ride) is not none
+    (kind, is_possible, outcome) = ("dropped_off", was_aboard, Outcome.arrived)
+  }
+
+  if @rng.below(10) == 0 {
+    @send_in_vain(stop_report(kind, van_names[1 - van], stop.ride))
+  }
+
+  line = stop_report(kind, van_names[van], stop.ride)
+  if not is_possible { return @send_in_vain(line) }
+
+  asked = @wishes[stop.ride].ride
+  place = if outcome == :arrived { asked.to } else { asked.from }
+  @drivers[van] = Driver { ..driver, origin: place, leaves: @now, awaits_list: true }
+  @send(line)
+  expect @ended.get(stop.ride) == outcome
 }
 
 fn Night.report_position(edit self, van: Size, place: Size) {
-  @locate(van, place)
+  @drivers[van].origin = place
+  @drivers[van].leaves = @now
   @send(position(van_names[van], places[place]))
 }
 
@@ -404,7 +432,7 @@ fn Night.step(edit self) {
     0..=3 => @ask()
     4..=9 => @plan()
     10..=12 => @answer()
-    13..=15 => @make_next_stop(van)
+    13..=15 => @make_stop(van)
     16 => @report_delay(van, @rng.below(30))
     17 => @report_position(van, @rng.below(4))
     18 => if not @wishes.is_empty() { @give_up("r{max(@wishes.size - 1 - @rng.below(6), 0)}") }
