@@ -53,7 +53,9 @@ pub type Route {
   claim every method except [finish, abandon] {
     old @is_tentative or (old @stops).is_empty() or @stops.first() == (old @stops).first()
   }
-  claim every method { @is_tentative == old @is_tentative }
+  // Delays, positions and passing time move the estimates, and nothing else.
+  claim every method except [insert, restore, finish, abandon] { @stops == old @stops }
+  claim every method { @is_tentative == old @is_tentative and @room == old @room }
 
 // Every pickup has its drop-off later in the list, and a ride has no other stops.
 spec fn is_paired(stops: [Stop]) -> Bool {
@@ -311,6 +313,10 @@ pub fn Route.abandon(edit self, number: Int, now: Int) {
   claim succeeds == any stop in old @stops { stop.ride.number == number and stop.action is :pickup }
   claim if fails { identical(self, old self) }
   claim if succeeds {
+    @stops == (old @stops).filter(stop => stop.ride.number != number)
+  }
+
+  claim if succeeds {
     every stop in @stops { stop.ride.number != number }
   }
 
@@ -319,6 +325,7 @@ pub fn Route.abandon(edit self, number: Int, now: Int) {
   pickup = @find(number, :pickup) else fail Mismatch.no_such_stop
   dropoff = @find(number, :dropoff) else panic("every pickup has a drop-off")
   proof removal_frees_room(@room, @stops, pickup, dropoff)
+  proof removal_is_filter(@stops, number, pickup, dropoff)
   _ = @stops.remove(dropoff)
   missed = @stops.remove(pickup)
   @locate(missed.place(), now)
@@ -342,4 +349,22 @@ proof fn removal_frees_room(room: Room, stops: [Stop], pickup: Int, dropoff: Int
       prove rest[at..] == stops[at + 2..]
     }
   }
+}
+
+proof fn removal_is_filter(stops: [Stop], number: Int, pickup: Int, dropoff: Int) {
+  require 0 <= pickup < dropoff < stops.size
+  require every at, stop in stops {
+    (stop.ride.number == number) == (at == pickup or at == dropoff)
+  }
+
+  claim stops.without(dropoff).without(pickup) == stops.filter(stop => stop.ride.number != number)
+
+  spec before = stops[..pickup]
+  spec during = stops[pickup + 1..dropoff]
+  spec after = stops[dropoff + 1..]
+  filter_all(before, stop => stop.ride.number != number)
+  filter_all(during, stop => stop.ride.number != number)
+  filter_all(after, stop => stop.ride.number != number)
+  prove stops == before + [stops[pickup]] + during + [stops[dropoff]] + after
+  prove stops.filter(stop => stop.ride.number != number) == before + during + after
 }

@@ -22,11 +22,13 @@ pub type Van {
   claim every method except [accept] {
     every stop in @route.stops { (old @route.stops).has(stop) }
   }
-  // Only a driver's own report takes a stop away, or changes the next one.
+  // Only a driver's own report takes a stop away, or changes the next one. `report` says which.
   claim every method except [report] {
     (every stop in old @route.stops { @route.stops.has(stop) })
       and ((old @route.stops).is_empty() or @route.stops.first() == (old @route.stops).first())
   }
+  claim every method except [accept, report] { @route.stops == old @route.stops }
+  claim every method { @route.room == old @route.room }
 
 // The rides that are on offer, by number, from the oldest offer to the newest.
 type Held = Map<Int, Ride>
@@ -87,6 +89,22 @@ pub fn Van.accept(edit self, roads: Roads, number: Int) -> Displaced {
 }
 
 pub fn Van.report(edit self, roads: Roads, report: Report, now: Int) -> Displaced {
+  // A report takes away the stops that it's about, and no others.
+  claim if report is :delayed(_) | :passing(_) { succeeds and @route.stops == old @route.stops }
+  claim if succeeds and report is :finished(number, action) {
+    any at, stop in old @route.stops {
+      stop.ride.number == number
+        and stop.action == action
+        and @route.stops == (old @route.stops).without(at)
+    }
+  }
+
+  claim if succeeds and report is :missing(number) {
+    @route.stops == (old @route.stops).filter(stop => stop.ride.number != number)
+  }
+
+  claim if fails { identical(self, old self) }
+
   match report {
     :delayed(seconds) => @route.delay(seconds)
     :passing(place) => @route.locate(place, now)
