@@ -1,5 +1,7 @@
 // One van's list of stops. Only this module can change one, so the rules about seats, order and
 // promises are all here.
+part proofs/route
+
 import ./campus { Place, Roads, Room, Seconds }
 
 // A party's trip. Times are in seconds since 1970.
@@ -139,6 +141,23 @@ pub spec fn with_ride(stops: [Stop], ride: Ride, spot: Spot) -> [Stop] {
     + stops[spot.dropoff..]
 }
 
+pub spec fn serves(stops: [Stop], number: Int) -> Bool {
+  any stop in stops { stop.ride.number == number }
+}
+
+pub spec fn has_both_stops(stops: [Stop], ride: Ride) -> Bool {
+  stops.has(Stop { action: :pickup, ride }) and stops.has(Stop { action: :dropoff, ride })
+}
+
+// Whether `after` is `before`, in the same order, with both stops of a ride that's new to it.
+pub spec fn is_added(before: [Stop], after: [Stop], ride: Ride) -> Bool {
+  not serves(before, ride.number)
+    and has_both_stops(after, ride)
+    and (every stop in before { after.has(stop) })
+    and (every stop in after { before.has(stop) or stop.ride == ride })
+    and after.filter(stop => stop.ride.number != ride.number) == before
+}
+
 pub fn Route.new(room: Room, origin: Place, now: Int) -> Route {
   Route { room, origin, leaves: now, stops: [] }
 }
@@ -216,6 +235,7 @@ pub fn Route.insert(edit self, roads: Roads, ride: Ride, spot: Spot) -> Bool {
   // The harm that mustn't happen: someone loses their stop or is made late, or the driver has to
   // turn around.
   claim every stop in old @stops { @stops.has(stop) }
+  claim if result { is_added(old @stops, @stops, ride) }
   claim if result { is_on_time(roads, @origin, @leaves, @stops) }
   claim if not @is_tentative and not (old @stops).is_empty() {
     @stops.first() == (old @stops).first()
@@ -231,6 +251,7 @@ pub fn Route.insert(edit self, roads: Roads, ride: Ride, spot: Spot) -> Bool {
     return false
   }
 
+  proof new_ride_filters_out(@stops, ride, spot)
   @stops = stops
   true
 }
@@ -240,6 +261,11 @@ pub fn Route.insert(edit self, roads: Roads, ride: Ride, spot: Spot) -> Bool {
 pub fn Route.restore(edit self, roads: Roads, earlier: Route, numbers: Set<Int>) -> Bool {
   proved require @is_tentative
   claim if result { is_on_time(roads, @origin, @leaves, @stops) } else { @stops == old @stops }
+  claim if result {
+    @stops == earlier.stops.filter(stop => numbers.has(stop.ride.number))
+  }
+
+  claim @origin == old @origin and @leaves == old @leaves
 
   stops = earlier.stops.filter(stop => numbers.has(stop.ride.number))
   if not has_room(@room, stops) or not keeps_promises(roads, @origin, @leaves, stops) {
@@ -329,42 +355,4 @@ pub fn Route.abandon(edit self, number: Int, now: Int) {
   _ = @stops.remove(dropoff)
   missed = @stops.remove(pickup)
   @locate(missed.place(), now)
-}
-
-proof fn removal_frees_room(room: Room, stops: [Stop], pickup: Int, dropoff: Int) {
-  require 0 <= pickup < dropoff < stops.size and is_within(room, stops)
-  require stops[pickup].action is :pickup and stops[dropoff].action is :dropoff
-  require stops[pickup].ride == stops[dropoff].ride
-  claim is_within(room, stops.without(dropoff).without(pickup))
-
-  spec rest = stops.without(dropoff).without(pickup)
-  prove every at in 0..rest.size {
-    seats_taken(rest[at..]) <= room.seats and spaces_taken(rest[at..]) <= room.wheelchairs
-  } by {
-    if at <= pickup {
-      prove rest[at..] == stops[at..].without(dropoff - at).without(pickup - at)
-    } else if at < dropoff {
-      prove rest[at..] == stops[at + 1..].without(dropoff - at - 1)
-    } else {
-      prove rest[at..] == stops[at + 2..]
-    }
-  }
-}
-
-proof fn removal_is_filter(stops: [Stop], number: Int, pickup: Int, dropoff: Int) {
-  require 0 <= pickup < dropoff < stops.size
-  require every at, stop in stops {
-    (stop.ride.number == number) == (at == pickup or at == dropoff)
-  }
-
-  claim stops.without(dropoff).without(pickup) == stops.filter(stop => stop.ride.number != number)
-
-  spec before = stops[..pickup]
-  spec during = stops[pickup + 1..dropoff]
-  spec after = stops[dropoff + 1..]
-  filter_all(before, stop => stop.ride.number != number)
-  filter_all(during, stop => stop.ride.number != number)
-  filter_all(after, stop => stop.ride.number != number)
-  prove stops == before + [stops[pickup]] + during + [stops[dropoff]] + after
-  prove stops.filter(stop => stop.ride.number != number) == before + during + after
 }

@@ -1,6 +1,9 @@
 // A van's route, and the offers that are being held on it.
 import ./campus { Place, Roads, Seconds }
-import ./route { Action, Ride, Route, Spot, Stop, is_on_time, is_within, with_ride }
+import ./route {
+  Action, Ride, Route, Spot, Stop, adding_keeps_order, has_both_stops, is_added, is_on_time,
+  is_within, serves, with_ride,
+}
 import ./search { Wish }
 
 // `route` has the accepted rides, and is what the driver sees. `plan` has the held ones as well,
@@ -9,8 +12,12 @@ pub type Van {
   pub readonly route: Route,
   pub readonly plan: Route,
   pub readonly revision: Int = 0,
-  held: Held,
+  pub readonly held: Held,
 }
+  // The plan is the driver's route, in its order, with both stops of each held offer and no others.
+  claim is_built_on(@plan, @route)
+  claim has_offers(@plan.stops, @route.stops, @held, [])
+  claim are_apart(@route.stops, @held)
   // The revision tells a search whether its copy of the plan is still good.
   claim every method {
     @revision > old @revision or (@revision == old @revision and @plan == old @plan)
@@ -31,7 +38,44 @@ pub type Van {
   claim every method { @route.room == old @route.room }
 
 // The rides that are on offer, by number, from the oldest offer to the newest.
-type Held = Map<Int, Ride>
+pub type Held = Map<Int, Ride>
+
+spec fn is_built_on(plan: Route, route: Route) -> Bool {
+  plan.room == route.room
+    and plan.origin == route.origin
+    and plan.leaves == route.leaves
+    and plan.stops.filter(stop => route.stops.has(stop)) == route.stops
+}
+
+// Whether what the plan adds to the route is just the held rides that aren't left out.
+spec fn has_offers(plan: [Stop], route: [Stop], held: Held, left_out: [Int]) -> Bool {
+  (every number, ride in held { left_out.has(number) or has_both_stops(plan, ride) })
+    and (every stop in plan {
+      route.has(stop)
+        or (held.get(stop.ride.number) == stop.ride and not left_out.has(stop.ride.number))
+    })
+}
+
+// No ride is both accepted and on offer.
+spec fn are_apart(route: [Stop], held: Held) -> Bool {
+  (every number, ride in held { ride.number == number })
+    and (every stop in route { not held.has(stop.ride.number) })
+}
+
+// Whether an earlier plan has both stops of each held ride.
+spec fn remembers(earlier: [Stop], held: Held) -> Bool {
+  (every _, ride in held { has_both_stops(earlier, ride) })
+    and (every stop in earlier {
+      held.get(stop.ride.number) is none or held.get(stop.ride.number) == stop.ride
+    })
+}
+
+// Each offer that was held is still held on the same terms, or else is among the displaced.
+pub spec fn accounts_for(before: Held, after: Held, displaced: [Int]) -> Bool {
+  (every number: Int {
+    after.get(number) == if displaced.has(number) { none } else { before.get(number) }
+  }) and (every number in displaced { before.has(number) })
+}
 
 pub type Report =
   | delayed(Seconds)
@@ -59,6 +103,7 @@ pub fn Van.hold(edit self, roads: Roads, ride: Ride, spot: Spot) -> Bool {
       and is_on_time(roads, @plan.origin, @plan.leaves, with_ride(@plan.stops, ride, spot)))
 
   if not @plan.insert(roads, ride, spot) { return false }
+  proof adding_keeps_order(@route.stops, old @plan.stops, @plan.stops, ride)
   @held[ride.number] = ride
   @revision += 1
   true
@@ -125,6 +170,9 @@ pub fn Van.catch_up(edit self, roads: Roads, now: Int) -> Displaced {
 
 // Builds the plan again from the route and the held rides.
 fn replan(edit plan: Route, edit held: Held, route: Route, roads: Roads) -> Displaced {
+  proved require remembers(plan.stops, held) and are_apart(route.stops, held)
+  claim is_built_on(plan, route) and has_offers(plan.stops, route.stops, held, [])
+  claim are_apart(route.stops, held) and accounts_for(old held, held, result)
   claim plan.is_tentative == route.stops.is_empty()
   claim route.stops.is_empty() or plan.stops.first() == route.stops.first()
 
@@ -142,12 +190,35 @@ fn replan(edit plan: Route, edit held: Held, route: Route, roads: Roads) -> Disp
 // Once the driver has a next stop, the held rides go back in the order of their pickups.
 fn place_by_pickup(edit plan: Route, roads: Roads, held: Held, earlier: Route) -> Displaced {
   proved require plan.has_next_stop()
+  proved require remembers(earlier.stops, held) and are_apart(plan.stops, held)
+  claim is_built_on(plan, old plan) and has_offers(plan.stops, old plan.stops, held, result)
+  claim every number in result { held.has(number) }
   claim plan.has_next_stop() and plan.stops.first() == (old plan.stops).first()
 
   var displaced = List<Int>()
-  for stop in earlier.stops {
+  for at, stop in earlier.stops {
+    invariant is_built_on(plan, old plan)
+    invariant every number in displaced { held.has(number) and not serves(plan.stops, number) }
+    invariant every number in displaced { serves(earlier.stops[..at], number) }
+    invariant every done in earlier.stops[..at] {
+      if done.action is :pickup and held.has(done.ride.number) {
+        displaced.has(done.ride.number) or has_both_stops(plan.stops, done.ride)
+      }
+    }
+
+    invariant every planned in plan.stops {
+      (old plan.stops).has(planned)
+        or (held.get(planned.ride.number) == planned.ride
+          and serves(earlier.stops[..at], planned.ride.number))
+    }
+
     if stop.action is :dropoff or not held.has(stop.ride.number) { continue }
-    if not place(edit plan, roads, stop.ride, earlier) { displaced.push(stop.ride.number) }
+    spec before = plan.stops
+    if place(edit plan, roads, stop.ride, earlier) {
+      proof adding_keeps_order(old plan.stops, before, plan.stops, stop.ride)
+    } else {
+      displaced.push(stop.ride.number)
+    }
   }
 
   displaced
@@ -156,17 +227,29 @@ fn place_by_pickup(edit plan: Route, roads: Roads, held: Held, earlier: Route) -
 // On a parked van the oldest offer goes back first. One offer's stop can be a shortcut to
 // another's, so as many as possible go back together, just as they were.
 fn place_by_age(edit plan: Route, roads: Roads, held: Held, earlier: Route) -> Displaced {
-  proved require plan.is_tentative
+  proved require plan.is_tentative and plan.stops.is_empty()
+  proved require remembers(earlier.stops, held) and are_apart([], held)
   claim plan.is_tentative
+  claim is_built_on(plan, old plan) and has_offers(plan.stops, [], held, result)
+  claim every number in result { held.has(number) }
 
   var waiting = held.keys(), together = held.size
   while together > 0 and not plan.restore(roads, earlier, Set.of(waiting[..together])) {
+    invariant plan == old plan and together <= held.size
+
     together -= 1
   }
 
   waiting.remove_range(0, together)
   var at = 0
   while at < waiting.size {
+    invariant plan.is_tentative and is_built_on(plan, old plan)
+    invariant has_offers(plan.stops, [], held, waiting)
+    invariant every number in waiting { held.has(number) }
+    invariant every j in 0..waiting.size {
+      every i in 0..j { waiting[i] != waiting[j] }
+    }
+
     ride = held[waiting[at]]
     if not place(edit plan, roads, ride, earlier) {
       at += 1
@@ -191,6 +274,21 @@ fn is_shortcut(roads: Roads, ride: Ride, origin: Place, stops: [Stop]) -> Bool {
 
 // Puts a ride where it was in the earlier plan, or else at the best spot that keeps its promises.
 fn place(edit target: Route, roads: Roads, ride: Ride, earlier: Route) -> Bool {
+  claim target.room == old target.room
+    and target.origin == old target.origin
+    and target.leaves == old target.leaves
+  claim target.is_tentative == old target.is_tentative
+  claim if (old target).has_next_stop() { target.stops.first() == (old target.stops).first() }
+  claim if result {
+    is_added(old target.stops, target.stops, ride)
+  } else {
+    target.stops == old target.stops
+  }
+
+  claim if result {
+    is_on_time(roads, target.origin, target.leaves, target.stops)
+  }
+
   if target.insert(roads, ride, same_spot(target, earlier, ride.number)) { return true }
   wish = Wish { ride, longest_ride: ride.arrive_by - target.leaves }
   fit = search.best_fit(target, roads, wish) else return false
