@@ -86,8 +86,14 @@ pub type Report =
 // The held rides that a change has left no room for, by number.
 pub type Displaced = List<Int>
 
+// While a van holds an offer, its plan gets it to every stop by that stop's promise.
+pub spec fn Van.can_keep_offers(self, roads: Roads) -> Bool {
+  @held.is_empty() or is_on_time(roads, @plan.origin, @plan.leaves, @plan.stops)
+}
+
 pub fn Van.new(parked: Route) -> Van {
   proved require not parked.is_tentative
+  claim result.route == parked and result.held.is_empty()
 
   Van { route: parked, plan: parked.to_plan(), held: Map() }
 }
@@ -101,6 +107,12 @@ pub fn Van.hold(edit self, roads: Roads, ride: Ride, spot: Spot) -> Bool {
       and (every stop in @plan.stops { stop.ride.number != ride.number })
       and is_within(@plan.room, with_ride(@plan.stops, ride, spot))
       and is_on_time(roads, @plan.origin, @plan.leaves, with_ride(@plan.stops, ride, spot)))
+  claim if result { @can_keep_offers(roads) } else { identical(self, old self) }
+  claim if result {
+    every number: Int {
+      @held.get(number) == if number == ride.number { ride } else { (old @held).get(number) }
+    }
+  }
 
   if not @plan.insert(roads, ride, spot) { return false }
   proof adding_keeps_order(@route.stops, old @plan.stops, @plan.stops, ride)
@@ -110,6 +122,11 @@ pub fn Van.hold(edit self, roads: Roads, ride: Ride, spot: Spot) -> Bool {
 }
 
 pub fn Van.release(edit self, roads: Roads, number: Int) -> Displaced {
+  claim @can_keep_offers(roads)
+  claim if (old @held).has(number) {
+    accounts_for(old @held, @held, result + [number]) and not result.has(number)
+  }
+
   @held.retain((other, _) => other != number)
   @revision += 1
   replan(edit @plan, edit @held, @route, roads)
@@ -122,6 +139,17 @@ pub fn Van.accept(edit self, roads: Roads, number: Int) -> Displaced {
     or is_on_time(roads, @route.origin, @route.leaves, @route.stops)
   claim @route.origin == old @route.origin and @route.leaves == old @route.leaves
   claim result.has(number) or any stop in @route.stops { stop.ride.number == number }
+  claim @can_keep_offers(roads)
+  claim if (old @held).has(number) { accounts_for(old @held, @held, result + [number]) }
+
+  // The driver gets the ride on the terms that were offered, or not at all.
+  claim if result.has(number) {
+    @route.stops == old @route.stops
+  } else {
+    (old @held).get(number) is some(ride)
+      and is_added(old @route.stops, @route.stops, ride)
+      and is_on_time(roads, @route.origin, @route.leaves, @route.stops)
+  }
 
   at = @plan.find(number, :pickup) else panic("a held ride is in the plan")
   ride = @plan.stops[at].ride
@@ -149,6 +177,9 @@ pub fn Van.report(edit self, roads: Roads, report: Report, now: Int) -> Displace
   }
 
   claim if fails { identical(self, old self) }
+  claim if succeeds {
+    @can_keep_offers(roads) and accounts_for(old @held, @held, result)
+  }
 
   match report {
     :delayed(seconds) => @route.delay(seconds)
@@ -162,6 +193,9 @@ pub fn Van.report(edit self, roads: Roads, report: Report, now: Int) -> Displace
 }
 
 pub fn Van.catch_up(edit self, roads: Roads, now: Int) -> Displaced {
+  claim if (old self).can_keep_offers(roads) { @can_keep_offers(roads) }
+  claim accounts_for(old @held, @held, result)
+
   @route.catch_up(roads, now)
   if @route.leaves == @plan.leaves { return [] }
   @revision += 1
@@ -173,6 +207,7 @@ fn replan(edit plan: Route, edit held: Held, route: Route, roads: Roads) -> Disp
   proved require remembers(plan.stops, held) and are_apart(route.stops, held)
   claim is_built_on(plan, route) and has_offers(plan.stops, route.stops, held, [])
   claim are_apart(route.stops, held) and accounts_for(old held, held, result)
+  claim held.is_empty() or is_on_time(roads, plan.origin, plan.leaves, plan.stops)
   claim plan.is_tentative == route.stops.is_empty()
   claim route.stops.is_empty() or plan.stops.first() == route.stops.first()
 
@@ -193,11 +228,14 @@ fn place_by_pickup(edit plan: Route, roads: Roads, held: Held, earlier: Route) -
   proved require remembers(earlier.stops, held) and are_apart(plan.stops, held)
   claim is_built_on(plan, old plan) and has_offers(plan.stops, old plan.stops, held, result)
   claim every number in result { held.has(number) }
+  claim plan.stops == old plan.stops or is_on_time(roads, plan.origin, plan.leaves, plan.stops)
   claim plan.has_next_stop() and plan.stops.first() == (old plan.stops).first()
 
   var displaced = List<Int>()
   for at, stop in earlier.stops {
     invariant is_built_on(plan, old plan)
+    invariant plan.stops == old plan.stops
+      or is_on_time(roads, plan.origin, plan.leaves, plan.stops)
     invariant every number in displaced { held.has(number) and not serves(plan.stops, number) }
     invariant every number in displaced { serves(earlier.stops[..at], number) }
     invariant every done in earlier.stops[..at] {
@@ -232,6 +270,7 @@ fn place_by_age(edit plan: Route, roads: Roads, held: Held, earlier: Route) -> D
   claim plan.is_tentative
   claim is_built_on(plan, old plan) and has_offers(plan.stops, [], held, result)
   claim every number in result { held.has(number) }
+  claim plan.stops == old plan.stops or is_on_time(roads, plan.origin, plan.leaves, plan.stops)
 
   var waiting = held.keys(), together = held.size
   while together > 0 and not plan.restore(roads, earlier, Set.of(waiting[..together])) {
@@ -244,6 +283,7 @@ fn place_by_age(edit plan: Route, roads: Roads, held: Held, earlier: Route) -> D
   var at = 0
   while at < waiting.size {
     invariant plan.is_tentative and is_built_on(plan, old plan)
+    invariant is_on_time(roads, plan.origin, plan.leaves, plan.stops)
     invariant has_offers(plan.stops, [], held, waiting)
     invariant every number in waiting { held.has(number) }
     invariant every j in 0..waiting.size {
