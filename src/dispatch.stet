@@ -8,12 +8,13 @@ import ./search { Candidate, Fit, Wish }
 import ./van { Displaced, Report, Van }
 
 // An accepted ride keeps the forecast that its party was last sent.
-type Stage = waiting | offered(Hold) | accepted(told: Forecast?)
+type Stage = waiting | offered(Hold) | accepted(van: Size, told: Forecast?)
 
 data Hold { van: Size, ride: Ride, accept_by: Int }
 
 // `wish` has the limits on any offer, which stay the same if an offer has to be replaced.
 data Booking { name: Text, wish: Wish, stage: Stage = :waiting, offer_count: Int = 0 }
+type Bookings = Map<Int, Booking>
 
 // `closing` takes no new requests. `cut_off` will get no more input at all.
 type Phase = open | closing | cut_off
@@ -23,10 +24,10 @@ pub type Dispatch {
   now: Int,
   pub readonly vans: List<Van>,
   phase: Phase = :open,
-  numbers: Map<Text, Int> = Map(),      // every ride of the night, so that no name is used twice
-  bookings: Map<Int, Booking> = Map(),  // the rides that haven't ended
-  queue: Deque<Int> = Deque(),          // the rides to search for, in turn
-  is_searching: Bool = false,
+  numbers: Map<Text, Int> = Map(),  // every ride of the night, so that no name is used twice
+  bookings: Bookings = Map(),       // the rides that haven't ended
+  queue: Deque<Int> = Deque(),      // the rides to search for, in turn
+  searching: Int? = none,           // the ride whose search is running
   output: List<Output> = [],
 }
 
@@ -76,7 +77,8 @@ pub fn Dispatch.set_time(edit self, now: Int) {
   }
 
   for van in 0..@vans.size {
-    @requeue(@vans[van].catch_up(@campus.roads, now))
+    displaced = @vans[van].catch_up(@campus.roads, now)
+    @output.append(requeue(edit @bookings, edit @queue, displaced))
     @announce(van, has_new_stops: false)
   }
 }
@@ -95,21 +97,22 @@ pub fn Dispatch.is_finished(self) -> Bool {
   match @phase {
     :open => false
     :closing => @bookings.is_empty()
-    :cut_off => @queue.is_empty() and not @is_searching
+    :cut_off => @queue.is_empty() and @searching is none
   }
 }
 
 // Ends the rides that are left, so that everyone gets a last message. Returns the names of those
 // that had been accepted, which someone now has to see to.
 pub fn Dispatch.shut_down(edit self) -> List<Text> {
+  @vans.clear()
   var unfinished = List<Text>()
   for number in @bookings.keys().sorted() {
     booking = @bookings[number]
-    if booking.stage is :accepted(_) {
+    if booking.stage is :accepted(_, _) {
       unfinished.push(booking.name)
-      @end(number, :unfinished)
+      @output.push(end(edit @bookings, number, :unfinished))
     } else {
-      @end(number, :closed)
+      @output.push(end(edit @bookings, number, :closed))
     }
   }
 
@@ -161,23 +164,23 @@ fn Dispatch.request(edit self, request: messages.Request) {
   @bookings[number] = Booking { name: request.ride, wish: Wish { ride, longest_ride } }
 
   if @phase is not :open {
-    @end(number, :closed)
+    @output.push(end(edit @bookings, number, :closed))
   } else if @campus.vehicles.any(
     van => party.seats <= van.room.seats and party.wheelchairs <= van.room.wheelchairs
   ) {
     @queue.push_back(number)
   } else {
-    @end(number, :too_big)
+    @output.push(end(edit @bookings, number, :too_big))
   }
 }
 
 // Returns the next search to run, whose result goes to `finish_search`. They run one at a time, so
 // each sees the offers that were made before it.
 pub fn Dispatch.start_search(edit self) -> Search? {
-  if @is_searching { return none }
+  if @searching is not none { return none }
   while @queue.pop_front() is some(number) {
     booking = @bookings.get(number) else continue  // It was declined while it waited.
-    @is_searching = true
+    @searching = number
     return Search {
       wish: booking.wish,
       plans: @vans.map(van => copy van.plan),
@@ -189,12 +192,14 @@ pub fn Dispatch.start_search(edit self) -> Search? {
 }
 
 pub fn Dispatch.finish_search(edit self, done: Search, ranked: [Candidate]) {
-  @is_searching = false
+  require @searching == done.wish.ride.number
+
+  @searching = none
   number = done.wish.ride.number
   if not @bookings.has(number) { return }  // It was declined during the search.
   match @best_now(done, ranked) {
     some((van, fit)) => @offer(number, van, fit)
-    none => @end(number, :no_van)
+    none => @output.push(end(edit @bookings, number, :no_van))
   }
 }
 
@@ -238,8 +243,8 @@ fn Dispatch.offer(edit self, number: Int, van: Size, fit: Fit) {
 }
 
 fn Dispatch.accept(edit self, number: Int, offer: Int) {
-  edit booking = @bookings[number]
-  if booking.stage is :accepted(_) {
+  booking = @bookings[number]
+  if booking.stage is :accepted(_, _) {
     fail Rejected { message: "ride {booking.name} has already been accepted" }
   }
 
@@ -247,10 +252,11 @@ fn Dispatch.accept(edit self, number: Int, offer: Int) {
     else fail Rejected { message: "offer {offer} isn't being held for ride {booking.name}" }
 
   displaced = @vans[hold.van].accept(@campus.roads, number)
+  withdrawals = requeue(edit @bookings, edit @queue, displaced)
   if not displaced.has(number) {
-    booking.stage = :accepted(none)
+    @bookings[number].stage = :accepted(hold.van, none)
     @output.push(:confirmed(messages.Confirmation {
-      ride: booking.name,
+      ride: @bookings[number].name,
       van: @campus.vehicles[hold.van].name,
       pickup_by: stamp(hold.ride.pickup_by),
       arrive_by: stamp(hold.ride.arrive_by),
@@ -259,12 +265,12 @@ fn Dispatch.accept(edit self, number: Int, offer: Int) {
     @announce(hold.van, has_new_stops: true)
   }
 
-  @requeue(displaced)
+  @output.append(withdrawals)
 }
 
 fn Dispatch.decline(edit self, number: Int) {
   booking = @bookings[number]
-  if booking.stage is :accepted(_) {
+  if booking.stage is :accepted(_, _) {
     fail Rejected { message: "ride {booking.name} has already been accepted" }
   }
 
@@ -274,23 +280,35 @@ fn Dispatch.decline(edit self, number: Int) {
 // Ends a ride that hasn't been accepted, and frees any room that was held for it.
 fn Dispatch.release(edit self, number: Int, outcome: Outcome) {
   stage = @bookings[number].stage
-  @end(number, outcome)
-  if stage is :offered(hold) { @requeue(@vans[hold.van].release(@campus.roads, number)) }
+  @output.push(end(edit @bookings, number, outcome))
+  if stage is :offered(hold) {
+    displaced = @vans[hold.van].release(@campus.roads, number)
+    @output.append(requeue(edit @bookings, edit @queue, displaced))
+  }
 }
 
-fn Dispatch.end(edit self, number: Int, outcome: Outcome) {
-  booking = @bookings.swap_remove(number) else panic("a ride only ends once")
-  @output.push(:ended(messages.Ending { ride: booking.name, outcome }))
+// This and `requeue` run partway through a change, while the bookings and the vans disagree, so
+// they aren't given the whole Dispatch. Each returns what the students are to be told.
+fn end(edit bookings: Bookings, number: Int, outcome: Outcome) -> Output {
+  booking = bookings.swap_remove(number) else panic("a ride only ends once")
+  :ended(messages.Ending { ride: booking.name, outcome })
 }
 
 // Students who lost their offers go to the front of the queue.
-fn Dispatch.requeue(edit self, displaced: Displaced) {
+fn requeue(edit bookings: Bookings, edit queue: Deque<Int>, displaced: Displaced) -> List<Output> {
+  var withdrawals = List<Output>()
   for number in reverse displaced {
-    edit booking = @bookings[number]
+    edit booking = bookings[number]
     booking.stage = :waiting
-    @output.push(:withdrawn(messages.Withdrawal { ride: booking.name, offer: booking.offer_count }))
-    @queue.push_front(number)
+    withdrawals.push(:withdrawn(messages.Withdrawal {
+      ride: booking.name,
+      offer: booking.offer_count,
+    }))
+
+    queue.push_front(number)
   }
+
+  withdrawals
 }
 
 fn Dispatch.report(edit self, van: Size, report: Report) {
@@ -303,13 +321,14 @@ fn Dispatch.report(edit self, van: Size, report: Report) {
   }
 
   match report {
-    :finished(number, :dropoff) => @end(number, :arrived)
-    :missing(number) => @end(number, :no_show)
+    :finished(number, :dropoff) => @output.push(end(edit @bookings, number, :arrived))
+    :missing(number) => @output.push(end(edit @bookings, number, :no_show))
     :finished(_, :pickup) | :delayed(_) | :passing(_) => {}
   }
 
+  withdrawals = requeue(edit @bookings, edit @queue, displaced)
   @announce(van, has_new_stops: report is :finished(_, _) | :missing(_))
-  @requeue(displaced)
+  @output.append(withdrawals)
 }
 
 // Sends the estimates that have moved, and the driver's list if it or any of those has changed.
@@ -319,13 +338,13 @@ fn Dispatch.announce(edit self, van: Size, has_new_stops: Bool) {
   var has_news = has_new_stops
   for number, latest in forecast.for_each_ride(route.stops, times) {
     edit booking = @bookings[number]
-    if booking.stage is :accepted(some(told))
+    if booking.stage is :accepted(_, some(told))
         and not latest.is_news(told, @campus.policy.update_seconds) {
       continue
     }
 
     has_news = true
-    booking.stage = :accepted(latest)
+    booking.stage = :accepted(van, latest)
     @output.push(:estimate(messages.Estimate {
       ride: booking.name,
       pickup_at: latest.pickup_at.map(stamp),
