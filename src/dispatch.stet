@@ -1,11 +1,13 @@
 // The night's state, and how each message changes it. It doesn't read the clock or wait: the caller
 // tells it the time, runs its searches and sends its output.
+part proofs/dispatch
+
 import ./campus { Campus, Place, Room, day }
 import ./forecast { Forecast }
 import ./messages { Outcome, Output, Rejected, stamp }
-import ./route { Ride, Route, Stop }
+import ./route { Ride, Route, Stop, serves }
 import ./search { Candidate, Fit, Wish }
-import ./van { Displaced, Report, Van }
+import ./van { Displaced, Report, Van, is_distinct }
 
 // An accepted ride keeps the forecast that its party was last sent.
 type Stage = waiting | offered(Hold) | accepted(van: Size, told: Forecast?)
@@ -29,6 +31,51 @@ pub type Dispatch {
   queue: Deque<Int> = Deque(),      // the rides to search for, in turn
   searching: Int? = none,           // the ride whose search is running
   output: List<Output> = [],
+}
+  // Whoever has a stop on a van is booked on that van, so no ride is on two.
+  claim every at, van in @vans { has_only_its_own(van, at, @bookings) }
+  // Whoever has been offered a van, or has accepted one, has stops on it.
+  claim every number, booking in @bookings { has_its_place(booking.stage, number, @vans) }
+  // Every offer that's being held can be kept, along with the other promises of its van.
+  claim every van in @vans { van.can_keep_offers(@campus.roads) }
+  // Everyone else has one search to come, or running.
+  claim every number, booking in @bookings {
+    (booking.stage is :waiting) == (@queue.items().has(number) or @searching == number)
+  }
+  claim is_distinct(@queue.items())
+  claim every number in @queue.items() { number < @numbers.size and @searching != number }
+  claim if @searching is some(number) { number < @numbers.size }
+  claim every number, booking in @bookings {
+    number < @numbers.size and booking.wish.ride.number == number
+  }
+
+spec fn offered_van(bookings: Bookings, number: Int) -> Size? {
+  if bookings.get(number) is some(booking) and booking.stage is :offered(hold) {
+    hold.van
+  } else {
+    none
+  }
+}
+
+spec fn accepted_van(bookings: Bookings, number: Int) -> Size? {
+  if bookings.get(number) is some(booking) and booking.stage is :accepted(van, _) {
+    van
+  } else {
+    none
+  }
+}
+
+spec fn has_only_its_own(van: Van, at: Int, bookings: Bookings) -> Bool {
+  (every number, _ in van.held { offered_van(bookings, number) == at })
+    and (every stop in van.route.stops { accepted_van(bookings, stop.ride.number) == at })
+}
+
+spec fn has_its_place(stage: Stage, number: Int, vans: [Van]) -> Bool {
+  match stage {
+    :waiting => true
+    :offered(hold) => hold.van < vans.size and vans[hold.van].held.get(number) == hold.ride
+    :accepted(at, _) => at < vans.size and serves(vans[at].route.stops, number)
+  }
 }
 
 // All that a search needs, as a copy, so that the vans can move on while it runs.
@@ -76,11 +123,14 @@ pub fn Dispatch.set_time(edit self, now: Int) {
     if @bookings[number].stage is :offered(_) { @release(number, :expired) }
   }
 
-  for van in 0..@vans.size {
-    displaced = @vans[van].catch_up(@campus.roads, now)
-    @output.append(requeue(edit @bookings, edit @queue, displaced))
-    @announce(van, has_new_stops: false)
-  }
+  for van in 0..@vans.size { @catch_up(van) }
+}
+
+fn Dispatch.catch_up(edit self, van: Size) {
+  displaced = @vans[van].catch_up(@campus.roads, @now)
+  @output.append(requeue(edit @bookings, edit @queue, displaced))
+  proof one_van_changed(old @vans, old @bookings, @vans, @bookings, van)
+  @announce(van, has_new_stops: false)
 }
 
 // Stops taking requests. Those that came earlier still get their offers, and may accept them.
@@ -106,7 +156,11 @@ pub fn Dispatch.is_finished(self) -> Bool {
 pub fn Dispatch.shut_down(edit self) -> List<Text> {
   @vans.clear()
   var unfinished = List<Text>()
-  for number in @bookings.keys().sorted() {
+  numbers = @bookings.keys().sorted()
+  for at, number in numbers {
+    invariant @vans.is_empty()
+    invariant every left, _ in @bookings { numbers[at..].has(left) }
+
     booking = @bookings[number]
     if booking.stage is :accepted(_, _) {
       unfinished.push(booking.name)
@@ -194,12 +248,11 @@ pub fn Dispatch.start_search(edit self) -> Search? {
 pub fn Dispatch.finish_search(edit self, done: Search, ranked: [Candidate]) {
   require @searching == done.wish.ride.number
 
-  @searching = none
   number = done.wish.ride.number
-  if not @bookings.has(number) { return }  // It was declined during the search.
-  match @best_now(done, ranked) {
-    some((van, fit)) => @offer(number, van, fit)
-    none => @output.push(end(edit @bookings, number, :no_van))
+  if @bookings.has(number) {
+    @answer(number, @best_now(done, ranked))
+  } else {
+    @searching = none  // It was declined during the search.
   }
 }
 
@@ -217,7 +270,12 @@ fn Dispatch.best_now(self, done: Search, ranked: [Candidate]) -> (Size, Fit)? {
   fits.min_by(((_, fit)) => fit.cost)
 }
 
-fn Dispatch.offer(edit self, number: Int, van: Size, fit: Fit) {
+fn Dispatch.answer(edit self, number: Int, best: (Size, Fit)?) {
+  proved require @searching == number
+
+  @searching = none
+  some((van, fit)) = best else return @output.push(end(edit @bookings, number, :no_van))
+
   policy = @campus.policy
   edit booking = @bookings[number]
   ride = Ride {
@@ -240,6 +298,8 @@ fn Dispatch.offer(edit self, number: Int, van: Size, fit: Fit) {
     arrive_by: stamp(ride.arrive_by),
     accept_by: stamp(accept_by),
   }))
+
+  proof one_van_changed(old @vans, old @bookings, @vans, @bookings, van)
 }
 
 fn Dispatch.accept(edit self, number: Int, offer: Int) {
@@ -262,7 +322,10 @@ fn Dispatch.accept(edit self, number: Int, offer: Int) {
       arrive_by: stamp(hold.ride.arrive_by),
     }))
 
+    proof one_van_changed(old @vans, old @bookings, @vans, @bookings, hold.van)
     @announce(hold.van, has_new_stops: true)
+  } else {
+    proof one_van_changed(old @vans, old @bookings, @vans, @bookings, hold.van)
   }
 
   @output.append(withdrawals)
@@ -279,11 +342,14 @@ fn Dispatch.decline(edit self, number: Int) {
 
 // Ends a ride that hasn't been accepted, and frees any room that was held for it.
 fn Dispatch.release(edit self, number: Int, outcome: Outcome) {
+  proved require @bookings.get(number) is some(booking) and booking.stage is not :accepted(_, _)
+
   stage = @bookings[number].stage
   @output.push(end(edit @bookings, number, outcome))
   if stage is :offered(hold) {
     displaced = @vans[hold.van].release(@campus.roads, number)
     @output.append(requeue(edit @bookings, edit @queue, displaced))
+    proof one_van_changed(old @vans, old @bookings, @vans, @bookings, hold.van)
   }
 }
 
@@ -296,8 +362,26 @@ fn end(edit bookings: Bookings, number: Int, outcome: Outcome) -> Output {
 
 // Students who lost their offers go to the front of the queue.
 fn requeue(edit bookings: Bookings, edit queue: Deque<Int>, displaced: Displaced) -> List<Output> {
+  proved require is_distinct(displaced) and is_distinct(queue.items())
+  proved require every number in displaced { not queue.items().has(number) }
+  claim queue.items() == displaced + (old queue).items() and is_distinct(queue.items())
+  claim every number: Int {
+    bookings.get(number) == match (old bookings).get(number) {
+      some(booking) if displaced.has(number) => Booking { ..booking, stage: :waiting }
+      other => other
+    }
+  }
+
   var withdrawals = List<Output>()
-  for number in reverse displaced {
+  for at, number in reverse displaced {
+    invariant queue.items() == displaced[at..] + (old queue).items()
+    invariant every each: Int {
+      bookings.get(each) == match (old bookings).get(each) {
+        some(booking) if displaced[at..].has(each) => Booking { ..booking, stage: :waiting }
+        other => other
+      }
+    }
+
     edit booking = bookings[number]
     booking.stage = :waiting
     withdrawals.push(:withdrawn(messages.Withdrawal {
@@ -320,19 +404,31 @@ fn Dispatch.report(edit self, van: Size, report: Report) {
     fail Rejected { message: mismatch.message }
   }
 
+  prove every number in displaced { offered_van(@bookings, number) == van }
+  prove if report is :finished(number, :dropoff) | :missing(number) {
+    report.ends(number) and accepted_van(@bookings, number) == van
+  }
+
   match report {
     :finished(number, :dropoff) => @output.push(end(edit @bookings, number, :arrived))
     :missing(number) => @output.push(end(edit @bookings, number, :no_show))
     :finished(_, :pickup) | :delayed(_) | :passing(_) => {}
   }
 
+  prove every number: Int {
+    @bookings.get(number) == if report.ends(number) { none } else { (old @bookings).get(number) }
+  }
+
   withdrawals = requeue(edit @bookings, edit @queue, displaced)
+  proof one_van_changed(old @vans, old @bookings, @vans, @bookings, van)
   @announce(van, has_new_stops: report is :finished(_, _) | :missing(_))
   @output.append(withdrawals)
 }
 
 // Sends the estimates that have moved, and the driver's list if it or any of those has changed.
 fn Dispatch.announce(edit self, van: Size, has_new_stops: Bool) {
+  claim identical(self, Dispatch { ..old self, bookings: @bookings, output: @output })
+
   route = @vans[van].route
   times = route.arrivals(@campus.roads)
   var has_news = has_new_stops

@@ -317,6 +317,9 @@ pub fn Route.finish(edit self, number: Int, action: Action, now: Int) {
     }
   }
 
+  // Nobody gets off before they've got on.
+  claim if succeeds { serves(@stops, number) == (action is :pickup) }
+
   // A driver who follows the list is never refused.
   claim if (old @stops).first() is some(next)
       and next.ride.number == number

@@ -83,8 +83,18 @@ pub type Report =
   | finished(number: Int, Action)
   | missing(number: Int)
 
+pub spec fn Report.ends(self, number: Int) -> Bool {
+  self is :finished(ended, :dropoff) | :missing(ended) and ended == number
+}
+
 // The held rides that a change has left no room for, by number.
 pub type Displaced = List<Int>
+
+pub spec fn is_distinct(numbers: [Int]) -> Bool {
+  every j in 0..numbers.size {
+    every i in 0..j { numbers[i] != numbers[j] }
+  }
+}
 
 // While a van holds an offer, its plan gets it to every stop by that stop's promise.
 pub spec fn Van.can_keep_offers(self, roads: Roads) -> Bool {
@@ -122,7 +132,7 @@ pub fn Van.hold(edit self, roads: Roads, ride: Ride, spot: Spot) -> Bool {
 }
 
 pub fn Van.release(edit self, roads: Roads, number: Int) -> Displaced {
-  claim @can_keep_offers(roads)
+  claim @can_keep_offers(roads) and is_distinct(result)
   claim if (old @held).has(number) {
     accounts_for(old @held, @held, result + [number]) and not result.has(number)
   }
@@ -139,7 +149,7 @@ pub fn Van.accept(edit self, roads: Roads, number: Int) -> Displaced {
     or is_on_time(roads, @route.origin, @route.leaves, @route.stops)
   claim @route.origin == old @route.origin and @route.leaves == old @route.leaves
   claim result.has(number) or any stop in @route.stops { stop.ride.number == number }
-  claim @can_keep_offers(roads)
+  claim @can_keep_offers(roads) and is_distinct(result)
   claim if (old @held).has(number) { accounts_for(old @held, @held, result + [number]) }
 
   // The driver gets the ride on the terms that were offered, or not at all.
@@ -176,9 +186,20 @@ pub fn Van.report(edit self, roads: Roads, report: Report, now: Int) -> Displace
     @route.stops == (old @route.stops).filter(stop => stop.ride.number != number)
   }
 
+  // A ride leaves the van when it's dropped off or missing, and then leaves no stop behind.
+  claim if succeeds {
+    every number: Int {
+      if report.ends(number) {
+        serves(old @route.stops, number) and not serves(@route.stops, number)
+      } else {
+        serves(@route.stops, number) == serves(old @route.stops, number)
+      }
+    }
+  }
+
   claim if fails { identical(self, old self) }
   claim if succeeds {
-    @can_keep_offers(roads) and accounts_for(old @held, @held, result)
+    @can_keep_offers(roads) and is_distinct(result) and accounts_for(old @held, @held, result)
   }
 
   match report {
@@ -194,7 +215,7 @@ pub fn Van.report(edit self, roads: Roads, report: Report, now: Int) -> Displace
 
 pub fn Van.catch_up(edit self, roads: Roads, now: Int) -> Displaced {
   claim if (old self).can_keep_offers(roads) { @can_keep_offers(roads) }
-  claim accounts_for(old @held, @held, result)
+  claim is_distinct(result) and accounts_for(old @held, @held, result)
 
   @route.catch_up(roads, now)
   if @route.leaves == @plan.leaves { return [] }
@@ -206,7 +227,9 @@ pub fn Van.catch_up(edit self, roads: Roads, now: Int) -> Displaced {
 fn replan(edit plan: Route, edit held: Held, route: Route, roads: Roads) -> Displaced {
   proved require remembers(plan.stops, held) and are_apart(route.stops, held)
   claim is_built_on(plan, route) and has_offers(plan.stops, route.stops, held, [])
-  claim are_apart(route.stops, held) and accounts_for(old held, held, result)
+  claim are_apart(route.stops, held)
+    and is_distinct(result)
+    and accounts_for(old held, held, result)
   claim held.is_empty() or is_on_time(roads, plan.origin, plan.leaves, plan.stops)
   claim plan.is_tentative == route.stops.is_empty()
   claim route.stops.is_empty() or plan.stops.first() == route.stops.first()
@@ -227,13 +250,13 @@ fn place_by_pickup(edit plan: Route, roads: Roads, held: Held, earlier: Route) -
   proved require plan.has_next_stop()
   proved require remembers(earlier.stops, held) and are_apart(plan.stops, held)
   claim is_built_on(plan, old plan) and has_offers(plan.stops, old plan.stops, held, result)
-  claim every number in result { held.has(number) }
+  claim is_distinct(result) and every number in result { held.has(number) }
   claim plan.stops == old plan.stops or is_on_time(roads, plan.origin, plan.leaves, plan.stops)
   claim plan.has_next_stop() and plan.stops.first() == (old plan.stops).first()
 
   var displaced = List<Int>()
   for at, stop in earlier.stops {
-    invariant is_built_on(plan, old plan)
+    invariant is_built_on(plan, old plan) and is_distinct(displaced)
     invariant plan.stops == old plan.stops
       or is_on_time(roads, plan.origin, plan.leaves, plan.stops)
     invariant every number in displaced { held.has(number) and not serves(plan.stops, number) }
@@ -269,7 +292,7 @@ fn place_by_age(edit plan: Route, roads: Roads, held: Held, earlier: Route) -> D
   proved require remembers(earlier.stops, held) and are_apart([], held)
   claim plan.is_tentative
   claim is_built_on(plan, old plan) and has_offers(plan.stops, [], held, result)
-  claim every number in result { held.has(number) }
+  claim is_distinct(result) and every number in result { held.has(number) }
   claim plan.stops == old plan.stops or is_on_time(roads, plan.origin, plan.leaves, plan.stops)
 
   var waiting = held.keys(), together = held.size
@@ -286,9 +309,7 @@ fn place_by_age(edit plan: Route, roads: Roads, held: Held, earlier: Route) -> D
     invariant is_on_time(roads, plan.origin, plan.leaves, plan.stops)
     invariant has_offers(plan.stops, [], held, waiting)
     invariant every number in waiting { held.has(number) }
-    invariant every j in 0..waiting.size {
-      every i in 0..j { waiting[i] != waiting[j] }
-    }
+    invariant is_distinct(waiting)
 
     ride = held[waiting[at]]
     if not place(edit plan, roads, ride, earlier) {

@@ -1,0 +1,33 @@
+// Lemmas about how the bookings follow the vans.
+part of dispatch
+
+// A change to one van, and to no booking that's on another, leaves the other vans in agreement.
+proof fn one_van_changed(
+  vans: [Van],
+  bookings: Bookings,
+  new_vans: [Van],
+  new_bookings: Bookings,
+  changed: Int,
+) {
+  require 0 <= changed < vans.size and new_vans.size == vans.size
+  require every at, van in vans { at == changed or identical(new_vans[at], van) }
+  require every at, van in vans { has_only_its_own(van, at, bookings) }
+  require every number: Int {
+    if offered_van(bookings, number) is some(at) and at != changed {
+      offered_van(new_bookings, number) == at
+    }
+  }
+
+  require every number: Int {
+    if accepted_van(bookings, number) is some(at) and at != changed {
+      accepted_van(new_bookings, number) == at
+    }
+  }
+
+  require every number, _ in new_vans[changed].held { offered_van(new_bookings, number) == changed }
+  require every stop in new_vans[changed].route.stops {
+    accepted_van(new_bookings, stop.ride.number) == changed
+  }
+
+  claim every at, van in new_vans { has_only_its_own(van, at, new_bookings) }
+}
