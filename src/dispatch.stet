@@ -5,7 +5,7 @@ part proofs/dispatch
 import ./campus { Campus, Place, Room, day }
 import ./forecast { Forecast }
 import ./messages { Outcome, Output, Rejected, stamp }
-import ./route { Ride, Route, Stop, serves }
+import ./route { Ride, Route, Stop, is_added, is_on_time, serves }
 import ./search { Candidate, Fit, Wish }
 import ./van { Displaced, Report, Van, is_distinct }
 
@@ -48,6 +48,34 @@ pub type Dispatch {
   claim every number, booking in @bookings {
     number < @numbers.size and booking.wish.ride.number == number
   }
+  // An offer is gone once its time is up.
+  claim every _, booking in @bookings {
+    if booking.stage is :offered(hold) { @now <= hold.accept_by }
+  }
+  // Only the end of the input lets the night end with rides left.
+  claim every method except [end_input] { (@phase is :cut_off) == (old @phase is :cut_off) }
+  // Drivers' lists are left alone, but for what `handle` says, until the night is over.
+  claim every method except [read, handle, accept, report, shut_down] {
+    has_same_lists(old @vans, @vans)
+  }
+
+spec fn has_same_lists(before: [Van], after: [Van]) -> Bool {
+  after.size == before.size and every at, van in before { after[at].route.stops == van.route.stops }
+}
+
+// Whether each driver still has every stop, and the same one next.
+spec fn keeps_stops(before: [Van], after: [Van]) -> Bool {
+  after.size == before.size and every at, van in before {
+    (every stop in van.route.stops { after[at].route.stops.has(stop) })
+      and (van.route.stops.is_empty() or after[at].route.stops.first() == van.route.stops.first())
+  }
+}
+
+spec fn adds_no_stops(before: [Van], after: [Van]) -> Bool {
+  after.size == before.size and every at, van in before {
+    every stop in after[at].route.stops { van.route.stops.has(stop) }
+  }
+}
 
 spec fn offered_van(bookings: Bookings, number: Int) -> Size? {
   if bookings.get(number) is some(booking) and booking.stage is :offered(hold) {
@@ -81,6 +109,12 @@ spec fn has_its_place(stage: Stage, number: Int, vans: [Van]) -> Bool {
 // All that a search needs, as a copy, so that the vans can move on while it runs.
 pub data Search { wish: Wish, plans: List<Route>, revisions: List<Int> }
 
+pub proof fn no_ride_is_on_two_vans(night: Dispatch, number: Int, one: Size, other: Size) {
+  require one < other < night.vans.size
+  claim not (serves(night.vans[one].plan.stops, number)
+    and serves(night.vans[other].plan.stops, number))
+}
+
 pub fn Dispatch.new(take campus: Campus, now: Int) -> Dispatch {
   vans = campus.vehicles.map(vehicle => Van.new(Route.new(vehicle.room, vehicle.start, now)))
   Dispatch { campus, now, vans }
@@ -97,6 +131,9 @@ pub fn Dispatch.read(edit self, line_number: Int, line: [u8]) {
 }
 
 fn Dispatch.handle(edit self, input: messages.Input) {
+  claim input is :accept(_) or adds_no_stops(old @vans, @vans)
+  claim input is :picked_up(_) | :dropped_off(_) | :no_show(_) or keeps_stops(old @vans, @vans)
+
   match input {
     :request(request) => @request(request)
     :accept(acceptance) => @accept(@find_ride(acceptance.ride), acceptance.offer)
@@ -111,19 +148,30 @@ fn Dispatch.handle(edit self, input: messages.Input) {
 }
 
 pub fn Dispatch.set_time(edit self, now: Int) {
+  claim @now == max(old @now, now)
+
   if now <= @now { return }
-  @now = now
 
   lapsed = @bookings.filter_map((number, booking) => {
     if booking.stage is :offered(hold) and now > hold.accept_by { number } else { none }
   })
 
   // Releasing one hold may displace another, which then gets a new offer instead.
-  for number in lapsed {
+  for at, number in lapsed {
+    invariant has_same_lists(old @vans, @vans) and @phase == old @phase
+    invariant every other, booking in @bookings {
+      if booking.stage is :offered(hold) and now > hold.accept_by { lapsed[at..].has(other) }
+    }
+
     if @bookings[number].stage is :offered(_) { @release(number, :expired) }
   }
 
-  for van in 0..@vans.size { @catch_up(van) }
+  @now = now
+  for van in 0..@vans.size {
+    invariant has_same_lists(old @vans, @vans) and @phase == old @phase and @now == now
+
+    @catch_up(van)
+  }
 }
 
 fn Dispatch.catch_up(edit self, van: Size) {
@@ -144,6 +192,25 @@ pub fn Dispatch.end_input(edit self) { @phase = :cut_off }
 
 // Whether there's nothing left to wait for.
 pub fn Dispatch.is_finished(self) -> Bool {
+  // Nobody is left without an answer. Unless the input has ended, nobody is left at all.
+  claim if result {
+    every _, booking in @bookings { booking.stage is not :waiting }
+  }
+
+  claim if result and @phase is not :cut_off {
+    @phase is :closing
+      and @bookings.is_empty()
+      and every van in @vans { van.route.stops.is_empty() }
+  }
+
+  // And the worker doesn't wait for nothing.
+  claim if @phase is not :open
+      and @queue.is_empty()
+      and @searching is none
+      and (every van in @vans { van.plan.stops.is_empty() }) {
+    result
+  }
+
   match @phase {
     :open => false
     :closing => @bookings.is_empty()
@@ -154,11 +221,22 @@ pub fn Dispatch.is_finished(self) -> Bool {
 // Ends the rides that are left, so that everyone gets a last message. Returns the names of those
 // that had been accepted, which someone now has to see to.
 pub fn Dispatch.shut_down(edit self) -> List<Text> {
+  claim @bookings.is_empty()
+  claim every _, booking in old @bookings {
+    booking.stage is not :accepted(_, _) or result.has(booking.name)
+  }
+
   @vans.clear()
   var unfinished = List<Text>()
   numbers = @bookings.keys().sorted()
   for at, number in numbers {
     invariant @vans.is_empty()
+    invariant every each, booking in old @bookings {
+      @bookings.get(each) == booking
+        or (not @bookings.has(each)
+          and (booking.stage is not :accepted(_, _) or unfinished.has(booking.name)))
+    }
+
     invariant every left, _ in @bookings { numbers[at..].has(left) }
 
     booking = @bookings[number]
@@ -303,6 +381,21 @@ fn Dispatch.answer(edit self, number: Int, best: (Size, Fit)?) {
 }
 
 fn Dispatch.accept(edit self, number: Int, offer: Int) {
+  claim keeps_stops(old @vans, @vans)
+
+  // A driver only gets a stop for the offer that's being held, on its van, with its promises and in
+  // time. The driver's whole list is then on time.
+  claim every at, van in @vans {
+    van.route.stops == (old @vans)[at].route.stops
+      or ((old @bookings).get(number) is some(booking)
+        and booking.stage is :offered(hold)
+        and offer == booking.offer_count
+        and at == hold.van
+        and @now <= hold.accept_by
+        and is_added((old @vans)[at].route.stops, van.route.stops, hold.ride)
+        and is_on_time(@campus.roads, van.route.origin, van.route.leaves, van.route.stops))
+  }
+
   booking = @bookings[number]
   if booking.stage is :accepted(_, _) {
     fail Rejected { message: "ride {booking.name} has already been accepted" }
@@ -321,6 +414,11 @@ fn Dispatch.accept(edit self, number: Int, offer: Int) {
       pickup_by: stamp(hold.ride.pickup_by),
       arrive_by: stamp(hold.ride.arrive_by),
     }))
+
+    // This step makes the proof much quicker.
+    prove every other, _ in @vans[hold.van].held {
+      other != number and not displaced.has(other) and offered_van(old @bookings, other) == hold.van
+    }
 
     proof one_van_changed(old @vans, old @bookings, @vans, @bookings, hold.van)
     @announce(hold.van, has_new_stops: true)
@@ -343,6 +441,9 @@ fn Dispatch.decline(edit self, number: Int) {
 // Ends a ride that hasn't been accepted, and frees any room that was held for it.
 fn Dispatch.release(edit self, number: Int, outcome: Outcome) {
   proved require @bookings.get(number) is some(booking) and booking.stage is not :accepted(_, _)
+  claim every other, booking in @bookings {
+    other != number and (booking.stage is :waiting or (old @bookings).get(other) == booking)
+  }
 
   stage = @bookings[number].stage
   @output.push(end(edit @bookings, number, outcome))
@@ -396,6 +497,9 @@ fn requeue(edit bookings: Bookings, edit queue: Deque<Int>, displaced: Displaced
 }
 
 fn Dispatch.report(edit self, van: Size, report: Report) {
+  claim adds_no_stops(old @vans, @vans)
+  claim if report is :delayed(_) | :passing(_) { has_same_lists(old @vans, @vans) }
+
   if report is :delayed(seconds) and @vans[van].route.leaves + seconds > @now + day {
     fail Rejected { message: "a van's delays can't add up to more than a day" }
   }
