@@ -81,14 +81,14 @@ spec fn is_paired(stops: [Stop]) -> Bool {
 
 // The van ends up empty, so its load on the way to a stop is whoever has yet to get off, less those
 // who have yet to get on.
-spec fn seats_taken(remaining: [Stop]) -> Int {
+pub spec fn seats_taken(remaining: [Stop]) -> Int {
   remaining.sum(stop => match stop.action {
     :pickup => -stop.ride.party.seats
     :dropoff => stop.ride.party.seats
   })
 }
 
-spec fn spaces_taken(remaining: [Stop]) -> Int {
+pub spec fn spaces_taken(remaining: [Stop]) -> Int {
   remaining.sum(stop => match stop.action {
     :pickup => -stop.ride.party.wheelchairs
     :dropoff => stop.ride.party.wheelchairs
@@ -101,12 +101,12 @@ pub spec fn is_within(room: Room, stops: [Stop]) -> Bool {
   }
 }
 
-spec fn drive(roads: Roads, from: Place, to: Place) -> Int {
+pub spec fn drive(roads: Roads, from: Place, to: Place) -> Int {
   row = roads.seconds.get(from) else return 0
   row.get(to) else 0
 }
 
-spec fn place_of(stop: Stop) -> Place {
+pub spec fn place_of(stop: Stop) -> Place {
   match stop.action {
     :pickup => stop.ride.from
     :dropoff => stop.ride.to
@@ -114,7 +114,7 @@ spec fn place_of(stop: Stop) -> Place {
 }
 
 // When a van reaches stop number `at`.
-spec fn arrival(roads: Roads, origin: Place, leaves: Int, stops: [Stop], at: Int) -> Int {
+pub spec fn arrival(roads: Roads, origin: Place, leaves: Int, stops: [Stop], at: Int) -> Int {
   stop = stops.get(at) else return leaves
   if at == 0 { return leaves + drive(roads, origin, place_of(stop)) }
   before = stops[at - 1]
