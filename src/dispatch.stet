@@ -2,11 +2,13 @@
 // tells it the time, runs its searches and sends its output.
 part proofs/dispatch
 
-import ./campus { Campus, Place, Room, day }
+import ./campus { Campus, Place, Roads, Room, day }
 import ./forecast { Forecast }
 import ./messages { Outcome, Output, Rejected, stamp }
-import ./route { Ride, Route, Stop, is_added, is_on_time, serves }
-import ./search { Candidate, Fit, Wish }
+import ./route { Ride, Route, Spot, Stop, is_added, is_on_time, serves, with_ride }
+import ./search {
+  Candidate, Fit, Wish, cost_at, has_spot, is_allowed, is_best_fit, is_least_cost, is_ranking,
+}
 import ./van { Displaced, Report, Van, is_distinct }
 
 // An accepted ride keeps the forecast that its party was last sent.
@@ -30,6 +32,7 @@ pub type Dispatch {
   bookings: Bookings = Map(),       // the rides that haven't ended
   queue: Deque<Int> = Deque(),      // the rides to search for, in turn
   searching: Int? = none,           // the ride whose search is running
+  last_search: ProofOnly<Search?> = proof_only(none),
   output: List<Output> = [],
 }
   // Whoever has a stop on a van is booked on that van, so no ride is on two.
@@ -47,6 +50,13 @@ pub type Dispatch {
   claim if @searching is some(number) { number < @numbers.size }
   claim every number, booking in @bookings {
     number < @numbers.size and booking.wish.ride.number == number
+  }
+  // The running search has its student's limits, and can tell which of its plans are out of date.
+  claim if @searching is some(number) {
+    @last_search is some(running)
+      and running.wish.ride.number == number
+      and is_copy_of(running, @vans)
+      and (if @bookings.get(number) is some(booking) { booking.wish == running.wish })
   }
   // An offer is gone once its time is up.
   claim every _, booking in @bookings {
@@ -108,6 +118,52 @@ spec fn has_its_place(stage: Stage, number: Int, vans: [Van]) -> Bool {
 
 // All that a search needs, as a copy, so that the vans can move on while it runs.
 pub data Search { wish: Wish, plans: List<Route>, revisions: List<Int> }
+
+// Whether the search's copy of each plan is still good, wherever its revision says so.
+spec fn is_copy_of(copied: Search, vans: [Van]) -> Bool {
+  copied.plans.size == vans.size and copied.revisions.size == vans.size and every at, van in vans {
+    van.revision > copied.revisions[at]
+      or (van.revision == copied.revisions[at] and van.plan == copied.plans[at])
+  }
+}
+
+// Whether `best` is the cheapest spot that any van allows, on the earlier van if there's a tie.
+// It's none only if no van allows any.
+spec fn is_best_offer(best: (Size, Fit)?, vans: [Van], roads: Roads, wish: Wish) -> Bool {
+  (if best is some((chosen, fit)) {
+    chosen < vans.size and is_best_fit(fit, vans[chosen].plan, roads, wish)
+  })
+    and every at, van in vans {
+      every spot: Spot {
+        if is_allowed(van.plan, roads, wish, spot) {
+          cost = cost_at(van.plan, roads, wish.ride, spot)
+          best is some((chosen, fit)) and (fit.cost < cost or (fit.cost == cost and chosen <= at))
+        }
+      }
+    }
+}
+
+// Whether the student has just been sent this offer, and has its spot, or else has heard `no_van`.
+spec fn has_answered(before: Dispatch, after: Dispatch, number: Int, best: (Size, Fit)?) -> Bool {
+  booking = before.bookings.get(number) else return false
+  sent = after.output.last() else return false
+  some((van, fit)) = best
+    else return sent is :ended(ending) and ending.ride == booking.name and ending.outcome is :no_van
+
+  van < before.vans.size
+    and van < after.vans.size
+    and van < after.campus.vehicles.size
+    and after.vans[van].held.get(number) is some(ride)
+    and after.vans[van].plan.stops == with_ride(before.vans[van].plan.stops, ride, fit.spot)
+    and ride == Ride { ..booking.wish.ride, pickup_by: ride.pickup_by, arrive_by: ride.arrive_by }
+    and ride.pickup_by == fit.pickup_at + after.campus.policy.slack_seconds
+    and ride.arrive_by == fit.arrive_at + after.campus.policy.slack_seconds
+    and sent is :offer(offer)
+    and offer.ride == booking.name
+    and offer.van == after.campus.vehicles[van].name
+    and (if stamp(ride.pickup_by) returns promise { offer.pickup_by == promise })
+    and (if stamp(ride.arrive_by) returns promise { offer.arrive_by == promise })
+}
 
 pub proof fn no_ride_is_on_two_vans(night: Dispatch, number: Int, one: Size, other: Size) {
   require one < other < night.vans.size
@@ -227,10 +283,11 @@ pub fn Dispatch.shut_down(edit self) -> List<Text> {
   }
 
   @vans.clear()
+  @searching = none
   var unfinished = List<Text>()
   numbers = @bookings.keys().sorted()
   for at, number in numbers {
-    invariant @vans.is_empty()
+    invariant @vans.is_empty() and @searching is none
     invariant every each, booking in old @bookings {
       @bookings.get(each) == booking
         or (not @bookings.has(each)
@@ -309,15 +366,20 @@ fn Dispatch.request(edit self, request: messages.Request) {
 // Returns the next search to run, whose result goes to `finish_search`. They run one at a time, so
 // each sees the offers that were made before it.
 pub fn Dispatch.start_search(edit self) -> Search? {
+  claim if result is some(next) { @last_search == next }
+
   if @searching is not none { return none }
   while @queue.pop_front() is some(number) {
     booking = @bookings.get(number) else continue  // It was declined while it waited.
     @searching = number
-    return Search {
+    next = Search {
       wish: booking.wish,
       plans: @vans.map(van => copy van.plan),
       revisions: @vans.map(van => van.revision),
     }
+
+    @last_search = proof_only(next)
+    return next
   }
 
   none
@@ -325,6 +387,16 @@ pub fn Dispatch.start_search(edit self) -> Search? {
 
 pub fn Dispatch.finish_search(edit self, done: Search, ranked: [Candidate]) {
   require @searching == done.wish.ride.number
+
+  // Given back its own search and `rank`'s answer, it makes the best offer that the vans allow now.
+  claim if old @last_search == done
+      and is_ranking(ranked, done.plans, @campus.roads, done.wish)
+      and (old @bookings).get(done.wish.ride.number) is some(booking) {
+    any best: (Size, Fit)? {
+      is_best_offer(best, old @vans, @campus.roads, booking.wish)
+        and has_answered(old self, self, done.wish.ride.number, best)
+    }
+  }
 
   number = done.wish.ride.number
   if @bookings.has(number) {
@@ -337,10 +409,32 @@ pub fn Dispatch.finish_search(edit self, done: Search, ranked: [Candidate]) {
 // The ranking only holds for the vans whose plans are as the search saw them. So this compares the
 // cheapest of those with each van that has changed, for better or worse.
 fn Dispatch.best_now(self, done: Search, ranked: [Candidate]) -> (Size, Fit)? {
+  spec is_sound =
+    is_copy_of(done, @vans) and is_ranking(ranked, done.plans, @campus.roads, done.wish)
+  claim if is_sound { is_best_offer(result, @vans, @campus.roads, done.wish) }
+
   cheapest =
     ranked.first_where(ranking => @vans[ranking.van].revision == done.revisions[ranking.van])
   var fits = List<(Size, Fit)>()
   for at, van in @vans {
+    invariant every (each, fit) in fits {
+      each < at
+        and is_best_fit(fit, @vans[each].plan, @campus.roads, done.wish)
+        and is_least_cost(fit.cost, @vans[each].plan, @campus.roads, done.wish)
+    }
+
+    invariant every j in 0..fits.size {
+      every i in 0..j { fits[i].0 < fits[j].0 }
+    }
+
+    invariant every each in 0..at {
+      if is_sound
+          and (cheapest?.van == each or @vans[each].revision != done.revisions[each])
+          and has_spot(@vans[each].plan, @campus.roads, done.wish) {
+        any found in fits { found.0 == each }
+      }
+    }
+
     if cheapest?.van != at and van.revision == done.revisions[at] { continue }
     if search.best_fit(van.plan, @campus.roads, done.wish) is some(fit) { fits.push((at, fit)) }
   }
@@ -350,6 +444,7 @@ fn Dispatch.best_now(self, done: Search, ranked: [Candidate]) -> (Size, Fit)? {
 
 fn Dispatch.answer(edit self, number: Int, best: (Size, Fit)?) {
   proved require @searching == number
+  claim has_answered(old self, self, number, best)
 
   @searching = none
   some((van, fit)) = best else return @output.push(end(edit @bookings, number, :no_van))
@@ -415,9 +510,15 @@ fn Dispatch.accept(edit self, number: Int, offer: Int) {
       arrive_by: stamp(hold.ride.arrive_by),
     }))
 
-    // This step makes the proof much quicker.
+    // These steps make the proof much quicker.
     prove every other, _ in @vans[hold.van].held {
       other != number and not displaced.has(other) and offered_van(old @bookings, other) == hold.van
+    }
+
+    prove every stop in (old @vans)[hold.van].route.stops {
+      stop.ride.number != number
+        and not displaced.has(stop.ride.number)
+        and accepted_van(@bookings, stop.ride.number) == hold.van
     }
 
     proof one_van_changed(old @vans, old @bookings, @vans, @bookings, hold.van)

@@ -101,6 +101,11 @@ fn tails(route: Route, times: [Int]) -> List<Tail> {
 // Returns the cheapest spot that keeps every rule, and the earliest of those if there's a tie.
 pub fn best_fit(route: Route, roads: Roads, wish: Wish) -> Fit? {
   claim is_best_fit(result, route, roads, wish)
+  claim if result is some(fit) {
+    is_least_cost(fit.cost, route, roads, wish)
+  } else {
+    not has_spot(route, roads, wish)
+  }
 
   ride = wish.ride
   stops = route.stops[..]
@@ -189,10 +194,56 @@ pub fn best_fit(route: Route, roads: Roads, wish: Wish) -> Fit? {
 // A van that can take a ride, by its position in the fleet.
 pub data Candidate { van: Size, cost: Int }
 
+pub spec fn is_least_cost(cost: Int, route: Route, roads: Roads, wish: Wish) -> Bool {
+  (any spot: Spot {
+    is_allowed(route, roads, wish, spot) and cost == cost_at(route, roads, wish.ride, spot)
+  })
+    and (every spot: Spot {
+      if is_allowed(route, roads, wish, spot) { cost <= cost_at(route, roads, wish.ride, spot) }
+    })
+}
+
+pub spec fn has_spot(route: Route, roads: Roads, wish: Wish) -> Bool {
+  any spot: Spot { is_allowed(route, roads, wish, spot) }
+}
+
+pub spec fn is_ranking(ranked: [Candidate], routes: [Route], roads: Roads, wish: Wish) -> Bool {
+  (every each in ranked {
+    each.van < routes.size and is_least_cost(each.cost, routes[each.van], roads, wish)
+  })
+    and (every van, route in routes {
+      if has_spot(route, roads, wish) {
+        any each in ranked { each.van == van }
+      }
+    })
+    and (every j in 0..ranked.size {
+      every i in 0..j {
+        ranked[i].cost < ranked[j].cost
+          or (ranked[i].cost == ranked[j].cost and ranked[i].van < ranked[j].van)
+      }
+    })
+}
+
 // Lists the vans that can take the ride, cheapest first, and in the fleet's order if there's a tie.
 pub fn rank(routes: [Route], roads: Roads, wish: Wish) -> List<Candidate> {
+  claim is_ranking(result, routes, roads, wish)
+
   var candidates = List<Candidate>()
   for van, route in routes {
+    invariant every each in candidates {
+      each.van < van and is_least_cost(each.cost, routes[each.van], roads, wish)
+    }
+
+    invariant every done in 0..van {
+      if has_spot(routes[done], roads, wish) {
+        any each in candidates { each.van == done }
+      }
+    }
+
+    invariant every j in 0..candidates.size {
+      every i in 0..j { candidates[i].van < candidates[j].van }
+    }
+
     if best_fit(route, roads, wish) is some(fit) {
       candidates.push(Candidate { van, cost: fit.cost })
     }
