@@ -214,7 +214,6 @@ pub fn Dispatch.set_time(edit self, now: Int) {
 
   // Releasing one hold may displace another, which then gets a new offer instead.
   for at, number in lapsed {
-    invariant has_same_lists(old @vans, @vans) and @phase == old @phase
     invariant every other, booking in @bookings {
       if booking.stage is :offered(hold) and now > hold.accept_by { lapsed[at..].has(other) }
     }
@@ -223,11 +222,7 @@ pub fn Dispatch.set_time(edit self, now: Int) {
   }
 
   @now = now
-  for van in 0..@vans.size {
-    invariant has_same_lists(old @vans, @vans) and @phase == old @phase and @now == now
-
-    @catch_up(van)
-  }
+  for van in 0..@vans.size { @catch_up(van) }
 }
 
 fn Dispatch.catch_up(edit self, van: Size) {

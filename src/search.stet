@@ -83,7 +83,6 @@ fn tails(route: Route, times: [Int]) -> List<Tail> {
 
   var all = List.filled(route.stops.size + 1, Tail {})
   for at, stop in reverse route.stops {
-    invariant all.size == route.stops.size + 1
     invariant every done in at..all.size { is_tail(all[done], route, times, done) }
 
     rest = all[at + 1]
@@ -116,7 +115,6 @@ pub fn best_fit(route: Route, roads: Roads, wish: Wish) -> Fit? {
   earliest = if route.has_next_stop() { 1 } else { 0 }
   for pickup in earliest..=stops.size {
     invariant is_best_before(best, route, roads, wish, pickup, 0)
-    invariant can_slip(route, roads, 0, pickup - 1, 0)
 
     var place: Place = route.origin, ready = route.leaves
     if pickup > 0 {
@@ -165,8 +163,6 @@ pub fn best_fit(route: Route, roads: Roads, wish: Wish) -> Fit? {
       cost = arrive_at + added_on_the_way + shift * rest.dropoffs
       prove arrive_at == dropoff_time(route, roads, ride, pickup, dropoff)
       prove shift == dropoff_lag(route, roads, ride, pickup, dropoff)
-      prove cost == quick_cost(route, roads, ride, pickup, dropoff)
-      prove can_carry(route, ride, pickup, dropoff + 1)
       prove (shift <= rest.slack) == can_slip(route, roads, dropoff, stops.size, shift)
       prove (arrive_at <= arrive_by and shift <= rest.slack)
         == quick_fits(route, roads, wish, pickup, dropoff)

@@ -256,9 +256,6 @@ fn place_by_pickup(edit plan: Route, roads: Roads, held: Held, earlier: Route) -
 
   var displaced = List<Int>()
   for at, stop in earlier.stops {
-    invariant is_built_on(plan, old plan) and is_distinct(displaced)
-    invariant plan.stops == old plan.stops
-      or is_on_time(roads, plan.origin, plan.leaves, plan.stops)
     invariant every number in displaced { held.has(number) and not serves(plan.stops, number) }
     invariant every number in displaced { serves(earlier.stops[..at], number) }
     invariant every done in earlier.stops[..at] {
@@ -297,18 +294,13 @@ fn place_by_age(edit plan: Route, roads: Roads, held: Held, earlier: Route) -> D
 
   var waiting = held.keys(), together = held.size
   while together > 0 and not plan.restore(roads, earlier, Set.of(waiting[..together])) {
-    invariant plan == old plan and together <= held.size
-
     together -= 1
   }
 
   waiting.remove_range(0, together)
   var at = 0
   while at < waiting.size {
-    invariant plan.is_tentative and is_built_on(plan, old plan)
-    invariant is_on_time(roads, plan.origin, plan.leaves, plan.stops)
     invariant has_offers(plan.stops, [], held, waiting)
-    invariant every number in waiting { held.has(number) }
     invariant is_distinct(waiting)
 
     ride = held[waiting[at]]

@@ -34,25 +34,17 @@ proof fn removal_is_filter(stops: [Stop], number: Int, pickup: Int, dropoff: Int
   spec after = stops[dropoff + 1..]
   filter_all(before, stop => stop.ride.number != number)
   filter_all(during, stop => stop.ride.number != number)
-  filter_all(after, stop => stop.ride.number != number)
   prove stops == before + [stops[pickup]] + during + [stops[dropoff]] + after
-  prove stops.filter(stop => stop.ride.number != number) == before + during + after
 }
 
 proof fn new_ride_filters_out(stops: [Stop], ride: Ride, spot: Spot) {
   require spot.dropoff <= stops.size and not serves(stops, ride.number)
   claim with_ride(stops, ride, spot).filter(stop => stop.ride.number != ride.number) == stops
-
-  filter_all(stops[..spot.pickup], stop => stop.ride.number != ride.number)
-  filter_all(stops[spot.pickup..spot.dropoff], stop => stop.ride.number != ride.number)
-  filter_all(stops[spot.dropoff..], stop => stop.ride.number != ride.number)
 }
 
 pub proof fn adding_keeps_order(kept: [Stop], before: [Stop], after: [Stop], ride: Ride) {
   require is_added(before, after, ride) and before.filter(stop => kept.has(stop)) == kept
   claim after.filter(stop => kept.has(stop)) == kept
-
-  prove not serves(kept, ride.number)
 
   filter_twice(after, kept, ride.number)
 }

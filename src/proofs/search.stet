@@ -279,7 +279,6 @@ proof fn quick_is_right(route: Route, roads: Roads, wish: Wish, spot: Spot) {
     } by {
       spec moved = if at < spot.pickup { at } else if at < spot.dropoff { at + 1 } else { at + 2 }
       new_arrival(route, roads, wish.ride, spot, moved)
-      prove stops[moved] == stop
     }
   }
 }
