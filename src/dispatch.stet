@@ -1,6 +1,6 @@
 // The night's state, and how each message changes it. It doesn't read the clock or wait: the caller
 // tells it the time, runs its searches and sends its output.
-part proofs/dispatch
+part dispatch_rules, proofs/dispatch
 
 import ./campus { Campus, Place, Roads, Room, day }
 import ./forecast { Forecast }
@@ -39,14 +39,13 @@ pub type Dispatch {
   claim every at, van in @vans { has_only_its_own(van, at, @bookings) }
   // Whoever has been offered a van, or has accepted one, has stops on it.
   claim every number, booking in @bookings { has_its_place(booking.stage, number, @vans) }
-  // Every offer that's being held can be kept, along with the other promises of its van.
-  claim every van in @vans { van.can_keep_offers(@campus.roads) }
   // Everyone else has one search to come, or running.
   claim every number, booking in @bookings {
     (booking.stage is :waiting) == (@queue.items().has(number) or @searching == number)
   }
   claim is_distinct(@queue.items())
   claim every number in @queue.items() { number < @numbers.size and @searching != number }
+  // A new ride's number isn't in use.
   claim if @searching is some(number) { number < @numbers.size }
   claim every number, booking in @bookings {
     number < @numbers.size and booking.wish.ride.number == number
@@ -58,6 +57,8 @@ pub type Dispatch {
       and is_copy_of(running, @vans)
       and (if @bookings.get(number) is some(booking) { booking.wish == running.wish })
   }
+  // Every offer that's being held can be kept, along with the other promises of its van.
+  claim every van in @vans { van.can_keep_offers(@campus.roads) }
   // An offer is gone once its time is up.
   claim every _, booking in @bookings {
     if booking.stage is :offered(hold) { @now <= hold.accept_by }
@@ -69,107 +70,8 @@ pub type Dispatch {
     has_same_lists(old @vans, @vans)
   }
 
-spec fn has_same_lists(before: [Van], after: [Van]) -> Bool {
-  after.size == before.size and every at, van in before { after[at].route.stops == van.route.stops }
-}
-
-// Whether each driver still has every stop, and the same one next.
-spec fn keeps_stops(before: [Van], after: [Van]) -> Bool {
-  after.size == before.size and every at, van in before {
-    (every stop in van.route.stops { after[at].route.stops.has(stop) })
-      and (van.route.stops.is_empty() or after[at].route.stops.first() == van.route.stops.first())
-  }
-}
-
-spec fn adds_no_stops(before: [Van], after: [Van]) -> Bool {
-  after.size == before.size and every at, van in before {
-    every stop in after[at].route.stops { van.route.stops.has(stop) }
-  }
-}
-
-spec fn offered_van(bookings: Bookings, number: Int) -> Size? {
-  if bookings.get(number) is some(booking) and booking.stage is :offered(hold) {
-    hold.van
-  } else {
-    none
-  }
-}
-
-spec fn accepted_van(bookings: Bookings, number: Int) -> Size? {
-  if bookings.get(number) is some(booking) and booking.stage is :accepted(van, _) {
-    van
-  } else {
-    none
-  }
-}
-
-spec fn has_only_its_own(van: Van, at: Int, bookings: Bookings) -> Bool {
-  (every number, _ in van.held { offered_van(bookings, number) == at })
-    and (every stop in van.route.stops { accepted_van(bookings, stop.ride.number) == at })
-}
-
-spec fn has_its_place(stage: Stage, number: Int, vans: [Van]) -> Bool {
-  match stage {
-    :waiting => true
-    :offered(hold) => hold.van < vans.size and vans[hold.van].held.get(number) == hold.ride
-    :accepted(at, _) => at < vans.size and serves(vans[at].route.stops, number)
-  }
-}
-
 // All that a search needs, as a copy, so that the vans can move on while it runs.
 pub data Search { wish: Wish, plans: List<Route>, revisions: List<Int> }
-
-// Whether the search's copy of each plan is still good, wherever its revision says so.
-spec fn is_copy_of(copied: Search, vans: [Van]) -> Bool {
-  copied.plans.size == vans.size and copied.revisions.size == vans.size and every at, van in vans {
-    van.revision > copied.revisions[at]
-      or (van.revision == copied.revisions[at] and van.plan == copied.plans[at])
-  }
-}
-
-// Whether `best` is the cheapest spot that any van allows, on the earlier van if there's a tie.
-// It's none only if no van allows any.
-spec fn is_best_offer(best: (Size, Fit)?, vans: [Van], roads: Roads, wish: Wish) -> Bool {
-  (if best is some((chosen, fit)) {
-    chosen < vans.size and is_best_fit(fit, vans[chosen].plan, roads, wish)
-  })
-    and every at, van in vans {
-      every spot: Spot {
-        if is_allowed(van.plan, roads, wish, spot) {
-          cost = cost_at(van.plan, roads, wish.ride, spot)
-          best is some((chosen, fit)) and (fit.cost < cost or (fit.cost == cost and chosen <= at))
-        }
-      }
-    }
-}
-
-// Whether the student has just been sent this offer, and has its spot, or else has heard `no_van`.
-spec fn has_answered(before: Dispatch, after: Dispatch, number: Int, best: (Size, Fit)?) -> Bool {
-  booking = before.bookings.get(number) else return false
-  sent = after.output.last() else return false
-  some((van, fit)) = best
-    else return sent is :ended(ending) and ending.ride == booking.name and ending.outcome is :no_van
-
-  van < before.vans.size
-    and van < after.vans.size
-    and van < after.campus.vehicles.size
-    and after.vans[van].held.get(number) is some(ride)
-    and after.vans[van].plan.stops == with_ride(before.vans[van].plan.stops, ride, fit.spot)
-    and ride == Ride { ..booking.wish.ride, pickup_by: ride.pickup_by, arrive_by: ride.arrive_by }
-    and ride.pickup_by == fit.pickup_at + after.campus.policy.slack_seconds
-    and ride.arrive_by == fit.arrive_at + after.campus.policy.slack_seconds
-    and sent is :offer(offer)
-    and offer.ride == booking.name
-    and offer.van == after.campus.vehicles[van].name
-    and (if stamp(ride.pickup_by) returns promise { offer.pickup_by == promise })
-    and (if stamp(ride.arrive_by) returns promise { offer.arrive_by == promise })
-}
-
-pub proof fn no_ride_is_on_two_vans(night: Dispatch, number: Int, one: Size, other: Size) {
-  require one < other < night.vans.size
-  claim not (serves(night.vans[one].plan.stops, number)
-    and serves(night.vans[other].plan.stops, number))
-}
 
 pub fn Dispatch.new(take campus: Campus, now: Int) -> Dispatch {
   vans = campus.vehicles.map(vehicle => Van.new(Route.new(vehicle.room, vehicle.start, now)))
