@@ -35,6 +35,9 @@ pub type Dispatch {
   last_search: ProofOnly<Search?> = proof_only(none),
   output: List<Output> = [],
 }
+  // Each van has the room that the campus file gives it.
+  claim every at, van in @vans { @campus.vehicles.get(at)?.room == van.route.room }
+  claim every method { identical(@campus, old @campus) }
   // Whoever has a stop on a van is booked on that van, so no ride is on two.
   claim every at, van in @vans { has_only_its_own(van, at, @bookings) }
   // Whoever has been offered a van, or has accepted one, has stops on it.

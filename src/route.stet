@@ -115,6 +115,8 @@ pub spec fn place_of(stop: Stop) -> Place {
 
 // When a van reaches stop number `at`.
 pub spec fn arrival(roads: Roads, origin: Place, leaves: Int, stops: [Stop], at: Int) -> Int {
+  claim result >= leaves
+
   stop = stops.get(at) else return leaves
   if at == 0 { return leaves + drive(roads, origin, place_of(stop)) }
   before = stops[at - 1]

@@ -70,6 +70,16 @@ spec fn remembers(earlier: [Stop], held: Held) -> Bool {
     })
 }
 
+// Whether the ride could go at some spot in this route, with every promise kept.
+spec fn could_take(route: Route, roads: Roads, ride: Ride) -> Bool {
+  not serves(route.stops, ride.number) and any spot: Spot {
+    spot.dropoff <= route.stops.size
+      and (spot.pickup > 0 or route.stops.is_empty() or route.is_tentative)
+      and is_within(route.room, with_ride(route.stops, ride, spot))
+      and is_on_time(roads, route.origin, route.leaves, with_ride(route.stops, ride, spot))
+  }
+}
+
 // Each offer that was held is still held on the same terms, or else is among the displaced.
 pub spec fn accounts_for(before: Held, after: Held, displaced: [Int]) -> Bool {
   (every number: Int {
@@ -159,6 +169,11 @@ pub fn Van.accept(edit self, roads: Roads, number: Int) -> Displaced {
     (old @held).get(number) is some(ride)
       and is_added(old @route.stops, @route.stops, ride)
       and is_on_time(roads, @route.origin, @route.leaves, @route.stops)
+  }
+
+  // A student who accepts is only turned away if the driver's route has no spot for them.
+  claim if result.has(number) and (old @held).get(number) is some(ride) {
+    not could_take(old @route, roads, ride)
   }
 
   at = @plan.find(number, :pickup) else panic("a held ride is in the plan")
@@ -327,6 +342,7 @@ fn is_shortcut(roads: Roads, ride: Ride, origin: Place, stops: [Stop]) -> Bool {
 
 // Puts a ride where it was in the earlier plan, or else at the best spot that keeps its promises.
 fn place(edit target: Route, roads: Roads, ride: Ride, earlier: Route) -> Bool {
+  claim result or not could_take(old target, roads, ride)
   claim target.room == old target.room
     and target.origin == old target.origin
     and target.leaves == old target.leaves
