@@ -421,6 +421,13 @@ fn Dispatch.accept(edit self, number: Int, offer: Int) {
         and accepted_van(@bookings, stop.ride.number) == hold.van
     }
 
+    prove serves(@vans[hold.van].route.stops, number)
+    prove every other: Int {
+      if serves((old @vans)[hold.van].route.stops, other) {
+        serves(@vans[hold.van].route.stops, other)
+      }
+    }
+
     proof one_van_changed(old @vans, old @bookings, @vans, @bookings, hold.van)
     @announce(hold.van, has_new_stops: true)
   } else {
