@@ -95,6 +95,29 @@ test "an offer expires by itself, whatever happens to the wall clock" with scena
   })
 }
 
+test "an accept is judged by the time that it comes, and not by the last tick" with scenarios {
+  with_campus(() => {
+    // The worker starts, and so ticks, 700 ms into a second.
+    wait(Duration.from_ms(1700 - Clock.now().ms() % 1000))
+    worker = start_command("campus")
+    send(worker, request("ann", "gym", "dorm"))
+    (pause, heard) =
+      each((30_200ms, "offer confirmed estimate stops"), (30_400ms, "offer expired error"))
+    wait(pause)
+    send(worker, accept("ann"))
+    wait(100ms)
+    expect kinds(worker.stdout()) == heard
+  })
+}
+
+test "if the best van is delayed during a search, the next best is offered" with scenarios {
+  with_campus(() => {
+    input = [request("ann", "gym", "lab"), delay("A", 200)].join("\n")
+    result = run_command("campus", input: "{input}\n")
+    expect kinds(result.stdout) == "offer closed" and result.stdout.contains(`"van":"B"`)
+  })
+}
+
 test "students who ask at the same time aren't given the same seats" with scenarios {
   with_campus(() => {
     worker = start_command("campus")

@@ -13,7 +13,7 @@ PROGRAM = os.environ["PROGRAM"]
 signal.alarm(120)  # A worker that hangs fails the test. It then stops at the end of its input.
 
 
-def start(place_count, van_count, **policy):
+def start(place_count, van_count, stdin=subprocess.PIPE, **policy):
     """Starts a worker on a campus whose places are a grid, 20 wide and 15 seconds apart."""
     places = range(place_count)
     campus = {
@@ -30,7 +30,7 @@ def start(place_count, van_count, **policy):
     with open("campus.json", "w") as file:
         json.dump(campus, file)
     pipe = subprocess.PIPE
-    return subprocess.Popen([PROGRAM, "campus.json"], stdin=pipe, stdout=pipe, stderr=pipe)
+    return subprocess.Popen([PROGRAM, "campus.json"], stdin=stdin, stdout=pipe, stderr=pipe)
 
 
 def send(worker, kind, **fields):
@@ -75,6 +75,28 @@ def a_second_signal_stops_a_worker_whose_output_is_stuck():
     time.sleep(2)  # Two signals that come together count as one.
     worker.terminate()
     assert worker.wait() == 3 and b"output was lost" in worker.stderr.read()
+
+
+def messages_that_were_queued_at_a_second_signal_still_get_out():
+    worker = start(5, 1)
+    ask(worker, "ann", 1, 2)
+    hear(worker, "offer")
+    send(worker, "accept", ride="ann", offer=1)
+    hear(worker, "stops")
+    send(worker, "decline", ride="x" * 2_000_000)
+    first_byte = worker.stdout.read(1)
+    worker.terminate()  # Its `closing` waits behind that error.
+    time.sleep(2)
+    worker.terminate()
+    time.sleep(0.2)
+    lines = (first_byte + worker.stdout.read()).splitlines()
+    assert [json.loads(line)["type"] for line in lines] == ["error", "closing", "ended"]
+    assert worker.wait() == 1
+
+
+def input_that_cannot_be_read_is_reported():
+    worker = start(5, 1, stdin=os.open(".", os.O_RDONLY))
+    assert worker.wait() == 2 and b"can't read the input" in worker.stderr.read()
 
 
 def a_rush_of_requests_is_answered_and_every_accepted_ride_is_finished(count=5000):
@@ -124,4 +146,6 @@ def a_rush_of_requests_is_answered_and_every_accepted_ride_is_finished(count=500
 
 an_offer_expires_and_a_signal_waits_for_the_last_ride()
 a_second_signal_stops_a_worker_whose_output_is_stuck()
+messages_that_were_queued_at_a_second_signal_still_get_out()
+input_that_cannot_be_read_is_reported()
 a_rush_of_requests_is_answered_and_every_accepted_ride_is_finished()
