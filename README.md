@@ -56,19 +56,45 @@ that are left, and then exits with 1. It exits with 2 for a bad campus file or u
 3 if output was lost. Nothing is saved between runs.
 
 ## What's proved
-These hold for every route, in src/route.stet and src/van.stet:
-- A route never needs more seats or wheelchair spaces than its van has.
-- Every pickup has its drop-off later in the same route.
-- After a ride is inserted, the travel time table gets the van to every stop by its promise. That
-  and the seats are checked on every insertion. The check is proved to be right, and to refuse
-  nothing that keeps the rules.
-- Only accepting an offer adds stops to a driver's list. Only a driver's report on a stop removes
-  any, or changes the next one.
-- No offer is held ahead of a driver's next stop. While the driver has none, the front of the van's
-  plan is as open to a new ride as any other spot.
+The claims are in src/route.stet, van.stet, search.stet, forecast.stet and dispatch.stet. A van's
+*plan* is its driver's list with its held offers fitted in.
+- **Seats.** No list or plan needs more seats or wheelchair spaces than the campus file gives its
+  van.
+- **One van.** Every pickup has its drop-off later on the same van, a drop-off isn't taken before
+  its pickup, and no ride is on two vans.
+- **Plans.** A plan has every stop of the driver's list, in order, both stops of every held offer,
+  and nothing else. While a van holds an offer, the travel time table gets it to every stop of its
+  plan by that stop's promise.
+- **Accepting.** Only accepting an offer adds stops to a driver's list. The offer has to be the
+  latest, and its time can't be up. The list gains just that ride, with the promises that were
+  offered, and every stop on it is then on time. The van only turns the ride away if the list has no
+  spot for it.
+- **The next stop.** Until the worker shuts down, only a driver's report on a stop removes any, or
+  changes the next one. The van then loses just that stop, or both of a missing rider's. No offer is
+  held ahead of a driver's next stop.
+- **The best offer.** A search ends with an offer of the cheapest spot that keeps every rule, among
+  all the vans as they are then, or with `no_van` if there's no such spot. That includes ties, and
+  the front of a parked van's plan. A student who's waiting is always in the queue or being searched
+  for.
+- **Lateness.** A ride's forecast is late just when its pickup or its drop-off misses its promise.
+- **Closing.** The night isn't over while anyone is waiting for a search. Unless the input has
+  ended, it isn't over while any offer is held or any driver has a stop left. Shutting down names
+  every accepted ride that's left.
 
-The rest is only tested: that a student gets the best offer and hears `no_van` only if there's none
-(against trying every spot in every van), that a parked van keeps its older offers, that offers are
-held and expire, that a ride is on just one van, that the messages match the routes, and that
-closing waits for every ride. The tests include random nights, and the built program with 50 vans,
-400 places and 5,000 requests.
+Seats and promises are **checked as it runs,** on every insertion. That check is proved to be right,
+and to refuse nothing that keeps the rules. It's also checked as it runs that a search's result is
+for the ride that's being searched for. The proofs are about calls that return, so they don't rule
+out a crash.
+
+The proofs stop short of these, which are **only tested:**
+- The tasks in src/worker.stet: that they keep the time up to date, hand each search back unchanged
+  with its ranking, and keep going until the night is over, a second signal comes or output is lost.
+- Reading a line, and finding the van, the ride and the places that it names.
+- The limits that a request gets from the policy, `too_big`, `closed`, and the order of searches.
+- Where a van is taken to be and when it leaves, from its reports and the passing time.
+- How long an offer is held, where one moves to, and that a parked van keeps its older offers.
+- What the messages say and when they're sent, apart from `no_van` and an offer's van and promises.
+
+The tests include random nights, and the built program with 50 vans, 400 places and 5,000 requests.
+A random night draws its own policy, has drivers report out of turn, and checks each answer, list
+and estimate against a model that tries every spot and keeps its own time for each van.
