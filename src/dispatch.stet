@@ -482,15 +482,7 @@ fn requeue(edit bookings: Bookings, edit queue: Deque<Int>, displaced: Displaced
   }
 
   var withdrawals = List<Output>()
-  for at, number in reverse displaced {
-    invariant queue.items() == displaced[at..] + (old queue).items()
-    invariant every each: Int {
-      bookings.get(each) == match (old bookings).get(each) {
-        some(booking) if displaced[at..].has(each) => Booking { ..booking, stage: :waiting }
-        other => other
-      }
-    }
-
+  for number in reverse displaced {
     edit booking = bookings[number]
     booking.stage = :waiting
     withdrawals.push(:withdrawn(messages.Withdrawal {

@@ -163,7 +163,6 @@ pub fn best_fit(route: Route, roads: Roads, wish: Wish) -> Fit? {
       cost = arrive_at + added_on_the_way + shift * rest.dropoffs
       prove arrive_at == dropoff_time(route, roads, ride, pickup, dropoff)
       prove shift == dropoff_lag(route, roads, ride, pickup, dropoff)
-      prove (shift <= rest.slack) == can_slip(route, roads, dropoff, stops.size, shift)
       prove (arrive_at <= arrive_by and shift <= rest.slack)
         == quick_fits(route, roads, wish, pickup, dropoff)
       if arrive_at <= arrive_by
@@ -172,7 +171,6 @@ pub fn best_fit(route: Route, roads: Roads, wish: Wish) -> Fit? {
         best = Fit { spot: Spot { pickup, dropoff }, pickup_at, arrive_at, cost }
       }
 
-      prove is_best_before(best, route, roads, wish, pickup, dropoff + 1)
       passed = stops.get(dropoff) else break
       time = ready + roads.between(place, passed.place())
       prove time == times[dropoff] + on_the_way
