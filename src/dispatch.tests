@@ -370,3 +370,29 @@ test "a student who asked just before closing still gets an offer, and may ride"
   expect night.heard() == ["closing", "offer 1 to ann: A 60/120 130/190"]
   expect not night.is_finished() and night.tell(accept("ann"))[0] == "ann confirmed"
 }
+
+// Owl has a next stop at the demo's depot, to pick Zed up.
+fn fetching_zed(to: Str) -> Dispatch {
+  var night = Dispatch.new(campus.parse(demo_file()), 0)
+  _ = night.tell(request("zed", "depot", to)) + night.tell(accept("zed"))
+  night
+}
+
+test "an offer that the driver has set off past doesn't take another offer's room" {
+  var night = fetching_zed("union")
+  _ = night.wait_until(30)
+  expect night.tell(request("ann", "union", "north-hall"))
+    == ["offer 1 to ann: owl 240/540 530/830"]
+  expect night.tell(request("bob", "library", "depot")) == ["offer 1 to bob: owl 150/450 300/600"]
+  expect night.tell(stop_report("picked_up", "owl", "zed"))[2..]
+    == ["offer 1 to bob withdrawn", "offer 2 to bob: owl 890/1190 1040/1340"]
+  expect night.tell(accept("ann"))[..2] == ["ann confirmed", "ann 240 530"]
+}
+
+test "a newer offer that went ahead doesn't cost an older one its place at the next delay" {
+  var night = fetching_zed("library")
+  expect night.tell(request("ann", "library", "labs")) == ["offer 1 to ann: owl 180/480 410/710"]
+  expect night.tell(request("bob", "library", "depot")) == ["offer 1 to bob: owl 180/480 330/630"]
+  expect night.tell(delay("owl", 60))[2] == "offer 1 to bob withdrawn"
+  expect night.tell(accept("ann"))[..2] == ["ann confirmed", "ann 240 470"]
+}

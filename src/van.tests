@@ -98,6 +98,14 @@ test "an older offer stays if a newer one's shortcut still gets the van there in
   expect van.catch_up(roads, 100) == [] and outline(van.plan) == "+3 -3 +1 -1 +2 -2"
 }
 
+test "a report that changes nothing withdraws no offer, even one that needs a shortcut" {
+  var roads = one_road(), van = busy_van()
+  for from in [1, 4] { roads.seconds[from][3] = 1000 }
+  expect van.hold(roads, ride(2, 2, 4), Spot { pickup: 1, dropoff: 1 })
+  expect van.hold(roads, ride(3, 1, 3, arrive_by: 300), Spot { pickup: 1, dropoff: 2 })
+  expect van.report(roads, :passing(0), 0) == [] and outline(van.plan) == "+1 +3 +2 -3 -2 -1"
+}
+
 // Makes random offers on a parked van as it waits. The table isn't symmetric, and a detour is often
 // quicker than the direct road.
 fn check_a_long_wait(seed: u32) {
