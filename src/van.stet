@@ -87,6 +87,14 @@ pub spec fn accounts_for(before: Held, after: Held, displaced: [Int]) -> Bool {
   }) and (every number in displaced { before.has(number) })
 }
 
+// Whether a driver who has this route could make these stops, and keep every rule.
+spec fn can_follow(route: Route, roads: Roads, stops: [Stop]) -> Bool {
+  stops.filter(stop => route.stops.has(stop)) == route.stops
+    and (route.stops.is_empty() or stops.first() == route.stops.first())
+    and is_within(route.room, stops)
+    and is_on_time(roads, route.origin, route.leaves, stops)
+}
+
 pub type Report =
   | delayed(Seconds)
   | passing(Place)
@@ -248,6 +256,11 @@ fn replan(edit plan: Route, edit held: Held, route: Route, roads: Roads) -> Disp
   claim held.is_empty() or is_on_time(roads, plan.origin, plan.leaves, plan.stops)
   claim plan.is_tentative == route.stops.is_empty()
   claim route.stops.is_empty() or plan.stops.first() == route.stops.first()
+
+  // No offer is moved or withdrawn while the van can still follow what's left of its plan.
+  spec rest =
+    (old plan).stops.filter(stop => route.stops.has(stop) or (old held).has(stop.ride.number))
+  claim if can_follow(route, roads, rest) { result.is_empty() and plan.stops == rest }
 
   earlier = replace(edit plan, route.to_plan())
   displaced = if plan.is_tentative {

@@ -169,3 +169,89 @@ test "a parked van only gives up an offer that doesn't fit beside the older ones
 test "an offer that a shortcut has saved is put back before newer ones take the room" {
   check_a_long_wait(2_345_999_723)
 }
+
+// A table that isn't symmetric. Without shortcuts, each time is that of the quickest way.
+fn random_roads(edit rng: random.Rng, has_shortcuts: Bool) -> Roads {
+  var seconds: List<List<Seconds>> =
+    List.filled_by(4, from => List.filled_by(4, to => if from == to { 0 } else { rng.below(60) }))
+  if has_shortcuts { return Roads { seconds } }
+
+  for via in 0..4 {
+    for from in 0..4 {
+      for to in 0..4 {
+        seconds[from][to] = min(seconds[from][to], seconds[from][via] + seconds[via][to])
+      }
+    }
+  }
+
+  Roads { seconds }
+}
+
+// The stops that this plan has for the van's driver and for these offers.
+fn Van.part_of(self, plan: [Stop], offers: [Ride]) -> List<Stop> {
+  plan.filter(stop => @route.stops.has(stop) or offers.has(stop.ride))
+}
+
+// Whether the driver, who has a next stop, could make these stops.
+fn Van.could_make(self, roads: Roads, stops: [Stop]) -> Bool {
+  stops.first() == @route.stops.first()
+    and @part_of(stops, []) == @route.stops
+    and by_hand.can_drive(@route, roads, stops)
+}
+
+// Makes random offers on a van as it drives, and checks what each change does to them.
+fn check_a_long_drive(seed: u32, has_shortcuts: Bool) {
+  var rng = random.new(seed), van = Van.new(parked_van()), now = 0
+  roads = random_roads(edit rng, has_shortcuts)
+  var offers = List<Ride>()  // oldest first
+  for count in 0..60 {
+    pickup_by = now + rng.below(300)
+    wanted = ride(count * 7 % 60, rng.below(4), rng.below(4), 1, 0, pickup_by, pickup_by + 80)
+    if search.best_fit(van.plan, roads, Wish { ride: wanted, longest_ride: 9000 }) is some(fit) {
+      expect van.hold(roads, wanted, fit.spot)
+      offers.push(wanted)
+    }
+
+    before = copy van.plan.stops
+    now += rng.below(15)
+    displaced = match rng.below(10) {
+      0 => van.report(roads, :passing(rng.below(4)), now)
+      1 => van.report(roads, :delayed(rng.below(20)), now)
+      2 if not offers.is_empty() => van.release(roads, offers.remove(rng.below(offers.size)).number)
+      3 | 4 if not offers.is_empty() =>
+        van.accept(roads, offers.remove(rng.below(offers.size)).number)
+      5..=7 if van.route.stops.first() is some(next) =>
+        van.report(roads, :finished(next.ride.number, next.action), now)
+      else => van.catch_up(roads, now)
+    }
+
+    if van.route.has_next_stop() {
+      // An offer keeps its spot if that still works beside the older offers that keep theirs. With
+      // shortcuts a newer offer may be what makes it work, so there it's asked of them all at once.
+      var staying = List<Ride>()
+      if has_shortcuts {
+        if van.could_make(roads, van.part_of(before, offers)) { staying = offers }
+      } else {
+        for offer in offers {
+          if van.could_make(roads, van.part_of(before, staying + [offer])) { staying.push(offer) }
+        }
+      }
+
+      if not staying.is_empty() {
+        expect van.part_of(van.plan.stops, staying) == van.part_of(before, staying)
+      }
+
+      // An offer is only withdrawn if the van has no spot left for it.
+      for offer in offers.filter(each => displaced.has(each.number)) {
+        wish = Wish { ride: offer, longest_ride: 9000 }
+        expect by_hand.best_choice([van.plan], [true], roads, wish) is none
+      }
+    }
+
+    offers.retain(offer => not displaced.has(offer.number))
+  }
+}
+
+test "a moving van only moves or gives up an offer that it has to" (seed: u32) {
+  check_a_long_drive(seed, has_shortcuts: each(false, true))
+}
