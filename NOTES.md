@@ -31,9 +31,11 @@
 - Drivers don't see offers. If a driver sets off past an offer's spot, a parked van sets off for
   someone who accepted sooner, or a delay would break its promises there, the offer moves to the
   best spot on that van that keeps them. If there's none, it's withdrawn.
-- If a parked van's wait, or a delay, leaves room for only some of its offers, an older offer stays
-  and a newer one is withdrawn. An offer that replaces another is new. Not every combination is
-  tried, so one that fits only by a shortcut through a newer offer's stop may still lose its place.
+- If a wait or a delay leaves room for only some of a van's offers, an older offer stays and a newer
+  one is withdrawn. An offer that replaces another is new. But once a driver has a next stop, an
+  offer that has to move never takes the room of one that can stay where it is.
+- Offers are put back one at a time. Not every combination is tried, so one may lose its place
+  although another arrangement would have had room for all.
 - An offer can be accepted through the whole second of its `accept_by`.
 - Requests that came before closing still get offers, and those can still be accepted.
 - A van that hasn't reported an overdue stop is taken to be running late, a second at a time. A

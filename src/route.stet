@@ -258,18 +258,27 @@ pub fn Route.insert(edit self, roads: Roads, ride: Ride, spot: Spot) -> Bool {
   true
 }
 
-// Takes on just these rides' stops from an earlier plan, in the order that they had there, or
-// returns false if that would break a rule.
-pub fn Route.restore(edit self, roads: Roads, earlier: Route, numbers: Set<Int>) -> Bool {
-  proved require @is_tentative
-  claim if result { is_on_time(roads, @origin, @leaves, @stops) } else { @stops == old @stops }
-  claim if result {
-    @stops == earlier.stops.filter(stop => numbers.has(stop.ride.number))
-  }
+// Whether the route's van could make these stops instead, with its own among them in their order.
+pub spec fn can_follow(route: Route, roads: Roads, stops: [Stop]) -> Bool {
+  stops.filter(stop => route.stops.has(stop)) == route.stops
+    and (route.stops.is_empty() or stops.first() == route.stops.first())
+    and is_within(route.room, stops)
+    and is_on_time(roads, route.origin, route.leaves, stops)
+}
 
+// Takes on these rides' stops just where an earlier plan had them, or returns false if that would
+// break a rule.
+pub fn Route.restore(edit self, roads: Roads, earlier: Route, numbers: Set<Int>) -> Bool {
+  spec restored =
+    earlier.stops.filter(stop => (old @stops).has(stop) or numbers.has(stop.ride.number))
+  claim result == can_follow(old self, roads, restored)
+  claim @stops == if result { restored } else { old @stops }
   claim @origin == old @origin and @leaves == old @leaves
 
-  stops = earlier.stops.filter(stop => numbers.has(stop.ride.number))
+  own = Set.of(@stops)
+  stops = earlier.stops.filter(stop => own.has(stop) or numbers.has(stop.ride.number))
+  if stops.filter(stop => own.has(stop)) != @stops { return false }
+  if not @stops.is_empty() and stops.first() != @stops.first() { return false }
   if not has_room(@room, stops) or not keeps_promises(roads, @origin, @leaves, stops) {
     return false
   }

@@ -1,8 +1,8 @@
 // A van's route, and the offers that are being held on it.
 import ./campus { Place, Roads, Seconds }
 import ./route {
-  Action, Ride, Route, Spot, Stop, adding_keeps_order, has_both_stops, is_added, is_on_time,
-  is_within, serves, with_ride,
+  Action, Ride, Route, Spot, Stop, adding_keeps_order, can_follow, has_both_stops, is_added,
+  is_on_time, is_within, serves, with_ride,
 }
 import ./search { Wish }
 
@@ -56,6 +56,21 @@ spec fn has_offers(plan: [Stop], route: [Stop], held: Held, left_out: [Int]) -> 
     })
 }
 
+// Whether the plan is sound, and lacks only the held offers that are waiting to go back in.
+spec fn is_part_built(plan: Route, route: Route, roads: Roads, held: Held, waiting: [Int]) -> Bool {
+  is_built_on(plan, route)
+    and has_offers(plan.stops, route.stops, held, waiting)
+    and (route.stops.is_empty() or plan.stops.first() == route.stops.first())
+    and (plan.stops == route.stops or is_on_time(roads, plan.origin, plan.leaves, plan.stops))
+    and is_distinct(waiting)
+    and every number in waiting { held.has(number) }
+}
+
+// What's left of an earlier plan: the stops that are still on the route, or still on offer.
+spec fn rest_of(earlier: [Stop], route: [Stop], held: Held) -> [Stop] {
+  earlier.filter(stop => route.has(stop) or held.has(stop.ride.number))
+}
+
 // No ride is both accepted and on offer.
 spec fn are_apart(route: [Stop], held: Held) -> Bool {
   (every number, ride in held { ride.number == number })
@@ -85,14 +100,6 @@ pub spec fn accounts_for(before: Held, after: Held, displaced: [Int]) -> Bool {
   (every number: Int {
     after.get(number) == if displaced.has(number) { none } else { before.get(number) }
   }) and (every number in displaced { before.has(number) })
-}
-
-// Whether a driver who has this route could make these stops, and keep every rule.
-spec fn can_follow(route: Route, roads: Roads, stops: [Stop]) -> Bool {
-  stops.filter(stop => route.stops.has(stop)) == route.stops
-    and (route.stops.is_empty() or stops.first() == route.stops.first())
-    and is_within(route.room, stops)
-    and is_on_time(roads, route.origin, route.leaves, stops)
 }
 
 pub type Report =
@@ -186,7 +193,7 @@ pub fn Van.accept(edit self, roads: Roads, number: Int) -> Displaced {
 
   at = @plan.find(number, :pickup) else panic("a held ride is in the plan")
   ride = @plan.stops[at].ride
-  fits = place(edit @route, roads, ride, @plan)
+  fits = place(edit @route, roads, ride, @plan, may_move: true)
   @held.retain((other, _) => other != number)
   @revision += 1
   var displaced = replan(edit @plan, edit @held, @route, roads)
@@ -258,91 +265,89 @@ fn replan(edit plan: Route, edit held: Held, route: Route, roads: Roads) -> Disp
   claim route.stops.is_empty() or plan.stops.first() == route.stops.first()
 
   // No offer is moved or withdrawn while the van can still follow what's left of its plan.
-  spec rest =
-    (old plan).stops.filter(stop => route.stops.has(stop) or (old held).has(stop.ride.number))
+  spec rest = rest_of(old plan.stops, route.stops, old held)
   claim if can_follow(route, roads, rest) { result.is_empty() and plan.stops == rest }
 
   earlier = replace(edit plan, route.to_plan())
-  displaced = if plan.is_tentative {
-    place_by_age(edit plan, roads, held, earlier)
-  } else {
-    place_by_pickup(edit plan, roads, held, earlier)
+  var waiting = restore_oldest(edit plan, roads, held, earlier)
+
+  // Behind a driver's next stop, an offer that has to move only gets the room that the rest leave.
+  if plan.has_next_stop() {
+    put_back(edit plan, edit waiting, route, roads, held, earlier, may_move: false)
   }
 
-  if not displaced.is_empty() { held.retain((number, _) => not displaced.has(number)) }
-  displaced
+  put_back(edit plan, edit waiting, route, roads, held, earlier, may_move: true)
+  if not waiting.is_empty() { held.retain((number, _) => not waiting.has(number)) }
+  waiting
 }
 
-// Once the driver has a next stop, the held rides go back in the order of their pickups.
-fn place_by_pickup(edit plan: Route, roads: Roads, held: Held, earlier: Route) -> Displaced {
-  proved require plan.has_next_stop()
+// One offer's stop can be a shortcut to another's, so as many as possible of the oldest go back
+// together, just as they were. Returns the others, oldest first.
+fn restore_oldest(edit plan: Route, roads: Roads, held: Held, earlier: Route) -> List<Int> {
   proved require remembers(earlier.stops, held) and are_apart(plan.stops, held)
-  claim is_built_on(plan, old plan) and has_offers(plan.stops, old plan.stops, held, result)
-  claim is_distinct(result) and every number in result { held.has(number) }
-  claim plan.stops == old plan.stops or is_on_time(roads, plan.origin, plan.leaves, plan.stops)
-  claim plan.has_next_stop() and plan.stops.first() == (old plan.stops).first()
-
-  var displaced = List<Int>()
-  for at, stop in earlier.stops {
-    invariant every number in displaced { held.has(number) and not serves(plan.stops, number) }
-    invariant every number in displaced { serves(earlier.stops[..at], number) }
-    invariant every done in earlier.stops[..at] {
-      if done.action is :pickup and held.has(done.ride.number) {
-        displaced.has(done.ride.number) or has_both_stops(plan.stops, done.ride)
-      }
-    }
-
-    invariant every planned in plan.stops {
-      (old plan.stops).has(planned)
-        or (held.get(planned.ride.number) == planned.ride
-          and serves(earlier.stops[..at], planned.ride.number))
-    }
-
-    if stop.action is :dropoff or not held.has(stop.ride.number) { continue }
-    spec before = plan.stops
-    if place(edit plan, roads, stop.ride, earlier) {
-      proof adding_keeps_order(old plan.stops, before, plan.stops, stop.ride)
-    } else {
-      displaced.push(stop.ride.number)
-    }
-  }
-
-  displaced
-}
-
-// On a parked van the oldest offer goes back first. One offer's stop can be a shortcut to
-// another's, so as many as possible go back together, just as they were.
-fn place_by_age(edit plan: Route, roads: Roads, held: Held, earlier: Route) -> Displaced {
-  proved require plan.is_tentative and plan.stops.is_empty()
-  proved require remembers(earlier.stops, held) and are_apart([], held)
-  claim plan.is_tentative
-  claim is_built_on(plan, old plan) and has_offers(plan.stops, [], held, result)
-  claim is_distinct(result) and every number in result { held.has(number) }
-  claim plan.stops == old plan.stops or is_on_time(roads, plan.origin, plan.leaves, plan.stops)
+  claim is_part_built(plan, old plan, roads, held, result)
+  claim plan.is_tentative == old plan.is_tentative
+  spec rest = rest_of(earlier.stops, old plan.stops, held)
+  claim if can_follow(old plan, roads, rest) { result.is_empty() and plan.stops == rest }
 
   var waiting = held.keys(), together = held.size
-  while together > 0 and not plan.restore(roads, earlier, Set.of(waiting[..together])) {
+  while together > 0 {
+    invariant plan == old plan
+    invariant together == held.size or not can_follow(old plan, roads, rest)
+
+    oldest = Set.of(waiting[..together])
+    spec restored =
+      earlier.stops.filter(stop => plan.stops.has(stop) or oldest.has(stop.ride.number))
+    prove if together == held.size { identical(restored, rest) } by {
+      prove waiting[..together] == waiting
+      filter_same(
+        earlier.stops,
+        stop => plan.stops.has(stop) or oldest.has(stop.ride.number),
+        stop => plan.stops.has(stop) or held.has(stop.ride.number),
+      )
+    }
+
+    if plan.restore(roads, earlier, oldest) { break }
     together -= 1
   }
 
   waiting.remove_range(0, together)
+  waiting
+}
+
+// Puts each waiting offer that fits back in the plan, oldest first, and leaves the others waiting.
+fn put_back(
+  edit plan: Route,
+  edit waiting: List<Int>,
+  route: Route,
+  roads: Roads,
+  held: Held,
+  earlier: Route,
+  may_move: Bool,
+) {
+  proved require are_apart(route.stops, held) and is_part_built(plan, route, roads, held, waiting)
+  proved require route.stops.is_empty() or not plan.is_tentative
+  claim is_part_built(plan, route, roads, held, waiting)
+  claim plan.is_tentative == old plan.is_tentative
+  claim if (old waiting).is_empty() { waiting.is_empty() and plan.stops == old plan.stops }
+
   var at = 0
   while at < waiting.size {
-    invariant has_offers(plan.stops, [], held, waiting)
-    invariant is_distinct(waiting)
+    invariant is_part_built(plan, route, roads, held, waiting)
 
     ride = held[waiting[at]]
-    if not place(edit plan, roads, ride, earlier) {
+    spec before = plan.stops
+    if not place(edit plan, roads, ride, earlier, may_move) {
       at += 1
       continue
     }
+
+    proof adding_keeps_order(route.stops, before, plan.stops, ride)
 
     // Only a shortcut can make room for an older offer that didn't fit.
     _ = waiting.remove(at)
     if at > 0 and is_shortcut(roads, ride, plan.origin, earlier.stops) { at = 0 }
   }
-
-  waiting
 }
 
 // Whether one of the ride's stops is on a quicker way between any two of these places.
@@ -353,9 +358,10 @@ fn is_shortcut(roads: Roads, ride: Ride, origin: Place, stops: [Stop]) -> Bool {
   })))
 }
 
-// Puts a ride where it was in the earlier plan, or else at the best spot that keeps its promises.
-fn place(edit target: Route, roads: Roads, ride: Ride, earlier: Route) -> Bool {
-  claim result or not could_take(old target, roads, ride)
+// Puts a ride where it was in the earlier plan, or else moves it to the best spot that keeps every
+// promise.
+fn place(edit target: Route, roads: Roads, ride: Ride, earlier: Route, may_move: Bool) -> Bool {
+  claim if may_move and not result { not could_take(old target, roads, ride) }
   claim target.room == old target.room
     and target.origin == old target.origin
     and target.leaves == old target.leaves
@@ -372,6 +378,7 @@ fn place(edit target: Route, roads: Roads, ride: Ride, earlier: Route) -> Bool {
   }
 
   if target.insert(roads, ride, same_spot(target, earlier, ride.number)) { return true }
+  if not may_move { return false }
   wish = Wish { ride, longest_ride: ride.arrive_by - target.leaves }
   fit = search.best_fit(target, roads, wish) else return false
   target.insert(roads, ride, fit.spot)
