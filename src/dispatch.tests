@@ -396,3 +396,13 @@ test "a newer offer that went ahead doesn't cost an older one its place at the n
   expect night.tell(delay("owl", 60))[2] == "offer 1 to bob withdrawn"
   expect night.tell(accept("ann"))[..2] == ["ann confirmed", "ann 240 470"]
 }
+
+test "when two offers have to move, the second goes to its best spot too" {
+  var night = Dispatch.new(campus.parse(demo_file()), 0)
+  _ = night.tell(request("zed", "library", "depot"))
+  _ = night.tell(request("ann", "union", "library"))
+  _ = night.tell(request("bob", "library", "depot"))
+  _ = night.tell(accept("zed")) + night.tell(accept("ann"))
+  expect night.tell(accept("bob")).last()
+    == "owl [+zed library 120, +ann union 240, -ann library 360, +bob library 390, -bob depot 540, -zed depot 570]"
+}
