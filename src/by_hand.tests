@@ -38,7 +38,7 @@ pub fn can_drive(van: Route, roads: Roads, stops: [Stop]) -> Bool {
   true
 }
 
-fn total_arrival_time(van: Route, roads: Roads, stops: [Stop]) -> Int {
+pub fn total_arrival_time(van: Route, roads: Roads, stops: [Stop]) -> Int {
   var total = 0
   for at, time in times(van, roads, stops) {
     if stops[at].action is :dropoff { total += time }

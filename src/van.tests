@@ -225,10 +225,11 @@ fn check_a_long_drive(seed: u32, has_shortcuts: Bool) {
       else => van.catch_up(roads, now)
     }
 
+    kept = offers.filter(offer => not displaced.has(offer.number))
+    var staying = List<Ride>()
     if van.route.has_next_stop() {
       // An offer keeps its spot if that still works beside the older offers that keep theirs. With
       // shortcuts a newer offer may be what makes it work, so there it's asked of them all at once.
-      var staying = List<Ride>()
       if has_shortcuts {
         if van.could_make(roads, van.part_of(before, offers)) { staying = offers }
       } else {
@@ -248,10 +249,32 @@ fn check_a_long_drive(seed: u32, has_shortcuts: Bool) {
       }
     }
 
-    offers.retain(offer => not displaced.has(offer.number))
+    if not has_shortcuts {
+      for at, offer in kept {
+        if not staying.has(offer) { van.check_spot(roads, before, offer, staying + kept[..at]) }
+      }
+    }
+
+    offers = kept
   }
 }
 
-test "a moving van only moves or gives up an offer that it has to" (seed: u32) {
+// Among these other offers, this one is either just where it was, or at its best spot.
+fn Van.check_spot(self, roads: Roads, before: [Stop], offer: Ride, others: [Ride]) {
+  stops = @part_of(@plan.stops, others + [offer])
+  if stops == @part_of(before, others + [offer]) { return }
+
+  var plan = @route.to_plan()
+  expect plan.restore(roads, @plan, Set.of(others.map(other => other.number)))
+  wish = Wish { ride: offer, longest_ride: 9000 }
+  best = by_hand.best_choice([plan], [@route.has_next_stop()], roads, wish)
+  expect best?.cost
+    == by_hand.total_arrival_time(plan, roads, stops)
+      - by_hand.total_arrival_time(plan, roads, plan.stops)
+}
+
+test "a van only moves an offer that it has to, and gives one up only if it has no spot" (
+  seed: u32,
+) {
   check_a_long_drive(seed, has_shortcuts: each(false, true))
 }
