@@ -377,24 +377,27 @@ fn place(edit target: Route, roads: Roads, ride: Ride, earlier: Route, may_move:
     is_on_time(roads, target.origin, target.leaves, target.stops)
   }
 
-  if target.insert(roads, ride, same_spot(target, earlier, ride.number)) { return true }
+  if same_spot(target, earlier, ride.number) is some(spot) and target.insert(roads, ride, spot) {
+    return true
+  }
+
   if not may_move { return false }
   wish = Wish { ride, longest_ride: ride.arrive_by - target.leaves }
   fit = search.best_fit(target, roads, wish) else return false
   target.insert(roads, ride, fit.spot)
 }
 
-fn same_spot(target: Route, earlier: Route, number: Int) -> Spot {
-  present = Set.of(target.stops.map(stop => (stop.ride.number, stop.action)))
-  var pickup = 0, passed = 0
+// Where the ride was among the target's stops. There's no such spot once their order has changed.
+fn same_spot(target: Route, earlier: Route, number: Int) -> Spot? {
+  var pickup = 0, dropoff = 0, passed = 0
   for stop in earlier.stops {
     if stop.ride.number == number {
-      if stop.action is :dropoff { break }
-      pickup = passed
-    } else if present.has((stop.ride.number, stop.action)) {
+      if stop.action is :pickup { pickup = passed }
+      dropoff = passed
+    } else if target.stops.get(passed) == stop {
       passed += 1
     }
   }
 
-  Spot { pickup, dropoff: passed }
+  if passed == target.stops.size { Spot { pickup, dropoff } } else { none }
 }
