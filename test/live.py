@@ -51,6 +51,13 @@ def hear(worker, kind):
     raise AssertionError(f"the output ended before any {kind}")
 
 
+def signal_twice(worker):
+    for _ in range(2):
+        time.sleep(1)  # Two signals that come together count as one.
+        worker.terminate()
+    time.sleep(0.2)
+
+
 def an_offer_expires_and_a_signal_waits_for_the_last_ride():
     worker = start(5, 1, hold_seconds=3)
     ask(worker, "ann", 1, 2)
@@ -92,6 +99,21 @@ def messages_that_were_queued_at_a_second_signal_still_get_out():
     lines = (first_byte + worker.stdout.read()).splitlines()
     assert [json.loads(line)["type"] for line in lines] == ["error", "closing", "ended"]
     assert worker.wait() == 1
+
+
+def a_message_that_found_the_queue_full_at_a_second_signal_still_gets_out():
+    worker = start(5, 1)
+    ask(worker, "ann", 1, 2)
+    hear(worker, "offer")
+    send(worker, "decline", ride="x" * 2_000_000)
+    worker.stdout.read(1)
+    for _ in range(256):  # Their errors fill the queue behind that one.
+        send(worker, "decline", ride="y")
+    send(worker, "decline", ride="ann")
+    signal_twice(worker)
+    last = json.loads(worker.stdout.read().splitlines()[-1])
+    assert last == {"type": "ended", "ride": "ann", "outcome": "declined"}, last
+    assert worker.wait() == 0
 
 
 def input_that_cannot_be_read_is_reported():
@@ -147,5 +169,6 @@ def a_rush_of_requests_is_answered_and_every_accepted_ride_is_finished(count=500
 an_offer_expires_and_a_signal_waits_for_the_last_ride()
 a_second_signal_stops_a_worker_whose_output_is_stuck()
 messages_that_were_queued_at_a_second_signal_still_get_out()
+a_message_that_found_the_queue_full_at_a_second_signal_still_gets_out()
 input_that_cannot_be_read_is_reported()
 a_rush_of_requests_is_answered_and_every_accepted_ride_is_finished()
