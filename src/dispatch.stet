@@ -33,7 +33,7 @@ pub type Dispatch {
   queue: Deque<Int> = Deque(),      // the rides to search for, in turn
   searching: Int? = none,           // the ride whose search is running
   last_search: ProofOnly<Search?> = proof_only(none),
-  output: List<Output> = [],
+  pub readonly output: List<Output> = [],
 }
   // Each van has the room that the campus file gives it.
   claim every at, van in @vans { @campus.vehicles.get(at)?.room == van.route.room }

@@ -70,7 +70,7 @@ pub fn run(campus: Campus) -> Summary {
 
     patience = if night.is_finished() { forever } else { grace }
     summary.unfinished = night.shut_down()
-    last_words = queue.drain(outbox).join("") + take_text(edit night)
+    last_words = queue.drain(outbox).join("") + to_lines(night.take_output())
     if summary.output_failure is none and not last_words.is_empty() {
       tasks.limit_waits(patience, () => io.write_stdout(last_words)) catch e {
         summary.output_failure = "{e}"
@@ -115,15 +115,18 @@ fn handle_events(edit night: Dispatch, clock: NightClock) -> Text? {
 
     // This never waits, since only one search is out at a time.
     if night.start_search() is some(next) and not queue.put(searches, next) { break }
-    text = take_text(edit night)
-    if not text.is_empty() and not queue.put(outbox, text) { break }
+
+    // Messages stay with the night until the outbox has them, since a canceled put drops its item.
+    if night.output.is_empty() { continue }
+    if not queue.put(outbox, to_lines(night.output)) { break }
+    _ = night.take_output()
   }
 
   input_failure
 }
 
-fn take_text(edit night: Dispatch) -> Text {
-  night.take_output().map(output => "{messages.encode(output)}\n").join("")
+fn to_lines(outputs: [messages.Output]) -> Text {
+  outputs.map(output => "{messages.encode(output)}\n").join("")
 }
 
 fn read_input() {
