@@ -116,6 +116,16 @@ def a_message_that_found_the_queue_full_at_a_second_signal_still_gets_out():
     assert worker.wait() == 0
 
 
+def a_second_signal_stops_a_worker_whose_output_gets_stuck_again():
+    worker = start(5, 1)
+    send(worker, "decline", ride="x" * 2_000_000)
+    worker.stdout.read(1)
+    send(worker, "decline", ride="y" * 4_000_000)
+    signal_twice(worker)
+    worker.stdout.readline()
+    assert worker.wait(20) == 3 and b"output was lost" in worker.stderr.read()
+
+
 def input_that_cannot_be_read_is_reported():
     worker = start(5, 1, stdin=os.open(".", os.O_RDONLY))
     assert worker.wait() == 2 and b"can't read the input" in worker.stderr.read()
@@ -170,5 +180,6 @@ an_offer_expires_and_a_signal_waits_for_the_last_ride()
 a_second_signal_stops_a_worker_whose_output_is_stuck()
 messages_that_were_queued_at_a_second_signal_still_get_out()
 a_message_that_found_the_queue_full_at_a_second_signal_still_gets_out()
+a_second_signal_stops_a_worker_whose_output_gets_stuck_again()
 input_that_cannot_be_read_is_reported()
 a_rush_of_requests_is_answered_and_every_accepted_ride_is_finished()
