@@ -1,7 +1,7 @@
 // These tests stop the worker while the reader of its output is behind, which a scene can't show.
 import sockets { FakeSignals }
 import system { FakeStdin }
-import ./samples { decline, request, small_campus }
+import ./samples { accept, decline, request, small_campus }
 
 shared type Transcript { bytes: List<u8> = [] }
 
@@ -38,16 +38,22 @@ SlowReader is Stdout {
 
 const second_signal = 10s
 
+data Ending { summary: Summary, heard: Text, time: Duration }
+
 // Runs a night on these lines, each of which comes at its time, and signals the worker twice.
-fn run_and_stop(lines: [(Duration, Text)], pauses: List<(Duration, Duration)>) -> (Summary, Text) {
-  var input = FakeStdin { input: [], stays_open: true }, signals = FakeSignals.new()
+fn run_and_stop(
+  lines: [(Duration, Text)],
+  pauses: List<(Duration, Duration)>,
+  input_stays_open: Bool = true,
+) -> Ending {
+  var input = FakeStdin { input: [], stays_open: input_stays_open }, signals = FakeSignals.new()
   for (time, line) in lines { input.after(time, "{line}\n") }
   for time in [second_signal - 1s, second_signal] { signals.after(time, :term) }
+  opened = Clock.monotonic()
   with Heard = Transcript {} {
-    with Stdin = take input,
-        Signals = take signals,
-        Stdout = SlowReader { opened: Clock.monotonic(), pauses } {
-      (run(small_campus()), Heard.text())
+    with Stdin = take input, Signals = take signals, Stdout = SlowReader { opened, pauses } {
+      summary = run(small_campus())
+      Ending { summary, heard: Heard.text(), time: Clock.monotonic() - opened }
     }
   }
 }
@@ -55,7 +61,7 @@ fn run_and_stop(lines: [(Duration, Text)], pauses: List<(Duration, Duration)>) -
 test "however far behind the reader is at a second signal, an offer is followed by its end" {
   backlog = each(0, 1, queue_size - 1, queue_size, queue_size + 1, queue_size + 2, 3 * queue_size)
   pause_ends = second_signal + each(-500ms, 500ms, 1900ms)
-  (summary, heard) = run_and_stop(
+  Ending { summary, heard, .. } = run_and_stop(
     [
       (0s, request("ann", "gym", "lab")),
       (2s, decline("nobody")),
@@ -71,4 +77,25 @@ test "however far behind the reader is at a second signal, an offer is followed 
   for at, line in heard.lines().filter(line => line.contains(`"type":"error"`)) {
     expect line.contains(`"line":` + "{at + 2},")
   }
+}
+
+test "whenever the reader stalls, a second signal stops the worker, which says what was left" {
+  has_accepted = each(false, true)
+  first_pause_ends = each(2500ms, 5s, second_signal + 500ms)
+  second_pause = each(0s, 1s, 1h)
+  Ending { summary, heard, time } = run_and_stop(
+    [
+      (0s, request("ann", "gym", "lab")),
+      (500ms, if has_accepted { accept("ann") } else { decline("ann") }),
+      (2s, "?"),
+      (3s, "?"),
+    ],
+    [(1s, first_pause_ends), (first_pause_ends, first_pause_ends + second_pause)],
+    input_stays_open: each(true, false),
+  )
+
+  expect time <= second_signal + 6s
+  expect summary.unfinished == if has_accepted { ["ann"] } else { [] }
+  expect (summary.output_failure is not none) == (second_pause == 1h)
+  if second_pause != 1h { expect heard.count(`"type":"ended"`) == 1 }
 }
