@@ -52,33 +52,37 @@ fn NightClock.now(self) -> Int {
 
 pub fn run(campus: Campus) -> Summary {
   clock = NightClock { opened: Clock.now(), opened_monotonic: Clock.monotonic() }
-  var night = Dispatch.new(campus, clock.now()), summary = Summary {}
+  var night = Dispatch.new(campus, clock.now())
 
   with Inbox = Queue<Event>.new(queue_size),
       Searches = Queue<Search>.new(1),
       Outbox = Queue<Text>.new(queue_size) {
     sockets.receive_signals([:int, :term], signals => {
-      tasks.cancel_when(
-        () => {
-          summary.input_failure = serve(edit night, clock, campus.roads)
-        },
-        () => watch_signals(signals),
-      )
-    }) catch e {
-      summary.output_failure = "{e}"
-    }
+      tasks.cancel_when(() => work(edit night, clock, campus.roads), () => watch_signals(signals))
+    })
+  }
+}
 
-    patience = if night.is_finished() { forever } else { grace }
-    summary.unfinished = night.shut_down()
-    last_words = queue.drain(outbox).join("") + to_lines(night.take_output())
-    if summary.output_failure is none and not last_words.is_empty() {
-      tasks.limit_waits(patience, () => io.write_stdout(last_words)) catch e {
-        summary.output_failure = "{e}"
-      }
-    }
+// Serves the night, and then ends the rides that are left. A second signal cancels it.
+fn work(edit night: Dispatch, clock: NightClock, roads: Roads) -> Summary {
+  var summary = Summary {}
+  summary.input_failure = serve(edit night, clock, roads) catch e {
+    summary.output_failure = "{e}"
+    none
+  }
+
+  summary.unfinished = night.shut_down()
+  last_words = queue.drain(outbox).join("") + to_lines(night.take_output())
+  if summary.output_failure is none and not last_words.is_empty() {
+    write_last_words(last_words) catch e { summary.output_failure = "{e}" }
   }
 
   summary
+}
+
+fn write_last_words(text: Str) {
+  if not tasks.is_canceled() { return io.write_stdout(text) }
+  tasks.uncanceled(grace, () => io.write_stdout(text))
 }
 
 // Runs until the night is over or the task is canceled, and fails if output is lost. Returns why

@@ -99,3 +99,14 @@ test "whenever the reader stalls, a second signal stops the worker, which says w
   expect (summary.output_failure is not none) == (second_pause == 1h)
   if second_pause != 1h { expect heard.count(`"type":"ended"`) == 1 }
 }
+
+test "a second signal is still heard while the last messages wait, after the input has ended" {
+  Ending { summary, time, .. } = run_and_stop(
+    [(0s, request("ann", "gym", "lab")), (500ms, accept("ann")), (2s, "")],
+    [(1s, 1h)],
+    input_stays_open: false,
+  )
+
+  expect second_signal <= time <= second_signal + 3s
+  expect summary.unfinished == ["ann"] and summary.output_failure is not none
+}
