@@ -378,6 +378,11 @@ fn Dispatch.answer(edit self, number: Int, best: (Size, Fit)?) {
 fn Dispatch.accept(edit self, number: Int, offer: Int) {
   claim keeps_stops(old @vans, @vans)
 
+  // An answer to the offer that's being held is never an error.
+  claim if (old @bookings).get(number) is some(booking) {
+    succeeds == (booking.stage is :offered(_) and offer == booking.offer_count)
+  }
+
   // A driver only gets a stop for the offer that's being held, on its van, with its promises and in
   // time. The driver's whole list is then on time.
   claim every at, van in @vans {
