@@ -5,7 +5,17 @@
   keeps new rides off it, even ones that would go after the late stop.
 - **Should rides survive a crash?** SPEC.md doesn't ask for it, so nothing is saved.
 - **Can an accepted ride be canceled, or moved off a broken-down van?** Not here. It stays on its
-  van until the driver reports the drop-off, or that the rider is missing.
+  van until the driver reports the drop-off, or that the rider is missing. Closing waits for that.
+- **Should a `position` cancel a `delay`?** It does here. If a stalled van's tracker goes on
+  reporting, its riders hear that it's on time again, and it takes new rides.
+- **May an offer rely on another offer's stop as a shortcut?** It may here, if the table has a road
+  that's much slower than a detour. A student who accepts first then has the offer withdrawn, and
+  is sent the same one again, until the other student answers. Refusing such a table would end that.
+- **Should a student wait for held offers to be answered, before hearing `no_van`?** Not here. The
+  room may come free seconds later, and they have to ask again.
+- **Should a hang-up (SIGHUP) close the service?** Here it kills the worker, which names no rides.
+- **Should every arrangement of a van's offers be tried before one is withdrawn?** Not here. They go
+  back one at a time, so one is sometimes withdrawn although there was a way to keep them all.
 
 ## Rules that must always hold
 1. No held or accepted promise of a pickup or an arrival is broken to fit someone else in.
@@ -34,8 +44,6 @@
 - If a wait or a delay leaves room for only some of a van's offers, an older offer stays and a newer
   one is withdrawn. An offer that replaces another is new. But once a driver has a next stop, an
   offer that has to move never takes the room of one that can stay where it is.
-- Offers are put back one at a time. Not every combination is tried, so one may lose its place
-  although another arrangement would have had room for all.
 - An offer can be accepted through the whole second of its `accept_by`.
 - Requests that came before closing still get offers, and those can still be accepted.
 - A van that hasn't reported an overdue stop is taken to be running late, a second at a time. A
@@ -48,4 +56,5 @@
 - A time in the campus file, and a van's delays together, can be at most a day. A van or a party can
   have at most 1,000 seats and 1,000 wheelchairs.
 - The wall clock is read once, at the start. Setting it later changes no time in the output.
-- If nobody reads the output, the worker stops reading its input until someone does.
+- If nobody reads the output, the worker stops reading its input until someone does. After a second
+  signal it only waits a few seconds for its reader, and leaves any further input unanswered.

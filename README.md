@@ -64,7 +64,8 @@ The claims are in src/route.stet, van.stet, search.stet, forecast.stet and dispa
   its pickup, and no ride is on two vans.
 - **Plans.** A plan has every stop of the driver's list, in order, both stops of every held offer,
   and nothing else. While a van holds an offer, the travel time table gets it to every stop of its
-  plan by that stop's promise.
+  plan by that stop's promise. When a plan is rebuilt after a change, no offer is moved or withdrawn
+  if what's left of the plan still keeps every rule.
 - **Accepting.** Only accepting an offer adds stops to a driver's list. The offer has to be the
   latest, and its time can't be up. The list gains just that ride, with the promises that were
   offered, and every stop on it is then on time. The van only turns the ride away if the list has no
@@ -88,11 +89,12 @@ out a crash.
 
 The proofs stop short of these, which are **only tested:**
 - The tasks in src/worker.stet: that they keep the time up to date, hand each search back unchanged
-  with its ranking, and keep going until the night is over, a second signal comes or output is lost.
+  with its ranking, keep going until the night is over, a second signal comes or output is lost, and
+  lose no message without saying so.
 - Reading a line, and finding the van, the ride and the places that it names.
 - The limits that a request gets from the policy, `too_big`, `closed`, and the order of searches.
 - Where a van is taken to be and when it leaves, from its reports and the passing time.
-- How long an offer is held, where one moves to, and that a parked van keeps its older offers.
+- How long an offer is held, and when a plan no longer works, which offers stay and where they move.
 - What the messages say and when they're sent, apart from `no_van` and an offer's van and promises.
 
 The tests include random nights, and the built program with 50 vans, 400 places and 5,000 requests.
