@@ -406,3 +406,41 @@ test "when two offers have to move, the second goes to its best spot too" {
   expect night.tell(accept("bob")).last()
     == "owl [+zed library 120, +ann union 240, -ann library 360, +bob library 390, -bob depot 540, -zed depot 570]"
 }
+
+// Ann has accepted a ride on owl, from the demo's library to its union.
+fn fetching_ann() -> Dispatch {
+  var night = Dispatch.new(campus.parse(demo_file()), 0)
+  _ = night.tell(request("ann", "library", "union")) + night.tell(accept("ann"))
+  night
+}
+
+test "a stalled van stays late until its tracker shows it somewhere else" {
+  var night = fetching_ann()
+  expect night.tell(delay("owl", 900))[0] == "ann 1020 1140 late"
+  expect night.tell(position("owl", "depot")) == []
+  expect night.tell(request("bob", "library", "union")) == ["bob no_van"]
+  expect night.tell(position("owl", "library"))[0] == "ann 0 120"
+}
+
+test "a van that stalls at a stop stays late until it reports another" {
+  var night = fetching_ann()
+  _ = night.tell(stop_report("picked_up", "owl", "ann"))
+  expect night.tell(delay("owl", 900))[0] == "ann aboard 990 late"
+  expect night.tell(position("owl", "library")) == []
+  expect night.tell(stop_report("dropped_off", "owl", "ann"))[0] == "ann arrived"
+  expect night.tell(request("bob", "union", "labs")) == ["offer 1 to bob: owl 0/300 180/480"]
+}
+
+test "a report on a stop ends a delay, even where the van already was" {
+  var night = fetching_ann()
+  _ = night.tell(position("owl", "library")) + night.tell(delay("owl", 900))
+  (kind, times) = each(("picked_up", "120/420 300/600"), ("no_show", "90/390 270/570"))
+  _ = night.tell(stop_report(kind, "owl", "ann"))
+  expect night.tell(request("bob", "union", "labs")) == ["offer 1 to bob: owl {times}"]
+}
+
+test "a van that's still there when its delay is over leaves now" {
+  var night = Dispatch.new(campus.parse(demo_file()), 0)
+  _ = night.tell(delay("owl", 60)) + night.wait_until(100) + night.tell(position("owl", "depot"))
+  expect night.tell(request("bob", "depot", "library")) == ["offer 1 to bob: owl 100/400 250/550"]
+}

@@ -188,3 +188,44 @@ test "a student is refused if no van that has room can come in time" with scenar
     expect run_command("campus", input: "{lines}\n") == CommandResult { stdout }
   })
 }
+
+// Runs the worker on this campus and these lines, and expects it to send just this message.
+fn expect_only(message: Str, file: Str, lines: [Text]) {
+  scenarios.run(main, autostart: false, files: [("campus", file)], () => {
+    expect run_command("campus", input: "{lines.join("\n")}\n")
+      == CommandResult { stdout: "{message}\n" }
+  })
+}
+
+const no_van_for_bob = `{"type":"ended","ride":"bob","outcome":"no_van"}`
+
+test "a stalled van isn't offered, however often its tracker reports" with scenarios {
+  file = demo_file(`{"max_wait_seconds": 600}`)
+  expect_only(no_van_for_bob, file, [
+    delay("owl", 700),
+    position("owl", "depot"),
+    request("bob", "depot", "library"),
+  ])
+  expect_only(no_van_for_bob, file, [
+    position("owl", "union"),
+    delay("owl", 400),
+    position("owl", "union"),
+    position("owl", "union"),
+    delay("owl", 400),
+    request("bob", "union", "labs"),
+  ])
+}
+
+test "a van's delays add up until it has moved" with scenarios {
+  expect_only(
+    `{"type":"error","line":3,"message":"a van's delays can't add up to more than a day"}`,
+    demo_file(),
+    [delay("owl", 86_400), position("owl", "depot"), delay("owl", 600)],
+  )
+  expect_only(no_van_for_bob, demo_file(), [
+    delay("owl", 86_400),
+    position("owl", "library"),
+    delay("owl", 86_400),
+    request("bob", "library", "union"),
+  ])
+}
