@@ -309,9 +309,11 @@ fn Night.make_stop(edit self, van: Size) {
   expect @ended.get(stop.ride) == outcome
 }
 
+// A van that hasn't moved keeps what's left of its delay.
 fn Night.report_position(edit self, van: Size, place: Size) {
+  has_moved = place != @drivers[van].origin
+  if has_moved or @drivers[van].leaves < @now { @drivers[van].leaves = @now }
   @drivers[van].origin = place
-  @drivers[van].leaves = @now
   @send(position(van_names[van], places[place]))
 }
 

@@ -4,7 +4,7 @@ import ./route {
   Action, Ride, Route, Spot, Stop, adding_keeps_order, can_follow, has_both_stops, is_added,
   is_on_time, is_within, serves, with_ride,
 }
-import ./search { Wish }
+import ./search { Wish, reaches }
 
 // `route` has the accepted rides, and is what the driver sees. `plan` has the held ones as well,
 // and is what new offers have to fit into. So an offer keeps its room, but sends the van nowhere.
@@ -224,6 +224,23 @@ pub fn Van.report(edit self, roads: Roads, report: Report, now: Int) -> Displace
       } else {
         serves(@route.stops, number) == serves(old @route.stops, number)
       }
+    }
+  }
+
+  // A van that hasn't moved keeps what's left of its delay. Any other sighting ends the delay.
+  claim if report is :passing(place) { @route.origin == place }
+  claim if succeeds {
+    @route.leaves == match report {
+      :delayed(seconds) => old @route.leaves + seconds
+      :passing(place) if place == old @route.origin => max(old @route.leaves, now)
+      :passing(_) | :finished(_, _) | :missing(_) => now
+    }
+  }
+
+  // The harm that mustn't happen: a rider is told to expect a van sooner, though it hasn't moved.
+  claim if report is :delayed(_) | :passing(_) and @route.origin == old @route.origin {
+    every at in 0..@route.stops.size {
+      reaches(@route, roads, @route.stops, at) >= reaches(old @route, roads, @route.stops, at)
     }
   }
 
