@@ -6,8 +6,6 @@
 - **Should rides survive a crash?** SPEC.md doesn't ask for it, so nothing is saved.
 - **Can an accepted ride be canceled, or moved off a broken-down van?** Not here. It stays on its
   van until the driver reports the drop-off, or that the rider is missing. Closing waits for that.
-- **Should a `position` cancel a `delay`?** It does here. If a stalled van's tracker goes on
-  reporting, its riders hear that it's on time again, and it takes new rides.
 - **May an offer rely on another offer's stop as a shortcut?** It may here, if the table has a road
   that's much slower than a detour. A student who accepts first then has the offer withdrawn, and
   is sent the same one again, until the other student answers. Refusing such a table would end that.
@@ -26,6 +24,7 @@
 5. A student gets the best offer that keeps every rule, hears `no_van` only if there's none, and
    only rides if they accept in time.
 6. Closing strands nobody: the worker keeps going until every accepted ride is finished.
+7. A `position` that shows that a van hasn't moved never makes an estimate earlier.
 
 ## Other rules
 - The best offer has the least total of the new party's arrival time and the time that it adds to
@@ -47,7 +46,7 @@
 - An offer can be accepted through the whole second of its `accept_by`.
 - Requests that came before closing still get offers, and those can still be accepted.
 - A van that hasn't reported an overdue stop is taken to be running late, a second at a time. A
-  `position` or a report on a stop replaces that guess, and any earlier `delay`.
+  `position` or a report on a stop replaces that guess.
 - Estimates can move earlier as well as later. The driver decides when a rider is missing.
 - A driver may report stops out of turn, apart from a drop-off before its pickup, or a pickup that
   would overfill the van at some later stop.

@@ -35,6 +35,11 @@ Each message is a line of JSON with a `type`. These come on standard input:
 | `delay` | `van`, `seconds` | The van will be that much later than was thought |
 | `close` | | Take no more requests |
 
+A `position` at the place where the van was last known to be (its start, or its latest position or
+reported stop) keeps what's left of its delay: the van leaves at the later of now and when it was
+already going to. A `position` anywhere else, or any report on a stop, ends the delay. So a tracker
+that flickers between two places ends a delay too.
+
 These go to standard output. Times are in UTC. One that ends in `at` is an estimate, and
 `pickup_by` and `arrive_by` are promises.
 
@@ -77,6 +82,9 @@ The claims are in src/route.stet, van.stet, search.stet, forecast.stet and dispa
   all the vans as they are then, or with `no_van` if there's no such spot. That includes ties, and
   the front of a parked van's plan. A student who's waiting is always in the queue or being searched
   for.
+- **Delays.** A van that's reported where it already was leaves at the later of now and when it was
+  going to, and reaches no stop on its driver's list sooner. Any other position, or a report on a
+  stop, ends its delay.
 - **Lateness.** A ride's forecast is late just when its pickup or its drop-off misses its promise.
 - **Closing.** The night isn't over while anyone is waiting for a search. Unless the input has
   ended, it isn't over while any offer is held or any driver has a stop left. Shutting down names
@@ -93,7 +101,7 @@ The proofs stop short of these, which are **only tested:**
   lose no message without saying so.
 - Reading a line, and finding the van, the ride and the places that it names.
 - The limits that a request gets from the policy, `too_big`, `closed`, and the order of searches.
-- Where a van is taken to be and when it leaves, from its reports and the passing time.
+- Where a van is taken to be after a stop, and how the passing time makes it later.
 - How long an offer is held, and when a plan no longer works, which offers stay and where they move.
 - What the messages say and when they're sent, apart from `no_van` and an offer's van and promises.
 

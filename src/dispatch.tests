@@ -194,7 +194,7 @@ test "a search that the vans have overtaken doesn't lead to a stale offer" {
 test "a van that has got better during a search isn't passed over" {
   (before, seats, during, answer) = each(
     (request("ann", "depot", "dorm", 3), 3, decline("ann"), "offer 1 to bob: A 60/120 130/190"),
-    (delay("A", 500), 3, position("A", "depot"), "offer 1 to bob: A 60/120 130/190"),
+    (delay("A", 500), 3, position("A", "lab"), "offer 1 to bob: A 60/120 130/190"),
     (delay("A", 10), 1, position("B", "gym"), "offer 1 to bob: B 0/60 70/130"),
   )
 

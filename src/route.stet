@@ -302,10 +302,15 @@ pub fn Route.catch_up(edit self, roads: Roads, now: Int) {
 
 pub fn Route.delay(edit self, seconds: Seconds) { @leaves += seconds }
 
-// The van is at this place now, which replaces any earlier guess or delay.
+// The van is at this place now. If it hasn't moved, it keeps what's left of its delay.
 pub fn Route.locate(edit self, place: Place, now: Int) {
-  @origin = place
-  @leaves = now
+  @set_off(place, if place == @origin { max(@leaves, now) } else { now })
+}
+
+// This replaces any earlier guess or delay.
+fn Route.set_off(edit self, origin: Place, leaves: Int) {
+  @origin = origin
+  @leaves = leaves
 }
 
 pub table Mismatch | message: Str {
@@ -345,7 +350,7 @@ pub fn Route.finish(edit self, number: Int, action: Action, now: Int) {
   done = stops.remove(at)
   if not has_room(@room, stops) { fail Mismatch.would_overfill }
   @stops = stops
-  @locate(done.place(), now)
+  @set_off(done.place(), now)
 }
 
 // The driver is at this ride's pickup, and the rider isn't. Both of its stops go.
@@ -368,5 +373,5 @@ pub fn Route.abandon(edit self, number: Int, now: Int) {
   proof removal_is_filter(@stops, number, pickup, dropoff)
   _ = @stops.remove(dropoff)
   missed = @stops.remove(pickup)
-  @locate(missed.place(), now)
+  @set_off(missed.place(), now)
 }
