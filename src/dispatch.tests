@@ -1,7 +1,7 @@
 import time { Timestamp }
 import ./samples {
-  accept, bat, campus_file, close, decline, delay, demo_file, position, request, small_campus,
-  stop_report,
+  accept, bat, campus_file, close, closed_road_file, decline, delay, demo_file, position, request,
+  small_campus, stop_report,
 }
 
 fn open() -> Dispatch { Dispatch.new(small_campus(), 0) }
@@ -443,4 +443,66 @@ test "a van that's still there when its delay is over leaves now" {
   var night = Dispatch.new(campus.parse(demo_file()), 0)
   _ = night.tell(delay("owl", 60)) + night.wait_until(100) + night.tell(position("owl", "depot"))
   expect night.tell(request("bob", "depot", "library")) == ["offer 1 to bob: owl 100/400 250/550"]
+}
+
+test "a van goes around a closed road, and makes no stop on the way" {
+  var night = Dispatch.new(campus.parse(closed_road_file()), 0)
+  expect night.tell(request("ann", "labs", "north-hall")) == ["offer 1 to ann: owl 320/620 490/790"]
+  expect night.tell(accept("ann"))
+    == ["ann confirmed", "ann 320 490", "owl [+ann labs 320, -ann north-hall 490]"]
+
+  // It's overdue once it should have left the labs by that way.
+  expect night.wait_until(379) == [] and night.wait_until(380)[0] == "ann 350 520"
+}
+
+test "an offer beyond a closed road can be accepted before the one that's ahead of it" {
+  var night = Dispatch.new(campus.parse(closed_road_file()), 0)
+  expect night.tell(request("bob", "depot", "union")) == ["offer 1 to bob: owl 0/300 210/510"]
+  expect night.tell(request("ann", "labs", "north-hall")) == ["offer 1 to ann: owl 390/690 560/860"]
+  expect night.tell(accept("ann")) == [
+    "ann confirmed",
+    "ann 320 490",
+    "owl [+ann labs 320, -ann north-hall 490]",
+    "offer 1 to bob withdrawn",
+    "offer 2 to bob: owl 940/1240 1150/1450",
+  ]
+}
+
+test "a detour is counted from the way around a closed road" {
+  (max_detour, times) = each((30, "30/330 410/710"), (29, "300/600 650/950"))
+  file = closed_road_file(`{"max_detour_seconds": ` + "{max_detour}}")
+  var night = Dispatch.new(campus.parse(file), 0)
+  _ = night.tell(request("zed", "depot", "library")) + night.tell(accept("zed"))
+  expect night.tell(request("ann", "depot", "labs")) == ["offer 1 to ann: owl {times}"]
+}
+
+// The only quick roads go one way, from each place to the next, and from the depot to the labs.
+const one_way_file = `
+  {
+    "places": ["depot", "gym", "gate", "labs", "union"],
+    "travel_seconds": [
+      [0, 60, 900, 120, 900],
+      [900, 0, 60, 900, 900],
+      [900, 900, 0, 60, 900],
+      [900, 900, 900, 0, 60],
+      [900, 900, 900, 900, 0]
+    ],
+    "vans": [{"name": "owl", "seats": 6, "wheelchairs": 1, "start": "depot"}],
+    "policy": {"hold_seconds": 3}
+  }
+  `
+
+test "two offers that expire together don't take a third with them" {
+  var night = Dispatch.new(campus.parse(one_way_file), 0)
+  _ = night.tell(request("ann", "gym", "gate")) + night.tell(request("bob", "depot", "gym"))
+  _ = night.wait_until(2)
+  expect night.tell(request("cy", "labs", "union")) == ["offer 1 to cy: owl 302/602 392/692"]
+  expect night.wait_until(4) == ["ann expired", "bob expired"]
+  expect night.tell(accept("cy"))[..2] == ["cy confirmed", "cy 124 214"]
+}
+
+test "a drive may pass through several places, in the direction of its roads" {
+  var night = Dispatch.new(campus.parse(one_way_file), 0)
+  (from, to, times) = each(("gym", "union", "60/360 270/570"), ("gate", "gym", "120/420 1050/1350"))
+  expect night.tell(request("di", from, to)) == ["offer 1 to di: owl {times}"]
 }

@@ -5,7 +5,8 @@ import server/scenarios {
   CommandResult, HostProcess, becomes_true, move_clock, run_command, start_command, wait,
 }
 import ./samples {
-  accept, bat, campus_file, close, delay, demo_file, owl, position, request, stop_report,
+  accept, bat, campus_file, close, closed_road_file, delay, demo_file, owl, position, request,
+  stop_report,
 }
 
 fn with_campus(scene: fn()) {
@@ -228,4 +229,9 @@ test "a van's delays add up until it has moved" with scenarios {
     delay("owl", 86_400),
     request("bob", "library", "union"),
   ])
+}
+
+test "the way around a closed road has to be within the longest wait" with scenarios {
+  file = closed_road_file(`{"max_wait_seconds": 319}`)
+  expect_only(no_van_for_bob, file, [request("bob", "labs", "north-hall")])
 }

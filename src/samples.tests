@@ -80,6 +80,11 @@ pub fn demo_file(policy: Str = "\{}", vans: Str = owl) -> Text {
     """
 }
 
+// The same, with the road from the depot to the labs marked as closed.
+pub fn closed_road_file(policy: Str = "\{}") -> Text {
+  demo_file(policy).replace("[0, 120, 180, 300, 420]", "[0, 120, 180, 3600, 420]")
+}
+
 pub fn request(name: Str, from: Str, to: Str, seats: Int = 1, wheelchairs: Int = 0) -> Text {
   json.object()
     .put("type", "request")
