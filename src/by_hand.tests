@@ -1,10 +1,21 @@
 // A slow model of the best offer, which drives every possible list of stops. It calls nothing in
 // the search or the route, so that it can't share their mistakes.
-import ./campus { Roads }
+import ./campus { Place, Roads, Table }
 import ./route { Route, Stop }
 import ./search { Wish }
 
 pub data Choice { van: Int, pickup_at: Int, arrive_at: Int, cost: Int }
+
+// The time of the quickest way between two places, of all those that pass no place twice.
+pub fn quickest(direct: Table, from: Place, to: Place, passed: [Place] = []) -> Int {
+  var least = Int(direct[from][to])
+  for next in 0..direct.size {
+    if next == from or passed.has(next) { continue }
+    least = min(least, direct[from][next] + quickest(direct, next, to, passed + [from]))
+  }
+
+  least
+}
 
 // When the route's van would reach each of these stops.
 fn times(van: Route, roads: Roads, stops: [Stop]) -> List<Int> {

@@ -28,8 +28,13 @@ pub data Policy {
     // A parked van doesn't leave until the offer is accepted, so that wait comes out of the slack.
     slack_seconds >= hold_seconds, "slack_seconds can't be less than hold_seconds"
 
-// The travel time table, with a row for each place that a van may leave from.
-pub data Roads { seconds: List<List<Seconds>> }
+// Travel times, with a row for each place that a van may leave from.
+pub type Table = List<List<Seconds>>
+
+// How long each drive takes, by the quickest way that the campus file gives.
+pub type Roads { pub readonly seconds: Table }
+  // Going by way of another place never saves time, so no stop can be a shortcut to another.
+  claim every via: Place { is_no_shortcut(@seconds, via) }
 
 pub data Vehicle { name: Text, room: Room, start: Place }
 
@@ -39,7 +44,7 @@ data VanEntry { name: Name, seats: Count, wheelchairs: Count = 0, start: Name }
 
 data CampusFile {
   places: List<Name>,
-  travel_seconds: List<List<Seconds>>,
+  travel_seconds: Table,
   vans: List<VanEntry>,
   policy: Policy = Policy {},
 }
@@ -62,7 +67,7 @@ pub fn parse(source: [u8]) -> Campus {
     Vehicle { name: van.name, room: Room { seats: van.seats, wheelchairs: van.wheelchairs }, start }
   })
 
-  Campus { places, roads: Roads { seconds: file.travel_seconds }, vehicles, policy: file.policy }
+  Campus { places, roads: Roads.new(file.travel_seconds), vehicles, policy: file.policy }
 }
 
 fn check_distinct(kind: Str, names: [Text]) {
@@ -82,6 +87,58 @@ fn check_table(places: [Text], rows: [List<Seconds>]) {
       fail Invalid { reason: "the travel time from {name} to itself has to be 0" }
     }
   }
+}
+
+spec fn is_square(times: Table) -> Bool {
+  every row in times { row.size == times.size }
+}
+
+// A place that isn't in the table is as far as can be, so that it's no shortcut either.
+pub spec fn time_in(times: Table, from: Place, to: Place) -> Int {
+  row = times.get(from) else return day
+  row.get(to) else day
+}
+
+spec fn is_no_shortcut(times: Table, via: Place) -> Bool {
+  every from: Place {
+    every to: Place {
+      time_in(times, from, to) <= time_in(times, from, via) + time_in(times, via, to)
+    }
+  }
+}
+
+// The places that a drive passes through, in order.
+spec data Way { places: List<Place> }
+
+spec fn time_by(times: Table, from: Place, way: Way, to: Place) -> Int {
+  decreases way.places.size
+
+  last = way.places.last() else return time_in(times, from, to)
+  time_by(times, from, Way { places: way.places[..way.places.size - 1] }, last)
+    + time_in(times, last, to)
+}
+
+spec fn has_way(times: Table, from: Place, to: Place, seconds: Int) -> Bool {
+  any way: Way { time_by(times, from, way, to) == seconds }
+}
+
+pub fn Roads.new(direct: Table) -> Roads {
+  proved require is_square(direct)
+
+  // Each drive takes the time of some way that the table gives, and no way is quicker.
+  claim every from: Place {
+    every to: Place { has_way(direct, from, to, time_in(result.seconds, from, to)) }
+  }
+
+  claim every from: Place {
+    every to: Place {
+      every way: Way {
+        time_in(result.seconds, from, to) <= time_by(direct, from, way, to)
+      }
+    }
+  }
+
+  Roads { seconds: direct }
 }
 
 pub fn Roads.between(self, from: Place, to: Place) -> Seconds { @seconds[from][to] }

@@ -1,3 +1,6 @@
+import random
+import ./by_hand
+
 const sample = `
   {
     "places": ["depot", "gym"],
@@ -39,5 +42,29 @@ test "a campus that makes no sense is refused" {
   expect problem("hold_seconds", "hold_secs").contains("Did you mean hold_seconds?")
   expect parse(`{"places": [], "travel_seconds": [], "vans": []}`) fails Invalid {
     reason: "there are no vans",
+  }
+}
+
+test "each drive takes the quickest way that the campus file gives" (seed: u32) {
+  var rng = random.new(seed)
+  size = 1 + rng.below(6)
+  direct: Table = List.filled_by(size, from => List.filled_by(size, to => {
+    if from == to {
+      0
+    } else {
+      [0, 1 + rng.below(9), rng.below(day), day, day][rng.below(5)]
+    }
+  }))
+
+  roads = parse(json.encode(CampusFile {
+    places: List.filled_by(size, place => "p{place}"),
+    travel_seconds: direct,
+    vans: [VanEntry { name: "A", seats: 1, start: "p0" }],
+  })).roads
+
+  for from in 0..size {
+    for to in 0..size {
+      expect roads.between(from, to) == by_hand.quickest(direct, from, to)
+    }
   }
 }

@@ -60,7 +60,7 @@ fn Night.new(seed: u32) -> Night {
 
   campus = Campus {
     places,
-    roads: Roads { seconds: times },
+    roads: Roads.new(times),
     vehicles: [
       Vehicle { name: "A", room: Room { seats: 4, wheelchairs: 1 }, start: 0 },
       Vehicle { name: "B", room: Room { seats: 2, wheelchairs: rng.below(3) }, start: 1 },
@@ -74,6 +74,13 @@ fn Night.new(seed: u32) -> Night {
       wheelchair_seconds: 5,
       update_seconds: 10 * rng.below(3),
     },
+  }
+
+  // The checks below take each drive's time from the campus.
+  for from in 0..4 {
+    for to in 0..4 {
+      expect campus.roads.between(from, to) == by_hand.quickest(times, from, to)
+    }
   }
 
   Night { campus, worker: Dispatch.new(campus, 0), rng }
@@ -416,7 +423,7 @@ fn Night.answer(edit self) {
     1 => @give_up(offer.ride)
     else => {
       @send(accept(offer.ride, offer.offer))
-      expect @accepted.has(offer.ride) or @withdrawn.has(offer.ride)
+      expect @accepted.has(offer.ride)
     }
   }
 }
@@ -424,8 +431,9 @@ fn Night.answer(edit self) {
 // A student may give up at any stage, until they've accepted.
 fn Night.give_up(edit self, ride: Str) {
   if @accepted.has(ride) or @ended.has(ride) { return @send_in_vain(decline(ride)) }
+  others = @offers.keys().filter(other => other != ride)
   @send(decline(ride))
-  expect @ended.get(ride) == :declined
+  expect @ended.get(ride) == :declined and others.all(other => @offers.has(other))
 }
 
 fn Night.step(edit self) {

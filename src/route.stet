@@ -2,7 +2,7 @@
 // promises are all here.
 part proofs/route
 
-import ./campus { Place, Roads, Room, Seconds }
+import ./campus { Place, Roads, Room, Seconds, time_in }
 
 // A party's trip. Times are in seconds since 1970.
 pub data Ride {
@@ -101,10 +101,7 @@ pub spec fn is_within(room: Room, stops: [Stop]) -> Bool {
   }
 }
 
-pub spec fn drive(roads: Roads, from: Place, to: Place) -> Int {
-  row = roads.seconds.get(from) else return 0
-  row.get(to) else 0
-}
+pub spec fn drive(roads: Roads, from: Place, to: Place) -> Int { time_in(roads.seconds, from, to) }
 
 pub spec fn place_of(stop: Stop) -> Place {
   match stop.action {
@@ -131,6 +128,24 @@ pub spec fn is_on_time(roads: Roads, origin: Place, leaves: Int, stops: [Stop]) 
       :pickup => stops[at].ride.pickup_by
       :dropoff => stops[at].ride.arrive_by
     }
+  }
+}
+
+// Nobody relies on anyone else's stop to be on time: without it, every other stop is no later.
+pub proof fn skipping_makes_nobody_later(
+  roads: Roads,
+  origin: Place,
+  leaves: Int,
+  stops: [Stop],
+  skipped: Int,
+  at: Int,
+) {
+  require 0 <= skipped < stops.size and 0 <= at < stops.size - 1
+  claim arrival(roads, origin, leaves, stops.without(skipped), at)
+    <= arrival(roads, origin, leaves, stops, if at < skipped { at } else { at + 1 })
+
+  if at > 0 {
+    skipping_makes_nobody_later(roads, origin, leaves, stops, skipped, at - 1)
   }
 }
 

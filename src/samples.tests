@@ -4,7 +4,7 @@ import ./campus { Campus, Count, Place, Roads, Room }
 import ./route { Ride, Route }
 
 pub fn one_road() -> Roads {
-  Roads { seconds: List.filled_by(5, from => List.filled_by(5, to => (from - to).abs() * 60)) }
+  Roads.new(List.filled_by(5, from => List.filled_by(5, to => (from - to).abs() * 60)))
 }
 
 // A ride that takes 10 s to get on or off, and by default is in no hurry.

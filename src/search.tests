@@ -52,16 +52,14 @@ fn slow_best_fit(route: Route, roads: Roads, wish: Wish) -> Fit? {
 }
 
 // The numbers are small, so that ties and promises that are only just kept are common. The table
-// isn't symmetric, and a detour is often quicker than the direct road.
+// isn't symmetric.
 test "the search agrees with trying every insertion" (seed: u32) {
   var rng = random.new(seed)
-  roads = Roads {
-    seconds: List.filled_by(4, from => List.filled_by(4, to => if from == to {
-      0
-    } else {
-      rng.below(9)
-    })),
-  }
+  roads = Roads.new(List.filled_by(4, from => List.filled_by(4, to => if from == to {
+    0
+  } else {
+    rng.below(9)
+  })))
 
   parked = Route.new(Room { seats: 4, wheelchairs: 1 }, 0, 0)
   var route = each(parked, parked.to_plan())

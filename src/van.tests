@@ -68,9 +68,15 @@ test "on a parked van, an offer that has to move may go ahead of the others" {
   expect outline(van.plan) == "+2 -2 +1 -1"
 }
 
+// The one road, where the table gives this time for the direct drives from these places to another.
+fn with_slow_roads(starts: [Place], to: Place, seconds: Seconds) -> Roads {
+  var direct = copy one_road().seconds
+  for from in starts { direct[from][to] = seconds }
+  Roads.new(direct)
+}
+
 test "an offer that only fitted thanks to another's shortcut can't be accepted alone" {
-  var roads = one_road()
-  roads.seconds[0][2] = 1000
+  roads = with_slow_roads([0], 2, 1000)
   var van = Van.new(parked_van())
   expect van.hold(roads, ride(1, 1, 4), Spot { pickup: 0, dropoff: 0 })
   expect van.hold(roads, ride(2, 2, 3, pickup_by: 200), Spot { pickup: 1, dropoff: 1 })
@@ -89,8 +95,7 @@ test "on a parked van the older offer stays, whatever its number and whoever has
 }
 
 test "an older offer stays if a newer one's shortcut still gets the van there in time" {
-  var roads = one_road()
-  roads.seconds[0][3] = 300
+  roads = with_slow_roads([0], 3, 300)
   var van = Van.new(parked_van())
   expect van.hold(roads, ride(1, 3, 4, pickup_by: 300), Spot { pickup: 0, dropoff: 0 })
   expect van.hold(roads, ride(2, 4, 3, pickup_by: 380), Spot { pickup: 2, dropoff: 2 })
@@ -99,25 +104,26 @@ test "an older offer stays if a newer one's shortcut still gets the van there in
 }
 
 test "a report that changes nothing withdraws no offer, even one that needs a shortcut" {
-  var roads = one_road(), van = busy_van()
-  for from in [1, 4] { roads.seconds[from][3] = 1000 }
+  roads = with_slow_roads([1, 4], 3, 1000)
+  var van = busy_van()
   expect van.hold(roads, ride(2, 2, 4), Spot { pickup: 1, dropoff: 1 })
   expect van.hold(roads, ride(3, 1, 3, arrive_by: 300), Spot { pickup: 1, dropoff: 2 })
   expect van.report(roads, :passing(0), 0) == [] and outline(van.plan) == "+1 +3 +2 -3 -2 -1"
 }
 
-// Makes random offers on a parked van as it waits. The table isn't symmetric, and a detour is often
-// quicker than the direct road.
+// The table isn't symmetric, and a detour is often quicker than the direct road.
+fn random_roads(edit rng: random.Rng) -> Roads {
+  Roads.new(List.filled_by(4, from => List.filled_by(4, to => if from == to {
+    0
+  } else {
+    rng.below(60)
+  })))
+}
+
+// Makes random offers on a parked van as it waits.
 fn check_a_long_wait(seed: u32) {
   var rng = random.new(seed)
-  roads = Roads {
-    seconds: List.filled_by(4, from => List.filled_by(4, to => if from == to {
-      0
-    } else {
-      rng.below(60)
-    })),
-  }
-
+  roads = random_roads(edit rng)
   var van = Van.new(Route.new(Room { seats: 3, wheelchairs: 1 }, 0, 0)), now = 0
   var offers = List<Ride>()  // oldest first
   for count in 0..40 {
@@ -170,23 +176,6 @@ test "an offer that a shortcut has saved is put back before newer ones take the 
   check_a_long_wait(2_345_999_723)
 }
 
-// A table that isn't symmetric. Without shortcuts, each time is that of the quickest way.
-fn random_roads(edit rng: random.Rng, has_shortcuts: Bool) -> Roads {
-  var seconds: List<List<Seconds>> =
-    List.filled_by(4, from => List.filled_by(4, to => if from == to { 0 } else { rng.below(60) }))
-  if has_shortcuts { return Roads { seconds } }
-
-  for via in 0..4 {
-    for from in 0..4 {
-      for to in 0..4 {
-        seconds[from][to] = min(seconds[from][to], seconds[from][via] + seconds[via][to])
-      }
-    }
-  }
-
-  Roads { seconds }
-}
-
 // The stops that this plan has for the van's driver and for these offers.
 fn Van.part_of(self, plan: [Stop], offers: [Ride]) -> List<Stop> {
   plan.filter(stop => @route.stops.has(stop) or offers.has(stop.ride))
@@ -200,9 +189,9 @@ fn Van.could_make(self, roads: Roads, stops: [Stop]) -> Bool {
 }
 
 // Makes random offers on a van as it drives, and checks what each change does to them.
-fn check_a_long_drive(seed: u32, has_shortcuts: Bool) {
+fn check_a_long_drive(seed: u32) {
   var rng = random.new(seed), van = Van.new(parked_van()), now = 0
-  roads = random_roads(edit rng, has_shortcuts)
+  roads = random_roads(edit rng)
   var offers = List<Ride>()  // oldest first
   for count in 0..60 {
     pickup_by = now + rng.below(300)
@@ -228,14 +217,9 @@ fn check_a_long_drive(seed: u32, has_shortcuts: Bool) {
     kept = offers.filter(offer => not displaced.has(offer.number))
     var staying = List<Ride>()
     if van.route.has_next_stop() {
-      // An offer keeps its spot if that still works beside the older offers that keep theirs. With
-      // shortcuts a newer offer may be what makes it work, so there it's asked of them all at once.
-      if has_shortcuts {
-        if van.could_make(roads, van.part_of(before, offers)) { staying = offers }
-      } else {
-        for offer in offers {
-          if van.could_make(roads, van.part_of(before, staying + [offer])) { staying.push(offer) }
-        }
+      // An offer keeps its spot if that still works beside the older offers that keep theirs.
+      for offer in offers {
+        if van.could_make(roads, van.part_of(before, staying + [offer])) { staying.push(offer) }
       }
 
       if not staying.is_empty() {
@@ -249,10 +233,8 @@ fn check_a_long_drive(seed: u32, has_shortcuts: Bool) {
       }
     }
 
-    if not has_shortcuts {
-      for at, offer in kept {
-        if not staying.has(offer) { van.check_spot(roads, before, offer, staying + kept[..at]) }
-      }
+    for at, offer in kept {
+      if not staying.has(offer) { van.check_spot(roads, before, offer, staying + kept[..at]) }
     }
 
     offers = kept
@@ -276,5 +258,5 @@ fn Van.check_spot(self, roads: Roads, before: [Stop], offer: Ride, others: [Ride
 test "a van only moves an offer that it has to, and gives one up only if it has no spot" (
   seed: u32,
 ) {
-  check_a_long_drive(seed, has_shortcuts: each(false, true))
+  check_a_long_drive(seed)
 }
