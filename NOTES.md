@@ -6,9 +6,6 @@
 - **Should rides survive a crash?** SPEC.md doesn't ask for it, so nothing is saved.
 - **Can an accepted ride be canceled, or moved off a broken-down van?** Not here. It stays on its
   van until the driver reports the drop-off, or that the rider is missing. Closing waits for that.
-- **May an offer rely on another offer's stop as a shortcut?** It may here, if the table has a road
-  that's much slower than a detour. A student who accepts first then has the offer withdrawn, and
-  is sent the same one again, until the other student answers. Refusing such a table would end that.
 - **Should a student wait for held offers to be answered, before hearing `no_van`?** Not here. The
   room may come free seconds later, and they have to ask again.
 - **Should a hang-up (SIGHUP) close the service?** Here it kills the worker, which names no rides.
@@ -25,6 +22,8 @@
    only rides if they accept in time.
 6. Closing strands nobody: the worker keeps going until every accepted ride is finished.
 7. A `position` that shows that a van hasn't moved never makes an estimate earlier.
+8. An offer never depends on another student's stop to be on time: taking a ride off a plan makes
+   nobody later.
 
 ## Other rules
 - The best offer has the least total of the new party's arrival time and the time that it adds to
@@ -51,7 +50,7 @@
 - A driver may report stops out of turn, apart from a drop-off before its pickup, or a pickup that
   would overfill the van at some later stop.
 - Each party gets its own stop and its own time to get on or off, even at the same place.
-- Travel times are used as they're given, even where a way through a third place would be quicker.
+- A road with a large time isn't quite closed: a van still takes it if there's no quicker way.
 - A time in the campus file, and a van's delays together, can be at most a day. A van or a party can
   have at most 1,000 seats and 1,000 wheelchairs.
 - The wall clock is read once, at the start. Setting it later changes no time in the output.

@@ -12,11 +12,16 @@ handled while it goes on. A van that changes meanwhile is looked at again before
 [demo/campus.json](demo/campus.json) is an example. It has the `places`, the `vans`, and
 `travel_seconds`, with a row for each place to leave from. The `policy` is optional.
 
+Every drive takes the quickest way that the table gives, through any number of other places, in the
+direction of travel. So to close a road, give it a large time. Passing through a place takes no
+extra time and isn't a stop. The ways are found at the start, which takes about a second for 1,000
+places, and eight times as long for twice as many.
+
 | In `policy` | Default | Meaning |
 |-|-:|-|
 | `hold_seconds` | 30 | How long a student has to accept |
 | `max_wait_seconds` | 1200 | The longest from a request to the pickup that's offered |
-| `max_detour_seconds` | 600 | How much longer than the direct trip an offer may be |
+| `max_detour_seconds` | 600 | How much longer than the direct trip, by the quickest way, an offer may be |
 | `slack_seconds` | 300 | How much later than its estimate a promise is. At least `hold_seconds` |
 | `stop_seconds` | 30 | For a party to get on or off |
 | `wheelchair_seconds` | 90 | On top of that, for each wheelchair |
@@ -61,14 +66,16 @@ that are left, and then exits with 1. It exits with 2 for a bad campus file or u
 3 if output was lost. Nothing is saved between runs.
 
 ## What's proved
-The claims are in src/route.stet, van.stet, search.stet, forecast.stet and dispatch.stet. A van's
-*plan* is its driver's list with its held offers fitted in.
+The claims are in src/campus.stet, route.stet, van.stet, search.stet, forecast.stet and
+dispatch.stet. A van's *plan* is its driver's list with its held offers fitted in.
+- **Drives.** Each drive takes the time of some way through the table, and no way is quicker. So
+  taking a stop off a plan makes no other stop later.
 - **Seats.** No list or plan needs more seats or wheelchair spaces than the campus file gives its
   van.
 - **One van.** Every pickup has its drop-off later on the same van, a drop-off isn't taken before
   its pickup, and no ride is on two vans.
 - **Plans.** A plan has every stop of the driver's list, in order, both stops of every held offer,
-  and nothing else. While a van holds an offer, the travel time table gets it to every stop of its
+  and nothing else. While a van holds an offer, those drives get it to every stop of its
   plan by that stop's promise. When a plan is rebuilt after a change, no offer is moved or withdrawn
   if what's left of the plan still keeps every rule.
 - **Accepting.** Only accepting an offer adds stops to a driver's list. The offer has to be the
@@ -99,12 +106,13 @@ The proofs stop short of these, which are **only tested:**
 - The tasks in src/worker.stet: that they keep the time up to date, hand each search back unchanged
   with its ranking, keep going until the night is over, a second signal comes or output is lost, and
   lose no message without saying so.
-- Reading a line, and finding the van, the ride and the places that it names.
+- Reading the campus file or a line, and finding the van, the ride and the places that it names.
 - The limits that a request gets from the policy, `too_big`, `closed`, and the order of searches.
 - Where a van is taken to be after a stop, and how the passing time makes it later.
 - How long an offer is held, and when a plan no longer works, which offers stay and where they move.
 - What the messages say and when they're sent, apart from `no_van` and an offer's van and promises.
 
-The tests include random nights, and the built program with 50 vans, 400 places and 5,000 requests.
+The tests include random nights, and the built program with 50 vans, 400 places and 5,000 requests,
+and with 1,000 places.
 A random night draws its own policy, has drivers report out of turn, and checks each answer, list
 and estimate against a model that tries every spot and keeps its own time for each van.

@@ -1,4 +1,6 @@
 // The campus file: the places, the travel times between them, the vans and the service's policy.
+part proofs/campus
+
 import json { Json }
 
 pub const day = 86_400
@@ -122,6 +124,7 @@ spec fn has_way(times: Table, from: Place, to: Place, seconds: Int) -> Bool {
   any way: Way { time_by(times, from, way, to) == seconds }
 }
 
+// Finds the quickest ways, by the Floyd-Warshall algorithm.
 pub fn Roads.new(direct: Table) -> Roads {
   proved require is_square(direct)
 
@@ -136,9 +139,57 @@ pub fn Roads.new(direct: Table) -> Roads {
         time_in(result.seconds, from, to) <= time_by(direct, from, way, to)
       }
     }
+  } by {
+    no_way_is_quicker(direct, result, from, way, to)
   }
 
-  Roads { seconds: direct }
+  var seconds = copy direct
+  prove every from: Place {
+    every to: Place {
+      time_by(direct, from, Way { places: [] }, to) == time_in(direct, from, to)
+    }
+  }
+
+  for via in 0..seconds.size {
+    invariant is_square(seconds) and seconds.size == direct.size
+    invariant every done in 0..via { is_no_shortcut(seconds, done) }
+    invariant is_bounded(seconds, direct)
+    invariant every from: Place {
+      every to: Place { has_way(direct, from, to, time_in(seconds, from, to)) }
+    }
+
+    prove every from: Place {
+      every to: Place {
+        has_way(direct, from, to, time_in(seconds, from, via) + time_in(seconds, via, to))
+      }
+    } by {
+      ways_join(direct, from, via, to, time_in(seconds, from, via), time_in(seconds, via, to))
+    }
+
+    allow_via(edit seconds, via)
+  }
+
+  Roads { seconds }
+}
+
+// Shortens each drive that's quicker by way of this place.
+fn allow_via(edit times: Table, via: Place) {
+  proved require is_square(times) and via < times.size
+  claim is_square(times) and times.size == (old times).size
+  claim every from: Place {
+    every to: Place {
+      time_in(times, from, to) == min(
+        time_in(old times, from, to),
+        time_in(old times, from, via) + time_in(old times, via, to),
+      )
+    }
+  }
+
+  onward = copy times[via]
+  for edit row in times {
+    to_via = row[via]
+    row = List.filled_by(row.size, to => min(row[to], to_via + onward[to]))
+  }
 }
 
 pub fn Roads.between(self, from: Place, to: Place) -> Seconds { @seconds[from][to] }

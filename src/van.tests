@@ -75,13 +75,13 @@ fn with_slow_roads(starts: [Place], to: Place, seconds: Seconds) -> Roads {
   Roads.new(direct)
 }
 
-test "an offer that only fitted thanks to another's shortcut can't be accepted alone" {
+test "an offer beyond a slow road can be accepted without the offer that's on the way around" {
   roads = with_slow_roads([0], 2, 1000)
   var van = Van.new(parked_van())
   expect van.hold(roads, ride(1, 1, 4), Spot { pickup: 0, dropoff: 0 })
   expect van.hold(roads, ride(2, 2, 3, pickup_by: 200), Spot { pickup: 1, dropoff: 1 })
-  expect van.accept(roads, 2) == [2]
-  expect outline(van.route) == "" and outline(van.plan) == "+1 -1"
+  expect van.accept(roads, 2) == []
+  expect outline(van.route) == "+2 -2" and outline(van.plan) == "+2 -2 +1 -1"
 }
 
 test "on a parked van the older offer stays, whatever its number and whoever has left since" {
@@ -94,7 +94,7 @@ test "on a parked van the older offer stays, whatever its number and whoever has
   expect outline(van.plan) == "+{older} -{older}"
 }
 
-test "an older offer stays if a newer one's shortcut still gets the van there in time" {
+test "an older offer stays if the way around a slow road still gets the van there in time" {
   roads = with_slow_roads([0], 3, 300)
   var van = Van.new(parked_van())
   expect van.hold(roads, ride(1, 3, 4, pickup_by: 300), Spot { pickup: 0, dropoff: 0 })
@@ -103,7 +103,7 @@ test "an older offer stays if a newer one's shortcut still gets the van there in
   expect van.catch_up(roads, 100) == [] and outline(van.plan) == "+3 -3 +1 -1 +2 -2"
 }
 
-test "a report that changes nothing withdraws no offer, even one that needs a shortcut" {
+test "a report that changes nothing withdraws no offer, even one beyond a slow road" {
   roads = with_slow_roads([1, 4], 3, 1000)
   var van = busy_van()
   expect van.hold(roads, ride(2, 2, 4), Spot { pickup: 1, dropoff: 1 })
@@ -172,7 +172,7 @@ test "a parked van only gives up an offer that doesn't fit beside the older ones
   check_a_long_wait(seed)
 }
 
-test "an offer that a shortcut has saved is put back before newer ones take the room" {
+test "an older offer beyond a slow road is put back before newer ones take the room" {
   check_a_long_wait(2_345_999_723)
 }
 

@@ -8,19 +8,23 @@ import subprocess
 import threading
 import time
 from collections import Counter
+from datetime import datetime
 
 PROGRAM = os.environ["PROGRAM"]
+TIME = "%Y-%m-%dT%H:%M:%SZ"
 signal.alarm(120)  # A worker that hangs fails the test. It then stops at the end of its input.
 
 
-def start(place_count, van_count, stdin=subprocess.PIPE, **policy):
-    """Starts a worker on a campus whose places are a grid, 20 wide and 15 seconds apart."""
+def on_a_grid(a, b):
+    """The travel time if the places are a grid, 20 wide and 15 seconds apart."""
+    return 15 * (abs(a % 20 - b % 20) + abs(a // 20 - b // 20))
+
+
+def start(place_count, van_count, stdin=subprocess.PIPE, travel=on_a_grid, **policy):
     places = range(place_count)
     campus = {
         "places": [f"p{i}" for i in places],
-        "travel_seconds": [
-            [15 * (abs(a % 20 - b % 20) + abs(a // 20 - b // 20)) for b in places] for a in places
-        ],
+        "travel_seconds": [[travel(a, b) for b in places] for a in places],
         "vans": [
             {"name": f"v{i}", "seats": 8, "wheelchairs": 1, "start": f"p{i * 7 % place_count}"}
             for i in range(van_count)
@@ -131,6 +135,18 @@ def input_that_cannot_be_read_is_reported():
     assert worker.wait() == 2 and b"can't read the input" in worker.stderr.read()
 
 
+def a_campus_of_1000_places_starts_soon_and_a_drive_may_pass_them_all():
+    worker = start(1000, 1, travel=lambda a, b: b - a if b in (a, a + 1) else 86_400)
+    began = time.monotonic()
+    ask(worker, "ann", 0, 999)
+    offer = hear(worker, "offer")
+    assert time.monotonic() - began < 8
+    pickup, arrival = (datetime.strptime(offer[at], TIME) for at in ("pickup_at", "arrive_at"))
+    assert (arrival - pickup).total_seconds() == 30 + 999, offer
+    worker.stdin.close()
+    assert worker.wait() == 0
+
+
 def a_rush_of_requests_is_answered_and_every_accepted_ride_is_finished(count=5000):
     worker = start(400, 50, hold_seconds=300, max_wait_seconds=3600)
     rng = random.Random(1)
@@ -182,4 +198,5 @@ messages_that_were_queued_at_a_second_signal_still_get_out()
 a_message_that_found_the_queue_full_at_a_second_signal_still_gets_out()
 a_second_signal_stops_a_worker_whose_output_gets_stuck_again()
 input_that_cannot_be_read_is_reported()
+a_campus_of_1000_places_starts_soon_and_a_drive_may_pass_them_all()
 a_rush_of_requests_is_answered_and_every_accepted_ride_is_finished()
