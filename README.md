@@ -77,11 +77,12 @@ dispatch.stet. A van's *plan* is its driver's list with its held offers fitted i
 - **Plans.** A plan has every stop of the driver's list, in order, both stops of every held offer,
   and nothing else. While a van holds an offer, those drives get it to every stop of its
   plan by that stop's promise. When a plan is rebuilt after a change, no offer is moved or withdrawn
-  if what's left of the plan still keeps every rule.
+  if what's left of the plan still keeps every rule. An offer that's declined or expires never
+  moves or withdraws another.
 - **Accepting.** Only accepting an offer adds stops to a driver's list. The offer has to be the
   latest, and its time can't be up. The list gains just that ride, with the promises that were
-  offered, and every stop on it is then on time. The van only turns the ride away if the list has no
-  spot for it.
+  offered, and every stop on it is then on time. A student who accepts the offer that's being held
+  always gets the ride.
 - **The next stop.** Until the worker shuts down, only a driver's report on a stop removes any, or
   changes the next one. The van then loses just that stop, or both of a missing rider's. No offer is
   held ahead of a driver's next stop.

@@ -113,17 +113,15 @@ pub fn Dispatch.set_time(edit self, now: Int) {
 
   if now <= @now { return }
 
-  lapsed = @bookings.filter_map((number, booking) => {
-    if booking.stage is :offered(hold) and now > hold.accept_by { number } else { none }
-  })
-
-  // Releasing one hold may displace another, which then gets a new offer instead.
-  for at, number in lapsed {
+  numbers = @bookings.keys()
+  for at, number in numbers {
     invariant every other, booking in @bookings {
-      if booking.stage is :offered(hold) and now > hold.accept_by { lapsed[at..].has(other) }
+      if booking.stage is :offered(hold) and now > hold.accept_by { numbers[at..].has(other) }
     }
 
-    if @bookings[number].stage is :offered(_) { @release(number, :expired) }
+    if @bookings[number].stage is :offered(hold) and now > hold.accept_by {
+      @release(number, :expired)
+    }
   }
 
   @now = now
@@ -378,9 +376,13 @@ fn Dispatch.answer(edit self, number: Int, best: (Size, Fit)?) {
 fn Dispatch.accept(edit self, number: Int, offer: Int) {
   claim keeps_stops(old @vans, @vans)
 
-  // An answer to the offer that's being held is never an error.
+  // An answer to the offer that's being held is never an error, and always gets the student a ride.
   claim if (old @bookings).get(number) is some(booking) {
     succeeds == (booking.stage is :offered(_) and offer == booking.offer_count)
+  }
+
+  claim if succeeds {
+    accepted_van(@bookings, number) == offered_van(old @bookings, number)
   }
 
   // A driver only gets a stop for the offer that's being held, on its van, with its promises and in
@@ -406,39 +408,34 @@ fn Dispatch.accept(edit self, number: Int, offer: Int) {
 
   displaced = @vans[hold.van].accept(@campus.roads, number)
   withdrawals = requeue(edit @bookings, edit @queue, displaced)
-  if not displaced.has(number) {
-    @bookings[number].stage = :accepted(hold.van, none)
-    @output.push(:confirmed(messages.Confirmation {
-      ride: @bookings[number].name,
-      van: @campus.vehicles[hold.van].name,
-      pickup_by: stamp(hold.ride.pickup_by),
-      arrive_by: stamp(hold.ride.arrive_by),
-    }))
+  @bookings[number].stage = :accepted(hold.van, none)
+  @output.push(:confirmed(messages.Confirmation {
+    ride: @bookings[number].name,
+    van: @campus.vehicles[hold.van].name,
+    pickup_by: stamp(hold.ride.pickup_by),
+    arrive_by: stamp(hold.ride.arrive_by),
+  }))
 
-    // These steps make the proof much quicker.
-    prove every other, _ in @vans[hold.van].held {
-      other != number and not displaced.has(other) and offered_van(old @bookings, other) == hold.van
-    }
-
-    prove every stop in (old @vans)[hold.van].route.stops {
-      stop.ride.number != number
-        and not displaced.has(stop.ride.number)
-        and accepted_van(@bookings, stop.ride.number) == hold.van
-    }
-
-    prove serves(@vans[hold.van].route.stops, number)
-    prove every other: Int {
-      if serves((old @vans)[hold.van].route.stops, other) {
-        serves(@vans[hold.van].route.stops, other)
-      }
-    }
-
-    proof one_van_changed(old @vans, old @bookings, @vans, @bookings, hold.van)
-    @announce(hold.van, has_new_stops: true)
-  } else {
-    proof one_van_changed(old @vans, old @bookings, @vans, @bookings, hold.van)
+  // These steps make the proof much quicker.
+  prove every other, _ in @vans[hold.van].held {
+    other != number and not displaced.has(other) and offered_van(old @bookings, other) == hold.van
   }
 
+  prove every stop in (old @vans)[hold.van].route.stops {
+    stop.ride.number != number
+      and not displaced.has(stop.ride.number)
+      and accepted_van(@bookings, stop.ride.number) == hold.van
+  }
+
+  prove serves(@vans[hold.van].route.stops, number)
+  prove every other: Int {
+    if serves((old @vans)[hold.van].route.stops, other) {
+      serves(@vans[hold.van].route.stops, other)
+    }
+  }
+
+  proof one_van_changed(old @vans, old @bookings, @vans, @bookings, hold.van)
+  @announce(hold.van, has_new_stops: true)
   @output.append(withdrawals)
 }
 
@@ -454,15 +451,16 @@ fn Dispatch.decline(edit self, number: Int) {
 // Ends a ride that hasn't been accepted, and frees any room that was held for it.
 fn Dispatch.release(edit self, number: Int, outcome: Outcome) {
   proved require @bookings.get(number) is some(booking) and booking.stage is not :accepted(_, _)
-  claim every other, booking in @bookings {
-    other != number and (booking.stage is :waiting or (old @bookings).get(other) == booking)
+
+  // Nobody else is affected.
+  claim every other: Int {
+    @bookings.get(other) == if other == number { none } else { (old @bookings).get(other) }
   }
 
   stage = @bookings[number].stage
   @output.push(end(edit @bookings, number, outcome))
   if stage is :offered(hold) {
-    displaced = @vans[hold.van].release(@campus.roads, number)
-    @output.append(requeue(edit @bookings, edit @queue, displaced))
+    @vans[hold.van].release(@campus.roads, number)
     proof one_van_changed(old @vans, old @bookings, @vans, @bookings, hold.van)
   }
 }
@@ -526,6 +524,12 @@ fn Dispatch.report(edit self, van: Size, report: Report) {
 
   prove every number: Int {
     @bookings.get(number) == if report.ends(number) { none } else { (old @bookings).get(number) }
+  }
+
+  prove every stop in @vans[van].route.stops {
+    not report.ends(stop.ride.number)
+      and not displaced.has(stop.ride.number)
+      and accepted_van(@bookings, stop.ride.number) == van
   }
 
   withdrawals = requeue(edit @bookings, edit @queue, displaced)

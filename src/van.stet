@@ -1,8 +1,8 @@
 // A van's route, and the offers that are being held on it.
 import ./campus { Place, Roads, Seconds }
 import ./route {
-  Action, Ride, Route, Spot, Stop, adding_keeps_order, can_follow, has_both_stops, is_added,
-  is_on_time, is_within, serves, with_ride,
+  Action, Ride, Route, Spot, Stop, adding_keeps_order, can_follow, filters_combine, has_both_stops,
+  is_added, is_on_time, is_within, rides_can_go, serves, with_ride,
 }
 import ./search { Wish, reaches }
 
@@ -156,49 +156,50 @@ pub fn Van.hold(edit self, roads: Roads, ride: Ride, spot: Spot) -> Bool {
   true
 }
 
-pub fn Van.release(edit self, roads: Roads, number: Int) -> Displaced {
-  claim @can_keep_offers(roads) and is_distinct(result)
-  claim if (old @held).has(number) {
-    accounts_for(old @held, @held, result + [number]) and not result.has(number)
-  }
+pub fn Van.release(edit self, roads: Roads, number: Int) {
+  proved require @can_keep_offers(roads) and @held.has(number)
+  claim @can_keep_offers(roads)
 
+  // No other offer is withdrawn or moved.
+  claim accounts_for(old @held, @held, [number])
+  claim @plan.stops == (old @plan.stops).filter(stop => stop.ride.number != number)
+
+  spec before = self
+  @held.retain((other, _) => other != number)
+  @revision += 1
+  proof offers_stand_alone(before, roads, other => @held.has(other))
+  proof filter_same(
+    @plan.stops,
+    stop => @route.stops.has(stop) or @held.has(stop.ride.number),
+    stop => stop.ride.number != number,
+  )
+  _ = replan(edit @plan, edit @held, @route, roads)
+}
+
+// Moves a held ride to the driver's route, at its spot in the plan.
+pub fn Van.accept(edit self, roads: Roads, number: Int) -> Displaced {
+  proved require @can_keep_offers(roads) and @held.has(number)
+  claim @route.origin == old @route.origin and @route.leaves == old @route.leaves
+  claim @can_keep_offers(roads) and is_distinct(result)
+  claim accounts_for(old @held, @held, result + [number]) and not result.has(number)
+
+  // A student who accepts is never turned away, and rides on the terms that were offered.
+  claim is_added(old @route.stops, @route.stops, (old @held)[number])
+  claim is_on_time(roads, @route.origin, @route.leaves, @route.stops)
+
+  accepted = Set.of([number])
+  proof offers_stand_alone(self, roads, other => accepted.has(other))
+  proof filters_combine(
+    @plan.stops,
+    stop => @route.stops.has(stop) or accepted.has(stop.ride.number),
+    stop => stop.ride.number != number,
+    stop => @route.stops.has(stop),
+  )
+  fits = @route.restore(roads, @plan, accepted)
+  prove fits
   @held.retain((other, _) => other != number)
   @revision += 1
   replan(edit @plan, edit @held, @route, roads)
-}
-
-// Moves a held ride to the driver's route. It's checked again there, without the other offers. If
-// it doesn't fit after all, it's among the displaced.
-pub fn Van.accept(edit self, roads: Roads, number: Int) -> Displaced {
-  claim @route.stops == old @route.stops
-    or is_on_time(roads, @route.origin, @route.leaves, @route.stops)
-  claim @route.origin == old @route.origin and @route.leaves == old @route.leaves
-  claim result.has(number) or any stop in @route.stops { stop.ride.number == number }
-  claim @can_keep_offers(roads) and is_distinct(result)
-  claim if (old @held).has(number) { accounts_for(old @held, @held, result + [number]) }
-
-  // The driver gets the ride on the terms that were offered, or not at all.
-  claim if result.has(number) {
-    @route.stops == old @route.stops
-  } else {
-    (old @held).get(number) is some(ride)
-      and is_added(old @route.stops, @route.stops, ride)
-      and is_on_time(roads, @route.origin, @route.leaves, @route.stops)
-  }
-
-  // A student who accepts is only turned away if the driver's route has no spot for them.
-  claim if result.has(number) and (old @held).get(number) is some(ride) {
-    not could_take(old @route, roads, ride)
-  }
-
-  at = @plan.find(number, :pickup) else panic("a held ride is in the plan")
-  ride = @plan.stops[at].ride
-  fits = place(edit @route, roads, ride, @plan, may_move: true)
-  @held.retain((other, _) => other != number)
-  @revision += 1
-  var displaced = replan(edit @plan, edit @held, @route, roads)
-  if not fits { displaced.push(number) }
-  displaced
 }
 
 pub fn Van.report(edit self, roads: Roads, report: Report, now: Int) -> Displaced {
@@ -268,6 +269,28 @@ pub fn Van.catch_up(edit self, roads: Roads, now: Int) -> Displaced {
   if @route.leaves == @plan.leaves { return [] }
   @revision += 1
   replan(edit @plan, edit @held, @route, roads)
+}
+
+// The driver can follow the plan with any of its offers, and without the others.
+proof fn offers_stand_alone(van: Van, roads: Roads, stays: fn(Int) -> Bool) {
+  require is_on_time(roads, van.plan.origin, van.plan.leaves, van.plan.stops)
+
+  spec rest = van.plan.stops.filter(stop => van.route.stops.has(stop) or stays(stop.ride.number))
+  claim can_follow(van.route, roads, rest)
+
+  spec gone = van.held.keys().filter(number => not stays(number))
+  rides_can_go(van.plan, roads, van.held, gone)
+  filter_same(
+    van.plan.stops,
+    stop => van.route.stops.has(stop) or stays(stop.ride.number),
+    stop => not gone.has(stop.ride.number),
+  )
+  filters_combine(
+    van.plan.stops,
+    stop => van.route.stops.has(stop) or stays(stop.ride.number),
+    stop => van.route.stops.has(stop),
+    stop => van.route.stops.has(stop),
+  )
 }
 
 // Builds the plan again from the route and the held rides.

@@ -19,7 +19,7 @@ test "an offer takes up room until it's released, and the driver doesn't see it"
   expect van.offer(ride(2, 2, 3, seats: 2), 1, 1)
   expect outline(van.route) == "+1 -1" and outline(van.plan) == "+1 +2 -2 -1"
   expect not van.offer(ride(3, 2, 3), 2, 2)
-  expect van.release(one_road(), 2) == []
+  van.release(one_road(), 2)
   expect van.offer(ride(3, 2, 3), 1, 1)
 }
 
@@ -90,7 +90,8 @@ test "on a parked van the older offer stays, whatever its number and whoever has
   expect van.offer(ride(9, 3, 4), 0, 0)
   expect van.offer(ride(older, 2, 3, pickup_by: 140, arrive_by: 210), 0, 0)
   expect van.offer(ride(newer, 0, 1, pickup_by: 60, arrive_by: 130), 0, 0)
-  expect van.release(one_road(), 9) == [] and van.catch_up(one_road(), 1) == [newer]
+  van.release(one_road(), 9)
+  expect van.catch_up(one_road(), 1) == [newer]
   expect outline(van.plan) == "+{older} -{older}"
 }
 
@@ -139,7 +140,10 @@ fn check_a_long_wait(seed: u32) {
     displaced = match rng.below(6) {
       0 => van.report(roads, :passing(rng.below(4)), now)
       1 => van.report(roads, :delayed(rng.below(20)), now)
-      2 if not offers.is_empty() => van.release(roads, offers.remove(rng.below(offers.size)).number)
+      2 if not offers.is_empty() => {
+        van.release(roads, offers.remove(rng.below(offers.size)).number)
+        []
+      }
       else => van.catch_up(roads, now)
     }
 
@@ -206,7 +210,10 @@ fn check_a_long_drive(seed: u32) {
     displaced = match rng.below(10) {
       0 => van.report(roads, :passing(rng.below(4)), now)
       1 => van.report(roads, :delayed(rng.below(20)), now)
-      2 if not offers.is_empty() => van.release(roads, offers.remove(rng.below(offers.size)).number)
+      2 if not offers.is_empty() => {
+        van.release(roads, offers.remove(rng.below(offers.size)).number)
+        []
+      }
       3 | 4 if not offers.is_empty() =>
         van.accept(roads, offers.remove(rng.below(offers.size)).number)
       5..=7 if van.route.stops.first() is some(next) =>

@@ -54,3 +54,66 @@ proof fn filter_twice(stops: [Stop], kept: [Stop], number: Int) {
   claim stops.filter(stop => stop.ride.number != number).filter(stop => kept.has(stop))
     == stops.filter(stop => kept.has(stop))
 }
+
+proof fn skipping_keeps_promises(plan: Route, roads: Roads, stops: [Stop], skipped: Int) {
+  require 0 <= skipped < stops.size and is_on_time(roads, plan.origin, plan.leaves, stops)
+  claim is_on_time(roads, plan.origin, plan.leaves, stops.without(skipped))
+
+  prove every at in 0..stops.size - 1 {
+    arrival(roads, plan.origin, plan.leaves, stops.without(skipped), at)
+      <= arrival(roads, plan.origin, plan.leaves, stops, if at < skipped { at } else { at + 1 })
+  } by {
+    skipping_makes_nobody_later(roads, plan.origin, plan.leaves, stops, skipped, at)
+  }
+}
+
+// Whether the plan's van could make these stops instead.
+spec fn is_sound(plan: Route, roads: Roads, stops: [Stop]) -> Bool {
+  is_paired(stops)
+    and is_within(plan.room, stops)
+    and is_on_time(roads, plan.origin, plan.leaves, stops)
+}
+
+proof fn one_ride_can_go(plan: Route, roads: Roads, stops: [Stop], ride: Ride) {
+  require is_sound(plan, roads, stops) and has_both_stops(stops, ride)
+  claim is_sound(plan, roads, stops.filter(stop => stop.ride.number != ride.number))
+
+  pickup = stops.find(Stop { action: :pickup, ride }) else return
+  dropoff = stops.find(Stop { action: :dropoff, ride }) else return
+  removal_frees_room(plan.room, stops, pickup, dropoff)
+  removal_is_filter(stops, ride.number, pickup, dropoff)
+  skipping_keeps_promises(plan, roads, stops, dropoff)
+  skipping_keeps_promises(plan, roads, stops.without(dropoff), pickup)
+}
+
+// A plan that keeps every rule still does, whichever of the rides that it has yet to pick up go.
+pub proof fn rides_can_go(plan: Route, roads: Roads, rides: Map<Int, Ride>, gone: [Int]) {
+  require is_on_time(roads, plan.origin, plan.leaves, plan.stops)
+  require every number in gone {
+    rides.get(number) is some(ride) and ride.number == number and has_both_stops(plan.stops, ride)
+  }
+
+  claim is_sound(plan, roads, plan.stops.filter(stop => not gone.has(stop.ride.number)))
+
+  last = gone.last() else return
+  spec earlier = gone[..gone.size - 1]
+  rides_can_go(plan, roads, rides, earlier)
+  spec so_far = plan.stops.filter(stop => not earlier.has(stop.ride.number))
+  filters_combine(
+    plan.stops,
+    stop => not earlier.has(stop.ride.number),
+    stop => stop.ride.number != last,
+    stop => not gone.has(stop.ride.number),
+  )
+  if not earlier.has(last) { one_ride_can_go(plan, roads, so_far, rides[last]) }
+}
+
+pub proof fn filters_combine(
+  stops: [Stop],
+  first: fn(Stop) -> Bool,
+  second: fn(Stop) -> Bool,
+  both: fn(Stop) -> Bool,
+) {
+  require every stop in stops { both(stop) == (first(stop) and second(stop)) }
+  claim stops.filter(first).filter(second) == stops.filter(both)
+}
