@@ -309,7 +309,7 @@ fn replan(edit plan: Route, edit held: Held, route: Route, roads: Roads) -> Disp
   claim if can_follow(route, roads, rest) { result.is_empty() and plan.stops == rest }
 
   earlier = replace(edit plan, route.to_plan())
-  var waiting = restore_oldest(edit plan, roads, held, earlier)
+  var waiting = restore_all(edit plan, roads, held, earlier)
 
   // Behind a driver's next stop, an offer that has to move only gets the room that the rest leave.
   if plan.has_next_stop() {
@@ -321,38 +321,23 @@ fn replan(edit plan: Route, edit held: Held, route: Route, roads: Roads) -> Disp
   waiting
 }
 
-// One offer's stop can be a shortcut to another's, so as many as possible of the oldest go back
-// together, just as they were. Returns the others, oldest first.
-fn restore_oldest(edit plan: Route, roads: Roads, held: Held, earlier: Route) -> List<Int> {
+// Puts all the offers back just as they were, if they fit. If not, returns them, oldest first.
+fn restore_all(edit plan: Route, roads: Roads, held: Held, earlier: Route) -> List<Int> {
   proved require remembers(earlier.stops, held) and are_apart(plan.stops, held)
   claim is_part_built(plan, old plan, roads, held, result)
   claim plan.is_tentative == old plan.is_tentative
   spec rest = rest_of(earlier.stops, old plan.stops, held)
   claim if can_follow(old plan, roads, rest) { result.is_empty() and plan.stops == rest }
 
-  var waiting = held.keys(), together = held.size
-  while together > 0 {
-    invariant plan == old plan
-    invariant together == held.size or not can_follow(old plan, roads, rest)
+  if held.is_empty() { return [] }
+  numbers = Set.of(held.keys())
+  proof filter_same(
+    earlier.stops,
+    stop => plan.stops.has(stop) or numbers.has(stop.ride.number),
+    stop => plan.stops.has(stop) or held.has(stop.ride.number),
+  )
 
-    oldest = Set.of(waiting[..together])
-    spec restored =
-      earlier.stops.filter(stop => plan.stops.has(stop) or oldest.has(stop.ride.number))
-    prove if together == held.size { identical(restored, rest) } by {
-      prove waiting[..together] == waiting
-      filter_same(
-        earlier.stops,
-        stop => plan.stops.has(stop) or oldest.has(stop.ride.number),
-        stop => plan.stops.has(stop) or held.has(stop.ride.number),
-      )
-    }
-
-    if plan.restore(roads, earlier, oldest) { break }
-    together -= 1
-  }
-
-  waiting.remove_range(0, together)
-  waiting
+  if plan.restore(roads, earlier, numbers) { [] } else { held.keys() }
 }
 
 // Puts each waiting offer that fits back in the plan, oldest first, and leaves the others waiting.
@@ -383,19 +368,8 @@ fn put_back(
     }
 
     proof adding_keeps_order(route.stops, before, plan.stops, ride)
-
-    // Only a shortcut can make room for an older offer that didn't fit.
     _ = waiting.remove(at)
-    if at > 0 and is_shortcut(roads, ride, plan.origin, earlier.stops) { at = 0 }
   }
-}
-
-// Whether one of the ride's stops is on a quicker way between any two of these places.
-fn is_shortcut(roads: Roads, ride: Ride, origin: Place, stops: [Stop]) -> Bool {
-  places = Set.of(stops.map(stop => stop.place()) + [origin]).keys()
-  [ride.from, ride.to].any(via => places.any(from => places.any(to => {
-    roads.between(from, via) + ride.stop_seconds + roads.between(via, to) < roads.between(from, to)
-  })))
 }
 
 // Puts a ride where it was in the earlier plan, or else moves it to the best spot that keeps every
