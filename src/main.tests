@@ -83,6 +83,35 @@ test "a second signal or the end of the input names the rides that were left" wi
   })
 }
 
+test "two hang-ups and a signal close the service once, and Ann still gets her ride"
+    with scenarios {
+  with_campus(() => {
+    worker = start_with_ann()
+    term_at = each(0..3)
+    for at in 0..3 {
+      worker.signal(if at == term_at { :term } else { :hup })
+      expect worker.wait_for_exit(1s) is none
+    }
+
+    send(worker, stop_report("picked_up", "A", "ann"))
+    send(worker, stop_report("dropped_off", "A", "ann"))
+    expect worker.wait_for_exit(1s) == 0 and worker.stderr() == ""
+    expect kinds(worker.stdout())
+      == "offer confirmed estimate stops closing estimate stops arrived stops"
+  })
+}
+
+test "if the input ends after a hang-up, the rides that were left are named" with scenarios {
+  with_campus(() => {
+    worker = start_with_ann()
+    worker.signal(:hup)
+    worker.close_input()
+    expect worker.wait_for_exit(1s) == 1
+    expect kinds(worker.stdout()) == "offer confirmed estimate stops closing unfinished"
+    expect worker.stderr() == "shuttle: these accepted rides weren't finished: ann\n"
+  })
+}
+
 test "an offer expires by itself, whatever happens to the wall clock" with scenarios {
   with_campus(() => {
     worker = start_command("campus")
