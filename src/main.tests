@@ -112,6 +112,47 @@ test "if the input ends after a hang-up, the rides that were left are named" wit
   })
 }
 
+type Closing = message | hang_up | term | int
+type LastStep = ride_is_finished | input_ends | output_is_lost
+
+test "however the service is closed, Ann gets her ride or is named" (
+  closings: List<Closing>,
+  last_step: LastStep,
+) with scenarios {
+  with_campus(() => {
+    worker = start_with_ann()
+    var heard = "offer confirmed estimate stops", stop_signals = 0
+    for at, closing in closings {
+      match closing {
+        :message => send(worker, close)
+        :hang_up => worker.signal(:hup)
+        :term => worker.signal(:term)
+        :int => worker.signal(:int)
+      }
+
+      if at == 0 { heard += " closing" }
+      if closing is :term | :int { stop_signals += 1 }
+      if stop_signals == 2 { break }
+      expect worker.wait_for_exit(250ms) is none and kinds(worker.stdout()) == heard
+    }
+
+    named = "shuttle: these accepted rides weren't finished: ann\n"
+    if stop_signals == 2 or last_step is :input_ends {
+      if stop_signals < 2 { worker.close_input() }
+      expect worker.wait_for_exit(1s) == 1 and worker.stderr() == named
+      expect kinds(worker.stdout()) == "{heard} unfinished"
+    } else if last_step is :output_is_lost {
+      worker.close_output()
+      send(worker, delay("A", 100))
+      expect worker.wait_for_exit(1s) == 3 and worker.stderr().starts_with(named)
+    } else {
+      for kind in ["picked_up", "dropped_off"] { send(worker, stop_report(kind, "A", "ann")) }
+      expect worker.wait_for_exit(1s) == if closings.is_empty() { none } else { 0 }
+      expect kinds(worker.stdout()).ends_with("arrived stops") and worker.stderr() == ""
+    }
+  })
+}
+
 test "an offer expires by itself, whatever happens to the wall clock" with scenarios {
   with_campus(() => {
     worker = start_command("campus")

@@ -2,17 +2,20 @@
 """Runs the built worker with real pipes, signals and time."""
 import json
 import os
+import pty
 import random
 import signal
 import subprocess
 import threading
 import time
+import tty
 from collections import Counter
 from datetime import datetime
 
 PROGRAM = os.environ["PROGRAM"]
 TIME = "%Y-%m-%dT%H:%M:%SZ"
 signal.alarm(120)  # A worker that hangs fails the test. It then stops at the end of its input.
+signal.signal(signal.SIGHUP, signal.SIG_DFL)  # This script may itself be under nohup.
 
 
 def on_a_grid(a, b):
@@ -20,7 +23,7 @@ def on_a_grid(a, b):
     return 15 * (abs(a % 20 - b % 20) + abs(a // 20 - b // 20))
 
 
-def start(place_count, van_count, stdin=subprocess.PIPE, travel=on_a_grid, **policy):
+def start(place_count, van_count, stdin=subprocess.PIPE, travel=on_a_grid, runner=(), **policy):
     places = range(place_count)
     campus = {
         "places": [f"p{i}" for i in places],
@@ -34,7 +37,8 @@ def start(place_count, van_count, stdin=subprocess.PIPE, travel=on_a_grid, **pol
     with open("campus.json", "w") as file:
         json.dump(campus, file)
     pipe = subprocess.PIPE
-    return subprocess.Popen([PROGRAM, "campus.json"], stdin=stdin, stdout=pipe, stderr=pipe)
+    command = [*runner, PROGRAM, "campus.json"]
+    return subprocess.Popen(command, stdin=stdin, stdout=pipe, stderr=pipe)
 
 
 def send(worker, kind, **fields):
@@ -53,6 +57,17 @@ def hear(worker, kind):
         if message["type"] == kind:
             return message
     raise AssertionError(f"the output ended before any {kind}")
+
+
+def accept_a_ride(worker):
+    ask(worker, "ann", 1, 2)
+    hear(worker, "offer")
+    send(worker, "accept", ride="ann", offer=1)
+    hear(worker, "stops")
+
+
+def outcomes_until_the_end(worker):
+    return [each.get("outcome", each["type"]) for each in map(json.loads, worker.stdout)]
 
 
 def signal_twice(worker):
@@ -90,10 +105,7 @@ def a_second_signal_stops_a_worker_whose_output_is_stuck():
 
 def messages_that_were_queued_at_a_second_signal_still_get_out():
     worker = start(5, 1)
-    ask(worker, "ann", 1, 2)
-    hear(worker, "offer")
-    send(worker, "accept", ride="ann", offer=1)
-    hear(worker, "stops")
+    accept_a_ride(worker)
     send(worker, "decline", ride="x" * 2_000_000)
     first_byte = worker.stdout.read(1)
     worker.terminate()  # Its `closing` waits behind that error.
@@ -128,6 +140,46 @@ def a_second_signal_stops_a_worker_whose_output_gets_stuck_again():
     signal_twice(worker)
     worker.stdout.readline()
     assert worker.wait(20) == 3 and b"output was lost" in worker.stderr.read()
+
+
+def a_hang_up_is_heard_before_the_input_that_follows_it():
+    for attempt in range(100):
+        worker = start(5, 1)
+        accept_a_ride(worker)
+        late_requests = attempt % 2
+        worker.send_signal(signal.SIGHUP)
+        if late_requests:
+            ask(worker, "bob", 2, 3)
+        worker.stdin.close()
+        heard = outcomes_until_the_end(worker)
+        assert heard == ["closing"] + ["closed"] * late_requests + ["unfinished"], heard
+        assert worker.wait() == 1 and b"weren't finished: ann" in worker.stderr.read()
+
+
+def a_terminal_that_drops_leaves_the_rides_named():
+    for _ in range(20):
+        keyboard, terminal = pty.openpty()
+        tty.setraw(terminal)
+        worker = start(5, 1, stdin=terminal, runner=["setsid", "--ctty"])
+        os.close(terminal)
+        worker.stdin = open(keyboard, "wb")
+        accept_a_ride(worker)
+        worker.stdin.close()
+        assert outcomes_until_the_end(worker)[-1:] == ["unfinished"]
+        errors = worker.stderr.read()
+        assert b"weren't finished: ann" in errors
+        assert worker.wait() == (2 if b"can't read the input" in errors else 1)
+
+
+def a_hang_up_is_ignored_under_nohup():
+    worker = start(5, 1, runner=["nohup"])
+    accept_a_ride(worker)
+    worker.send_signal(signal.SIGHUP)
+    time.sleep(0.2)
+    ask(worker, "bob", 2, 3)
+    worker.stdin.close()
+    assert outcomes_until_the_end(worker) == ["offer", "unfinished", "closed"]
+    assert worker.wait() == 1
 
 
 def input_that_cannot_be_read_is_reported():
@@ -197,6 +249,9 @@ a_second_signal_stops_a_worker_whose_output_is_stuck()
 messages_that_were_queued_at_a_second_signal_still_get_out()
 a_message_that_found_the_queue_full_at_a_second_signal_still_gets_out()
 a_second_signal_stops_a_worker_whose_output_gets_stuck_again()
+a_hang_up_is_heard_before_the_input_that_follows_it()
+a_terminal_that_drops_leaves_the_rides_named()
+a_hang_up_is_ignored_under_nohup()
 input_that_cannot_be_read_is_reported()
 a_campus_of_1000_places_starts_soon_and_a_drive_may_pass_them_all()
 a_rush_of_requests_is_answered_and_every_accepted_ride_is_finished()
