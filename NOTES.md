@@ -8,7 +8,6 @@
   van until the driver reports the drop-off, or that the rider is missing. Closing waits for that.
 - **Should a student wait for held offers to be answered, before hearing `no_van`?** Not here. The
   room may come free seconds later, and they have to ask again.
-- **Should a hang-up (SIGHUP) close the service?** Here it kills the worker, which names no rides.
 - **Should every arrangement of a van's offers be tried before one is withdrawn?** Not here. They go
   back one at a time, so one is sometimes withdrawn although there was a way to keep them all.
 
@@ -20,7 +19,8 @@
 4. Once a driver has a next stop, nothing is put ahead of it.
 5. A student gets the best offer that keeps every rule, hears `no_van` only if there's none, and
    only rides if they accept in time.
-6. Closing strands nobody: the worker keeps going until every accepted ride is finished.
+6. Closing strands nobody: the worker keeps going until every accepted ride is finished. A hang-up
+   is a closing.
 7. A `position` that shows that a van hasn't moved never makes an estimate earlier.
 8. An offer never depends on another student's stop to be on time: taking a ride off a plan makes
    nobody later.

@@ -65,6 +65,9 @@ exits with 0. At a second signal or the end of its input it can't wait for them,
 that are left, and then exits with 1. It exits with 2 for a bad campus file or unreadable input, and
 3 if output was lost. Nothing is saved between runs.
 
+A hang-up (SIGHUP) closes the service just as `close` does, and never counts as either of the two
+signals. Under `nohup` it's ignored.
+
 ## What's proved
 The claims are in src/campus.stet, route.stet, van.stet, search.stet, forecast.stet and
 dispatch.stet. A van's *plan* is its driver's list with its held offers fitted in.
@@ -105,8 +108,8 @@ out a crash.
 
 The proofs stop short of these, which are **only tested:**
 - The tasks in src/worker.stet: that they keep the time up to date, hand each search back unchanged
-  with its ranking, keep going until the night is over, a second signal comes or output is lost, and
-  lose no message without saying so.
+  with its ranking, keep going until the night is over, a second signal comes or output is lost, lose no
+  message without saying so, and close the service at a hang-up.
 - Reading the campus file or a line, and finding the van, the ride and the places that it names.
 - The limits that a request gets from the policy, `too_big`, `closed`, and the order of searches.
 - Where a van is taken to be after a stop, and how the passing time makes it later.
@@ -114,6 +117,5 @@ The proofs stop short of these, which are **only tested:**
 - What the messages say and when they're sent, apart from `no_van` and an offer's van and promises.
 
 The tests include random nights, and the built program with 50 vans, 400 places and 5,000 requests,
-and with 1,000 places.
-A random night draws its own policy, has drivers report out of turn, and checks each answer, list
+and with 1,000 places. A random night draws its own policy, has drivers report out of turn, and checks each answer, list
 and estimate against a model that tries every spot and keeps its own time for each van.

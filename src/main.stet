@@ -3,6 +3,7 @@
 // Reads students' and drivers' messages on standard input, and answers on standard output.
 import cli
 import io
+import sockets { SignalQueue }
 import system
 import ./campus
 import ./worker
@@ -20,9 +21,15 @@ fn report(exit_code: u8, message: Str) -> u8 {
 
 fn main() -> u8 {
   options = cli.read<Options>("shuttle") catch e { return cli.report(e) }
+
+  // A terminal that drops may end the input first, so hang-ups are caught until all is reported.
+  sockets.receive_signals([:hup], hang_ups => run(options, hang_ups))
+}
+
+fn run(options: Options, hang_ups: SignalQueue) -> u8 {
   source = io.read(options.campus.path()) catch e { return report(2, "{e}") }
   loaded = campus.parse(source) catch e { return report(2, "{options.campus}: {e.reason}") }
-  summary = worker.run(loaded)
+  summary = worker.run(loaded, hang_ups)
 
   // Everything that went wrong is reported, and the last of them decides the exit code.
   var exit_code: u8 = 0

@@ -113,10 +113,13 @@ test "if the input ends after a hang-up, the rides that were left are named" wit
 }
 
 type Closing = message | hang_up | term | int
+
+// Hundreds would take so long that Ann's van became overdue, and she'd hear of that too.
+type Closings = List<Closing> where it.size <= 8
 type LastStep = ride_is_finished | input_ends | output_is_lost
 
 test "however the service is closed, Ann gets her ride or is named" (
-  closings: List<Closing>,
+  closings: Closings,
   last_step: LastStep,
 ) with scenarios {
   with_campus(() => {

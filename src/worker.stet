@@ -8,7 +8,7 @@
 import cores
 import io
 import queue { Queue, Request, Response }
-import sockets
+import sockets { SignalQueue }
 import tasks
 import ./campus { Campus, Roads }
 import ./dispatch { Dispatch, Search }
@@ -50,7 +50,8 @@ fn NightClock.now(self) -> Int {
   (@opened + (Clock.monotonic() - @opened_monotonic)).seconds()
 }
 
-pub fn run(campus: Campus) -> Summary {
+// Hang-ups have a queue of their own, so that they never count toward the two signals that stop it.
+pub fn run(campus: Campus, hang_ups: SignalQueue) -> Summary {
   clock = NightClock { opened: Clock.now(), opened_monotonic: Clock.monotonic() }
   var night = Dispatch.new(campus, clock.now())
 
@@ -58,15 +59,18 @@ pub fn run(campus: Campus) -> Summary {
       Searches = Queue<Search>.new(1),
       Outbox = Queue<Text>.new(queue_size) {
     sockets.receive_signals([:int, :term], signals => {
-      tasks.cancel_when(() => work(edit night, clock, campus.roads), () => watch_signals(signals))
+      tasks.cancel_when(
+        () => work(edit night, clock, campus.roads, hang_ups),
+        () => watch_signals(signals),
+      )
     })
   }
 }
 
 // Serves the night, and then ends the rides that are left. A second signal cancels it.
-fn work(edit night: Dispatch, clock: NightClock, roads: Roads) -> Summary {
+fn work(edit night: Dispatch, clock: NightClock, roads: Roads, hang_ups: SignalQueue) -> Summary {
   var summary = Summary {}
-  summary.input_failure = serve(edit night, clock, roads) catch e {
+  summary.input_failure = serve(edit night, clock, roads, hang_ups) catch e {
     summary.output_failure = "{e}"
     none
   }
@@ -87,12 +91,19 @@ fn write_last_words(text: Str) {
 
 // Runs until the night is over or the task is canceled, and fails if output is lost. Returns why
 // the input couldn't be read, if it couldn't.
-fn serve(edit night: Dispatch, clock: NightClock, roads: Roads) -> Text? {
+fn serve(edit night: Dispatch, clock: NightClock, roads: Roads, hang_ups: SignalQueue) -> Text? {
   var input_failure: Text? = none
   _ = tasks.all(() => {
     input_failure = tasks.cancel_when(
       () => handle_events(edit night, clock),
-      () => { _ = tasks.all(read_input, () => plan(roads), tick) },
+      () => {
+        _ = tasks.all(
+          () => read_input(hang_ups),
+          () => close_at_hang_up(hang_ups, wait: forever),
+          () => plan(roads),
+          tick,
+        )
+      },
     )
 
     // The writer isn't canceled with the others, so that it can empty its queue.
@@ -133,10 +144,15 @@ fn to_lines(outputs: [messages.Output]) -> Text {
   outputs.map(output => "{messages.encode(output)}\n").join("")
 }
 
-fn read_input() {
+// Input that follows a hang-up can be read before the task that waits for one wakes. So that it
+// can't overtake the hang-up, this looks for one after each read.
+fn read_input(hang_ups: SignalQueue) {
   var input = io.stdin(), number = 0, failure: Text? = none
   {
-    while input.read_line() is some(line) {
+    loop {
+      has_to_read = not input.buffered().has('\n')
+      line = input.read_line() else break
+      if has_to_read { close_at_hang_up(hang_ups, wait: 0s) }
       number += 1
       if not queue.put(inbox, :line(number, line)) { return }
     }
@@ -144,7 +160,12 @@ fn read_input() {
     failure = "{e}"
   }
 
+  close_at_hang_up(hang_ups, wait: 0s)
   _ = queue.put(inbox, :input_ended(failure))
+}
+
+fn close_at_hang_up(hang_ups: SignalQueue, wait: Duration) {
+  if hang_ups.next(wait) is not none { _ = queue.put(inbox, :close) }
 }
 
 fn plan(roads: Roads) {
@@ -160,7 +181,7 @@ fn tick() {
 }
 
 // The first signal closes the service. This returns at the second, which stops it at once.
-fn watch_signals(signals: sockets.SignalQueue) {
+fn watch_signals(signals: SignalQueue) {
   if signals.next() is none { return }
   _ = tasks.cancel_when(
     () => signals.next(),

@@ -45,14 +45,16 @@ fn run_and_stop(
   lines: [(Duration, Text)],
   pauses: List<(Duration, Duration)>,
   input_stays_open: Bool = true,
+  hang_up_times: [Duration] = [],
 ) -> Ending {
   var input = FakeStdin { input: [], stays_open: input_stays_open }, signals = FakeSignals.new()
   for (time, line) in lines { input.after(time, "{line}\n") }
+  for time in hang_up_times { signals.after(time, :hup) }
   for time in [second_signal - 1s, second_signal] { signals.after(time, :term) }
   opened = Clock.monotonic()
   with Heard = Transcript {} {
     with Stdin = take input, Signals = take signals, Stdout = SlowReader { opened, pauses } {
-      summary = run(small_campus())
+      summary = sockets.receive_signals([:hup], hang_ups => run(small_campus(), hang_ups))
       Ending { summary, heard: Heard.text(), time: Clock.monotonic() - opened }
     }
   }
@@ -109,4 +111,21 @@ test "a second signal is still heard while the last messages wait, after the inp
 
   expect second_signal <= time <= second_signal + 3s
   expect summary.unfinished == ["ann"] and summary.output_failure is not none
+}
+
+test "hang-ups that wait for a stalled reader neither stop the worker nor hide a second signal" {
+  pause_ends = each(8s, 1h)
+  Ending { summary, heard, time } = run_and_stop(
+    [
+      (0s, request("ann", "gym", "lab")),
+      (500ms, accept("ann")),
+      (2s, "?\n".repeat(3 * queue_size)),
+    ],
+    [(1s, pause_ends)],
+    hang_up_times: [3s, 4s, 5s],
+  )
+
+  expect second_signal <= time <= second_signal + 6s and summary.unfinished == ["ann"]
+  expect (summary.output_failure is not none) == (pause_ends == 1h)
+  if pause_ends != 1h { expect heard.count(`"type":"closing"`) == 1 }
 }
