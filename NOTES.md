@@ -1,15 +1,8 @@
 # Notes
 
 ## Open questions
-- **May a van that's already late take a new ride?** Not here. Any promise that its plan breaks
-  keeps new rides off it, even ones that would go after the late stop.
-- **Should rides survive a crash?** SPEC.md doesn't ask for it, so nothing is saved.
 - **Can an accepted ride be canceled, or moved off a broken-down van?** Not here. It stays on its
   van until the driver reports the drop-off, or that the rider is missing. Closing waits for that.
-- **Should a student wait for held offers to be answered, before hearing `no_van`?** Not here. The
-  room may come free seconds later, and they have to ask again.
-- **Should every arrangement of a van's offers be tried before one is withdrawn?** Not here. They go
-  back one at a time, so one is sometimes withdrawn although there was a way to keep them all.
 
 ## Rules that must always hold
 1. No held or accepted promise of a pickup or an arrival is broken to fit someone else in.
@@ -31,6 +24,7 @@
 - Requests are searched for in the order that they came. One whose offer was withdrawn goes first,
   and its longest wait still counts from the request.
 - A request is answered from the vans as they are when its search ends.
+- A van that's already late takes no new ride, even one that would go after the late stop.
 - Held offers take up room. A request that doesn't fit beside them ends as `no_van`, and isn't tried
   again if they're declined.
 - A van is parked while its driver's list is empty. A new ride, or an offer that has to move, may
@@ -42,6 +36,8 @@
 - If a wait or a delay leaves room for only some of a van's offers, an older offer stays and a newer
   one is withdrawn. An offer that replaces another is new. But once a driver has a next stop, an
   offer that has to move never takes the room of one that can stay where it is.
+- Not every arrangement of a van's offers is tried. They go back one at a time, so one is sometimes
+  withdrawn although there was a way to keep them all.
 - An offer can be accepted through the whole second of its `accept_by`.
 - Requests that came before closing still get offers, and those can still be accepted.
 - A van that hasn't reported an overdue stop is taken to be running late, a second at a time. A
