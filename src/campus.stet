@@ -151,9 +151,7 @@ pub fn Roads.new(direct: Table) -> Roads {
   }
 
   for via in 0..seconds.size {
-    invariant is_square(seconds) and seconds.size == direct.size
     invariant every done in 0..via { is_no_shortcut(seconds, done) }
-    invariant is_bounded(seconds, direct)
     invariant every from: Place {
       every to: Place { has_way(direct, from, to, time_in(seconds, from, to)) }
     }

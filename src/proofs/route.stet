@@ -63,6 +63,7 @@ proof fn skipping_keeps_promises(plan: Route, roads: Roads, stops: [Stop], skipp
     arrival(roads, plan.origin, plan.leaves, stops.without(skipped), at)
       <= arrival(roads, plan.origin, plan.leaves, stops, if at < skipped { at } else { at + 1 })
   } by {
+    // This is where it matters that no stop is a shortcut.
     skipping_makes_nobody_later(roads, plan.origin, plan.leaves, stops, skipped, at)
   }
 }
