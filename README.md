@@ -78,10 +78,10 @@ dispatch.stet. A van's *plan* is its driver's list with its held offers fitted i
 - **One van.** Every pickup has its drop-off later on the same van, a drop-off isn't taken before
   its pickup, and no ride is on two vans.
 - **Plans.** A plan has every stop of the driver's list, in order, both stops of every held offer,
-  and nothing else. While a van holds an offer, those drives get it to every stop of its
-  plan by that stop's promise. When a plan is rebuilt after a change, no offer is moved or withdrawn
-  if what's left of the plan still keeps every rule. An offer that's declined or expires never
-  moves or withdraws another.
+  and nothing else. While a van holds an offer, those drives get it to every stop of its plan by
+  that stop's promise. When a plan is rebuilt after a change, no offer is moved or withdrawn if
+  what's left of the plan still keeps every rule. Taking off an offer that's declined or has expired
+  never moves or withdraws another.
 - **Accepting.** Only accepting an offer adds stops to a driver's list. The offer has to be the
   latest, and its time can't be up. The list gains just that ride, with the promises that were
   offered, and every stop on it is then on time. A student who accepts the offer that's being held
@@ -108,8 +108,8 @@ out a crash.
 
 The proofs stop short of these, which are **only tested:**
 - The tasks in src/worker.stet: that they keep the time up to date, hand each search back unchanged
-  with its ranking, keep going until the night is over, a second signal comes or output is lost, lose no
-  message without saying so, and close the service at a hang-up.
+  with its ranking, keep going until the night is over, a second signal comes or output is lost,
+  lose no message without saying so, and close the service at a hang-up.
 - Reading the campus file or a line, and finding the van, the ride and the places that it names.
 - The limits that a request gets from the policy, `too_big`, `closed`, and the order of searches.
 - Where a van is taken to be after a stop, and how the passing time makes it later.
@@ -117,5 +117,6 @@ The proofs stop short of these, which are **only tested:**
 - What the messages say and when they're sent, apart from `no_van` and an offer's van and promises.
 
 The tests include random nights, and the built program with 50 vans, 400 places and 5,000 requests,
-and with 1,000 places. A random night draws its own policy, has drivers report out of turn, and checks each answer, list
-and estimate against a model that tries every spot and keeps its own time for each van.
+and with 1,000 places. A random night draws its own policy, has drivers report out of turn, and
+checks each answer, list and estimate against a model that tries every way and every spot, and keeps
+its own time for each van.

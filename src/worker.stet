@@ -50,7 +50,7 @@ fn NightClock.now(self) -> Int {
   (@opened + (Clock.monotonic() - @opened_monotonic)).seconds()
 }
 
-// Hang-ups have a queue of their own, so that they never count toward the two signals that stop it.
+// Hang-ups have a queue of their own, so that they never count as a first or a second signal.
 pub fn run(campus: Campus, hang_ups: SignalQueue) -> Summary {
   clock = NightClock { opened: Clock.now(), opened_monotonic: Clock.monotonic() }
   var night = Dispatch.new(campus, clock.now())
