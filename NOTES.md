@@ -1,22 +1,26 @@
 # Notes
 
 ## Open questions
-- **Can an accepted ride be canceled, or moved off a broken-down van?** Not here. It stays on its
-  van until the driver reports the drop-off, or that the rider is missing. Closing waits for that.
+None.
 
 ## Rules that must always hold
 1. No held or accepted promise of a pickup or an arrival is broken to fit someone else in.
 2. A van is never planned to carry more people than it has seats, or more wheelchairs than it has
    spaces.
-3. Whoever is picked up is dropped off later, by the same van.
+3. Whoever is picked up is dropped off later, by the same van, unless that van breaks down.
 4. Once a driver has a next stop, nothing is put ahead of it.
 5. A student gets the best offer that keeps every rule, hears `no_van` only if there's none, and
    only rides if they accept in time.
-6. Closing strands nobody: the worker keeps going until every accepted ride is finished. A hang-up
-   is a closing.
+6. Closing leaves nobody behind: the worker keeps going until every accepted ride is finished, even
+   a stranded one. A hang-up is a closing.
 7. A `position` that shows that a van hasn't moved never makes an estimate earlier.
 8. An offer never depends on another student's stop to be on time: taking a ride off a plan makes
    nobody later.
+9. An accepted ride is never lost. Until it ends, it's on exactly one van, or it's stranded and no
+   van in service has a spot for it.
+10. No rescue or cancellation makes another accepted ride miss a promise, and no rescue overfills a
+    van or changes a driver's next stop.
+11. A van that's out of service holds no offer and gains no stop.
 
 ## Other rules
 - The best offer has the least total of the new party's arrival time and the time that it adds to
@@ -46,6 +50,17 @@
 - A driver may report stops out of turn, apart from a drop-off before its pickup, or a pickup that
   would overfill the van at some later stop.
 - Each party gets its own stop and its own time to get on or off, even at the same place.
+- After a cancellation, a van's offers stay, move or are withdrawn as after a driver's report. An
+  estimate is sent again only if it has moved as far as after any other change.
+- A stranded ride counts as accepted, so `accept` and `decline` are errors for it.
+- Only its two promises limit a rescue that keeps them, as for an offer that has to move. The limit
+  on detours applies to a rescue with new promises.
+- A rescue is final, even if a better van comes back a moment later. With no longest wait, it may go
+  to a parked van that has reported a long delay.
+- A breakdown sends `service`, the withdrawals, the empty list, and then `ended` or `stranded` for
+  each party, in the order of rescue. Any `moved` comes after all of those.
+- A van that's out of service may still report its stops, positions and delays. Only `in_service`
+  brings it back.
 - A road with a large time isn't quite closed: a van still takes it if there's no quicker way.
 - A time in the campus file, and a van's delays together, can be at most a day. A van or a party can
   have at most 1,000 seats and 1,000 wheelchairs.
