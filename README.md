@@ -35,6 +35,7 @@ Each message is a line of JSON with a `type`. These come on standard input:
 | `request` | `ride`, `from`, `to`, `seats`, and optionally `wheelchairs` | `ride` is a name that's new tonight. A wheelchair doesn't take a seat |
 | `accept` | `ride`, `offer` | Takes the offer with that number |
 | `decline` | `ride` | Gives up a request or its offer |
+| `cancel` | `ride` | Gives up a ride at any stage, unless the party is aboard |
 | `picked_up`, `dropped_off`, `no_show` | `van`, `ride` | The van is leaving that stop |
 | `position` | `van`, `place` | The van is there now |
 | `delay` | `van`, `seconds` | The van will be that much later than was thought |
@@ -44,6 +45,10 @@ A `position` at the place where the van was last known to be (its start, or its 
 reported stop) keeps what's left of its delay: the van leaves at the later of now and when it was
 already going to. A `position` anywhere else, or any report on a stop, ends the delay. So a tracker
 that flickers between two places ends a delay too.
+
+A `cancel` takes the ride's stops off the list, even the driver's next stop. The van stays at its
+last known place and keeps its delay, so one that turns around needs a `position` for good
+estimates.
 
 These go to standard output. Times are in UTC. One that ends in `at` is an estimate, and
 `pickup_by` and `arrive_by` are promises.
@@ -55,7 +60,7 @@ These go to standard output. Times are in UTC. One that ends in `at` is an estim
 | `confirmed` | `ride`, `van`, `pickup_by`, `arrive_by` | The ride is on the driver's list |
 | `estimate` | `ride`, `pickup_at` until they're aboard, `arrive_at`, `late` | `late` means that a delay will break a promise |
 | `stops` | `van`, `stops` | The driver's whole list. A stop has `action`, `ride`, `place`, `seats`, `wheelchairs` and `at` |
-| `ended` | `ride`, `outcome` | `arrived`, `no_show`, `declined`, `expired`, `no_van`, `too_big`, `closed` or `unfinished` |
+| `ended` | `ride`, `outcome` | `arrived`, `no_show`, `declined`, `canceled`, `expired`, `no_van`, `too_big`, `closed` or `unfinished` |
 | `closing` | | New requests now end as `closed` |
 | `error` | `line`, `message` | That line was ignored |
 

@@ -69,7 +69,7 @@ pub type Dispatch {
   // Only the end of the input lets the night end with rides left.
   claim every method except [end_input] { (@phase is :cut_off) == (old @phase is :cut_off) }
   // Drivers' lists are left alone, but for what `handle` says, until the night is over.
-  claim every method except [read, handle, accept, report, shut_down] {
+  claim every method except [read, handle, accept, cancel, report, shut_down] {
     has_same_lists(old @vans, @vans)
   }
 
@@ -93,12 +93,14 @@ pub fn Dispatch.read(edit self, line_number: Int, line: [u8]) {
 
 fn Dispatch.handle(edit self, input: messages.Input) {
   claim input is :accept(_) or adds_no_stops(old @vans, @vans)
-  claim input is :picked_up(_) | :dropped_off(_) | :no_show(_) or keeps_stops(old @vans, @vans)
+  claim input is :picked_up(_) | :dropped_off(_) | :no_show(_) | :cancel(_)
+    or keeps_stops(old @vans, @vans)
 
   match input {
     :request(request) => @request(request)
     :accept(acceptance) => @accept(@find_ride(acceptance.ride), acceptance.offer)
     :decline(named) => @decline(@find_ride(named.ride))
+    :cancel(named) => @cancel(@find_ride(named.ride))
     :picked_up(stop) => @report(@find_van(stop.van), :finished(@find_ride(stop.ride), :pickup))
     :dropped_off(stop) => @report(@find_van(stop.van), :finished(@find_ride(stop.ride), :dropoff))
     :no_show(stop) => @report(@find_van(stop.van), :missing(@find_ride(stop.ride)))
@@ -268,7 +270,7 @@ pub fn Dispatch.start_search(edit self) -> Search? {
 
   if @searching is not none { return none }
   while @queue.pop_front() is some(number) {
-    booking = @bookings.get(number) else continue  // It was declined while it waited.
+    booking = @bookings.get(number) else continue  // It was given up while it waited.
     @searching = number
     next = Search {
       wish: booking.wish,
@@ -300,7 +302,7 @@ pub fn Dispatch.finish_search(edit self, done: Search, ranked: [Candidate]) {
   if @bookings.has(number) {
     @answer(number, @best_now(done, ranked))
   } else {
-    @searching = none  // It was declined during the search.
+    @searching = none  // It was given up during the search.
   }
 }
 
@@ -448,6 +450,13 @@ fn Dispatch.decline(edit self, number: Int) {
   @release(number, :declined)
 }
 
+fn Dispatch.cancel(edit self, number: Int) {
+  match @bookings[number].stage {
+    :waiting | :offered(_) => @release(number, :canceled)
+    :accepted(van, _) => @report(van, :canceled(number))
+  }
+}
+
 // Ends a ride that hasn't been accepted, and frees any room that was held for it.
 fn Dispatch.release(edit self, number: Int, outcome: Outcome) {
   proved require @bookings.get(number) is some(booking) and booking.stage is not :accepted(_, _)
@@ -512,13 +521,14 @@ fn Dispatch.report(edit self, van: Size, report: Report) {
   }
 
   prove every number in displaced { offered_van(@bookings, number) == van }
-  prove if report is :finished(number, :dropoff) | :missing(number) {
+  prove if report is :finished(number, :dropoff) | :missing(number) | :canceled(number) {
     report.ends(number) and accepted_van(@bookings, number) == van
   }
 
   match report {
     :finished(number, :dropoff) => @output.push(end(edit @bookings, number, :arrived))
     :missing(number) => @output.push(end(edit @bookings, number, :no_show))
+    :canceled(number) => @output.push(end(edit @bookings, number, :canceled))
     :finished(_, :pickup) | :delayed(_) | :passing(_) => {}
   }
 
@@ -534,7 +544,7 @@ fn Dispatch.report(edit self, van: Size, report: Report) {
 
   withdrawals = requeue(edit @bookings, edit @queue, displaced)
   proof one_van_changed(old @vans, old @bookings, @vans, @bookings, van)
-  @announce(van, has_new_stops: report is :finished(_, _) | :missing(_))
+  @announce(van, has_new_stops: report is :finished(_, _) | :missing(_) | :canceled(_))
   @output.append(withdrawals)
 }
 

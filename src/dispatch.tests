@@ -1,7 +1,7 @@
 import time { Timestamp }
 import ./samples {
-  accept, bat, campus_file, close, closed_road_file, decline, delay, demo_file, position, request,
-  small_campus, stop_report,
+  accept, bat, campus_file, cancel, close, closed_road_file, decline, delay, demo_file, owl,
+  position, request, small_campus, stop_report,
 }
 
 fn open() -> Dispatch { Dispatch.new(small_campus(), 0) }
@@ -505,4 +505,71 @@ test "a drive may pass through several places, in the direction of its roads" {
   var night = Dispatch.new(campus.parse(one_way_file), 0)
   (from, to, times) = each(("gym", "union", "60/360 270/570"), ("gate", "gym", "120/420 1050/1350"))
   expect night.tell(request("di", from, to)) == ["offer 1 to di: owl {times}"]
+}
+
+// The demo's campus, with these vans.
+fn demo_night(vans: Str = owl) -> Dispatch { Dispatch.new(campus.parse(demo_file(vans: vans)), 0) }
+
+// Asks for a ride, and accepts the offer.
+fn Dispatch.book(edit self, name: Str, from: Str, to: Str, seats: Int = 1, wheelchairs: Int = 0) {
+  _ = @tell(request(name, from, to, seats, wheelchairs))
+  expect @tell(accept(name))[0] == "{name} confirmed"
+}
+
+test "a canceled ride's stops go, even the next one, and the van keeps its delay" {
+  var night = fetching_ann()
+  night.book("bob", "north-hall", "labs")
+  _ = night.tell(delay("owl", 60))
+  expect night.tell(cancel("ann"))
+    == ["ann canceled", "bob 480 650", "owl [+bob north-hall 480, -bob labs 650]"]
+  expect night.tell(stop_report("picked_up", "owl", "ann")) == ["error: ride ann has ended"]
+  _ = night.tell(stop_report("picked_up", "owl", "bob"))
+  expect night.tell(cancel("bob")) == ["error: that rider has already been picked up"]
+  expect night.tell(stop_report("dropped_off", "owl", "bob")) == ["bob arrived", "owl []"]
+}
+
+test "a van that a cancellation leaves parked can't leave before now" {
+  var night = demo_night()
+  night.book("ann", "north-hall", "depot")
+  expect night.wait_until(100) == [] and night.tell(cancel("ann")) == ["ann canceled", "owl []"]
+  expect night.tell(request("bob", "depot", "library")) == ["offer 1 to bob: owl 100/400 250/550"]
+}
+
+test "a stop that a cancellation makes the next one is overdue at once" {
+  var night = demo_night()
+  night.book("ann", "north-hall", "labs")
+  night.book("bob", "library", "depot")
+  expect night.wait_until(400) == []
+  expect night.tell(cancel("ann"))
+    == ["ann canceled", "bob 370 520", "owl [+bob library 370, -bob depot 520]"]
+}
+
+test "an offer that a cancellation leaves ahead of the next stop is searched for again" {
+  var night = fetching_zed("library")
+  night.book("ann", "north-hall", "labs")
+  expect night.tell(request("bob", "library", "union"))[0].starts_with("offer 1 to bob: owl 180")
+  expect night.tell(cancel("zed")) == [
+    "zed canceled",
+    "ann 420 590",
+    "owl [+ann north-hall 420, -ann labs 590]",
+    "offer 1 to bob withdrawn",
+    "offer 2 to bob: owl 830/1130 950/1250",
+  ]
+}
+
+test "a ride can be canceled while it's on offer, being searched for or in the queue" {
+  var night = open()
+  _ = night.tell(request("ann", "depot", "dorm", 3))
+  for name in ["bob", "cat"] { night.read(1, request(name, "gym", "lab")) }
+  running = night.start_search() else panic("bob is waiting")
+  for name in ["ann", "bob", "cat"] { night.read(1, cancel(name)) }
+  night.run_search(running)
+  expect night.heard() == ["ann canceled", "bob canceled", "cat canceled"]
+  expect night.tell(request("dan", "depot", "dorm", 3)) == ["offer 1 to dan: A 0/60 250/310"]
+}
+
+test "canceling the last ride ends a night that's closing" {
+  var night = fetching_ann()
+  _ = night.tell(close)
+  expect night.tell(cancel("ann")) == ["ann canceled", "owl []"] and night.is_finished()
 }

@@ -5,8 +5,8 @@ import server/scenarios {
   CommandResult, HostProcess, becomes_true, move_clock, run_command, start_command, wait,
 }
 import ./samples {
-  accept, bat, campus_file, close, closed_road_file, delay, demo_file, owl, position, request,
-  stop_report,
+  accept, bat, campus_file, cancel, close, closed_road_file, delay, demo_file, owl, position,
+  request, stop_report,
 }
 
 fn with_campus(scene: fn()) {
@@ -263,11 +263,11 @@ test "a student is refused if no van that has room can come in time" with scenar
   })
 }
 
-// Runs the worker on this campus and these lines, and expects it to send just this message.
-fn expect_only(message: Str, file: Str, lines: [Text]) {
+// Runs the worker on this campus and these lines, and expects it to send just this output.
+fn expect_only(output: Str, file: Str, lines: [Text]) {
   scenarios.run(main, autostart: false, files: [("campus", file)], () => {
     expect run_command("campus", input: "{lines.join("\n")}\n")
-      == CommandResult { stdout: "{message}\n" }
+      == CommandResult { stdout: "{output}\n" }
   })
 }
 
@@ -307,4 +307,18 @@ test "a van's delays add up until it has moved" with scenarios {
 test "the way around a closed road has to be within the longest wait" with scenarios {
   file = closed_road_file(`{"max_wait_seconds": 319}`)
   expect_only(no_van_for_bob, file, [request("bob", "labs", "north-hall")])
+}
+
+test "a ride that's unknown or has ended can't be canceled" with scenarios {
+  messages = [
+    `{"type":"error","line":1,"message":"there's no ride named ann"}`,
+    `{"type":"ended","ride":"ann","outcome":"too_big"}`,
+    `{"type":"error","line":3,"message":"ride ann has ended"}`,
+  ]
+
+  expect_only(messages.join("\n"), demo_file(), [
+    cancel("ann"),
+    request("ann", "depot", "library", 7),
+    cancel("ann"),
+  ])
 }

@@ -8,6 +8,7 @@ pub type Input =
   | request(Request)
   | accept(Acceptance)
   | decline(RideName)
+  | cancel(RideName)
   | picked_up(StopReport)
   | dropped_off(StopReport)
   | no_show(StopReport)
@@ -68,7 +69,17 @@ pub data ListedStop {
 
 // The last message about a ride. Every request that isn't an error gets exactly one.
 pub data Ending { ride: Text, outcome: Outcome }
-pub type Outcome = too_big | no_van | closed | declined | expired | no_show | arrived | unfinished
+
+pub type Outcome =
+  | too_big
+  | no_van
+  | closed
+  | declined
+  | expired
+  | canceled
+  | no_show
+  | arrived
+  | unfinished
 
 pub data BadLine { line: Int, message: Text }
 

@@ -8,7 +8,7 @@ import ./campus { Campus, Policy, Roads, Room, Seconds, Vehicle }
 import ./dispatch { Dispatch, Search }
 import ./messages { Estimate, ListedStop, Offer, Outcome, stamp }
 import ./route { Action, Ride }
-import ./samples { accept, close, decline, delay, position, request, stop_report }
+import ./samples { accept, cancel, close, decline, delay, position, request, stop_report }
 import ./search { Wish }
 
 const places: List<Text> = ["p", "q", "r", "s"]
@@ -27,6 +27,7 @@ type Night {
   campus: Campus,
   worker: Dispatch,
   rng: random.Rng,
+  has_upsets: Bool,  // whether rides are canceled
   now: Int = 0,
   is_closing: Bool = false,
   searching: Search? = none,
@@ -50,7 +51,7 @@ fn outline(stops: [ListedStop]) -> List<(Text, Action)> {
   stops.map(stop => (copy stop.ride, stop.action))
 }
 
-fn Night.new(seed: u32) -> Night {
+fn Night.new(seed: u32, has_upsets: Bool) -> Night {
   var rng = random.new(seed)
   times: List<List<Seconds>> = List.filled_by(4, from => List.filled_by(4, to => if from == to {
     0
@@ -83,7 +84,7 @@ fn Night.new(seed: u32) -> Night {
     }
   }
 
-  Night { campus, worker: Dispatch.new(campus, 0), rng }
+  Night { campus, worker: Dispatch.new(campus, 0), rng, has_upsets }
 }
 
 // Sends a line, and checks what comes back.
@@ -128,7 +129,8 @@ fn Night.listen(edit self) {
         @waiting.retain(ride => ride != ending.ride)
         @withdrawn.swap_remove(ending.ride)
         was_accepted = @accepted.swap_remove(ending.ride) is not none
-        expect was_accepted == (ending.outcome is :arrived | :no_show)
+        expect ending.outcome is :canceled
+          or was_accepted == (ending.outcome is :arrived | :no_show)
       }
       :stops(list) => {
         van = van_names.find(list.van) else panic("there's no such van")
@@ -330,17 +332,18 @@ fn Night.report_delay(edit self, van: Size, lost: Int) {
 }
 
 // A parked van can't leave before now, and a van can't have left a stop that it hasn't reported.
-fn Night.wait(edit self, length: Int) {
-  @now += length
-  for van in 0..2 {
-    due = match @drivers[van].stops.first() {
-      some(next) => @arrivals(van)[0] + @wishes[next.ride].ride.stop_seconds
-      none => @drivers[van].leaves
-    }
-
-    @drivers[van].leaves += max(@now - due, 0)
+fn Night.catch_up(edit self, van: Size) {
+  due = match @drivers[van].stops.first() {
+    some(next) => @arrivals(van)[0] + @wishes[next.ride].ride.stop_seconds
+    none => @drivers[van].leaves
   }
 
+  @drivers[van].leaves += max(@now - due, 0)
+}
+
+fn Night.wait(edit self, length: Int) {
+  @now += length
+  for van in 0..2 { @catch_up(van) }
   @worker.set_time(@now)
   @listen()
 }
@@ -436,8 +439,36 @@ fn Night.give_up(edit self, ride: Str) {
   expect @ended.get(ride) == :declined and others.all(other => @offers.has(other))
 }
 
+// A student may cancel at any stage, unless they're aboard. That makes nobody else later.
+fn Night.call_off(edit self, ride: Str) {
+  if @ended.has(ride) or @drivers.any(driver => driver.aboard.has(ride)) {
+    return @send_in_vain(cancel(ride))
+  }
+
+  for van in 0..2 {
+    stops = copy @drivers[van].stops
+    if not stops.any(stop => stop.ride == ride) { continue }
+    before = @arrivals(van)
+    @drivers[van].stops.retain(stop => stop.ride != ride)
+    @drivers[van].awaits_list = true
+    @catch_up(van)
+    for at, time in @arrivals(van) {
+      expect stops.find(@drivers[van].stops[at]) is some(was_at) and time <= before[was_at]
+    }
+  }
+
+  @send(cancel(ride))
+  expect @ended.get(ride) == :canceled
+}
+
+fn Night.upset(edit self) {
+  rides = if @rng.below(2) == 0 { @accepted.keys() } else { @wishes.keys() }
+  if @rng.choice(rides.last_items(6)) is some(ride) { @call_off(ride) }
+}
+
 fn Night.step(edit self) {
   van = @rng.below(2)
+  if @has_upsets and @rng.below(10) == 0 { return @upset() }
   match @rng.below(21) {
     0..=3 => @ask()
     4..=9 => @plan()
@@ -451,8 +482,8 @@ fn Night.step(edit self) {
 }
 
 // Plays a night to its end, and returns how many parties got where they were going.
-fn play(seed: u32) -> Int {
-  var night = Night.new(seed)
+fn play(seed: u32, has_upsets: Bool = false) -> Int {
+  var night = Night.new(seed, has_upsets)
   for _ in 0..300 { night.step() }
   night.is_closing = true
   night.send(close)
@@ -469,6 +500,11 @@ fn play(seed: u32) -> Int {
 test "every rule holds through a random night" (seed: u32) {
   set_time_limit(120s)
   _ = play(seed)
+}
+
+test "every rule holds through a random night with upsets" (seed: u32) {
+  set_time_limit(120s)
+  _ = play(seed, has_upsets: true)
 }
 
 test "those nights aren't quiet ones" { expect play(each(1, 2, 3)) >= 8 }

@@ -51,12 +51,12 @@ pub type Route {
 }
   claim is_paired(@stops)
   claim is_within(@room, @stops)
-  // The next stop only changes when the driver reports on a stop.
-  claim every method except [finish, abandon] {
+  // The next stop only changes when the driver reports on a stop, or a ride is taken off.
+  claim every method except [finish, abandon, remove] {
     old @is_tentative or (old @stops).is_empty() or @stops.first() == (old @stops).first()
   }
   // Delays, positions and passing time move the estimates, and nothing else.
-  claim every method except [insert, restore, finish, abandon] { @stops == old @stops }
+  claim every method except [insert, restore, finish, abandon, remove] { @stops == old @stops }
   claim every method { @is_tentative == old @is_tentative and @room == old @room }
 
 // Every pickup has its drop-off later in the list, and a ride has no other stops.
@@ -331,6 +331,7 @@ fn Route.set_off(edit self, origin: Place, leaves: Int) {
 pub table Mismatch | message: Str {
   no_such_stop     | "that stop isn't on this van's list"
   not_aboard       | "that rider hasn't been picked up"
+  aboard           | "that rider has already been picked up"
   would_overfill   | "taking that rider out of turn would overfill the van"
 }
 
@@ -383,10 +384,25 @@ pub fn Route.abandon(edit self, number: Int, now: Int) {
   claim every stop in old @stops { stop.ride.number == number or @stops.has(stop) }
 
   pickup = @find(number, :pickup) else fail Mismatch.no_such_stop
+  place = @stops[pickup].place()
+  @remove(number)
+  @set_off(place, now)
+}
+
+// Takes both of a ride's stops off the list, and leaves the van as it was.
+pub fn Route.remove(edit self, number: Int) {
+  claim succeeds == any stop in old @stops { stop.ride.number == number and stop.action is :pickup }
+  claim if fails { identical(self, old self) }
+  claim if succeeds {
+    @stops == (old @stops).filter(stop => stop.ride.number != number)
+  }
+
+  claim @origin == old @origin and @leaves == old @leaves
+
+  pickup = @find(number, :pickup) else fail Mismatch.aboard
   dropoff = @find(number, :dropoff) else panic("every pickup has a drop-off")
   proof removal_frees_room(@room, @stops, pickup, dropoff)
   proof removal_is_filter(@stops, number, pickup, dropoff)
   _ = @stops.remove(dropoff)
-  missed = @stops.remove(pickup)
-  @set_off(missed.place(), now)
+  _ = @stops.remove(pickup)
 }

@@ -118,3 +118,7 @@ pub const close = `{"type":"close"}`
 pub fn decline(name: Str) -> Text {
   json.object().put("type", "decline").put("ride", name).finish()
 }
+
+pub fn cancel(name: Str) -> Text {
+  json.object().put("type", "cancel").put("ride", name).finish()
+}

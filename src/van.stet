@@ -29,7 +29,8 @@ pub type Van {
   claim every method except [accept] {
     every stop in @route.stops { (old @route.stops).has(stop) }
   }
-  // Only a driver's own report takes a stop away, or changes the next one. `report` says which.
+  // Only a driver's report or a cancellation takes a stop away, or changes the next one. `report`
+  // says which.
   claim every method except [report] {
     (every stop in old @route.stops { @route.stops.has(stop) })
       and ((old @route.stops).is_empty() or @route.stops.first() == (old @route.stops).first())
@@ -102,14 +103,16 @@ pub spec fn accounts_for(before: Held, after: Held, displaced: [Int]) -> Bool {
   }) and (every number in displaced { before.has(number) })
 }
 
+// News of a van, from its driver or from a party that has canceled.
 pub type Report =
   | delayed(Seconds)
   | passing(Place)
   | finished(number: Int, Action)
   | missing(number: Int)
+  | canceled(number: Int)
 
 pub spec fn Report.ends(self, number: Int) -> Bool {
-  self is :finished(ended, :dropoff) | :missing(ended) and ended == number
+  self is :finished(ended, :dropoff) | :missing(ended) | :canceled(ended) and ended == number
 }
 
 // The held rides that a change has left no room for, by number.
@@ -213,11 +216,11 @@ pub fn Van.report(edit self, roads: Roads, report: Report, now: Int) -> Displace
     }
   }
 
-  claim if succeeds and report is :missing(number) {
+  claim if succeeds and report is :missing(number) | :canceled(number) {
     @route.stops == (old @route.stops).filter(stop => stop.ride.number != number)
   }
 
-  // A ride leaves the van when it's dropped off or missing, and then leaves no stop behind.
+  // A ride leaves the van when it's dropped off, missing or canceled, and leaves no stop behind.
   claim if succeeds {
     every number: Int {
       if report.ends(number) {
@@ -230,11 +233,13 @@ pub fn Van.report(edit self, roads: Roads, report: Report, now: Int) -> Displace
 
   // A van that hasn't moved keeps what's left of its delay. Any other sighting ends the delay.
   claim if report is :passing(place) { @route.origin == place }
+  claim if report is :canceled(_) { @route.origin == old @route.origin }
   claim if succeeds {
-    @route.leaves == match report {
-      :delayed(seconds) => old @route.leaves + seconds
-      :passing(place) if place == old @route.origin => max(old @route.leaves, now)
-      :passing(_) | :finished(_, _) | :missing(_) => now
+    match report {
+      :delayed(seconds) => @route.leaves == old @route.leaves + seconds
+      :passing(place) if place == old @route.origin => @route.leaves == max(old @route.leaves, now)
+      :passing(_) | :finished(_, _) | :missing(_) => @route.leaves == now
+      :canceled(_) => @route.leaves >= old @route.leaves
     }
   }
 
@@ -255,6 +260,10 @@ pub fn Van.report(edit self, roads: Roads, report: Report, now: Int) -> Displace
     :passing(place) => @route.locate(place, now)
     :finished(number, action) => @route.finish(number, action, now)
     :missing(number) => @route.abandon(number, now)
+    :canceled(number) => {
+      @route.remove(number)
+      @route.catch_up(roads, now)  // The van may now be parked, or overdue at its new next stop.
+    }
   }
 
   @revision += 1
