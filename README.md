@@ -39,6 +39,8 @@ Each message is a line of JSON with a `type`. These come on standard input:
 | `picked_up`, `dropped_off`, `no_show` | `van`, `ride` | The van is leaving that stop |
 | `position` | `van`, `place` | The van is there now |
 | `delay` | `van`, `seconds` | The van will be that much later than was thought |
+| `off_duty` | `van` | The van is out of service. It finishes its list, but loses its offers and gets no new rides |
+| `in_service` | `van`, `place` | The van is in service, and leaves that place now. Any delay is over |
 | `close` | | Take no more requests |
 
 A `position` at the place where the van was last known to be (its start, or its latest position or
@@ -60,6 +62,7 @@ These go to standard output. Times are in UTC. One that ends in `at` is an estim
 | `confirmed` | `ride`, `van`, `pickup_by`, `arrive_by` | The ride is on the driver's list |
 | `estimate` | `ride`, `pickup_at` until they're aboard, `arrive_at`, `late` | `late` means that a delay will break a promise |
 | `stops` | `van`, `stops` | The driver's whole list. A stop has `action`, `ride`, `place`, `seats`, `wheelchairs` and `at` |
+| `service` | `van`, `in_service` | The van has gone out of service, or has come back. A repeat isn't answered with one |
 | `ended` | `ride`, `outcome` | `arrived`, `no_show`, `declined`, `canceled`, `expired`, `no_van`, `too_big`, `closed` or `unfinished` |
 | `closing` | | New requests now end as `closed` |
 | `error` | `line`, `message` | That line was ignored |

@@ -59,9 +59,16 @@ pub fn total_arrival_time(van: Route, roads: Roads, stops: [Stop]) -> Int {
 }
 
 // `has_next_stop` says, for each van, whether there's anything on its driver's list.
-pub fn best_choice(plans: [Route], has_next_stop: [Bool], roads: Roads, wish: Wish) -> Choice? {
+pub fn best_choice(
+  plans: [Route],
+  has_next_stop: [Bool],
+  roads: Roads,
+  wish: Wish,
+  out_of_service: [Int] = [],
+) -> Choice? {
   var choices = List<Choice>()
   for van, plan in plans {
+    if out_of_service.has(van) { continue }
     before = total_arrival_time(plan, roads, plan.stops)
     for pickup in 0..=plan.stops.size {
       if pickup == 0 and has_next_stop[van] { continue }

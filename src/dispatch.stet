@@ -106,6 +106,8 @@ fn Dispatch.handle(edit self, input: messages.Input) {
     :no_show(stop) => @report(@find_van(stop.van), :missing(@find_ride(stop.ride)))
     :position(position) => @report(@find_van(position.van), :passing(@find_place(position.place)))
     :delay(delay) => @report(@find_van(delay.van), :delayed(delay.seconds))
+    :off_duty(named) => @leave_service(@find_van(named.van))
+    :in_service(position) => @enter_service(@find_van(position.van), @find_place(position.place))
     :close => @close()
   }
 }
@@ -307,18 +309,22 @@ pub fn Dispatch.finish_search(edit self, done: Search, ranked: [Candidate]) {
 }
 
 // The ranking only holds for the vans whose plans are as the search saw them. So this compares the
-// cheapest of those with each van that has changed, for better or worse.
+// cheapest of those with each van that has changed, for better or worse. It ranks vans that are out
+// of service too, since they may be back before it ends.
 fn Dispatch.best_now(self, done: Search, ranked: [Candidate]) -> (Size, Fit)? {
   spec is_sound =
     is_copy_of(done, @vans) and is_ranking(ranked, done.plans, @campus.roads, done.wish)
   claim if is_sound { is_best_offer(result, @vans, @campus.roads, done.wish) }
 
-  cheapest =
-    ranked.first_where(ranking => @vans[ranking.van].revision == done.revisions[ranking.van])
+  cheapest = ranked.first_where(ranking => {
+    @vans[ranking.van].is_in_service and @vans[ranking.van].revision == done.revisions[ranking.van]
+  })
+
   var fits = List<(Size, Fit)>()
   for at, van in @vans {
     invariant every (each, fit) in fits {
       each < at
+        and @vans[each].is_in_service
         and is_best_fit(fit, @vans[each].plan, @campus.roads, done.wish)
         and is_least_cost(fit.cost, @vans[each].plan, @campus.roads, done.wish)
     }
@@ -329,12 +335,14 @@ fn Dispatch.best_now(self, done: Search, ranked: [Candidate]) -> (Size, Fit)? {
 
     invariant every each in 0..at {
       if is_sound
+          and @vans[each].is_in_service
           and (cheapest?.van == each or @vans[each].revision != done.revisions[each])
           and has_spot(@vans[each].plan, @campus.roads, done.wish) {
         any found in fits { found.0 == each }
       }
     }
 
+    if not van.is_in_service { continue }
     if cheapest?.van != at and van.revision == done.revisions[at] { continue }
     if search.best_fit(van.plan, @campus.roads, done.wish) is some(fit) { fits.push((at, fit)) }
   }
@@ -510,7 +518,7 @@ fn requeue(edit bookings: Bookings, edit queue: Deque<Int>, displaced: Displaced
 
 fn Dispatch.report(edit self, van: Size, report: Report) {
   claim adds_no_stops(old @vans, @vans)
-  claim if report is :delayed(_) | :passing(_) { has_same_lists(old @vans, @vans) }
+  claim if report is :delayed(_) | :passing(_) | :starting(_) { has_same_lists(old @vans, @vans) }
 
   if report is :delayed(seconds) and @vans[van].route.leaves + seconds > @now + day {
     fail Rejected { message: "a van's delays can't add up to more than a day" }
@@ -529,7 +537,7 @@ fn Dispatch.report(edit self, van: Size, report: Report) {
     :finished(number, :dropoff) => @output.push(end(edit @bookings, number, :arrived))
     :missing(number) => @output.push(end(edit @bookings, number, :no_show))
     :canceled(number) => @output.push(end(edit @bookings, number, :canceled))
-    :finished(_, :pickup) | :delayed(_) | :passing(_) => {}
+    :finished(_, :pickup) | :delayed(_) | :passing(_) | :starting(_) => {}
   }
 
   prove every number: Int {
@@ -546,6 +554,26 @@ fn Dispatch.report(edit self, van: Size, report: Report) {
   proof one_van_changed(old @vans, old @bookings, @vans, @bookings, van)
   @announce(van, has_new_stops: report is :finished(_, _) | :missing(_) | :canceled(_))
   @output.append(withdrawals)
+}
+
+fn Dispatch.leave_service(edit self, van: Size) {
+  claim not @vans[van].is_in_service
+
+  if not @vans[van].is_in_service { return }
+  @announce_service(van, in_service: false)
+  displaced = @vans[van].leave_service()
+  @output.append(requeue(edit @bookings, edit @queue, displaced))
+  proof one_van_changed(old @vans, old @bookings, @vans, @bookings, van)
+}
+
+fn Dispatch.enter_service(edit self, van: Size, place: Place) {
+  if not @vans[van].is_in_service { @announce_service(van, in_service: true) }
+  @vans[van].enter_service()
+  @report(van, :starting(place))
+}
+
+fn Dispatch.announce_service(edit self, van: Size, in_service: Bool) {
+  @output.push(:service(messages.Service { van: @campus.vehicles[van].name, in_service }))
 }
 
 // Sends the estimates that have moved, and the driver's list if it or any of those has changed.

@@ -1,7 +1,7 @@
 import time { Timestamp }
 import ./samples {
-  accept, bat, campus_file, cancel, close, closed_road_file, decline, delay, demo_file, owl,
-  position, request, small_campus, stop_report,
+  accept, bat, campus_file, cancel, close, closed_road_file, decline, delay, demo_file, in_service,
+  off_duty, owl, position, request, small_campus, stop_report,
 }
 
 fn open() -> Dispatch { Dispatch.new(small_campus(), 0) }
@@ -28,6 +28,7 @@ fn brief(output: Output) -> Text {
       )
       "{list.van} [{stops.join(", ")}]"
     }
+    :service(service) => "{service.van} {if service.in_service { "in" } else { "out of" }} service"
     :ended(ending) => "{ending.ride} {ending.outcome}"
     :closing => "closing"
     :error(bad) => "error: {bad.message}"
@@ -572,4 +573,43 @@ test "canceling the last ride ends a night that's closing" {
   var night = fetching_ann()
   _ = night.tell(close)
   expect night.tell(cancel("ann")) == ["ann canceled", "owl []"] and night.is_finished()
+}
+
+const both_vans: Text = "{owl}, {bat}"
+
+test "a van that goes off duty gives up its offers, and finishes its list" {
+  var night = demo_night(both_vans)
+  night.book("ann", "library", "union")
+  expect night.tell(request("bob", "library", "union"))[0].starts_with("offer 1 to bob: owl")
+  expect night.tell(off_duty("owl"))
+    == ["owl out of service", "offer 1 to bob withdrawn", "offer 2 to bob: bat 330/630 450/750"]
+  expect night.tell(off_duty("owl")) == []
+  expect night.tell(stop_report("picked_up", "owl", "ann"))[0] == "ann aboard 90"
+  expect night.tell(stop_report("dropped_off", "owl", "ann")) == ["ann arrived", "owl []"]
+}
+
+test "a search counts the vans that are in service when it ends" {
+  (before, during, answer) = each(
+    ("", off_duty("owl"), "offer 1 to bob: bat 330/630 450/750"),
+    (off_duty("owl"), "", "offer 1 to bob: bat 330/630 450/750"),
+    (off_duty("owl"), in_service("owl", "depot"), "offer 1 to bob: owl 120/420 240/540"),
+    (off_duty("bat"), off_duty("owl"), "bob no_van"),
+  )
+
+  var night = demo_night(both_vans)
+  _ = night.tell(before)
+  night.read(1, request("bob", "library", "union"))
+  running = night.start_search() else panic("bob is waiting")
+  night.read(2, during)
+  night.run_search(running)
+  expect night.heard().last() == answer
+}
+
+test "in_service ends a delay, even for a van that was in service and hasn't moved" {
+  var night = fetching_ann()
+  _ = night.tell(delay("owl", 900))
+  service: List<Text> = if each(true, false) { ["owl in service"] } else { [] }
+  if not service.is_empty() { _ = night.tell(off_duty("owl")) }
+  expect night.tell(in_service("owl", "depot"))
+    == service + ["ann 120 240", "owl [+ann library 120, -ann union 240]"]
 }

@@ -56,15 +56,17 @@ spec fn is_copy_of(copied: Search, vans: [Van]) -> Bool {
   }
 }
 
-// Whether `best` is the cheapest spot that any van allows, on the earlier van if there's a tie.
-// It's none only if no van allows any.
+// Whether `best` is the cheapest spot that any van in service allows, on the earlier van if there's
+// a tie. It's none only if none of them allows any.
 spec fn is_best_offer(best: (Size, Fit)?, vans: [Van], roads: Roads, wish: Wish) -> Bool {
   (if best is some((chosen, fit)) {
-    chosen < vans.size and is_best_fit(fit, vans[chosen].plan, roads, wish)
+    chosen < vans.size
+      and vans[chosen].is_in_service
+      and is_best_fit(fit, vans[chosen].plan, roads, wish)
   })
     and every at, van in vans {
       every spot: Spot {
-        if is_allowed(van.plan, roads, wish, spot) {
+        if van.is_in_service and is_allowed(van.plan, roads, wish, spot) {
           cost = cost_at(van.plan, roads, wish.ride, spot)
           best is some((chosen, fit)) and (fit.cost < cost or (fit.cost == cost and chosen <= at))
         }

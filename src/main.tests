@@ -5,8 +5,8 @@ import server/scenarios {
   CommandResult, HostProcess, becomes_true, move_clock, run_command, start_command, wait,
 }
 import ./samples {
-  accept, bat, campus_file, cancel, close, closed_road_file, delay, demo_file, owl, position,
-  request, stop_report,
+  accept, bat, campus_file, cancel, close, closed_road_file, delay, demo_file, in_service, off_duty,
+  owl, position, request, stop_report,
 }
 
 fn with_campus(scene: fn()) {
@@ -320,5 +320,23 @@ test "a ride that's unknown or has ended can't be canceled" with scenarios {
     cancel("ann"),
     request("ann", "depot", "library", 7),
     cancel("ann"),
+  ])
+}
+
+const owl_is_out = `{"type":"service","van":"owl","in_service":false}`
+const no_van_for_ann = `{"type":"ended","ride":"ann","outcome":"no_van"}`
+
+test "a van that's off duty isn't offered, whatever else it reports" with scenarios {
+  expect_only("{owl_is_out}\n{no_van_for_ann}", demo_file(), [
+    off_duty("owl"),
+    request("ann", "depot", "library"),
+  ])
+  expect_only("{owl_is_out}\n{no_van_for_bob}", demo_file(), [
+    delay("owl", 86_400),
+    in_service("owl", "depot"),
+    delay("owl", 86_400),
+    off_duty("owl"),
+    position("owl", "library"),
+    request("bob", "library", "union"),
   ])
 }

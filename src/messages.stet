@@ -14,6 +14,8 @@ pub type Input =
   | no_show(StopReport)
   | position(Position)
   | delay(Delay)
+  | off_duty(VanName)
+  | in_service(Position)
   | close
 
 pub data Request { ride: Name, from: Text, to: Text, seats: Count, wheelchairs: Count = 0 }
@@ -21,6 +23,7 @@ pub data Request { ride: Name, from: Text, to: Text, seats: Count, wheelchairs: 
 // It names the offer, so that an answer to a withdrawn offer isn't taken as one to its replacement.
 pub data Acceptance { ride: Text, offer: Int }
 pub data RideName { ride: Text }
+pub data VanName { van: Text }
 pub data StopReport { van: Text, ride: Text }
 pub data Position { van: Text, place: Text }
 pub data Delay { van: Text, seconds: Seconds }
@@ -33,6 +36,7 @@ pub type Output =
   | confirmed(Confirmation)
   | estimate(Estimate)
   | stops(StopList)
+  | service(Service)
   | ended(Ending)
   | error(BadLine)
   | closing
@@ -66,6 +70,8 @@ pub data ListedStop {
   wheelchairs: Count,
   at: Timestamp,
 }
+
+pub data Service { van: Text, in_service: Bool }
 
 // The last message about a ride. Every request that isn't an error gets exactly one.
 pub data Ending { ride: Text, outcome: Outcome }

@@ -7,8 +7,10 @@ import ./by_hand
 import ./campus { Campus, Policy, Roads, Room, Seconds, Vehicle }
 import ./dispatch { Dispatch, Search }
 import ./messages { Estimate, ListedStop, Offer, Outcome, stamp }
-import ./route { Action, Ride }
-import ./samples { accept, cancel, close, decline, delay, position, request, stop_report }
+import ./route { Action, Ride, Route }
+import ./samples {
+  accept, cancel, close, decline, delay, in_service, off_duty, position, request, stop_report,
+}
 import ./search { Wish }
 
 const places: List<Text> = ["p", "q", "r", "s"]
@@ -21,13 +23,15 @@ type Driver {
   stops: List<ListedStop> = [],
   aboard: Map<Text, Room> = Map(),
   awaits_list: Bool = false,
+  is_in_service: Bool = true,
+  was_told_in_service: Bool = true,
 }
 
 type Night {
   campus: Campus,
   worker: Dispatch,
   rng: random.Rng,
-  has_upsets: Bool,  // whether rides are canceled
+  has_upsets: Bool,  // whether rides are canceled, and vans go out of service
   now: Int = 0,
   is_closing: Bool = false,
   searching: Search? = none,
@@ -95,7 +99,7 @@ fn Night.send(edit self, line: Str) {
 
 fn Night.listen(edit self) {
   var new_ride: Text? = none, estimated = Set<Text>()
-  for output in @worker.take_output() {
+  for at, output in @worker.take_output() {
     match output {
       :offer(offer) => {
         expect not @offers.has(offer.ride)
@@ -136,6 +140,7 @@ fn Night.listen(edit self) {
         van = van_names.find(list.van) else panic("there's no such van")
         before = outline(@drivers[van].stops)
         expect outline(list.stops.filter(stop => new_ride != stop.ride)) == before
+        expect @drivers[van].is_in_service or outline(list.stops) == before
         expect before.is_empty() or outline(list.stops)[0] == before[0]
         @drivers[van].awaits_list = false
         @drivers[van].stops = list.stops
@@ -149,6 +154,11 @@ fn Night.listen(edit self) {
         if @estimates.put(estimate.ride, estimate) is some(earlier) {
           expect @is_out_of_date(earlier, estimate)
         }
+      }
+      :service(service) => {
+        van = van_names.find(service.van) else panic("there's no such van")
+        expect at == 0 and service.in_service != @drivers[van].was_told_in_service
+        @drivers[van].was_told_in_service = service.in_service
       }
       :error(bad) => panic("a fair line was refused: {bad.message}")
       :closing => {}
@@ -247,6 +257,8 @@ fn Night.check_plan(self, van: Size) {
   expect listed == outline(driver.stops)
   expect held_count == 2 * @offers.count((_, offer) => offer.van == van_names[van])
   expect held_count == 0 or by_hand.can_drive(plan, @campus.roads, plan.stops)
+  expect driver.was_told_in_service == driver.is_in_service
+  expect held_count == 0 or driver.is_in_service
 }
 
 // Drives the list in the mind: it has to deliver just this van's riders, without overfilling it.
@@ -399,13 +411,17 @@ fn Night.plan(edit self) {
   }
 }
 
+fn Night.best_choice(self, plans: [Route], wish: Wish) -> by_hand.Choice? {
+  has_next_stop = @drivers.map(driver => not driver.stops.is_empty())
+  out_of_service = [0, 1].filter(van => not @drivers[van].is_in_service)
+  by_hand.best_choice(plans, has_next_stop, @campus.roads, wish, out_of_service)
+}
+
 // A student gets the best offer there is, and is refused only if there's none.
 fn Night.finish_search(edit self, old_search: Search) {
   ride = rider(old_search)
   has_left = @ended.has(ride)
-  plans = @worker.vans.map(van => copy van.plan)
-  has_next_stop = @drivers.map(driver => not driver.stops.is_empty())
-  best = by_hand.best_choice(plans, has_next_stop, @campus.roads, @wishes[ride])
+  best = @best_choice(@worker.vans.map(van => copy van.plan), @wishes[ride])
 
   @worker.finish_search(old_search, search.rank(old_search.plans, @campus.roads, old_search.wish))
   @listen()
@@ -461,14 +477,28 @@ fn Night.call_off(edit self, ride: Str) {
   expect @ended.get(ride) == :canceled
 }
 
-fn Night.upset(edit self) {
-  rides = if @rng.below(2) == 0 { @accepted.keys() } else { @wishes.keys() }
-  if @rng.choice(rides.last_items(6)) is some(ride) { @call_off(ride) }
+fn Night.go_off_duty(edit self, van: Size) {
+  @drivers[van].is_in_service = false
+  @send(off_duty(van_names[van]))
+}
+
+fn Night.go_on_duty(edit self, van: Size, place: Size) {
+  @drivers[van] = Driver { ..@drivers[van], is_in_service: true, origin: place, leaves: @now }
+  @send(in_service(van_names[van], places[place]))
+}
+
+fn Night.upset(edit self, van: Size) {
+  match @rng.below(8) {
+    0 => if @rng.choice(@accepted.keys()) is some(ride) { @call_off(ride) }
+    1 => if @rng.choice(@wishes.keys().last_items(6)) is some(ride) { @call_off(ride) }
+    2 => @go_off_duty(van)
+    else => @go_on_duty(van, @rng.below(4))
+  }
 }
 
 fn Night.step(edit self) {
   van = @rng.below(2)
-  if @has_upsets and @rng.below(10) == 0 { return @upset() }
+  if @has_upsets and @rng.below(5) == 0 { return @upset(van) }
   match @rng.below(21) {
     0..=3 => @ask()
     4..=9 => @plan()

@@ -323,7 +323,7 @@ pub fn Route.locate(edit self, place: Place, now: Int) {
 }
 
 // This replaces any earlier guess or delay.
-fn Route.set_off(edit self, origin: Place, leaves: Int) {
+pub fn Route.set_off(edit self, origin: Place, leaves: Int) {
   @origin = origin
   @leaves = leaves
 }

@@ -122,3 +122,11 @@ pub fn decline(name: Str) -> Text {
 pub fn cancel(name: Str) -> Text {
   json.object().put("type", "cancel").put("ride", name).finish()
 }
+
+pub fn off_duty(van: Str) -> Text {
+  json.object().put("type", "off_duty").put("van", van).finish()
+}
+
+pub fn in_service(van: Str, place: Str) -> Text {
+  json.object().put("type", "in_service").put("van", van).put("place", place).finish()
+}

@@ -13,6 +13,7 @@ pub type Van {
   pub readonly plan: Route,
   pub readonly revision: Int = 0,
   pub readonly held: Held,
+  pub readonly is_in_service: Bool = true,
 }
   // The plan is the driver's route, in its order, with both stops of each held offer and no others.
   claim is_built_on(@plan, @route)
@@ -37,6 +38,9 @@ pub type Van {
   }
   claim every method except [accept, report] { @route.stops == old @route.stops }
   claim every method { @route.room == old @route.room }
+  // A van that's out of service holds no offer, and so has none to accept.
+  claim @is_in_service or @held.is_empty()
+  claim every method except [leave_service, enter_service] { @is_in_service == old @is_in_service }
 
 // The rides that are on offer, by number, from the oldest offer to the newest.
 pub type Held = Map<Int, Ride>
@@ -107,6 +111,7 @@ pub spec fn accounts_for(before: Held, after: Held, displaced: [Int]) -> Bool {
 pub type Report =
   | delayed(Seconds)
   | passing(Place)
+  | starting(Place)
   | finished(number: Int, Action)
   | missing(number: Int)
   | canceled(number: Int)
@@ -131,16 +136,18 @@ pub spec fn Van.can_keep_offers(self, roads: Roads) -> Bool {
 
 pub fn Van.new(parked: Route) -> Van {
   proved require not parked.is_tentative
-  claim result.route == parked and result.held.is_empty()
+  claim result.route == parked and result.held.is_empty() and result.is_in_service
 
   Van { route: parked, plan: parked.to_plan(), held: Map() }
 }
 
 // Keeps room for a ride, or returns false if it doesn't fit at this spot in the plan.
 pub fn Van.hold(edit self, roads: Roads, ride: Ride, spot: Spot) -> Bool {
-  // A spot is refused only for a promise, the seats, or a next stop that the driver really has.
+  // In service, a van refuses a spot only for a promise, the seats, or a next stop that the driver
+  // really has.
   claim result
-    == old (spot.dropoff <= @plan.stops.size
+    == old (@is_in_service
+      and spot.dropoff <= @plan.stops.size
       and (spot.pickup > 0 or @route.stops.is_empty())
       and (every stop in @plan.stops { stop.ride.number != ride.number })
       and is_within(@plan.room, with_ride(@plan.stops, ride, spot))
@@ -152,7 +159,7 @@ pub fn Van.hold(edit self, roads: Roads, ride: Ride, spot: Spot) -> Bool {
     }
   }
 
-  if not @plan.insert(roads, ride, spot) { return false }
+  if not @is_in_service or not @plan.insert(roads, ride, spot) { return false }
   proof adding_keeps_order(@route.stops, old @plan.stops, @plan.stops, ride)
   @held[ride.number] = ride
   @revision += 1
@@ -207,7 +214,10 @@ pub fn Van.accept(edit self, roads: Roads, number: Int) -> Displaced {
 
 pub fn Van.report(edit self, roads: Roads, report: Report, now: Int) -> Displaced {
   // A report takes away the stops that it's about, and no others.
-  claim if report is :delayed(_) | :passing(_) { succeeds and @route.stops == old @route.stops }
+  claim if report is :delayed(_) | :passing(_) | :starting(_) {
+    succeeds and @route.stops == old @route.stops
+  }
+
   claim if succeeds and report is :finished(number, action) {
     any at, stop in old @route.stops {
       stop.ride.number == number
@@ -232,13 +242,13 @@ pub fn Van.report(edit self, roads: Roads, report: Report, now: Int) -> Displace
   }
 
   // A van that hasn't moved keeps what's left of its delay. Any other sighting ends the delay.
-  claim if report is :passing(place) { @route.origin == place }
+  claim if report is :passing(place) | :starting(place) { @route.origin == place }
   claim if report is :canceled(_) { @route.origin == old @route.origin }
   claim if succeeds {
     match report {
       :delayed(seconds) => @route.leaves == old @route.leaves + seconds
       :passing(place) if place == old @route.origin => @route.leaves == max(old @route.leaves, now)
-      :passing(_) | :finished(_, _) | :missing(_) => @route.leaves == now
+      :passing(_) | :starting(_) | :finished(_, _) | :missing(_) => @route.leaves == now
       :canceled(_) => @route.leaves >= old @route.leaves
     }
   }
@@ -258,6 +268,7 @@ pub fn Van.report(edit self, roads: Roads, report: Report, now: Int) -> Displace
   match report {
     :delayed(seconds) => @route.delay(seconds)
     :passing(place) => @route.locate(place, now)
+    :starting(place) => @route.set_off(place, now)
     :finished(number, action) => @route.finish(number, action, now)
     :missing(number) => @route.abandon(number, now)
     :canceled(number) => {
@@ -279,6 +290,21 @@ pub fn Van.catch_up(edit self, roads: Roads, now: Int) -> Displaced {
   @revision += 1
   replan(edit @plan, edit @held, @route, roads)
 }
+
+// Gives up every offer. The driver's list stays.
+pub fn Van.leave_service(edit self) -> Displaced {
+  claim not @is_in_service and @route == old @route
+  claim is_distinct(result) and accounts_for(old @held, @held, result)
+
+  displaced = @held.keys()
+  @is_in_service = false
+  @held.clear()
+  @plan = @route.to_plan()
+  @revision += 1
+  displaced
+}
+
+pub fn Van.enter_service(edit self) { @is_in_service = true }
 
 // The driver can follow the plan with any of its offers, and without the others.
 proof fn offers_stand_alone(van: Van, roads: Roads, stays: fn(Int) -> Bool) {
