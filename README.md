@@ -40,6 +40,7 @@ Each message is a line of JSON with a `type`. These come on standard input:
 | `position` | `van`, `place` | The van is there now |
 | `delay` | `van`, `seconds` | The van will be that much later than was thought |
 | `off_duty` | `van` | The van is out of service. It finishes its list, but loses its offers and gets no new rides |
+| `breakdown` | `van`, `place` | The same, and its list is emptied. Parties that are aboard get off at that place |
 | `in_service` | `van`, `place` | The van is in service, and leaves that place now. Any delay is over |
 | `close` | | Take no more requests |
 
@@ -63,15 +64,20 @@ These go to standard output. Times are in UTC. One that ends in `at` is an estim
 | `estimate` | `ride`, `pickup_at` until they're aboard, `arrive_at`, `late` | `late` means that a delay will break a promise |
 | `stops` | `van`, `stops` | The driver's whole list. A stop has `action`, `ride`, `place`, `seats`, `wheelchairs` and `at` |
 | `service` | `van`, `in_service` | The van has gone out of service, or has come back. A repeat isn't answered with one |
+| `stranded` | `ride`, `place` | The party's van has broken down, and it waits at that place |
 | `ended` | `ride`, `outcome` | `arrived`, `no_show`, `declined`, `canceled`, `expired`, `no_van`, `too_big`, `closed` or `unfinished` |
 | `closing` | | New requests now end as `closed` |
 | `error` | `line`, `message` | That line was ignored |
 
+## Breakdowns
+A party that gets off where it was going ends as `arrived`. Every other accepted ride of the van is
+*stranded*. It never ends as `no_van`. It waits, and can be canceled.
+
 ## Closing
-After `close`, SIGTERM or Ctrl-C, the worker goes on until every accepted ride is finished, and
-exits with 0. At a second signal or the end of its input it can't wait for them, so it names any
-that are left, and then exits with 1. It exits with 2 for a bad campus file or unreadable input, and
-3 if output was lost. Nothing is saved between runs.
+After `close`, SIGTERM or Ctrl-C, the worker goes on until every accepted ride is finished, even
+a stranded one, and exits with 0. At a second signal or the end of its input it can't wait for them,
+so it names any that are left, and then exits with 1. It exits with 2 for a bad campus file or
+unreadable input, and 3 if output was lost. Nothing is saved between runs.
 
 A hang-up (SIGHUP) closes the service just as `close` does, and never counts as either of the two
 signals. Under `nohup` it's ignored.

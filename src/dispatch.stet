@@ -1,6 +1,6 @@
 // The night's state, and how each message changes it. It doesn't read the clock or wait: the caller
 // tells it the time, runs its searches and sends its output.
-part dispatch_rules, proofs/dispatch
+part rescue, dispatch_rules, proofs/dispatch
 
 import ./campus { Campus, Place, Roads, Room, day }
 import ./forecast { Forecast }
@@ -12,7 +12,9 @@ import ./search {
 import ./van { Displaced, Report, Van, is_distinct }
 
 // An accepted ride keeps the forecast that its party was last sent.
-type Stage = waiting | offered(Hold) | accepted(van: Size, told: Forecast?)
+type Stage = waiting | offered(Hold) | accepted(van: Size, told: Forecast?) | stranded
+
+fn Stage.was_accepted(self) -> Bool { self is :accepted(_, _) | :stranded }
 
 data Hold { van: Size, ride: Ride, accept_by: Int }
 
@@ -32,6 +34,7 @@ pub type Dispatch {
   bookings: Bookings = Map(),       // the rides that haven't ended
   queue: Deque<Int> = Deque(),      // the rides to search for, in turn
   searching: Int? = none,           // the ride whose search is running
+  stranded: StrandedParties = Map(),
   last_search: ProofOnly<Search?> = proof_only(none),
   pub readonly output: List<Output> = [],
 }
@@ -42,6 +45,9 @@ pub type Dispatch {
   claim every at, van in @vans { has_only_its_own(van, at, @bookings) }
   // Whoever has been offered a van, or has accepted one, has stops on it.
   claim every number, booking in @bookings { has_its_place(booking.stage, number, @vans) }
+  // Whoever is stranded is in line to be rescued, and nobody else is.
+  claim every number, booking in @bookings { (booking.stage is :stranded) == @stranded.has(number) }
+  claim every number, party in @stranded { @bookings.has(number) and party.ride.number == number }
   // Everyone else has one search to come, or running.
   claim every number, booking in @bookings {
     (booking.stage is :waiting) == (@queue.items().has(number) or @searching == number)
@@ -69,7 +75,7 @@ pub type Dispatch {
   // Only the end of the input lets the night end with rides left.
   claim every method except [end_input] { (@phase is :cut_off) == (old @phase is :cut_off) }
   // Drivers' lists are left alone, but for what `handle` says, until the night is over.
-  claim every method except [read, handle, accept, cancel, report, shut_down] {
+  claim every method except [read, handle, accept, cancel, report, break_down, shut_down] {
     has_same_lists(old @vans, @vans)
   }
 
@@ -93,7 +99,7 @@ pub fn Dispatch.read(edit self, line_number: Int, line: [u8]) {
 
 fn Dispatch.handle(edit self, input: messages.Input) {
   claim input is :accept(_) or adds_no_stops(old @vans, @vans)
-  claim input is :picked_up(_) | :dropped_off(_) | :no_show(_) | :cancel(_)
+  claim input is :picked_up(_) | :dropped_off(_) | :no_show(_) | :cancel(_) | :breakdown(_)
     or keeps_stops(old @vans, @vans)
 
   match input {
@@ -107,6 +113,7 @@ fn Dispatch.handle(edit self, input: messages.Input) {
     :position(position) => @report(@find_van(position.van), :passing(@find_place(position.place)))
     :delay(delay) => @report(@find_van(delay.van), :delayed(delay.seconds))
     :off_duty(named) => @leave_service(@find_van(named.van))
+    :breakdown(position) => @break_down(@find_van(position.van), @find_place(position.place))
     :in_service(position) => @enter_service(@find_van(position.van), @find_place(position.place))
     :close => @close()
   }
@@ -165,6 +172,7 @@ pub fn Dispatch.is_finished(self) -> Bool {
   claim if @phase is not :open
       and @queue.is_empty()
       and @searching is none
+      and @stranded.is_empty()
       and (every van in @vans { van.plan.stops.is_empty() }) {
     result
   }
@@ -181,10 +189,11 @@ pub fn Dispatch.is_finished(self) -> Bool {
 pub fn Dispatch.shut_down(edit self) -> List<Text> {
   claim @bookings.is_empty()
   claim every _, booking in old @bookings {
-    booking.stage is not :accepted(_, _) or result.has(booking.name)
+    not booking.stage.was_accepted() or result.has(booking.name)
   }
 
   @vans.clear()
+  @stranded.clear()
   @searching = none
   var unfinished = List<Text>()
   numbers = @bookings.keys().sorted()
@@ -193,13 +202,13 @@ pub fn Dispatch.shut_down(edit self) -> List<Text> {
     invariant every each, booking in old @bookings {
       @bookings.get(each) == booking
         or (not @bookings.has(each)
-          and (booking.stage is not :accepted(_, _) or unfinished.has(booking.name)))
+          and (not booking.stage.was_accepted() or unfinished.has(booking.name)))
     }
 
     invariant every left, _ in @bookings { numbers[at..].has(left) }
 
     booking = @bookings[number]
-    if booking.stage is :accepted(_, _) {
+    if booking.stage.was_accepted() {
       unfinished.push(booking.name)
       @output.push(end(edit @bookings, number, :unfinished))
     } else {
@@ -409,7 +418,7 @@ fn Dispatch.accept(edit self, number: Int, offer: Int) {
   }
 
   booking = @bookings[number]
-  if booking.stage is :accepted(_, _) {
+  if booking.stage.was_accepted() {
     fail Rejected { message: "ride {booking.name} has already been accepted" }
   }
 
@@ -451,7 +460,7 @@ fn Dispatch.accept(edit self, number: Int, offer: Int) {
 
 fn Dispatch.decline(edit self, number: Int) {
   booking = @bookings[number]
-  if booking.stage is :accepted(_, _) {
+  if booking.stage.was_accepted() {
     fail Rejected { message: "ride {booking.name} has already been accepted" }
   }
 
@@ -462,12 +471,16 @@ fn Dispatch.cancel(edit self, number: Int) {
   match @bookings[number].stage {
     :waiting | :offered(_) => @release(number, :canceled)
     :accepted(van, _) => @report(van, :canceled(number))
+    :stranded => {
+      @stranded.retain((other, _) => other != number)
+      @output.push(end(edit @bookings, number, :canceled))
+    }
   }
 }
 
 // Ends a ride that hasn't been accepted, and frees any room that was held for it.
 fn Dispatch.release(edit self, number: Int, outcome: Outcome) {
-  proved require @bookings.get(number) is some(booking) and booking.stage is not :accepted(_, _)
+  proved require @bookings.get(number) is some(booking) and not booking.stage.was_accepted()
 
   // Nobody else is affected.
   claim every other: Int {

@@ -1,7 +1,7 @@
 import time { Timestamp }
 import ./samples {
-  accept, bat, campus_file, cancel, close, closed_road_file, decline, delay, demo_file, in_service,
-  off_duty, owl, position, request, small_campus, stop_report,
+  accept, bat, breakdown, campus_file, cancel, close, closed_road_file, decline, delay, demo_file,
+  in_service, off_duty, owl, position, request, small_campus, stop_report,
 }
 
 fn open() -> Dispatch { Dispatch.new(small_campus(), 0) }
@@ -29,6 +29,7 @@ fn brief(output: Output) -> Text {
       "{list.van} [{stops.join(", ")}]"
     }
     :service(service) => "{service.van} {if service.in_service { "in" } else { "out of" }} service"
+    :stranded(party) => "{party.ride} stranded at {party.place}"
     :ended(ending) => "{ending.ride} {ending.outcome}"
     :closing => "closing"
     :error(bad) => "error: {bad.message}"
@@ -612,4 +613,37 @@ test "in_service ends a delay, even for a van that was in service and hasn't mov
   if not service.is_empty() { _ = night.tell(off_duty("owl")) }
   expect night.tell(in_service("owl", "depot"))
     == service + ["ann 120 240", "owl [+ann library 120, -ann union 240]"]
+}
+
+test "a party that's aboard has arrived if the van breaks down where it was going" {
+  var night = demo_night(both_vans)
+  night.book("ann", "library", "union")
+  _ = night.tell(stop_report("picked_up", "owl", "ann"))
+  expect night.tell(breakdown("owl", "union")) == ["owl out of service", "owl []", "ann arrived"]
+}
+
+test "a breakdown withdraws the offers and strands the riders, even of a van that's off duty" {
+  var night = fetching_ann()
+  _ = night.tell(request("bob", "library", "union"))
+  going_out: List<Text> = ["owl out of service", "offer 1 to bob withdrawn"]
+  emptied: List<Text> = ["owl []", "ann stranded at library"]
+  if each(true, false) {
+    expect night.tell(off_duty("owl")) == going_out + ["bob no_van"]
+    expect night.tell(breakdown("owl", "union")) == emptied
+  } else {
+    expect night.tell(breakdown("owl", "union")) == going_out + emptied + ["bob no_van"]
+  }
+
+  expect night.tell(breakdown("owl", "labs")) == []
+}
+
+test "a stranded ride waits through closing, and only a cancellation ends it" {
+  var night = fetching_ann()
+  _ = night.tell(breakdown("owl", "depot")) + night.tell(close)
+  expect night.tell(each(accept("ann"), decline("ann")))
+    == ["error: ride ann has already been accepted"]
+  expect night.tell(stop_report(each("picked_up", "no_show"), "owl", "ann"))
+    == ["error: that stop isn't on this van's list"]
+  expect night.wait_until(50_000) == [] and not night.is_finished()
+  expect night.tell(cancel("ann")) == ["ann canceled"] and night.is_finished()
 }

@@ -42,7 +42,7 @@ spec fn has_only_its_own(van: Van, at: Int, bookings: Bookings) -> Bool {
 
 spec fn has_its_place(stage: Stage, number: Int, vans: [Van]) -> Bool {
   match stage {
-    :waiting => true
+    :waiting | :stranded => true
     :offered(hold) => hold.van < vans.size and vans[hold.van].held.get(number) == hold.ride
     :accepted(at, _) => at < vans.size and serves(vans[at].route.stops, number)
   }

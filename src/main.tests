@@ -5,8 +5,8 @@ import server/scenarios {
   CommandResult, HostProcess, becomes_true, move_clock, run_command, start_command, wait,
 }
 import ./samples {
-  accept, bat, campus_file, cancel, close, closed_road_file, delay, demo_file, in_service, off_duty,
-  owl, position, request, stop_report,
+  accept, bat, breakdown, campus_file, cancel, close, closed_road_file, delay, demo_file,
+  in_service, off_duty, owl, position, request, stop_report,
 }
 
 fn with_campus(scene: fn()) {
@@ -339,4 +339,90 @@ test "a van that's off duty isn't offered, whatever else it reports" with scenar
     position("owl", "library"),
     request("bob", "library", "union"),
   ])
+}
+
+const owl_is_back = `{"type":"service","van":"owl","in_service":true}`
+
+test "a van that has broken down isn't offered, but still counts for too_big" with scenarios {
+  messages = [
+    owl_is_out,
+    `{"type":"ended","ride":"cy","outcome":"too_big"}`,
+    `{"type":"ended","ride":"di","outcome":"no_van"}`,
+  ]
+
+  expect_only(messages.join("\n"), demo_file(vans: "{owl}, {bat}"), [
+    breakdown("owl", "library"),
+    request("cy", "library", "union", 7),
+    request("di", "library", "union", 0, 1),
+  ])
+}
+
+test "only a change of service is announced" with scenarios {
+  bat_is_out = owl_is_out.replace("owl", "bat")
+  expect_only("{owl_is_out}\n{bat_is_out}\n{owl_is_back}", demo_file(vans: "{owl}, {bat}"), [
+    in_service("owl", "depot"),
+    off_duty("owl"),
+    off_duty("owl"),
+    breakdown("owl", "labs"),
+    breakdown("bat", "labs"),
+    off_duty("bat"),
+    in_service("owl", "labs"),
+    in_service("owl", "labs"),
+  ])
+}
+
+test "a van comes back at the place that it gives" with scenarios {
+  file = demo_file(`{"max_wait_seconds": 419}`)
+  expect_only("{owl_is_out}\n{owl_is_back}\n{no_van_for_bob}", file, [
+    breakdown("owl", "depot"),
+    in_service("owl", "north-hall"),
+    request("bob", "depot", "library"),
+  ])
+}
+
+test "an unknown van or place changes nobody's service" with scenarios {
+  messages = [
+    `{"type":"error","line":1,"message":"there's no van named fox"}`,
+    `{"type":"error","line":2,"message":"there's no place named moon"}`,
+    owl_is_out,
+    `{"type":"error","line":4,"message":"there's no place named moon"}`,
+    no_van_for_ann,
+  ]
+
+  expect_only(messages.join("\n"), demo_file(), [
+    off_duty("fox"),
+    breakdown("owl", "moon"),
+    off_duty("owl"),
+    in_service("owl", "moon"),
+    request("ann", "depot", "library"),
+  ])
+}
+
+// Asks for a ride, and accepts the offer.
+fn book(worker: HostProcess, name: Str, from: Str, to: Str, seats: Int = 1, wheelchairs: Int = 0) {
+  send(worker, request(name, from, to, seats, wheelchairs))
+  expect_to_hear(worker, `"type":"offer","ride":"` + name)
+  send(worker, accept(name))
+  expect_to_hear(worker, `"type":"confirmed","ride":"` + name)
+}
+
+test "a ride that's still stranded when the input ends is named" with scenarios {
+  scenarios.run(main, autostart: false, files: [("campus", demo_file())], () => {
+    worker = start_command("campus")
+    for name in ["ann", "bob"] { book(worker, name, "library", "union") }
+    send(worker, stop_report("picked_up", "owl", "ann"))
+    send(worker, breakdown("owl", "labs"))
+    send(worker, cancel("ann"))
+    worker.close_input()
+    expect worker.wait_for_exit(1s) == 1
+    expect worker.stdout().lines().last_items(6) == [
+      owl_is_out,
+      `{"type":"stops","van":"owl","stops":[]}`,
+      `{"type":"stranded","ride":"ann","place":"labs"}`,
+      `{"type":"stranded","ride":"bob","place":"library"}`,
+      `{"type":"ended","ride":"ann","outcome":"canceled"}`,
+      `{"type":"ended","ride":"bob","outcome":"unfinished"}`,
+    ]
+    expect worker.stderr() == "shuttle: these accepted rides weren't finished: bob\n"
+  })
 }

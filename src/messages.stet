@@ -15,6 +15,7 @@ pub type Input =
   | position(Position)
   | delay(Delay)
   | off_duty(VanName)
+  | breakdown(Position)
   | in_service(Position)
   | close
 
@@ -37,6 +38,7 @@ pub type Output =
   | estimate(Estimate)
   | stops(StopList)
   | service(Service)
+  | stranded(Stranding)
   | ended(Ending)
   | error(BadLine)
   | closing
@@ -72,6 +74,7 @@ pub data ListedStop {
 }
 
 pub data Service { van: Text, in_service: Bool }
+pub data Stranding { ride: Text, place: Text }
 
 // The last message about a ride. Every request that isn't an error gets exactly one.
 pub data Ending { ride: Text, outcome: Outcome }

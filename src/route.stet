@@ -51,12 +51,14 @@ pub type Route {
 }
   claim is_paired(@stops)
   claim is_within(@room, @stops)
-  // The next stop only changes when the driver reports on a stop, or a ride is taken off.
-  claim every method except [finish, abandon, remove] {
+  // The next stop only changes when the driver reports on a stop, or rides are taken off.
+  claim every method except [finish, abandon, remove, clear] {
     old @is_tentative or (old @stops).is_empty() or @stops.first() == (old @stops).first()
   }
   // Delays, positions and passing time move the estimates, and nothing else.
-  claim every method except [insert, restore, finish, abandon, remove] { @stops == old @stops }
+  claim every method except [insert, restore, finish, abandon, remove, clear] {
+    @stops == old @stops
+  }
   claim every method { @is_tentative == old @is_tentative and @room == old @room }
 
 // Every pickup has its drop-off later in the list, and a ride has no other stops.
@@ -406,3 +408,5 @@ pub fn Route.remove(edit self, number: Int) {
   _ = @stops.remove(dropoff)
   _ = @stops.remove(pickup)
 }
+
+pub fn Route.clear(edit self) { @stops.clear() }

@@ -130,3 +130,7 @@ pub fn off_duty(van: Str) -> Text {
 pub fn in_service(van: Str, place: Str) -> Text {
   json.object().put("type", "in_service").put("van", van).put("place", place).finish()
 }
+
+pub fn breakdown(van: Str, place: Str) -> Text {
+  json.object().put("type", "breakdown").put("van", van).put("place", place).finish()
+}

@@ -30,13 +30,13 @@ pub type Van {
   claim every method except [accept] {
     every stop in @route.stops { (old @route.stops).has(stop) }
   }
-  // Only a driver's report or a cancellation takes a stop away, or changes the next one. `report`
-  // says which.
-  claim every method except [report] {
+  // Only a driver's report, a cancellation or a breakdown takes a stop away, or changes the next
+  // one. `report` says which.
+  claim every method except [report, clear_list] {
     (every stop in old @route.stops { @route.stops.has(stop) })
       and ((old @route.stops).is_empty() or @route.stops.first() == (old @route.stops).first())
   }
-  claim every method except [accept, report] { @route.stops == old @route.stops }
+  claim every method except [accept, report, clear_list] { @route.stops == old @route.stops }
   claim every method { @route.room == old @route.room }
   // A van that's out of service holds no offer, and so has none to accept.
   claim @is_in_service or @held.is_empty()
@@ -302,6 +302,15 @@ pub fn Van.leave_service(edit self) -> Displaced {
   @plan = @route.to_plan()
   @revision += 1
   displaced
+}
+
+pub fn Van.clear_list(edit self) {
+  proved require not @is_in_service
+  claim @route.stops.is_empty() and @held.is_empty()
+
+  @route.clear()
+  @plan = @route.to_plan()
+  @revision += 1
 }
 
 pub fn Van.enter_service(edit self) { @is_in_service = true }
