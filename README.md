@@ -65,13 +65,24 @@ These go to standard output. Times are in UTC. One that ends in `at` is an estim
 | `stops` | `van`, `stops` | The driver's whole list. A stop has `action`, `ride`, `place`, `seats`, `wheelchairs` and `at` |
 | `service` | `van`, `in_service` | The van has gone out of service, or has come back. A repeat isn't answered with one |
 | `stranded` | `ride`, `place` | The party's van has broken down, and it waits at that place |
+| `moved` | `ride`, `van`, `pickup_by`, `arrive_by` | A stranded ride is on this driver's list now |
 | `ended` | `ride`, `outcome` | `arrived`, `no_show`, `declined`, `canceled`, `expired`, `no_van`, `too_big`, `closed` or `unfinished` |
 | `closing` | | New requests now end as `closed` |
 | `error` | `line`, `message` | That line was ignored |
 
 ## Breakdowns
 A party that gets off where it was going ends as `arrived`. Every other accepted ride of the van is
-*stranded*. It never ends as `no_van`. It waits, and can be canceled.
+*stranded*. It never ends as `no_van`. It waits, and can be canceled. It gets no offer, but is put
+on a van in service as soon as there's a spot, and before any request is answered.
+- Earlier breakdowns go first. Within one, those who were aboard go first, and then the others, each
+  in the order of its first stop. A party with no spot holds nobody up.
+- A party that wasn't aboard gets the best spot that keeps both of its promises.
+- If there's none, or it was aboard, it gets the spot and the promises that a new request from where
+  it waits would get, but with no longest wait.
+
+The ride joins the list as if it had been offered that spot and had accepted at once. It's sent
+`moved` in place of `confirmed`, and is then like any other. A rescue's search isn't on the other
+thread, so the next message waits for it.
 
 ## Closing
 After `close`, SIGTERM or Ctrl-C, the worker goes on until every accepted ride is finished, even

@@ -17,6 +17,10 @@ pub type Place = Size
 // Some seats and some wheelchair spaces: what a van has, or what a party needs.
 pub data Room { seats: Count, wheelchairs: Count }
 
+pub fn Room.is_enough_for(self, party: Room) -> Bool {
+  party.seats <= @seats and party.wheelchairs <= @wheelchairs
+}
+
 pub data Policy {
   hold_seconds: Seconds = 30,         // how long a student has to accept an offer
   max_wait_seconds: Seconds = 1200,   // from a request to the pickup that's offered

@@ -74,13 +74,26 @@ pub type Dispatch {
   }
   // Only the end of the input lets the night end with rides left.
   claim every method except [end_input] { (@phase is :cut_off) == (old @phase is :cut_off) }
-  // Drivers' lists are left alone, but for what `handle` says, until the night is over.
-  claim every method except [read, handle, accept, cancel, report, break_down, shut_down] {
-    has_same_lists(old @vans, @vans)
-  }
+  // Drivers' lists are left alone, but for what `handle` and `rescue` say, until the night is over.
+  claim every method except [
+    read,
+    handle,
+    accept,
+    add_to_list,
+    cancel,
+    report,
+    break_down,
+    rescue_all,
+    rescue,
+    shut_down,
+  ] { has_same_lists(old @vans, @vans) }
 
 // All that a search needs, as a copy, so that the vans can move on while it runs.
 pub data Search { wish: Wish, plans: List<Route>, revisions: List<Int> }
+
+fn Search.new(wish: Wish, vans: [Van]) -> Search {
+  Search { wish, plans: vans.map(van => copy van.plan), revisions: vans.map(van => van.revision) }
+}
 
 pub fn Dispatch.new(take campus: Campus, now: Int) -> Dispatch {
   vans = campus.vehicles.map(vehicle => Van.new(Route.new(vehicle.room, vehicle.start, now)))
@@ -95,6 +108,8 @@ pub fn Dispatch.read(edit self, line_number: Int, line: [u8]) {
   @handle(messages.decode(line)) catch Rejected { message } {
     @output.push(:error(messages.BadLine { line: line_number, message }))
   }
+
+  @rescue_all()
 }
 
 fn Dispatch.handle(edit self, input: messages.Input) {
@@ -247,7 +262,7 @@ fn Dispatch.request(edit self, request: messages.Request) {
   policy = @campus.policy
   party = Room { seats: request.seats, wheelchairs: request.wheelchairs }
   stop_seconds = policy.stop_seconds + party.wheelchairs * policy.wheelchair_seconds
-  longest_ride = stop_seconds + @campus.roads.between(from, to) + policy.max_detour_seconds
+  longest_ride = @longest_ride(from, to, stop_seconds)
   pickup_by = @now + policy.max_wait_seconds
   number = @numbers.size
   ride = Ride {
@@ -265,13 +280,16 @@ fn Dispatch.request(edit self, request: messages.Request) {
 
   if @phase is not :open {
     @output.push(end(edit @bookings, number, :closed))
-  } else if @campus.vehicles.any(
-    van => party.seats <= van.room.seats and party.wheelchairs <= van.room.wheelchairs
-  ) {
+  } else if @campus.vehicles.any(van => van.room.is_enough_for(party)) {
     @queue.push_back(number)
   } else {
     @output.push(end(edit @bookings, number, :too_big))
   }
+}
+
+// The most time that an offer may put between a party's pickup and its drop-off.
+fn Dispatch.longest_ride(self, from: Place, to: Place, stop_seconds: Size) -> Int {
+  stop_seconds + @campus.roads.between(from, to) + @campus.policy.max_detour_seconds
 }
 
 // Returns the next search to run, whose result goes to `finish_search`. They run one at a time, so
@@ -283,12 +301,7 @@ pub fn Dispatch.start_search(edit self) -> Search? {
   while @queue.pop_front() is some(number) {
     booking = @bookings.get(number) else continue  // It was given up while it waited.
     @searching = number
-    next = Search {
-      wish: booking.wish,
-      plans: @vans.map(van => copy van.plan),
-      revisions: @vans.map(van => van.revision),
-    }
-
+    next = Search.new(booking.wish, @vans)
     @last_search = proof_only(next)
     return next
   }
@@ -368,12 +381,7 @@ fn Dispatch.answer(edit self, number: Int, best: (Size, Fit)?) {
 
   policy = @campus.policy
   edit booking = @bookings[number]
-  ride = Ride {
-    ..booking.wish.ride,
-    pickup_by: fit.pickup_at + policy.slack_seconds,
-    arrive_by: fit.arrive_at + policy.slack_seconds,
-  }
-
+  ride = with_promises(booking.wish.ride, fit, policy.slack_seconds)
   if not @vans[van].hold(@campus.roads, ride, fit.spot) { panic("a fit keeps the rules") }
   accept_by = @now + policy.hold_seconds
   booking.stage = :offered(Hold { van, ride, accept_by })
@@ -390,6 +398,14 @@ fn Dispatch.answer(edit self, number: Int, best: (Size, Fit)?) {
   }))
 
   proof one_van_changed(old @vans, old @bookings, @vans, @bookings, van)
+}
+
+fn with_promises(ride: Ride, fit: Fit, slack_seconds: Int) -> Ride {
+  Ride {
+    ..ride,
+    pickup_by: fit.pickup_at + slack_seconds,
+    arrive_by: fit.arrive_at + slack_seconds,
+  }
 }
 
 fn Dispatch.accept(edit self, number: Int, offer: Int) {
@@ -425,15 +441,26 @@ fn Dispatch.accept(edit self, number: Int, offer: Int) {
   (:offered(hold), true) = (booking.stage, offer == booking.offer_count)
     else fail Rejected { message: "offer {offer} isn't being held for ride {booking.name}" }
 
-  displaced = @vans[hold.van].accept(@campus.roads, number)
-  withdrawals = requeue(edit @bookings, edit @queue, displaced)
-  @bookings[number].stage = :accepted(hold.van, none)
-  @output.push(:confirmed(messages.Confirmation {
-    ride: @bookings[number].name,
+  @output.push(:confirmed(@confirmation(hold)))
+  @add_to_list(number, hold)
+}
+
+fn Dispatch.confirmation(self, hold: Hold) -> messages.Confirmation {
+  messages.Confirmation {
+    ride: @bookings[hold.ride.number].name,
     van: @campus.vehicles[hold.van].name,
     pickup_by: stamp(hold.ride.pickup_by),
     arrive_by: stamp(hold.ride.arrive_by),
-  }))
+  }
+}
+
+// Puts a ride that's being held on its driver's list.
+fn Dispatch.add_to_list(edit self, number: Int, hold: Hold) {
+  proved require @bookings.get(number) is some(booking) and booking.stage == :offered(hold)
+
+  displaced = @vans[hold.van].accept(@campus.roads, number)
+  withdrawals = requeue(edit @bookings, edit @queue, displaced)
+  @bookings[number].stage = :accepted(hold.van, none)
 
   // These steps make the proof much quicker.
   prove every other, _ in @vans[hold.van].held {

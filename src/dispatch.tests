@@ -30,6 +30,8 @@ fn brief(output: Output) -> Text {
     }
     :service(service) => "{service.van} {if service.in_service { "in" } else { "out of" }} service"
     :stranded(party) => "{party.ride} stranded at {party.place}"
+    :moved(to) =>
+      "{to.ride} moved to {to.van}, by {seconds(to.pickup_by)} and {seconds(to.arrive_by)}"
     :ended(ending) => "{ending.ride} {ending.outcome}"
     :closing => "closing"
     :error(bad) => "error: {bad.message}"
@@ -646,4 +648,128 @@ test "a stranded ride waits through closing, and only a cancellation ends it" {
     == ["error: that stop isn't on this van's list"]
   expect night.wait_until(50_000) == [] and not night.is_finished()
   expect night.tell(cancel("ann")) == ["ann canceled"] and night.is_finished()
+}
+
+test "a stranded party keeps its promises if another van can" {
+  var night = demo_night(both_vans)
+  night.book("ann", "library", "union")
+  expect night.tell(breakdown("owl", "depot")) == [
+    "owl out of service",
+    "owl []",
+    "ann stranded at library",
+    "ann moved to bat, by 420 and 540",
+    "ann 330 450",
+    "bat [+ann library 330, -ann union 450]",
+  ]
+  expect night.tell(stop_report("picked_up", "owl", "ann"))
+    == ["error: that stop isn't on this van's list"]
+  expect night.tell(stop_report("picked_up", "bat", "ann"))[0] == "ann aboard 90"
+}
+
+test "a party that was aboard is rescued first, and new promises replace those that can't be kept" {
+  var night = demo_night(both_vans)
+  night.book("ann", "depot", "labs")
+  night.book("bob", "library", "union")
+  _ = night.tell(stop_report("picked_up", "owl", "ann"))
+  expect night.tell(breakdown("owl", "depot"))[2..] == [
+    "ann stranded at depot",
+    "bob stranded at library",
+    "ann moved to bat, by 720 and 1050",
+    "ann 420 750",
+    "bat [+ann depot 420, -ann labs 750]",
+    "bob moved to bat, by 870 and 990",
+    "ann 420 870",
+    "bob 570 690",
+    "bat [+ann depot 420, +bob library 570, -bob union 690, -ann labs 870]",
+  ]
+}
+
+test "a party that no van has room for holds nobody up, and is rescued during closing" {
+  var night = demo_night(both_vans)
+  night.book("di", "library", "union", 0, 1)
+  night.book("ann", "library", "union")
+  _ = night.tell(close)
+  expect night.tell(breakdown("owl", "depot"))[2..5]
+    == ["di stranded at library", "ann stranded at library", "ann moved to bat, by 540 and 660"]
+  for kind in ["picked_up", "dropped_off"] { _ = night.tell(stop_report(kind, "bat", "ann")) }
+  expect not night.is_finished()
+  expect night.tell(in_service("owl", "union"))[..3]
+    == ["owl in service", "di moved to owl, by 420 and 630", "di 90 300"]
+  for kind in ["picked_up", "dropped_off"] { _ = night.tell(stop_report(kind, "owl", "di")) }
+  expect night.is_finished() and night.shut_down() == []
+}
+
+// Ann is stranded at the library, and bat is late for Bob.
+fn waiting_for_bat() -> Dispatch {
+  var night = demo_night(both_vans)
+  night.book("ann", "library", "union")
+  night.book("bob", "north-hall", "labs")
+  _ = night.tell(delay("bat", 900))
+  expect night.tell(breakdown("owl", "depot")).last() == "ann stranded at library"
+  night
+}
+
+test "a late van rescues nobody until it's on time again" {
+  var night = waiting_for_bat()
+  expect night.tell(in_service("bat", "north-hall")) == [
+    "bob 0 170",
+    "bat [+bob north-hall 0, -bob labs 170]",
+    "ann moved to bat, by 420 and 540",
+    "ann 410 530",
+    "bat [+bob north-hall 0, -bob labs 170, +ann library 410, -ann union 530]",
+  ]
+}
+
+test "whatever puts a van on time lets it rescue, however long the wait" {
+  var night = waiting_for_bat()
+  _ = night.tell(delay("bat", 5000))
+  (line, promises) = each(
+    (position("bat", "labs"), "850 and 970"),
+    (stop_report("picked_up", "bat", "bob"), "420 and 540"),
+    (stop_report("no_show", "bat", "bob"), "420 and 540"),
+    (cancel("bob"), "6530 and 6650"),
+  )
+  expect night.tell(line).has("ann moved to bat, by {promises}")
+}
+
+test "a rescue comes before the answer to a search that's already running" {
+  var night = demo_night()
+  night.book("ann", "library", "union", 6)
+  _ = night.tell(breakdown("owl", "depot"))
+  night.read(1, request("bob", "library", "union"))
+  running = night.start_search() else panic("bob is waiting")
+  night.read(2, in_service("owl", "depot"))
+  night.run_search(running)
+  expect night.heard()[1..] == [
+    "ann moved to owl, by 420 and 540",
+    "ann 120 240",
+    "owl [+ann library 120, -ann union 240]",
+    "offer 1 to bob: owl 360/660 480/780",
+  ]
+}
+
+test "a rescue leaves held room alone, and then sets a parked van off as an accept would" {
+  var night = demo_night(`{"name": "cat", "seats": 1, "start": "north-hall"}, ` + owl)
+  night.book("ann", "library", "union")
+  _ = night.tell(stop_report("picked_up", "owl", "ann"))
+  expect night.tell(request("bob", "north-hall", "labs")) == ["offer 1 to bob: cat 0/300 170/470"]
+  expect night.tell(breakdown("owl", "library"))[3..] == [
+    "ann moved to cat, by 710 and 830",
+    "ann 330 450",
+    "cat [+ann library 330, -ann union 450]",
+    "offer 1 to bob withdrawn",
+    "offer 2 to bob: cat 740/1040 910/1210",
+  ]
+}
+
+test "earlier breakdowns go first, and a party that's stranded again goes to the back" {
+  var night = demo_night(both_vans)
+  night.book("ann", "library", "union")
+  night.book("bob", "north-hall", "labs")
+  night.book("di", "library", "union", 0, 1)
+  _ = night.tell(stop_report("picked_up", "owl", "ann")) + night.tell(breakdown("owl", "depot"))
+  expect night.tell(breakdown("bat", "union"))[2..]
+    == ["bob stranded at north-hall", "ann stranded at depot"]
+  moved = night.tell(in_service("owl", "depot")).filter(message => message.contains("moved"))
+  expect moved.map(message => copy message.cut(' ').0) == ["di", "bob", "ann"]
 }

@@ -406,6 +406,28 @@ fn book(worker: HostProcess, name: Str, from: Str, to: Str, seats: Int = 1, whee
   expect_to_hear(worker, `"type":"confirmed","ride":"` + name)
 }
 
+test "a closing worker waits for a van to come back for a stranded party" with scenarios {
+  scenarios.run(
+    main,
+    autostart: false,
+    files: [("campus", demo_file(vans: "{owl}, {bat}"))],
+    () => {
+      worker = start_command("campus")
+      book(worker, "di", "library", "union", 0, 1)
+      book(worker, "ann", "library", "union")
+      send(worker, close)
+      send(worker, breakdown("owl", "depot"))
+      for kind in ["picked_up", "dropped_off"] { send(worker, stop_report(kind, "bat", "ann")) }
+      expect worker.wait_for_exit(1m) is none
+      send(worker, in_service("owl", "union"))
+      expect_to_hear(worker, `{"type":"moved","ride":"di","van":"owl","pickup_by":"`)
+      for kind in ["picked_up", "dropped_off"] { send(worker, stop_report(kind, "owl", "di")) }
+      expect worker.wait_for_exit(1s) == 0 and worker.stderr() == ""
+      expect worker.stdout().count(`"outcome":"arrived"`) == 2
+    },
+  )
+}
+
 test "a ride that's still stranded when the input ends is named" with scenarios {
   scenarios.run(main, autostart: false, files: [("campus", demo_file())], () => {
     worker = start_command("campus")

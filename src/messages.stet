@@ -39,6 +39,7 @@ pub type Output =
   | stops(StopList)
   | service(Service)
   | stranded(Stranding)
+  | moved(Confirmation)
   | ended(Ending)
   | error(BadLine)
   | closing

@@ -160,7 +160,7 @@ fn Night.listen(edit self) {
         expect at == 0 and service.in_service != @drivers[van].was_told_in_service
         @drivers[van].was_told_in_service = service.in_service
       }
-      :stranded(_) => panic("no van broke down")
+      :stranded(_) | :moved(_) => panic("no van broke down")
       :error(bad) => panic("a fair line was refused: {bad.message}")
       :closing => {}
     }

@@ -63,3 +63,56 @@ fn strand(
 }
 
 fn Stranded.has_arrived(self) -> Bool { @was_aboard and @ride.from == @ride.to }
+
+// With no longest wait, a party can always go at the end of a plan, unless the van is late or too
+// small. So this only searches for those who will get a spot, and no rescue changes who they are.
+fn Dispatch.rescue_all(edit self) {
+  if @stranded.is_empty() { return }
+
+  rooms = @vans.filter_map(van => {
+    if van.is_in_service and not van.route.is_late(@campus.roads) { van.route.room } else { none }
+  })
+
+  numbers = @stranded.filter_map((number, party) => {
+    if rooms.any(room => room.is_enough_for(party.ride.party)) { number } else { none }
+  })
+
+  for number in numbers { @rescue(number) }
+}
+
+// The ride joins a list as if it had been offered its spot, and had accepted at once.
+fn Dispatch.rescue(edit self, number: Int) {
+  (van, spot, ride) = @best_rescue(@stranded[number])
+    else panic("a van that's on time has a spot for any party that fits in it")
+  if not @vans[van].hold(@campus.roads, ride, spot) { panic("a fit keeps the rules") }
+
+  hold = Hold { van, ride, accept_by: @now }
+  @stranded.retain((other, _) => other != number)
+  @bookings[number].stage = :offered(hold)
+  @output.push(:moved(@confirmation(hold)))
+  @add_to_list(number, hold)
+}
+
+// Returns the van and the spot for a stranded party, and its ride with the promises that it gets.
+fn Dispatch.best_rescue(self, party: Stranded) -> (Size, Spot, Ride)? {
+  ride = party.ride
+  if not party.was_aboard {
+    // Nobody is picked up before now, so this limits the ride no more than its promises do.
+    as_promised = Wish { ride, longest_ride: ride.arrive_by - @now }
+    if @search_now(as_promised) is some((van, fit)) { return (van, fit.spot, ride) }
+  }
+
+  at_any_time = Wish {
+    ride: Ride { ..ride, pickup_by: Int.max_value(), arrive_by: Int.max_value() },
+    longest_ride: @longest_ride(ride.from, ride.to, ride.stop_seconds),
+  }
+
+  (van, fit) = try @search_now(at_any_time)
+  (van, fit.spot, with_promises(ride, fit, @campus.policy.slack_seconds))
+}
+
+// A rescue comes before any other answer, so its search isn't left to the planner.
+fn Dispatch.search_now(self, wish: Wish) -> (Size, Fit)? {
+  current = Search.new(wish, @vans)
+  @best_now(current, search.rank(current.plans, @campus.roads, wish))
+}

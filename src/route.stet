@@ -240,6 +240,10 @@ fn keeps_promises(roads: Roads, origin: Place, leaves: Int, stops: [Stop]) -> Bo
   true
 }
 
+pub fn Route.is_late(self, roads: Roads) -> Bool {
+  not keeps_promises(roads, @origin, @leaves, @stops)
+}
+
 // Adds a ride at this spot, or returns false if that would break a rule.
 pub fn Route.insert(edit self, roads: Roads, ride: Ride, spot: Spot) -> Bool {
   claim result
