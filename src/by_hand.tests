@@ -4,7 +4,7 @@ import ./campus { Place, Roads, Table }
 import ./route { Route, Stop }
 import ./search { Wish }
 
-pub data Choice { van: Int, pickup_at: Int, arrive_at: Int, cost: Int }
+pub data Choice { van: Int, pickup_at: Int, arrive_at: Int, cost: Int, stops: List<Stop> }
 
 // The time of the quickest way between two places, of all those that pass no place twice.
 pub fn quickest(direct: Table, from: Place, to: Place, passed: [Place] = []) -> Int {
@@ -81,7 +81,13 @@ pub fn best_choice(
         reached = times(plan, roads, stops)
         if reached[dropoff] - reached[pickup] > wish.longest_ride { continue }
         cost = total_arrival_time(plan, roads, stops) - before
-        choices.push(Choice { van, pickup_at: reached[pickup], arrive_at: reached[dropoff], cost })
+        choices.push(Choice {
+          van,
+          pickup_at: reached[pickup],
+          arrive_at: reached[dropoff],
+          cost,
+          stops,
+        })
       }
     }
   }

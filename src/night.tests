@@ -6,15 +6,17 @@ import time { Timestamp }
 import ./by_hand
 import ./campus { Campus, Policy, Roads, Room, Seconds, Vehicle }
 import ./dispatch { Dispatch, Search }
-import ./messages { Estimate, ListedStop, Offer, Outcome, stamp }
+import ./messages { Confirmation, Estimate, ListedStop, Offer, Outcome, Stranding, stamp }
 import ./route { Action, Ride, Route }
 import ./samples {
-  accept, cancel, close, decline, delay, in_service, off_duty, position, request, stop_report,
+  accept, breakdown, cancel, close, decline, delay, in_service, off_duty, position, request,
+  stop_report,
 }
 import ./search { Wish }
+import ./van { Van }
 
 const places: List<Text> = ["p", "q", "r", "s"]
-const van_names: List<Text> = ["A", "B"]
+const van_names: List<Text> = ["A", "B", "C"]
 
 // By what the driver has reported, the van leaves `origin` at `leaves`.
 type Driver {
@@ -27,15 +29,17 @@ type Driver {
   was_told_in_service: Bool = true,
 }
 
+data Stranded { name: Text, was_aboard: Bool }
+
 type Night {
   campus: Campus,
   worker: Dispatch,
   rng: random.Rng,
-  has_upsets: Bool,  // whether rides are canceled, and vans go out of service
+  has_upsets: Bool,  // whether rides are canceled, and vans go off duty or break down
   now: Int = 0,
   is_closing: Bool = false,
   searching: Search? = none,
-  drivers: List<Driver> = [Driver { origin: 0 }, Driver { origin: 1 }],
+  drivers: List<Driver>,
   wishes: Map<Text, Wish> = Map(),         // every request, with the limits on its offers
   waiting: List<Text> = [],                // the rides that have yet to be searched for, in turn
   withdrawn: Set<Text> = Set(),            // those that are to be searched for again
@@ -43,6 +47,9 @@ type Night {
   accepted: Map<Text, Offer> = Map(),      // those that were accepted, until their rides end
   estimates: Map<Text, Estimate> = Map(),  // the latest that each party was sent
   ended: Map<Text, Outcome> = Map(),
+  stranded: List<Stranded> = [],         // in the order of rescue
+  strandings_due: List<Stranding> = [],  // the messages that they have yet to be sent
+  rescues: Int = 0,
 }
 
 fn seconds(at: Timestamp) -> Int { at.moment().seconds() }
@@ -63,7 +70,7 @@ fn Night.new(seed: u32, has_upsets: Bool) -> Night {
     5 + rng.below(40)
   }))
 
-  campus = Campus {
+  var campus = Campus {
     places,
     roads: Roads.new(times),
     vehicles: [
@@ -81,6 +88,11 @@ fn Night.new(seed: u32, has_upsets: Bool) -> Night {
     },
   }
 
+  // With a third van, a rescue has a choice.
+  if has_upsets {
+    campus.vehicles.push(Vehicle { name: "C", room: Room { seats: 3, wheelchairs: 0 }, start: 2 })
+  }
+
   // The checks below take each drive's time from the campus.
   for from in 0..4 {
     for to in 0..4 {
@@ -88,16 +100,18 @@ fn Night.new(seed: u32, has_upsets: Bool) -> Night {
     }
   }
 
-  Night { campus, worker: Dispatch.new(campus, 0), rng, has_upsets }
+  drivers = campus.vehicles.map(vehicle => Driver { origin: vehicle.start })
+  Night { campus, worker: Dispatch.new(campus, 0), rng, has_upsets, drivers }
 }
 
 // Sends a line, and checks what comes back.
 fn Night.send(edit self, line: Str) {
+  vans_before: List<Van> = if @stranded.is_empty() { [] } else { copy @worker.vans }
   @worker.read(1, line)
-  @listen()
+  @listen(vans_before)
 }
 
-fn Night.listen(edit self) {
+fn Night.listen(edit self, vans_before: [Van] = []) {
   var new_ride: Text? = none, estimated = Set<Text>()
   for at, output in @worker.take_output() {
     match output {
@@ -132,6 +146,11 @@ fn Night.listen(edit self) {
 
         @waiting.retain(ride => ride != ending.ride)
         @withdrawn.swap_remove(ending.ride)
+        if @stranded.find_where(party => party.name == ending.ride) is some(turn) {
+          expect ending.outcome is :canceled
+          _ = @stranded.remove(turn)
+        }
+
         was_accepted = @accepted.swap_remove(ending.ride) is not none
         expect ending.outcome is :canceled
           or was_accepted == (ending.outcome is :arrived | :no_show)
@@ -160,16 +179,28 @@ fn Night.listen(edit self) {
         expect at == 0 and service.in_service != @drivers[van].was_told_in_service
         @drivers[van].was_told_in_service = service.in_service
       }
-      :stranded(_) | :moved(_) => panic("no van broke down")
+      :stranded(stranding) => { expect @strandings_due.remove(0) == stranding }
+      :moved(moved) => {
+        for van in 0..@drivers.size { @check_estimates(van, estimated) }
+        estimated.clear()
+        @check_rescue(moved, vans_before)
+        new_ride = moved.ride
+      }
       :error(bad) => panic("a fair line was refused: {bad.message}")
       :closing => {}
     }
   }
 
-  for van in 0..2 {
+  for van in 0..@drivers.size {
     @check_list(van)
     @check_estimates(van, estimated)
     @check_plan(van)
+  }
+
+  expect @strandings_due.is_empty()
+  if not @stranded.is_empty() {
+    plans = @worker.vans.map(van => copy van.plan)
+    expect @stranded.all(party => @best_rescue(plans, party) is none)
   }
 
   expect @offers.all((_, offer) => @now <= seconds(offer.accept_by))
@@ -318,7 +349,7 @@ fn Night.make_stop(edit self, van: Size) {
   }
 
   if @rng.below(10) == 0 {
-    @send_in_vain(stop_report(kind, van_names[1 - van], stop.ride))
+    @send_in_vain(stop_report(kind, van_names[(van + 1) % @drivers.size], stop.ride))
   }
 
   line = stop_report(kind, van_names[van], stop.ride)
@@ -356,7 +387,7 @@ fn Night.catch_up(edit self, van: Size) {
 
 fn Night.wait(edit self, length: Int) {
   @now += length
-  for van in 0..2 { @catch_up(van) }
+  for van in 0..@drivers.size { @catch_up(van) }
   @worker.set_time(@now)
   @listen()
 }
@@ -414,7 +445,8 @@ fn Night.plan(edit self) {
 
 fn Night.best_choice(self, plans: [Route], wish: Wish) -> by_hand.Choice? {
   has_next_stop = @drivers.map(driver => not driver.stops.is_empty())
-  out_of_service = [0, 1].filter(van => not @drivers[van].is_in_service)
+  out_of_service =
+    List.filled_by(@drivers.size, van => van).filter(van => not @drivers[van].is_in_service)
   by_hand.best_choice(plans, has_next_stop, @campus.roads, wish, out_of_service)
 }
 
@@ -462,7 +494,7 @@ fn Night.call_off(edit self, ride: Str) {
     return @send_in_vain(cancel(ride))
   }
 
-  for van in 0..2 {
+  for van in 0..@drivers.size {
     stops = copy @drivers[van].stops
     if not stops.any(stop => stop.ride == ride) { continue }
     before = @arrivals(van)
@@ -488,17 +520,115 @@ fn Night.go_on_duty(edit self, van: Size, place: Size) {
   @send(in_service(van_names[van], places[place]))
 }
 
+fn Night.break_down(edit self, van: Size, place: Size) {
+  driver = copy @drivers[van]
+  aboard = driver.stops.filter(stop => driver.aboard.has(stop.ride))
+  var arrived = List<Text>()
+  for stop in aboard + driver.stops.filter(stop => stop.action is :pickup) {
+    was_aboard = driver.aboard.has(stop.ride)
+    if was_aboard and stop.place == places[place] {
+      arrived.push(stop.ride)
+      continue
+    }
+
+    edit wish = @wishes[stop.ride]
+    if was_aboard { wish.ride.from = place }
+    @accepted[stop.ride].van = ""
+    @stranded.push(Stranded { name: stop.ride, was_aboard })
+    @strandings_due.push(Stranding { ride: stop.ride, place: places[wish.ride.from] })
+  }
+
+  @drivers[van] = Driver {
+    ..driver,
+    is_in_service: false,
+    stops: [],
+    aboard: Map(),
+    awaits_list: not driver.stops.is_empty(),
+  }
+
+  @catch_up(van)
+  @send(breakdown(van_names[van], places[place]))
+  expect arrived.all(ride => @ended.get(ride) == :arrived)
+}
+
+// A stranded party's spot, and the promises that it gets there.
+fn Night.best_rescue(self, plans: [Route], party: Stranded) -> (by_hand.Choice, Int, Int)? {
+  asked = @wishes[party.name].ride
+  pickup_by = seconds(@accepted[party.name].pickup_by)
+  arrive_by = seconds(@accepted[party.name].arrive_by)
+  as_promised = Wish { ride: Ride { ..asked, pickup_by, arrive_by }, longest_ride: Int.max_value() }
+  if not party.was_aboard and @best_choice(plans, as_promised) is some(choice) {
+    return (choice, pickup_by, arrive_by)
+  }
+
+  var as_new = @wish_for(asked.from, asked.to, asked.party)
+  as_new.ride = Ride { ..as_new.ride, number: asked.number, pickup_by: Int.max_value() }
+  choice = try @best_choice(plans, as_new)
+  slack = @campus.policy.slack_seconds
+  (choice, choice.pickup_at + slack, choice.arrive_at + slack)
+}
+
+// The plans as they were before the next rescue. One line can lead to several, which have all been
+// made by now, so this takes them off again. A parked van's first may also have moved its offers.
+fn Night.plans_before_rescue(self, vans_before: [Van]) -> List<Route> {
+  List.filled_by(@drivers.size, van => {
+    before = vans_before[van]
+    was_parked = before.route.stops.is_empty() and @drivers[van].stops.is_empty()
+    if was_parked and not before.held.is_empty() { return copy before.plan }
+
+    var plan = copy @worker.vans[van].plan
+    for party in @stranded {
+      number = @wishes[party.name].ride.number
+      if plan.find(number, :pickup) is not none { plan.remove(number) }
+    }
+
+    plan
+  })
+}
+
+// The first party in line that has a spot gets its best one.
+fn Night.check_rescue(edit self, moved: Confirmation, vans_before: [Van]) {
+  plans = @plans_before_rescue(vans_before)
+  turn = @stranded.find_where(party => @best_rescue(plans, party) is not none)
+    else panic("nobody has a spot")
+  party = @stranded.remove(turn)
+  (choice, pickup_by, arrive_by) = @best_rescue(plans, party) else panic("it has a spot")
+  expect moved == Confirmation {
+    ride: party.name,
+    van: van_names[choice.van],
+    pickup_by: stamp(pickup_by),
+    arrive_by: stamp(arrive_by),
+  }
+
+  // Its place among the driver's stops is the one that it had in the plan.
+  numbers = @drivers[choice.van].stops.map(stop => @wishes[stop.ride].ride.number)
+    + [@wishes[party.name].ride.number]
+  expect @worker.vans[choice.van].route.stops
+      .filter(stop => numbers.has(stop.ride.number))
+      .map(stop => (stop.ride.number, stop.action))
+    == choice.stops
+      .filter(stop => numbers.has(stop.ride.number))
+      .map(stop => (stop.ride.number, stop.action))
+
+  edit terms = @accepted[party.name]
+  (terms.van, terms.pickup_by, terms.arrive_by) = (moved.van, moved.pickup_by, moved.arrive_by)
+  _ = @estimates.swap_remove(party.name)
+  @rescues += 1
+}
+
 fn Night.upset(edit self, van: Size) {
-  match @rng.below(8) {
+  match @rng.below(11) {
     0 => if @rng.choice(@accepted.keys()) is some(ride) { @call_off(ride) }
     1 => if @rng.choice(@wishes.keys().last_items(6)) is some(ride) { @call_off(ride) }
     2 => @go_off_duty(van)
+    3 | 4 => @break_down(van, @rng.below(4))
+    5 => @report_delay(van, @rng.below(200))
     else => @go_on_duty(van, @rng.below(4))
   }
 }
 
 fn Night.step(edit self) {
-  van = @rng.below(2)
+  van = @rng.below(@drivers.size)
   if @has_upsets and @rng.below(5) == 0 { return @upset(van) }
   match @rng.below(21) {
     0..=3 => @ask()
@@ -512,8 +642,8 @@ fn Night.step(edit self) {
   }
 }
 
-// Plays a night to its end, and returns how many parties got where they were going.
-fn play(seed: u32, has_upsets: Bool = false) -> Int {
+// Plays a night to its end.
+fn play(seed: u32, has_upsets: Bool = false) -> Night {
   var night = Night.new(seed, has_upsets)
   for _ in 0..300 { night.step() }
   night.is_closing = true
@@ -525,7 +655,7 @@ fn play(seed: u32, has_upsets: Bool = false) -> Int {
 
   expect night.worker.is_finished() and night.accepted.is_empty()
   expect night.ended.size == night.wishes.size
-  night.ended.count((_, outcome) => outcome is :arrived)
+  night
 }
 
 test "every rule holds through a random night" (seed: u32) {
@@ -538,4 +668,8 @@ test "every rule holds through a random night with upsets" (seed: u32) {
   _ = play(seed, has_upsets: true)
 }
 
-test "those nights aren't quiet ones" { expect play(each(1, 2, 3)) >= 8 }
+test "those nights aren't quiet ones" {
+  seed: u32 = each(1, 2, 3)
+  expect play(seed).ended.count((_, outcome) => outcome is :arrived) >= 8
+  expect play(seed, has_upsets: true).rescues >= 3
+}

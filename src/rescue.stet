@@ -12,7 +12,7 @@ fn Dispatch.break_down(edit self, van: Size, place: Place) {
   if @vans[van].route.stops.is_empty() { return }
 
   parties = parties_left(@vans[van].route.stops, place)
-  @vans[van].clear_list()
+  @vans[van].clear_list(@campus.roads, @now)
   @output.push(:stops(messages.StopList { van: @campus.vehicles[van].name, stops: [] }))
   @output.append(strand(edit @bookings, edit @stranded, parties, @campus.places))
 }

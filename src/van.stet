@@ -304,11 +304,12 @@ pub fn Van.leave_service(edit self) -> Displaced {
   displaced
 }
 
-pub fn Van.clear_list(edit self) {
+pub fn Van.clear_list(edit self, roads: Roads, now: Int) {
   proved require not @is_in_service
   claim @route.stops.is_empty() and @held.is_empty()
 
   @route.clear()
+  @route.catch_up(roads, now)
   @plan = @route.to_plan()
   @revision += 1
 }
