@@ -244,6 +244,61 @@ def a_rush_of_requests_is_answered_and_every_accepted_ride_is_finished(count=500
     print(f"{count} requests in {time.monotonic() - began:.1f} s: {dict(outcomes)}")
 
 
+def half_of_a_busy_fleet_breaks_down_and_every_ride_is_finished(count=5000):
+    worker = start(400, 50, hold_seconds=300, max_wait_seconds=3600)
+    rng = random.Random(2)
+    van_of, lists, outcomes, heard = {}, {}, Counter(), Counter()
+
+    def exchange(kind, **fields):
+        """Sends a message, and reads all that it leads to, up to the error for a line after it."""
+        send(worker, kind, **fields)
+        send(worker, "cancel", ride="marker")
+        for message in map(json.loads, worker.stdout):
+            heard[message["type"]] += 1
+            if message["type"] == "error":
+                assert message["message"] == "there's no ride named marker", message
+                return
+            if message["type"] in ("confirmed", "moved"):
+                assert van_of.get(message["ride"]) is None, message
+                van_of[message["ride"]] = message["van"]
+            elif message["type"] == "stranded":
+                van_of[message["ride"]] = None
+            elif message["type"] == "ended":
+                del van_of[message["ride"]]
+                outcomes[message["outcome"]] += 1
+            elif message["type"] == "stops":
+                lists[message["van"]] = message["stops"]
+            elif message["type"] == "estimate":
+                assert not message["late"], message
+
+    def make_next_stop(van):
+        stop = lists[van][0]
+        exchange("picked_up" if stop["action"] == "pickup" else "dropped_off", van=van, ride=stop["ride"])
+
+    for i in range(count):
+        ask(worker, f"r{i}", *rng.sample(range(400), 2))
+        if json.loads(worker.stdout.readline())["type"] == "offer":
+            exchange("accept", ride=f"r{i}", offer=1)
+
+    began = time.monotonic()
+    for ride in list(van_of)[::10]:
+        exchange("cancel", ride=ride)
+    for i in range(25):
+        make_next_stop(f"v{i}")
+        exchange("breakdown", van=f"v{i}", place=f"p{rng.randrange(400)}")
+    assert {stop["ride"]: van for van, stops in lists.items() for stop in stops} == van_of
+    assert heard["moved"] == heard["stranded"] >= 500, heard
+    print(f"{heard['moved']} rescues in {time.monotonic() - began:.1f} s")
+
+    for van in lists:
+        while lists[van]:
+            make_next_stop(van)
+    worker.stdin.close()
+    assert worker.wait() == 0
+    assert outcomes.keys() == {"arrived", "canceled"}, outcomes
+    assert sum(outcomes.values()) == heard["confirmed"], outcomes
+
+
 an_offer_expires_and_a_signal_waits_for_the_last_ride()
 a_second_signal_stops_a_worker_whose_output_is_stuck()
 messages_that_were_queued_at_a_second_signal_still_get_out()
@@ -255,3 +310,4 @@ a_hang_up_is_ignored_under_nohup()
 input_that_cannot_be_read_is_reported()
 a_campus_of_1000_places_starts_soon_and_a_drive_may_pass_them_all()
 a_rush_of_requests_is_answered_and_every_accepted_ride_is_finished()
+half_of_a_busy_fleet_breaks_down_and_every_ride_is_finished()
