@@ -457,6 +457,18 @@ fn Dispatch.confirmation(self, hold: Hold) -> messages.Confirmation {
 // Puts a ride that's being held on its driver's list.
 fn Dispatch.add_to_list(edit self, number: Int, hold: Hold) {
   proved require @bookings.get(number) is some(booking) and booking.stage == :offered(hold)
+  claim accepted_van(@bookings, number) == hold.van
+  claim keeps_stops(old @vans, @vans)
+  claim every at, van in @vans {
+    if at == hold.van {
+      is_added((old @vans)[at].route.stops, van.route.stops, hold.ride)
+        and is_on_time(@campus.roads, van.route.origin, van.route.leaves, van.route.stops)
+    } else {
+      van.route == (old @vans)[at].route
+    }
+  }
+
+  claim @now == old @now and identical(@stranded, old @stranded)
 
   displaced = @vans[hold.van].accept(@campus.roads, number)
   withdrawals = requeue(edit @bookings, edit @queue, displaced)

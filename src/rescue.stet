@@ -11,19 +11,29 @@ fn Dispatch.break_down(edit self, van: Size, place: Place) {
   @leave_service(van)
   if @vans[van].route.stops.is_empty() { return }
 
+  spec vans = @vans
+  spec bookings = @bookings
   parties = parties_left(@vans[van].route.stops, place)
   @vans[van].clear_list(@campus.roads, @now)
   @output.push(:stops(messages.StopList { van: @campus.vehicles[van].name, stops: [] }))
   @output.append(strand(edit @bookings, edit @stranded, parties, @campus.places))
+  proof one_van_changed(vans, bookings, @vans, @bookings, van)
 }
 
 // The parties on the list of a van that breaks down at this place. Those aboard get off there, and
 // come first.
 fn parties_left(stops: [Stop], place: Place) -> StrandedParties {
+  claim every number: Int { result.has(number) == serves(stops, number) }
+  claim every number, party in result { party.ride.number == number }
+
   pickups = stops.filter(stop => stop.action is :pickup)
   awaited = Set.of(pickups.map(stop => stop.ride.number))
   var parties: StrandedParties = Map()
-  for stop in stops {
+  for at, stop in stops {
+    invariant every number: Int {
+      parties.has(number) == (serves(stops[..at], number) and not awaited.has(number))
+    }
+
     if awaited.has(stop.ride.number) { continue }
     parties[stop.ride.number] = Stranded {
       ride: Ride { ..stop.ride, from: place },
@@ -31,7 +41,12 @@ fn parties_left(stops: [Stop], place: Place) -> StrandedParties {
     }
   }
 
-  for stop in pickups {
+  for at, stop in pickups {
+    invariant every number: Int {
+      parties.has(number)
+        == (serves(stops, number) and (not awaited.has(number) or serves(pickups[..at], number)))
+    }
+
     parties[stop.ride.number] = Stranded { ride: stop.ride, was_aboard: false }
   }
 
@@ -46,6 +61,18 @@ fn strand(
   parties: StrandedParties,
   places: [Text],
 ) -> List<Output> {
+  claim every number: Int {
+    match parties.get(number) {
+      none => bookings.get(number) == (old bookings).get(number)
+        and stranded.get(number) == (old stranded).get(number)
+      some(party) if party.has_arrived() =>
+        not bookings.has(number) and stranded.get(number) == (old stranded).get(number)
+      some(party) => (old bookings).get(number) is some(booking)
+        and bookings.get(number) == Booking { ..booking, stage: :stranded }
+        and stranded.get(number) == party
+    }
+  }
+
   var news = List<Output>()
   for number, party in parties {
     if party.has_arrived() {
@@ -89,12 +116,15 @@ fn Dispatch.rescue(edit self, number: Int) {
   hold = Hold { van, ride, accept_by: @now }
   @stranded.retain((other, _) => other != number)
   @bookings[number].stage = :offered(hold)
+  proof one_van_changed(old @vans, old @bookings, @vans, @bookings, van)
   @output.push(:moved(@confirmation(hold)))
   @add_to_list(number, hold)
 }
 
 // Returns the van and the spot for a stranded party, and its ride with the promises that it gets.
 fn Dispatch.best_rescue(self, party: Stranded) -> (Size, Spot, Ride)? {
+  claim if result is some((_, _, ride)) { ride.number == party.ride.number }
+
   ride = party.ride
   if not party.was_aboard {
     // Nobody is picked up before now, so this limits the ride no more than its promises do.
