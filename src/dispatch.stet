@@ -5,7 +5,7 @@ part rescue, dispatch_rules, proofs/dispatch
 import ./campus { Campus, Place, Roads, Room, day }
 import ./forecast { Forecast }
 import ./messages { Outcome, Output, Rejected, stamp }
-import ./route { Ride, Route, Spot, Stop, is_added, is_on_time, serves, with_ride }
+import ./route { Ride, Route, Spot, Stop, is_added, is_no_later, is_on_time, serves, with_ride }
 import ./search {
   Candidate, Fit, Wish, cost_at, has_spot, is_allowed, is_best_fit, is_least_cost, is_ranking,
 }
@@ -68,6 +68,8 @@ pub type Dispatch {
   }
   // Every offer that's being held can be kept, along with the other promises of its van.
   claim every van in @vans { van.can_keep_offers(@campus.roads) }
+  // No van is thought to have left a place sooner than it can have.
+  claim every van in @vans { van.route.is_up_to_date(@campus.roads, @now) }
   // An offer is gone once its time is up.
   claim every _, booking in @bookings {
     if booking.stage is :offered(hold) { @now <= hold.accept_by }
@@ -150,12 +152,28 @@ pub fn Dispatch.set_time(edit self, now: Int) {
     }
   }
 
+  for van in 0..@vans.size {
+    invariant @now == old @now
+    invariant every done in 0..van { @vans[done].route.is_up_to_date(@campus.roads, now) }
+    invariant every _, booking in @bookings {
+      if booking.stage is :offered(hold) { now <= hold.accept_by }
+    }
+
+    @catch_up(van, now)
+  }
+
   @now = now
-  for van in 0..@vans.size { @catch_up(van) }
 }
 
-fn Dispatch.catch_up(edit self, van: Size) {
-  displaced = @vans[van].catch_up(@campus.roads, @now)
+fn Dispatch.catch_up(edit self, van: Size, now: Int) {
+  proved require now >= @now
+  claim @now == old @now and @vans[van].route.is_up_to_date(@campus.roads, now)
+  claim every at, other in old @vans { at == van or @vans[at].route == other.route }
+  claim every number, booking in @bookings {
+    booking.stage is not :offered(_) or (old @bookings).get(number) == booking
+  }
+
+  displaced = @vans[van].catch_up(@campus.roads, now)
   @output.append(requeue(edit @bookings, edit @queue, displaced))
   proof one_van_changed(old @vans, old @bookings, @vans, @bookings, van)
   @announce(van, has_new_stops: false)
@@ -507,6 +525,20 @@ fn Dispatch.decline(edit self, number: Int) {
 }
 
 fn Dispatch.cancel(edit self, number: Int) {
+  proved require @bookings.has(number)
+
+  // Only a party that's aboard is refused.
+  claim fails == any van in old @vans { is_aboard(van.route.stops, number) }
+  claim if succeeds { not @bookings.has(number) } else { identical(self, old self) }
+
+  // The harm that mustn't happen: someone else loses a stop, or is made later.
+  claim adds_no_stops(old @vans, @vans)
+  claim every at, van in old @vans {
+    (every stop in van.route.stops {
+      stop.ride.number == number or @vans[at].route.stops.has(stop)
+    }) and is_no_later(@vans[at].route, van.route, @campus.roads)
+  }
+
   match @bookings[number].stage {
     :waiting | :offered(_) => @release(number, :canceled)
     :accepted(van, _) => @report(van, :canceled(number))
@@ -522,6 +554,7 @@ fn Dispatch.release(edit self, number: Int, outcome: Outcome) {
   proved require @bookings.get(number) is some(booking) and not booking.stage.was_accepted()
 
   // Nobody else is affected.
+  claim every at, van in old @vans { @vans[at].route == van.route }
   claim every other: Int {
     @bookings.get(other) == if other == number { none } else { (old @bookings).get(other) }
   }
@@ -571,6 +604,20 @@ fn requeue(edit bookings: Bookings, edit queue: Deque<Int>, displaced: Displaced
 fn Dispatch.report(edit self, van: Size, report: Report) {
   claim adds_no_stops(old @vans, @vans)
   claim if report is :delayed(_) | :passing(_) | :starting(_) { has_same_lists(old @vans, @vans) }
+  claim every at, other in old @vans { at == van or @vans[at].route == other.route }
+  claim if fails { identical(self, old self) }
+  claim if report is :canceled(number) and van < @vans.size {
+    succeeds == any stop in (old @vans)[van].route.stops {
+      stop.ride.number == number and stop.action is :pickup
+    }
+  }
+
+  claim if succeeds and report is :canceled(number) {
+    not @bookings.has(number)
+      and @vans[van].route.stops
+        == (old @vans)[van].route.stops.filter(stop => stop.ride.number != number)
+      and is_no_later(@vans[van].route, (old @vans)[van].route, @campus.roads)
+  }
 
   if report is :delayed(seconds) and @vans[van].route.leaves + seconds > @now + day {
     fail Rejected { message: "a van's delays can't add up to more than a day" }
@@ -631,6 +678,11 @@ fn Dispatch.announce_service(edit self, van: Size, in_service: Bool) {
 // Sends the estimates that have moved, and the driver's list if it or any of those has changed.
 fn Dispatch.announce(edit self, van: Size, has_new_stops: Bool) {
   claim identical(self, Dispatch { ..old self, bookings: @bookings, output: @output })
+  claim every number, booking in @bookings {
+    (old @bookings).get(number) is some(earlier)
+      and (booking == earlier
+        or (booking.stage is :accepted(_, _) and earlier.stage is :accepted(_, _)))
+  }
 
   route = @vans[van].route
   times = route.arrivals(@campus.roads)

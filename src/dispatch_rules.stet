@@ -19,6 +19,11 @@ spec fn adds_no_stops(before: [Van], after: [Van]) -> Bool {
   }
 }
 
+spec fn is_aboard(stops: [Stop], number: Int) -> Bool {
+  serves(stops, number)
+    and every stop in stops { stop.ride.number != number or stop.action is :dropoff }
+}
+
 spec fn offered_van(bookings: Bookings, number: Int) -> Size? {
   if bookings.get(number) is some(booking) and booking.stage is :offered(hold) {
     hold.van

@@ -52,11 +52,11 @@ pub type Route {
   claim is_paired(@stops)
   claim is_within(@room, @stops)
   // The next stop only changes when the driver reports on a stop, or rides are taken off.
-  claim every method except [finish, abandon, remove, clear] {
+  claim every method except [finish, abandon, remove, cancel, clear] {
     old @is_tentative or (old @stops).is_empty() or @stops.first() == (old @stops).first()
   }
   // Delays, positions and passing time move the estimates, and nothing else.
-  claim every method except [insert, restore, finish, abandon, remove, clear] {
+  claim every method except [insert, restore, finish, abandon, remove, cancel, clear] {
     @stops == old @stops
   }
   claim every method { @is_tentative == old @is_tentative and @room == old @room }
@@ -308,10 +308,21 @@ pub fn Route.restore(edit self, roads: Roads, earlier: Route, numbers: Set<Int>)
   true
 }
 
+// The earliest that the van can have left its last known place, given what it hasn't reported.
+pub spec fn earliest_start(route: Route, roads: Roads, now: Int) -> Int {
+  next = route.stops.first() else return now
+  now - next.ride.stop_seconds - drive(roads, route.origin, place_of(next))
+}
+
+pub spec fn Route.is_up_to_date(self, roads: Roads, now: Int) -> Bool {
+  @leaves >= earliest_start(self, roads, now)
+}
+
 // Moves the estimates on as time passes. A parked van can't leave before now, and one that hasn't
 // reported its next stop can't have finished it yet.
 pub fn Route.catch_up(edit self, roads: Roads, now: Int) {
-  claim @stops == old @stops and @leaves >= old @leaves
+  claim @stops == old @stops and @origin == old @origin
+  claim @leaves == max(old @leaves, earliest_start(self, roads, now))
 
   earliest = match @stops.first() {
     some(next) => now - next.ride.stop_seconds - roads.between(@origin, next.place())
@@ -411,6 +422,35 @@ pub fn Route.remove(edit self, number: Int) {
   proof removal_is_filter(@stops, number, pickup, dropoff)
   _ = @stops.remove(dropoff)
   _ = @stops.remove(pickup)
+}
+
+// The van may be left parked, or overdue at its new next stop.
+pub fn Route.cancel(edit self, roads: Roads, number: Int, now: Int) {
+  claim succeeds == any stop in old @stops { stop.ride.number == number and stop.action is :pickup }
+  claim if fails { identical(self, old self) }
+  claim if succeeds {
+    @stops == (old @stops).filter(stop => stop.ride.number != number)
+      and @origin == old @origin
+      and @leaves == max(old @leaves, earliest_start(self, roads, now))
+  }
+
+  claim if succeeds and (old self).is_up_to_date(roads, now) { is_no_later(self, old self, roads) }
+
+  @remove(number)
+  @catch_up(roads, now)
+  proof canceling_makes_nobody_later(old self, self, roads, number, now)
+}
+
+// Whether the van reaches each stop that it still has no later than it was going to.
+pub spec fn is_no_later(after: Route, before: Route, roads: Roads) -> Bool {
+  every at, stop in after.stops {
+    every was_at, earlier in before.stops {
+      if earlier == stop {
+        arrival(roads, after.origin, after.leaves, after.stops, at)
+          <= arrival(roads, before.origin, before.leaves, before.stops, was_at)
+      }
+    }
+  }
 }
 
 pub fn Route.clear(edit self) { @stops.clear() }

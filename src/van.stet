@@ -1,8 +1,8 @@
 // A van's route, and the offers that are being held on it.
 import ./campus { Place, Roads, Seconds }
 import ./route {
-  Action, Ride, Route, Spot, Stop, adding_keeps_order, can_follow, filters_combine, has_both_stops,
-  is_added, is_on_time, is_within, rides_can_go, serves, with_ride,
+  Action, Ride, Route, Spot, Stop, adding_keeps_order, can_follow, earliest_start, is_no_later,
+  filters_combine, has_both_stops, is_added, is_on_time, is_within, rides_can_go, serves, with_ride,
 }
 import ./search { Wish, reaches }
 
@@ -152,6 +152,7 @@ pub fn Van.hold(edit self, roads: Roads, ride: Ride, spot: Spot) -> Bool {
       and (every stop in @plan.stops { stop.ride.number != ride.number })
       and is_within(@plan.room, with_ride(@plan.stops, ride, spot))
       and is_on_time(roads, @plan.origin, @plan.leaves, with_ride(@plan.stops, ride, spot)))
+  claim @route == old @route
   claim if result { @can_keep_offers(roads) } else { identical(self, old self) }
   claim if result {
     every number: Int {
@@ -168,7 +169,7 @@ pub fn Van.hold(edit self, roads: Roads, ride: Ride, spot: Spot) -> Bool {
 
 pub fn Van.release(edit self, roads: Roads, number: Int) {
   proved require @can_keep_offers(roads) and @held.has(number)
-  claim @can_keep_offers(roads)
+  claim @can_keep_offers(roads) and @route == old @route
 
   // No other offer is withdrawn or moved.
   claim accounts_for(old @held, @held, [number])
@@ -249,7 +250,7 @@ pub fn Van.report(edit self, roads: Roads, report: Report, now: Int) -> Displace
       :delayed(seconds) => @route.leaves == old @route.leaves + seconds
       :passing(place) if place == old @route.origin => @route.leaves == max(old @route.leaves, now)
       :passing(_) | :starting(_) | :finished(_, _) | :missing(_) => @route.leaves == now
-      :canceled(_) => @route.leaves >= old @route.leaves
+      :canceled(_) => @route.leaves == max(old @route.leaves, earliest_start(@route, roads, now))
     }
   }
 
@@ -258,6 +259,17 @@ pub fn Van.report(edit self, roads: Roads, report: Report, now: Int) -> Displace
     every at in 0..@route.stops.size {
       reaches(@route, roads, @route.stops, at) >= reaches(old @route, roads, @route.stops, at)
     }
+  }
+
+  // A party that isn't aboard can always cancel, and that makes nobody later.
+  claim if report is :canceled(number) {
+    succeeds
+      == any stop in old @route.stops { stop.ride.number == number and stop.action is :pickup }
+  }
+
+  claim if succeeds and (old @route).is_up_to_date(roads, now) {
+    @route.is_up_to_date(roads, now)
+      and (report is not :canceled(_) or is_no_later(@route, old @route, roads))
   }
 
   claim if fails { identical(self, old self) }
@@ -271,10 +283,7 @@ pub fn Van.report(edit self, roads: Roads, report: Report, now: Int) -> Displace
     :starting(place) => @route.set_off(place, now)
     :finished(number, action) => @route.finish(number, action, now)
     :missing(number) => @route.abandon(number, now)
-    :canceled(number) => {
-      @route.remove(number)
-      @route.catch_up(roads, now)  // The van may now be parked, or overdue at its new next stop.
-    }
+    :canceled(number) => @route.cancel(roads, number, now)
   }
 
   @revision += 1
@@ -282,6 +291,7 @@ pub fn Van.report(edit self, roads: Roads, report: Report, now: Int) -> Displace
 }
 
 pub fn Van.catch_up(edit self, roads: Roads, now: Int) -> Displaced {
+  claim @route.is_up_to_date(roads, now)
   claim if (old self).can_keep_offers(roads) { @can_keep_offers(roads) }
   claim is_distinct(result) and accounts_for(old @held, @held, result)
 
@@ -306,7 +316,7 @@ pub fn Van.leave_service(edit self) -> Displaced {
 
 pub fn Van.clear_list(edit self, roads: Roads, now: Int) {
   proved require not @is_in_service
-  claim @route.stops.is_empty() and @held.is_empty()
+  claim @route.stops.is_empty() and @held.is_empty() and @route.is_up_to_date(roads, now)
 
   @route.clear()
   @route.catch_up(roads, now)

@@ -118,3 +118,90 @@ pub proof fn filters_combine(
   require every stop in stops { both(stop) == (first(stop) and second(stop)) }
   claim stops.filter(first).filter(second) == stops.filter(both)
 }
+
+// Going by way of other stops gets the van to this one no sooner than driving straight there, from
+// its origin or from any earlier stop.
+proof fn straight_is_quickest(route: Route, roads: Roads, from: Int, to: Int) {
+  require -1 <= from < to < route.stops.size
+  decreases to
+
+  spec stops = route.stops
+  claim arrival(roads, route.origin, route.leaves, stops, to)
+    >= if from < 0 {
+      route.leaves + drive(roads, route.origin, place_of(stops[to]))
+    } else {
+      arrival(roads, route.origin, route.leaves, stops, from)
+        + stops[from].ride.stop_seconds
+        + drive(roads, place_of(stops[from]), place_of(stops[to]))
+    }
+
+  if to > from + 1 { straight_is_quickest(route, roads, from, to - 1) }
+}
+
+// Where a stop was, before the two at these positions were removed.
+spec fn old_position(at: Int, pickup: Int, dropoff: Int) -> Int {
+  if at < pickup { at } else if at + 1 < dropoff { at + 1 } else { at + 2 }
+}
+
+proof fn one_stop_is_no_later(
+  before: Route,
+  after: Route,
+  roads: Roads,
+  pickup: Int,
+  dropoff: Int,
+  now: Int,
+  at: Int,
+) {
+  require 0 <= pickup < dropoff < before.stops.size and 0 <= at < after.stops.size
+  require after.stops == before.stops.without(dropoff).without(pickup)
+  require after.origin == before.origin and before.is_up_to_date(roads, now)
+  require after.leaves == max(before.leaves, earliest_start(after, roads, now))
+  decreases at
+
+  spec was_at = old_position(at, pickup, dropoff)
+  claim arrival(roads, after.origin, after.leaves, after.stops, at)
+    <= arrival(roads, before.origin, before.leaves, before.stops, was_at)
+
+  prove after.stops[at] == before.stops[was_at]
+  if at > 0 {
+    one_stop_is_no_later(before, after, roads, pickup, dropoff, now, at - 1)
+    prove after.stops[at - 1] == before.stops[old_position(at - 1, pickup, dropoff)]
+    straight_is_quickest(before, roads, old_position(at - 1, pickup, dropoff), was_at)
+  } else {
+    straight_is_quickest(before, roads, -1, was_at)
+    if was_at > 0 { straight_is_quickest(before, roads, 0, was_at) }
+  }
+}
+
+proof fn canceling_makes_nobody_later(
+  before: Route,
+  after: Route,
+  roads: Roads,
+  number: Int,
+  now: Int,
+) {
+  require any stop in before.stops { stop.ride.number == number and stop.action is :pickup }
+  require after.stops == before.stops.filter(stop => stop.ride.number != number)
+  require after.origin == before.origin
+  require after.leaves == max(before.leaves, earliest_start(after, roads, now))
+  claim if before.is_up_to_date(roads, now) { is_no_later(after, before, roads) }
+
+  if not before.is_up_to_date(roads, now) { return }
+  pickup = before.stops.find_where(stop => stop.ride.number == number and stop.action is :pickup)
+    else return
+  dropoff = before.stops.find_where(stop => stop.ride.number == number and stop.action is :dropoff)
+    else return
+  removal_is_filter(before.stops, number, pickup, dropoff)
+  prove every at, stop in after.stops {
+    before.stops[old_position(at, pickup, dropoff)] == stop
+      and arrival(roads, after.origin, after.leaves, after.stops, at) <= arrival(
+        roads,
+        before.origin,
+        before.leaves,
+        before.stops,
+        old_position(at, pickup, dropoff),
+      )
+  } by {
+    one_stop_is_no_later(before, after, roads, pickup, dropoff, now, at)
+  }
+}
