@@ -5,7 +5,10 @@ part rescue, dispatch_rules, proofs/dispatch
 import ./campus { Campus, Place, Roads, Room, day }
 import ./forecast { Forecast }
 import ./messages { Outcome, Output, Rejected, stamp }
-import ./route { Ride, Route, Spot, Stop, is_added, is_no_later, is_on_time, serves, with_ride }
+import ./route {
+  Ride, Route, Spot, Stop, a_spot_needs_room, a_spot_needs_time, is_added, is_no_later, is_on_time,
+  serves, with_ride,
+}
 import ./search {
   Candidate, Fit, Wish, cost_at, has_spot, is_allowed, is_best_fit, is_least_cost, is_ranking,
 }
@@ -76,6 +79,23 @@ pub type Dispatch {
   }
   // Only the end of the input lets the night end with rides left.
   claim every method except [end_input] { (@phase is :cut_off) == (old @phase is :cut_off) }
+  // Only a line of input can strand a party or give it a spot, and `read` then sees to the rescue.
+  claim every method except [
+    read,
+    handle,
+    cancel,
+    report,
+    enter_service,
+    break_down,
+    rescue_all,
+    rescue,
+    shut_down,
+  ] {
+    identical(@stranded, old @stranded) and frees_no_van(old @vans, @vans, @campus.roads)
+  }
+  claim every method except [handle, cancel, report, enter_service, break_down] {
+    if (old self).has_nobody_to_rescue() { @has_nobody_to_rescue() }
+  }
   // Drivers' lists are left alone, but for what `handle` and `rescue` say, until the night is over.
   claim every method except [
     read,
@@ -98,6 +118,8 @@ fn Search.new(wish: Wish, vans: [Van]) -> Search {
 }
 
 pub fn Dispatch.new(take campus: Campus, now: Int) -> Dispatch {
+  claim result.has_nobody_to_rescue()
+
   vans = campus.vehicles.map(vehicle => Van.new(Route.new(vehicle.room, vehicle.start, now)))
   Dispatch { campus, now, vans }
 }
@@ -486,7 +508,7 @@ fn Dispatch.add_to_list(edit self, number: Int, hold: Hold) {
     }
   }
 
-  claim @now == old @now and identical(@stranded, old @stranded)
+  claim @now == old @now
 
   displaced = @vans[hold.van].accept(@campus.roads, number)
   withdrawals = requeue(edit @bookings, edit @queue, displaced)

@@ -101,6 +101,40 @@ spec fn has_answered(before: Dispatch, after: Dispatch, number: Int, best: (Size
     and (if stamp(ride.arrive_by) returns promise { offer.arrive_by == promise })
 }
 
+// Whether a van can be available afterward only if it was before.
+spec fn frees_no_van(before: [Van], after: [Van], roads: Roads) -> Bool {
+  after.size == before.size and every at, van in before {
+    if after[at].is_available(roads) { van.is_available(roads) }
+  }
+}
+
+// Whether each van that any stranded party would fit in is out of service or late.
+spec fn Dispatch.has_nobody_to_rescue(self) -> Bool {
+  every _, party in @stranded {
+    every van in @vans {
+      not (van.is_available(@campus.roads) and van.route.room.is_enough_for(party.ride.party))
+    }
+  }
+}
+
+// Then no van in service has a spot for one of them, on any terms.
+pub proof fn the_stranded_have_no_spot(
+  night: Dispatch,
+  number: Int,
+  van: Size,
+  wish: Wish,
+  spot: Spot,
+) {
+  require night.has_nobody_to_rescue() and van < night.vans.size and night.vans[van].is_in_service
+  require night.stranded.get(number) is some(party) and wish.ride.party == party.ride.party
+  claim not is_allowed(night.vans[van].plan, night.campus.roads, wish, spot)
+
+  if is_allowed(night.vans[van].plan, night.campus.roads, wish, spot) {
+    a_spot_needs_time(night.vans[van].plan, night.campus.roads, wish.ride, spot)
+    a_spot_needs_room(night.vans[van].plan, wish.ride, spot)
+  }
+}
+
 pub proof fn no_ride_is_on_two_vans(night: Dispatch, number: Int, one: Size, other: Size) {
   require one < other < night.vans.size
   claim not (serves(night.vans[one].plan.stops, number)

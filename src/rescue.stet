@@ -94,21 +94,45 @@ fn Stranded.has_arrived(self) -> Bool { @was_aboard and @ride.from == @ride.to }
 // With no longest wait, a party can always go at the end of a plan, unless the van is late or too
 // small. So this only searches for those who will get a spot, and no rescue changes who they are.
 fn Dispatch.rescue_all(edit self) {
+  claim @has_nobody_to_rescue()
+  claim keeps_stops(old @vans, @vans)
+
   if @stranded.is_empty() { return }
 
   rooms = @vans.filter_map(van => {
-    if van.is_in_service and not van.route.is_late(@campus.roads) { van.route.room } else { none }
+    if van.is_in_service and not van.plan.is_late(@campus.roads) { van.route.room } else { none }
   })
 
   numbers = @stranded.filter_map((number, party) => {
     if rooms.any(room => room.is_enough_for(party.ride.party)) { number } else { none }
   })
 
-  for number in numbers { @rescue(number) }
+  for at, number in numbers {
+    invariant frees_no_van(old @vans, @vans, @campus.roads) and keeps_stops(old @vans, @vans)
+    invariant every other, party in @stranded {
+      (old @stranded).get(other) == party and not numbers[..at].has(other)
+    }
+
+    @rescue(number)
+  }
 }
 
 // The ride joins a list as if it had been offered its spot, and had accepted at once.
 fn Dispatch.rescue(edit self, number: Int) {
+  claim every other: Int {
+    @stranded.get(other) == if other == number { none } else { (old @stranded).get(other) }
+  }
+
+  claim frees_no_van(old @vans, @vans, @campus.roads)
+
+  // The harm that mustn't happen: someone else loses a stop or misses a promise, or a driver has to
+  // turn around.
+  claim keeps_stops(old @vans, @vans)
+  claim every at, van in @vans {
+    van.route == (old @vans)[at].route
+      or is_on_time(@campus.roads, van.route.origin, van.route.leaves, van.route.stops)
+  }
+
   (van, spot, ride) = @best_rescue(@stranded[number])
     else panic("a van that's on time has a spot for any party that fits in it")
   if not @vans[van].hold(@campus.roads, ride, spot) { panic("a fit keeps the rules") }

@@ -241,6 +241,8 @@ fn keeps_promises(roads: Roads, origin: Place, leaves: Int, stops: [Stop]) -> Bo
 }
 
 pub fn Route.is_late(self, roads: Roads) -> Bool {
+  claim result == not is_on_time(roads, @origin, @leaves, @stops)
+
   not keeps_promises(roads, @origin, @leaves, @stops)
 }
 

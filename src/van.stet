@@ -1,8 +1,9 @@
 // A van's route, and the offers that are being held on it.
 import ./campus { Place, Roads, Seconds }
 import ./route {
-  Action, Ride, Route, Spot, Stop, adding_keeps_order, can_follow, earliest_start, is_no_later,
-  filters_combine, has_both_stops, is_added, is_on_time, is_within, rides_can_go, serves, with_ride,
+  Action, Ride, Route, Spot, Stop, a_spot_needs_time, leaving_later_is_never_sooner,
+  adding_keeps_order, can_follow, earliest_start, is_no_later, filters_combine, has_both_stops,
+  is_added, is_on_time, is_within, rides_can_go, serves, with_ride,
 }
 import ./search { Wish, reaches }
 
@@ -134,6 +135,11 @@ pub spec fn Van.can_keep_offers(self, roads: Roads) -> Bool {
   @held.is_empty() or is_on_time(roads, @plan.origin, @plan.leaves, @plan.stops)
 }
 
+// Whether the van is in service, and isn't late.
+pub spec fn Van.is_available(self, roads: Roads) -> Bool {
+  @is_in_service and is_on_time(roads, @plan.origin, @plan.leaves, @plan.stops)
+}
+
 pub fn Van.new(parked: Route) -> Van {
   proved require not parked.is_tentative
   claim result.route == parked and result.held.is_empty() and result.is_in_service
@@ -153,6 +159,7 @@ pub fn Van.hold(edit self, roads: Roads, ride: Ride, spot: Spot) -> Bool {
       and is_within(@plan.room, with_ride(@plan.stops, ride, spot))
       and is_on_time(roads, @plan.origin, @plan.leaves, with_ride(@plan.stops, ride, spot)))
   claim @route == old @route
+  claim if result { (old self).is_available(roads) }
   claim if result { @can_keep_offers(roads) } else { identical(self, old self) }
   claim if result {
     every number: Int {
@@ -161,6 +168,7 @@ pub fn Van.hold(edit self, roads: Roads, ride: Ride, spot: Spot) -> Bool {
   }
 
   if not @is_in_service or not @plan.insert(roads, ride, spot) { return false }
+  proof a_spot_needs_time(old @plan, roads, ride, spot)
   proof adding_keeps_order(@route.stops, old @plan.stops, @plan.stops, ride)
   @held[ride.number] = ride
   @revision += 1
@@ -292,11 +300,18 @@ pub fn Van.report(edit self, roads: Roads, report: Report, now: Int) -> Displace
 
 pub fn Van.catch_up(edit self, roads: Roads, now: Int) -> Displaced {
   claim @route.is_up_to_date(roads, now)
+  claim if (old self).can_keep_offers(roads) and @is_available(roads) {
+    (old self).is_available(roads)
+  }
+
   claim if (old self).can_keep_offers(roads) { @can_keep_offers(roads) }
   claim is_distinct(result) and accounts_for(old @held, @held, result)
 
   @route.catch_up(roads, now)
   if @route.leaves == @plan.leaves { return [] }
+  proof leaving_later_is_never_sooner(old @route, @route, roads)
+  spec has_no_offers = @held.is_empty()
+  proof if has_no_offers { filter_all(@plan.stops, stop => @route.stops.has(stop)) }
   @revision += 1
   replan(edit @plan, edit @held, @route, roads)
 }

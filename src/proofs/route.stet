@@ -205,3 +205,48 @@ proof fn canceling_makes_nobody_later(
     one_stop_is_no_later(before, after, roads, pickup, dropoff, now, at)
   }
 }
+
+// Whoever has yet to get on also has yet to get off.
+proof fn load_is_never_negative(stops: [Stop]) {
+  require is_paired(stops)
+  decreases stops.size
+  claim seats_taken(stops) >= 0 and spaces_taken(stops) >= 0
+
+  first = stops.first() else return
+  if first.action is :dropoff {
+    load_is_never_negative(stops[1..])
+  } else if stops[1..].find(Stop { action: :dropoff, ride: first.ride }) is some(dropoff) {
+    load_is_never_negative(stops[1..].without(dropoff))
+  }
+}
+
+// A van that's late has no spot for any ride.
+pub proof fn a_spot_needs_time(plan: Route, roads: Roads, ride: Ride, spot: Spot) {
+  require spot.dropoff <= plan.stops.size
+  require is_on_time(roads, plan.origin, plan.leaves, with_ride(plan.stops, ride, spot))
+  claim is_on_time(roads, plan.origin, plan.leaves, plan.stops)
+
+  spec stops = with_ride(plan.stops, ride, spot)
+  skipping_keeps_promises(plan, roads, stops, spot.dropoff + 1)
+  skipping_keeps_promises(plan, roads, stops.without(spot.dropoff + 1), spot.pickup)
+  prove stops.without(spot.dropoff + 1).without(spot.pickup) == plan.stops
+}
+
+// Nor has one that's too small for the party.
+pub proof fn a_spot_needs_room(plan: Route, ride: Ride, spot: Spot) {
+  require spot.dropoff <= plan.stops.size
+    and is_within(plan.room, with_ride(plan.stops, ride, spot))
+  claim ride.party.seats <= plan.room.seats and ride.party.wheelchairs <= plan.room.wheelchairs
+
+  load_is_never_negative(plan.stops[spot.dropoff..])
+  prove with_ride(plan.stops, ride, spot)[spot.dropoff + 1..]
+    == [Stop { action: :dropoff, ride }] + plan.stops[spot.dropoff..]
+}
+
+pub proof fn leaving_later_is_never_sooner(before: Route, after: Route, roads: Roads) {
+  require after.origin == before.origin and after.leaves >= before.leaves
+  claim every at in 0..before.stops.size {
+    arrival(roads, after.origin, after.leaves, before.stops, at)
+      >= arrival(roads, before.origin, before.leaves, before.stops, at)
+  }
+}
