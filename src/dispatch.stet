@@ -6,11 +6,12 @@ import ./campus { Campus, Place, Roads, Room, day }
 import ./forecast { Forecast }
 import ./messages { Outcome, Output, Rejected, stamp }
 import ./route {
-  Ride, Route, Spot, Stop, a_spot_needs_room, a_spot_needs_time, is_added, is_no_later, is_on_time,
-  serves, with_ride,
+  Ride, Route, Spot, Stop, a_spot_needs_room, a_spot_needs_time, drive, is_added, is_no_later,
+  is_on_time, serves, with_ride,
 }
 import ./search {
   Candidate, Fit, Wish, cost_at, has_spot, is_allowed, is_best_fit, is_least_cost, is_ranking,
+  reaches,
 }
 import ./van { Displaced, Report, Van, is_distinct }
 
@@ -79,6 +80,12 @@ pub type Dispatch {
   }
   // Only the end of the input lets the night end with rides left.
   claim every method except [end_input] { (@phase is :cut_off) == (old @phase is :cut_off) }
+  // An accepted ride stays accepted, but for what `handle` and its helpers say.
+  claim every method except [read, handle, cancel, report, break_down, shut_down] {
+    every number: Int {
+      if is_owed(old @bookings, number) { is_owed(@bookings, number) }
+    }
+  }
   // Only a line of input can strand a party or give it a spot, and `read` then sees to the rescue.
   claim every method except [
     read,
@@ -140,6 +147,9 @@ fn Dispatch.handle(edit self, input: messages.Input) {
   claim input is :accept(_) or adds_no_stops(old @vans, @vans)
   claim input is :picked_up(_) | :dropped_off(_) | :no_show(_) | :cancel(_) | :breakdown(_)
     or keeps_stops(old @vans, @vans)
+  claim input is :dropped_off(_) | :no_show(_) | :cancel(_) | :breakdown(_) or every number: Int {
+    if is_owed(old @bookings, number) { is_owed(@bookings, number) }
+  }
 
   match input {
     :request(request) => @request(request)
@@ -555,6 +565,10 @@ fn Dispatch.cancel(edit self, number: Int) {
 
   // The harm that mustn't happen: someone else loses a stop, or is made later.
   claim adds_no_stops(old @vans, @vans)
+  claim every other: Int {
+    if other != number and is_owed(old @bookings, other) { is_owed(@bookings, other) }
+  }
+
   claim every at, van in old @vans {
     (every stop in van.route.stops {
       stop.ride.number == number or @vans[at].route.stops.has(stop)
@@ -627,6 +641,10 @@ fn Dispatch.report(edit self, van: Size, report: Report) {
   claim adds_no_stops(old @vans, @vans)
   claim if report is :delayed(_) | :passing(_) | :starting(_) { has_same_lists(old @vans, @vans) }
   claim every at, other in old @vans { at == van or @vans[at].route == other.route }
+  claim every number: Int {
+    if is_owed(old @bookings, number) and not report.ends(number) { is_owed(@bookings, number) }
+  }
+
   claim if fails { identical(self, old self) }
   claim if report is :canceled(number) and van < @vans.size {
     succeeds == any stop in (old @vans)[van].route.stops {
@@ -679,6 +697,7 @@ fn Dispatch.report(edit self, van: Size, report: Report) {
 
 fn Dispatch.leave_service(edit self, van: Size) {
   claim not @vans[van].is_in_service
+  claim every at, other in old @vans { @vans[at].route == other.route }
 
   if not @vans[van].is_in_service { return }
   @announce_service(van, in_service: false)
@@ -700,6 +719,7 @@ fn Dispatch.announce_service(edit self, van: Size, in_service: Bool) {
 // Sends the estimates that have moved, and the driver's list if it or any of those has changed.
 fn Dispatch.announce(edit self, van: Size, has_new_stops: Bool) {
   claim identical(self, Dispatch { ..old self, bookings: @bookings, output: @output })
+  claim every number: Int { @bookings.has(number) == (old @bookings).has(number) }
   claim every number, booking in @bookings {
     (old @bookings).get(number) is some(earlier)
       and (booking == earlier

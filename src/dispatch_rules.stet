@@ -24,6 +24,14 @@ spec fn is_aboard(stops: [Stop], number: Int) -> Bool {
     and every stop in stops { stop.ride.number != number or stop.action is :dropoff }
 }
 
+// Whether the party is one of the list's, and waits where it should after a breakdown at this
+// place.
+spec fn is_left(party: Stranded, stops: [Stop], place: Place) -> Bool {
+  party.was_aboard == is_aboard(stops, party.ride.number) and any stop in stops {
+    party.ride == if party.was_aboard { Ride { ..stop.ride, from: place } } else { stop.ride }
+  }
+}
+
 spec fn offered_van(bookings: Bookings, number: Int) -> Size? {
   if bookings.get(number) is some(booking) and booking.stage is :offered(hold) {
     hold.van
@@ -38,6 +46,11 @@ spec fn accepted_van(bookings: Bookings, number: Int) -> Size? {
   } else {
     none
   }
+}
+
+// Whether the ride has been accepted, and hasn't ended.
+spec fn is_owed(bookings: Bookings, number: Int) -> Bool {
+  bookings.get(number) is some(booking) and booking.stage.was_accepted()
 }
 
 spec fn has_only_its_own(van: Van, at: Int, bookings: Bookings) -> Bool {
@@ -101,6 +114,21 @@ spec fn has_answered(before: Dispatch, after: Dispatch, number: Int, best: (Size
     and (if stamp(ride.arrive_by) returns promise { offer.arrive_by == promise })
 }
 
+// Whether this is the offer that a new request for the trip would get, if it had no longest wait.
+spec fn is_patient_offer(night: Dispatch, trip: Ride, van: Size, fit: Fit, offered: Ride) -> Bool {
+  roads = night.campus.roads
+  policy = night.campus.policy
+  wish = Wish {
+    ride: Ride { ..trip, pickup_by: Int.max_value(), arrive_by: Int.max_value() },
+    longest_ride: trip.stop_seconds + drive(roads, trip.from, trip.to) + policy.max_detour_seconds,
+  }
+
+  is_best_offer((van, fit), night.vans, roads, wish)
+    and offered == Ride { ..trip, pickup_by: offered.pickup_by, arrive_by: offered.arrive_by }
+    and offered.pickup_by == fit.pickup_at + policy.slack_seconds
+    and offered.arrive_by == fit.arrive_at + policy.slack_seconds
+}
+
 // Whether a van can be available afterward only if it was before.
 spec fn frees_no_van(before: [Van], after: [Van], roads: Roads) -> Bool {
   after.size == before.size and every at, van in before {
@@ -132,6 +160,25 @@ pub proof fn the_stranded_have_no_spot(
   if is_allowed(night.vans[van].plan, night.campus.roads, wish, spot) {
     a_spot_needs_time(night.vans[van].plan, night.campus.roads, wish.ride, spot)
     a_spot_needs_room(night.vans[van].plan, wish.ride, spot)
+  }
+}
+
+// This is why a rescue that keeps its promises can be limited to the time from now to its arrival.
+pub proof fn nobody_new_is_picked_up_before_now(
+  night: Dispatch,
+  van: Size,
+  wish: Wish,
+  spot: Spot,
+) {
+  require van < night.vans.size and is_allowed(night.vans[van].plan, night.campus.roads, wish, spot)
+
+  spec plan = night.vans[van].plan
+  spec stops = with_ride(plan.stops, wish.ride, spot)
+  claim reaches(plan, night.campus.roads, stops, spot.pickup) >= night.now
+
+  prove every at in 1..stops.size {
+    reaches(plan, night.campus.roads, stops, at)
+      >= reaches(plan, night.campus.roads, stops, 0) + stops[0].ride.stop_seconds
   }
 }
 

@@ -8,6 +8,18 @@ data Stranded { ride: Ride, was_aboard: Bool }
 type StrandedParties = Map<Int, Stranded>
 
 fn Dispatch.break_down(edit self, van: Size, place: Place) {
+  claim not @vans[van].is_in_service and @vans[van].route.stops.is_empty()
+  claim every at, other in old @vans { at == van or @vans[at].route == other.route }
+
+  // The harm that mustn't happen: a ride ends, though its party isn't where it was going.
+  claim every number: Int {
+    if is_owed(old @bookings, number) and not is_owed(@bookings, number) {
+      stops = (old @vans)[van].route.stops
+      is_aboard(stops, number)
+        and any stop in stops { stop.ride.number == number and stop.ride.to == place }
+    }
+  }
+
   @leave_service(van)
   if @vans[van].route.stops.is_empty() { return }
 
@@ -24,7 +36,9 @@ fn Dispatch.break_down(edit self, van: Size, place: Place) {
 // come first.
 fn parties_left(stops: [Stop], place: Place) -> StrandedParties {
   claim every number: Int { result.has(number) == serves(stops, number) }
-  claim every number, party in result { party.ride.number == number }
+  claim every number, party in result {
+    party.ride.number == number and is_left(party, stops, place)
+  }
 
   pickups = stops.filter(stop => stop.action is :pickup)
   awaited = Set.of(pickups.map(stop => stop.ride.number))
@@ -32,6 +46,10 @@ fn parties_left(stops: [Stop], place: Place) -> StrandedParties {
   for at, stop in stops {
     invariant every number: Int {
       parties.has(number) == (serves(stops[..at], number) and not awaited.has(number))
+    }
+
+    invariant every number, party in parties {
+      party.ride.number == number and is_left(party, stops, place)
     }
 
     if awaited.has(stop.ride.number) { continue }
@@ -45,6 +63,10 @@ fn parties_left(stops: [Stop], place: Place) -> StrandedParties {
     invariant every number: Int {
       parties.has(number)
         == (serves(stops, number) and (not awaited.has(number) or serves(pickups[..at], number)))
+    }
+
+    invariant every number, party in parties {
+      party.ride.number == number and is_left(party, stops, place)
     }
 
     parties[stop.ride.number] = Stranded { ride: stop.ride, was_aboard: false }
@@ -124,6 +146,11 @@ fn Dispatch.rescue(edit self, number: Int) {
   }
 
   claim frees_no_van(old @vans, @vans, @campus.roads)
+  claim if (old @stranded).get(number) is some(party)
+      and (old self).best_rescue(party) returns some((van, _, ride)) {
+    accepted_van(@bookings, number) == van
+      and is_added((old @vans)[van].route.stops, @vans[van].route.stops, ride)
+  }
 
   // The harm that mustn't happen: someone else loses a stop or misses a promise, or a driver has to
   // turn around.
@@ -133,9 +160,9 @@ fn Dispatch.rescue(edit self, number: Int) {
       or is_on_time(@campus.roads, van.route.origin, van.route.leaves, van.route.stops)
   }
 
-  (van, spot, ride) = @best_rescue(@stranded[number])
+  (van, fit, ride) = @best_rescue(@stranded[number])
     else panic("a van that's on time has a spot for any party that fits in it")
-  if not @vans[van].hold(@campus.roads, ride, spot) { panic("a fit keeps the rules") }
+  if not @vans[van].hold(@campus.roads, ride, fit.spot) { panic("a fit keeps the rules") }
 
   hold = Hold { van, ride, accept_by: @now }
   @stranded.retain((other, _) => other != number)
@@ -146,14 +173,25 @@ fn Dispatch.rescue(edit self, number: Int) {
 }
 
 // Returns the van and the spot for a stranded party, and its ride with the promises that it gets.
-fn Dispatch.best_rescue(self, party: Stranded) -> (Size, Spot, Ride)? {
-  claim if result is some((_, _, ride)) { ride.number == party.ride.number }
+fn Dispatch.best_rescue(self, party: Stranded) -> (Size, Fit, Ride)? {
+  claim if result is some((van, fit, terms)) {
+    if party.was_aboard {
+      is_patient_offer(self, party.ride, van, fit, terms)
+    } else {
+      promised = Wish { ride: party.ride, longest_ride: party.ride.arrive_by - @now }
+      if is_best_offer(none, @vans, @campus.roads, promised) {
+        is_patient_offer(self, party.ride, van, fit, terms)
+      } else {
+        is_best_offer((van, fit), @vans, @campus.roads, promised) and terms == party.ride
+      }
+    }
+  }
 
   ride = party.ride
   if not party.was_aboard {
     // Nobody is picked up before now, so this limits the ride no more than its promises do.
     as_promised = Wish { ride, longest_ride: ride.arrive_by - @now }
-    if @search_now(as_promised) is some((van, fit)) { return (van, fit.spot, ride) }
+    if @search_now(as_promised) is some((van, fit)) { return (van, fit, ride) }
   }
 
   at_any_time = Wish {
@@ -162,11 +200,13 @@ fn Dispatch.best_rescue(self, party: Stranded) -> (Size, Spot, Ride)? {
   }
 
   (van, fit) = try @search_now(at_any_time)
-  (van, fit.spot, with_promises(ride, fit, @campus.policy.slack_seconds))
+  (van, fit, with_promises(ride, fit, @campus.policy.slack_seconds))
 }
 
 // A rescue comes before any other answer, so its search isn't left to the planner.
 fn Dispatch.search_now(self, wish: Wish) -> (Size, Fit)? {
+  claim is_best_offer(result, @vans, @campus.roads, wish)
+
   current = Search.new(wish, @vans)
   @best_now(current, search.rank(current.plans, @campus.roads, wish))
 }

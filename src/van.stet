@@ -39,8 +39,11 @@ pub type Van {
   }
   claim every method except [accept, report, clear_list] { @route.stops == old @route.stops }
   claim every method { @route.room == old @route.room }
-  // A van that's out of service holds no offer, and so has none to accept.
+  // A van that's out of service holds no offer and gains no stop.
   claim @is_in_service or @held.is_empty()
+  claim every method {
+    @is_in_service or every stop in @route.stops { (old @route.stops).has(stop) }
+  }
   claim every method except [leave_service, enter_service] { @is_in_service == old @is_in_service }
 
 // The rides that are on offer, by number, from the oldest offer to the newest.
