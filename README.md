@@ -82,7 +82,8 @@ on a van in service as soon as there's a spot, and before any request is answere
 
 The ride joins the list as if it had been offered that spot and had accepted at once. It's sent
 `moved` in place of `confirmed`, and is then like any other. A rescue's search isn't on the other
-thread, so the next message waits for it.
+thread, so the next message waits for it. A breakdown among 50 busy vans takes about 10 ms. But each
+rescue sends a whole list, so moving 1,200 rides onto one van takes about a second and 500 MB.
 
 ## Closing
 After `close`, SIGTERM or Ctrl-C, the worker goes on until every accepted ride is finished, even
@@ -94,8 +95,9 @@ A hang-up (SIGHUP) closes the service just as `close` does, and never counts as 
 signals. Under `nohup` it's ignored.
 
 ## What's proved
-The claims are in src/campus.stet, route.stet, van.stet, search.stet, forecast.stet and
-dispatch.stet. A van's *plan* is its driver's list with its held offers fitted in.
+The claims are in src/campus.stet, route.stet, van.stet, search.stet, forecast.stet,
+dispatch.stet, dispatch_rules.stet and rescue.stet. A van's *plan* is its driver's list with its
+held offers fitted in.
 - **Drives.** Each drive takes the time of some way through the table, and no way is quicker. So
   taking a stop off a plan makes no other stop later.
 - **Seats.** No list or plan needs more seats or wheelchair spaces than the campus file gives its
@@ -104,44 +106,57 @@ dispatch.stet. A van's *plan* is its driver's list with its held offers fitted i
   its pickup, and no ride is on two vans.
 - **Plans.** A plan has every stop of the driver's list, in order, both stops of every held offer,
   and nothing else. While a van holds an offer, those drives get it to every stop of its plan by
-  that stop's promise. When a plan is rebuilt after a change, no offer is moved or withdrawn if
-  what's left of the plan still keeps every rule. Taking off an offer that's declined or has expired
-  never moves or withdraws another.
-- **Accepting.** Only accepting an offer adds stops to a driver's list. The offer has to be the
-  latest, and its time can't be up. The list gains just that ride, with the promises that were
-  offered, and every stop on it is then on time. A student who accepts the offer that's being held
-  always gets the ride.
-- **The next stop.** Until the worker shuts down, only a driver's report on a stop removes any, or
-  changes the next one. The van then loses just that stop, or both of a missing rider's. No offer is
-  held ahead of a driver's next stop.
+  that stop's promise. When a van in service has its plan rebuilt, no offer is moved or withdrawn if
+  what's left of the plan still keeps every rule. Taking off an offer that's declined, canceled or
+  has expired never moves or withdraws another.
+- **Accepting.** Only accepting an offer, or a rescue, adds stops to a driver's list. The offer has
+  to be the latest, and its time can't be up. The list gains just that ride, with the promises that
+  were offered, and every stop on it is then on time. A student who accepts the offer that's being
+  held always gets the ride.
+- **The next stop.** Until the worker shuts down, only a driver's report on a stop, a cancellation
+  or a breakdown removes any, or changes the next one. A report takes away just that stop, or both
+  of a missing rider's. No offer is held ahead of a driver's next stop.
+- **Canceling.** A ride that hasn't ended can be canceled just when its party isn't aboard. Everyone
+  else keeps their stops, and no stop on a driver's list is then any later.
+- **Out of service.** A van that's out of service holds no offer and gains no stop.
+- **No ride is lost.** Until it ends, an accepted ride is on exactly one van or is stranded. Only
+  its drop-off, its no-show, its cancellation, shutting down, or a breakdown where the party aboard
+  was going, ends it. Between messages, no van in service has a spot for a stranded party: each is
+  late, or too small.
+- **Rescues.** A rescue gets the spot and the promises that "Breakdowns" gives. It takes away no
+  stop and changes no driver's next one, and every stop on that van's list is then on time.
 - **The best offer.** A search ends with an offer of the cheapest spot that keeps every rule, among
-  all the vans as they are then, or with `no_van` if there's no such spot. That includes ties, and
-  the front of a parked van's plan. A student who's waiting is always in the queue or being searched
-  for.
-- **Delays.** A van that's reported where it already was leaves at the later of now and when it was
-  going to, and reaches no stop on its driver's list sooner. Any other position, or a report on a
-  stop, ends its delay.
+  all the vans in service as they are then, or with `no_van` if there's no such spot. That includes
+  ties, and the front of a parked van's plan. A student who's waiting for an offer is always in the
+  queue or being searched for.
+- **Delays.** A van whose `position` is where it already was leaves at the later of now and when it
+  was going to, and reaches no stop on its driver's list sooner. Any other position, a report on a
+  stop or `in_service` ends its delay. A cancellation doesn't.
 - **Lateness.** A ride's forecast is late just when its pickup or its drop-off misses its promise.
 - **Closing.** The night isn't over while anyone is waiting for a search. Unless the input has
-  ended, it isn't over while any offer is held or any driver has a stop left. Shutting down names
-  every accepted ride that's left.
+  ended, it isn't over while any offer is held, any driver has a stop left or anyone is stranded.
+  Shutting down names every accepted ride that's left.
 
 Seats and promises are **checked as it runs,** on every insertion. That check is proved to be right,
 and to refuse nothing that keeps the rules. It's also checked as it runs that a search's result is
-for the ride that's being searched for. The proofs are about calls that return, so they don't rule
-out a crash.
+for the ride that's being searched for, and that a van that's on time and large enough does have a
+spot for a stranded party. The proofs are about calls that return, so they don't rule out a crash.
 
 The proofs stop short of these, which are **only tested:**
 - The tasks in src/worker.stet: that they keep the time up to date, hand each search back unchanged
   with its ranking, keep going until the night is over, a second signal comes or output is lost,
   lose no message without saying so, and close the service at a hang-up.
 - Reading the campus file or a line, and finding the van, the ride and the places that it names.
-- The limits that a request gets from the policy, `too_big`, `closed`, and the order of searches.
+- The limits that a request gets from the policy, `too_big`, `closed`, and the order of searches
+  and of rescues.
+- That `in_service` brings a van back, and that a party that gets off where it was going isn't
+  stranded.
 - Where a van is taken to be after a stop, and how the passing time makes it later.
 - How long an offer is held, and when a plan no longer works, which offers stay and where they move.
 - What the messages say and when they're sent, apart from `no_van` and an offer's van and promises.
 
 The tests include random nights, and the built program with 50 vans, 400 places and 5,000 requests,
-and with 1,000 places. A random night draws its own policy, has drivers report out of turn, and
-checks each answer, list and estimate against a model that tries every way and every spot, and keeps
-its own time for each van.
+with 25 breakdowns among them, and with 1,000 places. A random night draws its own policy, and has
+drivers report out of turn. Some also have cancellations, breaks and breakdowns. It checks each
+answer, rescue, list and estimate against a model that tries every way and every spot, and keeps its
+own time for each van.
