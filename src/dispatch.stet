@@ -186,10 +186,6 @@ pub fn Dispatch.set_time(edit self, now: Int) {
 
   for van in 0..@vans.size {
     invariant @now == old @now
-    invariant every done in 0..van { @vans[done].route.is_up_to_date(@campus.roads, now) }
-    invariant every _, booking in @bookings {
-      if booking.stage is :offered(hold) { now <= hold.accept_by }
-    }
 
     @catch_up(van, now)
   }

@@ -65,10 +65,6 @@ fn parties_left(stops: [Stop], place: Place) -> StrandedParties {
         == (serves(stops, number) and (not awaited.has(number) or serves(pickups[..at], number)))
     }
 
-    invariant every number, party in parties {
-      party.ride.number == number and is_left(party, stops, place)
-    }
-
     parties[stop.ride.number] = Stranded { ride: stop.ride, was_aboard: false }
   }
 

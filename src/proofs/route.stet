@@ -120,7 +120,7 @@ pub proof fn filters_combine(
 }
 
 // Going by way of other stops gets the van to this one no sooner than driving straight there, from
-// its origin or from any earlier stop.
+// any earlier stop, or from its origin if `from` is -1.
 proof fn straight_is_quickest(route: Route, roads: Roads, from: Int, to: Int) {
   require -1 <= from < to < route.stops.size
   decreases to
@@ -162,13 +162,15 @@ proof fn one_stop_is_no_later(
   claim arrival(roads, after.origin, after.leaves, after.stops, at)
     <= arrival(roads, before.origin, before.leaves, before.stops, was_at)
 
-  prove after.stops[at] == before.stops[was_at]
   if at > 0 {
     one_stop_is_no_later(before, after, roads, pickup, dropoff, now, at - 1)
-    prove after.stops[at - 1] == before.stops[old_position(at - 1, pickup, dropoff)]
     straight_is_quickest(before, roads, old_position(at - 1, pickup, dropoff), was_at)
   } else {
+    // The van drives straight to its new next stop.
     straight_is_quickest(before, roads, -1, was_at)
+
+    // If that's overdue, it's reached by now. But the van couldn't have left the old one before
+    // now.
     if was_at > 0 { straight_is_quickest(before, roads, 0, was_at) }
   }
 }
@@ -227,9 +229,10 @@ pub proof fn a_spot_needs_time(plan: Route, roads: Roads, ride: Ride, spot: Spot
   claim is_on_time(roads, plan.origin, plan.leaves, plan.stops)
 
   spec stops = with_ride(plan.stops, ride, spot)
+
+  // The plan is what's left without the ride's drop-off, and then its pickup.
   skipping_keeps_promises(plan, roads, stops, spot.dropoff + 1)
   skipping_keeps_promises(plan, roads, stops.without(spot.dropoff + 1), spot.pickup)
-  prove stops.without(spot.dropoff + 1).without(spot.pickup) == plan.stops
 }
 
 // Nor has one that's too small for the party.
