@@ -157,6 +157,6 @@ The proofs stop short of these, which are **only tested:**
 
 The tests include random nights, and the built program with 50 vans, 400 places and 5,000 requests,
 with 25 breakdowns among them, and with 1,000 places. A random night draws its own policy, and has
-drivers report out of turn. Some also have cancellations, breaks and breakdowns. It checks each
-answer, rescue, list and estimate against a model that tries every way and every spot, and keeps its
-own time for each van.
+drivers report out of turn. Some also have cancellations, breaks and breakdowns. Every answer,
+rescue, list and estimate is checked against a model that tries every way and every spot, and keeps
+its own time for each van.

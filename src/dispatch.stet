@@ -377,8 +377,8 @@ pub fn Dispatch.finish_search(edit self, done: Search, ranked: [Candidate]) {
 }
 
 // The ranking only holds for the vans whose plans are as the search saw them. So this compares the
-// cheapest of those with each van that has changed, for better or worse. It ranks vans that are out
-// of service too, since they may be back before it ends.
+// cheapest of those with each van that has changed, for better or worse. The ranking includes vans
+// that are out of service, since they may be back before the search ends.
 fn Dispatch.best_now(self, done: Search, ranked: [Candidate]) -> (Size, Fit)? {
   spec is_sound =
     is_copy_of(done, @vans) and is_ranking(ranked, done.plans, @campus.roads, done.wish)

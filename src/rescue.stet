@@ -11,6 +11,11 @@ fn Dispatch.break_down(edit self, van: Size, place: Place) {
   claim not @vans[van].is_in_service and @vans[van].route.stops.is_empty()
   claim every at, other in old @vans { at == van or @vans[at].route == other.route }
 
+  // Each party that it strands is one of the van's, and waits in the right place.
+  claim every number, party in @stranded {
+    (old @stranded).get(number) == party or is_left(party, (old @vans)[van].route.stops, place)
+  }
+
   // The harm that mustn't happen: a ride ends, though its party isn't where it was going.
   claim every number: Int {
     if is_owed(old @bookings, number) and not is_owed(@bookings, number) {
