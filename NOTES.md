@@ -1,10 +1,17 @@
 # Notes
 
 ## Open questions
-None.
+- **May a resize overfill a van, or cost someone else a promise or a held offer?** The ticket lists
+  no error for those, but rules 1 and 2 forbid them. So here such a resize is an error too, which is
+  checked after the ticket's own.
+- **May a party grow if only its own promise would be missed?** Not here, since the ride keeps its
+  promises. The student can still cancel and ask again.
+- **May a resize add to the lateness of a stop that's already late?** Here it may, since a resize
+  works on a late van, and it was the delay that broke that promise.
 
 ## Rules that must always hold
-1. No held or accepted promise of a pickup or an arrival is broken to fit someone else in.
+1. No held or accepted promise of a pickup or an arrival is broken to fit someone else in, even
+   someone who joins a party that's already booked.
 2. A van is never planned to carry more people than it has seats, or more wheelchairs than it has
    spaces.
 3. Whoever is picked up is dropped off later, by the same van, unless that van breaks down.
@@ -21,6 +28,9 @@ None.
 10. No rescue or cancellation makes another accepted ride miss a promise, and no rescue overfills a
     van or changes a driver's next stop.
 11. A van that's out of service holds no offer and gains no stop.
+12. A resize that ends in an error changes nothing, and the student still has the ride that they
+    had.
+13. A driver's list always shows each party at the size that it was last told it has.
 
 ## Other rules
 - The best offer has the least total of the new party's arrival time and the time that it adds to
@@ -52,6 +62,14 @@ None.
 - Each party gets its own stop and its own time to get on or off, even at the same place.
 - After a cancellation, a van's offers stay, move or are withdrawn as after a driver's report. An
   estimate is sent again only if it has moved as far as after any other change.
+- A resize may move a van's offers to other spots that keep their promises, as a delay would. If
+  that leaves one with no spot, a party that asks for more seats or more wheelchairs is refused.
+- A party that only shrinks is never refused for room or time. But if it's the next stop and now
+  needs less time, the van may be overdue at once, and so be late and lose its offers.
+- A resize sends `resized`, the estimates, the list, and then any withdrawals. Any `moved` comes
+  after all of those.
+- A stranded party keeps its turn when it's resized, and may take any size that isn't `too_big`,
+  even one that only a van that's out of service has room for.
 - A stranded ride counts as accepted, so `accept` and `decline` are errors for it.
 - Only its two promises limit a rescue that keeps them, as for an offer that has to move. The limit
   on detours applies to a rescue with new promises.
