@@ -15,6 +15,14 @@ pub data Ride {
   arrive_by: Int,
 }
 
+// The size that a ride's party is to have, and its time to get on or off at that size.
+pub data NewSize { number: Int, party: Room, stop_seconds: Size }
+
+pub fn Ride.resized(self, size: NewSize) -> Ride {
+  if @number != size.number { return self }
+  Ride { ..self, party: size.party, stop_seconds: size.stop_seconds }
+}
+
 pub type Action = pickup | dropoff
 
 pub data Stop { action: Action, ride: Ride }
@@ -52,11 +60,12 @@ pub type Route {
   claim is_paired(@stops)
   claim is_within(@room, @stops)
   // The next stop only changes when the driver reports on a stop, or rides are taken off.
-  claim every method except [finish, abandon, remove, cancel, clear] {
+  // `resize` only changes a party's size.
+  claim every method except [finish, abandon, remove, cancel, resize, clear] {
     old @is_tentative or (old @stops).is_empty() or @stops.first() == (old @stops).first()
   }
   // Delays, positions and passing time move the estimates, and nothing else.
-  claim every method except [insert, restore, finish, abandon, remove, cancel, clear] {
+  claim every method except [insert, restore, finish, abandon, remove, cancel, resize, clear] {
     @stops == old @stops
   }
   claim every method { @is_tentative == old @is_tentative and @room == old @room }
@@ -352,6 +361,8 @@ pub table Mismatch | message: Str {
   not_aboard       | "that rider hasn't been picked up"
   aboard           | "that rider has already been picked up"
   would_overfill   | "taking that rider out of turn would overfill the van"
+  no_room          | "the van has no room for a party of that size"
+  no_time          | "a party of that size would make the van miss a promise"
 }
 
 pub fn Route.find(self, number: Int, action: Action) -> Size? {
@@ -453,6 +464,25 @@ pub spec fn is_no_later(after: Route, before: Route, roads: Roads) -> Bool {
       }
     }
   }
+}
+
+pub fn Route.resized_stops(self, size: NewSize) -> List<Stop> {
+  @stops.map(stop => Stop { ..stop, ride: stop.ride.resized(size) })
+}
+
+// Changes the size of a party that has yet to be picked up. A stop that's already late may get
+// later, but one that's on time has to stay so.
+pub fn Route.resize(edit self, roads: Roads, size: NewSize) {
+  if @find(size.number, :pickup) is none { fail Mismatch.aboard }
+  stops = @resized_stops(size)
+  if not has_room(@room, stops) { fail Mismatch.no_room }
+
+  before = @arrivals(roads)
+  for at, time in arrivals(roads, @origin, @leaves, stops) {
+    if before[at] <= stops[at].promise() < time { fail Mismatch.no_time }
+  }
+
+  @stops = stops
 }
 
 pub fn Route.clear(edit self) { @stops.clear() }

@@ -1,4 +1,4 @@
-import ./samples { one_road, outline, parked_van, ride }
+import ./samples { one_road, outline, parked_van, ride, size }
 
 fn Route.add(edit self, added: Ride, pickup: Size, dropoff: Size) -> Bool {
   @insert(one_road(), added, Spot { pickup, dropoff })
@@ -89,4 +89,45 @@ test "a missing rider loses both stops, and one who's aboard can't be missing" {
   expect route.abandon(1, 80) fails :no_such_stop
   route.abandon(2, 200)
   expect outline(route) == "-1" and route.arrivals(one_road()) == [320]
+}
+
+test "a resized party keeps its place, and takes its new time at both stops" {
+  var route = two_rides()
+  route.resize(one_road(), size(2, 2, 1))
+  expect outline(route) == "+1 +2 -2 -1" and route.arrivals(one_road()) == [60, 130, 220, 310]
+  expect route.stops.map(stop => stop.ride.party.seats) == [1, 2, 2, 1]
+}
+
+test "a party can't grow into the room of someone who's aboard, or who gets on later" {
+  var route = two_rides()
+  route.resize(one_road(), size(1, 1, 1))
+  expect route.resize(one_road(), size(1, 3)) fails :no_room
+  route.finish(1, :pickup, 90)
+  before = copy route
+  expect route.resize(one_road(), each(size(2, 3), size(2, 1, 1))) fails :no_room
+  expect route.resize(one_road(), size(1, 1)) fails :aboard
+  expect route == before
+}
+
+test "a party's longer stops may use up the time to a promise, but no more" {
+  (others_by, own_by, fits) = each((310, 220, true), (309, 220, false), (310, 219, false))
+  var route = parked_van()
+  expect route.add(ride(1, 1, 4, arrive_by: others_by), 0, 0)
+  expect route.add(ride(2, 2, 3, arrive_by: own_by), 1, 1)
+  if fits {
+    route.resize(one_road(), size(2, 1, 1))
+  } else {
+    expect route.resize(one_road(), size(2, 1, 1)) fails :no_time
+  }
+}
+
+test "on a late van, a resize may delay a stop that's late, but not make another one late" {
+  var route = parked_van()
+  expect route.add(ride(1, 1, 4, arrive_by: 400), 0, 0)
+  expect route.add(ride(2, 2, 3, pickup_by: 130), 1, 1)
+  route.delay(130)
+  expect route.resize(one_road(), size(1, 1, 1)) fails :no_time
+  route.delay(1)
+  route.resize(one_road(), size(1, 1, 1))
+  expect route.arrivals(one_road()) == [191, 281, 351, 421]
 }

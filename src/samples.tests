@@ -1,7 +1,7 @@
 // A small campus for tests. Its places lie along one road, a minute apart.
 import json
 import ./campus { Campus, Count, Place, Roads, Room }
-import ./route { Ride, Route }
+import ./route { NewSize, Ride, Route }
 
 pub fn one_road() -> Roads {
   Roads.new(List.filled_by(5, from => List.filled_by(5, to => (from - to).abs() * 60)))
@@ -26,6 +26,11 @@ pub fn ride(
     pickup_by,
     arrive_by,
   }
+}
+
+// A new size for a ride, at which each wheelchair adds 20 s to its stops.
+pub fn size(number: Int, seats: Count, wheelchairs: Count = 0) -> NewSize {
+  NewSize { number, party: Room { seats, wheelchairs }, stop_seconds: 10 + 20 * wheelchairs }
 }
 
 // A van with three seats and one wheelchair space, which is parked at place 0 at time 0.
