@@ -71,7 +71,7 @@ pub type Route {
   claim every method { @is_tentative == old @is_tentative and @room == old @room }
 
 // Every pickup has its drop-off later in the list, and a ride has no other stops.
-spec fn is_paired(stops: [Stop]) -> Bool {
+pub spec fn is_paired(stops: [Stop]) -> Bool {
   (every i in 0..stops.size {
     if stops[i].action is :pickup {
       any j in i + 1..stops.size {
@@ -300,15 +300,15 @@ pub spec fn can_follow(route: Route, roads: Roads, stops: [Stop]) -> Bool {
 
 // Takes on these rides' stops just where an earlier plan had them, or returns false if that would
 // break a rule.
-pub fn Route.restore(edit self, roads: Roads, earlier: Route, numbers: Set<Int>) -> Bool {
-  spec restored =
-    earlier.stops.filter(stop => (old @stops).has(stop) or numbers.has(stop.ride.number))
+pub fn Route.restore(edit self, roads: Roads, earlier: [Stop], numbers: Set<Int>) -> Bool {
+  proved require is_paired(earlier)
+  spec restored = earlier.filter(stop => (old @stops).has(stop) or numbers.has(stop.ride.number))
   claim result == can_follow(old self, roads, restored)
   claim @stops == if result { restored } else { old @stops }
   claim @origin == old @origin and @leaves == old @leaves
 
   own = Set.of(@stops)
-  stops = earlier.stops.filter(stop => own.has(stop) or numbers.has(stop.ride.number))
+  stops = earlier.filter(stop => own.has(stop) or numbers.has(stop.ride.number))
   if stops.filter(stop => own.has(stop)) != @stops { return false }
   if not @stops.is_empty() and stops.first() != @stops.first() { return false }
   if not has_room(@room, stops) or not keeps_promises(roads, @origin, @leaves, stops) {

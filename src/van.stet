@@ -3,7 +3,7 @@ import ./campus { Place, Roads, Seconds }
 import ./route {
   Action, Ride, Route, Spot, Stop, a_spot_needs_time, leaving_later_is_never_sooner,
   adding_keeps_order, can_follow, earliest_start, is_no_later, filters_combine, has_both_stops,
-  is_added, is_on_time, is_within, rides_can_go, serves, with_ride,
+  is_added, is_on_time, is_paired, is_within, rides_can_go, serves, with_ride,
 }
 import ./search { Wish, reaches }
 
@@ -217,7 +217,7 @@ pub fn Van.accept(edit self, roads: Roads, number: Int) -> Displaced {
     stop => stop.ride.number != number,
     stop => @route.stops.has(stop),
   )
-  fits = @route.restore(roads, @plan, accepted)
+  fits = @route.restore(roads, @plan.stops, accepted)
   prove fits
   @held.retain((other, _) => other != number)
   @revision += 1
@@ -369,6 +369,21 @@ proof fn offers_stand_alone(van: Van, roads: Roads, stays: fn(Int) -> Bool) {
 // Builds the plan again from the route and the held rides.
 fn replan(edit plan: Route, edit held: Held, route: Route, roads: Roads) -> Displaced {
   proved require remembers(plan.stops, held) and are_apart(route.stops, held)
+
+  earlier = replace(edit plan, route.to_plan())
+  fit_offers(edit plan, edit held, route, roads, earlier.stops)
+}
+
+// Adds the held rides to a plan that has just the route, where the earlier plan had them if it can.
+fn fit_offers(
+  edit plan: Route,
+  edit held: Held,
+  route: Route,
+  roads: Roads,
+  earlier: [Stop],
+) -> Displaced {
+  proved require plan == route.to_plan() and is_paired(earlier)
+  proved require remembers(earlier, held) and are_apart(route.stops, held)
   claim is_built_on(plan, route) and has_offers(plan.stops, route.stops, held, [])
   claim are_apart(route.stops, held)
     and is_distinct(result)
@@ -378,10 +393,9 @@ fn replan(edit plan: Route, edit held: Held, route: Route, roads: Roads) -> Disp
   claim route.stops.is_empty() or plan.stops.first() == route.stops.first()
 
   // No offer is moved or withdrawn while the van can still follow what's left of its plan.
-  spec rest = rest_of(old plan.stops, route.stops, old held)
+  spec rest = rest_of(earlier, route.stops, old held)
   claim if can_follow(route, roads, rest) { result.is_empty() and plan.stops == rest }
 
-  earlier = replace(edit plan, route.to_plan())
   var waiting = restore_all(edit plan, roads, held, earlier)
 
   // Behind a driver's next stop, an offer that has to move only gets the room that the rest leave.
@@ -395,17 +409,17 @@ fn replan(edit plan: Route, edit held: Held, route: Route, roads: Roads) -> Disp
 }
 
 // Puts all the offers back just as they were, if they fit. If not, returns them, oldest first.
-fn restore_all(edit plan: Route, roads: Roads, held: Held, earlier: Route) -> List<Int> {
-  proved require remembers(earlier.stops, held) and are_apart(plan.stops, held)
+fn restore_all(edit plan: Route, roads: Roads, held: Held, earlier: [Stop]) -> List<Int> {
+  proved require is_paired(earlier) and remembers(earlier, held) and are_apart(plan.stops, held)
   claim is_part_built(plan, old plan, roads, held, result)
   claim plan.is_tentative == old plan.is_tentative
-  spec rest = rest_of(earlier.stops, old plan.stops, held)
+  spec rest = rest_of(earlier, old plan.stops, held)
   claim if can_follow(old plan, roads, rest) { result.is_empty() and plan.stops == rest }
 
   if held.is_empty() { return [] }
   numbers = Set.of(held.keys())
   proof filter_same(
-    earlier.stops,
+    earlier,
     stop => plan.stops.has(stop) or numbers.has(stop.ride.number),
     stop => plan.stops.has(stop) or held.has(stop.ride.number),
   )
@@ -420,7 +434,7 @@ fn put_back(
   route: Route,
   roads: Roads,
   held: Held,
-  earlier: Route,
+  earlier: [Stop],
   may_move: Bool,
 ) {
   proved require are_apart(route.stops, held) and is_part_built(plan, route, roads, held, waiting)
@@ -447,7 +461,7 @@ fn put_back(
 
 // Puts a ride where it was in the earlier plan, or else moves it to the best spot that keeps every
 // promise.
-fn place(edit target: Route, roads: Roads, ride: Ride, earlier: Route, may_move: Bool) -> Bool {
+fn place(edit target: Route, roads: Roads, ride: Ride, earlier: [Stop], may_move: Bool) -> Bool {
   claim if may_move and not result { not could_take(old target, roads, ride) }
   claim target.room == old target.room
     and target.origin == old target.origin
@@ -475,9 +489,9 @@ fn place(edit target: Route, roads: Roads, ride: Ride, earlier: Route, may_move:
 }
 
 // Where the ride was among the target's stops. There's no such spot once their order has changed.
-fn same_spot(target: Route, earlier: Route, number: Int) -> Spot? {
+fn same_spot(target: Route, earlier: [Stop], number: Int) -> Spot? {
   var pickup = 0, dropoff = 0, passed = 0
-  for stop in earlier.stops {
+  for stop in earlier {
     if stop.ride.number == number {
       if stop.action is :pickup { pickup = passed }
       dropoff = passed

@@ -157,7 +157,7 @@ fn check_a_long_wait(seed: u32) {
         wish = Wish { ride: offer, longest_ride: 9000 }
         var older = van.route.to_plan()
         numbers = Set.of(offers[..at].map(each => each.number))
-        if older.restore(roads, van.plan, numbers) {
+        if older.restore(roads, van.plan.stops, numbers) {
           expect by_hand.best_choice([older], [false], roads, wish) is none
         }
 
@@ -254,7 +254,7 @@ fn Van.check_spot(self, roads: Roads, before: [Stop], offer: Ride, others: [Ride
   if stops == @part_of(before, others + [offer]) { return }
 
   var plan = @route.to_plan()
-  expect plan.restore(roads, @plan, Set.of(others.map(other => other.number)))
+  expect plan.restore(roads, @plan.stops, Set.of(others.map(other => other.number)))
   wish = Wish { ride: offer, longest_ride: 9000 }
   best = by_hand.best_choice([plan], [@route.has_next_stop()], roads, wish)
   expect best?.cost
