@@ -23,6 +23,12 @@ pub fn Ride.resized(self, size: NewSize) -> Ride {
   Ride { ..self, party: size.party, stop_seconds: size.stop_seconds }
 }
 
+// Whether the party would need more room or more time than it does now.
+pub fn Ride.would_grow(self, size: NewSize) -> Bool {
+  @number == size.number
+    and (not @party.is_enough_for(size.party) or size.stop_seconds > @stop_seconds)
+}
+
 pub type Action = pickup | dropoff
 
 pub data Stop { action: Action, ride: Ride }
@@ -363,6 +369,7 @@ pub table Mismatch | message: Str {
   would_overfill   | "taking that rider out of turn would overfill the van"
   no_room          | "the van has no room for a party of that size"
   no_time          | "a party of that size would make the van miss a promise"
+  held_for_another | "a party of that size would take the room or the time that's held for an offer"
 }
 
 pub fn Route.find(self, number: Int, action: Action) -> Size? {

@@ -1,9 +1,10 @@
 // A van's route, and the offers that are being held on it.
 import ./campus { Place, Roads, Seconds }
 import ./route {
-  Action, Ride, Route, Spot, Stop, a_spot_needs_time, leaving_later_is_never_sooner,
-  adding_keeps_order, can_follow, earliest_start, is_no_later, filters_combine, has_both_stops,
-  is_added, is_on_time, is_paired, is_within, rides_can_go, serves, with_ride,
+  Action, Mismatch, NewSize, Ride, Route, Spot, Stop, a_spot_needs_time,
+  leaving_later_is_never_sooner, adding_keeps_order, can_follow, earliest_start, is_no_later,
+  filters_combine, has_both_stops, is_added, is_on_time, is_paired, is_within, rides_can_go, serves,
+  with_ride,
 }
 import ./search { Wish, reaches }
 
@@ -27,21 +28,23 @@ pub type Van {
   // An offer may go ahead of all the others just when the driver has no next stop.
   claim not @route.is_tentative and @plan.is_tentative == @route.stops.is_empty()
   claim @route.stops.is_empty() or @plan.stops.first() == @route.stops.first()
-  // Only accepting an offer gives the driver a new stop.
-  claim every method except [accept] {
+  // Only accepting an offer gives the driver a new stop. `resize` only changes a party's size.
+  claim every method except [accept, resize] {
     every stop in @route.stops { (old @route.stops).has(stop) }
   }
   // Only a driver's report, a cancellation or a breakdown takes a stop away, or changes the next
   // one. `report` says which.
-  claim every method except [report, clear_list] {
+  claim every method except [report, resize, clear_list] {
     (every stop in old @route.stops { @route.stops.has(stop) })
       and ((old @route.stops).is_empty() or @route.stops.first() == (old @route.stops).first())
   }
-  claim every method except [accept, report, clear_list] { @route.stops == old @route.stops }
+  claim every method except [accept, report, resize, clear_list] {
+    @route.stops == old @route.stops
+  }
   claim every method { @route.room == old @route.room }
   // A van that's out of service holds no offer and gains no stop.
   claim @is_in_service or @held.is_empty()
-  claim every method {
+  claim every method except [resize] {
     @is_in_service or every stop in @route.stops { (old @route.stops).has(stop) }
   }
   claim every method except [leave_service, enter_service] { @is_in_service == old @is_in_service }
@@ -299,6 +302,26 @@ pub fn Van.report(edit self, roads: Roads, report: Report, now: Int) -> Displace
 
   @revision += 1
   replan(edit @plan, edit @held, @route, roads)
+}
+
+// Changes the size of a party on the driver's list. Offers may move to make room for it, but none
+// is given up for that.
+pub fn Van.resize(edit self, roads: Roads, size: NewSize, now: Int) -> Displaced {
+  var route = copy @route
+  route.resize(roads, size)
+  route.catch_up(roads, now)  // A next stop that takes less time may be overdue.
+
+  var plan = route.to_plan(), held = copy @held
+  displaced = fit_offers(edit plan, edit held, route, roads, @plan.resized_stops(size))
+  if not displaced.is_empty() and @route.stops.any(stop => stop.ride.would_grow(size)) {
+    fail Mismatch.held_for_another
+  }
+
+  @route = route
+  @plan = plan
+  @held = held
+  @revision += 1
+  displaced
 }
 
 pub fn Van.catch_up(edit self, roads: Roads, now: Int) -> Displaced {

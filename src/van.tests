@@ -1,7 +1,7 @@
 import random
 import ./by_hand
 import ./campus { Room }
-import ./samples { one_road, outline, parked_van, ride }
+import ./samples { one_road, outline, parked_van, ride, size }
 
 fn Van.offer(edit self, offered: Ride, pickup: Size, dropoff: Size) -> Bool {
   @hold(one_road(), offered, Spot { pickup, dropoff })
@@ -66,6 +66,38 @@ test "on a parked van, an offer that has to move may go ahead of the others" {
   expect van.offer(ride(1, 0, 1), 0, 0) and van.offer(ride(2, 4, 3, pickup_by: 300), 2, 2)
   expect van.report(one_road(), :passing(4), 0) == []
   expect outline(van.plan) == "+2 -2 +1 -1"
+}
+
+test "an offer stays where it is beside a resized party, or else moves if its promise allows" {
+  var van = busy_van()
+  expect van.offer(ride(2, 2, 3, pickup_by: 380), 1, 1)
+  expect van.resize(one_road(), size(1, 2), 0) == [] and outline(van.plan) == "+1 +2 -2 -1"
+  expect van.resize(one_road(), size(1, 3), 0) == [] and outline(van.plan) == "+1 -1 +2 -2"
+  expect van.resize(one_road(), size(1, 1), 0) == [] and outline(van.plan) == "+1 -1 +2 -2"
+}
+
+test "a party can't grow into the room or the time that an offer needs" {
+  var van = busy_van()
+  expect van.offer(ride(2, 2, 3, pickup_by: 149), 1, 1)
+  before = copy van
+  expect van.resize(one_road(), each(size(1, 3), size(1, 1, 1)), 0) fails :held_for_another
+  expect van == before
+}
+
+test "an offer that a resize moves doesn't take the room of one that can stay" {
+  var van = busy_van()
+  expect van.offer(ride(2, 1, 2, seats: 2), 1, 1) and van.offer(ride(3, 3, 4), 3, 3)
+  expect van.resize(one_road(), size(1, 2), 0) == []
+  expect outline(van.plan) == "+1 +3 -3 -1 +2 -2"
+}
+
+test "a party may shrink even if that leaves its van overdue, and too late for its offers" {
+  var van = Van.new(parked_van())
+  expect van.offer(ride(1, 1, 4, pickup_by: 100), 0, 0) and van.accept(one_road(), 1) == []
+  expect van.resize(one_road(), size(1, 1, 1), 0) == [] and van.offer(ride(2, 2, 3), 1, 1)
+  expect van.catch_up(one_road(), 130) == [] and van.route.arrivals(one_road()) == [100, 310]
+  expect van.resize(one_road(), size(1, 1), 130) == [2]
+  expect van.route.arrivals(one_road()) == [120, 310]
 }
 
 // The one road, where the table gives this time for the direct drives from these places to another.
