@@ -1,13 +1,13 @@
 // The night's state, and how each message changes it. It doesn't read the clock or wait: the caller
 // tells it the time, runs its searches and sends its output.
-part rescue, dispatch_rules, proofs/dispatch
+part rescue, resize, dispatch_rules, proofs/dispatch
 
-import ./campus { Campus, Place, Roads, Room, day }
+import ./campus { Campus, Count, Place, Roads, Room, day }
 import ./forecast { Forecast }
 import ./messages { Outcome, Output, Rejected, stamp }
 import ./route {
-  Ride, Route, Spot, Stop, a_spot_needs_room, a_spot_needs_time, drive, is_added, is_no_later,
-  is_on_time, serves, with_ride,
+  Mismatch, NewSize, Ride, Route, Spot, Stop, a_spot_needs_room, a_spot_needs_time, drive, is_added,
+  is_no_later, is_on_time, serves, with_ride,
 }
 import ./search {
   Candidate, Fit, Wish, cost_at, has_spot, is_allowed, is_best_fit, is_least_cost, is_ranking,
@@ -22,7 +22,8 @@ fn Stage.was_accepted(self) -> Bool { self is :accepted(_, _) | :stranded }
 
 data Hold { van: Size, ride: Ride, accept_by: Int }
 
-// `wish` has the limits on any offer, which stay the same if an offer has to be replaced.
+// `wish` has the limits on any offer, which stay the same if an offer has to be replaced. Once the
+// ride is accepted, its size and its promises are those on its van, or in the line for a rescue.
 data Booking { name: Text, wish: Wish, stage: Stage = :waiting, offer_count: Int = 0 }
 type Bookings = Map<Int, Booking>
 
@@ -91,6 +92,7 @@ pub type Dispatch {
     read,
     handle,
     cancel,
+    resize,
     report,
     enter_service,
     break_down,
@@ -100,16 +102,18 @@ pub type Dispatch {
   ] {
     identical(@stranded, old @stranded) and frees_no_van(old @vans, @vans, @campus.roads)
   }
-  claim every method except [handle, cancel, report, enter_service, break_down] {
+  claim every method except [handle, cancel, resize, report, enter_service, break_down] {
     if (old self).has_nobody_to_rescue() { @has_nobody_to_rescue() }
   }
-  // Drivers' lists are left alone, but for what `handle` and `rescue` say, until the night is over.
+  // Drivers' lists are left alone, but for what `handle`, `resize` and `rescue` say, until the
+  // night is over.
   claim every method except [
     read,
     handle,
     accept,
     add_to_list,
     cancel,
+    resize,
     report,
     break_down,
     rescue_all,
@@ -144,8 +148,13 @@ pub fn Dispatch.read(edit self, line_number: Int, line: [u8]) {
 }
 
 fn Dispatch.handle(edit self, input: messages.Input) {
-  claim input is :accept(_) or adds_no_stops(old @vans, @vans)
-  claim input is :picked_up(_) | :dropped_off(_) | :no_show(_) | :cancel(_) | :breakdown(_)
+  claim input is :accept(_) | :resize(_) or adds_no_stops(old @vans, @vans)
+  claim input is :picked_up(_)
+      | :dropped_off(_)
+      | :no_show(_)
+      | :cancel(_)
+      | :breakdown(_)
+      | :resize(_)
     or keeps_stops(old @vans, @vans)
   claim input is :dropped_off(_) | :no_show(_) | :cancel(_) | :breakdown(_) or every number: Int {
     if is_owed(old @bookings, number) { is_owed(@bookings, number) }
@@ -156,6 +165,10 @@ fn Dispatch.handle(edit self, input: messages.Input) {
     :accept(acceptance) => @accept(@find_ride(acceptance.ride), acceptance.offer)
     :decline(named) => @decline(@find_ride(named.ride))
     :cancel(named) => @cancel(@find_ride(named.ride))
+    :resize(size) => {
+      party = party_of(size.seats, size.wheelchairs)
+      @resize(@find_ride(size.ride), party)
+    }
     :picked_up(stop) => @report(@find_van(stop.van), :finished(@find_ride(stop.ride), :pickup))
     :dropped_off(stop) => @report(@find_van(stop.van), :finished(@find_ride(stop.ride), :dropoff))
     :no_show(stop) => @report(@find_van(stop.van), :missing(@find_ride(stop.ride)))
@@ -300,16 +313,14 @@ fn Dispatch.request(edit self, request: messages.Request) {
   from = @find_place(request.from)
   to = @find_place(request.to)
   if from == to { fail Rejected { message: "a ride has to go somewhere else" } }
-  if request.seats + request.wheelchairs == 0 { fail Rejected { message: "a ride needs a rider" } }
+  party = party_of(request.seats, request.wheelchairs)
   if @numbers.has(request.ride) {
     fail Rejected { message: "there's already been a ride named {request.ride}" }
   }
 
-  policy = @campus.policy
-  party = Room { seats: request.seats, wheelchairs: request.wheelchairs }
-  stop_seconds = policy.stop_seconds + party.wheelchairs * policy.wheelchair_seconds
+  stop_seconds = @stop_seconds(party)
   longest_ride = @longest_ride(from, to, stop_seconds)
-  pickup_by = @now + policy.max_wait_seconds
+  pickup_by = @now + @campus.policy.max_wait_seconds
   number = @numbers.size
   ride = Ride {
     number,
@@ -326,11 +337,25 @@ fn Dispatch.request(edit self, request: messages.Request) {
 
   if @phase is not :open {
     @output.push(end(edit @bookings, number, :closed))
-  } else if @campus.vehicles.any(van => van.room.is_enough_for(party)) {
-    @queue.push_back(number)
-  } else {
+  } else if @is_too_big(party) {
     @output.push(end(edit @bookings, number, :too_big))
+  } else {
+    @queue.push_back(number)
   }
+}
+
+fn party_of(seats: Count, wheelchairs: Count) -> Room {
+  if seats + wheelchairs == 0 { fail Rejected { message: "a ride needs a rider" } }
+  Room { seats, wheelchairs }
+}
+
+fn Dispatch.is_too_big(self, party: Room) -> Bool {
+  not @campus.vehicles.any(van => van.room.is_enough_for(party))
+}
+
+// How long a party takes to get on, and again to get off.
+fn Dispatch.stop_seconds(self, party: Room) -> Size {
+  @campus.policy.stop_seconds + party.wheelchairs * @campus.policy.wheelchair_seconds
 }
 
 // The most time that an offer may put between a party's pickup and its drop-off.

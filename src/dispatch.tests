@@ -1,7 +1,7 @@
 import time { Timestamp }
 import ./samples {
   accept, bat, breakdown, campus_file, cancel, close, closed_road_file, decline, delay, demo_file,
-  in_service, off_duty, owl, position, request, small_campus, stop_report,
+  in_service, off_duty, owl, position, request, resize, small_campus, stop_report,
 }
 
 fn open() -> Dispatch { Dispatch.new(small_campus(), 0) }
@@ -18,6 +18,7 @@ fn brief(output: Output) -> Text {
     }
     :withdrawn(withdrawal) => "offer {withdrawal.offer} to {withdrawal.ride} withdrawn"
     :confirmed(confirmation) => "{confirmation.ride} confirmed"
+    :resized(size) => "{size.ride} resized to {size.seats} and {size.wheelchairs}"
     :estimate(estimate) => {
       pickup = estimate.pickup_at.map(at => "{seconds(at)}") else "aboard"
       "{estimate.ride} {pickup} {seconds(estimate.arrive_at)}{if estimate.late { " late" } else { "" }}"
@@ -772,4 +773,75 @@ test "earlier breakdowns go first, and a party that's stranded again goes to the
     == ["bob stranded at north-hall", "ann stranded at depot"]
   moved = night.tell(in_service("owl", "depot")).filter(message => message.contains("moved"))
   expect moved.map(message => copy message.cut(' ').0) == ["di", "bob", "ann"]
+}
+
+// Like `tell`, but each stop of a list has its seats and wheelchairs in place of where it is.
+fn Dispatch.tell_for_sizes(edit self, line: Str) -> List<Text> {
+  @read(1, line)
+  @take_output().map(output => {
+    :stops(list) = output else return brief(output)
+    stops = list.stops.map(stop => "{stop.ride} {stop.seats}+{stop.wheelchairs} {seconds(stop.at)}")
+    "{list.van} [{stops.join(", ")}]"
+  })
+}
+
+// Sends a line that has to get just this error, and change nothing.
+fn Dispatch.expect_refusal(edit self, line: Str, message: Str) {
+  before = copy self
+  expect @tell(line) == ["error: {message}"]
+  expect @vans == before.vans and @bookings == before.bookings and @stranded == before.stranded
+}
+
+test "a party can change its size until it's aboard" {
+  var night = fetching_ann()
+  expect night.tell_for_sizes(resize("ann", 3))
+    == ["ann resized to 3 and 0", "owl [ann 3+0 120, ann 3+0 240]"]
+  expect night.tell(resize("ann", 3)) == ["ann resized to 3 and 0"]
+  _ = night.tell(stop_report("picked_up", "owl", "ann"))
+  night.expect_refusal(resize("ann", each(2, 3, 7)), "that rider has already been picked up")
+}
+
+test "a resize gives a party the time to get on that a request would" {
+  var night = fetching_ann()
+  expect night.tell_for_sizes(resize("ann", 1, 1))
+    == ["ann resized to 1 and 1", "ann 120 330", "owl [ann 1+1 120, ann 1+1 330]"]
+  expect night.tell_for_sizes(`{"type":"resize","ride":"ann","seats":1}`)
+    == ["ann resized to 1 and 0", "ann 120 240", "owl [ann 1+0 120, ann 1+0 240]"]
+}
+
+test "seats that a party gives up can be offered, and an offer can't be resized" {
+  var night = demo_night()
+  night.book("ann", "library", "union", 6)
+  _ = night.tell(resize("ann", 2))
+  expect night.tell(request("bob", "library", "union", 4))
+    == ["offer 1 to bob: owl 150/450 270/570"]
+  night.expect_refusal(resize("bob", each(1, 4, 7)), "ride bob hasn't been accepted")
+  expect night.tell(accept("bob"))[0] == "bob confirmed"
+}
+
+test "a party can be resized on a van that's late and off duty, during closing" {
+  var night = fetching_ann()
+  _ = night.tell(delay("owl", 900)) + night.tell(off_duty("owl")) + night.tell(close)
+  expect night.tell_for_sizes(resize("ann", 2))
+    == ["ann resized to 2 and 0", "owl [ann 2+0 1020, ann 2+0 1140]"]
+  expect night.tell(resize("ann", 2, 1))[..2] == ["ann resized to 2 and 1", "ann 1020 1230 late"]
+}
+
+test "a stranded party is rescued at its new size" {
+  var night = fetching_ann()
+  _ = night.tell(breakdown("owl", "depot"))
+  expect night.tell(resize("ann", 2)) == ["ann resized to 2 and 0"]
+  expect night.tell_for_sizes(in_service("owl", "depot")) == [
+    "owl in service",
+    "ann moved to owl, by 420 and 540",
+    "ann 120 240",
+    "owl [ann 2+0 120, ann 2+0 240]",
+  ]
+}
+
+test "a size that no van has room for is an error, even for a stranded party" {
+  var night = fetching_ann()
+  if each(true, false) { _ = night.tell(breakdown("owl", "depot")) }
+  line = each(resize("ann", 7), resize("ann", 0, 2), resize("ann", 1000, 1000))
+  night.expect_refusal(line, "no van is big enough for that party")
 }

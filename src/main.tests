@@ -6,7 +6,7 @@ import server/scenarios {
 }
 import ./samples {
   accept, bat, breakdown, campus_file, cancel, close, closed_road_file, delay, demo_file,
-  in_service, off_duty, owl, position, request, stop_report,
+  in_service, off_duty, owl, position, request, resize, stop_report,
 }
 
 fn with_campus(scene: fn()) {
@@ -446,5 +446,79 @@ test "a ride that's still stranded when the input ends is named" with scenarios 
       `{"type":"ended","ride":"bob","outcome":"unfinished"}`,
     ]
     expect worker.stderr() == "shuttle: these accepted rides weren't finished: bob\n"
+  })
+}
+
+test "a ride that's unknown or has ended can't be resized" with scenarios {
+  unknown = `{"type":"error","line":1,"message":"there's no ride named ann"}`
+  expect_only("{unknown}\n{owl_is_out}\n{no_van_for_ann}", demo_file(), [
+    resize("ann", 2),
+    off_duty("owl"),
+    request("ann", "depot", "library", 2),
+  ])
+
+  messages = [
+    `{"type":"ended","ride":"ann","outcome":"too_big"}`,
+    `{"type":"error","line":2,"message":"ride ann has ended"}`,
+    `{"type":"error","line":3,"message":"ride ann has ended"}`,
+  ]
+
+  expect_only(messages.join("\n"), demo_file(), [
+    request("ann", "depot", "library", 7),
+    resize("ann", 2),
+    resize("ann", 0, 1),
+  ])
+}
+
+test "a resize to nobody is an error, whatever its ride" with scenarios {
+  messages = [
+    `{"type":"error","line":1,"message":"a ride needs a rider"}`,
+    `{"type":"ended","ride":"ann","outcome":"too_big"}`,
+    `{"type":"error","line":3,"message":"a ride needs a rider"}`,
+  ]
+
+  expect_only(messages.join("\n"), demo_file(), [
+    `{"type":"resize","ride":"ann","seats":0}`,
+    request("ann", "depot", "library", 7),
+    resize("ann", 0, 0),
+  ])
+}
+
+test "a resize has the ranges of a request" with scenarios {
+  messages = [
+    `{"type":"error","line":1,"message":"\"seats\": must be 0 to 1000"}`,
+    `{"type":"error","line":2,"message":"\"seats\": must be 0 to 1000"}`,
+    `{"type":"error","line":3,"message":"\"wheelchairs\": must be 0 to 1000"}`,
+    `{"type":"error","line":4,"message":"there's no ride named ann"}`,
+  ]
+
+  expect_only(messages.join("\n"), demo_file(), [
+    resize("ann", -1),
+    resize("ann", 1001),
+    resize("ann", 1, 1001),
+    resize("ann", 1000, 1000),
+  ])
+}
+
+test "a resize needs its ride and its seats" with scenarios {
+  messages = [
+    `{"type":"error","line":1,"message":"\"seats\": is needed"}`,
+    `{"type":"error","line":2,"message":"\"ride\": is needed"}`,
+  ]
+
+  expect_only(messages.join("\n"), demo_file(), [
+    `{"type":"resize","ride":"ann","wheelchairs":1}`,
+    `{"type":"resize","seats":1}`,
+  ])
+}
+
+test "a resize is answered with the party's whole size" with scenarios {
+  with_campus(() => {
+    worker = start_with_ann()
+    send(worker, `{"type":"resize","ride":"ann","seats":3}`)
+    expect_to_hear(worker, `{"type":"resized","ride":"ann","seats":3,"wheelchairs":0}`)
+    worker.close_input()
+    expect worker.wait_for_exit(1s) == 1
+    expect kinds(worker.stdout()) == "offer confirmed estimate stops resized stops unfinished"
   })
 }

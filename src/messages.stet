@@ -9,6 +9,7 @@ pub type Input =
   | accept(Acceptance)
   | decline(RideName)
   | cancel(RideName)
+  | resize(PartySize)
   | picked_up(StopReport)
   | dropped_off(StopReport)
   | no_show(StopReport)
@@ -24,6 +25,7 @@ pub data Request { ride: Name, from: Text, to: Text, seats: Count, wheelchairs: 
 // It names the offer, so that an answer to a withdrawn offer isn't taken as one to its replacement.
 pub data Acceptance { ride: Text, offer: Int }
 pub data RideName { ride: Text }
+pub data PartySize { ride: Text, seats: Count, wheelchairs: Count = 0 }
 pub data VanName { van: Text }
 pub data StopReport { van: Text, ride: Text }
 pub data Position { van: Text, place: Text }
@@ -35,6 +37,7 @@ pub type Output =
   | offer(Offer)
   | withdrawn(Withdrawal)
   | confirmed(Confirmation)
+  | resized(Resized)
   | estimate(Estimate)
   | stops(StopList)
   | service(Service)
@@ -58,6 +61,7 @@ pub data Offer {
 
 pub data Withdrawal { ride: Text, offer: Int }
 pub data Confirmation { ride: Text, van: Text, pickup_by: Timestamp, arrive_by: Timestamp }
+pub data Resized { ride: Text, seats: Count, wheelchairs: Count }
 
 // `pickup_at` is left out once the party is aboard. `late` means that a promise will be missed.
 pub data Estimate { ride: Text, pickup_at: Timestamp?, arrive_at: Timestamp, late: Bool }

@@ -187,7 +187,7 @@ fn Night.listen(edit self, vans_before: [Van] = []) {
         new_ride = moved.ride
       }
       :error(bad) => panic("a fair line was refused: {bad.message}")
-      :closing => {}
+      :resized(_) | :closing => {}
     }
   }
 

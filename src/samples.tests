@@ -139,3 +139,12 @@ pub fn in_service(van: Str, place: Str) -> Text {
 pub fn breakdown(van: Str, place: Str) -> Text {
   json.object().put("type", "breakdown").put("van", van).put("place", place).finish()
 }
+
+pub fn resize(name: Str, seats: Int, wheelchairs: Int = 0) -> Text {
+  json.object()
+    .put("type", "resize")
+    .put("ride", name)
+    .put("seats", seats)
+    .put("wheelchairs", wheelchairs)
+    .finish()
+}

@@ -1,0 +1,46 @@
+// Changing the size of a party whose ride has been accepted.
+part of dispatch
+
+fn Dispatch.resize(edit self, number: Int, party: Room) {
+  ride = @awaited_ride(number)
+  if @is_too_big(party) {
+    fail Rejected { message: "no van is big enough for that party" }
+  }
+
+  resized = messages.Resized {
+    ride: @bookings[number].name,
+    seats: party.seats,
+    wheelchairs: party.wheelchairs,
+  }
+
+  if party == ride.party { return @output.push(:resized(resized)) }
+
+  size = NewSize { number, party, stop_seconds: @stop_seconds(party) }
+  :accepted(van, _) = @bookings[number].stage else {
+    @stranded[number].ride = ride.resized(size)
+    return @output.push(:resized(resized))
+  }
+
+  displaced = @vans[van].resize(@campus.roads, size, @now) catch mismatch {
+    fail Rejected { message: mismatch.message }
+  }
+
+  withdrawals = requeue(edit @bookings, edit @queue, displaced)
+  @output.push(:resized(resized))
+  @announce(van, has_new_stops: true)
+  @output.append(withdrawals)
+}
+
+// The accepted ride of a party that's waiting to be picked up, or to be rescued.
+fn Dispatch.awaited_ride(self, number: Int) -> Ride {
+  booking = @bookings[number]
+  match booking.stage {
+    :waiting | :offered(_) => fail Rejected { message: "ride {booking.name} hasn't been accepted" }
+    :stranded => @stranded[number].ride
+    :accepted(van, _) => {
+      route = @vans[van].route
+      pickup = route.find(number, :pickup) else fail Rejected { message: Mismatch.aboard.message }
+      route.stops[pickup].ride
+    }
+  }
+}
