@@ -845,3 +845,93 @@ test "a size that no van has room for is an error, even for a stranded party" {
   line = each(resize("ann", 7), resize("ann", 0, 2), resize("ann", 1000, 1000))
   night.expect_refusal(line, "no van is big enough for that party")
 }
+
+const no_room = "the van has no room for a party of that size"
+const no_time = "a party of that size would make the van miss a promise"
+
+test "a party can't outgrow its own van, even if another van is large enough" {
+  var night = demo_night(both_vans)
+  night.book("ann", "north-hall", "labs")
+  night.expect_refusal(each(resize("ann", 5), resize("ann", 1, 1)), no_room)
+  expect night.tell_for_sizes(resize("ann", 4))[1] == "bat [ann 4+0 0, ann 4+0 170]"
+}
+
+test "a party can only grow into the seats that the others leave, even on a late van" {
+  var night = fetching_ann()
+  night.book("bob", "library", "union", 4)
+  _ = night.tell(delay("owl", each(0, 900)))
+  night.expect_refusal(resize("ann", 3), no_room)
+  expect night.tell(resize("ann", 2))[0] == "ann resized to 2 and 0"
+}
+
+test "a wheelchair can't be added if someone else would then miss a promise" {
+  var night = fetching_ann()
+  night.book("bob", "union", "labs")
+  _ = night.tell(delay("owl", 120))
+  if each(true, false) {
+    expect night.tell(resize("ann", 1, 1))[1..3] == ["ann 240 450", "bob 570 750"]
+  } else {
+    _ = night.tell(delay("owl", 1))
+    night.expect_refusal(resize("ann", 1, 1), no_time)
+  }
+}
+
+test "a wheelchair can't be added if the party would then miss its own promise" {
+  var night = fetching_ann()
+  _ = night.tell(delay("owl", 211))
+  night.expect_refusal(resize("ann", 1, 1), no_time)
+}
+
+test "an offer makes way for a party that grows, but only if it keeps its promises" {
+  var night = fetching_ann()
+  expect night.tell(request("bob", "library", "union", 4))
+    == ["offer 1 to bob: owl 150/450 270/570"]
+  if each(true, false) {
+    expect night.tell(resize("ann", 3))
+      == ["ann resized to 3 and 0", "owl [+ann library 120, -ann union 240]"]
+    expect night.tell(accept("bob"))[..2] == ["bob confirmed", "bob 360 480"]
+  } else {
+    _ = night.tell(delay("owl", 91))
+    night.expect_refusal(
+      resize("ann", 3),
+      "a party of that size would take the room or the time that's held for an offer",
+    )
+    expect night.tell(accept("bob"))[0] == "bob confirmed"
+  }
+}
+
+test "a search that's running doesn't offer the seats that a party has just grown into" {
+  var night = fetching_ann()
+  night.read(1, request("bob", "library", "union", 4))
+  running = night.start_search() else panic("bob is waiting")
+  night.read(2, resize("ann", 3))
+  night.run_search(running)
+  expect night.heard().last() == "offer 1 to bob: owl 360/660 480/780"
+}
+
+test "a stranded party that shrinks to fit a van is rescued at once, even if it was aboard" {
+  var night = demo_night(both_vans)
+  night.book("ann", "library", "union", 5, 1)
+  _ = night.tell(stop_report("picked_up", "owl", "ann")) + night.tell(breakdown("owl", "labs"))
+  expect night.tell(resize("ann", 5)) == ["ann resized to 5 and 0"]
+  expect night.tell_for_sizes(resize("ann", 4)) == [
+    "ann resized to 4 and 0",
+    "ann moved to bat, by 440 and 620",
+    "ann 140 320",
+    "bat [ann 4+0 140, ann 4+0 320]",
+  ]
+}
+
+test "a resize that puts a late van on time lets it rescue" {
+  var night = demo_night(both_vans)
+  night.book("di", "library", "union", 1)
+  night.book("bob", "north-hall", "labs")
+  _ = night.tell(resize("di", 1, 1)) + night.tell(delay("owl", 250))
+  expect night.tell(breakdown("bat", "labs")).last() == "bob stranded at north-hall"
+  expect night.tell(resize("di", 1))[..4] == [
+    "di resized to 1 and 0",
+    "di 370 490",
+    "owl [+di library 370, -di union 490]",
+    "bob moved to owl, by 1080 and 1250",
+  ]
+}
