@@ -1,7 +1,7 @@
 // A slow model of the best offer, which drives every possible list of stops. It calls nothing in
 // the search or the route, so that it can't share their mistakes.
 import ./campus { Place, Roads, Table }
-import ./route { Route, Stop }
+import ./route { Ride, Route, Stop }
 import ./search { Wish }
 
 pub data Choice { van: Int, pickup_at: Int, arrive_at: Int, cost: Int, stops: List<Stop> }
@@ -93,4 +93,32 @@ pub fn best_choice(
   }
 
   choices.min_by(choice => choice.cost)
+}
+
+// Whether all of these offers keep a spot, on a van whose driver has a next stop. From the oldest
+// to the newest, each stays where `plan` has it if it can, and then the rest go to their best
+// spots.
+pub fn keeps_offers(van: Route, roads: Roads, plan: [Stop], offers: [Ride]) -> Bool {
+  var moving = copy offers
+  for offer in offers {
+    others = moving.filter(other => other != offer)
+    if can_drive(van, roads, plan.filter(stop => not others.has(stop.ride))) { moving = others }
+  }
+
+  var stops = plan.filter(stop => not moving.has(stop.ride))
+  for ride in moving {
+    var ways = List<List<Stop>>()
+    for pickup in 1..=stops.size {
+      for dropoff in pickup + 1..=stops.size + 1 {
+        var way = copy stops
+        way.insert(pickup, Stop { action: :pickup, ride })
+        way.insert(dropoff, Stop { action: :dropoff, ride })
+        if can_drive(van, roads, way) { ways.push(way) }
+      }
+    }
+
+    stops = ways.min_by(way => total_arrival_time(van, roads, way)) else return false
+  }
+
+  true
 }

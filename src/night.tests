@@ -6,10 +6,10 @@ import time { Timestamp }
 import ./by_hand
 import ./campus { Campus, Policy, Roads, Room, Seconds, Vehicle }
 import ./dispatch { Dispatch, Search }
-import ./messages { Confirmation, Estimate, ListedStop, Offer, Outcome, Stranding, stamp }
-import ./route { Action, Ride, Route }
+import ./messages { Confirmation, Estimate, ListedStop, Offer, Outcome, Resized, Stranding, stamp }
+import ./route { Action, Ride, Route, Stop }
 import ./samples {
-  accept, breakdown, cancel, close, decline, delay, in_service, off_duty, position, request,
+  accept, breakdown, cancel, close, decline, delay, in_service, off_duty, position, request, resize,
   stop_report,
 }
 import ./search { Wish }
@@ -31,11 +31,14 @@ type Driver {
 
 data Stranded { name: Text, was_aboard: Bool }
 
+type ResizeOutcome = listed | stranded | no_room | no_time | held_for_another
+
 type Night {
   campus: Campus,
   worker: Dispatch,
   rng: random.Rng,
   has_upsets: Bool,  // whether rides are canceled, and vans go off duty or break down
+  has_resizes: Bool = false,
   now: Int = 0,
   is_closing: Bool = false,
   searching: Search? = none,
@@ -50,6 +53,8 @@ type Night {
   stranded: List<Stranded> = [],         // in the order of rescue
   strandings_due: List<Stranding> = [],  // the messages that they have yet to be sent
   rescues: Int = 0,
+  resize_due: Resized? = none,
+  resizes: List<ResizeOutcome> = [],
 }
 
 fn seconds(at: Timestamp) -> Int { at.moment().seconds() }
@@ -179,6 +184,7 @@ fn Night.listen(edit self, vans_before: [Van] = []) {
         expect at == 0 and service.in_service != @drivers[van].was_told_in_service
         @drivers[van].was_told_in_service = service.in_service
       }
+      :resized(size) => { expect at == 0 and @resize_due.take() == size }
       :stranded(stranding) => { expect @strandings_due.remove(0) == stranding }
       :moved(moved) => {
         for van in 0..@drivers.size { @check_estimates(van, estimated) }
@@ -187,7 +193,7 @@ fn Night.listen(edit self, vans_before: [Van] = []) {
         new_ride = moved.ride
       }
       :error(bad) => panic("a fair line was refused: {bad.message}")
-      :resized(_) | :closing => {}
+      :closing => {}
     }
   }
 
@@ -197,7 +203,7 @@ fn Night.listen(edit self, vans_before: [Van] = []) {
     @check_plan(van)
   }
 
-  expect @strandings_due.is_empty()
+  expect @strandings_due.is_empty() and @resize_due is none
   if not @stranded.is_empty() {
     plans = @worker.vans.map(van => copy van.plan)
     expect @stranded.all(party => @best_rescue(plans, party) is none)
@@ -209,8 +215,9 @@ fn Night.listen(edit self, vans_before: [Van] = []) {
 
 // Sends a line that has to get an error, and nothing else.
 fn Night.send_in_vain(edit self, line: Str) {
+  before = copy @worker.vans
   @worker.read(1, line)
-  expect @worker.take_output() is [:error(_)]
+  expect @worker.take_output() is [:error(_)] and @worker.vans == before
   @listen()
 }
 
@@ -616,6 +623,100 @@ fn Night.check_rescue(edit self, moved: Confirmation, vans_before: [Van]) {
   @rescues += 1
 }
 
+// A party that has been accepted and isn't aboard may take any size that harms nobody.
+fn Night.change_size(edit self, ride: Str, party: Room) {
+  line = resize(ride, party.seats, party.wheelchairs)
+  if party.seats + party.wheelchairs == 0
+      or not @accepted.has(ride)
+      or @drivers.any(driver => driver.aboard.has(ride))
+      or @campus.vehicles.all(van => not fits_in(party, van.room)) {
+    return @send_in_vain(line)
+  }
+
+  answer = Resized { ride, seats: party.seats, wheelchairs: party.wheelchairs }
+  was = copy @wishes[ride].ride
+  if party == was.party {
+    @worker.read(1, line)
+    expect @worker.take_output() == [:resized(answer)]
+    return @listen()
+  }
+
+  stop_seconds = @wish_for(was.from, was.to, party).ride.stop_seconds
+  resized = Ride { ..was, party, stop_seconds }
+  var outcome = ResizeOutcome.stranded
+  if van_names.find(@accepted[ride].van) is some(van) {
+    driver = copy @drivers[van]
+    outcome = @resize_on(van, ride, resized)
+    if outcome is not :listed {
+      expect not fits_in(party, was.party)
+      @wishes[ride].ride = was
+      @drivers[van] = driver
+    }
+  } else {
+    @wishes[ride].ride = resized
+  }
+
+  @resizes.push(outcome)
+  if outcome is not :listed | :stranded { return @send_in_vain(line) }
+
+  offers = @offers.filter_map((name, offer) => {
+    if offer.van == @accepted[ride].van { copy name } else { none }
+  })
+
+  @resize_due = answer
+  @send(line)
+  expect fits_in(party, was.party) or offers.all(name => @offers.has(name))
+}
+
+fn fits_in(party: Room, room: Room) -> Bool {
+  party.seats <= room.seats and party.wheelchairs <= room.wheelchairs
+}
+
+// Gives a party on this van's list its new size, and says whether that can stand.
+fn Night.resize_on(edit self, van: Size, name: Str, resized: Ride) -> ResizeOutcome {
+  grows = not fits_in(resized.party, @wishes[name].ride.party)
+  before = @arrivals(van)
+  @wishes[name].ride = resized
+  @drivers[van].awaits_list = true
+  for edit stop in @drivers[van].stops {
+    if stop.ride != name { continue }
+    (stop.seats, stop.wheelchairs) = (resized.party.seats, resized.party.wheelchairs)
+  }
+
+  if @drivers[van].overfills(@campus.vehicles[van].room) { return :no_room }
+  for at, time in @arrivals(van) {
+    promise = @promise(@drivers[van].stops[at])
+    if time > promise and before[at] <= promise { return :no_time }
+  }
+
+  @catch_up(van)
+  bare = Route.new(@campus.vehicles[van].room, @drivers[van].origin, @drivers[van].leaves)
+  plan = @worker.vans[van].plan.stops.map(stop => {
+    asked = @wishes["r{stop.ride.number}"].ride
+    Stop {
+      ..stop,
+      ride: Ride { ..stop.ride, party: asked.party, stop_seconds: asked.stop_seconds },
+    }
+  })
+
+  offers = @worker.vans[van].held.values()
+  if grows and not by_hand.keeps_offers(bare, @campus.roads, plan, offers) {
+    return :held_for_another
+  }
+
+  :listed
+}
+
+fn Night.resize_someone(edit self) {
+  names = if @rng.below(5) == 0 { copy @wishes.keys().last_items(6) } else { @accepted.keys() }
+  party = Room {
+    seats: @rng.below(4) + @rng.below(2) * @rng.below(3),
+    wheelchairs: @rng.below(7) / 3,
+  }
+
+  if @rng.choice(names) is some(ride) { @change_size(ride, party) }
+}
+
 fn Night.upset(edit self, van: Size) {
   match @rng.below(11) {
     0 => if @rng.choice(@accepted.keys()) is some(ride) { @call_off(ride) }
@@ -629,6 +730,7 @@ fn Night.upset(edit self, van: Size) {
 
 fn Night.step(edit self) {
   van = @rng.below(@drivers.size)
+  if @has_resizes and @rng.below(4) == 0 { @resize_someone() }
   if @has_upsets and @rng.below(5) == 0 { return @upset(van) }
   match @rng.below(21) {
     0..=3 => @ask()
@@ -643,8 +745,8 @@ fn Night.step(edit self) {
 }
 
 // Plays a night to its end.
-fn play(seed: u32, has_upsets: Bool = false) -> Night {
-  var night = Night.new(seed, has_upsets)
+fn play(seed: u32, has_upsets: Bool = false, has_resizes: Bool = false) -> Night {
+  var night = Night { ..Night.new(seed, has_upsets), has_resizes }
   for _ in 0..300 { night.step() }
   night.is_closing = true
   night.send(close)
@@ -668,8 +770,22 @@ test "every rule holds through a random night with upsets" (seed: u32) {
   _ = play(seed, has_upsets: true)
 }
 
+test "every rule holds through a random night with resizes" (seed: u32, has_upsets: Bool) {
+  set_time_limit(120s)
+  _ = play(seed, has_upsets, has_resizes: true)
+}
+
 test "those nights aren't quiet ones" {
   seed: u32 = each(1, 2, 3)
   expect play(seed).ended.count((_, outcome) => outcome is :arrived) >= 8
   expect play(seed, has_upsets: true).rescues >= 3
+}
+
+test "those nights have resizes that end in every way" {
+  var outcomes = List<ResizeOutcome>()
+  for seed in 1..=10 {
+    outcomes += play(u32(seed), seed % 2 == 0, has_resizes: true).resizes
+  }
+
+  expect ResizeOutcome.all.all(outcome => outcomes.has(outcome))
 }
