@@ -299,6 +299,55 @@ def half_of_a_busy_fleet_breaks_down_and_every_ride_is_finished(count=5000):
     assert sum(outcomes.values()) == heard["confirmed"], outcomes
 
 
+def every_party_of_a_busy_fleet_is_resized_and_no_van_is_overfilled(count=5000):
+    worker = start(400, 50, hold_seconds=300, max_wait_seconds=3600)
+    rng = random.Random(3)
+    sizes, held, heard = {}, [], Counter()
+
+    def exchange(kind, **fields):
+        """Sends a message, checks all that it leads to, and returns the types of those messages."""
+        send(worker, kind, **fields)
+        send(worker, "cancel", ride="marker")
+        kinds = []
+        for message in map(json.loads, worker.stdout):
+            if message.get("message") == "there's no ride named marker":
+                return kinds
+            kinds.append(message["type"])
+            if message["type"] == "confirmed":
+                sizes[message["ride"]] = (1, 0)
+            elif message["type"] == "resized":
+                sizes[message["ride"]] = (message["seats"], message["wheelchairs"])
+            elif message["type"] == "stops":
+                seats = wheelchairs = 0
+                for stop in message["stops"]:
+                    assert (stop["seats"], stop["wheelchairs"]) == sizes[stop["ride"]], stop
+                    sign = 1 if stop["action"] == "pickup" else -1
+                    seats += sign * stop["seats"]
+                    wheelchairs += sign * stop["wheelchairs"]
+                    assert seats <= 8 and wheelchairs <= 1, message
+
+    for i in range(count):
+        ask(worker, f"r{i}", *rng.sample(range(400), 2))
+        if json.loads(worker.stdout.readline())["type"] != "offer":
+            continue
+        if len(sizes) < 1000:
+            exchange("accept", ride=f"r{i}", offer=1)
+        else:
+            held.append(f"r{i}")
+
+    began = time.monotonic()
+    for ride in list(sizes) * 3:
+        kinds = exchange("resize", ride=ride, seats=rng.randint(1, 4), wheelchairs=rng.randrange(4) // 3)
+        assert kinds == ["error"] or kinds[0] == "resized" and set(kinds[1:]) <= {"estimate", "stops"}
+        heard[kinds[0]] += 1
+    assert min(heard["resized"], heard["error"], len(held)) >= 100, (heard, len(held))
+    print(f"{dict(heard)} beside {len(held)} offers in {time.monotonic() - began:.1f} s")
+
+    worker.stdin.close()
+    assert Counter(outcomes_until_the_end(worker))["unfinished"] == len(sizes)
+    assert worker.wait() == 1
+
+
 an_offer_expires_and_a_signal_waits_for_the_last_ride()
 a_second_signal_stops_a_worker_whose_output_is_stuck()
 messages_that_were_queued_at_a_second_signal_still_get_out()
@@ -311,3 +360,4 @@ input_that_cannot_be_read_is_reported()
 a_campus_of_1000_places_starts_soon_and_a_drive_may_pass_them_all()
 a_rush_of_requests_is_answered_and_every_accepted_ride_is_finished()
 half_of_a_busy_fleet_breaks_down_and_every_ride_is_finished()
+every_party_of_a_busy_fleet_is_resized_and_no_van_is_overfilled()
