@@ -46,6 +46,11 @@ pub data Vehicle { name: Text, room: Room, start: Place }
 
 pub data Campus { places: List<Text>, roads: Roads, vehicles: List<Vehicle>, policy: Policy }
 
+// Whether no van has room for the party, even when it's empty.
+pub fn Campus.is_too_big(self, party: Room) -> Bool {
+  not @vehicles.any(van => van.room.is_enough_for(party))
+}
+
 data VanEntry { name: Name, seats: Count, wheelchairs: Count = 0, start: Name }
 
 data CampusFile {

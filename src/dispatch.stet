@@ -337,7 +337,7 @@ fn Dispatch.request(edit self, request: messages.Request) {
 
   if @phase is not :open {
     @output.push(end(edit @bookings, number, :closed))
-  } else if @is_too_big(party) {
+  } else if @campus.is_too_big(party) {
     @output.push(end(edit @bookings, number, :too_big))
   } else {
     @queue.push_back(number)
@@ -347,10 +347,6 @@ fn Dispatch.request(edit self, request: messages.Request) {
 fn party_of(seats: Count, wheelchairs: Count) -> Room {
   if seats + wheelchairs == 0 { fail Rejected { message: "a ride needs a rider" } }
   Room { seats, wheelchairs }
-}
-
-fn Dispatch.is_too_big(self, party: Room) -> Bool {
-  not @campus.vehicles.any(van => van.room.is_enough_for(party))
 }
 
 // How long a party takes to get on, and again to get off.

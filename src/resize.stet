@@ -3,7 +3,7 @@ part of dispatch
 
 fn Dispatch.resize(edit self, number: Int, party: Room) {
   ride = @awaited_ride(number)
-  if @is_too_big(party) {
+  if @campus.is_too_big(party) {
     fail Rejected { message: "no van is big enough for that party" }
   }
 
@@ -26,6 +26,7 @@ fn Dispatch.resize(edit self, number: Int, party: Room) {
   }
 
   withdrawals = requeue(edit @bookings, edit @queue, displaced)
+  proof one_van_changed(old @vans, old @bookings, @vans, @bookings, van)
   @output.push(:resized(resized))
   @announce(van, has_new_stops: true)
   @output.append(withdrawals)

@@ -473,13 +473,31 @@ pub spec fn is_no_later(after: Route, before: Route, roads: Roads) -> Bool {
   }
 }
 
+// Whether `after` is the same stops in the same order, but for one party's size and its time.
+pub spec fn is_resized(before: [Stop], after: [Stop], size: NewSize) -> Bool {
+  after.size == before.size and every at, stop in before {
+    after[at].action == stop.action
+      and after[at].ride
+        == if stop.ride.number == size.number {
+          Ride { ..stop.ride, party: size.party, stop_seconds: size.stop_seconds }
+        } else {
+          stop.ride
+        }
+  }
+}
+
 pub fn Route.resized_stops(self, size: NewSize) -> List<Stop> {
+  claim is_resized(@stops, result, size) and is_paired(result)
+
   @stops.map(stop => Stop { ..stop, ride: stop.ride.resized(size) })
 }
 
 // Changes the size of a party that has yet to be picked up. A stop that's already late may get
 // later, but one that's on time has to stay so.
 pub fn Route.resize(edit self, roads: Roads, size: NewSize) {
+  claim if succeeds { is_resized(old @stops, @stops, size) } else { identical(self, old self) }
+  claim @origin == old @origin and @leaves == old @leaves
+
   if @find(size.number, :pickup) is none { fail Mismatch.aboard }
   stops = @resized_stops(size)
   if not has_room(@room, stops) { fail Mismatch.no_room }

@@ -3,8 +3,8 @@ import ./campus { Place, Roads, Seconds }
 import ./route {
   Action, Mismatch, NewSize, Ride, Route, Spot, Stop, a_spot_needs_time,
   leaving_later_is_never_sooner, adding_keeps_order, can_follow, earliest_start, is_no_later,
-  filters_combine, has_both_stops, is_added, is_on_time, is_paired, is_within, rides_can_go, serves,
-  with_ride,
+  filters_combine, has_both_stops, is_added, is_on_time, is_paired, is_resized, is_within,
+  rides_can_go, serves, with_ride,
 }
 import ./search { Wish, reaches }
 
@@ -307,6 +307,21 @@ pub fn Van.report(edit self, roads: Roads, report: Report, now: Int) -> Displace
 // Changes the size of a party on the driver's list. Offers may move to make room for it, but none
 // is given up for that.
 pub fn Van.resize(edit self, roads: Roads, size: NewSize, now: Int) -> Displaced {
+  claim if fails { identical(self, old self) }
+  claim if succeeds {
+    is_resized(old @route.stops, @route.stops, size)
+      and @route.origin == old @route.origin
+      and @route.is_up_to_date(roads, now)
+  }
+
+  claim if succeeds {
+    @can_keep_offers(roads) and is_distinct(result) and accounts_for(old @held, @held, result)
+  }
+
+  claim every number: Int {
+    serves(@route.stops, number) == serves(old @route.stops, number)
+  }
+
   var route = copy @route
   route.resize(roads, size)
   route.catch_up(roads, now)  // A next stop that takes less time may be overdue.
