@@ -2,6 +2,26 @@
 part of dispatch
 
 fn Dispatch.resize(edit self, number: Int, party: Room) {
+  claim if fails { identical(self, old self) }
+
+  // Only this party's size changes, and its time to get on and off becomes that of a request.
+  spec policy = (old @campus).policy
+  spec wanted = NewSize {
+    number,
+    party,
+    stop_seconds: policy.stop_seconds + party.wheelchairs * policy.wheelchair_seconds,
+  }
+
+  claim @vans.size == (old @vans).size and every at, van in old @vans {
+    @vans[at].route == van.route or is_resized(van.route.stops, @vans[at].route.stops, wanted)
+  }
+
+  // The harm that mustn't happen: someone is made late, or loses an offer to a party that grows.
+  claim every at, van in old @vans {
+    makes_nobody_late(van.route, @vans[at].route, @campus.roads, wanted)
+      and (only_shrinks(van.route.stops, wanted) or @vans[at].held == van.held)
+  }
+
   ride = @awaited_ride(number)
   if @campus.is_too_big(party) {
     fail Rejected { message: "no van is big enough for that party" }

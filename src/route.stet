@@ -492,14 +492,61 @@ pub fn Route.resized_stops(self, size: NewSize) -> List<Stop> {
   @stops.map(stop => Stop { ..stop, ride: stop.ride.resized(size) })
 }
 
+pub spec fn is_awaited(stops: [Stop], number: Int) -> Bool {
+  any stop in stops { stop.ride.number == number and stop.action is :pickup }
+}
+
+// Whether stop number `at` is on the route, and the van reaches it by its promise.
+pub spec fn is_kept(route: Route, roads: Roads, stops: [Stop], at: Int) -> Bool {
+  stops.get(at) is some(stop)
+    and arrival(roads, route.origin, route.leaves, stops, at) <= match stop.action {
+      :pickup => stop.ride.pickup_by
+      :dropoff => stop.ride.arrive_by
+    }
+}
+
+// Whether these stops, in place of the route's, fit in the van and miss no promise that it keeps.
+pub spec fn is_harmless(route: Route, roads: Roads, stops: [Stop]) -> Bool {
+  is_within(route.room, stops) and every at in 0..stops.size {
+    if is_kept(route, roads, route.stops, at) { is_kept(route, roads, stops, at) }
+  }
+}
+
+pub spec fn only_shrinks(stops: [Stop], size: NewSize) -> Bool {
+  every stop in stops {
+    if stop.ride.number == size.number {
+      size.party.seats <= stop.ride.party.seats
+        and size.party.wheelchairs <= stop.ride.party.wheelchairs
+        and size.stop_seconds <= stop.ride.stop_seconds
+    }
+  }
+}
+
+// Whether each stop that was on time still is. The resized party's own may not be, if it's next and
+// its shorter time to get on leaves it overdue.
+pub spec fn makes_nobody_late(before: Route, after: Route, roads: Roads, size: NewSize) -> Bool {
+  every at, stop in before.stops {
+    if is_kept(before, roads, before.stops, at) {
+      is_kept(after, roads, after.stops, at)
+        or (at == 0
+          and stop.ride.number == size.number
+          and size.stop_seconds < stop.ride.stop_seconds)
+    }
+  }
+}
+
 // Changes the size of a party that has yet to be picked up. A stop that's already late may get
 // later, but one that's on time has to stay so.
 pub fn Route.resize(edit self, roads: Roads, size: NewSize) {
   claim if succeeds { is_resized(old @stops, @stops, size) } else { identical(self, old self) }
   claim @origin == old @origin and @leaves == old @leaves
+  claim succeeds
+    == old (is_awaited(@stops, size.number) and is_harmless(self, roads, @resized_stops(size)))
+  claim if old (is_awaited(@stops, size.number) and only_shrinks(@stops, size)) { succeeds }
 
   if @find(size.number, :pickup) is none { fail Mismatch.aboard }
   stops = @resized_stops(size)
+  proof shrinking_is_harmless(self, roads, stops, size)
   if not has_room(@room, stops) { fail Mismatch.no_room }
 
   before = @arrivals(roads)

@@ -3,8 +3,9 @@ import ./campus { Place, Roads, Seconds }
 import ./route {
   Action, Mismatch, NewSize, Ride, Route, Spot, Stop, a_spot_needs_time,
   leaving_later_is_never_sooner, adding_keeps_order, can_follow, earliest_start, is_no_later,
-  filters_combine, has_both_stops, is_added, is_on_time, is_paired, is_resized, is_within,
-  rides_can_go, serves, with_ride,
+  filters_combine, has_both_stops, is_added, is_on_time, is_awaited, is_harmless, makes_nobody_late,
+  only_shrinks, resizing_makes_nobody_late, is_paired, is_resized, is_within, rides_can_go, serves,
+  with_ride,
 }
 import ./search { Wish, reaches }
 
@@ -322,9 +323,24 @@ pub fn Van.resize(edit self, roads: Roads, size: NewSize, now: Int) -> Displaced
     serves(@route.stops, number) == serves(old @route.stops, number)
   }
 
+  // A party that only shrinks is never refused. Without offers, nor is any other that does no harm.
+  claim if old (is_awaited(@route.stops, size.number)
+      and (only_shrinks(@route.stops, size)
+        or (@held.is_empty() and is_harmless(@route, roads, @route.resized_stops(size))))) {
+    succeeds
+  }
+
+  // The harm that mustn't happen: someone is made late, or loses an offer to a party that grows.
+  claim if succeeds and (old @route).is_up_to_date(roads, now) {
+    makes_nobody_late(old @route, @route, roads, size)
+  }
+
+  claim if succeeds and not only_shrinks(old @route.stops, size) { result.is_empty() }
+
   var route = copy @route
   route.resize(roads, size)
   route.catch_up(roads, now)  // A next stop that takes less time may be overdue.
+  proof resizing_makes_nobody_late(@route, route, roads, size, now)
 
   var plan = route.to_plan(), held = copy @held
   displaced = fit_offers(edit plan, edit held, route, roads, @plan.resized_stops(size))

@@ -253,3 +253,82 @@ pub proof fn leaving_later_is_never_sooner(before: Route, after: Route, roads: R
       >= arrival(roads, before.origin, before.leaves, before.stops, at)
   }
 }
+
+// The load is less by what the party has given up while it's aboard, and is otherwise the same.
+proof fn shrinking_frees_room(before: [Stop], after: [Stop], size: NewSize) {
+  require is_paired(before) and is_resized(before, after, size) and only_shrinks(before, size)
+  decreases before.size
+  claim seats_taken(after) <= seats_taken(before) and spaces_taken(after) <= spaces_taken(before)
+
+  first = before.first() else return
+  if first.action is :dropoff {
+    shrinking_frees_room(before[1..], after[1..], size)
+  } else if before[1..].find(Stop { action: :dropoff, ride: first.ride }) is some(dropoff) {
+    shrinking_frees_room(before[1..].without(dropoff), after[1..].without(dropoff), size)
+  }
+}
+
+proof fn shrinking_is_harmless(route: Route, roads: Roads, stops: [Stop], size: NewSize) {
+  require is_resized(route.stops, stops, size)
+  claim if only_shrinks(route.stops, size) { is_harmless(route, roads, stops) }
+
+  if not only_shrinks(route.stops, size) { return }
+  prove every at in 0..stops.size {
+    seats_taken(stops[at..]) <= seats_taken(route.stops[at..])
+      and spaces_taken(stops[at..]) <= spaces_taken(route.stops[at..])
+  } by {
+    shrinking_frees_room(route.stops[at..], stops[at..], size)
+  }
+
+  prove every at in 0..stops.size {
+    arrival(roads, route.origin, route.leaves, stops, at)
+      <= arrival(roads, route.origin, route.leaves, route.stops, at)
+  } by {
+    shorter_stops_are_no_later(route, roads, route.leaves, stops, size, at)
+  }
+}
+
+// If the van is through with its next stop no later, shorter stops get it to the rest no later.
+proof fn shorter_stops_are_no_later(
+  route: Route,
+  roads: Roads,
+  leaves: Int,
+  stops: [Stop],
+  size: NewSize,
+  at: Int,
+) {
+  require is_resized(route.stops, stops, size) and 0 <= at < stops.size
+  require every i, stop in stops { stop.ride.stop_seconds <= route.stops[i].ride.stop_seconds }
+  require leaves + stops[0].ride.stop_seconds <= route.leaves + route.stops[0].ride.stop_seconds
+  decreases at
+  claim if at > 0 or leaves == route.leaves {
+    arrival(roads, route.origin, leaves, stops, at)
+      <= arrival(roads, route.origin, route.leaves, route.stops, at)
+  }
+
+  if at > 1 {
+    shorter_stops_are_no_later(route, roads, leaves, stops, size, at - 1)
+  }
+}
+
+pub proof fn resizing_makes_nobody_late(
+  before: Route,
+  after: Route,
+  roads: Roads,
+  size: NewSize,
+  now: Int,
+) {
+  require is_resized(before.stops, after.stops, size) and is_harmless(before, roads, after.stops)
+  require after.origin == before.origin
+  require after.leaves == max(before.leaves, earliest_start(after, roads, now))
+  require is_awaited(before.stops, size.number)
+  claim if before.is_up_to_date(roads, now) { makes_nobody_late(before, after, roads, size) }
+
+  if not before.is_up_to_date(roads, now) or after.leaves == before.leaves { return }
+  prove every at in 1..after.stops.size {
+    arrival(roads, after.origin, after.leaves, after.stops, at)
+      <= arrival(roads, before.origin, before.leaves, before.stops, at)
+  } by {
+    shorter_stops_are_no_later(before, roads, after.leaves, after.stops, size, at)
+  }
+}
