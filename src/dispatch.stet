@@ -23,7 +23,7 @@ fn Stage.was_accepted(self) -> Bool { self is :accepted(_, _) | :stranded }
 data Hold { van: Size, ride: Ride, accept_by: Int }
 
 // `wish` has the limits on any offer, which stay the same if an offer has to be replaced. Once the
-// ride is accepted, its size and its promises are those on its van, or in the line for a rescue.
+// ride is accepted, only its party is kept up to date.
 data Booking { name: Text, wish: Wish, stage: Stage = :waiting, offer_count: Int = 0 }
 type Bookings = Map<Int, Booking>
 
@@ -71,6 +71,15 @@ pub type Dispatch {
       and is_copy_of(running, @vans)
       and (if @bookings.get(number) is some(booking) { booking.wish == running.wish })
   }
+  // Wherever a party is, it has the size that's booked for it, which only a resize changes.
+  claim every van in @vans {
+    every stop in van.route.stops { booked_size(@bookings, stop.ride.number) == stop.ride.party }
+  }
+  claim every _, booking in @bookings {
+    if booking.stage is :offered(hold) { hold.ride.party == booking.wish.ride.party }
+  }
+  claim every number, party in @stranded { booked_size(@bookings, number) == party.ride.party }
+  claim every method except [read, handle, resize] { keeps_sizes(old @bookings, @bookings) }
   // Every offer that's being held can be kept, along with the other promises of its van.
   claim every van in @vans { van.can_keep_offers(@campus.roads) }
   // No van is thought to have left a place sooner than it can have.
@@ -159,6 +168,8 @@ fn Dispatch.handle(edit self, input: messages.Input) {
   claim input is :dropped_off(_) | :no_show(_) | :cancel(_) | :breakdown(_) or every number: Int {
     if is_owed(old @bookings, number) { is_owed(@bookings, number) }
   }
+
+  claim input is :resize(_) or keeps_sizes(old @bookings, @bookings)
 
   match input {
     :request(request) => @request(request)
@@ -742,6 +753,8 @@ fn Dispatch.announce(edit self, van: Size, has_new_stops: Bool) {
       and (booking == earlier
         or (booking.stage is :accepted(_, _) and earlier.stage is :accepted(_, _)))
   }
+
+  claim @output.starts_with(old @output)
 
   route = @vans[van].route
   times = route.arrivals(@campus.roads)

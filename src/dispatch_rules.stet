@@ -53,6 +53,17 @@ spec fn is_owed(bookings: Bookings, number: Int) -> Bool {
   bookings.get(number) is some(booking) and booking.stage.was_accepted()
 }
 
+// The size that a party asked for, or the latest that it has been resized to.
+spec fn booked_size(bookings: Bookings, number: Int) -> Room? {
+  if bookings.get(number) is some(booking) { booking.wish.ride.party } else { none }
+}
+
+spec fn keeps_sizes(before: Bookings, after: Bookings) -> Bool {
+  every number, booking in before {
+    if after.has(number) { booked_size(after, number) == booking.wish.ride.party }
+  }
+}
+
 spec fn has_only_its_own(van: Van, at: Int, bookings: Bookings) -> Bool {
   (every number, _ in van.held { offered_van(bookings, number) == at })
     and (every stop in van.route.stops { accepted_van(bookings, stop.ride.number) == at })

@@ -16,6 +16,20 @@ fn Dispatch.resize(edit self, number: Int, party: Room) {
     @vans[at].route == van.route or is_resized(van.route.stops, @vans[at].route.stops, wanted)
   }
 
+  // The party is told its new size before anything else, and that's the size that's booked.
+  claim if succeeds {
+    @bookings.get(number) is some(booking)
+      and booking.wish.ride.party == party
+      and @output.get((old @output).size) is some(:resized(told))
+      and told.ride == booking.name
+      and told.seats == party.seats
+      and told.wheelchairs == party.wheelchairs
+  }
+
+  claim every other: Int {
+    other == number or booked_size(@bookings, other) == booked_size(old @bookings, other)
+  }
+
   // The harm that mustn't happen: someone is made late, or loses an offer to a party that grows.
   claim every at, van in old @vans {
     makes_nobody_late(van.route, @vans[at].route, @campus.roads, wanted)
@@ -38,6 +52,7 @@ fn Dispatch.resize(edit self, number: Int, party: Room) {
   size = NewSize { number, party, stop_seconds: @stop_seconds(party) }
   :accepted(van, _) = @bookings[number].stage else {
     @stranded[number].ride = ride.resized(size)
+    @bookings[number].wish.ride.party = party
     return @output.push(:resized(resized))
   }
 
@@ -45,6 +60,8 @@ fn Dispatch.resize(edit self, number: Int, party: Room) {
     fail Rejected { message: mismatch.message }
   }
 
+  @bookings[number].wish.ride.party = party
+  prove every other in displaced { offered_van(old @bookings, other) == van }
   withdrawals = requeue(edit @bookings, edit @queue, displaced)
   proof one_van_changed(old @vans, old @bookings, @vans, @bookings, van)
   @output.push(:resized(resized))

@@ -335,7 +335,9 @@ pub fn Van.resize(edit self, roads: Roads, size: NewSize, now: Int) -> Displaced
     makes_nobody_late(old @route, @route, roads, size)
   }
 
-  claim if succeeds and not only_shrinks(old @route.stops, size) { result.is_empty() }
+  claim if succeeds and not only_shrinks(old @route.stops, size) {
+    result.is_empty() and @held == old @held
+  }
 
   var route = copy @route
   route.resize(roads, size)
