@@ -330,6 +330,13 @@ pub fn Van.resize(edit self, roads: Roads, size: NewSize, now: Int) -> Displaced
     succeeds
   }
 
+  // No offer moves if the van can follow its plan at the new size.
+  claim if succeeds
+      and (old @plan).resized_stops(size) returns rest
+      and can_follow(@route, roads, rest) {
+    result.is_empty() and @plan.stops == rest
+  }
+
   // The harm that mustn't happen: someone is made late, or loses an offer to a party that grows.
   claim if succeeds and (old @route).is_up_to_date(roads, now) {
     makes_nobody_late(old @route, @route, roads, size)
@@ -345,7 +352,9 @@ pub fn Van.resize(edit self, roads: Roads, size: NewSize, now: Int) -> Displaced
   proof resizing_makes_nobody_late(@route, route, roads, size, now)
 
   var plan = route.to_plan(), held = copy @held
-  displaced = fit_offers(edit plan, edit held, route, roads, @plan.resized_stops(size))
+  earlier = @plan.resized_stops(size)
+  proof filter_all(earlier, stop => route.stops.has(stop) or held.has(stop.ride.number))
+  displaced = fit_offers(edit plan, edit held, route, roads, earlier)
   if not displaced.is_empty() and @route.stops.any(stop => stop.ride.would_grow(size)) {
     fail Mismatch.held_for_another
   }
@@ -425,6 +434,10 @@ proof fn offers_stand_alone(van: Van, roads: Roads, stays: fn(Int) -> Bool) {
 // Builds the plan again from the route and the held rides.
 fn replan(edit plan: Route, edit held: Held, route: Route, roads: Roads) -> Displaced {
   proved require remembers(plan.stops, held) and are_apart(route.stops, held)
+
+  // The offers are put back from the van's own last plan.
+  spec rest = rest_of(old plan.stops, route.stops, old held)
+  claim if can_follow(route, roads, rest) { result.is_empty() and plan.stops == rest }
 
   earlier = replace(edit plan, route.to_plan())
   fit_offers(edit plan, edit held, route, roads, earlier.stops)
