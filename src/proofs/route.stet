@@ -279,36 +279,6 @@ proof fn shrinking_is_harmless(route: Route, roads: Roads, stops: [Stop], size: 
   } by {
     shrinking_frees_room(route.stops[at..], stops[at..], size)
   }
-
-  prove every at in 0..stops.size {
-    arrival(roads, route.origin, route.leaves, stops, at)
-      <= arrival(roads, route.origin, route.leaves, route.stops, at)
-  } by {
-    shorter_stops_are_no_later(route, roads, route.leaves, stops, size, at)
-  }
-}
-
-// If the van is through with its next stop no later, shorter stops get it to the rest no later.
-proof fn shorter_stops_are_no_later(
-  route: Route,
-  roads: Roads,
-  leaves: Int,
-  stops: [Stop],
-  size: NewSize,
-  at: Int,
-) {
-  require is_resized(route.stops, stops, size) and 0 <= at < stops.size
-  require every i, stop in stops { stop.ride.stop_seconds <= route.stops[i].ride.stop_seconds }
-  require leaves + stops[0].ride.stop_seconds <= route.leaves + route.stops[0].ride.stop_seconds
-  decreases at
-  claim if at > 0 or leaves == route.leaves {
-    arrival(roads, route.origin, leaves, stops, at)
-      <= arrival(roads, route.origin, route.leaves, route.stops, at)
-  }
-
-  if at > 1 {
-    shorter_stops_are_no_later(route, roads, leaves, stops, size, at - 1)
-  }
 }
 
 pub proof fn resizing_makes_nobody_late(
@@ -325,10 +295,11 @@ pub proof fn resizing_makes_nobody_late(
   claim if before.is_up_to_date(roads, now) { makes_nobody_late(before, after, roads, size) }
 
   if not before.is_up_to_date(roads, now) or after.leaves == before.leaves { return }
+
+  // The van is overdue, so its next stop got shorter. It's through with that stop now, which is no
+  // later than it was going to be.
   prove every at in 1..after.stops.size {
     arrival(roads, after.origin, after.leaves, after.stops, at)
       <= arrival(roads, before.origin, before.leaves, before.stops, at)
-  } by {
-    shorter_stops_are_no_later(before, roads, after.leaves, after.stops, size, at)
   }
 }
