@@ -16,6 +16,18 @@ fn Dispatch.resize(edit self, number: Int, party: Room) {
     @vans[at].route == van.route or is_resized(van.route.stops, @vans[at].route.stops, wanted)
   }
 
+  // It's only for an accepted ride whose party isn't aboard, and a size that some van has room for.
+  spec is_open = is_owed(old @bookings, number)
+    and (every van in old @vans { not is_aboard(van.route.stops, number) })
+    and any van in (old @campus).vehicles {
+      party.seats <= van.room.seats and party.wheelchairs <= van.room.wheelchairs
+    }
+
+  claim if succeeds { is_open }
+
+  // Then a party that's stranded, or that only shrinks, is never refused.
+  claim if is_open and every van in old @vans { only_shrinks(van.route.stops, wanted) } { succeeds }
+
   // The party is told its new size before anything else, and that's the size that's booked.
   claim if succeeds {
     @bookings.get(number) is some(booking)
