@@ -36,6 +36,7 @@ Each message is a line of JSON with a `type`. These come on standard input:
 | `accept` | `ride`, `offer` | Takes the offer with that number |
 | `decline` | `ride` | Gives up a request or its offer |
 | `cancel` | `ride` | Gives up a ride at any stage, unless the party is aboard |
+| `resize` | `ride`, `seats`, and optionally `wheelchairs` | The whole new size of a party whose ride is accepted, unless it's aboard |
 | `picked_up`, `dropped_off`, `no_show` | `van`, `ride` | The van is leaving that stop |
 | `position` | `van`, `place` | The van is there now |
 | `delay` | `van`, `seconds` | The van will be that much later than was thought |
@@ -61,6 +62,7 @@ These go to standard output. Times are in UTC. One that ends in `at` is an estim
 | `offer` | `ride`, `offer`, `van`, `pickup_at`, `pickup_by`, `arrive_at`, `arrive_by`, `accept_by` | Room is held until `accept_by` |
 | `withdrawn` | `ride`, `offer` | The van can't keep that offer now, and another is being looked for |
 | `confirmed` | `ride`, `van`, `pickup_by`, `arrive_by` | The ride is on the driver's list |
+| `resized` | `ride`, `seats`, `wheelchairs` | The party has this size now |
 | `estimate` | `ride`, `pickup_at` until they're aboard, `arrive_at`, `late` | `late` means that a delay will break a promise |
 | `stops` | `van`, `stops` | The driver's whole list. A stop has `action`, `ride`, `place`, `seats`, `wheelchairs` and `at` |
 | `service` | `van`, `in_service` | The van has gone out of service, or has come back. A repeat isn't answered with one |
@@ -69,6 +71,21 @@ These go to standard output. Times are in UTC. One that ends in `at` is an estim
 | `ended` | `ride`, `outcome` | `arrived`, `no_show`, `declined`, `canceled`, `expired`, `no_van`, `too_big`, `closed` or `unfinished` |
 | `closing` | | New requests now end as `closed` |
 | `error` | `line`, `message` | That line was ignored |
+
+## Resizing
+A resized ride keeps its van, its place on the list and its promises, and takes as long to get on
+and off as a request of its new size would. It's sent `resized`, and then come any estimates that
+have moved, and the driver's list. For the same size as before, only `resized` is sent. A resize
+works during closing, on a van that's late or off duty, and for a stranded party, whose rescue uses
+the new size.
+
+It's an `error`, and changes nothing, for the first of these that applies:
+1. A field is missing or bad, the party is nobody, or the ride is unknown or has ended.
+2. The ride hasn't been accepted, or its party is aboard.
+3. A request of that size would end as `too_big`.
+4. The driver's list would overfill the van.
+5. A stop on that list that's on time would miss its promise, even one of the party's own.
+6. The party grows, and an offer that the van holds is left with no spot that keeps its promises.
 
 ## Breakdowns
 A party that gets off where it was going ends as `arrived`. Every other accepted ride of the van is
@@ -96,8 +113,8 @@ signals. Under `nohup` it's ignored.
 
 ## What's proved
 The claims are in src/campus.stet, route.stet, van.stet, search.stet, forecast.stet,
-dispatch.stet, dispatch_rules.stet and rescue.stet. A van's *plan* is its driver's list with its
-held offers fitted in.
+dispatch.stet, dispatch_rules.stet, rescue.stet and resize.stet. A van's *plan* is its driver's list
+with its held offers fitted in.
 - **Drives.** Each drive takes the time of some way through the table, and no way is quicker. So
   taking a stop off a plan makes no other stop later.
 - **Seats.** No list or plan needs more seats or wheelchair spaces than the campus file gives its
@@ -118,6 +135,14 @@ held offers fitted in.
   of a missing rider's. No offer is held ahead of a driver's next stop.
 - **Canceling.** A ride that hasn't ended can be canceled just when its party isn't aboard. Everyone
   else keeps their stops, and no stop on a driver's list is then any later.
+- **Resizing.** A resize that's refused changes nothing. One that's made tells the party its new
+  size, and changes nothing on any list but that party's size and its time to get on and off. Every
+  stop on a list, and every stranded party, has the size that's booked for it, and only a resize
+  changes that.
+- **Who may resize.** Only an accepted party that isn't aboard may, to a size that some van has room
+  for. Such a party is never refused if it's stranded or only shrinks. A stop that was on time stays
+  so, but for a party's own pickup, if that's next and a shorter time to get on leaves it overdue.
+  No offer is withdrawn for a party that grows, and none moves if the plan works at the new size.
 - **Out of service.** A van that's out of service holds no offer and gains no stop.
 - **No ride is lost.** Until it ends, an accepted ride is on exactly one van or is stranded. Only
   its drop-off, its no-show, its cancellation, shutting down, or a breakdown where the party aboard
@@ -151,12 +176,14 @@ The proofs stop short of these, which are **only tested:**
   and of rescues.
 - That `in_service` brings a van back, and that a party that gets off where it was going isn't
   stranded.
+- That a party on a van may grow whenever "Resizing" allows it, and the order of a resize's errors.
 - Where a van is taken to be after a stop, and how the passing time makes it later.
 - How long an offer is held, and when a plan no longer works, which offers stay and where they move.
-- What the messages say and when they're sent, apart from `no_van` and an offer's van and promises.
+- What the messages say and when they're sent, apart from `no_van`, `resized`, and an offer's van
+  and promises. That includes copying each party's size into a `stops` message.
 
 The tests include random nights, and the built program with 50 vans, 400 places and 5,000 requests,
-with 25 breakdowns among them, and with 1,000 places. A random night draws its own policy, and has
-drivers report out of turn. Some also have cancellations, breaks and breakdowns. Every answer,
-rescue, list and estimate is checked against a model that tries every way and every spot, and keeps
-its own time for each van.
+with 25 breakdowns or 3,000 resizes among them, and with 1,000 places. A random night draws its own
+policy, and has drivers report out of turn. Some also have cancellations, breaks, breakdowns and
+resizes. Every answer, rescue, resize, list and estimate is checked against a model that tries every
+way and every spot, and keeps its own time for each van.
