@@ -113,51 +113,59 @@ signals. Under `nohup` it's ignored.
 
 ## What's proved
 The claims are in src/campus.stet, route.stet, van.stet, search.stet, forecast.stet,
-dispatch.stet, dispatch_rules.stet, rescue.stet and resize.stet. A van's *plan* is its driver's list
-with its held offers fitted in.
-- **Drives.** Each drive takes the time of some way through the table, and no way is quicker. So
-  taking a stop off a plan makes no other stop later.
+dispatch.stet, dispatch_rules.stet, rescue.stet and resize.stet. A van's *list* is the accepted
+stops that its driver sees. Its *plan* is that list with its held offers fitted in.
+
+Each rule is proved of the code that carries it out. That a line of input reaches the right code,
+and that its answer is written out correctly, is mostly only tested, as the last list here says.
+- **Drives.** Each drive takes the time of the quickest way through the table. So taking a stop off
+  a plan makes no other stop later.
 - **Seats.** No list or plan needs more seats or wheelchair spaces than the campus file gives its
   van.
 - **One van.** Every pickup has its drop-off later on the same van, a drop-off isn't taken before
   its pickup, and no ride is on two vans.
-- **Plans.** A plan has every stop of the driver's list, in order, both stops of every held offer,
-  and nothing else. While a van holds an offer, those drives get it to every stop of its plan by
-  that stop's promise. When a van in service has its plan rebuilt, no offer is moved or withdrawn if
-  what's left of the plan still keeps every rule. Taking off an offer that's declined, canceled or
-  has expired never moves or withdraws another.
-- **Accepting.** Only accepting an offer, or a rescue, adds stops to a driver's list. The offer has
-  to be the latest, and its time can't be up. The list gains just that ride, with the promises that
-  were offered, and every stop on it is then on time. A student who accepts the offer that's being
-  held always gets the ride.
-- **The next stop.** Until the worker shuts down, only a driver's report on a stop, a cancellation
-  or a breakdown removes any, or changes the next one. A report takes away just that stop, or both
-  of a missing rider's. No offer is held ahead of a driver's next stop.
-- **Canceling.** A ride that hasn't ended can be canceled just when its party isn't aboard. Everyone
-  else keeps their stops, and no stop on a driver's list is then any later.
+- **Held offers.** A plan has every stop of the list, in order, both stops of every held offer, and
+  nothing else. While a van holds an offer, it's due at every stop of its plan by that stop's
+  promise. Fitting a van's offers back in after a change moves or withdraws none of them if they all
+  still fit where they were. An offer that's declined, is canceled or expires never moves or
+  withdraws another.
+- **Accepting.** Only accepting an offer, or a rescue, adds stops to a list. The offer has to be the
+  latest, and its time can't be up. The list gains just that ride, with the promises that were
+  offered, and every stop on it is then on time. A student who accepts the offer that's being held
+  always gets the ride.
+- **The next stop.** Until the worker shuts down, a stop only leaves a list, and a driver only gets
+  a different next stop, by a report on a stop, a cancellation or a breakdown. A report takes away
+  just that stop, or both of a missing rider's. No offer is held ahead of a driver's next stop.
+- **Canceling.** A ride that hasn't ended can always be canceled, unless its party is aboard. Every
+  other accepted ride keeps its stops, and none of those is then any later. But canceling an
+  accepted ride can cost someone a held offer.
 - **Resizing.** A resize that's refused changes nothing. One that's made tells the party its new
-  size, and changes nothing on any list but that party's size and its time to get on and off. Every
-  stop on a list, and every stranded party, has the size that's booked for it, and only a resize
-  changes that.
+  size. Every list keeps its stops, their order and their promises, and only that party's size and
+  its time to get on and off change. On a list or stranded, a party always has the size that's
+  booked for it, and only a resize changes that.
 - **Who may resize.** Only an accepted party that isn't aboard may, to a size that some van has room
-  for. Such a party is never refused if it's stranded or only shrinks. A stop that was on time stays
-  so, but for a party's own pickup, if that's next and a shorter time to get on leaves it overdue.
-  No offer is withdrawn for a party that grows, and none moves if the plan works at the new size.
+  for. Such a party is never refused if it's stranded or only shrinks.
+- **Others on a resized party's van.** No offer is withdrawn for a party that grows, and none moves
+  if the plan works at the new size. A stop on the list that was on time stays so. The one exception
+  is the party's own pickup, if that's next and a shorter time to get on leaves it overdue. A stop
+  that's already late may get later.
 - **Out of service.** A van that's out of service holds no offer and gains no stop.
-- **No ride is lost.** Until it ends, an accepted ride is on exactly one van or is stranded. Only
-  its drop-off, its no-show, its cancellation, shutting down, or a breakdown where the party aboard
-  was going, ends it. Between messages, no van in service has a spot for a stranded party: each is
-  late, or too small.
-- **Rescues.** A rescue gets the spot and the promises that "Breakdowns" gives. It takes away no
-  stop and changes no driver's next one, and every stop on that van's list is then on time.
-- **The best offer.** A search ends with an offer of the cheapest spot that keeps every rule, among
-  all the vans in service as they are then, or with `no_van` if there's no such spot. That includes
-  ties, and the front of a parked van's plan. A student who's waiting for an offer is always in the
-  queue or being searched for.
+- **No ride is lost.** Until it ends, an accepted ride is on exactly one van or is stranded. It only
+  ends by its drop-off, its no-show, its cancellation, the worker shutting down, or a breakdown at
+  its destination with the party aboard. Between messages, a party is only left stranded if every
+  van in service is late, or too small for it.
+- **Rescues.** A rescue gets the van and the promises that "Breakdowns" gives. It takes no stop off
+  a list and changes no driver's next one, and every stop on that van's list is then on time.
+- **The best offer.** A search ends with an offer of the best spot that keeps every rule, among all
+  the vans in service as they are then, or with `no_van` if there's no such spot. The best spot has
+  the least total of the party's arrival time and the time that it adds to others' arrivals. A tie
+  goes to the earlier van, and the earlier spot. A student who's waiting for an offer is always in
+  the queue or being searched for.
 - **Delays.** A van whose `position` is where it already was leaves at the later of now and when it
-  was going to, and reaches no stop on its driver's list sooner. Any other position, a report on a
-  stop or `in_service` ends its delay. A cancellation doesn't.
-- **Lateness.** A ride's forecast is late just when its pickup or its drop-off misses its promise.
+  was going to, and reaches no stop on its list sooner. Any other position, a report on a stop or
+  `in_service` ends its delay. A cancellation doesn't.
+- **Lateness.** A ride counts as late exactly when its pickup or its drop-off is expected after its
+  promise.
 - **Closing.** The night isn't over while anyone is waiting for a search. Unless the input has
   ended, it isn't over while any offer is held, any driver has a stop left or anyone is stranded.
   Shutting down names every accepted ride that's left.
@@ -168,19 +176,25 @@ for the ride that's being searched for, and that a van that's on time and large 
 spot for a stranded party. The proofs are about calls that return, so they don't rule out a crash.
 
 The proofs stop short of these, which are **only tested:**
+- Reading the campus file or a line, finding the van, the ride and the places that it names, and
+  handing its values to the right code, so that a `cancel` is handled as a cancellation, and so on.
+- What the messages say and when they're sent, apart from `no_van`, `resized`, and an offer's van
+  and promises. That includes each party's size in `stops`, and `late` in an estimate.
 - The tasks in src/worker.stet: that they keep the time up to date, hand each search back unchanged
-  with its ranking, keep going until the night is over, a second signal comes or output is lost,
-  lose no message without saying so, and close the service at a hang-up.
-- Reading the campus file or a line, and finding the van, the ride and the places that it names.
+  with its ranking, lose no message without saying so, and close the service at a hang-up. Also that
+  they keep going until the night is over, a second signal comes or output is lost, and the exit
+  code.
 - The limits that a request gets from the policy, `too_big`, `closed`, and the order of searches
   and of rescues.
 - That `in_service` brings a van back, and that a party that gets off where it was going isn't
   stranded.
-- That a party on a van may grow whenever "Resizing" allows it, and the order of a resize's errors.
+- That an accepted or rescued ride joins the list at the very spot that was found for it.
+- That a stranded party keeps its place and its old promises while it waits, and that if it's
+  resized, its rescue allows the new time to get on and off.
+- That a party on a van may grow whenever "Resizing" allows it, that a resize keeps the van's delay,
+  and the order of a resize's errors.
 - Where a van is taken to be after a stop, and how the passing time makes it later.
 - How long an offer is held, and when a plan no longer works, which offers stay and where they move.
-- What the messages say and when they're sent, apart from `no_van`, `resized`, and an offer's van
-  and promises. That includes copying each party's size into a `stops` message.
 
 The tests include random nights, and the built program with 50 vans, 400 places and 5,000 requests,
 with 25 breakdowns or 3,000 resizes among them, and with 1,000 places. A random night draws its own
