@@ -60,3 +60,72 @@ In a scratch copy, all 289 claims were still proved with these four slips at onc
 calls them only tested: a `cancel` handled as a `decline`, a `position` that always ends a delay, a
 rescue put at the end of the list instead of its best spot, and a resize that changes a stranded
 party's place and promise, and not its time to get on.
+
+## 2027-01-09, second review, of c787303
+**Two bugs, both when a signal comes while the reader of the output is behind.** I looked where the
+review above didn't, on the built program, and found nothing else wrong in:
+- Slow readers, floods of reports, one core, a socket, a terminal with Ctrl-C, Ctrl-D and Ctrl-S,
+  standard error on the same stuck pipe, and 400 unfinished rides to name.
+- 64 policies with every time at one end of its range, with parties of 1,000 seats and 1,000
+  wheelchairs. Campuses of up to 3,000 places, and signals while one loads.
+- 200,000 damaged lines, 1,500 damaged campus files, and odd arguments.
+- Rescues among held offers, and messages that cross or are repeated.
+
+### Bugs
+Both use the demo campus, with the output on a pipe. Ann first accepts library to union on owl.
+
+**1. A second signal throws away the last messages, without waiting for the reader.**
+- Input: stop reading the output, and send `{"type":"delay","van":"owl","seconds":30}` 200 times,
+  2 ms apart, which fills the pipe. Send SIGTERM, and again half a second later. Read again 0.2 s
+  after that.
+- Right: the reader gets every message, ending with `closing` and Ann's `ended` as `unfinished`, and
+  the exit code is 1. NOTES.md says that the worker waits a few seconds for its reader after a
+  second signal. It does when one message of 2 MB fills the pipe, as in test/live.py.
+- Seen: it exits with 3 within 3 ms of the second signal, every time. The last 24 or so estimates
+  and lists, `closing` and Ann's `ended` are lost, so she's never told that no van is coming.
+  Standard error does name her, and says that output was lost. With 300 delays and a reader that
+  never pauses, but takes 2 ms a line, the same happened in 2 runs of 10.
+
+**2. While input is backed up, SIGTERM or a hang-up doesn't close the service.**
+- Input: stop reading the output, and send 800 `position`s for owl, at the library and the depot in
+  turn. Send SIGTERM or SIGHUP. A second later, Bob asks for north-hall to labs. Then read again.
+- Right: Bob ends as `closed`, since he asked after the signal. README.md says that a signal closes
+  the service, and a hang-up "just as `close` does". That's what happens with 400 positions.
+- Seen: `closing`, and then an `offer` for Bob, in 10 runs of 10.
+- It can last as long as the backlog does. With a reader that takes 0.5 ms a line, and those
+  positions sent for 90 s as fast as they're taken, a `close` line is answered in 6 s. After SIGTERM
+  or SIGHUP, `closing` only came once the positions had stopped, over 90 s later, in 9 runs of 10.
+  An operator who signals again in that time abandons every ride.
+
+### For the owner to decide
+README.md or NOTES.md allows each of these, or is silent. They're worst first, and are set up as in
+the review above.
+
+1. **A student can be offered a ride down a closed road.** Every road into the labs is 86400. Ann
+   asks for library to labs, and is offered arrival at 86550. Once she's aboard she can't cancel,
+   and that drop-off is owl's next stop, so Cy hears `no_van` for library to union.
+2. **A pickup that crosses with a `cancel` leaves a party aboard that the worker doesn't know of.**
+   Ann accepts library to union with 6 seats, and cancels just before the driver's `picked_up`,
+   which is an error. Bob is then offered the same 6 seats.
+3. **An accept that's sent in time can expire unread.** With `hold_seconds` 3, Bob has an offer, and
+   the reader stalls for 5 s with 500 positions' answers waiting. Bob accepts in the first second,
+   and ends as `expired`.
+4. **A rescue and a held offer can cost each other their promises.** Both of these have bat too.
+   - With `max_wait_seconds` 200, Ann accepts north-hall to labs on bat, and Bob is offered depot to
+     library on owl. Bat breaks down. Ann is moved to owl, and Bob is sent `withdrawn` and `no_van`.
+   - Ann accepts library to union on owl, with pickup promised by 420. Bob is offered north-hall to
+     depot on bat, with 4 seats, and owl breaks down. Ann's promise becomes 900 to leave room for
+     Bob's offer, which is then withdrawn all the same. Her pickup is expected at 330.
+5. **One order to stop can count as two signals.** Under `timeout`, which signals both the worker
+   and its process group, 1 run of 52 ended Ann's ride as `unfinished` at once, with no `closing`.
+6. **A request near the end can get no answer.** After `close`, Ann's `dropped_off` and Bob's
+   request come in one write. The worker exits with 0, and Bob isn't sent `closed`. The same goes
+   for a request that's followed by a hang-up while a large campus loads.
+7. **Of two students who lose their offers, the later can be served first.** Owl and bat have one
+   seat each and start at the library, a third such van starts at the depot, and `max_wait_seconds`
+   is 130. Ann and then Bob are offered library to labs. Owl and then bat go `off_duty` during
+   someone else's search. Bob is offered the third van, and Ann hears `no_van`.
+8. **A tracker makes a van late while its party gets on.** With `slack_seconds` and `hold_seconds`
+   3, Ann accepts depot to library with a wheelchair. Owl is there at 0, and sends `position` depot
+   each second. At 4 she's told that she's late, and Bob then hears `no_van` for library to union.
+   With no tracker, she isn't late and he gets an offer.
