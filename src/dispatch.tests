@@ -450,6 +450,41 @@ test "a van that's still there when its delay is over leaves now" {
   expect night.tell(request("bob", "depot", "library")) == ["offer 1 to bob: owl 100/400 250/550"]
 }
 
+test "a tracker doesn't make a van late while its party gets on" {
+  var night = Dispatch.new(campus.parse(demo_file(`{"slack_seconds": 3, "hold_seconds": 3}`)), 0)
+  night.book("ann", "depot", "library", 1, 1)
+  for now in 1..=5 {
+    expect night.wait_until(now) == [] and night.tell(position("owl", "depot")) == []
+  }
+
+  expect night.tell(request("bob", "library", "union")) == ["offer 1 to bob: owl 360/363 480/483"]
+}
+
+test "a van that overstays its stop becomes overdue as it would with no tracker" {
+  var night = demo_night()
+  night.book("ann", "library", "union", 1, 1)
+  expect night.tell(delay("owl", 280))[0] == "ann 400 610"
+  for now in 400..=540 by 10 {
+    expect night.wait_until(now) == [] and night.tell(position("owl", "library")) == []
+    if now != 510 { continue }
+    expect night.tell(request("bob", "union", "labs")) == ["offer 1 to bob: owl 730/1030 910/1210"]
+    expect night.tell(decline("bob")) == ["bob declined"]
+  }
+
+  expect night.wait_until(541)[0] == "ann 421 631 late"
+}
+
+test "a tracker doesn't make a van late while its party gets off" {
+  var night = demo_night()
+  night.book("ann", "depot", "library", 1, 1)
+  _ = night.wait_until(120) + night.tell(stop_report("picked_up", "owl", "ann"))
+  for now in 240..=360 by 10 {
+    expect night.wait_until(now) == [] and night.tell(position("owl", "library")) == []
+  }
+
+  expect night.tell(request("bob", "library", "union")) == ["offer 1 to bob: owl 360/660 480/780"]
+}
+
 test "a van goes around a closed road, and makes no stop on the way" {
   var night = Dispatch.new(campus.parse(closed_road_file()), 0)
   expect night.tell(request("ann", "labs", "north-hall")) == ["offer 1 to ann: owl 320/620 490/790"]
