@@ -369,12 +369,29 @@ fn Night.make_stop(edit self, van: Size) {
   expect @ended.get(stop.ride) == outcome
 }
 
-// A van that hasn't moved keeps what's left of its delay.
+// A van that hasn't moved keeps what's left of its delay. At its next stop, nothing changes at all.
 fn Night.report_position(edit self, van: Size, place: Size) {
   has_moved = place != @drivers[van].origin
+  if not has_moved and @drivers[van].stops.first()?.place == places[place] {
+    plan = copy @worker.vans[van].plan
+    @worker.read(1, position(van_names[van], places[place]))
+    expect @worker.take_output() == [] and @worker.vans[van].plan == plan
+    return @listen()
+  }
+
   if has_moved or @drivers[van].leaves < @now { @drivers[van].leaves = @now }
   @drivers[van].origin = place
   @send(position(van_names[van], places[place]))
+}
+
+// A van reaches its next stop, if it has one, and its tracker keeps reporting while it stands
+// there.
+fn Night.stand_at_stop(edit self, van: Size) {
+  place = @drivers[van].stops.first().map(next => place_named(next.place)) else @drivers[van].origin
+  for _ in 0..2 {
+    @report_position(van, place)
+    @wait(@rng.below(4))
+  }
 }
 
 fn Night.report_delay(edit self, van: Size, lost: Int) {
@@ -738,7 +755,11 @@ fn Night.step(edit self) {
     10..=12 => @answer()
     13..=15 => @make_stop(van)
     16 => @report_delay(van, @rng.below(30))
-    17 => @report_position(van, @rng.below(4))
+    17 => if @rng.below(3) == 0 {
+      @stand_at_stop(van)
+    } else {
+      @report_position(van, @rng.below(4))
+    }
     18 => if not @wishes.is_empty() { @give_up("r{max(@wishes.size - 1 - @rng.below(6), 0)}") }
     else => @wait(@rng.below(15))
   }

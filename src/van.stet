@@ -4,7 +4,7 @@ import ./route {
   Action, Mismatch, NewSize, Ride, Route, Spot, Stop, a_spot_needs_time,
   leaving_later_is_never_sooner, adding_keeps_order, can_follow, earliest_start, is_no_later,
   filters_combine, has_both_stops, is_added, is_on_time, is_awaited, is_harmless, makes_nobody_late,
-  only_shrinks, resizing_makes_nobody_late, is_paired, is_resized, is_within, rides_can_go, serves,
+  only_shrinks, resizing_makes_nobody_late, is_paired, is_resized, is_within, place_of, rides_can_go, serves,
   with_ride,
 }
 import ./search { Wish, reaches }
@@ -257,10 +257,20 @@ pub fn Van.report(edit self, roads: Roads, report: Report, now: Int) -> Displace
     }
   }
 
-  // A van that hasn't moved keeps what's left of its delay. Any other sighting ends the delay.
+  // A van that was known to be at its next stop, and still is, might as well have no tracker.
+  spec is_still_at_stop = report is :passing(seen)
+    and seen == old @route.origin
+    and (old @route.stops).first() is some(next)
+    and place_of(next) == seen
+  claim if is_still_at_stop { @route == old @route }
+  claim if is_still_at_stop and (old self).can_keep_offers(roads) {
+    succeeds and result.is_empty() and @plan == old @plan
+  }
+
+  // Any other van that hasn't moved keeps what's left of its delay. Other sightings end the delay.
   claim if report is :passing(place) | :starting(place) { @route.origin == place }
   claim if report is :canceled(_) { @route.origin == old @route.origin }
-  claim if succeeds {
+  claim if succeeds and not is_still_at_stop {
     match report {
       :delayed(seconds) => @route.leaves == old @route.leaves + seconds
       :passing(place) if place == old @route.origin => @route.leaves == max(old @route.leaves, now)
