@@ -20,7 +20,8 @@
    only rides if they accept in time.
 6. Closing leaves nobody behind: the worker keeps going until every accepted ride is finished, even
    a stranded one. A hang-up is a closing.
-7. A `position` that shows that a van hasn't moved never makes an estimate earlier.
+7. A `position` that shows that a van hasn't moved never makes an estimate earlier. If the van is at
+   its next stop, it changes nothing at all.
 8. An offer never depends on another student's stop to be on time: taking a ride off a plan makes
    nobody later.
 9. An accepted ride is never lost. Until it ends, it's on exactly one van, or it's stranded and no
@@ -55,7 +56,8 @@
 - An offer can be accepted through the whole second of its `accept_by`.
 - Requests that came before closing still get offers, and those can still be accepted.
 - A van that hasn't reported an overdue stop is taken to be running late, a second at a time. A
-  `position` or a report on a stop replaces that guess.
+  report on a stop replaces that guess, and so does a `position`, unless it only shows that the van
+  is still at that stop.
 - Estimates can move earlier as well as later. The driver decides when a rider is missing.
 - A driver may report stops out of turn, apart from a drop-off before its pickup, or a pickup that
   would overfill the van at some later stop.

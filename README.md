@@ -50,6 +50,10 @@ reported stop) keeps what's left of its delay: the van leaves at the later of no
 already going to. A `position` anywhere else, or any report on a stop, ends the delay. So a tracker
 that flickers between two places ends a delay too.
 
+But if that last known place is also the place of the van's next stop, the `position` changes
+nothing, since the party may be getting on or off. A van that stays too long becomes overdue as it
+would with no tracker.
+
 A `cancel` takes the ride's stops off the list, even the driver's next stop. The van stays at its
 last known place and keeps its delay, so one that turns around needs a `position` for good
 estimates.
@@ -161,9 +165,10 @@ and that its answer is written out correctly, is mostly only tested, as the last
   the least total of the party's arrival time and the time that it adds to others' arrivals. A tie
   goes to the earlier van, and the earlier spot. A student who's waiting for an offer is always in
   the queue or being searched for.
-- **Delays.** A van whose `position` is where it already was leaves at the later of now and when it
-  was going to, and reaches no stop on its list sooner. Any other position, a report on a stop or
-  `in_service` ends its delay. A cancellation doesn't.
+- **Delays.** A van whose `position` is where it already was reaches no stop on its list sooner. If
+  its next stop is there too, its times and its offers stay just as they were. If not, it leaves at
+  the later of now and when it was going to. Any other position, a report on a stop or `in_service`
+  ends its delay. A cancellation doesn't.
 - **Lateness.** A ride counts as late exactly when its pickup or its drop-off is expected after its
   promise.
 - **Closing.** The night isn't over while anyone is waiting for a search. Unless the input has

@@ -351,9 +351,12 @@ pub fn Route.catch_up(edit self, roads: Roads, now: Int) {
 
 pub fn Route.delay(edit self, seconds: Seconds) { @leaves += seconds }
 
-// The van is at this place now. If it hasn't moved, it keeps what's left of its delay.
+// The van is at this place now. If it hasn't moved, it keeps what's left of its delay. If it's also
+// at its next stop, `leaves` is when that stop began, and the stop doesn't start over.
 pub fn Route.locate(edit self, place: Place, now: Int) {
-  @set_off(place, if place == @origin { max(@leaves, now) } else { now })
+  if place != @origin { return @set_off(place, now) }
+  if @stops.first() is some(next) and next.place() == place { return }
+  @leaves = max(@leaves, now)
 }
 
 // This replaces any earlier guess or delay.

@@ -4,8 +4,8 @@ import ./route {
   Action, Mismatch, NewSize, Ride, Route, Spot, Stop, a_spot_needs_time,
   leaving_later_is_never_sooner, adding_keeps_order, can_follow, earliest_start, is_no_later,
   filters_combine, has_both_stops, is_added, is_on_time, is_awaited, is_harmless, makes_nobody_late,
-  only_shrinks, resizing_makes_nobody_late, is_paired, is_resized, is_within, place_of, rides_can_go, serves,
-  with_ride,
+  only_shrinks, resizing_makes_nobody_late, is_paired, is_resized, is_within, place_of,
+  rides_can_go, serves, with_ride,
 }
 import ./search { Wish, reaches }
 
@@ -265,6 +265,9 @@ pub fn Van.report(edit self, roads: Roads, report: Report, now: Int) -> Displace
   claim if is_still_at_stop { @route == old @route }
   claim if is_still_at_stop and (old self).can_keep_offers(roads) {
     succeeds and result.is_empty() and @plan == old @plan
+  } by {
+    plan_is_all_kept(old self)
+    plan_is_all_kept(self)
   }
 
   // Any other van that hasn't moved keeps what's left of its delay. Other sightings end the delay.
@@ -418,6 +421,17 @@ pub fn Van.clear_list(edit self, roads: Roads, now: Int) {
 }
 
 pub fn Van.enter_service(edit self) { @is_in_service = true }
+
+// A plan is the driver's route and the offers, so with no offers it's just the route.
+proof fn plan_is_all_kept(van: Van) {
+  claim rest_of(van.plan.stops, van.route.stops, van.held) == van.plan.stops
+  claim if van.held.is_empty() { van.plan.stops == van.route.stops }
+
+  filter_all(van.plan.stops, stop => van.route.stops.has(stop) or van.held.has(stop.ride.number))
+  if van.held.is_empty() {
+    filter_all(van.plan.stops, stop => van.route.stops.has(stop))
+  }
+}
 
 // The driver can follow the plan with any of its offers, and without the others.
 proof fn offers_stand_alone(van: Van, roads: Roads, stays: fn(Int) -> Bool) {
