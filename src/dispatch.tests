@@ -917,6 +917,22 @@ test "a wheelchair can't be added if the party would then miss its own promise" 
   night.expect_refusal(resize("ann", 1, 1), no_time)
 }
 
+test "a resize during a delay can't cost someone else a promise once the delay is over" {
+  var night = Dispatch.new(campus.parse(demo_file(`{"slack_seconds": 120}`)), 0)
+  night.book("ann", "library", "union")
+  night.book("bob", "union", "labs")
+  _ = night.tell(delay("owl", 900))
+  night.expect_refusal(resize("ann", 1, 1), no_time)
+  expect night.tell(resize("ann", 2))[0] == "ann resized to 2 and 0"
+  expect night.tell(in_service("owl", "depot"))[..2] == ["ann 120 240", "bob 270 450"]
+}
+
+test "a party may make its own late stops later" {
+  var night = fetching_ann()
+  _ = night.tell(delay("owl", 900))
+  expect night.tell(resize("ann", 1, 1))[..2] == ["ann resized to 1 and 1", "ann 1020 1230 late"]
+}
+
 test "an offer makes way for a party that grows, but only if it keeps its promises" {
   var night = fetching_ann()
   expect night.tell(request("bob", "library", "union", 4))
