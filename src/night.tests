@@ -31,7 +31,7 @@ type Driver {
 
 data Stranded { name: Text, was_aboard: Bool }
 
-type ResizeOutcome = listed | stranded | no_room | no_time | held_for_another
+type ResizeOutcome = listed | stranded | no_room | no_time | later_still | held_for_another
 
 type Night {
   campus: Campus,
@@ -704,6 +704,11 @@ fn Night.resize_on(edit self, van: Size, name: Str, resized: Ride) -> ResizeOutc
   for at, time in @arrivals(van) {
     promise = @promise(@drivers[van].stops[at])
     if time > promise and before[at] <= promise { return :no_time }
+  }
+
+  for at, time in @arrivals(van) {
+    stop = @drivers[van].stops[at]
+    if stop.ride != name and time > before[at] > @promise(stop) { return :later_still }
   }
 
   @catch_up(van)

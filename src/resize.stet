@@ -42,9 +42,11 @@ fn Dispatch.resize(edit self, number: Int, party: Room) {
     other == number or booked_size(@bookings, other) == booked_size(old @bookings, other)
   }
 
-  // The harm that mustn't happen: someone is made late, or loses an offer to a party that grows.
+  // The harm that mustn't happen: someone is made late or later, or loses an offer to a party that
+  // grows.
   claim every at, van in old @vans {
     makes_nobody_late(van.route, @vans[at].route, @campus.roads, wanted)
+      and spares_others(van.route, @vans[at].route, @campus.roads, number)
       and (only_shrinks(van.route.stops, wanted) or @vans[at].held == van.held)
   }
 

@@ -538,6 +538,16 @@ pub spec fn makes_nobody_late(before: Route, after: Route, roads: Roads, size: N
   }
 }
 
+// Whether no other party's stop is left both later than it was and past its promise.
+pub spec fn spares_others(before: Route, after: Route, roads: Roads, number: Int) -> Bool {
+  every at, stop in before.stops {
+    stop.ride.number == number
+      or is_kept(after, roads, after.stops, at)
+      or arrival(roads, after.origin, after.leaves, after.stops, at)
+        <= arrival(roads, before.origin, before.leaves, before.stops, at)
+  }
+}
+
 // Changes the size of a party that has yet to be picked up. A stop that's already late may get
 // later, but one that's on time has to stay so.
 pub fn Route.resize(edit self, roads: Roads, size: NewSize) {

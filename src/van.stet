@@ -5,7 +5,7 @@ import ./route {
   leaving_later_is_never_sooner, adding_keeps_order, can_follow, earliest_start, is_no_later,
   filters_combine, has_both_stops, is_added, is_on_time, is_awaited, is_harmless, makes_nobody_late,
   only_shrinks, resizing_makes_nobody_late, is_paired, is_resized, is_within, place_of,
-  rides_can_go, serves, with_ride,
+  rides_can_go, serves, spares_others, with_ride,
 }
 import ./search { Wish, reaches }
 
@@ -350,9 +350,11 @@ pub fn Van.resize(edit self, roads: Roads, size: NewSize, now: Int) -> Displaced
     result.is_empty() and @plan.stops == rest
   }
 
-  // The harm that mustn't happen: someone is made late, or loses an offer to a party that grows.
+  // The harm that mustn't happen: someone is made late or later, or loses an offer to a party that
+  // grows.
   claim if succeeds and (old @route).is_up_to_date(roads, now) {
     makes_nobody_late(old @route, @route, roads, size)
+      and spares_others(old @route, @route, roads, size.number)
   }
 
   claim if succeeds and not only_shrinks(old @route.stops, size) {
