@@ -1,13 +1,8 @@
 # Notes
 
 ## Open questions
-- **May a resize overfill a van, or cost someone else a promise or a held offer?** The ticket lists
-  no error for those, but rules 1 and 2 forbid them. So here such a resize is an error too, which is
-  checked after the ticket's own.
-- **May a party grow if only its own promise would be missed?** Not here, since the ride keeps its
-  promises. The student can still cancel and ask again.
-- **May a resize add to the lateness of a stop that's already late?** Here it may, since a resize
-  works on a late van, and it was the delay that broke that promise.
+- **May a resize delay the drop-off of a party whose pickup is already late?** Here it may, if the
+  pickup gets no later and the drop-off keeps its promise. Rule 14 is taken a stop at a time.
 
 ## Rules that must always hold
 1. No held or accepted promise of a pickup or an arrival is broken to fit someone else in, even
@@ -32,6 +27,7 @@
 12. A resize that ends in an error changes nothing, and the student still has the ride that they
     had.
 13. A driver's list always shows each party at the size that it was last told it has.
+14. A resize never leaves another party's stop both later than before and past its promise.
 
 ## Other rules
 - The best offer has the least total of the new party's arrival time and the time that it adds to

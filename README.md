@@ -88,7 +88,8 @@ It's an `error`, and changes nothing, for the first of these that applies:
 2. The ride hasn't been accepted, or its party is aboard.
 3. A request of that size would end as `too_big`.
 4. The driver's list would overfill the van.
-5. A stop on that list that's on time would miss its promise, even one of the party's own.
+5. A stop on that list that's on time would miss its promise, even one of the party's own. Or
+   another party's late stop would get any later. The party's own late stops may.
 6. The party grows, and an offer that the van holds is left with no spot that keeps its promises.
 
 ## Breakdowns
@@ -151,8 +152,8 @@ and that its answer is written out correctly, is mostly only tested, as the last
   for. Such a party is never refused if it's stranded or only shrinks.
 - **Others on a resized party's van.** No offer is withdrawn for a party that grows, and none moves
   if the plan works at the new size. A stop on the list that was on time stays so. The one exception
-  is the party's own pickup, if that's next and a shorter time to get on leaves it overdue. A stop
-  that's already late may get later.
+  is the party's own pickup, if that's next and a shorter time to get on leaves it overdue. No other
+  party's late stop gets any later.
 - **Out of service.** A van that's out of service holds no offer and gains no stop.
 - **No ride is lost.** Until it ends, an accepted ride is on exactly one van or is stranded. It only
   ends by its drop-off, its no-show, its cancellation, the worker shutting down, or a breakdown at

@@ -508,10 +508,17 @@ pub spec fn is_kept(route: Route, roads: Roads, stops: [Stop], at: Int) -> Bool 
     }
 }
 
-// Whether these stops, in place of the route's, fit in the van and miss no promise that it keeps.
-pub spec fn is_harmless(route: Route, roads: Roads, stops: [Stop]) -> Bool {
-  is_within(route.room, stops) and every at in 0..stops.size {
-    if is_kept(route, roads, route.stops, at) { is_kept(route, roads, stops, at) }
+// Whether these stops, in place of the route's, fit in the van, miss no promise that it keeps, and
+// make no late stop later unless it's this ride's.
+pub spec fn is_harmless(route: Route, roads: Roads, stops: [Stop], number: Int) -> Bool {
+  is_within(route.room, stops) and every at, stop in stops {
+    if is_kept(route, roads, route.stops, at) {
+      is_kept(route, roads, stops, at)
+    } else {
+      stop.ride.number == number
+        or arrival(roads, route.origin, route.leaves, stops, at)
+          <= arrival(roads, route.origin, route.leaves, route.stops, at)
+    }
   }
 }
 
@@ -548,13 +555,14 @@ pub spec fn spares_others(before: Route, after: Route, roads: Roads, number: Int
   }
 }
 
-// Changes the size of a party that has yet to be picked up. A stop that's already late may get
-// later, but one that's on time has to stay so.
+// Changes the size of a party that has yet to be picked up. A stop that's on time has to stay
+// so, and only the party's own late stops may get later.
 pub fn Route.resize(edit self, roads: Roads, size: NewSize) {
   claim if succeeds { is_resized(old @stops, @stops, size) } else { identical(self, old self) }
   claim @origin == old @origin and @leaves == old @leaves
   claim succeeds
-    == old (is_awaited(@stops, size.number) and is_harmless(self, roads, @resized_stops(size)))
+    == old (is_awaited(@stops, size.number)
+      and is_harmless(self, roads, @resized_stops(size), size.number))
   claim if old (is_awaited(@stops, size.number) and only_shrinks(@stops, size)) { succeeds }
 
   if @find(size.number, :pickup) is none { fail Mismatch.aboard }
@@ -564,7 +572,9 @@ pub fn Route.resize(edit self, roads: Roads, size: NewSize) {
 
   before = @arrivals(roads)
   for at, time in arrivals(roads, @origin, @leaves, stops) {
-    if before[at] <= stops[at].promise() < time { fail Mismatch.no_time }
+    promise = stops[at].promise()
+    if before[at] > promise and stops[at].ride.number == size.number { continue }
+    if time > max(promise, before[at]) { fail Mismatch.no_time }
   }
 
   @stops = stops

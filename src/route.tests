@@ -121,13 +121,22 @@ test "a party's longer stops may use up the time to a promise, but no more" {
   }
 }
 
-test "on a late van, a resize may delay a stop that's late, but not make another one late" {
+test "on a late van, a resize may delay the party's own late stop, but not make another one late" {
   var route = parked_van()
-  expect route.add(ride(1, 1, 4, arrive_by: 400), 0, 0)
-  expect route.add(ride(2, 2, 3, pickup_by: 130), 1, 1)
+  expect route.add(ride(1, 1, 4, arrive_by: 400), 0, 0) and route.add(ride(2, 2, 3), 1, 1)
   route.delay(130)
   expect route.resize(one_road(), size(1, 1, 1)) fails :no_time
   route.delay(1)
   route.resize(one_road(), size(1, 1, 1))
   expect route.arrivals(one_road()) == [191, 281, 351, 421]
+}
+
+test "a resize can't delay someone else's late stop, but may delay their stop that's on time" {
+  var route = parked_van()
+  expect route.add(ride(1, 1, 4, pickup_by: 60), 0, 0)
+  expect route.add(ride(2, 2, 3, pickup_by: 130), 1, 1)
+  route.delay(1)
+  expect route.resize(one_road(), size(1, 1, 1)) fails :no_time
+  route.resize(one_road(), size(2, 1, 1))
+  expect route.arrivals(one_road()) == [61, 131, 221, 311]
 }

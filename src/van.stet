@@ -339,7 +339,8 @@ pub fn Van.resize(edit self, roads: Roads, size: NewSize, now: Int) -> Displaced
   // A party that only shrinks is never refused. Without offers, nor is any other that does no harm.
   claim if old (is_awaited(@route.stops, size.number)
       and (only_shrinks(@route.stops, size)
-        or (@held.is_empty() and is_harmless(@route, roads, @route.resized_stops(size))))) {
+        or (@held.is_empty()
+          and is_harmless(@route, roads, @route.resized_stops(size), size.number)))) {
     succeeds
   }
 

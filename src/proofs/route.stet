@@ -270,7 +270,7 @@ proof fn shrinking_frees_room(before: [Stop], after: [Stop], size: NewSize) {
 
 proof fn shrinking_is_harmless(route: Route, roads: Roads, stops: [Stop], size: NewSize) {
   require is_resized(route.stops, stops, size)
-  claim if only_shrinks(route.stops, size) { is_harmless(route, roads, stops) }
+  claim if only_shrinks(route.stops, size) { is_harmless(route, roads, stops, size.number) }
 
   if not only_shrinks(route.stops, size) { return }
   prove every at in 0..stops.size {
@@ -288,11 +288,15 @@ pub proof fn resizing_makes_nobody_late(
   size: NewSize,
   now: Int,
 ) {
-  require is_resized(before.stops, after.stops, size) and is_harmless(before, roads, after.stops)
+  require is_resized(before.stops, after.stops, size)
+  require is_harmless(before, roads, after.stops, size.number)
   require after.origin == before.origin
   require after.leaves == max(before.leaves, earliest_start(after, roads, now))
   require is_awaited(before.stops, size.number)
-  claim if before.is_up_to_date(roads, now) { makes_nobody_late(before, after, roads, size) }
+  claim if before.is_up_to_date(roads, now) {
+    makes_nobody_late(before, after, roads, size)
+      and spares_others(before, after, roads, size.number)
+  }
 
   if not before.is_up_to_date(roads, now) or after.leaves == before.leaves { return }
 
