@@ -951,6 +951,20 @@ test "an offer makes way for a party that grows, but only if it keeps its promis
   }
 }
 
+test "a student whose offer is lost when a party shrinks is told that it's withdrawn" {
+  var night = Dispatch.new(campus.parse(demo_file(`{"slack_seconds": 30, "stop_seconds": 1}`)), 0)
+  night.book("ann", "depot", "library", 1, 1)
+  _ = night.wait_until(33)
+  expect night.tell(request("bob", "library", "union"))[0].starts_with("offer 1 to bob: owl")
+  expect night.tell(resize("ann", 1)) == [
+    "ann resized to 1 and 0",
+    "ann 32 153 late",
+    "owl [+ann depot 32, -ann library 153]",
+    "offer 1 to bob withdrawn",
+    "bob no_van",
+  ]
+}
+
 test "a search that's running doesn't offer the seats that a party has just grown into" {
   var night = fetching_ann()
   night.read(1, request("bob", "library", "union", 4))
