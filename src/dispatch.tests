@@ -1,7 +1,7 @@
 import time { Timestamp }
 import ./samples {
   accept, bat, breakdown, campus_file, cancel, close, closed_road_file, decline, delay, demo_file,
-  in_service, off_duty, owl, position, request, resize, small_campus, stop_report,
+  in_service, off_duty, owl, position, remote_labs_file, request, resize, small_campus, stop_report,
 }
 
 fn open() -> Dispatch { Dispatch.new(small_campus(), 0) }
@@ -514,6 +514,32 @@ test "a detour is counted from the way around a closed road" {
   var night = Dispatch.new(campus.parse(file), 0)
   _ = night.tell(request("zed", "depot", "library")) + night.tell(accept("zed"))
   expect night.tell(request("ann", "depot", "labs")) == ["offer 1 to ann: owl {times}"]
+}
+
+test "a ride is offered by the way around a closed road, or by a road that's only slow" {
+  (file, arrival) = each(
+    (demo_file().replace("90, 200, 330]", "90, 86400, 330]"), "390/690"),
+    (remote_labs_file(86_399), "86549/86849"),
+  )
+
+  var night = Dispatch.new(campus.parse(file), 0)
+  expect night.tell(request("ann", "library", "labs")) == ["offer 1 to ann: owl 120/420 {arrival}"]
+}
+
+test "a request with no open way ends with no search, unless it's closed or too big" {
+  var night = Dispatch.new(campus.parse(remote_labs_file(86_400)), 0)
+  night.read(1, request("ann", "library", "labs"))
+  night.read(2, request("bob", "library", "labs", 7))
+  night.read(3, close)
+  night.read(4, request("cy", "library", "labs"))
+  expect night.take_output().map(brief) == ["ann no_van", "bob too_big", "closing", "cy closed"]
+}
+
+test "a stranded party is still rescued down a closed road" {
+  var night = Dispatch.new(campus.parse(remote_labs_file(86_400)), 0)
+  night.book("ann", "library", "union")
+  _ = night.tell(stop_report("picked_up", "owl", "ann")) + night.tell(breakdown("owl", "labs"))
+  expect night.tell(in_service("owl", "depot"))[1] == "ann moved to owl, by 86700 and 86880"
 }
 
 // The only quick roads go one way, from each place to the next, and from the depot to the labs.

@@ -6,7 +6,7 @@ import server/scenarios {
 }
 import ./samples {
   accept, bat, breakdown, campus_file, cancel, close, closed_road_file, delay, demo_file,
-  in_service, off_duty, owl, position, request, resize, stop_report,
+  in_service, off_duty, owl, position, remote_labs_file, request, resize, stop_report,
 }
 
 fn with_campus(scene: fn()) {
@@ -325,6 +325,41 @@ test "a ride that's unknown or has ended can't be canceled" with scenarios {
 
 const owl_is_out = `{"type":"service","van":"owl","in_service":false}`
 const no_van_for_ann = `{"type":"ended","ride":"ann","outcome":"no_van"}`
+
+test "a student isn't offered a ride down a closed road" with scenarios {
+  ann = request("ann", "library", "labs")
+  expect_only(no_van_for_ann, remote_labs_file(86_400), [ann])
+
+  messages = [
+    no_van_for_ann,
+    `{"type":"ended","ride":"bob","outcome":"too_big"}`,
+    `{"type":"error","line":3,"message":"ride ann has ended"}`,
+    `{"type":"error","line":4,"message":"there's already been a ride named ann"}`,
+  ]
+
+  expect_only(messages.join("\n"), remote_labs_file(86_400), [
+    ann,
+    request("bob", "library", "labs", 7),
+    accept("ann"),
+    request("ann", "library", "union"),
+  ])
+
+  no_way_out = demo_file().replace("[300, 210, 150, 0, 140]", "[86400, 86400, 86400, 0, 86400]")
+  expect_only(no_van_for_ann, no_way_out, [request("ann", "labs", "union")])
+}
+
+test "nobody is offered a ride between the halves of a campus that's cut in two" with scenarios {
+  file = demo_file(`{"max_wait_seconds": 86400, "max_detour_seconds": 86400}`, "{owl}, {bat}")
+    .replace("300, 420]", "86400, 86400]")
+    .replace("200, 330]", "86400, 86400]")
+    .replace("150, 260]", "86400, 86400]")
+    .replace("[300, 210, 150,", "[86400, 86400, 86400,")
+    .replace("[420, 330, 260,", "[86400, 86400, 86400,")
+  expect_only("{no_van_for_ann}\n{no_van_for_bob}", file, [
+    request("ann", "depot", "north-hall"),
+    request("bob", "labs", "library"),
+  ])
+}
 
 test "a van that's off duty isn't offered, whatever else it reports" with scenarios {
   expect_only("{owl_is_out}\n{no_van_for_ann}", demo_file(), [

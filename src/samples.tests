@@ -90,6 +90,15 @@ pub fn closed_road_file(policy: Str = "\{}") -> Text {
   demo_file(policy).replace("[0, 120, 180, 300, 420]", "[0, 120, 180, 3600, 420]")
 }
 
+// The same, with this time for every road into the labs.
+pub fn remote_labs_file(seconds: Int) -> Text {
+  demo_file()
+    .replace("300, 420]", "{seconds}, 420]")
+    .replace("200, 330]", "{seconds}, 330]")
+    .replace("150, 260]", "{seconds}, 260]")
+    .replace("140, 0]", "{seconds}, 0]")
+}
+
 pub fn request(name: Str, from: Str, to: Str, seats: Int = 1, wheelchairs: Int = 0) -> Text {
   json.object()
     .put("type", "request")
