@@ -85,6 +85,10 @@ pub type Dispatch {
   claim every van in @vans { van.can_keep_offers(@campus.roads) }
   // No van is thought to have left a place sooner than it can have.
   claim every van in @vans { van.route.is_up_to_date(@campus.roads, @now) }
+  // Nobody is searched for, offered a ride or booked unless some way there takes less than a day.
+  claim every _, booking in @bookings {
+    drive(@campus.roads, booking.wish.ride.from, booking.wish.ride.to) < 86_400
+  }
   // An offer is gone once its time is up.
   claim every _, booking in @bookings {
     if booking.stage is :offered(hold) { @now <= hold.accept_by }

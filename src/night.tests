@@ -69,11 +69,18 @@ fn outline(stops: [ListedStop]) -> List<(Text, Action)> {
 
 fn Night.new(seed: u32, has_upsets: Bool) -> Night {
   var rng = random.new(seed)
-  times: List<List<Seconds>> = List.filled_by(4, from => List.filled_by(4, to => if from == to {
+  var times: List<List<Seconds>> = List.filled_by(4, from => List.filled_by(4, to => if from == to {
     0
   } else {
     5 + rng.below(40)
   }))
+
+  // Some campuses have most of the roads into one place closed, or very nearly.
+  if rng.below(4) == 0 {
+    for from in 0..3 {
+      if rng.below(8) > 0 { times[from][3] = 86_400 - rng.below(8) / 7 }
+    }
+  }
 
   var campus = Campus {
     places,
@@ -429,7 +436,16 @@ fn Night.ask(edit self) {
 
   too_big =
     @campus.vehicles.all(van => seats > van.room.seats or wheelchairs > van.room.wheelchairs)
-  refusal: Outcome? = if @is_closing { :closed } else if too_big { :too_big } else { none }
+  refusal: Outcome? = if @is_closing {
+    :closed
+  } else if too_big {
+    :too_big
+  } else if @campus.roads.seconds[from][to] == 86_400 {
+    :no_van
+  } else {
+    none
+  }
+
   expect @ended.get(name) == refusal
 }
 
