@@ -12,7 +12,8 @@
 3. Whoever is picked up is dropped off later, by the same van, unless that van breaks down.
 4. Once a driver has a next stop, nothing is put ahead of it.
 5. A student gets the best offer that keeps every rule, hears `no_van` only if there's none, and
-   only rides if they accept in time.
+   only rides if they accept in time. One of those rules is that the trip's quickest way takes less
+   than a day.
 6. Closing leaves nobody behind: the worker keeps going until every accepted ride is finished, even
    a stranded one. A hang-up is a closing.
 7. A `position` that shows that a van hasn't moved never makes an estimate earlier. If the van is at
@@ -77,7 +78,8 @@
   each party, in the order of rescue. Any `moved` comes after all of those.
 - A van that's out of service may still report its stops, positions and delays. Only `in_service`
   brings it back.
-- A road with a large time isn't quite closed: a van still takes it if there's no quicker way.
+- Only a request's own trip is checked for a closed road. A van's drive to the pickup is limited by
+  the longest wait alone, and a ride may go to a place that has no open way out.
 - A time in the campus file, and a van's delays together, can be at most a day. A van or a party can
   have at most 1,000 seats and 1,000 wheelchairs.
 - The wall clock is read once, at the start. Setting it later changes no time in the output.

@@ -13,9 +13,15 @@ handled while it goes on. A van that changes meanwhile is looked at again before
 `travel_seconds`, with a row for each place to leave from. The `policy` is optional.
 
 Every drive takes the quickest way that the table gives, through any number of other places, in the
-direction of travel. So to close a road, give it a large time. Passing through a place takes no
-extra time and isn't a stop. The ways are found at the start, which takes about a second for 1,000
-places, and eight times as long for twice as many.
+direction of travel. Passing through a place takes no extra time and isn't a stop. The ways are
+found at the start, which takes about a second for 1,000 places, and eight times as long for twice
+as many.
+
+To close a road, give it 86400, which is a day. A request whose quickest way takes the full 86400
+ends at once as `no_van`, unless it's `closed` or `too_big`. That has two limits:
+- Any smaller time, even 86399, is just a slow road, and a ride down it is offered if there's no
+  quicker way.
+- A rescue isn't refused, so a stranded party may still be sent down a closed road.
 
 | In `policy` | Default | Meaning |
 |-|-:|-|
@@ -125,6 +131,8 @@ Each rule is proved of the code that carries it out. That a line of input reache
 and that its answer is written out correctly, is mostly only tested, as the last list here says.
 - **Drives.** Each drive takes the time of the quickest way through the table. So taking a stop off
   a plan makes no other stop later.
+- **Closed roads.** A request whose quickest way takes the full 86400 is never searched for, offered
+  a ride or booked.
 - **Seats.** No list or plan needs more seats or wheelchair spaces than the campus file gives its
   van.
 - **One van.** Every pickup has its drop-off later on the same van, a drop-off isn't taken before
@@ -184,14 +192,14 @@ spot for a stranded party. The proofs are about calls that return, so they don't
 The proofs stop short of these, which are **only tested:**
 - Reading the campus file or a line, finding the van, the ride and the places that it names, and
   handing its values to the right code, so that a `cancel` is handled as a cancellation, and so on.
-- What the messages say and when they're sent, apart from `no_van`, `resized`, and an offer's van
-  and promises. That includes each party's size in `stops`, and `late` in an estimate.
+- What the messages say and when they're sent, apart from a search's `no_van`, `resized`, and an
+  offer's van and promises. That includes each party's size in `stops`, and `late` in an estimate.
 - The tasks in src/worker.stet: that they keep the time up to date, hand each search back unchanged
   with its ranking, lose no message without saying so, and close the service at a hang-up. Also that
   they keep going until the night is over, a second signal comes or output is lost, and the exit
   code.
-- The limits that a request gets from the policy, `too_big`, `closed`, and the order of searches
-  and of rescues.
+- The limits that a request gets from the policy, which requests end at once as `closed`, `too_big`
+  or `no_van`, and the order of searches and of rescues.
 - That `in_service` brings a van back, and that a party that gets off where it was going isn't
   stranded.
 - That an accepted or rescued ride joins the list at the very spot that was found for it.

@@ -200,3 +200,6 @@ fn allow_via(edit times: Table, via: Place) {
 }
 
 pub fn Roads.between(self, from: Place, to: Place) -> Seconds { @seconds[from][to] }
+
+// A road is closed by giving it a whole day. A drive only takes that long if no way is quicker.
+pub fn Roads.is_cut_off(self, from: Place, to: Place) -> Bool { @between(from, to) == day }

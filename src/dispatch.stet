@@ -355,6 +355,8 @@ fn Dispatch.request(edit self, request: messages.Request) {
     @output.push(end(edit @bookings, number, :closed))
   } else if @campus.is_too_big(party) {
     @output.push(end(edit @bookings, number, :too_big))
+  } else if @campus.roads.is_cut_off(from, to) {
+    @output.push(end(edit @bookings, number, :no_van))
   } else {
     @queue.push_back(number)
   }
@@ -558,6 +560,12 @@ fn Dispatch.add_to_list(edit self, number: Int, hold: Hold) {
   @bookings[number].stage = :accepted(hold.van, none)
 
   // These steps make the proof much quicker.
+  prove every other: Int {
+    other == number or displaced.has(other) or @bookings.get(other) == (old @bookings).get(other)
+  }
+
+  prove has_only_its_own((old @vans)[hold.van], hold.van, old @bookings)
+  prove every other in displaced { offered_van(old @bookings, other) == hold.van }
   prove every other, _ in @vans[hold.van].held {
     other != number and not displaced.has(other) and offered_van(old @bookings, other) == hold.van
   }
@@ -573,6 +581,12 @@ fn Dispatch.add_to_list(edit self, number: Int, hold: Hold) {
     if serves((old @vans)[hold.van].route.stops, other) {
       serves(@vans[hold.van].route.stops, other)
     }
+  }
+
+  prove every other: Int { booked_size(@bookings, other) == booked_size(old @bookings, other) }
+  prove booked_size(old @bookings, number) == hold.ride.party
+  prove every stop in @vans[hold.van].route.stops {
+    booked_size(old @bookings, stop.ride.number) == stop.ride.party
   }
 
   proof one_van_changed(old @vans, old @bookings, @vans, @bookings, hold.van)
