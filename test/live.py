@@ -132,6 +132,25 @@ def a_message_that_found_the_queue_full_at_a_second_signal_still_gets_out():
     assert worker.wait() == 0
 
 
+def send_slowly(worker, count, kind, fields):
+    """Sends these one at a time, so that their answers fill the pipe with many small writes."""
+    for i in range(count):
+        send(worker, kind, van="v0", **fields(i))
+        time.sleep(0.002)
+
+
+def a_second_signal_waits_for_a_reader_whose_pipe_is_full_of_small_messages():
+    for reads_again in (True, False):
+        worker = start(5, 1)
+        accept_a_ride(worker)
+        send_slowly(worker, 200, "delay", lambda _: {"seconds": 30})
+        signal_twice(worker)
+        if reads_again:
+            heard = outcomes_until_the_end(worker)
+            assert heard == ["estimate", "stops"] * 200 + ["closing", "unfinished"], len(heard)
+        assert worker.wait(20) == (1 if reads_again else 3)
+
+
 def a_second_signal_stops_a_worker_whose_output_gets_stuck_again():
     worker = start(5, 1)
     send(worker, "decline", ride="x" * 2_000_000)
@@ -352,6 +371,7 @@ an_offer_expires_and_a_signal_waits_for_the_last_ride()
 a_second_signal_stops_a_worker_whose_output_is_stuck()
 messages_that_were_queued_at_a_second_signal_still_get_out()
 a_message_that_found_the_queue_full_at_a_second_signal_still_gets_out()
+a_second_signal_waits_for_a_reader_whose_pipe_is_full_of_small_messages()
 a_second_signal_stops_a_worker_whose_output_gets_stuck_again()
 a_hang_up_is_heard_before_the_input_that_follows_it()
 a_terminal_that_drops_leaves_the_rides_named()
