@@ -3,35 +3,47 @@ import sockets { FakeSignals }
 import system { FakeStdin }
 import ./samples { accept, decline, request, small_campus }
 
-shared type Transcript { bytes: List<u8> = [] }
+// What has gone into the pipe, and how many bytes of it went in during each of the reader's pauses.
+shared type Transcript { bytes: List<u8> = [], unread: Map<Int, Int> = Map() }
 
 fn Transcript.add(edit self, data: [u8]) { @bytes.extend(data) }
 fn Transcript.text(self) -> Text { @bytes.utf8_lossy() }
 
-shared port Heard = Transcript { add, text }
-
-// A reader that takes nothing during its pauses, each of which has a start and an end.
-data SlowReader { opened: MonotonicTime, pauses: List<(Duration, Duration)> }
-
-fn SlowReader.time_to_wait(self) -> Duration {
-  now = Clock.monotonic() - @opened
-  @pauses.first_where(((start, end)) => start <= now < end).map(((_, end)) => end - now) else 0s
+// Adds as much as there's room for, and returns how much that was.
+fn Transcript.add_unread(edit self, data: [u8], pause: Int, room: Size) -> Size {
+  edit unread = @unread.get_or_insert(pause, 0)
+  taken = min(data.size, room - unread)
+  unread += taken
+  @bytes.extend(data[..taken])
+  taken
 }
+
+shared port Heard = Transcript { add, add_unread, text }
+
+// A reader that takes nothing during its pauses, each of which has a start and an end. Its pipe
+// then takes `room` bytes.
+data SlowReader { opened: MonotonicTime, pauses: List<(Duration, Duration)>, room: Size }
 
 SlowReader is Stdout {
   fn write(self, _data: [u8]) { panic("the worker only writes without a buffer") }
   fn flush(self) -> Stdout.flush { :done }
 
-  // As in a full pipe, a write that has begun gets a little longer after a cancel.
+  // As in a full pipe, a write only gets a little longer after a cancel if it has begun.
   fn write_unbuffered(self, data: [u8], more_ms: Int) -> Stdout.write_unbuffered {
-    if tasks.sleep(@time_to_wait()) is not :woke {
-      more = Duration.from_ms(more_ms)
-      is_in_time = @time_to_wait() <= more
-      _ = tasks.uncanceled(forever, () => tasks.sleep(min(@time_to_wait(), more)))
-      if not is_in_time { return :torn(1) }
+    now = Clock.monotonic() - @opened
+    var taken = 0
+    if @pauses.find_where(((start, end)) => start <= now < end) is some(pause) {
+      resumes = @opened + @pauses[pause].1
+      taken = Heard.add_unread(data, pause, @room)
+      if taken < data.size and tasks.sleep(resumes - Clock.monotonic()) is not :woke {
+        if taken == 0 { return :canceled }
+        (left, more) = (resumes - Clock.monotonic(), Duration.from_ms(more_ms))
+        _ = tasks.uncanceled(forever, () => tasks.sleep(min(left, more)))
+        if left > more { return :torn(taken) }
+      }
     }
 
-    Heard.add(data)
+    Heard.add(data[taken..])
     :done
   }
 }
@@ -46,14 +58,19 @@ fn run_and_stop(
   pauses: List<(Duration, Duration)>,
   input_stays_open: Bool = true,
   hang_up_times: [Duration] = [],
+  room: Size? = none,
 ) -> Ending {
   var input = FakeStdin { input: [], stays_open: input_stays_open }, signals = FakeSignals.new()
   for (time, line) in lines { input.after(time, "{line}\n") }
   for time in hang_up_times { signals.after(time, :hup) }
   for time in [second_signal - 1s, second_signal] { signals.after(time, :term) }
   opened = Clock.monotonic()
+
+  // Unless the test says, a write that waits is tried both as one that has begun and one that
+  // hasn't.
+  reader = SlowReader { opened, pauses, room: room else each(0, 1) }
   with Heard = Transcript {} {
-    with Stdin = take input, Signals = take signals, Stdout = SlowReader { opened, pauses } {
+    with Stdin = take input, Signals = take signals, Stdout = reader {
       summary = sockets.receive_signals([:hup], hang_ups => run(small_campus(), hang_ups))
       Ending { summary, heard: Heard.text(), time: Clock.monotonic() - opened }
     }
@@ -79,6 +96,35 @@ test "however far behind the reader is at a second signal, an offer is followed 
   for at, line in heard.lines().filter(line => line.contains(`"type":"error"`)) {
     expect line.contains(`"line":` + "{at + 2},")
   }
+}
+
+// Some bad lines that come together, before the first signal. Each gets an error.
+data Burst { tenths: Tenths, lines: BurstSize }
+
+type Tenths = Int where 10 <= it < 90
+type BurstSize = Int where 1 <= it <= 40
+type Bursts = List<Burst> where it.size <= 6
+type PipeRoom = Int where 0 <= it <= 4000
+type Lag = Int where 0 <= it < 2000
+
+test "a reader that catches up within two seconds hears just what one that never paused does" (
+  bursts: Bursts,
+  stalls: Tenths,
+  room: PipeRoom,
+  lag_ms: Lag,
+  input_stays_open: Bool,
+) {
+  lines = [(0s, request("ann", "gym", "lab")), (500ms, accept("ann"))]
+    + bursts.map(burst => (100ms * burst.tenths, "?\n".repeat(burst.lines - 1) + "?"))
+  pause = (100ms * stalls, second_signal + Duration.from_ms(lag_ms))
+  prompt = run_and_stop(lines, [], input_stays_open, room: room)
+  slow = run_and_stop(lines, [pause], input_stays_open, room: room)
+  expect slow.summary == Summary { unfinished: ["ann"] }
+
+  // Ann's first four messages have the time of day.
+  expect slow.heard.lines()[4..] == prompt.heard.lines()[4..]
+  expect slow.heard.count(`"type":"error"`) == bursts.sum(burst => burst.lines)
+  expect slow.heard.ends_with(`{"type":"ended","ride":"ann","outcome":"unfinished"}` + "\n")
 }
 
 test "whenever the reader stalls, a second signal stops the worker, which says what was left" {
