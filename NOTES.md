@@ -29,6 +29,7 @@
     had.
 13. A driver's list always shows each party at the size that it was last told it has.
 14. A resize never leaves another party's stop both later than before and past its promise.
+15. A reader that catches up in time loses no message, even after a second signal.
 
 ## Other rules
 - The best offer has the least total of the new party's arrival time and the time that it adds to
@@ -84,4 +85,4 @@
   have at most 1,000 seats and 1,000 wheelchairs.
 - The wall clock is read once, at the start. Setting it later changes no time in the output.
 - If nobody reads the output, the worker stops reading its input until someone does. After a second
-  signal it only waits a few seconds for its reader, and leaves any further input unanswered.
+  signal it leaves any further input unanswered.

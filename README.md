@@ -119,6 +119,9 @@ a stranded one, and exits with 0. At a second signal or the end of its input it 
 so it names any that are left, and then exits with 1. It exits with 2 for a bad campus file or
 unreadable input, and 3 if output was lost. Nothing is saved between runs.
 
+After a second signal it still waits at least two seconds for a reader that's behind. One that
+catches up in that time gets every message. If nobody reads, it exits with 3 within a few seconds.
+
 A hang-up (SIGHUP) closes the service just as `close` does, and never counts as either of the two
 signals. Under `nohup` it's ignored.
 

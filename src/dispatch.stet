@@ -583,7 +583,10 @@ fn Dispatch.add_to_list(edit self, number: Int, hold: Hold) {
     }
   }
 
-  prove every other: Int { booked_size(@bookings, other) == booked_size(old @bookings, other) }
+  prove every other: Int {
+    booked_size(@bookings, other) == booked_size(old @bookings, other)
+  }
+
   prove booked_size(old @bookings, number) == hold.ride.party
   prove every stop in @vans[hold.van].route.stops {
     booked_size(old @bookings, stop.ride.number) == stop.ride.party

@@ -9,6 +9,7 @@ import cores
 import io
 import queue { Queue, Request, Response }
 import sockets { SignalQueue }
+import system { FsError }
 import tasks
 import ./campus { Campus, Roads }
 import ./dispatch { Dispatch, Search }
@@ -18,7 +19,7 @@ import ./search { Candidate }
 // A full queue makes its sender wait, so a slow reader slows the input and nothing is dropped.
 const queue_size = 256
 
-// How long the last messages have to get out, once the operator has asked twice for a stop.
+// How long a write waits for the reader, once the operator has asked twice for a stop.
 const grace = 2s
 
 type Event =
@@ -78,15 +79,10 @@ fn work(edit night: Dispatch, clock: NightClock, roads: Roads, hang_ups: SignalQ
   summary.unfinished = night.shut_down()
   last_words = queue.drain(outbox).join("") + to_lines(night.take_output())
   if summary.output_failure is none and not last_words.is_empty() {
-    write_last_words(last_words) catch e { summary.output_failure = "{e}" }
+    write(last_words) catch e { summary.output_failure = "{e}" }
   }
 
   summary
-}
-
-fn write_last_words(text: Str) {
-  if not tasks.is_canceled() { return io.write_stdout(text) }
-  tasks.uncanceled(grace, () => io.write_stdout(text))
 }
 
 // Runs until the night is over or the task is canceled, and fails if output is lost. Returns why
@@ -194,5 +190,20 @@ fn watch_signals(signals: SignalQueue) {
 }
 
 fn write_output() {
-  while queue.pop_many(outbox, queue_size) is :ok(texts) { io.write_stdout(texts.join("")) }
+  while queue.pop_many(outbox, queue_size) is :ok(texts) { write(texts.join("")) }
+}
+
+// After a second signal, this still waits for the reader, whether or not it has begun to write.
+// `io.write_stdout` wouldn't say which it was, and only text that's all unwritten can be sent
+// again.
+fn write(text: Str) {
+  reason: FsError = match Stdout.write_unbuffered(text, grace.ms()) {
+    :done => return
+    :canceled | :timed_out => return tasks.uncanceled(grace, () => io.write_stdout(text))
+    :torn(_) => :canceled
+    :failed(cause) => cause
+    :malformed => :other
+  }
+
+  fail io.Error { path: "standard output", reason }
 }
