@@ -175,6 +175,58 @@ def a_hang_up_is_heard_before_the_input_that_follows_it():
         assert worker.wait() == 1 and b"weren't finished: ann" in worker.stderr.read()
 
 
+CLOSING_SIGNALS = (signal.SIGTERM, signal.SIGINT, signal.SIGHUP)
+
+
+def to_and_fro(i):
+    """A position that moves Ann's estimate every time."""
+    return {"place": ("p4", "p1")[i % 2]}
+
+
+def a_signal_closes_the_service_while_input_is_backed_up():
+    for sign in CLOSING_SIGNALS:
+        worker = start(5, 1)
+        accept_a_ride(worker)
+        send_slowly(worker, 800, "position", to_and_fro)
+        worker.send_signal(sign)
+        time.sleep(1)
+        ask(worker, "bob", 2, 3)
+        worker.stdin.close()
+        heard = [kind for kind in outcomes_until_the_end(worker) if kind not in ("estimate", "stops")]
+        assert heard == ["closing", "closed", "unfinished"], heard
+        assert worker.wait() == 1
+
+
+def a_signal_closes_the_service_during_a_flood():
+    for sign in CLOSING_SIGNALS:
+        worker = start(5, 1)
+        accept_a_ride(worker)
+        sent, is_over = Counter(), threading.Event()
+
+        def flood():
+            while not is_over.is_set():
+                send(worker, "position", van="v0", **to_and_fro(sent["lines"]))
+                sent["lines"] += 1
+            worker.stdin.close()
+
+        threading.Thread(target=flood, daemon=True).start()
+        for _ in range(500):
+            hear(worker, "stops")
+            time.sleep(0.0005)
+        worker.send_signal(sign)
+
+        # A `close` line would come after these, and after one that's being sent.
+        ahead = sent["lines"] + 1 - 500
+        for line in worker.stdout:
+            if b'"closing"' in line:
+                break
+            ahead -= b'"stops"' in line
+            assert ahead >= 0, "closing is later than a close line would be"
+            time.sleep(0.0002)
+        is_over.set()
+        assert outcomes_until_the_end(worker)[-1] == "unfinished" and worker.wait() == 1
+
+
 def a_terminal_that_drops_leaves_the_rides_named():
     for _ in range(20):
         keyboard, terminal = pty.openpty()
@@ -374,6 +426,8 @@ a_message_that_found_the_queue_full_at_a_second_signal_still_gets_out()
 a_second_signal_waits_for_a_reader_whose_pipe_is_full_of_small_messages()
 a_second_signal_stops_a_worker_whose_output_gets_stuck_again()
 a_hang_up_is_heard_before_the_input_that_follows_it()
+a_signal_closes_the_service_while_input_is_backed_up()
+a_signal_closes_the_service_during_a_flood()
 a_terminal_that_drops_leaves_the_rides_named()
 a_hang_up_is_ignored_under_nohup()
 input_that_cannot_be_read_is_reported()
