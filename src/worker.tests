@@ -1,6 +1,7 @@
 // These tests stop the worker while the reader of its output is behind, which a scene can't show.
 import sockets { FakeSignals }
 import system { FakeStdin }
+import unix { SignalKind }
 import ./samples { accept, decline, request, small_campus }
 
 // What has gone into the pipe, and how many bytes of it went in during each of the reader's pauses.
@@ -50,20 +51,24 @@ SlowReader is Stdout {
 
 const second_signal = 10s
 
+const stop_twice: List<(Duration, SignalKind)> = [
+  (second_signal - 1s, :term),
+  (second_signal, :term),
+]
+
 data Ending { summary: Summary, heard: Text, time: Duration }
 
-// Runs a night on these lines, each of which comes at its time, and signals the worker twice.
+// Runs a night on these lines and these signals, each of which comes at its time.
 fn run_and_stop(
   lines: [(Duration, Text)],
   pauses: List<(Duration, Duration)>,
   input_stays_open: Bool = true,
-  hang_up_times: [Duration] = [],
+  sent_signals: [(Duration, SignalKind)] = stop_twice,
   room: Size? = none,
 ) -> Ending {
   var input = FakeStdin { input: [], stays_open: input_stays_open }, signals = FakeSignals.new()
   for (time, line) in lines { input.after(time, "{line}\n") }
-  for time in hang_up_times { signals.after(time, :hup) }
-  for time in [second_signal - 1s, second_signal] { signals.after(time, :term) }
+  for (time, kind) in sent_signals { signals.after(time, kind) }
   opened = Clock.monotonic()
 
   // Unless the test says, a write that waits is tried both as one that has begun and one that
@@ -89,7 +94,7 @@ test "however far behind the reader is at a second signal, an offer is followed 
     [(1s, pause_ends)],
   )
 
-  expect summary == Summary {}
+  expect summary == Summary {} and heard.count(`"type":"closing"`) == 1
   expect heard.count(`"type":"offer"`) == 1 and heard.count(`"type":"ended"`) == 1
 
   // The errors are for lines 2, 3 and so on, with none left out.
@@ -168,10 +173,55 @@ test "hang-ups that wait for a stalled reader neither stop the worker nor hide a
       (2s, "?\n".repeat(3 * queue_size)),
     ],
     [(1s, pause_ends)],
-    hang_up_times: [3s, 4s, 5s],
+    sent_signals: [(3s, SignalKind.hup), (4s, :hup), (5s, :hup)] + stop_twice,
   )
 
   expect second_signal <= time <= second_signal + 6s and summary.unfinished == ["ann"]
   expect (summary.output_failure is not none) == (pause_ends == 1h)
   if pause_ends != 1h { expect heard.count(`"type":"closing"`) == 1 }
+}
+
+type Backlog = Int where 0 <= it <= 1500
+type Gap = Int where 0 <= it <= 1000
+
+// Lines that each get an error, and are long enough for a backlog to take several reads.
+fn bad_lines(count: Int) -> Text { "{decline("nobody")}\n".repeat(count) }
+
+// The reader stalls while Bob asks among other lines. Then comes a signal, and then Cy asks.
+test "however far behind the input is, a signal closes the service before any later line is read" (
+  ahead: Backlog,
+  behind: Backlog,
+  later: Backlog,
+  gap_ms: Gap,
+  resumes: Tenths,
+  has_rider: Bool,
+) {
+  set_time_limit(120s)
+  kind: SignalKind = each(:term, :int, :hup)
+  Ending { heard, .. } = run_and_stop(
+    [
+      (0s, request("ann", "gym", "lab")),
+      (500ms, if has_rider { accept("ann") } else { decline("ann") }),
+      (2s, "?"),
+      (3s, bad_lines(ahead) + request("bob", "hall", "lab") + "\n" + bad_lines(behind) + "?"),
+      (
+        4s + Duration.from_ms(gap_ms),
+        "?\n" + request("cy", "hall", "lab") + "\n" + bad_lines(later),
+      ),
+    ],
+    [(1s, 100ms * resumes)],
+    input_stays_open: false,
+    sent_signals: [(4s, kind)],
+    room: 0,
+  )
+
+  (before, some(after)) = heard.cut_text(`{"type":"closing"}`) else panic("it never closed")
+  earlier_errors = ahead + behind + 2
+  expect before.count(`"type":"error"`) <= earlier_errors
+  expect not heard.contains(`"type":"offer","ride":"cy"`)
+  if has_rider { expect after.contains(`"ride":"cy","outcome":"closed"`) }
+
+  // No line from before the signal goes unanswered, even if no ride keeps the worker going.
+  expect heard.count(`"type":"error"`) >= earlier_errors
+  expect heard.count(`"type":"ended","ride":"bob"`) == 1
 }

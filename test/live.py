@@ -227,6 +227,37 @@ def a_signal_closes_the_service_during_a_flood():
         assert outcomes_until_the_end(worker)[-1] == "unfinished" and worker.wait() == 1
 
 
+def whatever_the_backlog_a_signal_comes_before_the_request_that_follows_it():
+    rng = random.Random(4)
+    for attempt in range(150):
+        worker = start(5, 1)
+        accept_a_ride(worker)
+        has_rider = rng.randrange(4) > 0
+        if not has_rider:
+            send(worker, "cancel", ride="ann")
+            hear(worker, "stops")
+        backlog = rng.choice([0, rng.randrange(1000), rng.randrange(10_000)])
+        if backlog:
+            send(worker, "decline", ride="x" * 2_000_000)  # Its error holds up all that follows.
+            worker.stdout.peek(1)
+            worker.stdin.write(b"?\n" * backlog)
+        ask(worker, "bob", 2, 3)
+        time.sleep(rng.choice([0, 0.02]))
+        worker.send_signal(CLOSING_SIGNALS[attempt % 3])
+        if rng.randrange(2):
+            time.sleep(0.02)
+        if has_rider:
+            ask(worker, "cy", 2, 3)
+        worker.stdin.close()
+
+        heard = [(each.get("ride"), each.get("outcome", each["type"])) for each in map(json.loads, worker.stdout)]
+        case = (attempt, backlog, [each for each in heard if each != (None, "error")])
+        assert heard.count((None, "closing")) == 1 and ("cy", "offer") not in heard, case
+        assert heard.count(("cy", "closed")) == has_rider and heard.count(("bob", "closed")) == 1, case
+        assert heard.count((None, "error")) == backlog + (backlog > 0), case
+        assert worker.wait() == (1 if has_rider else 0), case
+
+
 def a_terminal_that_drops_leaves_the_rides_named():
     for _ in range(20):
         keyboard, terminal = pty.openpty()
@@ -428,6 +459,7 @@ a_second_signal_stops_a_worker_whose_output_gets_stuck_again()
 a_hang_up_is_heard_before_the_input_that_follows_it()
 a_signal_closes_the_service_while_input_is_backed_up()
 a_signal_closes_the_service_during_a_flood()
+whatever_the_backlog_a_signal_comes_before_the_request_that_follows_it()
 a_terminal_that_drops_leaves_the_rides_named()
 a_hang_up_is_ignored_under_nohup()
 input_that_cannot_be_read_is_reported()
