@@ -30,6 +30,7 @@
 13. A driver's list always shows each party at the size that it was last told it has.
 14. A resize never leaves another party's stop both later than before and past its promise.
 15. A reader that catches up in time loses no message, even after a second signal.
+16. A request that's sent after a signal to close never gets an offer.
 
 ## Other rules
 - The best offer has the least total of the new party's arrival time and the time that it adds to
@@ -52,7 +53,9 @@
 - Not every arrangement of a van's offers is tried. They go back one at a time, so one is sometimes
   withdrawn although there was a way to keep them all.
 - An offer can be accepted through the whole second of its `accept_by`.
-- Requests that came before closing still get offers, and those can still be accepted.
+- Requests that were read before closing still get offers, and those can still be accepted.
+- Even with no ride left, a signal doesn't end the night until the input that was waiting has been
+  answered, up to the 256 KB that its pipe holds. Looking for that takes a tenth of a second.
 - A van that hasn't reported an overdue stop is taken to be running late, a second at a time. A
   report on a stop replaces that guess, and so does a `position`, unless it only shows that the van
   is still at that stop.

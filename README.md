@@ -122,8 +122,12 @@ unreadable input, and 3 if output was lost. Nothing is saved between runs.
 After a second signal it still waits at least two seconds for a reader that's behind. One that
 catches up in that time gets every message. If nobody reads, it exits with 3 within a few seconds.
 
-A hang-up (SIGHUP) closes the service just as `close` does, and never counts as either of the two
-signals. Under `nohup` it's ignored.
+A hang-up (SIGHUP) closes the service too, and never counts as either of the two signals. Under
+`nohup` it's ignored.
+
+Any of these signals closes the service no later than a `close` line sent at that moment would, even
+if input is backed up. So a request that's sent after it never gets an offer, and an earlier request
+that was still unread may end as `closed` too.
 
 ## What's proved
 The claims are in src/campus.stet, route.stet, van.stet, search.stet, forecast.stet,
@@ -197,10 +201,10 @@ The proofs stop short of these, which are **only tested:**
   handing its values to the right code, so that a `cancel` is handled as a cancellation, and so on.
 - What the messages say and when they're sent, apart from a search's `no_van`, `resized`, and an
   offer's van and promises. That includes each party's size in `stops`, and `late` in an estimate.
-- The tasks in src/worker.stet: that they keep the time up to date, hand each search back unchanged
-  with its ranking, lose no message without saying so, and close the service at a hang-up. Also that
-  they keep going until the night is over, a second signal comes or output is lost, and the exit
-  code.
+- The tasks in src/worker.stet and signals.stet: that they keep the time up to date, hand each
+  search back unchanged with its ranking, lose no message without saying so, wait for the reader
+  after a second signal, and close the service at a signal ahead of any later line. Also that they
+  keep going until the night is over, a second signal comes or output is lost, and the exit code.
 - The limits that a request gets from the policy, which requests end at once as `closed`, `too_big`
   or `no_van`, and the order of searches and of rescues.
 - That `in_service` brings a van back, and that a party that gets off where it was going isn't

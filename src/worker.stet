@@ -1,8 +1,8 @@
 // Runs the night. One task owns the Dispatch, and the others talk to it through queues:
 //
-//   reader, ticker, signals --> inbox --> dispatcher --> outbox --> writer
-//                                 ^           |
-//                              planner <-- searches
+//   signals --> reader, ticker --> inbox --> dispatcher --> outbox --> writer
+//                                    ^           |
+//                                 planner <-- searches
 //
 // The planner computes on another thread, so the vans are heard while it searches.
 import cores
@@ -15,6 +15,7 @@ import ./campus { Campus, Roads }
 import ./dispatch { Dispatch, Search }
 import ./messages
 import ./search { Candidate }
+import ./signals { Received }
 
 // A full queue makes its sender wait, so a slow reader slows the input and nothing is dropped.
 const queue_size = 256
@@ -22,12 +23,16 @@ const queue_size = 256
 // How long a write waits for the reader, once the operator has asked twice for a stop.
 const grace = 2s
 
+// How much input may be waiting in a pipe, which the runtime enlarges to this size when it's busy.
+const pipe_bytes = 1 << 18
+
 type Event =
   | line(number: Int, List<u8>)
   | input_ended(failure: Text?)
   | searched(Search, List<Candidate>)
   | tick
-  | close
+  | close      // A signal has come, and some of the lines that follow may have been sent before it.
+  | caught_up  // Those lines are over.
 
 shared port Inbox = Queue<Event> { handle }
 shared port Searches = Queue<Search> { handle }
@@ -51,31 +56,34 @@ fn NightClock.now(self) -> Int {
   (@opened + (Clock.monotonic() - @opened_monotonic)).seconds()
 }
 
-// Hang-ups have a queue of their own, so that they never count as a first or a second signal.
 pub fn run(campus: Campus, hang_ups: SignalQueue) -> Summary {
   clock = NightClock { opened: Clock.now(), opened_monotonic: Clock.monotonic() }
   var night = Dispatch.new(campus, clock.now())
 
   with Inbox = Queue<Event>.new(queue_size),
       Searches = Queue<Search>.new(1),
-      Outbox = Queue<Text>.new(queue_size) {
-    sockets.receive_signals([:int, :term], signals => {
+      Outbox = Queue<Text>.new(queue_size),
+      Received = signals.Tally.new() {
+    sockets.receive_signals([:int, :term], stops => {
+      queues = signals.Queues { hang_ups, stops }
       tasks.cancel_when(
-        () => work(edit night, clock, campus.roads, hang_ups),
-        () => watch_signals(signals),
+        () => work(edit night, clock, campus.roads, queues),
+        () => signals.watch(queues),
       )
     })
   }
 }
 
 // Serves the night, and then ends the rides that are left. A second signal cancels it.
-fn work(edit night: Dispatch, clock: NightClock, roads: Roads, hang_ups: SignalQueue) -> Summary {
+fn work(edit night: Dispatch, clock: NightClock, roads: Roads, queues: signals.Queues) -> Summary {
   var summary = Summary {}
-  summary.input_failure = serve(edit night, clock, roads, hang_ups) catch e {
+  summary.input_failure = serve(edit night, clock, roads, queues) catch e {
     summary.output_failure = "{e}"
     none
   }
 
+  // The first signal may still have been behind some input when the second came.
+  if tasks.is_canceled() { night.close() }
   summary.unfinished = night.shut_down()
   last_words = queue.drain(outbox).join("") + to_lines(night.take_output())
   if summary.output_failure is none and not last_words.is_empty() {
@@ -87,18 +95,13 @@ fn work(edit night: Dispatch, clock: NightClock, roads: Roads, hang_ups: SignalQ
 
 // Runs until the night is over or the task is canceled, and fails if output is lost. Returns why
 // the input couldn't be read, if it couldn't.
-fn serve(edit night: Dispatch, clock: NightClock, roads: Roads, hang_ups: SignalQueue) -> Text? {
+fn serve(edit night: Dispatch, clock: NightClock, roads: Roads, queues: signals.Queues) -> Text? {
   var input_failure: Text? = none
   _ = tasks.all(() => {
     input_failure = tasks.cancel_when(
       () => handle_events(edit night, clock),
       () => {
-        _ = tasks.all(
-          () => read_input(hang_ups),
-          () => close_at_hang_up(hang_ups, wait: forever),
-          () => plan(roads),
-          tick,
-        )
+        _ = tasks.all(() => read_input(queues), () => plan(roads), tick)
       },
     )
 
@@ -110,18 +113,23 @@ fn serve(edit night: Dispatch, clock: NightClock, roads: Roads, hang_ups: Signal
 }
 
 fn handle_events(edit night: Dispatch, clock: NightClock) -> Text? {
-  var input_failure: Text? = none
-  while not night.is_finished() and queue.pop(inbox) is :ok(event) {
+  var input_failure: Text? = none, is_catching_up = false
+  while (is_catching_up or not night.is_finished()) and queue.pop(inbox) is :ok(event) {
     night.set_time(clock.now())
     match event {
       :line(number, line) => night.read(number, line)
       :input_ended(failure) => {
         input_failure = failure
         night.end_input()
+        is_catching_up = false
       }
       :searched(done, ranked) => night.finish_search(done, ranked)
       :tick => {}
-      :close => night.close()
+      :close => {
+        night.close()
+        is_catching_up = true
+      }
+      :caught_up => is_catching_up = false
     }
 
     // This never waits, since only one search is out at a time.
@@ -140,28 +148,60 @@ fn to_lines(outputs: [messages.Output]) -> Text {
   outputs.map(output => "{messages.encode(output)}\n").join("")
 }
 
-// Input that follows a hang-up can be read before the task that waits for one wakes. So that it
-// can't overtake the hang-up, this looks for one after each read.
-fn read_input(hang_ups: SignalQueue) {
-  var input = io.stdin(), number = 0, failure: Text? = none
-  {
-    loop {
-      has_to_read = not input.buffered().has('\n')
-      line = input.read_line() else break
-      if has_to_read { close_at_hang_up(hang_ups, wait: 0s) }
-      number += 1
-      if not queue.put(inbox, :line(number, line)) { return }
-    }
-  } catch e {
-    failure = "{e}"
-  }
+// The input, and how many of its lines have been passed on to the inbox.
+type Lines { input: io.Reader, count: Int = 0 }
 
-  close_at_hang_up(hang_ups, wait: 0s)
+fn read_input(queues: signals.Queues) {
+  var lines = Lines { input: io.stdin() }, failure: Text? = none
+  lines.pass_all(queues) catch e { failure = "{e}" }
   _ = queue.put(inbox, :input_ended(failure))
 }
 
-fn close_at_hang_up(hang_ups: SignalQueue, wait: Duration) {
-  if hang_ups.next(wait) is not none { _ = queue.put(inbox, :close) }
+// It's the reader that passes a signal on, so that no line that's read after it can get ahead of
+// it.
+fn Lines.pass_all(edit self, queues: signals.Queues) {
+  while @has_whole_line() or not @is_signal_next(queues) {
+    if not @pass_one() { return }
+  }
+
+  if not queue.put(inbox, :close) { return }
+  has_ended = @read_backlog()
+  while (has_ended or @has_whole_line()) and @pass_one() {}
+  if not queue.put(inbox, :caught_up) { return }
+  while @pass_one() {}
+}
+
+fn Lines.has_whole_line(self) -> Bool { @input.buffered().has('\n') }
+
+// Returns false at the end of the input, or if the task is canceled.
+fn Lines.pass_one(edit self) -> Bool {
+  line = @input.read_line() else return false
+  @count += 1
+  queue.put(inbox, :line(@count, line))
+}
+
+// Waits for a whole line, the end of the input or a signal, and says whether a signal has come.
+fn Lines.is_signal_next(edit self, queues: signals.Queues) -> Bool {
+  tasks.cancel_when(() => @read_to_newline(), signals.wait_until_closed) catch _ {
+    // An interrupted read loses nothing, and the next read repeats any other failure.
+  }
+
+  signals.have_closed(queues)
+}
+
+fn Lines.read_to_newline(edit self) {
+  var searched = 0
+  while not @input.buffered()[searched..].has('\n') {
+    searched = @input.buffered().size
+    if @input.fill(searched + 1) == searched { return }
+  }
+}
+
+// Reads what's already waiting in the pipe, and says whether that's the end of the input. No read
+// returns without waiting, so this gives up after a moment.
+fn Lines.read_backlog(edit self) -> Bool {
+  wanted = @input.buffered().size + pipe_bytes
+  tasks.limit_waits(100ms, () => @input.fill(wanted) < wanted) catch _ { false }
 }
 
 fn plan(roads: Roads) {
@@ -174,19 +214,6 @@ fn plan(roads: Roads) {
 // Every event brings the time up to date, so a tick isn't needed if the inbox is full.
 fn tick() {
   while tasks.sleep(1s) is :woke { _ = queue.try_put(inbox, :tick) }
-}
-
-// The first signal closes the service. This returns at the second, which stops it at once.
-fn watch_signals(signals: SignalQueue) {
-  if signals.next() is none { return }
-  _ = tasks.cancel_when(
-    () => signals.next(),
-    () => {
-      // This waits if the output is stuck, which is just when a second signal has to be heard.
-      _ = queue.put(inbox, :close)
-      _ = tasks.sleep(forever)
-    },
-  )
 }
 
 fn write_output() {
