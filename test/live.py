@@ -197,6 +197,29 @@ def a_signal_closes_the_service_while_input_is_backed_up():
         assert worker.wait() == 1
 
 
+def a_request_is_answered_during_a_flood():
+    for ahead in random.Random(5).sample(range(1000, 2000), 3):
+        worker = start(7, 20_000)  # All start at p0. With so many, the inbox refills during a search.
+        accept_a_ride(worker)
+
+        def flood():
+            for i in range(ahead + 8000):
+                if i == ahead:
+                    ask(worker, "bob", 2, 3)
+                send(worker, "position", van="v0", **to_and_fro(i))
+            worker.stdin.close()
+
+        threading.Thread(target=flood, daemon=True).start()
+        behind = -ahead
+        for line in worker.stdout:
+            if b'"offer"' in line:
+                break
+            behind += b'"stops"' in line
+            assert behind < 4000, "the offer is waiting for the flood to stop"
+            time.sleep(0.0002)
+        assert outcomes_until_the_end(worker)[-2:] == ["unfinished", "closed"] and worker.wait() == 1
+
+
 def a_signal_closes_the_service_during_a_flood():
     for sign in CLOSING_SIGNALS:
         worker = start(5, 1)
@@ -458,6 +481,7 @@ a_second_signal_waits_for_a_reader_whose_pipe_is_full_of_small_messages()
 a_second_signal_stops_a_worker_whose_output_gets_stuck_again()
 a_hang_up_is_heard_before_the_input_that_follows_it()
 a_signal_closes_the_service_while_input_is_backed_up()
+a_request_is_answered_during_a_flood()
 a_signal_closes_the_service_during_a_flood()
 whatever_the_backlog_a_signal_comes_before_the_request_that_follows_it()
 a_terminal_that_drops_leaves_the_rides_named()
