@@ -8,6 +8,7 @@
 import cores
 import io
 import queue { Queue, Request, Response }
+import semaphore { Semaphore }
 import sockets { SignalQueue }
 import system { FsError }
 import tasks
@@ -35,12 +36,24 @@ type Event =
   | caught_up  // Those lines are over.
 
 shared port Inbox = Queue<Event> { handle }
+shared port InboxTurn = Semaphore
 shared port Searches = Queue<Search> { handle }
 shared port Outbox = Queue<Text> { handle }
 
 fn inbox(take request: Request<Event>) -> Response<Event> { Inbox.handle(request) }
 fn searches(take request: Request<Search>) -> Response<Search> { Searches.handle(request) }
 fn outbox(take request: Request<Text>) -> Response<Text> { Outbox.handle(request) }
+
+// A full queue doesn't serve its senders in order, so they take turns, or a flood of input could
+// keep the others out. Returns false if the task is canceled.
+fn post(take event: Event) -> Bool {
+  var unsent: Event? = event  // A closure would copy the event itself, and a line can be long.
+  semaphore.with_permit(InboxTurn, () => {
+    unsent.take() is some(next) and queue.put(inbox, next)
+  }) catch _ {
+    false
+  }
+}
 
 // How the night ended. `unfinished` names the accepted rides that weren't seen to their end.
 pub data Summary {
@@ -61,6 +74,7 @@ pub fn run(campus: Campus, hang_ups: SignalQueue) -> Summary {
   var night = Dispatch.new(campus, clock.now())
 
   with Inbox = Queue<Event>.new(queue_size),
+      InboxTurn = Semaphore.new(1),
       Searches = Queue<Search>.new(1),
       Outbox = Queue<Text>.new(queue_size),
       Received = signals.Tally.new() {
@@ -154,7 +168,7 @@ type Lines { input: io.Reader, count: Int = 0 }
 fn read_input(queues: signals.Queues) {
   var lines = Lines { input: io.stdin() }, failure: Text? = none
   lines.pass_all(queues) catch e { failure = "{e}" }
-  _ = queue.put(inbox, :input_ended(failure))
+  _ = post(:input_ended(failure))
 }
 
 // It's the reader that passes a signal on, so that no line that's read after it can get ahead of
@@ -164,10 +178,10 @@ fn Lines.pass_all(edit self, queues: signals.Queues) {
     if not @pass_one() { return }
   }
 
-  if not queue.put(inbox, :close) { return }
+  if not post(:close) { return }
   has_ended = @read_backlog()
   while (has_ended or @has_whole_line()) and @pass_one() {}
-  if not queue.put(inbox, :caught_up) { return }
+  if not post(:caught_up) { return }
   while @pass_one() {}
 }
 
@@ -177,7 +191,7 @@ fn Lines.has_whole_line(self) -> Bool { @input.buffered().has('\n') }
 fn Lines.pass_one(edit self) -> Bool {
   line = @input.read_line() else return false
   @count += 1
-  queue.put(inbox, :line(@count, line))
+  post(:line(@count, line))
 }
 
 // Waits for a whole line, the end of the input or a signal, and says whether a signal has come.
@@ -207,7 +221,7 @@ fn Lines.read_backlog(edit self) -> Bool {
 fn plan(roads: Roads) {
   while queue.pop(searches) is :ok(next) {
     ranked = cores.compute(() => search.rank(next.plans, roads, next.wish)) else return
-    if not queue.put(inbox, :searched(next, ranked)) { return }
+    if not post(:searched(next, ranked)) { return }
   }
 }
 
