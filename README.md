@@ -219,6 +219,7 @@ The proofs stop short of these, which are **only tested:**
 
 The tests include random nights, and the built program with 50 vans, 400 places and 5,000 requests,
 with 25 breakdowns or 3,000 resizes among them, and with 1,000 places. A random night draws its own
-policy, and has drivers report out of turn. Some also have cancellations, breaks, breakdowns and
-resizes. Every answer, rescue, resize, list and estimate is checked against a model that tries every
-way and every spot, and keeps its own time for each van.
+policy, and has drivers report out of turn. Some also have closed roads, cancellations, breaks,
+breakdowns and resizes. Every answer, rescue, resize, list and estimate is checked against a model
+that tries every way and every spot, and keeps its own time for each van. Signals are tested behind
+backlogs and stalled readers of many sizes, both in simulated time and on the built program.

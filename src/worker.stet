@@ -21,8 +21,9 @@ import ./signals { Received }
 // A full queue makes its sender wait, so a slow reader slows the input and nothing is dropped.
 const queue_size = 256
 
-// How long a write waits for the reader, once the operator has asked twice for a stop.
-const grace = 2s
+// How long a write waits for the reader, once the operator has asked twice for a stop. A reader is
+// promised two seconds, and this is more so that one that takes all of them isn't racing the timer.
+const grace = 2500ms
 
 // How much input may be waiting in a pipe, which the runtime enlarges to this size when it's busy.
 const pipe_bytes = 1 << 18

@@ -84,7 +84,7 @@ fn run_and_stop(
 
 test "however far behind the reader is at a second signal, an offer is followed by its end" {
   backlog = each(0, 1, queue_size - 1, queue_size, queue_size + 1, queue_size + 2, 3 * queue_size)
-  pause_ends = second_signal + each(-500ms, 500ms, 1900ms)
+  pause_ends = second_signal + each(-500ms, 500ms, 1900ms, 2s)
   Ending { summary, heard, .. } = run_and_stop(
     [
       (0s, request("ann", "gym", "lab")),
@@ -110,7 +110,7 @@ type Tenths = Int where 10 <= it < 90
 type BurstSize = Int where 1 <= it <= 40
 type Bursts = List<Burst> where it.size <= 6
 type PipeRoom = Int where 0 <= it <= 4000
-type Lag = Int where 0 <= it < 2000
+type Lag = Int where 0 <= it <= 2000
 
 test "a reader that catches up within two seconds hears just what one that never paused does" (
   bursts: Bursts,
