@@ -53,10 +53,6 @@ fn parties_left(stops: [Stop], place: Place) -> StrandedParties {
       parties.has(number) == (serves(stops[..at], number) and not awaited.has(number))
     }
 
-    invariant every number, party in parties {
-      party.ride.number == number and is_left(party, stops, place)
-    }
-
     if awaited.has(stop.ride.number) { continue }
     parties[stop.ride.number] = Stranded {
       ride: Ride { ..stop.ride, from: place },

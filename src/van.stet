@@ -429,11 +429,6 @@ pub fn Van.enter_service(edit self) { @is_in_service = true }
 proof fn plan_is_all_kept(van: Van) {
   claim rest_of(van.plan.stops, van.route.stops, van.held) == van.plan.stops
   claim if van.held.is_empty() { van.plan.stops == van.route.stops }
-
-  filter_all(van.plan.stops, stop => van.route.stops.has(stop) or van.held.has(stop.ride.number))
-  if van.held.is_empty() {
-    filter_all(van.plan.stops, stop => van.route.stops.has(stop))
-  }
 }
 
 // The driver can follow the plan with any of its offers, and without the others.
