@@ -127,8 +127,8 @@ def a_message_that_found_the_queue_full_at_a_second_signal_still_gets_out():
         send(worker, "decline", ride="y")
     send(worker, "decline", ride="ann")
     signal_twice(worker)
-    last = json.loads(worker.stdout.read().splitlines()[-1])
-    assert last == {"type": "ended", "ride": "ann", "outcome": "declined"}, last
+    last = [json.loads(line) for line in worker.stdout.read().splitlines()[-2:]]
+    assert last == [{"type": "ended", "ride": "ann", "outcome": "declined"}, {"type": "closing"}], last
     assert worker.wait() == 0
 
 
