@@ -5,76 +5,15 @@ import os
 import pty
 import random
 import signal
-import subprocess
 import threading
 import time
 import tty
 from collections import Counter
 from datetime import datetime
 
-PROGRAM = os.environ["PROGRAM"]
+from harness import accept_a_ride, ask, hear, outcomes_until_the_end, send, signal_twice, start
+
 TIME = "%Y-%m-%dT%H:%M:%SZ"
-signal.alarm(120)  # A worker that hangs fails the test. It then stops at the end of its input.
-signal.signal(signal.SIGHUP, signal.SIG_DFL)  # This script may itself be under nohup.
-
-
-def on_a_grid(a, b):
-    """The travel time if the places are a grid, 20 wide and 15 seconds apart."""
-    return 15 * (abs(a % 20 - b % 20) + abs(a // 20 - b // 20))
-
-
-def start(place_count, van_count, stdin=subprocess.PIPE, travel=on_a_grid, runner=(), **policy):
-    places = range(place_count)
-    campus = {
-        "places": [f"p{i}" for i in places],
-        "travel_seconds": [[travel(a, b) for b in places] for a in places],
-        "vans": [
-            {"name": f"v{i}", "seats": 8, "wheelchairs": 1, "start": f"p{i * 7 % place_count}"}
-            for i in range(van_count)
-        ],
-        "policy": policy,
-    }
-    with open("campus.json", "w") as file:
-        json.dump(campus, file)
-    pipe = subprocess.PIPE
-    command = [*runner, PROGRAM, "campus.json"]
-    return subprocess.Popen(command, stdin=stdin, stdout=pipe, stderr=pipe)
-
-
-def send(worker, kind, **fields):
-    worker.stdin.write(json.dumps({"type": kind, **fields}).encode() + b"\n")
-    worker.stdin.flush()
-
-
-def ask(worker, ride, origin, destination):
-    send(worker, "request", ride=ride, to=f"p{destination}", seats=1, **{"from": f"p{origin}"})
-
-
-def hear(worker, kind):
-    for line in worker.stdout:
-        message = json.loads(line)
-        assert message["type"] != "error", message
-        if message["type"] == kind:
-            return message
-    raise AssertionError(f"the output ended before any {kind}")
-
-
-def accept_a_ride(worker):
-    ask(worker, "ann", 1, 2)
-    hear(worker, "offer")
-    send(worker, "accept", ride="ann", offer=1)
-    hear(worker, "stops")
-
-
-def outcomes_until_the_end(worker):
-    return [each.get("outcome", each["type"]) for each in map(json.loads, worker.stdout)]
-
-
-def signal_twice(worker):
-    for _ in range(2):
-        time.sleep(1)  # Two signals that come together count as one.
-        worker.terminate()
-    time.sleep(0.2)
 
 
 def an_offer_expires_and_a_signal_waits_for_the_last_ride():
@@ -132,25 +71,6 @@ def a_message_that_found_the_queue_full_at_a_second_signal_still_gets_out():
     assert worker.wait() == 0
 
 
-def send_slowly(worker, count, kind, fields):
-    """Sends these one at a time, so that their answers fill the pipe with many small writes."""
-    for i in range(count):
-        send(worker, kind, van="v0", **fields(i))
-        time.sleep(0.002)
-
-
-def a_second_signal_waits_for_a_reader_whose_pipe_is_full_of_small_messages():
-    for reads_again in (True, False):
-        worker = start(5, 1)
-        accept_a_ride(worker)
-        send_slowly(worker, 200, "delay", lambda _: {"seconds": 30})
-        signal_twice(worker)
-        if reads_again:
-            heard = outcomes_until_the_end(worker)
-            assert heard == ["estimate", "stops"] * 200 + ["closing", "unfinished"], len(heard)
-        assert worker.wait(20) == (1 if reads_again else 3)
-
-
 def a_second_signal_stops_a_worker_whose_output_gets_stuck_again():
     worker = start(5, 1)
     send(worker, "decline", ride="x" * 2_000_000)
@@ -173,112 +93,6 @@ def a_hang_up_is_heard_before_the_input_that_follows_it():
         heard = outcomes_until_the_end(worker)
         assert heard == ["closing"] + ["closed"] * late_requests + ["unfinished"], heard
         assert worker.wait() == 1 and b"weren't finished: ann" in worker.stderr.read()
-
-
-CLOSING_SIGNALS = (signal.SIGTERM, signal.SIGINT, signal.SIGHUP)
-
-
-def to_and_fro(i):
-    """A position that moves Ann's estimate every time."""
-    return {"place": ("p4", "p1")[i % 2]}
-
-
-def a_signal_closes_the_service_while_input_is_backed_up():
-    for sign in CLOSING_SIGNALS:
-        worker = start(5, 1)
-        accept_a_ride(worker)
-        send_slowly(worker, 800, "position", to_and_fro)
-        worker.send_signal(sign)
-        time.sleep(1)
-        ask(worker, "bob", 2, 3)
-        worker.stdin.close()
-        heard = [kind for kind in outcomes_until_the_end(worker) if kind not in ("estimate", "stops")]
-        assert heard == ["closing", "closed", "unfinished"], heard
-        assert worker.wait() == 1
-
-
-def a_request_is_answered_during_a_flood():
-    for ahead in random.Random(5).sample(range(1000, 2000), 3):
-        worker = start(7, 20_000)  # All start at p0. With so many, the inbox refills during a search.
-        accept_a_ride(worker)
-
-        def flood():
-            for i in range(ahead + 8000):
-                if i == ahead:
-                    ask(worker, "bob", 2, 3)
-                send(worker, "position", van="v0", **to_and_fro(i))
-            worker.stdin.close()
-
-        threading.Thread(target=flood, daemon=True).start()
-        behind = -ahead
-        for line in worker.stdout:
-            if b'"offer"' in line:
-                break
-            behind += b'"stops"' in line
-            assert behind < 4000, "the offer is waiting for the flood to stop"
-            time.sleep(0.0002)
-        assert outcomes_until_the_end(worker)[-2:] == ["unfinished", "closed"] and worker.wait() == 1
-
-
-def a_signal_closes_the_service_during_a_flood():
-    for sign in CLOSING_SIGNALS:
-        worker = start(5, 1)
-        accept_a_ride(worker)
-        sent, is_over = Counter(), threading.Event()
-
-        def flood():
-            while not is_over.is_set():
-                send(worker, "position", van="v0", **to_and_fro(sent["lines"]))
-                sent["lines"] += 1
-            worker.stdin.close()
-
-        threading.Thread(target=flood, daemon=True).start()
-        for _ in range(500):
-            hear(worker, "stops")
-            time.sleep(0.0005)
-        worker.send_signal(sign)
-
-        # A `close` line would come after these, and after one that's being sent.
-        ahead = sent["lines"] + 1 - 500
-        for line in worker.stdout:
-            if b'"closing"' in line:
-                break
-            ahead -= b'"stops"' in line
-            assert ahead >= 0, "closing is later than a close line would be"
-            time.sleep(0.0002)
-        is_over.set()
-        assert outcomes_until_the_end(worker)[-1] == "unfinished" and worker.wait() == 1
-
-
-def whatever_the_backlog_a_signal_comes_before_the_request_that_follows_it():
-    rng = random.Random(4)
-    for attempt in range(150):
-        worker = start(5, 1)
-        accept_a_ride(worker)
-        has_rider = rng.randrange(4) > 0
-        if not has_rider:
-            send(worker, "cancel", ride="ann")
-            hear(worker, "stops")
-        backlog = rng.choice([0, rng.randrange(1000), rng.randrange(10_000)])
-        if backlog:
-            send(worker, "decline", ride="x" * 2_000_000)  # Its error holds up all that follows.
-            worker.stdout.peek(1)
-            worker.stdin.write(b"?\n" * backlog)
-        ask(worker, "bob", 2, 3)
-        time.sleep(rng.choice([0, 0.02]))
-        worker.send_signal(CLOSING_SIGNALS[attempt % 3])
-        if rng.randrange(2):
-            time.sleep(0.02)
-        if has_rider:
-            ask(worker, "cy", 2, 3)
-        worker.stdin.close()
-
-        heard = [(each.get("ride"), each.get("outcome", each["type"])) for each in map(json.loads, worker.stdout)]
-        case = (attempt, backlog, [each for each in heard if each != (None, "error")])
-        assert heard.count((None, "closing")) == 1 and ("cy", "offer") not in heard, case
-        assert heard.count(("cy", "closed")) == has_rider and heard.count(("bob", "closed")) == 1, case
-        assert heard.count((None, "error")) == backlog + (backlog > 0), case
-        assert worker.wait() == (1 if has_rider else 0), case
 
 
 def a_terminal_that_drops_leaves_the_rides_named():
@@ -477,13 +291,8 @@ an_offer_expires_and_a_signal_waits_for_the_last_ride()
 a_second_signal_stops_a_worker_whose_output_is_stuck()
 messages_that_were_queued_at_a_second_signal_still_get_out()
 a_message_that_found_the_queue_full_at_a_second_signal_still_gets_out()
-a_second_signal_waits_for_a_reader_whose_pipe_is_full_of_small_messages()
 a_second_signal_stops_a_worker_whose_output_gets_stuck_again()
 a_hang_up_is_heard_before_the_input_that_follows_it()
-a_signal_closes_the_service_while_input_is_backed_up()
-a_request_is_answered_during_a_flood()
-a_signal_closes_the_service_during_a_flood()
-whatever_the_backlog_a_signal_comes_before_the_request_that_follows_it()
 a_terminal_that_drops_leaves_the_rides_named()
 a_hang_up_is_ignored_under_nohup()
 input_that_cannot_be_read_is_reported()
