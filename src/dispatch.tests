@@ -1,10 +1,17 @@
 import time { Timestamp }
 import ./samples {
-  accept, bat, breakdown, campus_file, cancel, close, closed_road_file, decline, delay, demo_file,
-  in_service, off_duty, owl, position, remote_labs_file, request, resize, small_campus, stop_report,
+  Roadworks, Settings, accept, bat, breakdown, cancel, close, decline, delay, demo_file, in_service,
+  off_duty, owl, position, request, resize, roads_into_the_labs, slow_road, small_file, stop_report,
 }
 
-fn open() -> Dispatch { Dispatch.new(small_campus(), 0) }
+// A night on this campus, which starts at time 0.
+fn night_on(file: Str) -> Dispatch { Dispatch.new(campus.parse(file), 0) }
+
+fn small_night() -> Dispatch { night_on(small_file()) }
+
+fn demo_night(policy: Settings = [], vans: [Str] = [owl], roads: [Roadworks] = []) -> Dispatch {
+  night_on(demo_file(policy, vans, roads))
+}
 
 fn seconds(at: Timestamp) -> Int { at.moment().seconds() }
 
@@ -61,14 +68,14 @@ fn Dispatch.wait_until(edit self, now: Int) -> List<Text> {
 }
 
 test "the nearest van that has room is offered" {
-  var night = open()
+  var night = small_night()
   expect night.tell(request("ann", "hall", "gym")) == ["offer 1 to ann: B 60/120 190/250"]
   expect night.tell(request("bob", "hall", "gym", 0, 1)) == ["offer 1 to bob: A 180/240 400/460"]
   expect night.tell(request("cat", "hall", "gym", 4)) == ["cat too_big"]
 }
 
 test "an offer can be accepted up to its deadline, and not after" {
-  var night = open()
+  var night = small_night()
   _ = night.tell(request("ann", "gym", "lab")) + night.tell(request("bob", "hall", "lab"))
   expect night.wait_until(30) == [] and night.tell(accept("ann"))[0] == "ann confirmed"
   expect night.wait_until(31) == ["bob expired"]
@@ -76,7 +83,7 @@ test "an offer can be accepted up to its deadline, and not after" {
 }
 
 test "held seats aren't offered again until they're declined" {
-  var night = open()
+  var night = small_night()
   _ = night.tell(request("ann", "depot", "dorm", 3))
   expect night.tell(request("bob", "depot", "dorm", 3)) == ["bob no_van"]
   expect night.tell(decline("ann")) == ["ann declined"]
@@ -84,7 +91,7 @@ test "held seats aren't offered again until they're declined" {
 }
 
 test "an offer that loses its place is replaced, and the old one can't be accepted" {
-  var night = open()
+  var night = small_night()
   _ = night.tell(request("ann", "depot", "lab")) + night.tell(request("bob", "gym", "lab"))
   heard = night.tell(accept("bob"))
   expect heard.has("offer 1 to ann withdrawn")
@@ -94,7 +101,7 @@ test "an offer that loses its place is replaced, and the old one can't be accept
 }
 
 test "a ride that's declined before or during its search gets no offer" {
-  var night = open()
+  var night = small_night()
   for name in ["ann", "bob"] { night.read(1, request(name, "gym", "lab")) }
   running = night.start_search() else panic("ann is waiting")
   expect night.start_search() is none
@@ -104,7 +111,7 @@ test "a ride that's declined before or during its search gets no offer" {
 }
 
 test "a line that makes no sense is answered with an error" {
-  var night = open()
+  var night = small_night()
   _ = night.tell(request("ann", "gym", "lab")) + night.tell(accept("ann"))
   (line, message) = each(
     (request("ann", "gym", "lab"), "there's already been a ride named ann"),
@@ -126,7 +133,7 @@ test "a line that makes no sense is answered with an error" {
 
 // Van A has promised to pick Ann up at the gym by 120, and to reach the dorm by 310.
 fn with_ann() -> Dispatch {
-  var night = open()
+  var night = small_night()
   _ = night.tell(request("ann", "gym", "dorm"))
   expect night.tell(accept("ann"))
     == ["ann confirmed", "ann 60 250", "A [+ann gym 60, -ann dorm 250]"]
@@ -174,7 +181,7 @@ test "a van that's late takes nobody new, and its offers go to another" {
 }
 
 test "a driver can't pick up someone who hasn't accepted" {
-  var night = open()
+  var night = small_night()
   _ = night.tell(request("ann", "gym", "dorm"))
   expect night.tell(stop_report(each("picked_up", "no_show"), "A", "ann"))
     == ["error: that stop isn't on this van's list"]
@@ -186,7 +193,7 @@ test "a search that the vans have overtaken doesn't lead to a stale offer" {
     (200, 0, "offer 1 to bob: B 180/240 250/310"),
     (500, 500, "bob no_van"),
   ] {
-    var night = open()
+    var night = small_night()
     night.read(1, request("bob", "gym", "lab"))
     running = night.start_search() else panic("bob is waiting")
     night.read(2, delay("A", a_delay))
@@ -203,7 +210,7 @@ test "a van that has got better during a search isn't passed over" {
     (delay("A", 10), 1, position("B", "gym"), "offer 1 to bob: B 0/60 70/130"),
   )
 
-  var night = open()
+  var night = small_night()
   _ = night.tell(before)
   night.read(1, request("bob", "gym", "lab", seats))
   running = night.start_search() else panic("bob is waiting")
@@ -213,7 +220,7 @@ test "a van that has got better during a search isn't passed over" {
 }
 
 test "a tie that comes about during a search goes to the earlier van" {
-  var night = open()
+  var night = small_night()
   night.read(1, request("bob", "hall", "lab"))
   running = night.start_search() else panic("bob is waiting")
   night.read(2, delay("B", 120))
@@ -222,7 +229,7 @@ test "a tie that comes about during a search goes to the earlier van" {
 }
 
 test "delays can't push a van out of the calendar" {
-  var night = open()
+  var night = small_night()
   expect night.tell(delay("A", 86_400)) == []
   expect night.tell(delay("A", 1)) == ["error: a van's delays can't add up to more than a day"]
 }
@@ -258,8 +265,8 @@ test "when the input ends, requests are still answered, and no ride ends in sile
 
 // Owl is parked at the demo's depot, and holds an offer to fetch Ann from the far end of the
 // campus.
-fn holding_ann(policy: Str = "\{}") -> Dispatch {
-  var night = Dispatch.new(campus.parse(demo_file(policy)), 0)
+fn holding_ann(policy: Settings = []) -> Dispatch {
+  var night = demo_night(policy)
   _ = night.tell(request("ann", "north-hall", "depot"))
   night
 }
@@ -267,7 +274,7 @@ fn holding_ann(policy: Str = "\{}") -> Dispatch {
 fn Dispatch.ask_for_bob(edit self) -> List<Text> { @tell(request("bob", "depot", "library")) }
 
 test "a parked van takes a student at its door before the offers that it holds" {
-  var night = Dispatch.new(campus.parse(demo_file(each(`{"max_wait_seconds": 600}`, "\{}"))), 0)
+  var night = if each(true, false) { demo_night([("max_wait_seconds", 600)]) } else { demo_night() }
   expect night.tell(request("ann", "north-hall", "depot"))
     == ["offer 1 to ann: owl 420/720 870/1170"]
   expect night.ask_for_bob() == ["offer 1 to bob: owl 0/300 150/450"]
@@ -304,13 +311,13 @@ test "nobody goes ahead of a ride that's been accepted" {
 }
 
 test "nobody goes ahead of an offer whose promise that would break" {
-  var tight = holding_ann(`{"slack_seconds": 89}`), enough = holding_ann(`{"slack_seconds": 90}`)
+  var tight = holding_ann([("slack_seconds", 89)]), enough = holding_ann([("slack_seconds", 90)])
   expect tight.ask_for_bob() == ["offer 1 to bob: owl 900/989 1050/1139"]
   expect enough.ask_for_bob() == ["offer 1 to bob: owl 0/90 150/240"]
 }
 
 test "when a parked van's wait leaves room for one offer, the newer is searched for again" {
-  var night = holding_ann(`{"slack_seconds": 90}`)
+  var night = holding_ann([("slack_seconds", 90)])
   expect night.ask_for_bob() == ["offer 1 to bob: owl 0/90 150/240"]
   expect night.wait_until(1)
     == ["offer 1 to bob withdrawn", "offer 2 to bob: owl 901/991 1051/1141"]
@@ -318,8 +325,8 @@ test "when a parked van's wait leaves room for one offer, the newer is searched 
 }
 
 test "a party is too big unless one van has both its seats and its wheelchair spaces" {
-  vans = `{"name": "owl", "seats": 2, "wheelchairs": 1, "start": "depot"}, ` + bat
-  var night = Dispatch.new(campus.parse(demo_file(vans: vans)), 0)
+  vans = [`{"name": "owl", "seats": 2, "wheelchairs": 1, "start": "depot"}`, bat]
+  var night = demo_night(vans: vans)
   (seats, wheelchairs, answer) = each(
     (2, 1, "offer 1 to ann: owl"),
     (4, 0, "offer 1 to ann: bat"),
@@ -333,8 +340,7 @@ test "a party is too big unless one van has both its seats and its wheelchair sp
 // Van A is taking Ann from the gym to the lab, and van B is too late to help. Bob asks to go on to
 // the hall, so Ann's drop-off would cost him 10 s.
 fn sharing_with_ann(max_detour: Int) -> Dispatch {
-  file = campus_file.replace(`"policy": {`, `"policy": {"max_detour_seconds": ` + "{max_detour}, ")
-  var night = Dispatch.new(campus.parse(file), 0)
+  var night = night_on(small_file([("max_detour_seconds", max_detour)]))
   _ = night.tell(delay("B", 1000))
   _ = night.tell(request("ann", "gym", "lab")) + night.tell(accept("ann"))
   night.read(1, request("bob", "gym", "hall"))
@@ -356,7 +362,7 @@ test "a ride is late if its pickup will be, even if it will still arrive in time
 }
 
 test "a student whose offer was withdrawn is searched for before those who are waiting" {
-  var night = open()
+  var night = small_night()
   _ = night.tell(request("ann", "gym", "dorm", 2))
   night.read(1, request("bob", "gym", "dorm", 2))
   night.read(2, delay("A", 1000))
@@ -365,7 +371,7 @@ test "a student whose offer was withdrawn is searched for before those who are w
 }
 
 test "a student who asked just before closing still gets an offer, and may ride" {
-  var night = open()
+  var night = small_night()
   night.read(1, request("ann", "gym", "lab"))
   night.read(2, close)
   expect not night.is_finished()
@@ -378,7 +384,7 @@ test "a student who asked just before closing still gets an offer, and may ride"
 
 // Owl has a next stop at the demo's depot, to pick Zed up.
 fn fetching_zed(to: Str) -> Dispatch {
-  var night = Dispatch.new(campus.parse(demo_file()), 0)
+  var night = demo_night()
   _ = night.tell(request("zed", "depot", to)) + night.tell(accept("zed"))
   night
 }
@@ -403,7 +409,7 @@ test "a newer offer that went ahead doesn't cost an older one its place at the n
 }
 
 test "when two offers have to move, the second goes to its best spot too" {
-  var night = Dispatch.new(campus.parse(demo_file()), 0)
+  var night = demo_night()
   _ = night.tell(request("zed", "library", "depot"))
   _ = night.tell(request("ann", "union", "library"))
   _ = night.tell(request("bob", "library", "depot"))
@@ -414,7 +420,7 @@ test "when two offers have to move, the second goes to its best spot too" {
 
 // Ann has accepted a ride on owl, from the demo's library to its union.
 fn fetching_ann() -> Dispatch {
-  var night = Dispatch.new(campus.parse(demo_file()), 0)
+  var night = demo_night()
   _ = night.tell(request("ann", "library", "union")) + night.tell(accept("ann"))
   night
 }
@@ -445,13 +451,13 @@ test "a report on a stop ends a delay, even where the van already was" {
 }
 
 test "a van that's still there when its delay is over leaves now" {
-  var night = Dispatch.new(campus.parse(demo_file()), 0)
+  var night = demo_night()
   _ = night.tell(delay("owl", 60)) + night.wait_until(100) + night.tell(position("owl", "depot"))
   expect night.tell(request("bob", "depot", "library")) == ["offer 1 to bob: owl 100/400 250/550"]
 }
 
 test "a tracker doesn't make a van late while its party gets on" {
-  var night = Dispatch.new(campus.parse(demo_file(`{"slack_seconds": 3, "hold_seconds": 3}`)), 0)
+  var night = demo_night([("slack_seconds", 3), ("hold_seconds", 3)])
   night.book("ann", "depot", "library", 1, 1)
   for now in 1..=5 {
     expect night.wait_until(now) == [] and night.tell(position("owl", "depot")) == []
@@ -485,8 +491,8 @@ test "a tracker doesn't make a van late while its party gets off" {
   expect night.tell(request("bob", "library", "union")) == ["offer 1 to bob: owl 360/660 480/780"]
 }
 
-test "a van goes around a closed road, and makes no stop on the way" {
-  var night = Dispatch.new(campus.parse(closed_road_file()), 0)
+test "a van goes around a slow road, and makes no stop on the way" {
+  var night = demo_night(roads: [slow_road])
   expect night.tell(request("ann", "labs", "north-hall")) == ["offer 1 to ann: owl 320/620 490/790"]
   expect night.tell(accept("ann"))
     == ["ann confirmed", "ann 320 490", "owl [+ann labs 320, -ann north-hall 490]"]
@@ -495,8 +501,8 @@ test "a van goes around a closed road, and makes no stop on the way" {
   expect night.wait_until(379) == [] and night.wait_until(380)[0] == "ann 350 520"
 }
 
-test "an offer beyond a closed road can be accepted before the one that's ahead of it" {
-  var night = Dispatch.new(campus.parse(closed_road_file()), 0)
+test "an offer beyond a slow road can be accepted before the one that's ahead of it" {
+  var night = demo_night(roads: [slow_road])
   expect night.tell(request("bob", "depot", "union")) == ["offer 1 to bob: owl 0/300 210/510"]
   expect night.tell(request("ann", "labs", "north-hall")) == ["offer 1 to ann: owl 390/690 560/860"]
   expect night.tell(accept("ann")) == [
@@ -508,26 +514,25 @@ test "an offer beyond a closed road can be accepted before the one that's ahead 
   ]
 }
 
-test "a detour is counted from the way around a closed road" {
+test "a detour is counted from the way around a slow road" {
   (max_detour, times) = each((30, "30/330 410/710"), (29, "300/600 650/950"))
-  file = closed_road_file(`{"max_detour_seconds": ` + "{max_detour}}")
-  var night = Dispatch.new(campus.parse(file), 0)
+  var night = demo_night([("max_detour_seconds", max_detour)], roads: [slow_road])
   _ = night.tell(request("zed", "depot", "library")) + night.tell(accept("zed"))
   expect night.tell(request("ann", "depot", "labs")) == ["offer 1 to ann: owl {times}"]
 }
 
 test "a ride is offered by the way around a closed road, or by a road that's only slow" {
-  (file, arrival) = each(
-    (demo_file().replace("90, 200, 330]", "90, 86400, 330]"), "390/690"),
-    (remote_labs_file(86_399), "86549/86849"),
+  (works, arrival) = each(
+    (Roadworks { from: ["library"], to: ["labs"], seconds: 86_400 }, "390/690"),
+    (roads_into_the_labs(86_399), "86549/86849"),
   )
 
-  var night = Dispatch.new(campus.parse(file), 0)
+  var night = demo_night(roads: [works])
   expect night.tell(request("ann", "library", "labs")) == ["offer 1 to ann: owl 120/420 {arrival}"]
 }
 
 test "a request with no open way ends with no search, unless it's closed or too big" {
-  var night = Dispatch.new(campus.parse(remote_labs_file(86_400)), 0)
+  var night = demo_night(roads: [roads_into_the_labs(86_400)])
   night.read(1, request("ann", "library", "labs"))
   night.read(2, request("bob", "library", "labs", 7))
   night.read(3, close)
@@ -536,7 +541,7 @@ test "a request with no open way ends with no search, unless it's closed or too 
 }
 
 test "a stranded party is still rescued down a closed road" {
-  var night = Dispatch.new(campus.parse(remote_labs_file(86_400)), 0)
+  var night = demo_night(roads: [roads_into_the_labs(86_400)])
   night.book("ann", "library", "union")
   _ = night.tell(stop_report("picked_up", "owl", "ann")) + night.tell(breakdown("owl", "labs"))
   expect night.tell(in_service("owl", "depot"))[1] == "ann moved to owl, by 86700 and 86880"
@@ -559,7 +564,7 @@ const one_way_file = `
   `
 
 test "two offers that expire together don't take a third with them" {
-  var night = Dispatch.new(campus.parse(one_way_file), 0)
+  var night = night_on(one_way_file)
   _ = night.tell(request("ann", "gym", "gate")) + night.tell(request("bob", "depot", "gym"))
   _ = night.wait_until(2)
   expect night.tell(request("cy", "labs", "union")) == ["offer 1 to cy: owl 302/602 392/692"]
@@ -568,13 +573,10 @@ test "two offers that expire together don't take a third with them" {
 }
 
 test "a drive may pass through several places, in the direction of its roads" {
-  var night = Dispatch.new(campus.parse(one_way_file), 0)
+  var night = night_on(one_way_file)
   (from, to, times) = each(("gym", "union", "60/360 270/570"), ("gate", "gym", "120/420 1050/1350"))
   expect night.tell(request("di", from, to)) == ["offer 1 to di: owl {times}"]
 }
-
-// The demo's campus, with these vans.
-fn demo_night(vans: Str = owl) -> Dispatch { Dispatch.new(campus.parse(demo_file(vans: vans)), 0) }
 
 // Asks for a ride, and accepts the offer.
 fn Dispatch.book(edit self, name: Str, from: Str, to: Str, seats: Int = 1, wheelchairs: Int = 0) {
@@ -624,7 +626,7 @@ test "an offer that a cancellation leaves ahead of the next stop is searched for
 }
 
 test "a ride can be canceled while it's on offer, being searched for or in the queue" {
-  var night = open()
+  var night = small_night()
   _ = night.tell(request("ann", "depot", "dorm", 3))
   for name in ["bob", "cat"] { night.read(1, request(name, "gym", "lab")) }
   running = night.start_search() else panic("bob is waiting")
@@ -640,10 +642,8 @@ test "canceling the last ride ends a night that's closing" {
   expect night.tell(cancel("ann")) == ["ann canceled", "owl []"] and night.is_finished()
 }
 
-const both_vans: Text = "{owl}, {bat}"
-
 test "a van that goes off duty gives up its offers, and finishes its list" {
-  var night = demo_night(both_vans)
+  var night = demo_night(vans: [owl, bat])
   night.book("ann", "library", "union")
   expect night.tell(request("bob", "library", "union"))[0].starts_with("offer 1 to bob: owl")
   expect night.tell(off_duty("owl"))
@@ -661,7 +661,7 @@ test "a search counts the vans that are in service when it ends" {
     (off_duty("bat"), off_duty("owl"), "bob no_van"),
   )
 
-  var night = demo_night(both_vans)
+  var night = demo_night(vans: [owl, bat])
   _ = night.tell(before)
   night.read(1, request("bob", "library", "union"))
   running = night.start_search() else panic("bob is waiting")
@@ -680,7 +680,7 @@ test "in_service ends a delay, even for a van that was in service and hasn't mov
 }
 
 test "a party that's aboard has arrived if the van breaks down where it was going" {
-  var night = demo_night(both_vans)
+  var night = demo_night(vans: [owl, bat])
   night.book("ann", "library", "union")
   _ = night.tell(stop_report("picked_up", "owl", "ann"))
   expect night.tell(breakdown("owl", "union")) == ["owl out of service", "owl []", "ann arrived"]
@@ -713,7 +713,7 @@ test "a stranded ride waits through closing, and only a cancellation ends it" {
 }
 
 test "a stranded party keeps its promises if another van can" {
-  var night = demo_night(both_vans)
+  var night = demo_night(vans: [owl, bat])
   night.book("ann", "library", "union")
   expect night.tell(breakdown("owl", "depot")) == [
     "owl out of service",
@@ -729,7 +729,7 @@ test "a stranded party keeps its promises if another van can" {
 }
 
 test "a party that was aboard is rescued first, and new promises replace those that can't be kept" {
-  var night = demo_night(both_vans)
+  var night = demo_night(vans: [owl, bat])
   night.book("ann", "depot", "labs")
   night.book("bob", "library", "union")
   _ = night.tell(stop_report("picked_up", "owl", "ann"))
@@ -747,7 +747,7 @@ test "a party that was aboard is rescued first, and new promises replace those t
 }
 
 test "a party that no van has room for holds nobody up, and is rescued during closing" {
-  var night = demo_night(both_vans)
+  var night = demo_night(vans: [owl, bat])
   night.book("di", "library", "union", 0, 1)
   night.book("ann", "library", "union")
   _ = night.tell(close)
@@ -763,7 +763,7 @@ test "a party that no van has room for holds nobody up, and is rescued during cl
 
 // Ann is stranded at the library, and bat is late for Bob.
 fn waiting_for_bat() -> Dispatch {
-  var night = demo_night(both_vans)
+  var night = demo_night(vans: [owl, bat])
   night.book("ann", "library", "union")
   night.book("bob", "north-hall", "labs")
   _ = night.tell(delay("bat", 900))
@@ -811,7 +811,7 @@ test "a rescue comes before the answer to a search that's already running" {
 }
 
 test "a rescue leaves held room alone, and then sets a parked van off as an accept would" {
-  var night = demo_night(`{"name": "cat", "seats": 1, "start": "north-hall"}, ` + owl)
+  var night = demo_night(vans: [`{"name": "cat", "seats": 1, "start": "north-hall"}`, owl])
   night.book("ann", "library", "union")
   _ = night.tell(stop_report("picked_up", "owl", "ann"))
   expect night.tell(request("bob", "north-hall", "labs")) == ["offer 1 to bob: cat 0/300 170/470"]
@@ -825,7 +825,7 @@ test "a rescue leaves held room alone, and then sets a parked van off as an acce
 }
 
 test "earlier breakdowns go first, and a party that's stranded again goes to the back" {
-  var night = demo_night(both_vans)
+  var night = demo_night(vans: [owl, bat])
   night.book("ann", "library", "union")
   night.book("bob", "north-hall", "labs")
   night.book("di", "library", "union", 0, 1)
@@ -911,7 +911,7 @@ const no_room = "the van has no room for a party of that size"
 const no_time = "a party of that size would make the van miss a promise"
 
 test "a party can't outgrow its own van, even if another van is large enough" {
-  var night = demo_night(both_vans)
+  var night = demo_night(vans: [owl, bat])
   night.book("ann", "north-hall", "labs")
   night.expect_refusal(each(resize("ann", 5), resize("ann", 1, 1)), no_room)
   expect night.tell_for_sizes(resize("ann", 4))[1] == "bat [ann 4+0 0, ann 4+0 170]"
@@ -944,7 +944,7 @@ test "a wheelchair can't be added if the party would then miss its own promise" 
 }
 
 test "a resize during a delay can't cost someone else a promise once the delay is over" {
-  var night = Dispatch.new(campus.parse(demo_file(`{"slack_seconds": 120}`)), 0)
+  var night = demo_night([("slack_seconds", 120)])
   night.book("ann", "library", "union")
   night.book("bob", "union", "labs")
   _ = night.tell(delay("owl", 900))
@@ -978,7 +978,7 @@ test "an offer makes way for a party that grows, but only if it keeps its promis
 }
 
 test "a student whose offer is lost when a party shrinks is told that it's withdrawn" {
-  var night = Dispatch.new(campus.parse(demo_file(`{"slack_seconds": 30, "stop_seconds": 1}`)), 0)
+  var night = demo_night([("slack_seconds", 30), ("stop_seconds", 1)])
   night.book("ann", "depot", "library", 1, 1)
   _ = night.wait_until(33)
   expect night.tell(request("bob", "library", "union"))[0].starts_with("offer 1 to bob: owl")
@@ -1001,7 +1001,7 @@ test "a search that's running doesn't offer the seats that a party has just grow
 }
 
 test "a stranded party that shrinks to fit a van is rescued at once, even if it was aboard" {
-  var night = demo_night(both_vans)
+  var night = demo_night(vans: [owl, bat])
   night.book("ann", "library", "union", 5, 1)
   _ = night.tell(stop_report("picked_up", "owl", "ann")) + night.tell(breakdown("owl", "labs"))
   expect night.tell(resize("ann", 5)) == ["ann resized to 5 and 0"]
@@ -1014,7 +1014,7 @@ test "a stranded party that shrinks to fit a van is rescued at once, even if it 
 }
 
 test "a resize that puts a late van on time lets it rescue" {
-  var night = demo_night(both_vans)
+  var night = demo_night(vans: [owl, bat])
   night.book("di", "library", "union", 1)
   night.book("bob", "north-hall", "labs")
   _ = night.tell(resize("di", 1, 1)) + night.tell(delay("owl", 250))

@@ -5,12 +5,12 @@ import server/scenarios {
   CommandResult, HostProcess, becomes_true, move_clock, run_command, start_command, wait,
 }
 import ./samples {
-  accept, bat, breakdown, campus_file, cancel, close, closed_road_file, delay, demo_file,
-  in_service, off_duty, owl, position, remote_labs_file, request, resize, stop_report,
+  Roadworks, accept, bat, breakdown, cancel, close, delay, demo_file, in_service, off_duty, owl,
+  position, request, resize, roads_into_the_labs, slow_road, small_file, stop_report,
 }
 
 fn with_campus(scene: fn()) {
-  scenarios.run(main, autostart: false, files: [("campus", campus_file), ("bad", "[]")], scene)
+  scenarios.run(main, autostart: false, files: [("campus", small_file()), ("bad", "[]")], scene)
 }
 
 fn send(worker: HostProcess, line: Str) { worker.type_text("{line}\n") }
@@ -241,12 +241,12 @@ test "the worker doesn't start without a usable campus" with scenarios {
 test "a student is refused if no van that has room can come in time" with scenarios {
   bob = request("bob", "depot", "library")
   (max_wait, vans, lines, refused) = each(
-    (419, "{owl}", [request("ann", "north-hall", "depot")].join("\n"), "ann"),
-    (600, "{owl}", [delay("owl", 700), bob].join("\n"), "bob"),
-    (419, "{owl}", [position("owl", "north-hall"), bob].join("\n"), "bob"),
+    (419, [owl][..], [request("ann", "north-hall", "depot")].join("\n"), "ann"),
+    (600, [owl][..], [delay("owl", 700), bob].join("\n"), "bob"),
+    (419, [owl][..], [position("owl", "north-hall"), bob].join("\n"), "bob"),
     (
       419,
-      "{owl}, {bat}",
+      [owl, bat][..],
       [request("cy", "north-hall", "labs", 0, 1), request("di", "north-hall", "labs", 5)].join(
         "\n"
       ),
@@ -254,7 +254,7 @@ test "a student is refused if no van that has room can come in time" with scenar
     ),
   )
 
-  file = demo_file(`{"max_wait_seconds": ` + "{max_wait}}", vans)
+  file = demo_file([("max_wait_seconds", max_wait)], vans)
   stdout = refused.words()
     .map(name => `{"type":"ended","ride":"` + name + `","outcome":"no_van"}` + "\n")
     .join("")
@@ -274,7 +274,7 @@ fn expect_only(output: Str, file: Str, lines: [Text]) {
 const no_van_for_bob = `{"type":"ended","ride":"bob","outcome":"no_van"}`
 
 test "a stalled van isn't offered, however often its tracker reports" with scenarios {
-  file = demo_file(`{"max_wait_seconds": 600}`)
+  file = demo_file([("max_wait_seconds", 600)])
   expect_only(no_van_for_bob, file, [
     delay("owl", 700),
     position("owl", "depot"),
@@ -304,8 +304,8 @@ test "a van's delays add up until it has moved" with scenarios {
   ])
 }
 
-test "the way around a closed road has to be within the longest wait" with scenarios {
-  file = closed_road_file(`{"max_wait_seconds": 319}`)
+test "the way around a slow road has to be within the longest wait" with scenarios {
+  file = demo_file([("max_wait_seconds", 319)], roads: [slow_road])
   expect_only(no_van_for_bob, file, [request("bob", "labs", "north-hall")])
 }
 
@@ -327,8 +327,9 @@ const owl_is_out = `{"type":"service","van":"owl","in_service":false}`
 const no_van_for_ann = `{"type":"ended","ride":"ann","outcome":"no_van"}`
 
 test "a student isn't offered a ride down a closed road" with scenarios {
+  no_way_in = demo_file(roads: [roads_into_the_labs(86_400)])
   ann = request("ann", "library", "labs")
-  expect_only(no_van_for_ann, remote_labs_file(86_400), [ann])
+  expect_only(no_van_for_ann, no_way_in, [ann])
 
   messages = [
     no_van_for_ann,
@@ -337,24 +338,30 @@ test "a student isn't offered a ride down a closed road" with scenarios {
     `{"type":"error","line":4,"message":"there's already been a ride named ann"}`,
   ]
 
-  expect_only(messages.join("\n"), remote_labs_file(86_400), [
+  expect_only(messages.join("\n"), no_way_in, [
     ann,
     request("bob", "library", "labs", 7),
     accept("ann"),
     request("ann", "library", "union"),
   ])
 
-  no_way_out = demo_file().replace("[300, 210, 150, 0, 140]", "[86400, 86400, 86400, 0, 86400]")
+  elsewhere: List<Text> = ["depot", "library", "union", "north-hall"]
+  no_way_out = demo_file(roads: [Roadworks { from: ["labs"], to: elsewhere, seconds: 86_400 }])
   expect_only(no_van_for_ann, no_way_out, [request("ann", "labs", "union")])
 }
 
 test "nobody is offered a ride between the halves of a campus that's cut in two" with scenarios {
-  file = demo_file(`{"max_wait_seconds": 86400, "max_detour_seconds": 86400}`, "{owl}, {bat}")
-    .replace("300, 420]", "86400, 86400]")
-    .replace("200, 330]", "86400, 86400]")
-    .replace("150, 260]", "86400, 86400]")
-    .replace("[300, 210, 150,", "[86400, 86400, 86400,")
-    .replace("[420, 330, 260,", "[86400, 86400, 86400,")
+  south: List<Text> = ["depot", "library", "union"]
+  north: List<Text> = ["labs", "north-hall"]
+  file = demo_file(
+    [("max_wait_seconds", 86_400), ("max_detour_seconds", 86_400)],
+    [owl, bat],
+    [
+      Roadworks { from: south, to: north, seconds: 86_400 },
+      Roadworks { from: north, to: south, seconds: 86_400 },
+    ],
+  )
+
   expect_only("{no_van_for_ann}\n{no_van_for_bob}", file, [
     request("ann", "depot", "north-hall"),
     request("bob", "labs", "library"),
@@ -385,7 +392,7 @@ test "a van that has broken down isn't offered, but still counts for too_big" wi
     `{"type":"ended","ride":"di","outcome":"no_van"}`,
   ]
 
-  expect_only(messages.join("\n"), demo_file(vans: "{owl}, {bat}"), [
+  expect_only(messages.join("\n"), demo_file(vans: [owl, bat]), [
     breakdown("owl", "library"),
     request("cy", "library", "union", 7),
     request("di", "library", "union", 0, 1),
@@ -394,7 +401,7 @@ test "a van that has broken down isn't offered, but still counts for too_big" wi
 
 test "only a change of service is announced" with scenarios {
   bat_is_out = owl_is_out.replace("owl", "bat")
-  expect_only("{owl_is_out}\n{bat_is_out}\n{owl_is_back}", demo_file(vans: "{owl}, {bat}"), [
+  expect_only("{owl_is_out}\n{bat_is_out}\n{owl_is_back}", demo_file(vans: [owl, bat]), [
     in_service("owl", "depot"),
     off_duty("owl"),
     off_duty("owl"),
@@ -407,7 +414,7 @@ test "only a change of service is announced" with scenarios {
 }
 
 test "a van comes back at the place that it gives" with scenarios {
-  file = demo_file(`{"max_wait_seconds": 419}`)
+  file = demo_file([("max_wait_seconds", 419)])
   expect_only("{owl_is_out}\n{owl_is_back}\n{no_van_for_bob}", file, [
     breakdown("owl", "depot"),
     in_service("owl", "north-hall"),
@@ -442,25 +449,20 @@ fn book(worker: HostProcess, name: Str, from: Str, to: Str, seats: Int = 1, whee
 }
 
 test "a closing worker waits for a van to come back for a stranded party" with scenarios {
-  scenarios.run(
-    main,
-    autostart: false,
-    files: [("campus", demo_file(vans: "{owl}, {bat}"))],
-    () => {
-      worker = start_command("campus")
-      book(worker, "di", "library", "union", 0, 1)
-      book(worker, "ann", "library", "union")
-      send(worker, close)
-      send(worker, breakdown("owl", "depot"))
-      for kind in ["picked_up", "dropped_off"] { send(worker, stop_report(kind, "bat", "ann")) }
-      expect worker.wait_for_exit(1m) is none
-      send(worker, in_service("owl", "union"))
-      expect_to_hear(worker, `{"type":"moved","ride":"di","van":"owl","pickup_by":"`)
-      for kind in ["picked_up", "dropped_off"] { send(worker, stop_report(kind, "owl", "di")) }
-      expect worker.wait_for_exit(1s) == 0 and worker.stderr() == ""
-      expect worker.stdout().count(`"outcome":"arrived"`) == 2
-    },
-  )
+  scenarios.run(main, autostart: false, files: [("campus", demo_file(vans: [owl, bat]))], () => {
+    worker = start_command("campus")
+    book(worker, "di", "library", "union", 0, 1)
+    book(worker, "ann", "library", "union")
+    send(worker, close)
+    send(worker, breakdown("owl", "depot"))
+    for kind in ["picked_up", "dropped_off"] { send(worker, stop_report(kind, "bat", "ann")) }
+    expect worker.wait_for_exit(1m) is none
+    send(worker, in_service("owl", "union"))
+    expect_to_hear(worker, `{"type":"moved","ride":"di","van":"owl","pickup_by":"`)
+    for kind in ["picked_up", "dropped_off"] { send(worker, stop_report(kind, "owl", "di")) }
+    expect worker.wait_for_exit(1s) == 0 and worker.stderr() == ""
+    expect worker.stdout().count(`"outcome":"arrived"`) == 2
+  })
 }
 
 test "a ride that's still stranded when the input ends is named" with scenarios {

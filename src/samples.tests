@@ -1,8 +1,9 @@
-// A small campus for tests. Its places lie along one road, a minute apart.
+// Campuses, rides and lines of input for tests.
 import json
-import ./campus { Campus, Count, Place, Roads, Room }
+import ./campus { Campus, Count, Place, Roads, Room, Seconds, Table }
 import ./route { NewSize, Ride, Route }
 
+// Five places that lie along one road, a minute apart.
 pub fn one_road() -> Roads {
   Roads.new(List.filled_by(5, from => List.filled_by(5, to => (from - to).abs() * 60)))
 }
@@ -43,61 +44,70 @@ pub fn outline(route: Route) -> Text {
     .join(" ")
 }
 
-// The same road, as a campus file. Van A is at one end, and van B, which is smaller, at the other.
-pub const campus_file = `
-  {
-    "places": ["depot", "gym", "lab", "hall", "dorm"],
-    "travel_seconds": [
-      [0, 60, 120, 180, 240],
-      [60, 0, 60, 120, 180],
-      [120, 60, 0, 60, 120],
-      [180, 120, 60, 0, 60],
-      [240, 180, 120, 60, 0]
-    ],
-    "vans": [
-      {"name": "A", "seats": 3, "wheelchairs": 1, "start": "depot"},
-      {"name": "B", "seats": 2, "start": "dorm"}
-    ],
-    "policy": {"max_wait_seconds": 400, "slack_seconds": 60, "stop_seconds": 10}
-  }
-  `
+// Some fields of a campus file's policy, by name.
+pub type Settings = [(Str, Int)]
 
-pub fn small_campus() -> Campus { campus.parse(campus_file) }
-
-pub const owl = `{"name": "owl", "seats": 6, "wheelchairs": 1, "start": "depot"}`
-pub const bat = `{"name": "bat", "seats": 4, "start": "north-hall"}`
-
-// The demo's places and roads, as a campus file with this policy and these vans.
-pub fn demo_file(policy: Str = "\{}", vans: Str = owl) -> Text {
+fn campus_file(places: [Str], travel_seconds: Table, vans: [Str], policy: Settings) -> Text {
+  settings = policy.map(((name, value)) => "{json.quote(name)}: {value}")
   """
     \{
-      "places": ["depot", "library", "union", "labs", "north-hall"],
-      "travel_seconds": [
-        [0, 120, 180, 300, 420],
-        [120, 0, 90, 200, 330],
-        [180, 90, 0, 150, 260],
-        [300, 210, 150, 0, 140],
-        [420, 330, 260, 140, 0]
-      ],
-      "vans": [{vans}],
-      "policy": {policy}
+      "places": [{places.map(json.quote).join(", ")}],
+      "travel_seconds": {json.encode(travel_seconds)},
+      "vans": [{vans.join(", ")}],
+      "policy": \{{settings.join(", ")}}
     }
     """
 }
 
-// The same, with the road from the depot to the labs marked as closed.
-pub fn closed_road_file(policy: Str = "\{}") -> Text {
-  demo_file(policy).replace("[0, 120, 180, 300, 420]", "[0, 120, 180, 3600, 420]")
+// The one road, as a campus file. Van A is at one end, and van B, which is smaller, at the other.
+pub fn small_file(more_policy: Settings = []) -> Text {
+  vans = [
+    `{"name": "A", "seats": 3, "wheelchairs": 1, "start": "depot"}`,
+    `{"name": "B", "seats": 2, "start": "dorm"}`,
+  ]
+
+  policy = [("max_wait_seconds", 400), ("slack_seconds", 60), ("stop_seconds", 10)] + more_policy
+  campus_file(["depot", "gym", "lab", "hall", "dorm"], one_road().seconds, vans, policy)
 }
 
-// The same, with this time for every road into the labs.
-pub fn remote_labs_file(seconds: Int) -> Text {
-  demo_file()
-    .replace("300, 420]", "{seconds}, 420]")
-    .replace("200, 330]", "{seconds}, 330]")
-    .replace("150, 260]", "{seconds}, 260]")
-    .replace("140, 0]", "{seconds}, 0]")
+pub fn small_campus() -> Campus { campus.parse(small_file()) }
+
+pub const owl = `{"name": "owl", "seats": 6, "wheelchairs": 1, "start": "depot"}`
+pub const bat = `{"name": "bat", "seats": 4, "start": "north-hall"}`
+
+const demo_places = ["depot", "library", "union", "labs", "north-hall"]
+
+const demo_times: Table = [
+  [0, 120, 180, 300, 420],
+  [120, 0, 90, 200, 330],
+  [180, 90, 0, 150, 260],
+  [300, 210, 150, 0, 140],
+  [420, 330, 260, 140, 0],
+]
+
+// A new time for the direct road from each of some places to each of some others.
+pub data Roadworks { from: List<Text>, to: List<Text>, seconds: Seconds }
+
+// The road from the depot to the labs takes an hour. By way of the library, it's 320 s.
+pub const slow_road = Roadworks { from: ["depot"], to: ["labs"], seconds: 3600 }
+
+pub fn roads_into_the_labs(seconds: Seconds) -> Roadworks {
+  Roadworks { from: ["depot", "library", "union", "north-hall"], to: ["labs"], seconds }
 }
+
+// The demo's campus, as a file with this policy, these vans and these changes to its roads.
+pub fn demo_file(policy: Settings = [], vans: [Str] = [owl], roads: [Roadworks] = []) -> Text {
+  var times = copy demo_times
+  for works in roads {
+    for from in works.from {
+      for to in works.to { times[demo_place(from)][demo_place(to)] = works.seconds }
+    }
+  }
+
+  campus_file(demo_places, times, vans, policy)
+}
+
+fn demo_place(name: Str) -> Place { demo_places.find(name) else panic("there's no such place") }
 
 pub fn request(name: Str, from: Str, to: Str, seats: Int = 1, wheelchairs: Int = 0) -> Text {
   json.object()
