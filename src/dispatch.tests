@@ -180,6 +180,42 @@ test "a van that's late takes nobody new, and its offers go to another" {
   expect heard[2] == "offer 1 to cat withdrawn" and heard[3].starts_with("offer 2 to cat: B")
 }
 
+test "withdrawals come before the estimates as time passes, and after them at a report" {
+  var night = demo_night([("slack_seconds", 3), ("hold_seconds", 3), ("stop_seconds", 1)])
+  night.book("ann", "depot", "library")
+  _ = night.wait_until(2)
+  expect night.tell(request("bob", "library", "union")) == ["offer 1 to bob: owl 123/126 214/217"]
+  if each(true, false) {
+    expect night.wait_until(5) == [
+      "offer 1 to bob withdrawn",
+      "ann 4 125 late",
+      "owl [+ann depot 4, -ann library 125]",
+      "bob no_van",
+    ]
+  } else {
+    expect night.tell(delay("owl", 3)) == [
+      "ann 4 125 late",
+      "owl [+ann depot 4, -ann library 125]",
+      "offer 1 to bob withdrawn",
+      "bob no_van",
+    ]
+  }
+}
+
+test "a party that's aboard can only be dropped off" {
+  var night = fetching_ann()
+  _ = night.tell(stop_report("picked_up", "owl", "ann"))
+  for kind in ["no_show", "picked_up"] {
+    night.expect_refusal(stop_report(kind, "owl", "ann"), "that stop isn't on this van's list")
+  }
+
+  for line in [cancel("ann"), resize("ann", 2)] {
+    night.expect_refusal(line, "that rider has already been picked up")
+  }
+
+  expect night.tell(stop_report("dropped_off", "owl", "ann")) == ["ann arrived", "owl []"]
+}
+
 test "a driver can't pick up someone who hasn't accepted" {
   var night = small_night()
   _ = night.tell(request("ann", "gym", "dorm"))

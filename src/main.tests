@@ -5,8 +5,8 @@ import server/scenarios {
   CommandResult, HostProcess, becomes_true, move_clock, run_command, start_command, wait,
 }
 import ./samples {
-  Roadworks, accept, bat, breakdown, cancel, close, delay, demo_file, in_service, off_duty, owl,
-  position, request, resize, roads_into_the_labs, slow_road, small_file, stop_report,
+  Roadworks, accept, bat, breakdown, cancel, close, decline, delay, demo_file, in_service, off_duty,
+  owl, position, request, resize, roads_into_the_labs, slow_road, small_file, stop_report,
 }
 
 // Runs the scene on a machine that has this campus file, under the name "campus".
@@ -101,6 +101,42 @@ test "the worker doesn't start without a usable campus" with scenarios {
   with_campus("[]", () => { expect run_command("campus").exit_code == 2 })
 }
 
+test "a campus that makes no sense is refused, with the reason" with scenarios {
+  (file, reason) = each(
+    (demo_file(vans: [`{"name": "owl", "seats": 6, "start": "moon"}`]), "moon"),
+    (demo_file([("hold_seconds", 60), ("slack_seconds", 59)]), "slack_seconds"),
+  )
+
+  with_campus(file, () => {
+    result = run_command("campus")
+    expect result.exit_code == 2 and result.stdout == "" and result.stderr.contains(reason)
+  })
+}
+
+test "blank lines are counted, and a line may end in CR LF or with the input" with scenarios {
+  lines = [
+    "",
+    request("ann", "library", "moon"),
+    request("ann", "library", "library"),
+    "   ",
+    request("ann", "library", "union", 0),
+    request("ann", "library", "union", 7) + "\r",
+    request("ann", "library", "union"),
+  ]
+
+  stdout = to_lines([
+    error(2, "there's no place named moon"),
+    error(3, "a ride has to go somewhere else"),
+    error(5, "a ride needs a rider"),
+    ended("ann", "too_big"),
+    error(7, "there's already been a ride named ann"),
+  ])
+
+  with_campus(demo_file(), () => {
+    expect run_command("campus", input: lines.join("\n")) == CommandResult { stdout }
+  })
+}
+
 test "a bad line is answered, and the next one is read" (junk: List<u8>) with scenarios {
   with_campus(small_file(), () => {
     input = concat(["?", junk.filter(byte => byte != '\n'), "\n", request("ann", "gym", "lab")])
@@ -108,6 +144,32 @@ test "a bad line is answered, and the next one is read" (junk: List<u8>) with sc
     expect result.exit_code == 0 and kinds(result.stdout) == "error offer closed"
     expect result.stdout.starts_with(`{"type":"error","line":1,`)
   })
+}
+
+test "a line has to name a van, a place and a ride that hasn't ended" with scenarios {
+  expect_answers(
+    demo_file(),
+    [
+      stop_report("picked_up", "fox", "ann"),
+      stop_report("picked_up", "owl", "ann"),
+      request("ann", "library", "union", 7),
+      stop_report("dropped_off", "owl", "ann"),
+      stop_report("no_show", "owl", "ann"),
+      decline("ann"),
+      position("owl", "moon"),
+      delay("fox", 30),
+    ],
+    [
+      error(1, "there's no van named fox"),
+      error(2, "there's no ride named ann"),
+      ended("ann", "too_big"),
+      error(4, "ride ann has ended"),
+      error(5, "ride ann has ended"),
+      error(6, "ride ann has ended"),
+      error(7, "there's no place named moon"),
+      error(8, "there's no van named fox"),
+    ],
+  )
 }
 
 test "an unknown van or place changes nobody's service" with scenarios {
@@ -180,6 +242,18 @@ test "students who ask at the same time aren't given the same seats" with scenar
     wait(1s)
     expect worker.stdout().count(`"type":"confirmed"`) == 2
   })
+}
+
+test "a party that no single van has room for is too big" with scenarios {
+  expect_answers(
+    demo_file(vans: [`{"name": "owl", "seats": 2, "wheelchairs": 1, "start": "depot"}`, bat]),
+    [
+      request("ann", "library", "union", 3, 1),
+      request("bob", "library", "union", 0, 2),
+      request("cy", "library", "union", 5),
+    ],
+    [ended("ann", "too_big"), ended("bob", "too_big"), ended("cy", "too_big")],
+  )
 }
 
 test "a student is refused if no van that has room can come in time" with scenarios {
@@ -436,6 +510,14 @@ test "after a close or a signal, the worker stays until the last ride is finishe
     expect kinds(worker.stdout())
       == "offer confirmed estimate stops closing closed estimate stops arrived stops"
   })
+}
+
+test "a night with no rides ends as soon as it closes" with scenarios {
+  expect_answers(
+    demo_file(),
+    [off_duty("owl"), close],
+    [service("owl", false), message_of_type("closing").finish()],
+  )
 }
 
 test "a request that comes together with the close is still answered" with scenarios {
