@@ -1,6 +1,5 @@
 import random
 import ./by_hand
-import ./campus { Room }
 import ./samples { one_road, outline, parked_van, ride, size }
 
 fn Van.offer(edit self, offered: Ride, pickup: Size, dropoff: Size) -> Bool {
@@ -153,32 +152,57 @@ fn random_roads(edit rng: random.Rng) -> Roads {
   })))
 }
 
-// Makes random offers on a parked van as it waits.
-fn check_a_long_wait(seed: u32) {
+// A van on random roads, and the offers that it should be holding, oldest first.
+type Trial { rng: random.Rng, roads: Roads, van: Van, now: Int = 0, offers: List<Ride> = [] }
+
+fn Trial.new(seed: u32) -> Trial {
   var rng = random.new(seed)
   roads = random_roads(edit rng)
-  var van = Van.new(Route.new(Room { seats: 3, wheelchairs: 1 }, 0, 0)), now = 0
-  var offers = List<Ride>()  // oldest first
+  Trial { rng, roads, van: Van.new(parked_van()) }
+}
+
+// Offers a random ride its best spot, if it has one, and then lets some time pass.
+fn Trial.offer_and_wait(edit self, number: Int, longest_wait: Int) {
+  pickup_by = @now + @rng.below(longest_wait)
+  wanted = ride(number, @rng.below(4), @rng.below(4), 1, 0, pickup_by, pickup_by + 80)
+  if search.best_fit(@van.plan, @roads, Wish { ride: wanted, longest_ride: 9000 }) is some(fit) {
+    expect @van.hold(@roads, wanted, fit.spot)
+    @offers.push(wanted)
+  }
+
+  @now += @rng.below(15)
+}
+
+// Makes a random change to the van. One that's parked takes no rides and makes no stops.
+fn Trial.change(edit self, is_parked: Bool) -> Displaced {
+  match @rng.below(if is_parked { 6 } else { 10 }) {
+    0 => @van.report(@roads, :passing(@rng.below(4)), @now)
+    1 => @van.report(@roads, :delayed(@rng.below(20)), @now)
+    2 if not @offers.is_empty() => {
+      number = @take_an_offer()
+      @van.release(@roads, number)
+      []
+    }
+    3 | 4 if not is_parked and not @offers.is_empty() => {
+      number = @take_an_offer()
+      @van.accept(@roads, number)
+    }
+    5..=7 if @van.route.stops.first() is some(next) =>
+      @van.report(@roads, :finished(next.ride.number, next.action), @now)
+    else => @van.catch_up(@roads, @now)
+  }
+}
+
+fn Trial.take_an_offer(edit self) -> Int { @offers.remove(@rng.below(@offers.size)).number }
+
+// Makes random offers on a parked van as it waits.
+fn check_a_long_wait(seed: u32) {
+  var trial = Trial.new(seed)
   for count in 0..40 {
-    pickup_by = now + rng.below(200)
-    wanted = ride(count * 7 % 40, rng.below(4), rng.below(4), 1, 0, pickup_by, pickup_by + 80)
-    if search.best_fit(van.plan, roads, Wish { ride: wanted, longest_ride: 9000 }) is some(fit) {
-      expect van.hold(roads, wanted, fit.spot)
-      offers.push(wanted)
-    }
-
-    before = copy van.plan.stops
-    now += rng.below(15)
-    displaced = match rng.below(6) {
-      0 => van.report(roads, :passing(rng.below(4)), now)
-      1 => van.report(roads, :delayed(rng.below(20)), now)
-      2 if not offers.is_empty() => {
-        van.release(roads, offers.remove(rng.below(offers.size)).number)
-        []
-      }
-      else => van.catch_up(roads, now)
-    }
-
+    trial.offer_and_wait(count * 7 % 40, longest_wait: 200)
+    before = copy trial.van.plan.stops
+    displaced = trial.change(is_parked: true)
+    Trial { van, roads, offers, .. } = trial
     for at, offer in offers {
       so_far = before.filter(stop => offers[..at + 1].has(stop.ride))
       if by_hand.can_drive(van.route, roads, so_far) {
@@ -197,10 +221,11 @@ fn check_a_long_wait(seed: u32) {
       }
     }
 
-    offers.retain(offer => not displaced.has(offer.number))
-    expect van.plan.stops.size == 2 * offers.size
-    expect van.plan.stops.all(stop => offers.has(stop.ride))
+    kept = offers.filter(offer => not displaced.has(offer.number))
+    expect van.plan.stops.size == 2 * kept.size
+    expect van.plan.stops.all(stop => kept.has(stop.ride))
     expect by_hand.can_drive(van.route, roads, van.plan.stops)
+    trial.offers = kept
   }
 }
 
@@ -226,33 +251,12 @@ fn Van.could_make(self, roads: Roads, stops: [Stop]) -> Bool {
 
 // Makes random offers on a van as it drives, and checks what each change does to them.
 fn check_a_long_drive(seed: u32) {
-  var rng = random.new(seed), van = Van.new(parked_van()), now = 0
-  roads = random_roads(edit rng)
-  var offers = List<Ride>()  // oldest first
+  var trial = Trial.new(seed)
   for count in 0..60 {
-    pickup_by = now + rng.below(300)
-    wanted = ride(count * 7 % 60, rng.below(4), rng.below(4), 1, 0, pickup_by, pickup_by + 80)
-    if search.best_fit(van.plan, roads, Wish { ride: wanted, longest_ride: 9000 }) is some(fit) {
-      expect van.hold(roads, wanted, fit.spot)
-      offers.push(wanted)
-    }
-
-    before = copy van.plan.stops
-    now += rng.below(15)
-    displaced = match rng.below(10) {
-      0 => van.report(roads, :passing(rng.below(4)), now)
-      1 => van.report(roads, :delayed(rng.below(20)), now)
-      2 if not offers.is_empty() => {
-        van.release(roads, offers.remove(rng.below(offers.size)).number)
-        []
-      }
-      3 | 4 if not offers.is_empty() =>
-        van.accept(roads, offers.remove(rng.below(offers.size)).number)
-      5..=7 if van.route.stops.first() is some(next) =>
-        van.report(roads, :finished(next.ride.number, next.action), now)
-      else => van.catch_up(roads, now)
-    }
-
+    trial.offer_and_wait(count * 7 % 60, longest_wait: 300)
+    before = copy trial.van.plan.stops
+    displaced = trial.change(is_parked: false)
+    Trial { van, roads, offers, .. } = trial
     kept = offers.filter(offer => not displaced.has(offer.number))
     var staying = List<Ride>()
     if van.route.has_next_stop() {
@@ -276,7 +280,7 @@ fn check_a_long_drive(seed: u32) {
       if not staying.has(offer) { van.check_spot(roads, before, offer, staying + kept[..at]) }
     }
 
-    offers = kept
+    trial.offers = kept
   }
 }
 
