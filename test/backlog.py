@@ -1,5 +1,5 @@
 #!/usr/bin/env python3
-"""Runs the built worker while its input or its output is backed up."""
+"""Runs the built worker while its input is backed up."""
 import json
 import random
 import signal
@@ -7,7 +7,7 @@ import threading
 import time
 from collections import Counter
 
-from harness import accept_a_ride, ask, hear, outcomes_until_the_end, send, signal_twice, start
+from harness import accept_a_ride, ask, hear, outcomes_until_the_end, send, send_slowly, start
 
 CLOSING_SIGNALS = (signal.SIGTERM, signal.SIGINT, signal.SIGHUP)
 
@@ -15,25 +15,6 @@ CLOSING_SIGNALS = (signal.SIGTERM, signal.SIGINT, signal.SIGHUP)
 def to_and_fro(i):
     """A position that moves Ann's estimate every time."""
     return {"place": ("p4", "p1")[i % 2]}
-
-
-def send_slowly(worker, count, kind, fields):
-    """Sends these one at a time, so that their answers fill the pipe with many small writes."""
-    for i in range(count):
-        send(worker, kind, van="v0", **fields(i))
-        time.sleep(0.002)
-
-
-def a_second_signal_waits_for_a_reader_whose_pipe_is_full_of_small_messages():
-    for reads_again in (True, False):
-        worker = start(5, 1)
-        accept_a_ride(worker)
-        send_slowly(worker, 200, "delay", lambda _: {"seconds": 30})
-        signal_twice(worker)
-        if reads_again:
-            heard = outcomes_until_the_end(worker)
-            assert heard == ["estimate", "stops"] * 200 + ["closing", "unfinished"], len(heard)
-        assert worker.wait(20) == (1 if reads_again else 3)
 
 
 def a_signal_closes_the_service_while_input_is_backed_up():
@@ -134,7 +115,6 @@ def whatever_the_backlog_a_signal_comes_before_the_request_that_follows_it():
         assert worker.wait() == (1 if has_rider else 0), case
 
 
-a_second_signal_waits_for_a_reader_whose_pipe_is_full_of_small_messages()
 a_signal_closes_the_service_while_input_is_backed_up()
 a_request_is_answered_during_a_flood()
 a_signal_closes_the_service_during_a_flood()

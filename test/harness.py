@@ -62,8 +62,8 @@ def outcomes_until_the_end(worker):
     return [each.get("outcome", each["type"]) for each in map(json.loads, worker.stdout)]
 
 
-def signal_twice(worker):
-    for _ in range(2):
-        time.sleep(1)  # Two signals that come together count as one.
-        worker.terminate()
-    time.sleep(0.2)
+def send_slowly(worker, count, kind, fields):
+    """Sends these one at a time, so that their answers fill the pipe with many small writes."""
+    for i in range(count):
+        send(worker, kind, van="v0", **fields(i))
+        time.sleep(0.002)

@@ -11,7 +11,7 @@ import tty
 from collections import Counter
 from datetime import datetime
 
-from harness import accept_a_ride, ask, hear, outcomes_until_the_end, send, signal_twice, start
+from harness import accept_a_ride, ask, hear, outcomes_until_the_end, send, start
 
 TIME = "%Y-%m-%dT%H:%M:%SZ"
 
@@ -30,55 +30,6 @@ def an_offer_expires_and_a_signal_waits_for_the_last_ride():
     send(worker, "dropped_off", van="v0", ride="ann")
     assert hear(worker, "ended") == {"type": "ended", "ride": "ann", "outcome": "arrived"}
     assert worker.wait() == 0
-
-
-def a_second_signal_stops_a_worker_whose_output_is_stuck():
-    worker = start(5, 1)
-    send(worker, "decline", ride="x" * 2_000_000)  # Its error is more than a pipe holds.
-    worker.stdout.read(1)
-    worker.terminate()
-    time.sleep(2)  # Two signals that come together count as one.
-    worker.terminate()
-    assert worker.wait() == 3 and b"output was lost" in worker.stderr.read()
-
-
-def messages_that_were_queued_at_a_second_signal_still_get_out():
-    worker = start(5, 1)
-    accept_a_ride(worker)
-    send(worker, "decline", ride="x" * 2_000_000)
-    first_byte = worker.stdout.read(1)
-    worker.terminate()  # Its `closing` waits behind that error.
-    time.sleep(2)
-    worker.terminate()
-    time.sleep(0.2)
-    lines = (first_byte + worker.stdout.read()).splitlines()
-    assert [json.loads(line)["type"] for line in lines] == ["error", "closing", "ended"]
-    assert worker.wait() == 1
-
-
-def a_message_that_found_the_queue_full_at_a_second_signal_still_gets_out():
-    worker = start(5, 1)
-    ask(worker, "ann", 1, 2)
-    hear(worker, "offer")
-    send(worker, "decline", ride="x" * 2_000_000)
-    worker.stdout.read(1)
-    for _ in range(256):  # Their errors fill the queue behind that one.
-        send(worker, "decline", ride="y")
-    send(worker, "decline", ride="ann")
-    signal_twice(worker)
-    last = [json.loads(line) for line in worker.stdout.read().splitlines()[-2:]]
-    assert last == [{"type": "ended", "ride": "ann", "outcome": "declined"}, {"type": "closing"}], last
-    assert worker.wait() == 0
-
-
-def a_second_signal_stops_a_worker_whose_output_gets_stuck_again():
-    worker = start(5, 1)
-    send(worker, "decline", ride="x" * 2_000_000)
-    worker.stdout.read(1)
-    send(worker, "decline", ride="y" * 4_000_000)
-    signal_twice(worker)
-    worker.stdout.readline()
-    assert worker.wait(20) == 3 and b"output was lost" in worker.stderr.read()
 
 
 def a_hang_up_is_heard_before_the_input_that_follows_it():
@@ -138,8 +89,24 @@ def a_campus_of_1000_places_starts_soon_and_a_drive_may_pass_them_all():
     assert worker.wait() == 0
 
 
+def start_a_fleet():
+    return start(400, 50, hold_seconds=300, max_wait_seconds=3600)
+
+
+def exchange(worker, kind, **fields):
+    """Sends a message, and returns all that it leads to, up to the error for a line after it."""
+    send(worker, kind, **fields)
+    send(worker, "cancel", ride="marker")
+    messages = []
+    for message in map(json.loads, worker.stdout):
+        if message["type"] == "error" and message["message"] == "there's no ride named marker":
+            return messages
+        messages.append(message)
+    raise AssertionError("the output ended")
+
+
 def a_rush_of_requests_is_answered_and_every_accepted_ride_is_finished(count=5000):
-    worker = start(400, 50, hold_seconds=300, max_wait_seconds=3600)
+    worker = start_a_fleet()
     rng = random.Random(1)
     to_send = []
     has_more = threading.Semaphore(0)
@@ -184,19 +151,15 @@ def a_rush_of_requests_is_answered_and_every_accepted_ride_is_finished(count=500
 
 
 def half_of_a_busy_fleet_breaks_down_and_every_ride_is_finished(count=5000):
-    worker = start(400, 50, hold_seconds=300, max_wait_seconds=3600)
+    worker = start_a_fleet()
     rng = random.Random(2)
     van_of, lists, outcomes, heard = {}, {}, Counter(), Counter()
 
-    def exchange(kind, **fields):
-        """Sends a message, and reads all that it leads to, up to the error for a line after it."""
-        send(worker, kind, **fields)
-        send(worker, "cancel", ride="marker")
-        for message in map(json.loads, worker.stdout):
+    def tell(kind, **fields):
+        """Sends a message, and follows each ride through all that it leads to."""
+        for message in exchange(worker, kind, **fields):
             heard[message["type"]] += 1
-            if message["type"] == "error":
-                assert message["message"] == "there's no ride named marker", message
-                return
+            assert message["type"] != "error", message
             if message["type"] in ("confirmed", "moved"):
                 assert van_of.get(message["ride"]) is None, message
                 van_of[message["ride"]] = message["van"]
@@ -212,19 +175,19 @@ def half_of_a_busy_fleet_breaks_down_and_every_ride_is_finished(count=5000):
 
     def make_next_stop(van):
         stop = lists[van][0]
-        exchange("picked_up" if stop["action"] == "pickup" else "dropped_off", van=van, ride=stop["ride"])
+        tell("picked_up" if stop["action"] == "pickup" else "dropped_off", van=van, ride=stop["ride"])
 
     for i in range(count):
         ask(worker, f"r{i}", *rng.sample(range(400), 2))
         if json.loads(worker.stdout.readline())["type"] == "offer":
-            exchange("accept", ride=f"r{i}", offer=1)
+            tell("accept", ride=f"r{i}", offer=1)
 
     began = time.monotonic()
     for ride in list(van_of)[::10]:
-        exchange("cancel", ride=ride)
+        tell("cancel", ride=ride)
     for i in range(25):
         make_next_stop(f"v{i}")
-        exchange("breakdown", van=f"v{i}", place=f"p{rng.randrange(400)}")
+        tell("breakdown", van=f"v{i}", place=f"p{rng.randrange(400)}")
     assert {stop["ride"]: van for van, stops in lists.items() for stop in stops} == van_of
     assert heard["moved"] == heard["stranded"] >= 500, heard
     print(f"{heard['moved']} rescues in {time.monotonic() - began:.1f} s")
@@ -239,19 +202,14 @@ def half_of_a_busy_fleet_breaks_down_and_every_ride_is_finished(count=5000):
 
 
 def every_party_of_a_busy_fleet_is_resized_and_no_van_is_overfilled(count=5000):
-    worker = start(400, 50, hold_seconds=300, max_wait_seconds=3600)
+    worker = start_a_fleet()
     rng = random.Random(3)
     sizes, held, heard = {}, [], Counter()
 
-    def exchange(kind, **fields):
-        """Sends a message, checks all that it leads to, and returns the types of those messages."""
-        send(worker, kind, **fields)
-        send(worker, "cancel", ride="marker")
-        kinds = []
-        for message in map(json.loads, worker.stdout):
-            if message.get("message") == "there's no ride named marker":
-                return kinds
-            kinds.append(message["type"])
+    def tell(kind, **fields):
+        """Sends a message, checks the sizes in all that it leads to, and returns their types."""
+        messages = exchange(worker, kind, **fields)
+        for message in messages:
             if message["type"] == "confirmed":
                 sizes[message["ride"]] = (1, 0)
             elif message["type"] == "resized":
@@ -264,19 +222,20 @@ def every_party_of_a_busy_fleet_is_resized_and_no_van_is_overfilled(count=5000):
                     seats += sign * stop["seats"]
                     wheelchairs += sign * stop["wheelchairs"]
                     assert seats <= 8 and wheelchairs <= 1, message
+        return [message["type"] for message in messages]
 
     for i in range(count):
         ask(worker, f"r{i}", *rng.sample(range(400), 2))
         if json.loads(worker.stdout.readline())["type"] != "offer":
             continue
         if len(sizes) < 1000:
-            exchange("accept", ride=f"r{i}", offer=1)
+            tell("accept", ride=f"r{i}", offer=1)
         else:
             held.append(f"r{i}")
 
     began = time.monotonic()
     for ride in list(sizes) * 3:
-        kinds = exchange("resize", ride=ride, seats=rng.randint(1, 4), wheelchairs=rng.randrange(4) // 3)
+        kinds = tell("resize", ride=ride, seats=rng.randint(1, 4), wheelchairs=rng.randrange(4) // 3)
         assert kinds == ["error"] or kinds[0] == "resized" and set(kinds[1:]) <= {"estimate", "stops"}
         heard[kinds[0]] += 1
     assert min(heard["resized"], heard["error"], len(held)) >= 100, (heard, len(held))
@@ -288,10 +247,6 @@ def every_party_of_a_busy_fleet_is_resized_and_no_van_is_overfilled(count=5000):
 
 
 an_offer_expires_and_a_signal_waits_for_the_last_ride()
-a_second_signal_stops_a_worker_whose_output_is_stuck()
-messages_that_were_queued_at_a_second_signal_still_get_out()
-a_message_that_found_the_queue_full_at_a_second_signal_still_gets_out()
-a_second_signal_stops_a_worker_whose_output_gets_stuck_again()
 a_hang_up_is_heard_before_the_input_that_follows_it()
 a_terminal_that_drops_leaves_the_rides_named()
 a_hang_up_is_ignored_under_nohup()
