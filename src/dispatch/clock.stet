@@ -1,0 +1,41 @@
+// The passing time, which expires offers and makes quiet vans later.
+part of dispatch
+
+pub fn Dispatch.set_time(edit self, now: Int) {
+  claim @now == max(old @now, now)
+
+  if now <= @now { return }
+
+  numbers = @bookings.keys()
+  for at, number in numbers {
+    invariant every other, booking in @bookings {
+      if booking.stage is :offered(hold) and now > hold.accept_by { numbers[at..].has(other) }
+    }
+
+    if @bookings[number].stage is :offered(hold) and now > hold.accept_by {
+      @release(number, :expired)
+    }
+  }
+
+  for van in 0..@vans.size {
+    invariant @now == old @now
+
+    @catch_up(van, now)
+  }
+
+  @now = now
+}
+
+fn Dispatch.catch_up(edit self, van: Size, now: Int) {
+  proved require now >= @now
+  claim @now == old @now and @vans[van].route.is_up_to_date(@campus.roads, now)
+  claim every at, other in old @vans { at == van or @vans[at].route == other.route }
+  claim every number, booking in @bookings {
+    booking.stage is not :offered(_) or (old @bookings).get(number) == booking
+  }
+
+  displaced = @vans[van].catch_up(@campus.roads, now)
+  @output.append(requeue(edit @bookings, edit @queue, displaced))
+  proof one_van_changed(old @vans, old @bookings, @vans, @bookings, van)
+  @announce(van, has_new_stops: false)
+}

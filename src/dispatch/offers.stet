@@ -1,0 +1,169 @@
+// An offer, from when it's made until it's accepted or given up.
+part of dispatch
+
+fn Dispatch.answer(edit self, number: Int, best: (Size, Fit)?) {
+  proved require @searching == number
+  claim has_answered(old self, self, number, best)
+
+  @searching = none
+  some((van, fit)) = best else return @output.push(end(edit @bookings, number, :no_van))
+
+  policy = @campus.policy
+  edit booking = @bookings[number]
+  ride = with_promises(booking.wish.ride, fit, policy.slack_seconds)
+  if not @vans[van].hold(@campus.roads, ride, fit.spot) { panic("a fit keeps the rules") }
+  accept_by = @now + policy.hold_seconds
+  booking.stage = :offered(Hold { van, ride, accept_by })
+  booking.offer_count += 1
+  @output.push(:offer(messages.Offer {
+    ride: booking.name,
+    offer: booking.offer_count,
+    van: @campus.vehicles[van].name,
+    pickup_at: stamp(fit.pickup_at),
+    pickup_by: stamp(ride.pickup_by),
+    arrive_at: stamp(fit.arrive_at),
+    arrive_by: stamp(ride.arrive_by),
+    accept_by: stamp(accept_by),
+  }))
+
+  proof one_van_changed(old @vans, old @bookings, @vans, @bookings, van)
+}
+
+fn with_promises(ride: Ride, fit: Fit, slack_seconds: Int) -> Ride {
+  Ride {
+    ..ride,
+    pickup_by: fit.pickup_at + slack_seconds,
+    arrive_by: fit.arrive_at + slack_seconds,
+  }
+}
+
+fn Dispatch.accept(edit self, number: Int, offer: Int) {
+  claim keeps_stops(old @vans, @vans)
+
+  // An answer to the offer that's being held is never an error, and always gets the student a ride.
+  claim if (old @bookings).get(number) is some(booking) {
+    succeeds == (booking.stage is :offered(_) and offer == booking.offer_count)
+  }
+
+  claim if succeeds {
+    accepted_van(@bookings, number) == offered_van(old @bookings, number)
+  }
+
+  // A driver only gets a stop for the offer that's being held, on its van, with its promises and in
+  // time. The driver's whole list is then on time.
+  claim every at, van in @vans {
+    van.route.stops == (old @vans)[at].route.stops
+      or ((old @bookings).get(number) is some(booking)
+        and booking.stage is :offered(hold)
+        and offer == booking.offer_count
+        and at == hold.van
+        and @now <= hold.accept_by
+        and is_added((old @vans)[at].route.stops, van.route.stops, hold.ride)
+        and is_on_time(@campus.roads, van.route.origin, van.route.leaves, van.route.stops))
+  }
+
+  booking = @bookings[number]
+  if booking.stage.was_accepted() {
+    fail Rejected { message: "ride {booking.name} has already been accepted" }
+  }
+
+  (:offered(hold), true) = (booking.stage, offer == booking.offer_count)
+    else fail Rejected { message: "offer {offer} isn't being held for ride {booking.name}" }
+
+  @output.push(:confirmed(@confirmation(hold)))
+  @add_to_list(number, hold)
+}
+
+fn Dispatch.confirmation(self, hold: Hold) -> messages.Confirmation {
+  messages.Confirmation {
+    ride: @bookings[hold.ride.number].name,
+    van: @campus.vehicles[hold.van].name,
+    pickup_by: stamp(hold.ride.pickup_by),
+    arrive_by: stamp(hold.ride.arrive_by),
+  }
+}
+
+// Puts a ride that's being held on its driver's list.
+fn Dispatch.add_to_list(edit self, number: Int, hold: Hold) {
+  proved require @bookings.get(number) is some(booking) and booking.stage == :offered(hold)
+  claim accepted_van(@bookings, number) == hold.van
+  claim keeps_stops(old @vans, @vans)
+  claim every at, van in @vans {
+    if at == hold.van {
+      is_added((old @vans)[at].route.stops, van.route.stops, hold.ride)
+        and is_on_time(@campus.roads, van.route.origin, van.route.leaves, van.route.stops)
+    } else {
+      van.route == (old @vans)[at].route
+    }
+  }
+
+  claim @now == old @now
+
+  displaced = @vans[hold.van].accept(@campus.roads, number)
+  withdrawals = requeue(edit @bookings, edit @queue, displaced)
+  @bookings[number].stage = :accepted(hold.van, none)
+
+  // These steps make the proof much quicker.
+  prove every other: Int {
+    other == number or displaced.has(other) or @bookings.get(other) == (old @bookings).get(other)
+  }
+
+  prove has_only_its_own((old @vans)[hold.van], hold.van, old @bookings)
+  prove every other in displaced { offered_van(old @bookings, other) == hold.van }
+  prove every other, _ in @vans[hold.van].held {
+    other != number and not displaced.has(other) and offered_van(old @bookings, other) == hold.van
+  }
+
+  prove every stop in (old @vans)[hold.van].route.stops {
+    stop.ride.number != number
+      and not displaced.has(stop.ride.number)
+      and accepted_van(@bookings, stop.ride.number) == hold.van
+  }
+
+  prove serves(@vans[hold.van].route.stops, number)
+  prove every other: Int {
+    if serves((old @vans)[hold.van].route.stops, other) {
+      serves(@vans[hold.van].route.stops, other)
+    }
+  }
+
+  prove every other: Int {
+    booked_size(@bookings, other) == booked_size(old @bookings, other)
+  }
+
+  prove booked_size(old @bookings, number) == hold.ride.party
+  prove every stop in @vans[hold.van].route.stops {
+    booked_size(old @bookings, stop.ride.number) == stop.ride.party
+  }
+
+  proof one_van_changed(old @vans, old @bookings, @vans, @bookings, hold.van)
+  @announce(hold.van, has_new_stops: true)
+  @output.append(withdrawals)
+}
+
+fn Dispatch.decline(edit self, number: Int) {
+  booking = @bookings[number]
+  if booking.stage.was_accepted() {
+    fail Rejected { message: "ride {booking.name} has already been accepted" }
+  }
+
+  @release(number, :declined)
+}
+
+// Ends a ride that hasn't been accepted, and frees any room that was held for it.
+fn Dispatch.release(edit self, number: Int, outcome: Outcome) {
+  proved require @bookings.get(number) is some(booking) and not booking.stage.was_accepted()
+
+  // Nobody else is affected.
+  claim every at, van in old @vans { @vans[at].route == van.route }
+  claim every other: Int {
+    @bookings.get(other) == if other == number { none } else { (old @bookings).get(other) }
+  }
+
+  stage = @bookings[number].stage
+  @output.push(end(edit @bookings, number, outcome))
+  if stage is :offered(hold) {
+    @vans[hold.van].release(@campus.roads, number)
+    proof one_van_changed(old @vans, old @bookings, @vans, @bookings, hold.van)
+  }
+}
