@@ -4,7 +4,25 @@ import tasks
 import unix { SignalKind }
 
 // Hang-ups are caught from sooner and until later than the others, so they have their own queue.
+pub type Source = hang_ups | stops
+
+// The signals that have been caught, and not yet counted.
+pub port Caught {
+  next(source: Source, wait: Duration) within forever -> signal(SignalKind) | quiet
+}
+
 pub data Queues { hang_ups: read SignalQueue, stops: read SignalQueue }
+
+pub Queues is Caught {
+  fn next(self, source: Source, wait: Duration) -> Caught.next {
+    caught = match source {
+      :hang_ups => @hang_ups.next(wait)
+      :stops => @stops.next(wait)
+    }
+
+    if caught is some(kind) { :signal(kind) } else { :quiet }
+  }
+}
 
 const arrived = tasks.Notify.new()
 
@@ -22,27 +40,28 @@ fn Tally.add(edit self, kind: SignalKind) {
 fn Tally.has_closed(self) -> Bool { @all >= 1 }
 fn Tally.has_stopped(self) -> Bool { @stops >= 2 }
 
-pub shared port Received = Tally { add, has_closed, has_stopped }
+pub shared port Counted = Tally { add, has_closed, has_stopped }
 
 // Counts signals as they come, and returns once they've stopped the worker.
-pub fn watch(queues: Queues) {
+pub fn watch() {
   _ = tasks.cancel_when(
-    () => arrived.wait_until(() => Received.has_stopped()),
+    () => arrived.wait_until(() => Counted.has_stopped()),
     () => {
-      _ = tasks.all(() => count(queues.hang_ups, forever), () => count(queues.stops, forever))
+      _ = tasks.all(() => count(:hang_ups, forever), () => count(:stops, forever))
     },
   )
 }
 
-fn count(queue: SignalQueue, wait: Duration) {
-  while queue.next(wait) is some(kind) { Received.add(kind) }
+// Counts the signals that `watch` hasn't woken up for yet, without waiting for more.
+pub fn count_pending() {
+  for source in Source.all { count(source, 0s) }
 }
 
-pub fn wait_until_closed() { _ = arrived.wait_until(() => Received.has_closed()) }
-
-// Input that follows a signal can be read before `watch` wakes, so this looks in the queues too.
-pub fn have_closed(queues: Queues) -> Bool {
-  count(queues.hang_ups, 0s)
-  count(queues.stops, 0s)
-  Received.has_closed()
+fn count(source: Source, wait: Duration) {
+  while Caught.next(source, wait) is :signal(kind) { Counted.add(kind) }
 }
+
+// Whether the signals that have been counted close the service.
+pub fn has_closed() -> Bool { Counted.has_closed() }
+
+pub fn wait_until_closed() { _ = arrived.wait_until(has_closed) }
