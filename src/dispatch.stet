@@ -9,9 +9,9 @@ import ./campus { Campus, Count, Place, Roads, Room, day }
 import ./forecast { Forecast }
 import ./messages { Outcome, Output, Rejected, stamp }
 import ./route {
-  Mismatch, NewSize, Ride, Route, Spot, Stop, a_spot_needs_room, a_spot_needs_time, drive, is_added,
-  is_no_later, is_resized, makes_nobody_late, only_shrinks, is_on_time, serves, spares_others,
-  with_ride,
+  Mismatch, NewSize, is_awaited, Ride, Route, Spot, Stop, a_spot_needs_room, a_spot_needs_time,
+  drive, is_added, is_no_later, is_resized, stays_on_time, only_shrinks, is_on_time, serves,
+  delays_no_other_late_stop, with_ride,
 }
 import ./search {
   Candidate, Fit, Wish, cost_at, has_spot, is_allowed, is_best_fit, is_least_cost, is_ranking,

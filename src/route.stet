@@ -179,6 +179,11 @@ pub spec fn serves(stops: [Stop], number: Int) -> Bool {
   any stop in stops { stop.ride.number == number }
 }
 
+// Whether the ride's pickup is among these stops, so that its party isn't aboard yet.
+pub spec fn is_awaited(stops: [Stop], number: Int) -> Bool {
+  any stop in stops { stop.ride.number == number and stop.action is :pickup }
+}
+
 pub spec fn has_both_stops(stops: [Stop], ride: Ride) -> Bool {
   stops.has(Stop { action: :pickup, ride }) and stops.has(Stop { action: :dropoff, ride })
 }
@@ -411,7 +416,7 @@ pub fn Route.finish(edit self, number: Int, action: Action, now: Int) {
 
 // The driver is at this ride's pickup, and the rider isn't. Both of its stops go.
 pub fn Route.abandon(edit self, number: Int, now: Int) {
-  claim succeeds == any stop in old @stops { stop.ride.number == number and stop.action is :pickup }
+  claim succeeds == is_awaited(old @stops, number)
   claim if fails { identical(self, old self) }
   claim if succeeds {
     @stops == (old @stops).filter(stop => stop.ride.number != number)
@@ -431,7 +436,7 @@ pub fn Route.abandon(edit self, number: Int, now: Int) {
 
 // Takes both of a ride's stops off the list, and leaves the van as it was.
 pub fn Route.remove(edit self, number: Int) {
-  claim succeeds == any stop in old @stops { stop.ride.number == number and stop.action is :pickup }
+  claim succeeds == is_awaited(old @stops, number)
   claim if fails { identical(self, old self) }
   claim if succeeds {
     @stops == (old @stops).filter(stop => stop.ride.number != number)
@@ -449,7 +454,7 @@ pub fn Route.remove(edit self, number: Int) {
 
 // The van may be left parked, or overdue at its new next stop.
 pub fn Route.cancel(edit self, roads: Roads, number: Int, now: Int) {
-  claim succeeds == any stop in old @stops { stop.ride.number == number and stop.action is :pickup }
+  claim succeeds == is_awaited(old @stops, number)
   claim if fails { identical(self, old self) }
   claim if succeeds {
     @stops == (old @stops).filter(stop => stop.ride.number != number)
@@ -495,10 +500,6 @@ pub fn Route.resized_stops(self, size: NewSize) -> List<Stop> {
   @stops.map(stop => Stop { ..stop, ride: stop.ride.resized(size) })
 }
 
-pub spec fn is_awaited(stops: [Stop], number: Int) -> Bool {
-  any stop in stops { stop.ride.number == number and stop.action is :pickup }
-}
-
 // Whether stop number `at` is on the route, and the van reaches it by its promise.
 pub spec fn is_kept(route: Route, roads: Roads, stops: [Stop], at: Int) -> Bool {
   stops.get(at) is some(stop)
@@ -508,9 +509,11 @@ pub spec fn is_kept(route: Route, roads: Roads, stops: [Stop], at: Int) -> Bool 
     }
 }
 
-// Whether these stops, in place of the route's, fit in the van, miss no promise that it keeps, and
-// make no late stop later unless it's this ride's.
-pub spec fn is_harmless(route: Route, roads: Roads, stops: [Stop], number: Int) -> Bool {
+// The whole test that a route puts to a resize of this ride. The resized stops have to fit in the
+// van, miss no promise that it keeps, and make no late stop later unless it's the ride's own.
+// `stays_on_time` and `delays_no_other_late_stop` follow from it, and neither of them says all that
+// the other does. They compare whole routes, so they still apply once the van's time has moved on.
+pub spec fn allows_resize(route: Route, roads: Roads, stops: [Stop], number: Int) -> Bool {
   is_within(route.room, stops) and every at, stop in stops {
     if is_kept(route, roads, route.stops, at) {
       is_kept(route, roads, stops, at)
@@ -534,7 +537,7 @@ pub spec fn only_shrinks(stops: [Stop], size: NewSize) -> Bool {
 
 // Whether each stop that was on time still is. The resized party's own may not be, if it's next and
 // its shorter time to get on leaves it overdue.
-pub spec fn makes_nobody_late(before: Route, after: Route, roads: Roads, size: NewSize) -> Bool {
+pub spec fn stays_on_time(before: Route, after: Route, roads: Roads, size: NewSize) -> Bool {
   every at, stop in before.stops {
     if is_kept(before, roads, before.stops, at) {
       is_kept(after, roads, after.stops, at)
@@ -545,8 +548,13 @@ pub spec fn makes_nobody_late(before: Route, after: Route, roads: Roads, size: N
   }
 }
 
-// Whether no other party's stop is left both later than it was and past its promise.
-pub spec fn spares_others(before: Route, after: Route, roads: Roads, number: Int) -> Bool {
+// Whether no other party's stop that's now past its promise is later than it was.
+pub spec fn delays_no_other_late_stop(
+  before: Route,
+  after: Route,
+  roads: Roads,
+  number: Int,
+) -> Bool {
   every at, stop in before.stops {
     stop.ride.number == number
       or is_kept(after, roads, after.stops, at)
@@ -562,12 +570,12 @@ pub fn Route.resize(edit self, roads: Roads, size: NewSize) {
   claim @origin == old @origin and @leaves == old @leaves
   claim succeeds
     == old (is_awaited(@stops, size.number)
-      and is_harmless(self, roads, @resized_stops(size), size.number))
+      and allows_resize(self, roads, @resized_stops(size), size.number))
   claim if old (is_awaited(@stops, size.number) and only_shrinks(@stops, size)) { succeeds }
 
   if @find(size.number, :pickup) is none { fail Mismatch.aboard }
   stops = @resized_stops(size)
-  proof shrinking_is_harmless(self, roads, stops, size)
+  proof shrinking_is_allowed(self, roads, stops, size)
   if not has_room(@room, stops) { fail Mismatch.no_room }
 
   before = @arrivals(roads)

@@ -3,9 +3,9 @@ import ./campus { Place, Roads, Seconds }
 import ./route {
   Action, Mismatch, NewSize, Ride, Route, Spot, Stop, a_spot_needs_time,
   leaving_later_is_never_sooner, adding_keeps_order, can_follow, earliest_start, is_no_later,
-  filters_combine, has_both_stops, is_added, is_on_time, is_awaited, is_harmless, makes_nobody_late,
-  only_shrinks, resizing_makes_nobody_late, is_paired, is_resized, is_within, place_of,
-  rides_can_go, serves, spares_others, with_ride,
+  filters_combine, has_both_stops, is_added, is_on_time, is_awaited, allows_resize, stays_on_time,
+  only_shrinks, an_allowed_resize_does_no_harm, is_paired, is_resized, is_within, place_of,
+  rides_can_go, serves, delays_no_other_late_stop, with_ride,
 }
 import ./search { Wish, reaches }
 
@@ -290,10 +290,7 @@ pub fn Van.report(edit self, roads: Roads, report: Report, now: Int) -> Displace
   }
 
   // A party that isn't aboard can always cancel, and that makes nobody later.
-  claim if report is :canceled(number) {
-    succeeds
-      == any stop in old @route.stops { stop.ride.number == number and stop.action is :pickup }
-  }
+  claim if report is :canceled(number) { succeeds == is_awaited(old @route.stops, number) }
 
   claim if succeeds and (old @route).is_up_to_date(roads, now) {
     @route.is_up_to_date(roads, now)
@@ -340,7 +337,7 @@ pub fn Van.resize(edit self, roads: Roads, size: NewSize, now: Int) -> Displaced
   claim if old (is_awaited(@route.stops, size.number)
       and (only_shrinks(@route.stops, size)
         or (@held.is_empty()
-          and is_harmless(@route, roads, @route.resized_stops(size), size.number)))) {
+          and allows_resize(@route, roads, @route.resized_stops(size), size.number)))) {
     succeeds
   }
 
@@ -354,8 +351,8 @@ pub fn Van.resize(edit self, roads: Roads, size: NewSize, now: Int) -> Displaced
   // The harm that mustn't happen: someone is made late or later, or loses an offer to a party that
   // grows.
   claim if succeeds and (old @route).is_up_to_date(roads, now) {
-    makes_nobody_late(old @route, @route, roads, size)
-      and spares_others(old @route, @route, roads, size.number)
+    stays_on_time(old @route, @route, roads, size)
+      and delays_no_other_late_stop(old @route, @route, roads, size.number)
   }
 
   claim if succeeds and not only_shrinks(old @route.stops, size) {
@@ -365,7 +362,7 @@ pub fn Van.resize(edit self, roads: Roads, size: NewSize, now: Int) -> Displaced
   var route = copy @route
   route.resize(roads, size)
   route.catch_up(roads, now)  // A next stop that takes less time may be overdue.
-  proof resizing_makes_nobody_late(@route, route, roads, size, now)
+  proof an_allowed_resize_does_no_harm(@route, route, roads, size, now)
 
   var plan = route.to_plan(), held = copy @held
   earlier = @plan.resized_stops(size)

@@ -11,9 +11,7 @@ fn Dispatch.report(edit self, van: Size, report: Report) {
 
   claim if fails { identical(self, old self) }
   claim if report is :canceled(number) and van < @vans.size {
-    succeeds == any stop in (old @vans)[van].route.stops {
-      stop.ride.number == number and stop.action is :pickup
-    }
+    succeeds == is_awaited((old @vans)[van].route.stops, number)
   }
 
   claim if succeeds and report is :canceled(number) {

@@ -45,8 +45,8 @@ fn Dispatch.resize(edit self, number: Int, party: Room) {
   // The harm that mustn't happen: someone is made late or later, or loses an offer to a party that
   // grows.
   claim every at, van in old @vans {
-    makes_nobody_late(van.route, @vans[at].route, @campus.roads, wanted)
-      and spares_others(van.route, @vans[at].route, @campus.roads, number)
+    stays_on_time(van.route, @vans[at].route, @campus.roads, wanted)
+      and delays_no_other_late_stop(van.route, @vans[at].route, @campus.roads, number)
       and (only_shrinks(van.route.stops, wanted) or @vans[at].held == van.held)
   }
 

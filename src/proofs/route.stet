@@ -182,7 +182,7 @@ proof fn canceling_makes_nobody_later(
   number: Int,
   now: Int,
 ) {
-  require any stop in before.stops { stop.ride.number == number and stop.action is :pickup }
+  require is_awaited(before.stops, number)
   require after.stops == before.stops.filter(stop => stop.ride.number != number)
   require after.origin == before.origin
   require after.leaves == max(before.leaves, earliest_start(after, roads, now))
@@ -268,9 +268,9 @@ proof fn shrinking_frees_room(before: [Stop], after: [Stop], size: NewSize) {
   }
 }
 
-proof fn shrinking_is_harmless(route: Route, roads: Roads, stops: [Stop], size: NewSize) {
+proof fn shrinking_is_allowed(route: Route, roads: Roads, stops: [Stop], size: NewSize) {
   require is_resized(route.stops, stops, size)
-  claim if only_shrinks(route.stops, size) { is_harmless(route, roads, stops, size.number) }
+  claim if only_shrinks(route.stops, size) { allows_resize(route, roads, stops, size.number) }
 
   if not only_shrinks(route.stops, size) { return }
   prove every at in 0..stops.size {
@@ -281,7 +281,7 @@ proof fn shrinking_is_harmless(route: Route, roads: Roads, stops: [Stop], size: 
   }
 }
 
-pub proof fn resizing_makes_nobody_late(
+pub proof fn an_allowed_resize_does_no_harm(
   before: Route,
   after: Route,
   roads: Roads,
@@ -289,13 +289,13 @@ pub proof fn resizing_makes_nobody_late(
   now: Int,
 ) {
   require is_resized(before.stops, after.stops, size)
-  require is_harmless(before, roads, after.stops, size.number)
+  require allows_resize(before, roads, after.stops, size.number)
   require after.origin == before.origin
   require after.leaves == max(before.leaves, earliest_start(after, roads, now))
   require is_awaited(before.stops, size.number)
   claim if before.is_up_to_date(roads, now) {
-    makes_nobody_late(before, after, roads, size)
-      and spares_others(before, after, roads, size.number)
+    stays_on_time(before, after, roads, size)
+      and delays_no_other_late_stop(before, after, roads, size.number)
   }
 
   if not before.is_up_to_date(roads, now) or after.leaves == before.leaves { return }
