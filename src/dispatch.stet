@@ -9,15 +9,15 @@ import ./campus { Campus, Count, Place, Roads, Room, day }
 import ./forecast { Forecast }
 import ./messages { Outcome, Output, Rejected, stamp }
 import ./route {
-  Mismatch, NewSize, is_awaited, Ride, Route, Spot, Stop, a_spot_needs_room, a_spot_needs_time,
-  drive, is_added, is_no_later, is_resized, stays_on_time, only_shrinks, is_on_time, serves,
-  delays_no_other_late_stop, with_ride,
+  Misfit, Mismatch, NewSize, NotAwaited, is_awaited, Ride, Route, Spot, Stop, a_spot_needs_room,
+  a_spot_needs_time, drive, is_added, is_no_later, is_resized, stays_on_time, only_shrinks,
+  is_on_time, serves, delays_no_other_late_stop, with_ride,
 }
 import ./search {
   Candidate, Fit, Wish, cost_at, has_spot, is_allowed, is_best_fit, is_least_cost, is_ranking,
   reaches,
 }
-import ./van { Displaced, Report, Van, is_distinct }
+import ./van { Displaced, HeldForAnother, Report, Van, is_distinct }
 
 // `closing` takes no new requests. `cut_off` will get no more input at all.
 type Phase = open | closing | cut_off

@@ -370,15 +370,16 @@ pub fn Route.set_off(edit self, origin: Place, leaves: Int) {
   @leaves = leaves
 }
 
+// Why a driver's report on a stop doesn't match the list.
 pub table Mismatch | message: Str {
   no_such_stop     | "that stop isn't on this van's list"
   not_aboard       | "that rider hasn't been picked up"
-  aboard           | "that rider has already been picked up"
   would_overfill   | "taking that rider out of turn would overfill the van"
-  no_room          | "the van has no room for a party of that size"
-  no_time          | "a party of that size would make the van miss a promise"
-  held_for_another | "a party of that size would take the room or the time that's held for an offer"
 }
+
+// The ride has no pickup on this route. Its party may be aboard, or the route may not have it at
+// all.
+pub data NotAwaited {}
 
 pub fn Route.find(self, number: Int, action: Action) -> Size? {
   @stops.find_where(stop => stop.ride.number == number and stop.action == action)
@@ -430,7 +431,7 @@ pub fn Route.abandon(edit self, number: Int, now: Int) {
 
   pickup = @find(number, :pickup) else fail Mismatch.no_such_stop
   place = @stops[pickup].place()
-  @remove(number)
+  @remove(number) catch NotAwaited(_) { panic("its pickup has just been found") }
   @set_off(place, now)
 }
 
@@ -444,7 +445,7 @@ pub fn Route.remove(edit self, number: Int) {
 
   claim @origin == old @origin and @leaves == old @leaves
 
-  pickup = @find(number, :pickup) else fail Mismatch.aboard
+  pickup = @find(number, :pickup) else fail NotAwaited {}
   dropoff = @find(number, :dropoff) else panic("every pickup has a drop-off")
   proof removal_frees_room(@room, @stops, pickup, dropoff)
   proof removal_is_filter(@stops, number, pickup, dropoff)
@@ -563,6 +564,12 @@ pub spec fn delays_no_other_late_stop(
   }
 }
 
+// Why a party's new size doesn't fit the list.
+pub table Misfit | message: Str {
+  no_room        | "the van has no room for a party of that size"
+  no_time        | "a party of that size would make the van miss a promise"
+}
+
 // Changes the size of a party that has yet to be picked up. A stop that's on time has to stay
 // so, and only the party's own late stops may get later.
 pub fn Route.resize(edit self, roads: Roads, size: NewSize) {
@@ -573,16 +580,16 @@ pub fn Route.resize(edit self, roads: Roads, size: NewSize) {
       and allows_resize(self, roads, @resized_stops(size), size.number))
   claim if old (is_awaited(@stops, size.number) and only_shrinks(@stops, size)) { succeeds }
 
-  if @find(size.number, :pickup) is none { fail Mismatch.aboard }
+  if @find(size.number, :pickup) is none { fail NotAwaited {} }
   stops = @resized_stops(size)
   proof shrinking_is_allowed(self, roads, stops, size)
-  if not has_room(@room, stops) { fail Mismatch.no_room }
+  if not has_room(@room, stops) { fail Misfit.no_room }
 
   before = @arrivals(roads)
   for at, time in arrivals(roads, @origin, @leaves, stops) {
     promise = stops[at].promise()
     if before[at] > promise and stops[at].ride.number == size.number { continue }
-    if time > max(promise, before[at]) { fail Mismatch.no_time }
+    if time > max(promise, before[at]) { fail Misfit.no_time }
   }
 
   @stops = stops

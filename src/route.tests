@@ -91,6 +91,14 @@ test "a missing rider loses both stops, and one who's aboard can't be missing" {
   expect outline(route) == "-1" and route.arrivals(one_road()) == [320]
 }
 
+test "a ride that's aboard, or isn't on the route, can't be removed or resized" {
+  var route = two_rides()
+  route.finish(1, :pickup, 70)
+  number = each(1, 3)
+  expect route.remove(number) fails NotAwaited {}
+  expect route.resize(one_road(), size(number, 2)) fails NotAwaited {}
+}
+
 test "a resized party keeps its place, and takes its new time at both stops" {
   var route = two_rides()
   route.resize(one_road(), size(2, 2, 1))
@@ -105,7 +113,7 @@ test "a party can't grow into the room of someone who's aboard, or who gets on l
   route.finish(1, :pickup, 90)
   before = copy route
   expect route.resize(one_road(), each(size(2, 3), size(2, 1, 1))) fails :no_room
-  expect route.resize(one_road(), size(1, 1)) fails :aboard
+  expect route.resize(one_road(), size(1, 1)) fails NotAwaited {}
   expect route == before
 }
 

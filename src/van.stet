@@ -1,11 +1,11 @@
 // A van's route, and the offers that are being held on it.
 import ./campus { Place, Roads, Seconds }
 import ./route {
-  Action, Mismatch, NewSize, Ride, Route, Spot, Stop, a_spot_needs_time,
-  leaving_later_is_never_sooner, adding_keeps_order, can_follow, earliest_start, is_no_later,
-  filters_combine, has_both_stops, is_added, is_on_time, is_awaited, allows_resize, stays_on_time,
-  only_shrinks, an_allowed_resize_does_no_harm, is_paired, is_resized, is_within, place_of,
-  rides_can_go, serves, delays_no_other_late_stop, with_ride,
+  Action, NewSize, Ride, Route, Spot, Stop, a_spot_needs_time, leaving_later_is_never_sooner,
+  adding_keeps_order, can_follow, earliest_start, is_no_later, filters_combine, has_both_stops,
+  is_added, is_on_time, is_awaited, allows_resize, stays_on_time, only_shrinks,
+  an_allowed_resize_does_no_harm, is_paired, is_resized, is_within, place_of, rides_can_go, serves,
+  delays_no_other_late_stop, with_ride,
 }
 import ./search { Wish, reaches }
 
@@ -315,6 +315,9 @@ pub fn Van.report(edit self, roads: Roads, report: Report, now: Int) -> Displace
   replan(edit @plan, edit @held, @route, roads)
 }
 
+// A party can't grow, because an offer would be left with no spot.
+pub data HeldForAnother {}
+
 // Changes the size of a party on the driver's list. Offers may move to make room for it, but none
 // is given up for that.
 pub fn Van.resize(edit self, roads: Roads, size: NewSize, now: Int) -> Displaced {
@@ -369,7 +372,7 @@ pub fn Van.resize(edit self, roads: Roads, size: NewSize, now: Int) -> Displaced
   proof filter_all(earlier, stop => route.stops.has(stop) or held.has(stop.ride.number))
   displaced = fit_offers(edit plan, edit held, route, roads, earlier)
   if not displaced.is_empty() and @route.stops.any(stop => stop.ride.would_grow(size)) {
-    fail Mismatch.held_for_another
+    fail HeldForAnother {}
   }
 
   @route = route

@@ -79,7 +79,7 @@ test "a party can't grow into the room or the time that an offer needs" {
   var van = busy_van()
   expect van.offer(ride(2, 2, 3, pickup_by: 149), 1, 1)
   before = copy van
-  expect van.resize(one_road(), each(size(1, 3), size(1, 1, 1)), 0) fails :held_for_another
+  expect van.resize(one_road(), each(size(1, 3), size(1, 1, 1)), 0) fails HeldForAnother {}
   expect van == before
 }
 

@@ -13,6 +13,9 @@ data Hold { van: Size, ride: Ride, accept_by: Int }
 data Booking { name: Text, wish: Wish, stage: Stage = :waiting, offer_count: Int = 0 }
 type Bookings = Map<Int, Booking>
 
+// The error for a change that a party may only ask for until it's picked up.
+const already_aboard = "that rider has already been picked up"
+
 // This and `requeue` run partway through a change, while the bookings and the vans disagree, so
 // they aren't given the whole Dispatch. Each returns what the students are to be told.
 fn end(edit bookings: Bookings, number: Int, outcome: Outcome) -> Output {

@@ -25,8 +25,11 @@ fn Dispatch.report(edit self, van: Size, report: Report) {
     fail Rejected { message: "a van's delays can't add up to more than a day" }
   }
 
-  displaced = @vans[van].report(@campus.roads, report, @now) catch mismatch {
-    fail Rejected { message: mismatch.message }
+  displaced = @vans[van].report(@campus.roads, report, @now) catch e {
+    match e {
+      Mismatch(mismatch) => fail Rejected { message: mismatch.message }
+      NotAwaited(_) => fail Rejected { message: already_aboard }
+    }
   }
 
   prove every number in displaced { offered_van(@bookings, number) == van }

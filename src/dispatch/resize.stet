@@ -1,6 +1,9 @@
 // Changing the size of a party whose ride has been accepted.
 part of dispatch
 
+const held_for_another =
+  "a party of that size would take the room or the time that's held for an offer"
+
 fn Dispatch.resize(edit self, number: Int, party: Room) {
   claim if fails { identical(self, old self) }
 
@@ -70,8 +73,12 @@ fn Dispatch.resize(edit self, number: Int, party: Room) {
     return @output.push(:resized(resized))
   }
 
-  displaced = @vans[van].resize(@campus.roads, size, @now) catch mismatch {
-    fail Rejected { message: mismatch.message }
+  displaced = @vans[van].resize(@campus.roads, size, @now) catch e {
+    match e {
+      Misfit(misfit) => fail Rejected { message: misfit.message }
+      HeldForAnother(_) => fail Rejected { message: held_for_another }
+      NotAwaited(_) => fail Rejected { message: already_aboard }
+    }
   }
 
   @bookings[number].wish.ride.party = party
@@ -101,7 +108,7 @@ fn Dispatch.awaited_ride(self, number: Int) -> Ride {
     :stranded => @stranded[number].ride
     :accepted(van, _) => {
       route = @vans[van].route
-      pickup = route.find(number, :pickup) else fail Rejected { message: Mismatch.aboard.message }
+      pickup = route.find(number, :pickup) else fail Rejected { message: already_aboard }
       route.stops[pickup].ride
     }
   }
