@@ -3,7 +3,7 @@
 // and sends its output.
 part dispatch/bookings, dispatch/requests, dispatch/searches, dispatch/offers, dispatch/cancel
 part dispatch/resize, dispatch/reports, dispatch/rescue, dispatch/clock, dispatch/follow_up
-part dispatch/closing, dispatch/terms, proofs/dispatch
+part dispatch/closing, dispatch/terms, theorems/dispatch, proofs/dispatch
 
 import ./campus { Campus, Count, Place, Roads, Room, day }
 import ./forecast { Forecast }

@@ -1,6 +1,6 @@
 // One van's list of stops. Only this module can change one, so the rules about seats, order and
 // promises are all here.
-part proofs/route
+part theorems/route, proofs/route
 
 import ./campus { Place, Roads, Room, Seconds, time_in }
 
@@ -145,24 +145,6 @@ pub spec fn is_on_time(roads: Roads, origin: Place, leaves: Int, stops: [Stop]) 
       :pickup => stops[at].ride.pickup_by
       :dropoff => stops[at].ride.arrive_by
     }
-  }
-}
-
-// Nobody relies on anyone else's stop to be on time: without it, every other stop is no later.
-pub proof fn skipping_makes_nobody_later(
-  roads: Roads,
-  origin: Place,
-  leaves: Int,
-  stops: [Stop],
-  skipped: Int,
-  at: Int,
-) {
-  require 0 <= skipped < stops.size and 0 <= at < stops.size - 1
-  claim arrival(roads, origin, leaves, stops.without(skipped), at)
-    <= arrival(roads, origin, leaves, stops, if at < skipped { at } else { at + 1 })
-
-  if at > 0 {
-    skipping_makes_nobody_later(roads, origin, leaves, stops, skipped, at - 1)
   }
 }
 

@@ -1,4 +1,6 @@
 // A van's route, and the offers that are being held on it.
+part van/rebuild, van/terms, proofs/van
+
 import ./campus { Place, Roads, Seconds }
 import ./route {
   Action, NewSize, Ride, Route, Spot, Stop, a_spot_needs_time, leaving_later_is_never_sooner,
@@ -53,68 +55,6 @@ pub type Van {
 // The rides that are on offer, by number, from the oldest offer to the newest.
 pub type Held = Map<Int, Ride>
 
-spec fn is_built_on(plan: Route, route: Route) -> Bool {
-  plan.room == route.room
-    and plan.origin == route.origin
-    and plan.leaves == route.leaves
-    and plan.stops.filter(stop => route.stops.has(stop)) == route.stops
-}
-
-// Whether what the plan adds to the route is just the held rides that aren't left out.
-spec fn has_offers(plan: [Stop], route: [Stop], held: Held, left_out: [Int]) -> Bool {
-  (every number, ride in held { left_out.has(number) or has_both_stops(plan, ride) })
-    and (every stop in plan {
-      route.has(stop)
-        or (held.get(stop.ride.number) == stop.ride and not left_out.has(stop.ride.number))
-    })
-}
-
-// Whether the plan is sound, and lacks only the held offers that are waiting to go back in.
-spec fn is_part_built(plan: Route, route: Route, roads: Roads, held: Held, waiting: [Int]) -> Bool {
-  is_built_on(plan, route)
-    and has_offers(plan.stops, route.stops, held, waiting)
-    and (route.stops.is_empty() or plan.stops.first() == route.stops.first())
-    and (plan.stops == route.stops or is_on_time(roads, plan.origin, plan.leaves, plan.stops))
-    and is_distinct(waiting)
-    and every number in waiting { held.has(number) }
-}
-
-// What's left of an earlier plan: the stops that are still on the route, or still on offer.
-spec fn rest_of(earlier: [Stop], route: [Stop], held: Held) -> [Stop] {
-  earlier.filter(stop => route.has(stop) or held.has(stop.ride.number))
-}
-
-// No ride is both accepted and on offer.
-spec fn are_apart(route: [Stop], held: Held) -> Bool {
-  (every number, ride in held { ride.number == number })
-    and (every stop in route { not held.has(stop.ride.number) })
-}
-
-// Whether an earlier plan has both stops of each held ride.
-spec fn remembers(earlier: [Stop], held: Held) -> Bool {
-  (every _, ride in held { has_both_stops(earlier, ride) })
-    and (every stop in earlier {
-      held.get(stop.ride.number) is none or held.get(stop.ride.number) == stop.ride
-    })
-}
-
-// Whether the ride could go at some spot in this route, with every promise kept.
-spec fn could_take(route: Route, roads: Roads, ride: Ride) -> Bool {
-  not serves(route.stops, ride.number) and any spot: Spot {
-    spot.dropoff <= route.stops.size
-      and (spot.pickup > 0 or route.stops.is_empty() or route.is_tentative)
-      and is_within(route.room, with_ride(route.stops, ride, spot))
-      and is_on_time(roads, route.origin, route.leaves, with_ride(route.stops, ride, spot))
-  }
-}
-
-// Each offer that was held is still held on the same terms, or else is among the displaced.
-pub spec fn accounts_for(before: Held, after: Held, displaced: [Int]) -> Bool {
-  (every number: Int {
-    after.get(number) == if displaced.has(number) { none } else { before.get(number) }
-  }) and (every number in displaced { before.has(number) })
-}
-
 // News of a van, from its driver or from a party that has canceled.
 pub type Report =
   | delayed(Seconds)
@@ -130,22 +70,6 @@ pub spec fn Report.ends(self, number: Int) -> Bool {
 
 // The held rides that a change has left no room for, by number.
 pub type Displaced = List<Int>
-
-pub spec fn is_distinct(numbers: [Int]) -> Bool {
-  every j in 0..numbers.size {
-    every i in 0..j { numbers[i] != numbers[j] }
-  }
-}
-
-// While a van holds an offer, its plan gets it to every stop by that stop's promise.
-pub spec fn Van.can_keep_offers(self, roads: Roads) -> Bool {
-  @held.is_empty() or is_on_time(roads, @plan.origin, @plan.leaves, @plan.stops)
-}
-
-// Whether the van is in service, and isn't late.
-pub spec fn Van.is_available(self, roads: Roads) -> Bool {
-  @is_in_service and is_on_time(roads, @plan.origin, @plan.leaves, @plan.stops)
-}
 
 pub fn Van.new(parked: Route) -> Van {
   proved require not parked.is_tentative
@@ -199,7 +123,7 @@ pub fn Van.release(edit self, roads: Roads, number: Int) {
     stop => @route.stops.has(stop) or @held.has(stop.ride.number),
     stop => stop.ride.number != number,
   )
-  _ = replan(edit @plan, edit @held, @route, roads)
+  _ = rebuild_plan(edit @plan, edit @held, @route, roads)
 }
 
 // Moves a held ride to the driver's route, at its spot in the plan.
@@ -225,7 +149,7 @@ pub fn Van.accept(edit self, roads: Roads, number: Int) -> Displaced {
   prove fits
   @held.retain((other, _) => other != number)
   @revision += 1
-  replan(edit @plan, edit @held, @route, roads)
+  rebuild_plan(edit @plan, edit @held, @route, roads)
 }
 
 pub fn Van.report(edit self, roads: Roads, report: Report, now: Int) -> Displaced {
@@ -312,7 +236,7 @@ pub fn Van.report(edit self, roads: Roads, report: Report, now: Int) -> Displace
   }
 
   @revision += 1
-  replan(edit @plan, edit @held, @route, roads)
+  rebuild_plan(edit @plan, edit @held, @route, roads)
 }
 
 // A party can't grow, because an offer would be left with no spot.
@@ -370,7 +294,7 @@ pub fn Van.resize(edit self, roads: Roads, size: NewSize, now: Int) -> Displaced
   var plan = route.to_plan(), held = copy @held
   earlier = @plan.resized_stops(size)
   proof filter_all(earlier, stop => route.stops.has(stop) or held.has(stop.ride.number))
-  displaced = fit_offers(edit plan, edit held, route, roads, earlier)
+  displaced = add_or_displace(edit plan, edit held, route, roads, earlier)
   if not displaced.is_empty() and @route.stops.any(stop => stop.ride.would_grow(size)) {
     fail HeldForAnother {}
   }
@@ -397,7 +321,7 @@ pub fn Van.catch_up(edit self, roads: Roads, now: Int) -> Displaced {
   spec has_no_offers = @held.is_empty()
   proof if has_no_offers { filter_all(@plan.stops, stop => @route.stops.has(stop)) }
   @revision += 1
-  replan(edit @plan, edit @held, @route, roads)
+  rebuild_plan(edit @plan, edit @held, @route, roads)
 }
 
 // Gives up every offer. The driver's list stays.
@@ -424,172 +348,3 @@ pub fn Van.clear_list(edit self, roads: Roads, now: Int) {
 }
 
 pub fn Van.enter_service(edit self) { @is_in_service = true }
-
-// A plan is the driver's route and the offers, so with no offers it's just the route.
-proof fn plan_is_all_kept(van: Van) {
-  claim rest_of(van.plan.stops, van.route.stops, van.held) == van.plan.stops
-  claim if van.held.is_empty() { van.plan.stops == van.route.stops }
-}
-
-// The driver can follow the plan with any of its offers, and without the others.
-proof fn offers_stand_alone(van: Van, roads: Roads, stays: fn(Int) -> Bool) {
-  require is_on_time(roads, van.plan.origin, van.plan.leaves, van.plan.stops)
-
-  spec rest = van.plan.stops.filter(stop => van.route.stops.has(stop) or stays(stop.ride.number))
-  claim can_follow(van.route, roads, rest)
-
-  spec gone = van.held.keys().filter(number => not stays(number))
-  rides_can_go(van.plan, roads, van.held, gone)
-  filter_same(
-    van.plan.stops,
-    stop => van.route.stops.has(stop) or stays(stop.ride.number),
-    stop => not gone.has(stop.ride.number),
-  )
-  filters_combine(
-    van.plan.stops,
-    stop => van.route.stops.has(stop) or stays(stop.ride.number),
-    stop => van.route.stops.has(stop),
-    stop => van.route.stops.has(stop),
-  )
-}
-
-// Builds the plan again from the route and the held rides.
-fn replan(edit plan: Route, edit held: Held, route: Route, roads: Roads) -> Displaced {
-  proved require remembers(plan.stops, held) and are_apart(route.stops, held)
-
-  // The offers are put back from the van's own last plan.
-  spec rest = rest_of(old plan.stops, route.stops, old held)
-  claim if can_follow(route, roads, rest) { result.is_empty() and plan.stops == rest }
-
-  earlier = replace(edit plan, route.to_plan())
-  fit_offers(edit plan, edit held, route, roads, earlier.stops)
-}
-
-// Adds the held rides to a plan that has just the route, where the earlier plan had them if it can.
-fn fit_offers(
-  edit plan: Route,
-  edit held: Held,
-  route: Route,
-  roads: Roads,
-  earlier: [Stop],
-) -> Displaced {
-  proved require plan == route.to_plan() and is_paired(earlier)
-  proved require remembers(earlier, held) and are_apart(route.stops, held)
-  claim is_built_on(plan, route) and has_offers(plan.stops, route.stops, held, [])
-  claim are_apart(route.stops, held)
-    and is_distinct(result)
-    and accounts_for(old held, held, result)
-  claim held.is_empty() or is_on_time(roads, plan.origin, plan.leaves, plan.stops)
-  claim plan.is_tentative == route.stops.is_empty()
-  claim route.stops.is_empty() or plan.stops.first() == route.stops.first()
-
-  // No offer is moved or withdrawn while the van can still follow what's left of its plan.
-  spec rest = rest_of(earlier, route.stops, old held)
-  claim if can_follow(route, roads, rest) { result.is_empty() and plan.stops == rest }
-
-  var waiting = restore_all(edit plan, roads, held, earlier)
-
-  // Behind a driver's next stop, an offer that has to move only gets the room that the rest leave.
-  if plan.has_next_stop() {
-    put_back(edit plan, edit waiting, route, roads, held, earlier, may_move: false)
-  }
-
-  put_back(edit plan, edit waiting, route, roads, held, earlier, may_move: true)
-  if not waiting.is_empty() { held.retain((number, _) => not waiting.has(number)) }
-  waiting
-}
-
-// Puts all the offers back just as they were, if they fit. If not, returns them, oldest first.
-fn restore_all(edit plan: Route, roads: Roads, held: Held, earlier: [Stop]) -> List<Int> {
-  proved require is_paired(earlier) and remembers(earlier, held) and are_apart(plan.stops, held)
-  claim is_part_built(plan, old plan, roads, held, result)
-  claim plan.is_tentative == old plan.is_tentative
-  spec rest = rest_of(earlier, old plan.stops, held)
-  claim if can_follow(old plan, roads, rest) { result.is_empty() and plan.stops == rest }
-
-  if held.is_empty() { return [] }
-  numbers = Set.of(held.keys())
-  proof filter_same(
-    earlier,
-    stop => plan.stops.has(stop) or numbers.has(stop.ride.number),
-    stop => plan.stops.has(stop) or held.has(stop.ride.number),
-  )
-
-  if plan.restore(roads, earlier, numbers) { [] } else { held.keys() }
-}
-
-// Puts each waiting offer that fits back in the plan, oldest first, and leaves the others waiting.
-fn put_back(
-  edit plan: Route,
-  edit waiting: List<Int>,
-  route: Route,
-  roads: Roads,
-  held: Held,
-  earlier: [Stop],
-  may_move: Bool,
-) {
-  proved require are_apart(route.stops, held) and is_part_built(plan, route, roads, held, waiting)
-  proved require route.stops.is_empty() or not plan.is_tentative
-  claim is_part_built(plan, route, roads, held, waiting)
-  claim plan.is_tentative == old plan.is_tentative
-  claim if (old waiting).is_empty() { waiting.is_empty() and plan.stops == old plan.stops }
-
-  var at = 0
-  while at < waiting.size {
-    invariant is_part_built(plan, route, roads, held, waiting)
-
-    ride = held[waiting[at]]
-    spec before = plan.stops
-    if not place(edit plan, roads, ride, earlier, may_move) {
-      at += 1
-      continue
-    }
-
-    proof adding_keeps_order(route.stops, before, plan.stops, ride)
-    _ = waiting.remove(at)
-  }
-}
-
-// Puts a ride where it was in the earlier plan, or else moves it to the best spot that keeps every
-// promise.
-fn place(edit target: Route, roads: Roads, ride: Ride, earlier: [Stop], may_move: Bool) -> Bool {
-  claim if may_move and not result { not could_take(old target, roads, ride) }
-  claim target.room == old target.room
-    and target.origin == old target.origin
-    and target.leaves == old target.leaves
-  claim target.is_tentative == old target.is_tentative
-  claim if (old target).has_next_stop() { target.stops.first() == (old target.stops).first() }
-  claim if result {
-    is_added(old target.stops, target.stops, ride)
-  } else {
-    target.stops == old target.stops
-  }
-
-  claim if result {
-    is_on_time(roads, target.origin, target.leaves, target.stops)
-  }
-
-  if same_spot(target, earlier, ride.number) is some(spot) and target.insert(roads, ride, spot) {
-    return true
-  }
-
-  if not may_move { return false }
-  wish = Wish { ride, longest_ride: ride.arrive_by - target.leaves }
-  fit = search.best_fit(target, roads, wish) else return false
-  target.insert(roads, ride, fit.spot)
-}
-
-// Where the ride was among the target's stops. There's no such spot once their order has changed.
-fn same_spot(target: Route, earlier: [Stop], number: Int) -> Spot? {
-  var pickup = 0, dropoff = 0, passed = 0
-  for stop in earlier {
-    if stop.ride.number == number {
-      if stop.action is :pickup { pickup = passed }
-      dropoff = passed
-    } else if target.stops.get(passed) == stop {
-      passed += 1
-    }
-  }
-
-  if passed == target.stops.size { Spot { pickup, dropoff } } else { none }
-}
