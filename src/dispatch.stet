@@ -9,7 +9,7 @@ import ./campus { Campus, Count, Place, Roads, Room, day }
 import ./forecast { Forecast }
 import ./messages { Outcome, Output, Rejected, stamp }
 import ./route {
-  Misfit, Mismatch, NewSize, NotAwaited, is_awaited, Ride, Route, Spot, Stop, a_spot_needs_room,
+  Misfit, NewSize, NotAwaited, is_awaited, Ride, Route, Spot, Stop, a_spot_needs_room,
   a_spot_needs_time, drive, is_added, is_no_later, is_resized, stays_on_time, only_shrinks,
   is_on_time, serves, delays_no_other_late_stop, with_ride,
 }
@@ -87,7 +87,7 @@ pub type Dispatch {
   // Only the end of the input lets the night end with rides left.
   claim every method except [end_input] { (@phase is :cut_off) == (old @phase is :cut_off) }
   // An accepted ride stays accepted, but for what `handle` and its helpers say.
-  claim every method except [read, handle, cancel, report, break_down, shut_down] {
+  claim every method except [read, handle, cancel, take_off_list, report, break_down, shut_down] {
     every number: Int {
       if is_owed(old @bookings, number) { is_owed(@bookings, number) }
     }
@@ -97,6 +97,7 @@ pub type Dispatch {
     read,
     handle,
     cancel,
+    take_off_list,
     resize,
     report,
     enter_service,
@@ -107,7 +108,15 @@ pub type Dispatch {
   ] {
     identical(@stranded, old @stranded) and frees_no_van(old @vans, @vans, @campus.roads)
   }
-  claim every method except [handle, cancel, resize, report, enter_service, break_down] {
+  claim every method except [
+    handle,
+    cancel,
+    take_off_list,
+    resize,
+    report,
+    enter_service,
+    break_down,
+  ] {
     if (old self).has_nobody_to_rescue() { @has_nobody_to_rescue() }
   }
   // Drivers' lists are left alone, but for what `handle`, `resize` and `rescue` say, until the
@@ -118,6 +127,7 @@ pub type Dispatch {
     accept,
     add_to_list,
     cancel,
+    take_off_list,
     resize,
     report,
     break_down,

@@ -36,12 +36,12 @@ pub type Van {
     every stop in @route.stops { (old @route.stops).has(stop) }
   }
   // Only a driver's report, a cancellation or a breakdown takes a stop away, or changes the next
-  // one. `report` says which.
-  claim every method except [report, resize, clear_list] {
+  // one. `report` and `cancel` say which.
+  claim every method except [report, cancel, resize, clear_list] {
     (every stop in old @route.stops { @route.stops.has(stop) })
       and ((old @route.stops).is_empty() or @route.stops.first() == (old @route.stops).first())
   }
-  claim every method except [accept, report, resize, clear_list] {
+  claim every method except [accept, report, cancel, resize, clear_list] {
     @route.stops == old @route.stops
   }
   claim every method { @route.room == old @route.room }
@@ -55,18 +55,13 @@ pub type Van {
 // The rides that are on offer, by number, from the oldest offer to the newest.
 pub type Held = Map<Int, Ride>
 
-// News of a van, from its driver or from a party that has canceled.
+// News of a van, from its driver or its tracker.
 pub type Report =
   | delayed(Seconds)
   | passing(Place)
   | starting(Place)
   | finished(number: Int, Action)
   | missing(number: Int)
-  | canceled(number: Int)
-
-pub spec fn Report.ends(self, number: Int) -> Bool {
-  self is :finished(ended, :dropoff) | :missing(ended) | :canceled(ended) and ended == number
-}
 
 // The held rides that a change has left no room for, by number.
 pub type Displaced = List<Int>
@@ -153,75 +148,39 @@ pub fn Van.accept(edit self, roads: Roads, number: Int) -> Displaced {
 }
 
 pub fn Van.report(edit self, roads: Roads, report: Report, now: Int) -> Displaced {
-  // A report takes away the stops that it's about, and no others.
-  claim if report is :delayed(_) | :passing(_) | :starting(_) {
-    succeeds and @route.stops == old @route.stops
-  }
-
-  claim if succeeds and report is :finished(number, action) {
-    any at, stop in old @route.stops {
-      stop.ride.number == number
-        and stop.action == action
-        and @route.stops == (old @route.stops).without(at)
-    }
-  }
-
-  claim if succeeds and report is :missing(number) | :canceled(number) {
-    @route.stops == (old @route.stops).filter(stop => stop.ride.number != number)
-  }
-
-  // A ride leaves the van when it's dropped off, missing or canceled, and leaves no stop behind.
+  // What each report does to the driver's route.
   claim if succeeds {
-    every number: Int {
-      if report.ends(number) {
-        serves(old @route.stops, number) and not serves(@route.stops, number)
-      } else {
-        serves(@route.stops, number) == serves(old @route.stops, number)
-      }
+    match report {
+      :delayed(seconds) => is_delayed(old @route, @route, seconds)
+      :passing(place) => is_located(old @route, @route, place, now)
+      :starting(place) => has_set_off(old @route, @route, place, now)
+      :finished(number, action) => has_made_stop(old @route, @route, number, action, now)
+      :missing(number) => has_lost_rider(old @route, @route, number, now)
     }
   }
 
-  // A van that was known to be at its next stop, and still is, might as well have no tracker.
-  spec is_still_at_stop = report is :passing(seen)
-    and seen == old @route.origin
-    and (old @route.stops).first() is some(next)
-    and place_of(next) == seen
-  claim if is_still_at_stop { @route == old @route }
-  claim if is_still_at_stop and (old self).can_keep_offers(roads) {
+  // A position: a van that's still at its next stop keeps its offers just as they were.
+  claim if report is :passing(place)
+      and is_still_at_next_stop(old @route, place)
+      and (old self).can_keep_offers(roads) {
     succeeds and result.is_empty() and @plan == old @plan
   } by {
     plan_is_all_kept(old self)
     plan_is_all_kept(self)
   }
 
-  // Any other van that hasn't moved keeps what's left of its delay. Other sightings end the delay.
-  claim if report is :passing(place) | :starting(place) { @route.origin == place }
-  claim if report is :canceled(_) { @route.origin == old @route.origin }
-  claim if succeeds and not is_still_at_stop {
-    match report {
-      :delayed(seconds) => @route.leaves == old @route.leaves + seconds
-      :passing(place) if place == old @route.origin => @route.leaves == max(old @route.leaves, now)
-      :passing(_) | :starting(_) | :finished(_, _) | :missing(_) => @route.leaves == now
-      :canceled(_) => @route.leaves == max(old @route.leaves, earliest_start(@route, roads, now))
-    }
-  }
-
-  // The harm that mustn't happen: a rider is told to expect a van sooner, though it hasn't moved.
+  // A position or a delay: no rider is told to expect a van sooner, though it hasn't moved.
   claim if report is :delayed(_) | :passing(_) and @route.origin == old @route.origin {
-    every at in 0..@route.stops.size {
-      reaches(@route, roads, @route.stops, at) >= reaches(old @route, roads, @route.stops, at)
-    }
+    is_no_sooner(@route, old @route, roads)
   }
 
-  // A party that isn't aboard can always cancel, and that makes nobody later.
-  claim if report is :canceled(number) { succeeds == is_awaited(old @route.stops, number) }
-
-  claim if succeeds and (old @route).is_up_to_date(roads, now) {
-    @route.is_up_to_date(roads, now)
-      and (report is not :canceled(_) or is_no_later(@route, old @route, roads))
+  // Any report: only one on a stop can be refused, and only a ride that it ends leaves the van.
+  claim if fails { report.is_on_a_stop() and identical(self, old self) }
+  claim if succeeds {
+    only_loses(old @route.stops, @route.stops, report.ended_ride())
   }
 
-  claim if fails { identical(self, old self) }
+  claim if succeeds and (old @route).is_up_to_date(roads, now) { @route.is_up_to_date(roads, now) }
   claim if succeeds {
     @can_keep_offers(roads) and is_distinct(result) and accounts_for(old @held, @held, result)
   }
@@ -232,9 +191,33 @@ pub fn Van.report(edit self, roads: Roads, report: Report, now: Int) -> Displace
     :starting(place) => @route.set_off(place, now)
     :finished(number, action) => @route.finish(number, action, now)
     :missing(number) => @route.abandon(number, now)
-    :canceled(number) => @route.cancel(roads, number, now)
   }
 
+  @revision += 1
+  rebuild_plan(edit @plan, edit @held, @route, roads)
+}
+
+// Takes a ride off the driver's list. The van stays where it was, and keeps its delay.
+pub fn Van.cancel(edit self, roads: Roads, number: Int, now: Int) -> Displaced {
+  claim if succeeds {
+    @route.stops == (old @route.stops).filter(stop => stop.ride.number != number)
+      and only_loses(old @route.stops, @route.stops, number)
+      and @route.origin == old @route.origin
+      and @route.leaves == max(old @route.leaves, earliest_start(@route, roads, now))
+  }
+
+  // A party that isn't aboard can always cancel, and that makes nobody later.
+  claim succeeds == is_awaited(old @route.stops, number)
+  claim if succeeds and (old @route).is_up_to_date(roads, now) {
+    @route.is_up_to_date(roads, now) and is_no_later(@route, old @route, roads)
+  }
+
+  claim if fails { identical(self, old self) }
+  claim if succeeds {
+    @can_keep_offers(roads) and is_distinct(result) and accounts_for(old @held, @held, result)
+  }
+
+  @route.cancel(roads, number, now)
   @revision += 1
   rebuild_plan(edit @plan, edit @held, @route, roads)
 }

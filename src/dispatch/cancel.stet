@@ -22,10 +22,38 @@ fn Dispatch.cancel(edit self, number: Int) {
 
   match @bookings[number].stage {
     :waiting | :offered(_) => @release(number, :canceled)
-    :accepted(van, _) => @report(van, :canceled(number))
+    :accepted(van, _) => @take_off_list(van, number)
     :stranded => {
       @stranded.retain((other, _) => other != number)
       @output.push(end(edit @bookings, number, :canceled))
     }
   }
+}
+
+fn Dispatch.take_off_list(edit self, van: Size, number: Int) {
+  proved require accepted_van(@bookings, number) == van
+  claim succeeds == is_awaited((old @vans)[van].route.stops, number)
+  claim if fails { identical(self, old self) }
+  claim adds_no_stops(old @vans, @vans)
+  claim every at, other in old @vans { at == van or @vans[at].route == other.route }
+  claim every other: Int {
+    if other != number and is_owed(old @bookings, other) { is_owed(@bookings, other) }
+  }
+
+  claim if succeeds {
+    not @bookings.has(number)
+      and @vans[van].route.stops
+        == (old @vans)[van].route.stops.filter(stop => stop.ride.number != number)
+      and is_no_later(@vans[van].route, (old @vans)[van].route, @campus.roads)
+  }
+
+  displaced = @vans[van].cancel(@campus.roads, number, @now) catch NotAwaited(_) {
+    fail Rejected { message: already_aboard }
+  }
+
+  @output.push(end(edit @bookings, number, :canceled))
+  withdrawals = requeue(edit @bookings, edit @queue, displaced)
+  proof one_van_changed(old @vans, old @bookings, @vans, @bookings, van)
+  @announce(van, has_new_stops: true)
+  @output.append(withdrawals)
 }

@@ -6,57 +6,46 @@ fn Dispatch.report(edit self, van: Size, report: Report) {
   claim if report is :delayed(_) | :passing(_) | :starting(_) { has_same_lists(old @vans, @vans) }
   claim every at, other in old @vans { at == van or @vans[at].route == other.route }
   claim every number: Int {
-    if is_owed(old @bookings, number) and not report.ends(number) { is_owed(@bookings, number) }
+    if is_owed(old @bookings, number) and report.ended_ride() != number {
+      is_owed(@bookings, number)
+    }
   }
 
   claim if fails { identical(self, old self) }
-  claim if report is :canceled(number) and van < @vans.size {
-    succeeds == is_awaited((old @vans)[van].route.stops, number)
-  }
-
-  claim if succeeds and report is :canceled(number) {
-    not @bookings.has(number)
-      and @vans[van].route.stops
-        == (old @vans)[van].route.stops.filter(stop => stop.ride.number != number)
-      and is_no_later(@vans[van].route, (old @vans)[van].route, @campus.roads)
-  }
 
   if report is :delayed(seconds) and @vans[van].route.leaves + seconds > @now + day {
     fail Rejected { message: "a van's delays can't add up to more than a day" }
   }
 
-  displaced = @vans[van].report(@campus.roads, report, @now) catch e {
-    match e {
-      Mismatch(mismatch) => fail Rejected { message: mismatch.message }
-      NotAwaited(_) => fail Rejected { message: already_aboard }
-    }
+  displaced = @vans[van].report(@campus.roads, report, @now) catch mismatch {
+    fail Rejected { message: mismatch.message }
   }
 
   prove every number in displaced { offered_van(@bookings, number) == van }
-  prove if report is :finished(number, :dropoff) | :missing(number) | :canceled(number) {
-    report.ends(number) and accepted_van(@bookings, number) == van
+  prove if report is :finished(number, :dropoff) | :missing(number) {
+    report.ended_ride() == number and accepted_van(@bookings, number) == van
   }
 
   match report {
     :finished(number, :dropoff) => @output.push(end(edit @bookings, number, :arrived))
     :missing(number) => @output.push(end(edit @bookings, number, :no_show))
-    :canceled(number) => @output.push(end(edit @bookings, number, :canceled))
     :finished(_, :pickup) | :delayed(_) | :passing(_) | :starting(_) => {}
   }
 
   prove every number: Int {
-    @bookings.get(number) == if report.ends(number) { none } else { (old @bookings).get(number) }
+    @bookings.get(number)
+      == if report.ended_ride() == number { none } else { (old @bookings).get(number) }
   }
 
   prove every stop in @vans[van].route.stops {
-    not report.ends(stop.ride.number)
+    report.ended_ride() != stop.ride.number
       and not displaced.has(stop.ride.number)
       and accepted_van(@bookings, stop.ride.number) == van
   }
 
   withdrawals = requeue(edit @bookings, edit @queue, displaced)
   proof one_van_changed(old @vans, old @bookings, @vans, @bookings, van)
-  @announce(van, has_new_stops: report is :finished(_, _) | :missing(_) | :canceled(_))
+  @announce(van, has_new_stops: report is :finished(_, _) | :missing(_))
   @output.append(withdrawals)
 }
 

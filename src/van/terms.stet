@@ -78,3 +78,60 @@ pub spec fn Van.can_keep_offers(self, roads: Roads) -> Bool {
 pub spec fn Van.is_available(self, roads: Roads) -> Bool {
   @is_in_service and is_on_time(roads, @plan.origin, @plan.leaves, @plan.stops)
 }
+
+pub spec fn Report.is_on_a_stop(self) -> Bool { self is :finished(_, _) | :missing(_) }
+
+// A ride ends when its party is dropped off, or is missing.
+pub spec fn Report.ended_ride(self) -> Int? {
+  if self is :finished(number, :dropoff) | :missing(number) { number } else { none }
+}
+
+// Whether this ride, if there is one, has left the list with no stop behind, and no other has left
+// it or joined it.
+pub spec fn only_loses(before: [Stop], after: [Stop], lost: Int?) -> Bool {
+  every number: Int {
+    if lost == number {
+      serves(before, number) and not serves(after, number)
+    } else {
+      serves(after, number) == serves(before, number)
+    }
+  }
+}
+
+spec fn is_delayed(before: Route, after: Route, seconds: Seconds) -> Bool {
+  after.stops == before.stops and after.leaves == before.leaves + seconds
+}
+
+spec fn has_set_off(before: Route, after: Route, place: Place, leaves: Int) -> Bool {
+  after.stops == before.stops and after.origin == place and after.leaves == leaves
+}
+
+// A van that's still at its next stop might as well have no tracker. Any other van that hasn't
+// moved keeps what's left of its delay.
+spec fn is_located(before: Route, after: Route, place: Place, now: Int) -> Bool {
+  if is_still_at_next_stop(before, place) { return after == before }
+  leaves = if place == before.origin { max(before.leaves, now) } else { now }
+  has_set_off(before, after, place, leaves)
+}
+
+spec fn is_still_at_next_stop(route: Route, seen: Place) -> Bool {
+  seen == route.origin and route.stops.first() is some(next) and place_of(next) == seen
+}
+
+// Just that stop goes, and any delay is over.
+spec fn has_made_stop(before: Route, after: Route, number: Int, action: Action, now: Int) -> Bool {
+  after.leaves == now and any at, stop in before.stops {
+    stop.ride.number == number and stop.action == action and after.stops == before.stops.without(at)
+  }
+}
+
+// Just that ride's stops go, and any delay is over.
+spec fn has_lost_rider(before: Route, after: Route, number: Int, now: Int) -> Bool {
+  after.leaves == now and after.stops == before.stops.filter(stop => stop.ride.number != number)
+}
+
+spec fn is_no_sooner(after: Route, before: Route, roads: Roads) -> Bool {
+  every at in 0..after.stops.size {
+    reaches(after, roads, after.stops, at) >= reaches(before, roads, after.stops, at)
+  }
+}
