@@ -619,7 +619,7 @@ fn Night.plans_before_rescue(self, vans_before: [Van]) -> List<Route> {
     var plan = copy @worker.vans[van].plan
     for party in @stranded {
       number = @wishes[party.name].ride.number
-      if plan.find(number, :pickup) is not none { plan.remove(number) }
+      if plan.find(number, :pickup) is not none { _ = plan.remove(number) }
     }
 
     plan

@@ -411,14 +411,12 @@ pub fn Route.abandon(edit self, number: Int, now: Int) {
 
   claim every stop in old @stops { stop.ride.number == number or @stops.has(stop) }
 
-  pickup = @find(number, :pickup) else fail Mismatch.no_such_stop
-  place = @stops[pickup].place()
-  @remove(number) catch NotAwaited(_) { panic("its pickup has just been found") }
-  @set_off(place, now)
+  ride = @remove(number) catch NotAwaited(_) { fail Mismatch.no_such_stop }
+  @set_off(ride.from, now)
 }
 
-// Takes both of a ride's stops off the list, and leaves the van as it was.
-pub fn Route.remove(edit self, number: Int) {
+// Takes both of a ride's stops off the list and returns it. The van stays as it was.
+pub fn Route.remove(edit self, number: Int) -> Ride {
   claim succeeds == is_awaited(old @stops, number)
   claim if fails { identical(self, old self) }
   claim if succeeds {
@@ -432,7 +430,7 @@ pub fn Route.remove(edit self, number: Int) {
   proof removal_frees_room(@room, @stops, pickup, dropoff)
   proof removal_is_filter(@stops, number, pickup, dropoff)
   _ = @stops.remove(dropoff)
-  _ = @stops.remove(pickup)
+  @stops.remove(pickup).ride
 }
 
 // The van may be left parked, or overdue at its new next stop.
@@ -447,7 +445,7 @@ pub fn Route.cancel(edit self, roads: Roads, number: Int, now: Int) {
 
   claim if succeeds and (old self).is_up_to_date(roads, now) { is_no_later(self, old self, roads) }
 
-  @remove(number)
+  _ = @remove(number)
   @catch_up(roads, now)
   proof canceling_makes_nobody_later(old self, self, roads, number, now)
 }
