@@ -16,8 +16,8 @@ type Bookings = Map<Int, Booking>
 // The error for a change that a party may only ask for until it's picked up.
 const already_aboard = "that rider has already been picked up"
 
-// This and `requeue` run partway through a change, while the bookings and the vans disagree, so
-// they aren't given the whole Dispatch. Each returns what the students are to be told.
+// This runs partway through a change, while the bookings and the vans disagree, so it can't be
+// given the whole Dispatch. It returns what the student is to be told.
 fn end(edit bookings: Bookings, number: Int, outcome: Outcome) -> Output {
   booking = bookings.swap_remove(number) else panic("a ride only ends once")
   :ended(messages.Ending { ride: booking.name, outcome })

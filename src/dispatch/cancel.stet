@@ -52,8 +52,6 @@ fn Dispatch.take_off_list(edit self, van: Size, number: Int) {
   }
 
   @output.push(end(edit @bookings, number, :canceled))
-  withdrawals = requeue(edit @bookings, edit @queue, displaced)
-  proof one_van_changed(old @vans, old @bookings, @vans, @bookings, van)
-  @announce(van, has_new_stops: true)
-  @output.append(withdrawals)
+  @output += follow_up(edit @bookings, edit @queue, @campus, @vans, van, :stops_changed, displaced)
+  proof follow_up_restores_agreement(old self, @vans, @bookings, van, displaced, number)
 }

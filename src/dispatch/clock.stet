@@ -35,7 +35,6 @@ fn Dispatch.catch_up(edit self, van: Size, now: Int) {
   }
 
   displaced = @vans[van].catch_up(@campus.roads, now)
-  @output.append(requeue(edit @bookings, edit @queue, displaced))
-  proof one_van_changed(old @vans, old @bookings, @vans, @bookings, van)
-  @announce(van, has_new_stops: false)
+  @output += follow_up(edit @bookings, edit @queue, @campus, @vans, van, :time_passed, displaced)
+  proof follow_up_restores_agreement(old self, @vans, @bookings, van, displaced, none)
 }

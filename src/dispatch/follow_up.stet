@@ -1,6 +1,33 @@
 // What follows a change to a van.
 part of dispatch
 
+type Change = time_passed | times_changed | stops_changed | left_service
+
+// Every change to a van that may move an estimate or displace an offer ends here. Like `end`, it
+// runs partway through that change, and returns what the students and the driver are to be told.
+fn follow_up(
+  edit bookings: Bookings,
+  edit queue: Deque<Int>,
+  campus: Campus,
+  vans: [Van],
+  van: Size,
+  change: Change,
+  displaced: Displaced,
+) -> List<Output> {
+  proved require is_distinct(displaced) and is_distinct(queue.items())
+  proved require every number in displaced { not queue.items().has(number) }
+  claim queue.items() == displaced + (old queue).items() and is_distinct(queue.items())
+  claim every number: Int { is_followed_up(old bookings, bookings, displaced, number) }
+
+  withdrawals = requeue(edit bookings, edit queue, displaced)
+  if change is :left_service { return withdrawals }  // No estimate has moved.
+
+  news = announce(edit bookings, campus, van, vans[van].route, change is :stops_changed)
+
+  // The two orders are both meant, and NOTES.md gives them.
+  if change is :time_passed { withdrawals + news } else { news + withdrawals }
+}
+
 // Students who lost their offers go to the front of the queue.
 fn requeue(edit bookings: Bookings, edit queue: Deque<Int>, displaced: Displaced) -> List<Output> {
   proved require is_distinct(displaced) and is_distinct(queue.items())
@@ -28,31 +55,27 @@ fn requeue(edit bookings: Bookings, edit queue: Deque<Int>, displaced: Displaced
   withdrawals
 }
 
-// Sends the estimates that have moved, and the driver's list if it or any of those has changed.
-fn Dispatch.announce(edit self, van: Size, has_new_stops: Bool) {
-  claim identical(self, Dispatch { ..old self, bookings: @bookings, output: @output })
-  claim every number: Int { @bookings.has(number) == (old @bookings).has(number) }
-  claim every number, booking in @bookings {
-    (old @bookings).get(number) is some(earlier)
-      and (booking == earlier
-        or (booking.stage is :accepted(_, _) and earlier.stage is :accepted(_, _)))
-  }
+// Returns the estimates that have moved, and the driver's list if it or any of those has changed.
+fn announce(
+  edit bookings: Bookings,
+  campus: Campus,
+  van: Size,
+  route: Route,
+  has_new_stops: Bool,
+) -> List<Output> {
+  claim every number: Int { is_followed_up(old bookings, bookings, [], number) }
 
-  claim @output.starts_with(old @output)
-
-  route = @vans[van].route
-  times = route.arrivals(@campus.roads)
-  var has_news = has_new_stops
+  times = route.arrivals(campus.roads)
+  var news = List<Output>()
   for number, latest in forecast.for_each_ride(route.stops, times) {
-    edit booking = @bookings[number]
-    if booking.stage is :accepted(_, some(told))
-        and not latest.is_news(told, @campus.policy.update_seconds) {
+    edit booking = bookings[number]
+    :accepted(own_van, told) = booking.stage else panic("a ride on a list has been accepted")
+    if told is some(earlier) and not latest.is_news(earlier, campus.policy.update_seconds) {
       continue
     }
 
-    has_news = true
-    booking.stage = :accepted(van, latest)
-    @output.push(:estimate(messages.Estimate {
+    booking.stage = :accepted(own_van, latest)
+    news.push(:estimate(messages.Estimate {
       ride: booking.name,
       pickup_at: latest.pickup_at.map(stamp),
       arrive_at: stamp(latest.arrive_at),
@@ -60,17 +83,19 @@ fn Dispatch.announce(edit self, van: Size, has_new_stops: Bool) {
     }))
   }
 
-  if has_news {
-    stops = List.filled_by(times.size, at => @listed(route.stops[at], times[at]))
-    @output.push(:stops(messages.StopList { van: @campus.vehicles[van].name, stops }))
+  if has_new_stops or not news.is_empty() {
+    stops = List.filled_by(times.size, at => listed(bookings, campus, route.stops[at], times[at]))
+    news.push(:stops(messages.StopList { van: campus.vehicles[van].name, stops }))
   }
+
+  news
 }
 
-fn Dispatch.listed(self, stop: Stop, time: Int) -> messages.ListedStop {
+fn listed(bookings: Bookings, campus: Campus, stop: Stop, time: Int) -> messages.ListedStop {
   messages.ListedStop {
     action: stop.action,
-    ride: @bookings[stop.ride.number].name,
-    place: @campus.places[stop.place()],
+    ride: bookings[stop.ride.number].name,
+    place: campus.places[stop.place()],
     seats: stop.ride.party.seats,
     wheelchairs: stop.ride.party.wheelchairs,
     at: stamp(time),

@@ -99,46 +99,11 @@ fn Dispatch.add_to_list(edit self, number: Int, hold: Hold) {
 
   claim @now == old @now
 
-  displaced = @vans[hold.van].accept(@campus.roads, number)
-  withdrawals = requeue(edit @bookings, edit @queue, displaced)
-  @bookings[number].stage = :accepted(hold.van, none)
-
-  // These steps make the proof much quicker.
-  prove every other: Int {
-    other == number or displaced.has(other) or @bookings.get(other) == (old @bookings).get(other)
-  }
-
-  prove has_only_its_own((old @vans)[hold.van], hold.van, old @bookings)
-  prove every other in displaced { offered_van(old @bookings, other) == hold.van }
-  prove every other, _ in @vans[hold.van].held {
-    other != number and not displaced.has(other) and offered_van(old @bookings, other) == hold.van
-  }
-
-  prove every stop in (old @vans)[hold.van].route.stops {
-    stop.ride.number != number
-      and not displaced.has(stop.ride.number)
-      and accepted_van(@bookings, stop.ride.number) == hold.van
-  }
-
-  prove serves(@vans[hold.van].route.stops, number)
-  prove every other: Int {
-    if serves((old @vans)[hold.van].route.stops, other) {
-      serves(@vans[hold.van].route.stops, other)
-    }
-  }
-
-  prove every other: Int {
-    booked_size(@bookings, other) == booked_size(old @bookings, other)
-  }
-
-  prove booked_size(old @bookings, number) == hold.ride.party
-  prove every stop in @vans[hold.van].route.stops {
-    booked_size(old @bookings, stop.ride.number) == stop.ride.party
-  }
-
-  proof one_van_changed(old @vans, old @bookings, @vans, @bookings, hold.van)
-  @announce(hold.van, has_new_stops: true)
-  @output.append(withdrawals)
+  van = hold.van
+  displaced = @vans[van].accept(@campus.roads, number)
+  @bookings[number].stage = :accepted(van, none)
+  @output += follow_up(edit @bookings, edit @queue, @campus, @vans, van, :stops_changed, displaced)
+  proof follow_up_restores_agreement(old self, @vans, @bookings, van, displaced, number)
 }
 
 fn Dispatch.decline(edit self, number: Int) {

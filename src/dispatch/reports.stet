@@ -21,32 +21,27 @@ fn Dispatch.report(edit self, van: Size, report: Report) {
     fail Rejected { message: mismatch.message }
   }
 
-  prove every number in displaced { offered_van(@bookings, number) == van }
-  prove if report is :finished(number, :dropoff) | :missing(number) {
-    report.ended_ride() == number and accepted_van(@bookings, number) == van
-  }
-
   match report {
     :finished(number, :dropoff) => @output.push(end(edit @bookings, number, :arrived))
     :missing(number) => @output.push(end(edit @bookings, number, :no_show))
     :finished(_, :pickup) | :delayed(_) | :passing(_) | :starting(_) => {}
   }
 
-  prove every number: Int {
-    @bookings.get(number)
-      == if report.ended_ride() == number { none } else { (old @bookings).get(number) }
+  change: Change = if report is :finished(_, _) | :missing(_) {
+    :stops_changed
+  } else {
+    :times_changed
   }
 
-  prove every stop in @vans[van].route.stops {
-    report.ended_ride() != stop.ride.number
-      and not displaced.has(stop.ride.number)
-      and accepted_van(@bookings, stop.ride.number) == van
-  }
-
-  withdrawals = requeue(edit @bookings, edit @queue, displaced)
-  proof one_van_changed(old @vans, old @bookings, @vans, @bookings, van)
-  @announce(van, has_new_stops: report is :finished(_, _) | :missing(_))
-  @output.append(withdrawals)
+  @output += follow_up(edit @bookings, edit @queue, @campus, @vans, van, change, displaced)
+  proof follow_up_restores_agreement(
+    old self,
+    @vans,
+    @bookings,
+    van,
+    displaced,
+    report.ended_ride(),
+  )
 }
 
 fn Dispatch.leave_service(edit self, van: Size) {
@@ -56,8 +51,8 @@ fn Dispatch.leave_service(edit self, van: Size) {
   if not @vans[van].is_in_service { return }
   @announce_service(van, in_service: false)
   displaced = @vans[van].leave_service()
-  @output.append(requeue(edit @bookings, edit @queue, displaced))
-  proof one_van_changed(old @vans, old @bookings, @vans, @bookings, van)
+  @output += follow_up(edit @bookings, edit @queue, @campus, @vans, van, :left_service, displaced)
+  proof follow_up_restores_agreement(old self, @vans, @bookings, van, displaced, none)
 }
 
 fn Dispatch.enter_service(edit self, van: Size, place: Place) {

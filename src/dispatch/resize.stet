@@ -82,22 +82,9 @@ fn Dispatch.resize(edit self, number: Int, party: Room) {
   }
 
   @bookings[number].wish.ride.party = party
-  prove every other in displaced { offered_van(old @bookings, other) == van }
-  withdrawals = requeue(edit @bookings, edit @queue, displaced)
-
-  // These steps make the proof much quicker.
-  prove every other: Int {
-    displaced.has(other) or accepted_van(@bookings, other) == accepted_van(old @bookings, other)
-  }
-
-  prove every stop in @vans[van].route.stops {
-    accepted_van(old @bookings, stop.ride.number) == van
-  }
-
-  proof one_van_changed(old @vans, old @bookings, @vans, @bookings, van)
   @output.push(:resized(resized))
-  @announce(van, has_new_stops: true)
-  @output.append(withdrawals)
+  @output += follow_up(edit @bookings, edit @queue, @campus, @vans, van, :stops_changed, displaced)
+  proof follow_up_restores_agreement(old self, @vans, @bookings, van, displaced, none)
 }
 
 // The accepted ride of a party that's waiting to be picked up, or to be rescued.

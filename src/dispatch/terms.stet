@@ -77,6 +77,17 @@ spec fn has_its_place(stage: Stage, number: Int, vans: [Van]) -> Bool {
   }
 }
 
+// Whether a ride that was displaced is waiting again, and any other has at most a new forecast.
+spec fn is_followed_up(before: Bookings, after: Bookings, displaced: [Int], number: Int) -> Bool {
+  earlier = before.get(number) else return not after.has(number)
+  booking = after.get(number) else return false
+  booking == Booking { ..earlier, stage: booking.stage } and match earlier.stage {
+    _ if displaced.has(number) => booking.stage is :waiting
+    :accepted(van, _) => booking.stage is :accepted(same, _) and same == van
+    else => booking.stage == earlier.stage
+  }
+}
+
 // Whether the search's copy of each plan is still good, wherever its revision says so.
 spec fn is_copy_of(copied: Search, vans: [Van]) -> Bool {
   copied.plans.size == vans.size and copied.revisions.size == vans.size and every at, van in vans {
