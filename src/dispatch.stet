@@ -47,38 +47,35 @@ pub type Dispatch {
   claim every number, party in @stranded { @bookings.has(number) and party.ride.number == number }
   // Everyone else has one search to come, or running.
   claim every number, booking in @bookings {
-    (booking.stage is :waiting) == (@queue.items().has(number) or @searching == number)
+    (booking.stage is :waiting(_)) == (@queue.items().has(number) or @searching == number)
   }
   claim is_distinct(@queue.items())
   claim every number in @queue.items() { number < @numbers.size and @searching != number }
   // A new ride's number isn't in use.
   claim if @searching is some(number) { number < @numbers.size }
   claim every number, booking in @bookings {
-    number < @numbers.size and booking.wish.ride.number == number
+    number < @numbers.size
+      and (if booking.stage.wish() is some(wish) { wish.ride.number == number })
   }
   // The running search has its student's limits, and can tell which of its plans are out of date.
   claim if @searching is some(number) {
     @last_search is some(running)
       and running.wish.ride.number == number
       and is_copy_of(running, @vans)
-      and (if @bookings.get(number) is some(booking) { booking.wish == running.wish })
+      and (if @bookings.get(number) is some(booking) { booking.stage == :waiting(running.wish) })
   }
-  // Wherever a party is, it has the size that's booked for it, which only a resize changes.
-  claim every van in @vans {
-    every stop in van.route.stops { booked_size(@bookings, stop.ride.number) == stop.ride.party }
-  }
+  // An offer is for the trip and the party that were asked for, and only a resize changes a size.
   claim every _, booking in @bookings {
-    if booking.stage is :offered(hold) { hold.ride.party == booking.wish.ride.party }
+    if booking.stage is :offered(hold) { is_same_trip(hold.ride, hold.wish.ride) }
   }
-  claim every number, party in @stranded { booked_size(@bookings, number) == party.ride.party }
-  claim every method except [read, handle, resize] { keeps_sizes(old @bookings, @bookings) }
+  claim every method except [read, handle, resize] { keeps_sizes(old self, self, none) }
   // Every offer that's being held can be kept, along with the other promises of its van.
   claim every van in @vans { van.can_keep_offers(@campus.roads) }
   // No van is thought to have left a place sooner than it can have.
   claim every van in @vans { van.route.is_up_to_date(@campus.roads, @now) }
-  // Nobody is searched for, offered a ride or booked unless some way there takes less than a day.
+  // Nobody is searched for or offered a ride unless some way there takes less than a day.
   claim every _, booking in @bookings {
-    drive(@campus.roads, booking.wish.ride.from, booking.wish.ride.to) < 86_400
+    if booking.stage.wish() is some(wish) { has_open_way(wish.ride, @campus.roads) }
   }
   // An offer is gone once its time is up.
   claim every _, booking in @bookings {
@@ -168,7 +165,7 @@ fn Dispatch.handle(edit self, input: messages.Input) {
     if is_owed(old @bookings, number) { is_owed(@bookings, number) }
   }
 
-  claim input is :resize(_) or keeps_sizes(old @bookings, @bookings)
+  claim input is :resize(_) or keeps_sizes(old self, self, none)
 
   match input {
     :request(request) => @request(request)

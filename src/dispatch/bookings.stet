@@ -1,16 +1,18 @@
 // What's kept about each ride until it ends.
 part of dispatch
 
-// An accepted ride keeps the forecast that its party was last sent.
-type Stage = waiting | offered(Hold) | accepted(van: Size, told: Forecast?) | stranded
+// A `Wish` has the limits on any offer, and lasts until one is accepted. From then on, the ride
+// itself is only kept in its van's stops, or in its `Stranded` entry. `told` is the last forecast
+// that was sent.
+type Stage = waiting(Wish) | offered(Hold) | accepted(van: Size, told: Forecast?) | stranded
 
 fn Stage.was_accepted(self) -> Bool { self is :accepted(_, _) | :stranded }
 
-data Hold { van: Size, ride: Ride, accept_by: Int }
+// `ride` has the promises that were offered. `wish` is for the next search, if the offer is
+// withdrawn.
+data Hold { van: Size, ride: Ride, accept_by: Int, wish: Wish }
 
-// `wish` has the limits on any offer, which stay the same if an offer has to be replaced. Once the
-// ride is accepted, only its party is kept up to date.
-data Booking { name: Text, wish: Wish, stage: Stage = :waiting, offer_count: Int = 0 }
+data Booking { name: Text, stage: Stage, offer_count: Int = 0 }
 type Bookings = Map<Int, Booking>
 
 // The error for a change that a party may only ask for until it's picked up.

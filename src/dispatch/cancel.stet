@@ -21,7 +21,7 @@ fn Dispatch.cancel(edit self, number: Int) {
   }
 
   match @bookings[number].stage {
-    :waiting | :offered(_) => @release(number, :canceled)
+    :waiting(_) | :offered(_) => @release(number, :canceled)
     :accepted(van, _) => @take_off_list(van, number)
     :stranded => {
       @stranded.retain((other, _) => other != number)

@@ -14,7 +14,7 @@ pub fn Dispatch.end_input(edit self) { @phase = :cut_off }
 pub fn Dispatch.is_finished(self) -> Bool {
   // Nobody is left without an answer. Unless the input has ended, nobody is left at all.
   claim if result {
-    every _, booking in @bookings { booking.stage is not :waiting }
+    every _, booking in @bookings { booking.stage is not :waiting(_) }
   }
 
   claim if result and @phase is not :cut_off {

@@ -35,7 +35,10 @@ fn requeue(edit bookings: Bookings, edit queue: Deque<Int>, displaced: Displaced
   claim queue.items() == displaced + (old queue).items() and is_distinct(queue.items())
   claim every number: Int {
     bookings.get(number) == match (old bookings).get(number) {
-      some(booking) if displaced.has(number) => Booking { ..booking, stage: :waiting }
+      some(booking) if displaced.has(number) and booking.stage is :offered(hold) => Booking {
+        ..booking,
+        stage: :waiting(hold.wish),
+      }
       other => other
     }
   }
@@ -43,7 +46,8 @@ fn requeue(edit bookings: Bookings, edit queue: Deque<Int>, displaced: Displaced
   var withdrawals = List<Output>()
   for number in reverse displaced {
     edit booking = bookings[number]
-    booking.stage = :waiting
+    :offered(hold) = booking.stage else panic("only an offer is displaced")
+    booking.stage = :waiting(hold.wish)
     withdrawals.push(:withdrawn(messages.Withdrawal {
       ride: booking.name,
       offer: booking.offer_count,

@@ -10,10 +10,11 @@ fn Dispatch.answer(edit self, number: Int, best: (Size, Fit)?) {
 
   policy = @campus.policy
   edit booking = @bookings[number]
-  ride = with_promises(booking.wish.ride, fit, policy.slack_seconds)
+  :waiting(wish) = booking.stage else panic("a ride that's searched for is waiting")
+  ride = with_promises(wish.ride, fit, policy.slack_seconds)
   if not @vans[van].hold(@campus.roads, ride, fit.spot) { panic("a fit keeps the rules") }
   accept_by = @now + policy.hold_seconds
-  booking.stage = :offered(Hold { van, ride, accept_by })
+  booking.stage = :offered(Hold { van, ride, accept_by, wish })
   booking.offer_count += 1
   @output.push(:offer(messages.Offer {
     ride: booking.name,
@@ -58,6 +59,7 @@ fn Dispatch.accept(edit self, number: Int, offer: Int) {
         and offer == booking.offer_count
         and at == hold.van
         and @now <= hold.accept_by
+        and has_open_way(hold.ride, @campus.roads)
         and is_added((old @vans)[at].route.stops, van.route.stops, hold.ride)
         and is_on_time(@campus.roads, van.route.origin, van.route.leaves, van.route.stops))
   }
@@ -70,16 +72,16 @@ fn Dispatch.accept(edit self, number: Int, offer: Int) {
   (:offered(hold), true) = (booking.stage, offer == booking.offer_count)
     else fail Rejected { message: "offer {offer} isn't being held for ride {booking.name}" }
 
-  @output.push(:confirmed(@confirmation(hold)))
+  @output.push(:confirmed(@confirmation(hold.van, hold.ride)))
   @add_to_list(number, hold)
 }
 
-fn Dispatch.confirmation(self, hold: Hold) -> messages.Confirmation {
+fn Dispatch.confirmation(self, van: Size, ride: Ride) -> messages.Confirmation {
   messages.Confirmation {
-    ride: @bookings[hold.ride.number].name,
-    van: @campus.vehicles[hold.van].name,
-    pickup_by: stamp(hold.ride.pickup_by),
-    arrive_by: stamp(hold.ride.arrive_by),
+    ride: @bookings[ride.number].name,
+    van: @campus.vehicles[van].name,
+    pickup_by: stamp(ride.pickup_by),
+    arrive_by: stamp(ride.arrive_by),
   }
 }
 

@@ -25,7 +25,7 @@ fn Dispatch.request(edit self, request: messages.Request) {
   }
 
   @numbers[request.ride] = number
-  @bookings[number] = Booking { name: request.ride, wish: Wish { ride, longest_ride } }
+  @bookings[number] = Booking { name: request.ride, stage: :waiting(Wish { ride, longest_ride }) }
 
   if @phase is not :open {
     @output.push(end(edit @bookings, number, :closed))

@@ -159,14 +159,13 @@ fn Dispatch.rescue(edit self, number: Int) {
 
   (van, fit, ride) = @best_rescue(@stranded[number])
     else panic("a van that's on time has a spot for any party that fits in it")
+  @output.push(:moved(@confirmation(van, ride)))
   if not @vans[van].hold(@campus.roads, ride, fit.spot) { panic("a fit keeps the rules") }
-
-  hold = Hold { van, ride, accept_by: @now }
+  displaced = @vans[van].accept(@campus.roads, number)
   @stranded.retain((other, _) => other != number)
-  @bookings[number].stage = :offered(hold)
-  proof one_van_changed(old @vans, old @bookings, @vans, @bookings, van)
-  @output.push(:moved(@confirmation(hold)))
-  @add_to_list(number, hold)
+  @bookings[number].stage = :accepted(van, none)
+  @output += follow_up(edit @bookings, edit @queue, @campus, @vans, van, :stops_changed, displaced)
+  proof follow_up_restores_agreement(old self, @vans, @bookings, van, displaced, number)
 }
 
 // Returns the van and the spot for a stranded party, and its ride with the promises that it gets.

@@ -31,19 +31,17 @@ fn Dispatch.resize(edit self, number: Int, party: Room) {
   // Then a party that's stranded, or that only shrinks, is never refused.
   claim if is_open and every van in old @vans { only_shrinks(van.route.stops, wanted) } { succeeds }
 
-  // The party is told its new size before anything else, and that's the size that's booked.
+  // The party is told its new size before anything else, and has that size wherever it is.
   claim if succeeds {
     @bookings.get(number) is some(booking)
-      and booking.wish.ride.party == party
+      and has_size(self, number, party)
       and @output.get((old @output).size) is some(:resized(told))
       and told.ride == booking.name
       and told.seats == party.seats
       and told.wheelchairs == party.wheelchairs
   }
 
-  claim every other: Int {
-    other == number or booked_size(@bookings, other) == booked_size(old @bookings, other)
-  }
+  claim keeps_sizes(old self, self, number)
 
   // The harm that mustn't happen: someone is made late or later, or loses an offer to a party that
   // grows.
@@ -69,7 +67,6 @@ fn Dispatch.resize(edit self, number: Int, party: Room) {
   size = NewSize { number, party, stop_seconds: @stop_seconds(party) }
   :accepted(van, _) = @bookings[number].stage else {
     @stranded[number].ride = ride.resized(size)
-    @bookings[number].wish.ride.party = party
     return @output.push(:resized(resized))
   }
 
@@ -81,7 +78,6 @@ fn Dispatch.resize(edit self, number: Int, party: Room) {
     }
   }
 
-  @bookings[number].wish.ride.party = party
   @output.push(:resized(resized))
   @output += follow_up(edit @bookings, edit @queue, @campus, @vans, van, :stops_changed, displaced)
   proof follow_up_restores_agreement(old self, @vans, @bookings, van, displaced, none)
@@ -91,7 +87,9 @@ fn Dispatch.resize(edit self, number: Int, party: Room) {
 fn Dispatch.awaited_ride(self, number: Int) -> Ride {
   booking = @bookings[number]
   match booking.stage {
-    :waiting | :offered(_) => fail Rejected { message: "ride {booking.name} hasn't been accepted" }
+    :waiting(_) | :offered(_) => fail Rejected {
+      message: "ride {booking.name} hasn't been accepted",
+    }
     :stranded => @stranded[number].ride
     :accepted(van, _) => {
       route = @vans[van].route

@@ -16,8 +16,9 @@ pub fn Dispatch.start_search(edit self) -> Search? {
   if @searching is not none { return none }
   while @queue.pop_front() is some(number) {
     booking = @bookings.get(number) else continue  // It was given up while it waited.
+    :waiting(wish) = booking.stage else panic("a ride in the queue is waiting")
     @searching = number
-    next = Search.new(booking.wish, @vans)
+    next = Search.new(wish, @vans)
     @last_search = proof_only(next)
     return next
   }
@@ -31,9 +32,10 @@ pub fn Dispatch.finish_search(edit self, done: Search, ranked: [Candidate]) {
   // Given back its own search and `rank`'s answer, it makes the best offer that the vans allow now.
   claim if old @last_search == done
       and is_ranking(ranked, done.plans, @campus.roads, done.wish)
-      and (old @bookings).get(done.wish.ride.number) is some(booking) {
+      and (old @bookings).get(done.wish.ride.number) is some(booking)
+      and booking.stage is :waiting(wish) {
     any best: (Size, Fit)? {
-      is_best_offer(best, old @vans, @campus.roads, booking.wish)
+      is_best_offer(best, old @vans, @campus.roads, wish)
         and has_answered(old self, self, done.wish.ride.number, best)
     }
   }

@@ -53,14 +53,40 @@ spec fn is_owed(bookings: Bookings, number: Int) -> Bool {
   bookings.get(number) is some(booking) and booking.stage.was_accepted()
 }
 
-// The size that a party asked for, or the latest that it has been resized to.
-spec fn booked_size(bookings: Bookings, number: Int) -> Room? {
-  if bookings.get(number) is some(booking) { booking.wish.ride.party } else { none }
+// A ride has its wish until it's accepted.
+spec fn Stage.wish(self) -> Wish? {
+  match self {
+    :waiting(wish) => wish
+    :offered(hold) => hold.wish
+    :accepted(_, _) | :stranded => none
+  }
 }
 
-spec fn keeps_sizes(before: Bookings, after: Bookings) -> Bool {
-  every number, booking in before {
-    if after.has(number) { booked_size(after, number) == booking.wish.ride.party }
+// Whether the two differ only in their promises.
+spec fn is_same_trip(ride: Ride, other: Ride) -> Bool {
+  ride == Ride { ..other, pickup_by: ride.pickup_by, arrive_by: ride.arrive_by }
+}
+
+spec fn has_open_way(ride: Ride, roads: Roads) -> Bool { drive(roads, ride.from, ride.to) < 86_400 }
+
+// Whether the ride's party has this size wherever it is: asking, on a driver's list or stranded.
+spec fn has_size(night: Dispatch, number: Int, party: Room) -> Bool {
+  (if night.bookings.get(number) is some(booking) and booking.stage.wish() is some(wish) {
+    wish.ride.party == party
+  })
+    and (every van in night.vans {
+      every stop in van.route.stops { stop.ride.number != number or stop.ride.party == party }
+    })
+    and (if night.stranded.get(number) is some(waiting) { waiting.ride.party == party })
+}
+
+spec fn keeps_sizes(before: Dispatch, after: Dispatch, but: Int?) -> Bool {
+  after.numbers.size >= before.numbers.size and every number: Int {
+    every party: Room {
+      if number < before.numbers.size and but != number and has_size(before, number, party) {
+        has_size(after, number, party)
+      }
+    }
   }
 }
 
@@ -71,18 +97,19 @@ spec fn has_only_its_own(van: Van, at: Int, bookings: Bookings) -> Bool {
 
 spec fn has_its_place(stage: Stage, number: Int, vans: [Van]) -> Bool {
   match stage {
-    :waiting | :stranded => true
+    :waiting(_) | :stranded => true
     :offered(hold) => hold.van < vans.size and vans[hold.van].held.get(number) == hold.ride
     :accepted(at, _) => at < vans.size and serves(vans[at].route.stops, number)
   }
 }
 
-// Whether a ride that was displaced is waiting again, and any other has at most a new forecast.
+// Whether an offered ride that was displaced is waiting again, and any other has at most a new
+// forecast.
 spec fn is_followed_up(before: Bookings, after: Bookings, displaced: [Int], number: Int) -> Bool {
   earlier = before.get(number) else return not after.has(number)
   booking = after.get(number) else return false
   booking == Booking { ..earlier, stage: booking.stage } and match earlier.stage {
-    _ if displaced.has(number) => booking.stage is :waiting
+    :offered(hold) if displaced.has(number) => booking.stage == :waiting(hold.wish)
     :accepted(van, _) => booking.stage is :accepted(same, _) and same == van
     else => booking.stage == earlier.stage
   }
@@ -117,6 +144,7 @@ spec fn is_best_offer(best: (Size, Fit)?, vans: [Van], roads: Roads, wish: Wish)
 // Whether the student has just been sent this offer, and has its spot, or else has heard `no_van`.
 spec fn has_answered(before: Dispatch, after: Dispatch, number: Int, best: (Size, Fit)?) -> Bool {
   booking = before.bookings.get(number) else return false
+  :waiting(wish) = booking.stage else return false
   sent = after.output.last() else return false
   some((van, fit)) = best
     else return sent is :ended(ending) and ending.ride == booking.name and ending.outcome is :no_van
@@ -126,7 +154,7 @@ spec fn has_answered(before: Dispatch, after: Dispatch, number: Int, best: (Size
     and van < after.campus.vehicles.size
     and after.vans[van].held.get(number) is some(ride)
     and after.vans[van].plan.stops == with_ride(before.vans[van].plan.stops, ride, fit.spot)
-    and ride == Ride { ..booking.wish.ride, pickup_by: ride.pickup_by, arrive_by: ride.arrive_by }
+    and is_same_trip(ride, wish.ride)
     and ride.pickup_by == fit.pickup_at + after.campus.policy.slack_seconds
     and ride.arrive_by == fit.arrive_at + after.campus.policy.slack_seconds
     and sent is :offer(offer)
@@ -146,7 +174,7 @@ spec fn is_patient_offer(night: Dispatch, trip: Ride, van: Size, fit: Fit, offer
   }
 
   is_best_offer((van, fit), night.vans, roads, wish)
-    and offered == Ride { ..trip, pickup_by: offered.pickup_by, arrive_by: offered.arrive_by }
+    and is_same_trip(offered, trip)
     and offered.pickup_by == fit.pickup_at + policy.slack_seconds
     and offered.arrive_by == fit.arrive_at + policy.slack_seconds
 }

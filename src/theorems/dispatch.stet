@@ -44,3 +44,9 @@ pub proof fn no_ride_is_on_two_vans(night: Dispatch, number: Int, one: Size, oth
   claim not (serves(night.vans[one].plan.stops, number)
     and serves(night.vans[other].plan.stops, number))
 }
+
+// So `keeps_sizes` says something of every ride that hasn't ended.
+pub proof fn every_party_has_a_size(night: Dispatch, number: Int) {
+  require night.bookings.has(number)
+  claim any party: Room { has_size(night, number, party) }
+}
