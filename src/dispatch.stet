@@ -83,55 +83,13 @@ pub type Dispatch {
   }
   // Only the end of the input lets the night end with rides left.
   claim every method except [end_input] { (@phase is :cut_off) == (old @phase is :cut_off) }
-  // An accepted ride stays accepted, but for what `handle` and its helpers say.
-  claim every method except [read, handle, cancel, take_off_list, report, break_down, shut_down] {
-    every number: Int {
-      if is_owed(old @bookings, number) { is_owed(@bookings, number) }
-    }
-  }
-  // Only a line of input can strand a party or give it a spot, and `read` then sees to the rescue.
-  claim every method except [
-    read,
-    handle,
-    cancel,
-    take_off_list,
-    resize,
-    report,
-    enter_service,
-    break_down,
-    rescue_all,
-    rescue,
-    shut_down,
-  ] {
-    identical(@stranded, old @stranded) and frees_no_van(old @vans, @vans, @campus.roads)
-  }
-  claim every method except [
-    handle,
-    cancel,
-    take_off_list,
-    resize,
-    report,
-    enter_service,
-    break_down,
-  ] {
+  // Until the night is over, only a line of input changes an accepted ride. `handle` says which
+  // lines do what, and each private method claims this, or as much of it as it keeps.
+  claim every pub method except [read, shut_down] { leaves_rides_alone(old self, self) }
+  // Between messages, nobody is left stranded who could be rescued.
+  claim every pub method {
     if (old self).has_nobody_to_rescue() { @has_nobody_to_rescue() }
   }
-  // Drivers' lists are left alone, but for what `handle`, `resize` and `rescue` say, until the
-  // night is over.
-  claim every method except [
-    read,
-    handle,
-    accept,
-    add_to_list,
-    cancel,
-    take_off_list,
-    resize,
-    report,
-    break_down,
-    rescue_all,
-    rescue,
-    shut_down,
-  ] { has_same_lists(old @vans, @vans) }
 
 pub fn Dispatch.new(take campus: Campus, now: Int) -> Dispatch {
   claim result.has_nobody_to_rescue()
@@ -161,10 +119,8 @@ fn Dispatch.handle(edit self, input: messages.Input) {
       | :breakdown(_)
       | :resize(_)
     or keeps_stops(old @vans, @vans)
-  claim input is :dropped_off(_) | :no_show(_) | :cancel(_) | :breakdown(_) or every number: Int {
-    if is_owed(old @bookings, number) { is_owed(@bookings, number) }
-  }
-
+  claim input is :dropped_off(_) | :no_show(_) | :cancel(_) | :breakdown(_)
+    or ends_no_ride(old @bookings, @bookings, none)
   claim input is :resize(_) or keeps_sizes(old self, self, none)
 
   match input {

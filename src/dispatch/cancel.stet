@@ -10,10 +10,7 @@ fn Dispatch.cancel(edit self, number: Int) {
 
   // The harm that mustn't happen: someone else loses a stop, or is made later.
   claim adds_no_stops(old @vans, @vans)
-  claim every other: Int {
-    if other != number and is_owed(old @bookings, other) { is_owed(@bookings, other) }
-  }
-
+  claim ends_no_ride(old @bookings, @bookings, number)
   claim every at, van in old @vans {
     (every stop in van.route.stops {
       stop.ride.number == number or @vans[at].route.stops.has(stop)
@@ -36,10 +33,7 @@ fn Dispatch.take_off_list(edit self, van: Size, number: Int) {
   claim if fails { identical(self, old self) }
   claim adds_no_stops(old @vans, @vans)
   claim every at, other in old @vans { at == van or @vans[at].route == other.route }
-  claim every other: Int {
-    if other != number and is_owed(old @bookings, other) { is_owed(@bookings, other) }
-  }
-
+  claim ends_no_ride(old @bookings, @bookings, number)
   claim if succeeds {
     not @bookings.has(number)
       and @vans[van].route.stops

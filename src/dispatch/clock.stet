@@ -28,6 +28,7 @@ pub fn Dispatch.set_time(edit self, now: Int) {
 
 fn Dispatch.catch_up(edit self, van: Size, now: Int) {
   proved require now >= @now
+  claim leaves_rides_alone(old self, self)
   claim @now == old @now and @vans[van].route.is_up_to_date(@campus.roads, now)
   claim every at, other in old @vans { at == van or @vans[at].route == other.route }
   claim every number, booking in @bookings {

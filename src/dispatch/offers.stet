@@ -3,6 +3,7 @@ part of dispatch
 
 fn Dispatch.answer(edit self, number: Int, best: (Size, Fit)?) {
   proved require @searching == number
+  claim leaves_rides_alone(old self, self)
   claim has_answered(old self, self, number, best)
 
   @searching = none
@@ -39,6 +40,7 @@ fn with_promises(ride: Ride, fit: Fit, slack_seconds: Int) -> Ride {
 }
 
 fn Dispatch.accept(edit self, number: Int, offer: Int) {
+  claim ends_no_ride(old @bookings, @bookings, none) and calls_for_no_rescue(old self, self)
   claim keeps_stops(old @vans, @vans)
 
   // An answer to the offer that's being held is never an error, and always gets the student a ride.
@@ -88,6 +90,7 @@ fn Dispatch.confirmation(self, van: Size, ride: Ride) -> messages.Confirmation {
 // Puts a ride that's being held on its driver's list.
 fn Dispatch.add_to_list(edit self, number: Int, hold: Hold) {
   proved require @bookings.get(number) is some(booking) and booking.stage == :offered(hold)
+  claim ends_no_ride(old @bookings, @bookings, none) and calls_for_no_rescue(old self, self)
   claim accepted_van(@bookings, number) == hold.van
   claim keeps_stops(old @vans, @vans)
   claim every at, van in @vans {
@@ -109,6 +112,8 @@ fn Dispatch.add_to_list(edit self, number: Int, hold: Hold) {
 }
 
 fn Dispatch.decline(edit self, number: Int) {
+  claim leaves_rides_alone(old self, self)
+
   booking = @bookings[number]
   if booking.stage.was_accepted() {
     fail Rejected { message: "ride {booking.name} has already been accepted" }
@@ -120,6 +125,7 @@ fn Dispatch.decline(edit self, number: Int) {
 // Ends a ride that hasn't been accepted, and frees any room that was held for it.
 fn Dispatch.release(edit self, number: Int, outcome: Outcome) {
   proved require @bookings.get(number) is some(booking) and not booking.stage.was_accepted()
+  claim leaves_rides_alone(old self, self)
 
   // Nobody else is affected.
   claim every at, van in old @vans { @vans[at].route == van.route }

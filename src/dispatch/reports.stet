@@ -5,12 +5,7 @@ fn Dispatch.report(edit self, van: Size, report: Report) {
   claim adds_no_stops(old @vans, @vans)
   claim if report is :delayed(_) | :passing(_) | :starting(_) { has_same_lists(old @vans, @vans) }
   claim every at, other in old @vans { at == van or @vans[at].route == other.route }
-  claim every number: Int {
-    if is_owed(old @bookings, number) and report.ended_ride() != number {
-      is_owed(@bookings, number)
-    }
-  }
-
+  claim ends_no_ride(old @bookings, @bookings, report.ended_ride())
   claim if fails { identical(self, old self) }
 
   if report is :delayed(seconds) and @vans[van].route.leaves + seconds > @now + day {
@@ -45,6 +40,7 @@ fn Dispatch.report(edit self, van: Size, report: Report) {
 }
 
 fn Dispatch.leave_service(edit self, van: Size) {
+  claim leaves_rides_alone(old self, self)
   claim not @vans[van].is_in_service
   claim every at, other in old @vans { @vans[at].route == other.route }
 
@@ -56,11 +52,15 @@ fn Dispatch.leave_service(edit self, van: Size) {
 }
 
 fn Dispatch.enter_service(edit self, van: Size, place: Place) {
+  claim ends_no_ride(old @bookings, @bookings, none) and has_same_lists(old @vans, @vans)
+
   if not @vans[van].is_in_service { @announce_service(van, in_service: true) }
   @vans[van].enter_service()
   @report(van, :starting(place))
 }
 
 fn Dispatch.announce_service(edit self, van: Size, in_service: Bool) {
+  claim leaves_rides_alone(old self, self)
+
   @output.push(:service(messages.Service { van: @campus.vehicles[van].name, in_service }))
 }

@@ -2,6 +2,8 @@
 part of dispatch
 
 fn Dispatch.request(edit self, request: messages.Request) {
+  claim leaves_rides_alone(old self, self)
+
   from = @find_place(request.from)
   to = @find_place(request.to)
   if from == to { fail Rejected { message: "a ride has to go somewhere else" } }

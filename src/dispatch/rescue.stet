@@ -113,6 +113,7 @@ fn Stranded.has_arrived(self) -> Bool { @was_aboard and @ride.from == @ride.to }
 // With no longest wait, a party can always go at the end of a plan, unless the van is late or too
 // small. So this only searches for those who will get a spot, and no rescue changes who they are.
 fn Dispatch.rescue_all(edit self) {
+  claim ends_no_ride(old @bookings, @bookings, none)
   claim @has_nobody_to_rescue()
   claim keeps_stops(old @vans, @vans)
 
@@ -138,6 +139,8 @@ fn Dispatch.rescue_all(edit self) {
 
 // The ride joins a list as if it had been offered its spot, and had accepted at once.
 fn Dispatch.rescue(edit self, number: Int) {
+  claim ends_no_ride(old @bookings, @bookings, none)
+  claim if (old self).has_nobody_to_rescue() { @has_nobody_to_rescue() }
   claim every other: Int {
     @stranded.get(other) == if other == number { none } else { (old @stranded).get(other) }
   }

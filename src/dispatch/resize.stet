@@ -5,6 +5,7 @@ const held_for_another =
   "a party of that size would take the room or the time that's held for an offer"
 
 fn Dispatch.resize(edit self, number: Int, party: Room) {
+  claim ends_no_ride(old @bookings, @bookings, none)
   claim if fails { identical(self, old self) }
 
   // Only this party's size changes, and its time to get on and off becomes that of a request.

@@ -53,6 +53,13 @@ spec fn is_owed(bookings: Bookings, number: Int) -> Bool {
   bookings.get(number) is some(booking) and booking.stage.was_accepted()
 }
 
+// Whether every accepted ride, apart from `but`, is still accepted.
+spec fn ends_no_ride(before: Bookings, after: Bookings, but: Int?) -> Bool {
+  every number: Int {
+    if but != number and is_owed(before, number) { is_owed(after, number) }
+  }
+}
+
 // A ride has its wish until it's accepted.
 spec fn Stage.wish(self) -> Wish? {
   match self {
@@ -80,6 +87,7 @@ spec fn has_size(night: Dispatch, number: Int, party: Room) -> Bool {
     and (if night.stranded.get(number) is some(waiting) { waiting.ride.party == party })
 }
 
+// Whether every party, apart from that of the ride `but`, still has the size that it had.
 spec fn keeps_sizes(before: Dispatch, after: Dispatch, but: Int?) -> Bool {
   after.numbers.size >= before.numbers.size and every number: Int {
     every party: Room {
@@ -184,6 +192,19 @@ spec fn frees_no_van(before: [Van], after: [Van], roads: Roads) -> Bool {
   after.size == before.size and every at, van in before {
     if after[at].is_available(roads) { van.is_available(roads) }
   }
+}
+
+// Whether the same parties are stranded, and no van has become free to rescue them.
+spec fn calls_for_no_rescue(before: Dispatch, after: Dispatch) -> Bool {
+  identical(after.stranded, before.stranded)
+    and frees_no_van(before.vans, after.vans, after.campus.roads)
+}
+
+// Whether every accepted ride is still just where it was, on a list or stranded.
+spec fn leaves_rides_alone(before: Dispatch, after: Dispatch) -> Bool {
+  ends_no_ride(before.bookings, after.bookings, none)
+    and has_same_lists(before.vans, after.vans)
+    and calls_for_no_rescue(before, after)
 }
 
 // Whether each van that any stranded party would fit in is out of service or late.
