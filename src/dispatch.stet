@@ -9,9 +9,9 @@ import ./campus { Campus, Count, Place, Roads, Room, day }
 import ./forecast { Forecast }
 import ./messages { Outcome, Output, Rejected, stamp }
 import ./route {
-  Misfit, NewSize, NotAwaited, is_awaited, Ride, Route, Spot, Stop, a_spot_needs_room,
-  a_spot_needs_time, drive, is_added, is_no_later, is_resized, stays_on_time, only_shrinks,
-  is_on_time, serves, delays_no_other_late_stop, with_ride,
+  Misfit, NewSize, NotAwaited, Ride, Route, Spot, Stop, a_spot_needs_room, a_spot_needs_time,
+  delays_no_other_late_stop, drive, is_added, is_awaited, is_no_later, is_on_time, is_resized,
+  only_shrinks, serves, stays_on_time, with_ride,
 }
 import ./search {
   Candidate, Fit, Wish, cost_at, has_spot, is_allowed, is_best_fit, is_least_cost, is_ranking,

@@ -3,11 +3,11 @@ part van/rebuild, van/terms, proofs/van
 
 import ./campus { Place, Roads, Seconds }
 import ./route {
-  Action, NewSize, Ride, Route, Spot, Stop, a_spot_needs_time, leaving_later_is_never_sooner,
-  adding_keeps_order, can_follow, earliest_start, is_no_later, filters_combine, has_both_stops,
-  is_added, is_on_time, is_awaited, allows_resize, stays_on_time, only_shrinks,
-  an_allowed_resize_does_no_harm, is_paired, is_resized, is_within, place_of, rides_can_go, serves,
-  delays_no_other_late_stop, with_ride,
+  Action, NewSize, Ride, Route, Spot, Stop, a_spot_needs_time, adding_keeps_order, allows_resize,
+  an_allowed_resize_does_no_harm, can_follow, delays_no_other_late_stop, earliest_start,
+  filters_combine, has_both_stops, is_added, is_awaited, is_no_later, is_on_time, is_paired,
+  is_resized, is_within, leaving_later_is_never_sooner, only_shrinks, place_of, rides_can_go,
+  serves, stays_on_time, with_ride,
 }
 import ./search { Wish, reaches }
 

@@ -1,6 +1,7 @@
 // What follows a change to a van.
 part of dispatch
 
+// It decides whether the driver gets a list even if no estimate has moved, and what's sent first.
 type Change = time_passed | times_changed | stops_changed | left_service
 
 // Every change to a van that may move an estimate or displace an offer ends here. Like `end`, it
@@ -14,8 +15,7 @@ fn follow_up(
   change: Change,
   displaced: Displaced,
 ) -> List<Output> {
-  proved require is_distinct(displaced) and is_distinct(queue.items())
-  proved require every number in displaced { not queue.items().has(number) }
+  proved require can_requeue(bookings, queue.items(), displaced)
   claim queue.items() == displaced + (old queue).items() and is_distinct(queue.items())
   claim every number: Int { is_followed_up(old bookings, bookings, displaced, number) }
 
@@ -24,14 +24,13 @@ fn follow_up(
 
   news = announce(edit bookings, campus, van, vans[van].route, change is :stops_changed)
 
-  // The two orders are both meant, and NOTES.md gives them.
+  // The difference is meant. Those who read the output can see the order, so it has to stay.
   if change is :time_passed { withdrawals + news } else { news + withdrawals }
 }
 
 // Students who lost their offers go to the front of the queue.
 fn requeue(edit bookings: Bookings, edit queue: Deque<Int>, displaced: Displaced) -> List<Output> {
-  proved require is_distinct(displaced) and is_distinct(queue.items())
-  proved require every number in displaced { not queue.items().has(number) }
+  proved require can_requeue(bookings, queue.items(), displaced)
   claim queue.items() == displaced + (old queue).items() and is_distinct(queue.items())
   claim every number: Int {
     bookings.get(number) == match (old bookings).get(number) {

@@ -16,27 +16,30 @@ fn Dispatch.report(edit self, van: Size, report: Report) {
     fail Rejected { message: mismatch.message }
   }
 
-  match report {
-    :finished(number, :dropoff) => @output.push(end(edit @bookings, number, :arrived))
-    :missing(number) => @output.push(end(edit @bookings, number, :no_show))
-    :finished(_, :pickup) | :delayed(_) | :passing(_) | :starting(_) => {}
+  if ending_of(report) is some((number, outcome)) {
+    @output.push(end(edit @bookings, number, outcome))
   }
 
-  change: Change = if report is :finished(_, _) | :missing(_) {
-    :stops_changed
-  } else {
-    :times_changed
+  spec ended = report.ended_ride()
+  prove every number in displaced {
+    offered_van(old @bookings, number) == van and ended != number
   }
 
+  change = change_of(report)
   @output += follow_up(edit @bookings, edit @queue, @campus, @vans, van, change, displaced)
-  proof follow_up_restores_agreement(
-    old self,
-    @vans,
-    @bookings,
-    van,
-    displaced,
-    report.ended_ride(),
-  )
+  proof follow_up_restores_agreement(old self, @vans, @bookings, van, displaced, ended)
+}
+
+// The ride that a report ends, and how.
+table ending_of(report: Report) -> (Int, Outcome)? {
+  :finished(number, :dropoff) => (number, :arrived)
+  :missing(number)            => (number, :no_show)
+  :finished(_, :pickup) or :delayed(_) or :passing(_) or :starting(_) => none
+}
+
+table change_of(report: Report) -> Change {
+  :finished(_, _) or :missing(_)             => :stops_changed
+  :delayed(_) or :passing(_) or :starting(_) => :times_changed
 }
 
 fn Dispatch.leave_service(edit self, van: Size) {

@@ -165,6 +165,8 @@ fn Dispatch.rescue(edit self, number: Int) {
   @output.push(:moved(@confirmation(van, ride)))
   if not @vans[van].hold(@campus.roads, ride, fit.spot) { panic("a fit keeps the rules") }
   displaced = @vans[van].accept(@campus.roads, number)
+  prove ride.number == number and ride.party == @stranded[number].ride.party
+  prove every other in displaced { offered_van(@bookings, other) == van }
   @stranded.retain((other, _) => other != number)
   @bookings[number].stage = :accepted(van, none)
   @output += follow_up(edit @bookings, edit @queue, @campus, @vans, van, :stops_changed, displaced)

@@ -111,16 +111,25 @@ spec fn has_its_place(stage: Stage, number: Int, vans: [Van]) -> Bool {
   }
 }
 
-// Whether an offered ride that was displaced is waiting again, and any other has at most a new
+spec fn can_requeue(bookings: Bookings, queue: [Int], displaced: [Int]) -> Bool {
+  is_distinct(displaced) and is_distinct(queue) and every number in displaced {
+    offered_van(bookings, number) is not none and not queue.has(number)
+  }
+}
+
+// Whether a displaced ride has gone from its offer back to waiting, and any other has at most a new
 // forecast.
 spec fn is_followed_up(before: Bookings, after: Bookings, displaced: [Int], number: Int) -> Bool {
   earlier = before.get(number) else return not after.has(number)
   booking = after.get(number) else return false
-  booking == Booking { ..earlier, stage: booking.stage } and match earlier.stage {
-    :offered(hold) if displaced.has(number) => booking.stage == :waiting(hold.wish)
-    :accepted(van, _) => booking.stage is :accepted(same, _) and same == van
-    else => booking.stage == earlier.stage
-  }
+  booking == Booking { ..earlier, stage: booking.stage }
+    and if displaced.has(number) {
+      earlier.stage is :offered(hold) and booking.stage == :waiting(hold.wish)
+    } else if earlier.stage is :accepted(van, _) {
+      booking.stage is :accepted(same, _) and same == van
+    } else {
+      booking.stage == earlier.stage
+    }
 }
 
 // Whether the search's copy of each plan is still good, wherever its revision says so.

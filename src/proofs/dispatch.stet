@@ -29,13 +29,12 @@ proof fn one_van_changed(
     accepted_van(new_bookings, stop.ride.number) == changed
   }
 
-  require every number, booking in bookings { has_its_place(booking.stage, number, vans) }
   require every number, booking in new_bookings {
     match booking.stage {
       :waiting(_) | :stranded => true
       :offered(hold) if hold.van == changed => new_vans[changed].held.get(number) == hold.ride
       :accepted(at, _) if at == changed => serves(new_vans[changed].route.stops, number)
-      else => bookings.get(number) == booking
+      else => has_its_place(booking.stage, number, vans)
     }
   }
 

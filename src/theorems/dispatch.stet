@@ -49,4 +49,15 @@ pub proof fn no_ride_is_on_two_vans(night: Dispatch, number: Int, one: Size, oth
 pub proof fn every_party_has_a_size(night: Dispatch, number: Int) {
   require night.bookings.has(number)
   claim any party: Room { has_size(night, number, party) }
+
+  match night.bookings[number].stage {
+    :waiting(wish) => prove has_size(night, number, wish.ride.party)
+    :offered(hold) => prove has_size(night, number, hold.wish.ride.party)
+    :stranded => prove has_size(night, number, night.stranded[number].ride.party)
+    :accepted(van, _) => {
+      stops = night.vans[van].route.stops
+      at = stops.find_where(stop => stop.ride.number == number) else return
+      prove has_size(night, number, stops[at].ride.party)
+    }
+  }
 }
