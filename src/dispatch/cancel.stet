@@ -46,6 +46,6 @@ fn Dispatch.take_off_list(edit self, van: Size, number: Int) {
   }
 
   @output.push(end(edit @bookings, number, :canceled))
-  @output += follow_up(edit @bookings, edit @queue, @campus, @vans, van, :stops_changed, displaced)
+  follow_up(edit @bookings, edit @queue, edit @output, @campus, @vans, van, :new_stops, displaced)
   proof follow_up_restores_agreement(old self, @vans, @bookings, van, displaced, number)
 }

@@ -36,6 +36,6 @@ fn Dispatch.catch_up(edit self, van: Size, now: Int) {
   }
 
   displaced = @vans[van].catch_up(@campus.roads, now)
-  @output += follow_up(edit @bookings, edit @queue, @campus, @vans, van, :time_passed, displaced)
+  follow_up(edit @bookings, edit @queue, edit @output, @campus, @vans, van, :time_passed, displaced)
   proof follow_up_restores_agreement(old self, @vans, @bookings, van, displaced, none)
 }

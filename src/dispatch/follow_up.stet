@@ -2,35 +2,48 @@
 part of dispatch
 
 // It decides whether the driver gets a list even if no estimate has moved, and what's sent first.
-type Change = time_passed | times_changed | stops_changed | left_service
+type Change = time_passed | new_times | new_stops | no_service
 
 // Every change to a van that may move an estimate or displace an offer ends here. Like `end`, it
-// runs partway through that change, and returns what the students and the driver are to be told.
+// runs while the bookings and the vans disagree, so it can't be given the whole Dispatch.
 fn follow_up(
   edit bookings: Bookings,
   edit queue: Deque<Int>,
+  edit output: List<Output>,
   campus: Campus,
   vans: [Van],
   van: Size,
   change: Change,
   displaced: Displaced,
-) -> List<Output> {
-  proved require can_requeue(bookings, queue.items(), displaced)
+) {
+  proved require can_withdraw(bookings, queue.items(), displaced)
   claim queue.items() == displaced + (old queue).items() and is_distinct(queue.items())
   claim every number: Int { is_followed_up(old bookings, bookings, displaced, number) }
+  claim output.starts_with(old output)
 
-  withdrawals = requeue(edit bookings, edit queue, displaced)
-  if change is :left_service { return withdrawals }  // No estimate has moved.
-
-  news = announce(edit bookings, campus, van, vans[van].route, change is :stops_changed)
-
-  // The difference is meant. Those who read the output can see the order, so it has to stay.
-  if change is :time_passed { withdrawals + news } else { news + withdrawals }
+  // The two orders are both meant. Those who read the output can tell them apart, so they must
+  // stay.
+  match change {
+    :time_passed => {
+      withdraw(edit bookings, edit queue, edit output, displaced)
+      announce(edit bookings, edit output, campus, van, vans[van].route, has_new_stops: false)
+    }
+    :new_times | :new_stops => {
+      announce(edit bookings, edit output, campus, van, vans[van].route, change is :new_stops)
+      withdraw(edit bookings, edit queue, edit output, displaced)
+    }
+    :no_service => withdraw(edit bookings, edit queue, edit output, displaced)
+  }
 }
 
-// Students who lost their offers go to the front of the queue.
-fn requeue(edit bookings: Bookings, edit queue: Deque<Int>, displaced: Displaced) -> List<Output> {
-  proved require can_requeue(bookings, queue.items(), displaced)
+// Students who lost their offers are told so, and go to the front of the queue.
+fn withdraw(
+  edit bookings: Bookings,
+  edit queue: Deque<Int>,
+  edit output: List<Output>,
+  displaced: Displaced,
+) {
+  proved require can_withdraw(bookings, queue.items(), displaced)
   claim queue.items() == displaced + (old queue).items() and is_distinct(queue.items())
   claim every number: Int {
     bookings.get(number) == match (old bookings).get(number) {
@@ -42,34 +55,32 @@ fn requeue(edit bookings: Bookings, edit queue: Deque<Int>, displaced: Displaced
     }
   }
 
-  var withdrawals = List<Output>()
+  claim output.starts_with(old output)
+
   for number in reverse displaced {
     edit booking = bookings[number]
     :offered(hold) = booking.stage else panic("only an offer is displaced")
     booking.stage = :waiting(hold.wish)
-    withdrawals.push(:withdrawn(messages.Withdrawal {
-      ride: booking.name,
-      offer: booking.offer_count,
-    }))
+    output.push(:withdrawn(messages.Withdrawal { ride: booking.name, offer: booking.offer_count }))
 
     queue.push_front(number)
   }
-
-  withdrawals
 }
 
-// Returns the estimates that have moved, and the driver's list if it or any of those has changed.
+// Sends the estimates that have moved, and the driver's list if it or any of those has changed.
 fn announce(
   edit bookings: Bookings,
+  edit output: List<Output>,
   campus: Campus,
   van: Size,
   route: Route,
   has_new_stops: Bool,
-) -> List<Output> {
+) {
   claim every number: Int { is_followed_up(old bookings, bookings, [], number) }
+  claim output.starts_with(old output)
 
   times = route.arrivals(campus.roads)
-  var news = List<Output>()
+  var has_news = has_new_stops
   for number, latest in forecast.for_each_ride(route.stops, times) {
     edit booking = bookings[number]
     :accepted(own_van, told) = booking.stage else panic("a ride on a list has been accepted")
@@ -77,8 +88,9 @@ fn announce(
       continue
     }
 
+    has_news = true
     booking.stage = :accepted(own_van, latest)
-    news.push(:estimate(messages.Estimate {
+    output.push(:estimate(messages.Estimate {
       ride: booking.name,
       pickup_at: latest.pickup_at.map(stamp),
       arrive_at: stamp(latest.arrive_at),
@@ -86,12 +98,10 @@ fn announce(
     }))
   }
 
-  if has_new_stops or not news.is_empty() {
+  if has_news {
     stops = List.filled_by(times.size, at => listed(bookings, campus, route.stops[at], times[at]))
-    news.push(:stops(messages.StopList { van: campus.vehicles[van].name, stops }))
+    output.push(:stops(messages.StopList { van: campus.vehicles[van].name, stops }))
   }
-
-  news
 }
 
 fn listed(bookings: Bookings, campus: Campus, stop: Stop, time: Int) -> messages.ListedStop {

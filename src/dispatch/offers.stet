@@ -108,7 +108,7 @@ fn Dispatch.add_to_list(edit self, number: Int, hold: Hold) {
   displaced = @vans[van].accept(@campus.roads, number)
   @bookings[number].stage = :accepted(van, none)
   prove every other in displaced { offered_van(old @bookings, other) == van }
-  @output += follow_up(edit @bookings, edit @queue, @campus, @vans, van, :stops_changed, displaced)
+  follow_up(edit @bookings, edit @queue, edit @output, @campus, @vans, van, :new_stops, displaced)
   proof follow_up_restores_agreement(old self, @vans, @bookings, van, displaced, number)
 }
 

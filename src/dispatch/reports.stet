@@ -26,7 +26,7 @@ fn Dispatch.report(edit self, van: Size, report: Report) {
   }
 
   change = change_of(report)
-  @output += follow_up(edit @bookings, edit @queue, @campus, @vans, van, change, displaced)
+  follow_up(edit @bookings, edit @queue, edit @output, @campus, @vans, van, change, displaced)
   proof follow_up_restores_agreement(old self, @vans, @bookings, van, displaced, ended)
 }
 
@@ -38,8 +38,8 @@ table ending_of(report: Report) -> (Int, Outcome)? {
 }
 
 table change_of(report: Report) -> Change {
-  :finished(_, _) or :missing(_)             => :stops_changed
-  :delayed(_) or :passing(_) or :starting(_) => :times_changed
+  :finished(_, _) or :missing(_)             => :new_stops
+  :delayed(_) or :passing(_) or :starting(_) => :new_times
 }
 
 fn Dispatch.leave_service(edit self, van: Size) {
@@ -50,7 +50,7 @@ fn Dispatch.leave_service(edit self, van: Size) {
   if not @vans[van].is_in_service { return }
   @announce_service(van, in_service: false)
   displaced = @vans[van].leave_service()
-  @output += follow_up(edit @bookings, edit @queue, @campus, @vans, van, :left_service, displaced)
+  follow_up(edit @bookings, edit @queue, edit @output, @campus, @vans, van, :no_service, displaced)
   proof follow_up_restores_agreement(old self, @vans, @bookings, van, displaced, none)
 }
 

@@ -169,7 +169,7 @@ fn Dispatch.rescue(edit self, number: Int) {
   prove every other in displaced { offered_van(@bookings, other) == van }
   @stranded.retain((other, _) => other != number)
   @bookings[number].stage = :accepted(van, none)
-  @output += follow_up(edit @bookings, edit @queue, @campus, @vans, van, :stops_changed, displaced)
+  follow_up(edit @bookings, edit @queue, edit @output, @campus, @vans, van, :new_stops, displaced)
   proof follow_up_restores_agreement(old self, @vans, @bookings, van, displaced, number)
 }
 

@@ -81,7 +81,7 @@ fn Dispatch.resize(edit self, number: Int, party: Room) {
 
   prove every other in displaced { offered_van(@bookings, other) == van }
   @output.push(:resized(resized))
-  @output += follow_up(edit @bookings, edit @queue, @campus, @vans, van, :stops_changed, displaced)
+  follow_up(edit @bookings, edit @queue, edit @output, @campus, @vans, van, :new_stops, displaced)
   proof follow_up_restores_agreement(old self, @vans, @bookings, van, displaced, none)
 }
 

@@ -111,7 +111,7 @@ spec fn has_its_place(stage: Stage, number: Int, vans: [Van]) -> Bool {
   }
 }
 
-spec fn can_requeue(bookings: Bookings, queue: [Int], displaced: [Int]) -> Bool {
+spec fn can_withdraw(bookings: Bookings, queue: [Int], displaced: [Int]) -> Bool {
   is_distinct(displaced) and is_distinct(queue) and every number in displaced {
     offered_van(bookings, number) is not none and not queue.has(number)
   }
