@@ -3,25 +3,30 @@ import sockets { SignalQueue }
 import tasks
 import unix { SignalKind }
 
-// Hang-ups are caught from sooner and until later than the others, so they have their own queue.
-pub type Source = hang_ups | stops
-
 // The signals that have been caught, and not yet counted.
 pub port Caught {
-  next(source: Source, wait: Duration) within forever -> signal(SignalKind) | quiet
+  count_as_they_come() within forever -> done
+  count_pending() within forever -> done
 }
 
+// Hang-ups are caught from sooner and until later than the others, so they have their own queue.
 pub data Queues { hang_ups: read SignalQueue, stops: read SignalQueue }
 
 pub Queues is Caught {
-  fn next(self, source: Source, wait: Duration) -> Caught.next {
-    caught = match source {
-      :hang_ups => @hang_ups.next(wait)
-      :stops => @stops.next(wait)
-    }
-
-    if caught is some(kind) { :signal(kind) } else { :quiet }
+  fn count_as_they_come(self) -> Caught.count_as_they_come {
+    _ = tasks.all(() => count(@hang_ups, forever), () => count(@stops, forever))
+    :done
   }
+
+  fn count_pending(self) -> Caught.count_pending {
+    count(@hang_ups, 0s)
+    count(@stops, 0s)
+    :done
+  }
+}
+
+fn count(queue: SignalQueue, wait: Duration) {
+  while queue.next(wait) is some(kind) { Counted.add(kind) }
 }
 
 const arrived = tasks.Notify.new()
@@ -46,20 +51,12 @@ pub shared port Counted = Tally { add, has_closed, has_stopped }
 pub fn watch() {
   _ = tasks.cancel_when(
     () => arrived.wait_until(() => Counted.has_stopped()),
-    () => {
-      _ = tasks.all(() => count(:hang_ups, forever), () => count(:stops, forever))
-    },
+    () => { _ = Caught.count_as_they_come() },
   )
 }
 
 // Counts the signals that `watch` hasn't woken up for yet, without waiting for more.
-pub fn count_pending() {
-  for source in Source.all { count(source, 0s) }
-}
-
-fn count(source: Source, wait: Duration) {
-  while Caught.next(source, wait) is :signal(kind) { Counted.add(kind) }
-}
+pub fn count_pending() { _ = Caught.count_pending() }
 
 // Whether the signals that have been counted close the service.
 pub fn has_closed() -> Bool { Counted.has_closed() }
