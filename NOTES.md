@@ -51,8 +51,7 @@
   report on a stop replaces that guess, and so does a `position`, unless it only shows that the van
   is still at that stop.
 - Estimates can move earlier as well as later. The driver decides when a rider is missing.
-- A driver may report stops out of turn, apart from a drop-off before its pickup, or a pickup that
-  would overfill the van at some later stop.
+- A driver may report stops out of turn, but not a drop-off before its pickup.
 - Each party gets its own stop and its own time to get on or off, even at the same place.
 - A van that's out of service may still report its stops, positions and delays. Only `in_service`
   brings it back.
@@ -66,8 +65,6 @@
 - A stranded ride counts as accepted, so `accept` and `decline` are errors for it.
 - Only its two promises limit a rescue that keeps them, as for an offer that has to move. The limit
   on detours applies to a rescue with new promises.
-- A rescue is final, even if a better van comes back a moment later. With no longest wait, it may go
-  to a parked van that has reported a long delay.
 
 ### The order of messages
 - A change to a van sends any `confirmed`, `moved`, `resized`, `service` or `ended` of its own, then
@@ -76,14 +73,3 @@
 - A breakdown sends `service`, the withdrawals, the empty list, and then `ended` or `stranded` for
   each party, in the order of rescue.
 - A rescue that a line makes possible comes after all of that line's own messages.
-
-### Limits
-- Even with no ride left, a signal doesn't end the night until the input that was waiting has been
-  answered, up to the 256 KB that its pipe holds. Looking for that takes a tenth of a second.
-- Only a request's own trip is checked for a closed road. A van's drive to the pickup is limited by
-  the longest wait alone, and a ride may go to a place that has no open way out.
-- A time in the campus file, and a van's delays together, can be at most a day. A van or a party can
-  have at most 1,000 seats and 1,000 wheelchairs.
-- The wall clock is read once, at the start. Setting it later changes no time in the output.
-- If nobody reads the output, the worker stops reading its input until someone does. After a second
-  signal it leaves any further input unanswered.
