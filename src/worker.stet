@@ -14,9 +14,9 @@ import ./campus { Campus, Roads }
 import ./dispatch { Dispatch, Search }
 import ./inbox { Event, Inbox, InboxTurn }
 import ./reader
+import ./search
 import ./signals { Caught, Counted }
 import ./writer { Outbox }
-import ./search
 
 // A full queue makes its sender wait, so a slow reader slows the input and nothing is dropped.
 const queue_size = 256
